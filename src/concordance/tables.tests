@@ -1,0 +1,39 @@
+fn with_decompositions(pairs: [(Char, Str)]) -> Tables {
+  classes = Map<Char, u8>.of_pairs([('\u{301}', 230), ('\u{302}', 230), ('\u{323}', 220)])
+  var decompositions = Map<Char, Decomposition>()
+  for (c, parts) in pairs { decompositions[c] = parts.char_list() }
+  Tables.new(classes, decompositions)
+}
+
+test "a character is decomposed all the way, whatever the table's order" {
+  tables = with_decompositions([('\u{1ec7}', "\u{1eb9}\u{302}"), ('\u{1eb9}', "e\u{323}")])
+  expect tables.normalize("Vi\u{1ec7}t") == "Vie\u{323}\u{302}t"
+}
+
+test "marks are ordered by class, but never past a letter or within a class" {
+  tables = with_decompositions([('\u{e9}', "e\u{301}")])
+  expect tables.normalize("\u{e9}\u{323}") == "e\u{323}\u{301}"
+  expect tables.normalize("\u{301}\u{323}") == "\u{323}\u{301}"
+  expect tables.normalize("a\u{301}e\u{323}") == "a\u{301}e\u{323}"
+  expect tables.normalize("a\u{302}\u{301}\u{323}") == "a\u{323}\u{302}\u{301}"
+}
+
+test "only the tables are used, and nothing is recomposed" {
+  tables = with_decompositions([('\u{e9}', "e\u{301}")])
+  expect tables.normalize("\u{e8}e\u{301}") == "\u{e8}e\u{301}"
+}
+
+test "a circular decomposition is refused, and a shared part isn't" {
+  expect with_decompositions([('a', "xa")]) fails CircularDecomposition { character: 'a' }
+  expect with_decompositions([('a', "b"), ('b', "c"), ('c', "xb")]) fails CircularDecomposition {
+    character: 'b',
+  }
+
+  expect with_decompositions([('a', "bcb"), ('b', "c"), ('c', "x")]).normalize("a") == "xxx"
+}
+
+test "a long chain of decompositions is followed to its end" {
+  var decompositions = Map<Char, Decomposition>()
+  for code in u32(0x10000)..0x20000 { decompositions[try Char.of(code)] = [try Char.of(code + 1)] }
+  expect Tables.new(Map(), decompositions).normalize("\u{10000}") == "\u{20000}"
+}
