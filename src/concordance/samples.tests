@@ -1,0 +1,28 @@
+// Tables and letters that the tests share.
+import ./tables { Tables }
+import ./unicode_data
+
+pub const table_source: Str = embed "../../examples/latin.txt"
+
+pub fn tables() -> Tables {
+  unicode_data.parse(table_source) catch e { panic("{e}") }
+}
+
+// A small alphabet in which the same word can be spelled in many ways. Normalization makes some
+// letters longer, and leaves others the same size.
+pub table Letter | spelling: Str {
+  e              | "e"
+  t              | "t"
+  space          | " "
+  e_acute        | "\u{e9}"
+  e_dot          | "\u{1eb9}"
+  e_dot_hat      | "\u{1ec7}"
+  acute          | "\u{301}"
+  hat            | "\u{302}"
+  dot            | "\u{323}"
+  a_ring         | "\u{c5}"
+  angstrom       | "\u{212b}"
+  gothic         | "\u{10348}"
+}
+
+pub fn spell(letters: [Letter]) -> Text { letters.map(letter => letter.spelling).join("") }

@@ -1,0 +1,70 @@
+// Reads normalization tables that are laid out as Unicode's UnicodeData.txt is. Of the fields on a
+// line, the first is the code point, the fourth its combining class, and the sixth its
+// decomposition.
+import ./tables { Decomposition, Tables }
+
+pub table Problem | message: Str {
+  too_few_fields  | "expected at least six fields, separated by semicolons"
+  bad_code_point  | "expected a code point, in hexadecimal"
+  bad_class       | "expected a combining class from 0 to 255"
+  repeated        | "this code point is already in the table"
+}
+
+pub data BadLine { line_number: Int, problem: Problem }
+
+BadLine is Shown {
+  fn text(self) -> Text { "line {@line_number}: {@problem.message}" }
+}
+
+type Entries { classes: Map<Char, u8> = Map(), decompositions: Map<Char, Decomposition> = Map() }
+
+pub fn parse(source: Str) -> Tables {
+  var entries = Entries {}
+  for at, line in source.trim_prefix("\u{feff}").lines() {
+    content = line.cut('#').0
+    if content.is_blank() { continue }
+    entries.add_line(content) catch problem { fail BadLine { line_number: at + 1, problem } }
+  }
+
+  entries.classes.retain((_, class) => class != 0)
+  Tables.new(entries.classes, entries.decompositions)
+}
+
+fn Entries.add_line(edit self, line: Str) fails Problem {
+  [code, name, _, class, _, mapping, ..] =
+    line.split(';').map(field => field.trim()) else fail :too_few_fields
+
+  // Unicode lists the surrogates, which no UTF-8 text can hold.
+  if code.parse_digits(16) is some(0xd800..=0xdfff) { return }
+  if name == "<Hangul Syllable, First>" { return @add_hangul() }
+  if name == "<Hangul Syllable, Last>" { return }
+
+  // A tag such as <compat> marks a character that only resembles its parts.
+  is_canonical = not mapping.starts_with("<")
+  parts = if is_canonical { mapping.words().map(word => parse_code_point(word)) } else { [] }
+  number = class.parse_digits(10) else fail :bad_class
+  @add(parse_code_point(code), u8.of(number) else fail :bad_class, parts)
+}
+
+fn Entries.add(edit self, c: Char, class: u8, take parts: List<Char>) fails Problem {
+  if @classes.has(c) { fail :repeated }
+  @classes[c] = class
+  if not parts.is_empty() { @decompositions[c] = parts }
+}
+
+fn parse_code_point(digits: Str) -> Char fails Problem {
+  number = digits.parse_digits(16) else fail :bad_code_point
+  Char.of(u32.of(number) else fail :bad_code_point) else fail :bad_code_point
+}
+
+// UnicodeData.txt gives the Korean syllables as one range, and section 3.12 of the standard says
+// how each splits into a first consonant, a vowel and perhaps a last consonant.
+fn Entries.add_hangul(edit self) fails Problem {
+  for syllable in 0..19 * 21 * 28 {
+    var codes: List<Int> = [0x1100 + syllable / (21 * 28), 0x1161 + syllable / 28 % 21]
+    if syllable % 28 > 0 { codes.push(0x11a7 + syllable % 28) }
+    @add(hangul(0xac00 + syllable), 0, codes.map(hangul))
+  }
+}
+
+fn hangul(code: Int) -> Char { Char.of(u32(code)) else panic("Hangul has no surrogates") }

@@ -1,0 +1,47 @@
+import unicode
+import ./samples
+
+test "lines from UnicodeData.txt are read as they are" {
+  tables = parse("""
+    0065;LATIN SMALL LETTER E;Ll;0;L;;;;;N;;;0045;;0045
+    00E9;LATIN SMALL LETTER E WITH ACUTE;Ll;0;L;0065 0301;;;;N;LATIN SMALL LETTER E ACUTE;;00C9;;00C9
+    0301;COMBINING ACUTE ACCENT;Mn;230;NSM;;;;;N;NON-SPACING ACUTE;;;;
+    0323;COMBINING DOT BELOW;Mn;220;NSM;;;;;N;NON-SPACING DOT BELOW;;;;
+    D800;<Non Private Use High Surrogate, First>;Cs;0;L;;;;;N;;;;;
+    FB01;LATIN SMALL LIGATURE FI;Ll;0;L;<compat> 0066 0069;;;;N;;;;;
+    """)
+
+  expect tables.normalize("\u{fb01}\u{e9}\u{323}") == "\u{fb01}e\u{323}\u{301}"
+}
+
+test "a table written by hand may have comments, spaces and empty fields" {
+  tables = parse("\u{feff}# Ligatures\r\n\r\nfb01 ;;; 0 ;; 66 69 # fi\r\n")
+  expect tables.normalize("\u{fb01}n") == "fin"
+}
+
+test "Korean syllables are decomposed if the table has their range" {
+  tables = parse("AC00;<Hangul Syllable, First>;Lo;0;L;\nD7A3;<Hangul Syllable, Last>;Lo;0;L;")
+  var syllables = ""
+  for code in 0xabff..=0xd7a4 { syllables.push_char(hangul(code)) }
+  expect tables.normalize(syllables) == unicode.nfd(syllables)
+  expect parse("").normalize("\u{d55c}") == "\u{d55c}"
+}
+
+test "a wrong line is refused, with its number" {
+  (line, problem) = each(
+    ("00E9;;;0", Problem.too_few_fields),
+    ("U+00E9;;;0;;", Problem.bad_code_point),
+    ("110000;;;0;;", Problem.bad_code_point),
+    ("00E9;;;0;;0065 D800", Problem.bad_code_point),
+    ("00E9;;;256;;", Problem.bad_class),
+    ("00E9;;;;;", Problem.bad_class),
+    ("0041;;;0;;0061", Problem.repeated),
+  )
+
+  expect parse("0041;;;0;;\n\n{line}") fails BadLine { line_number: 3, problem }
+}
+
+test "the sample tables agree with the standard library's NFD" (letters: List<samples.Letter>) {
+  text = samples.spell(letters)
+  expect samples.tables().normalize(text) == unicode.nfd(text)
+}
