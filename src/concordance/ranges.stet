@@ -1,0 +1,35 @@
+// Ranges of offsets, and sets of them. Every part of a query evaluates to such a set.
+
+// It includes `start` and excludes `end`. Ranges are ordered by start, and then by end.
+pub data Range { start: Size, end: Size } where start < end
+
+pub Range is Ordered
+
+pub type RangeSet { pub readonly ranges: List<Range> }
+  // The ranges are in order, and none is there twice.
+  claim every j in 0..@ranges.size {
+    every i in 0..j { @ranges[i] < @ranges[j] }
+  }
+
+pub fn RangeSet.of(take ranges: List<Range>) -> RangeSet {
+  claim every range: Range { result.ranges.has(range) == (old ranges).has(range) }
+
+  ranges.sort()
+  ranges.dedup()
+  RangeSet { ranges }
+}
+
+pub fn RangeSet.has(self, range: Range) -> Bool {
+  claim result == @ranges.has(range)
+
+  @ranges.get(@ranges.partition_point(each_range => each_range < range)) == range
+}
+
+test "a set is in order, and has no repeats" {
+  short = Range { start: 0, end: 2 }
+  long = Range { start: 0, end: 9 }
+  later = Range { start: 1, end: 2 }
+  set = RangeSet.of([later, long, later, short])
+  expect set.ranges == [short, long, later]
+  expect set.has(long) and not set.has(Range { start: 0, end: 3 })
+}

@@ -1,0 +1,142 @@
+// How passages relate across layers. Only positions count, so layers needn't agree on boundaries.
+import ./ranges { Range, RangeSet }
+
+pub type Relation =
+  | within
+  | strictly_within
+  | containing
+  | strictly_containing
+  | overlapping
+  | equaling
+
+// What "a RELATION b" means.
+pub spec fn holds(a: Range, relation: Relation, b: Range) -> Bool {
+  match relation {
+    :within => b.start <= a.start and a.end <= b.end
+    :strictly_within => b.start <= a.start and a.end <= b.end and a != b
+    :containing => a.start <= b.start and b.end <= a.end
+    :strictly_containing => a.start <= b.start and b.end <= a.end and a != b
+    :overlapping => a.start < b.end and b.start < a.end
+    :equaling => a == b
+  }
+}
+
+spec fn has_offset(range: Range, offset: Int) -> Bool { range.start <= offset < range.end }
+
+// The relations mean what a reader would expect, in terms of the bytes that two passages share.
+pub proof fn relations_follow_bytes(a: Range, b: Range) {
+  claim holds(a, :within, b) == every at: Int {
+    if has_offset(a, at) { has_offset(b, at) }
+  }
+
+  claim holds(a, :overlapping, b) == any at: Int { has_offset(a, at) and has_offset(b, at) }
+  claim holds(a, :containing, b) == holds(b, :within, a)
+
+  prove has_offset(a, a.start) and has_offset(a, a.end - 1) and has_offset(b, b.start)
+}
+
+// Returns the candidates that have the relation to any of `others`, or if it's negated, to none.
+pub fn select(
+  candidates: RangeSet,
+  relation: Relation,
+  is_negated: Bool,
+  others: RangeSet,
+) -> RangeSet {
+  claim every a: Range {
+    result.ranges.has(a)
+      == (candidates.ranges.has(a)
+        and is_negated != any b in others.ranges { holds(a, relation, b) })
+  }
+
+  lookup = Lookup.new(others)
+  RangeSet.of(candidates.ranges.filter(range => lookup.relates(range, relation) != is_negated))
+}
+
+// Answers each question about a set by binary search, however its ranges nest or cross.
+type Lookup {
+  set: RangeSet,
+  // At i, the position of the range that ends last among those up to i.
+  last_ending: List<Size>,
+  // At i, the position of the range that ends first among those from i on.
+  first_ending: List<Size>,
+}
+  claim @last_ending.size == @set.ranges.size and @first_ending.size == @set.ranges.size
+  claim every i in 0..@set.ranges.size { ends_last(@set.ranges, @last_ending[i], i) }
+  claim every i in 0..@set.ranges.size { ends_first(@set.ranges, @first_ending[i], i) }
+
+spec fn ends_last(ranges: [Range], best: Int, up_to: Int) -> Bool {
+  0 <= best <= up_to < ranges.size and every i in 0..=up_to { ranges[i].end <= ranges[best].end }
+}
+
+spec fn ends_first(ranges: [Range], best: Int, first: Int) -> Bool {
+  0 <= first <= best < ranges.size
+    and every i in first..ranges.size { ranges[best].end <= ranges[i].end }
+}
+
+fn Lookup.new(take set: RangeSet) -> Lookup {
+  claim result.set == old set
+
+  Lookup {
+    last_ending: find_last_ending(set.ranges),
+    first_ending: find_first_ending(set.ranges),
+    set,
+  }
+}
+
+fn find_last_ending(ranges: [Range]) -> List<Size> {
+  claim result.size == ranges.size
+  claim every i in 0..ranges.size { ends_last(ranges, result[i], i) }
+
+  var best = List.filled(ranges.size, Size(0))
+  for at in 1..ranges.size {
+    invariant best.size == ranges.size
+    invariant every i in 0..min(at, ranges.size) { ends_last(ranges, best[i], i) }
+
+    best[at] = if ranges[at].end > ranges[best[at - 1]].end { at } else { best[at - 1] }
+  }
+
+  best
+}
+
+fn find_first_ending(ranges: [Range]) -> List<Size> {
+  claim result.size == ranges.size
+  claim every i in 0..ranges.size { ends_first(ranges, result[i], i) }
+
+  var best = List.filled(ranges.size, Size(0))
+  for at in reverse 0..ranges.size {
+    invariant best.size == ranges.size
+    invariant every i in at..ranges.size { ends_first(ranges, best[i], i) }
+
+    is_best = at == ranges.size - 1 or ranges[at].end < ranges[best[at + 1]].end
+    best[at] = if is_best { at } else { best[at + 1] }
+  }
+
+  best
+}
+
+fn Lookup.relates(self, a: Range, relation: Relation) -> Bool {
+  claim result == any b in @set.ranges { holds(a, relation, b) }
+
+  match relation {
+    :within => @has_around(a.start, a.end)
+    :strictly_within => @has_around(a.start - 1, a.end) or @has_around(a.start, a.end + 1)
+    :containing => @has_between(a.start, a.end)
+    :strictly_containing => @has_between(a.start + 1, a.end) or @has_between(a.start, a.end - 1)
+    :overlapping => @has_around(a.end - 1, a.start + 1)
+    :equaling => @set.has(a)
+  }
+}
+
+fn Lookup.has_around(self, start: Int, end: Int) -> Bool {
+  claim result == any b in @set.ranges { b.start <= start and end <= b.end }
+
+  count = @set.ranges.partition_point(b => b.start <= start)
+  count > 0 and end <= @set.ranges[@last_ending[count - 1]].end
+}
+
+fn Lookup.has_between(self, start: Int, end: Int) -> Bool {
+  claim result == any b in @set.ranges { start <= b.start and b.end <= end }
+
+  first = @set.ranges.partition_point(b => b.start < start)
+  first < @set.ranges.size and @set.ranges[@first_ending[first]].end <= end
+}
