@@ -1,4 +1,5 @@
 // Tables and letters that the tests share.
+import unicode
 import ./tables { Tables }
 import ./unicode_data
 
@@ -26,3 +27,13 @@ pub table Letter | spelling: Str {
 }
 
 pub fn spell(letters: [Letter]) -> Text { letters.map(letter => letter.spelling).join("") }
+
+// The offsets at which a text of these letters can be cut without parting a mark from its letter.
+pub fn character_cuts(text: Str) -> List<Size> {
+  var cuts = List<Size>()
+  for (at, c) in unicode.char_indices(text) {
+    if at == 0 or c is not '\u{300}'..='\u{36f}' { cuts.push(at) }
+  }
+
+  cuts + [text.size]
+}

@@ -80,3 +80,42 @@ fn Tables.order_marks(self, edit chars: [Char]) {
     run_start = at + 1
   }
 }
+
+// A character, as a reader sees one, is a code point with the marks that follow it.
+fn Tables.starts_character(self, c: Char) -> Bool {
+  @class_of(if @expansions.get(c) is some([first, ..]) { first } else { c }) == 0
+}
+
+// Returns the start of the text, up to `count` characters long.
+pub fn Tables.first_characters(self, text: Str, count: Size) -> Str {
+  from text
+  claim text.starts_with(result)
+
+  var size = 0, seen = 0
+  for c in text.chars {
+    if size == 0 or @starts_character(c) { seen += 1 }
+    if seen > count { break }
+    size += c.utf8_size()
+  }
+
+  text[..size]
+}
+
+// Returns the end of the text, up to `count` characters long.
+pub fn Tables.last_characters(self, text: Str, count: Size) -> Str {
+  from text
+  claim text.ends_with(result)
+
+  var rest = text, seen = 0
+  while seen < count and rest.next_back() is some(c) {
+    if @starts_character(c) { seen += 1 }
+  }
+
+  text[rest.size..]
+}
+
+// Whether the text is a single code point that normalization leaves alone.
+pub fn Tables.is_simple(self, text: Str) -> Bool {
+  var rest = text
+  rest.next_char() is some(c) and rest.is_empty() and not @expansions.has(c)
+}

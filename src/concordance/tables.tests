@@ -37,3 +37,12 @@ test "a long chain of decompositions is followed to its end" {
   for code in u32(0x10000)..0x20000 { decompositions[try Char.of(code)] = [try Char.of(code + 1)] }
   expect Tables.new(Map(), decompositions).normalize("\u{10000}") == "\u{20000}"
 }
+
+test "characters are counted with their marks" {
+  tables = with_decompositions([('\u{e9}', "e\u{301}"), ('\u{341}', "\u{301}")])
+  text = "\u{301}a\u{341}\u{323}\u{e9}"
+  expect [0, 1, 2, 3, 4].map(count => "{tables.first_characters(text, count)}")
+    == ["", "\u{301}", "\u{301}a\u{341}\u{323}", text, text]
+  expect [0, 1, 2, 3, 4].map(count => "{tables.last_characters(text, count)}")
+    == ["", "\u{e9}", "a\u{341}\u{323}\u{e9}", text, text]
+}
