@@ -35,21 +35,34 @@ pub proof fn relations_follow_bytes(a: Range, b: Range) {
   prove has_offset(a, a.start) and has_offset(a, a.end - 1) and has_offset(b, b.start)
 }
 
-// Returns the candidates that have the relation to any of `others`, or if it's negated, to none.
-pub fn select(
-  candidates: RangeSet,
-  relation: Relation,
-  is_negated: Bool,
-  others: RangeSet,
-) -> RangeSet {
+// Accepts a range that has the relation to any range of a set, or if it's negated, to none.
+pub type Filter { relation: Relation, is_negated: Bool, others: Lookup }
+
+pub fn Filter.new(relation: Relation, is_negated: Bool, take others: RangeSet) -> Filter {
   claim every a: Range {
-    result.ranges.has(a)
-      == (candidates.ranges.has(a)
-        and is_negated != any b in others.ranges { holds(a, relation, b) })
+    result.admits(a) == (is_negated != any b in (old others).ranges { holds(a, relation, b) })
   }
 
-  lookup = Lookup.new(others)
-  RangeSet.of(candidates.ranges.filter(range => lookup.relates(range, relation) != is_negated))
+  Filter { relation, is_negated, others: Lookup.new(others) }
+}
+
+// What a scan of the whole set would answer.
+pub spec fn Filter.admits(self, a: Range) -> Bool {
+  @is_negated != any b in @others.set.ranges { holds(a, @relation, b) }
+}
+
+pub fn Filter.accepts(self, range: Range) -> Bool {
+  claim result == @admits(range)
+
+  @others.relates(range, @relation) != @is_negated
+}
+
+pub fn Filter.select(self, candidates: RangeSet) -> RangeSet {
+  claim every a: Range {
+    result.ranges.has(a) == (candidates.ranges.has(a) and @admits(a))
+  }
+
+  RangeSet.of(candidates.ranges.filter(range => @accepts(range)))
 }
 
 // Answers each question about a set by binary search, however its ranges nest or cross.

@@ -2,6 +2,15 @@ fn set_of(pairs: [(Size, Size)]) -> RangeSet {
   RangeSet.of(pairs.map(((start, end)) => Range { start, end }))
 }
 
+fn select(
+  candidates: RangeSet,
+  relation: Relation,
+  is_negated: Bool,
+  others: RangeSet,
+) -> RangeSet {
+  Filter.new(relation, is_negated, others).select(candidates)
+}
+
 test "each relation, and its negation" {
   (relation, expected) = each<(Relation, List<(Size, Size)>)>(
     (:within, [(4, 6), (4, 8)]),
