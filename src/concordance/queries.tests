@@ -1,0 +1,69 @@
+fn layer(name: Str) -> Query { :spans(name, none) }
+
+test "text, spans and sequences" {
+  expect parse(`"a \"b\" e\u0301\\"`) == :text("a \"b\" e\u{301}\\")
+  expect parse(`<phrase NP-SBJ | "" | PRP$>`) == :spans("phrase", ["NP-SBJ", "", "PRP$"])
+  expect parse(`<"my layer">`) == layer("my layer")
+  expect parse(`"my words" ["a"|"b" _? "c"{2} _{0, 3}]`) == :sequence("my words", [
+    Item { words: ["a", "b"] },
+    Item { words: none, min: 0 },
+    Item { words: ["c"], min: 2, max: 2 },
+    Item { words: none, min: 0, max: 3 },
+  ])
+}
+
+test "conditions all apply to the first operand, and bind tighter than `or`" {
+  expect parse("<a> within <b> not strictly containing <c> or <d>") == :either([
+    :filtered(layer("a"), [
+      Condition { relation: :within, other: layer("b") },
+      Condition { is_negated: true, relation: :strictly_containing, other: layer("c") },
+    ]),
+    layer("d"),
+  ])
+}
+
+test "parentheses group a query, or put conditions on one token" {
+  condition = Condition { relation: :equaling, other: :either([layer("b"), layer("c")]) }
+  expect parse("w[(_ equaling (<b> or <c>))?  _]")
+    == :sequence("w", [Item { words: none, conditions: [condition], min: 0 }, Item { words: none }])
+}
+
+test "a wrong query is refused, with the place and the reason" {
+  (source, column, message) = each(
+    ("", 1, "expected a query"),
+    ("cat", 1, `expected "text", <layer> or tokenization[...]`),
+    (`""`, 1, "a word can't be empty"),
+    (`"cat\"`, 1, "this string has no closing quote"),
+    (`"\q"`, 1, "this string has a bad escape or a control character"),
+    ("<a> <b>", 5, "expected a relation, `or` or the end"),
+    ("<a> not <b>", 9, "expected a relation, such as `within`"),
+    ("<a> strictly overlapping <b>", 14, "expected `within` or `containing`"),
+    ("w[cat]", 3, "expected a word in quotes"),
+    ("w[_", 4, "expected a word in quotes"),
+    ("w[]", 3, "a sequence needs a token that isn't optional"),
+    ("w[_?]", 3, "a sequence needs a token that isn't optional"),
+    ("w[_\{2,1}]", 8, "the smaller count has to come first"),
+    ("w[_\{1,}]", 7, "expected a count"),
+    ("w[_\{99999999999999999999}]", 25, "the count is too large"),
+  )
+
+  query = parse(source) catch e {
+    expect (e.column, e.message) == (column, message)
+    return
+  }
+
+  panic("accepted as {query}")
+}
+
+test "a query that nests too deeply is refused" {
+  expect parse(each("(", "w[(_ within ").repeat(100_000)) fails scan.ParseError {
+    message: "nested too deeply",
+    ..,
+  }
+}
+
+test "a damaged query is parsed or refused, and never panics" (position: u8, insertion: Text) {
+  source = `w["a"|"b"? (_ not within <p N|V>){1,2}] strictly containing ("\u00e9" or <s>)`
+  at = Int(position) % source.size
+  _ = parse(source[..at] + insertion + each(source[at + 1..], "")) catch _ { return }
+}
