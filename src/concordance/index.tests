@@ -1,0 +1,104 @@
+import ./documents { BadAnnotation, Span }
+import ./samples
+
+// The two tokenizations disagree about "don't" and about "New York-based".
+fn news() -> Document {
+  Document {
+    name: "news",
+    text: "New York-based caf\u{e9}s don't close",
+    tokens: Map.of_pairs([
+      ("spaces", [(0, 3), (4, 14), (15, 21), (22, 27), (28, 33)]),
+      ("fine", [(0, 3), (4, 8), (8, 9), (9, 14), (15, 21), (22, 24), (24, 27), (28, 33)]),
+    ]),
+    spans: Map.of_pairs([
+      ("name", [Span { start: 0, end: 8, label: "PLACE" }]),
+      (
+        "phrase",
+        [
+          Span { start: 0, end: 21, label: "NP" },
+          Span { start: 0, end: 8, label: "NP" },
+          Span { start: 0, end: 8, label: "NML" },
+          Span { start: 22, end: 33, label: "pr\u{e9}dicat" },
+        ],
+      ),
+    ]),
+  }
+}
+
+fn sign() -> Document {
+  Document {
+    name: "sign",
+    text: "cafe\u{301}s close",
+    tokens: Map.of_pairs([("spaces", [(8, 13), (0, 7)])]),
+  }
+}
+
+fn corpus() -> Index {
+  var index = Index.new(samples.tables())
+  index.add(news())
+  index.add(Document { name: "empty", text: "" })
+  index.add(sign())
+  index
+}
+
+fn hits(query: Str) -> List<Hit> { corpus().search(queries.parse(query)) }
+
+fn passages(query: Str) -> List<Text> {
+  index = corpus()
+  hits(query).map(hit => "{index.line(hit, 0).passage}")
+}
+
+test "a word is found in each spelling, with offsets into its own document" {
+  expect hits(each(`spaces["caf\u00e9s"]`, `spaces["cafe\u0301s"]`, `"caf\u00e9s"`))
+    == [Hit { document: 0, start: 15, end: 21 }, Hit { document: 2, start: 0, end: 7 }]
+  expect hits(`spaces["cafes"] or "cafe"`) == []
+}
+
+test "a sequence follows one tokenization, in one document" {
+  expect passages(`fine["do" "n't"]`) == ["don't"]
+  expect passages(`spaces["do" "n't"]`) == []
+  expect passages(`spaces["close" _] or "closecaf\u00e9"`) == []
+}
+
+test "layers that disagree about word boundaries compare by position" {
+  expect passages("fine[_] within <name>") == ["New", "York"]
+  expect passages("spaces[_] within <name>") == ["New"]
+  expect passages("spaces[_] overlapping <name>") == ["New", "York-based"]
+  expect passages("spaces[_] strictly containing fine[_]") == ["York-based", "don't"]
+  expect passages(`fine[(_ within <name PLACE>){2} "-" _]`) == ["New York-based"]
+}
+
+test "a passage is found once, however many spans or choices lead to it" {
+  expect passages(`<phrase NP|NML> or <name> or "New York"`)
+    == ["New York", "New York-based caf\u{e9}s"]
+  expect passages(`fine["York"|"York"] within <phrase>`) == ["York"]
+  expect passages("<phrase> strictly within <phrase>") == ["New York"]
+}
+
+test "labels are normalized too" {
+  expect passages(`<phrase "pre\u0301dicat">`) == ["don't close"]
+}
+
+test "an unknown layer is refused, even where nothing would match" {
+  expect hits(`"zebra" not within <nmae>`) fails UnknownLayer.spans("nmae")
+  expect hits("name[_]") fails UnknownLayer.tokenization("name")
+}
+
+test "context counts whole characters, and stops at the document's ends" {
+  index = corpus()
+  line = index.line(Hit { document: 2, start: 8, end: 10 }, 3)
+  expect (line.document, line.before, line.passage, line.after)
+    == ("sign", "e\u{301}s ", "cl", "ose")
+  expect index.line(Hit { document: 2, start: 8, end: 10 }, 99).before == "cafe\u{301}s "
+}
+
+test "a refused document changes nothing" {
+  var index = corpus()
+  expect index.add(sign()) fails RepeatedName { name: "sign" }
+  expect index.add(Document { ..news(), name: "cut", text: "New" }) fails BadAnnotation { .. }
+  expect index == corpus()
+}
+
+test "the deepest query that parses can be searched" {
+  expect passages("fine[(_ within ".repeat(199) + "<name>" + ")]".repeat(199)) == ["New", "York"]
+}
