@@ -53,9 +53,7 @@
 00FC;LATIN SMALL LETTER U WITH DIAERESIS;Ll;0;L;0075 0308
 00FD;LATIN SMALL LETTER Y WITH ACUTE;Ll;0;L;0079 0301
 00FF;LATIN SMALL LETTER Y WITH DIAERESIS;Ll;0;L;0079 0308
-1EC7;LATIN SMALL LETTER E WITH CIRCUMFLEX AND DOT BELOW;Ll;0;L;1EB9 0302
-1EB9;LATIN SMALL LETTER E WITH DOT BELOW;Ll;0;L;0065 0323
-212B;ANGSTROM SIGN;Lu;0;L;00C5
+01FA;LATIN CAPITAL LETTER A WITH RING ABOVE AND ACUTE;Lu;0;L;00C5 0301
 0300;COMBINING GRAVE ACCENT;Mn;230;NSM;
 0301;COMBINING ACUTE ACCENT;Mn;230;NSM;
 0302;COMBINING CIRCUMFLEX ACCENT;Mn;230;NSM;
@@ -64,3 +62,11 @@
 030A;COMBINING RING ABOVE;Mn;230;NSM;
 0323;COMBINING DOT BELOW;Mn;220;NSM;
 0327;COMBINING CEDILLA;Mn;202;NSM;
+1E6D;LATIN SMALL LETTER T WITH DOT BELOW;Ll;0;L;0074 0323
+1EA0;LATIN CAPITAL LETTER A WITH DOT BELOW;Lu;0;L;0041 0323
+1EA4;LATIN CAPITAL LETTER A WITH CIRCUMFLEX AND ACUTE;Lu;0;L;00C2 0301
+1EAC;LATIN CAPITAL LETTER A WITH CIRCUMFLEX AND DOT BELOW;Lu;0;L;1EA0 0302
+1EB9;LATIN SMALL LETTER E WITH DOT BELOW;Ll;0;L;0065 0323
+1EBF;LATIN SMALL LETTER E WITH CIRCUMFLEX AND ACUTE;Ll;0;L;00EA 0301
+1EC7;LATIN SMALL LETTER E WITH CIRCUMFLEX AND DOT BELOW;Ll;0;L;1EB9 0302
+212B;ANGSTROM SIGN;Lu;0;L;00C5

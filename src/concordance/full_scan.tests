@@ -1,0 +1,222 @@
+// Compares the index with a full scan, which tries every passage of every document against the
+// definitions in README.md. The scan normalizes with the standard library, and uses no index code.
+import random { Rng }
+import unicode
+import ./documents { Document, Span }
+import ./index { Hit, Index }
+import ./queries { Condition, Item, Query }
+import ./relations { Relation }
+import ./samples { Letter }
+
+type Passage = (Int, Int)
+
+fn scan(document: Document, query: Query) -> List<Passage> {
+  text = document.text
+  cuts = samples.character_cuts(text)
+  match query {
+    :text(wanted) => every_passage(text).filter(((start, end)) => {
+      cuts.has(start) and cuts.has(end) and is_among(text[start..end], [wanted])
+    })
+    :sequence(name, items) => scan_sequence(document, document.tokens.get(name) else [], items)
+    :spans(name, labels) => {
+      spans = (document.spans.get(name) else []).filter(span => is_among(span.label, labels))
+      every_passage(text).filter(passage => spans.any(span => (span.start, span.end) == passage))
+    }
+    :filtered(subject, conditions) => meeting(document, scan(document, subject), conditions)
+    :either(choices) => {
+      found = choices.flat_map(choice => scan(document, choice))
+      every_passage(text).filter(passage => found.has(passage))
+    }
+  }
+}
+
+fn every_passage(text: Str) -> List<Passage> {
+  var passages = List<Passage>()
+  for start in 0..text.size {
+    for end in start + 1..=text.size { passages.push((start, end)) }
+  }
+
+  passages
+}
+
+fn is_among(text: Str, words: [Text]?) -> Bool {
+  (words else return true).any(word => unicode.nfd(word) == unicode.nfd(text))
+}
+
+fn scan_sequence(document: Document, unsorted: [Passage], items: [Item]) -> List<Passage> {
+  tokens = unsorted.sorted()
+  allowed = items.map(item => {
+    worded = tokens.filter(((start, end)) => is_among(document.text[start..end], item.words))
+    meeting(document, worded, item.conditions)
+  })
+
+  var found = List<Passage>()
+  for first in 0..tokens.size {
+    for last in first..tokens.size {
+      if can_deal(tokens[first..=last], items, allowed) {
+        found.push((tokens[first].0, tokens[last].1))
+      }
+    }
+  }
+
+  found
+}
+
+// Whether the tokens can be dealt out to the items, each of which only takes its allowed tokens.
+fn can_deal(tokens: [Passage], items: [Item], allowed: [List<Passage>]) -> Bool {
+  item = items.first() else return tokens.is_empty()
+  for count in item.min..=min(item.max, tokens.size) {
+    if tokens[..count].all(token => allowed[0].has(token))
+        and can_deal(tokens[count..], items[1..], allowed[1..]) {
+      return true
+    }
+  }
+
+  false
+}
+
+fn meeting(document: Document, passages: [Passage], conditions: [Condition]) -> List<Passage> {
+  condition = conditions.first() else return passages
+  others = scan(document, condition.other)
+  kept =
+    passages.filter(a => others.any(b => relates(a, condition.relation, b)) != condition.is_negated)
+  meeting(document, kept, conditions[1..])
+}
+
+// Counts the bytes that the passages share, where the index compares their ends.
+fn relates(a: Passage, relation: Relation, b: Passage) -> Bool {
+  var common = 0
+  for at in a.0..a.1 {
+    if b.0 <= at < b.1 { common += 1 }
+  }
+
+  (is_all_of_a, is_all_of_b) = (common == a.1 - a.0, common == b.1 - b.0)
+  match relation {
+    :within => is_all_of_a
+    :strictly_within => is_all_of_a and not is_all_of_b
+    :containing => is_all_of_b
+    :strictly_containing => is_all_of_b and not is_all_of_a
+    :overlapping => common > 0
+    :equaling => is_all_of_a and is_all_of_b
+  }
+}
+
+// Random corpora and queries. Words are drawn from the corpus, so that many queries have hits.
+
+const layer_names: List<Text> = ["a", "b"]
+const sample_labels: List<Text> = ["", "N", "\u{e9}", "e\u{301}"]
+
+fn pick<T: Copy>(edit rng: Rng, items: [T]) -> T { items[rng.below(items.size)] }
+
+fn random_document(edit rng: Rng, name: Str, has_every_layer: Bool) -> Document {
+  letters = List.filled_by(rng.below(14), _ => pick(edit rng, Letter.all))
+  cuts = List.filled_by(letters.size + 1, count => samples.spell(letters[..count]).size)
+  var document = Document { name, text: samples.spell(letters) }
+  for layer in layer_names {
+    if has_every_layer or rng.chance(0.8) { document.tokens[layer] = random_tokens(edit rng, cuts) }
+    if has_every_layer or rng.chance(0.8) { document.spans[layer] = random_spans(edit rng, cuts) }
+  }
+
+  document
+}
+
+// Tokens may leave gaps, and may part a mark from its letter.
+fn random_tokens(edit rng: Rng, cuts: [Int]) -> List<Passage> {
+  var tokens = List<Passage>(), at = 0
+  while at < cuts.size - 1 {
+    next = min(at + pick(edit rng, [1, 1, 1, 2, 3]), cuts.size - 1)
+    if rng.chance(0.85) { tokens.push((cuts[at], cuts[next])) }
+    at = next
+  }
+
+  rng.shuffle(edit tokens)
+  tokens
+}
+
+fn random_spans(edit rng: Rng, cuts: [Int]) -> List<Span> {
+  List.filled_by(rng.below(cuts.size), _ => {
+    ends = rng.sample(cuts, 2).sorted()
+    Span { start: ends[0], end: ends[1], label: pick(edit rng, sample_labels) }
+  })
+}
+
+fn random_word(edit rng: Rng, corpus: [Document]) -> Text {
+  chars = corpus[rng.below(corpus.size)].text.char_list()
+  if chars.is_empty() { return "e" }
+  word = chars[rng.below(chars.size)..].first_items(pick(edit rng, [1, 1, 1, 2, 3]))
+    .map(c => "{c}")
+    .join("")
+  pick(edit rng, [unicode.nfc(word), unicode.nfd(word), word])
+}
+
+fn random_query(edit rng: Rng, corpus: [Document], depth: Int) -> Query {
+  layer = pick(edit rng, layer_names)
+  match rng.below(if depth == 0 { 4 } else { 7 }) {
+    0 => :text(random_word(edit rng, corpus))
+    1 => :spans(
+      layer,
+      if rng.chance(0.5) { none } else { rng.sample(sample_labels, rng.between(1, 2)) },
+    )
+    2 | 3 => {
+      var items = List.filled_by(rng.below(3), _ => random_item(edit rng, corpus, depth, 0))
+      required = random_item(edit rng, corpus, depth, 1)
+      items.insert(rng.below(items.size + 1), required)
+      :sequence(layer, items)
+    }
+    4 => :either(List.filled_by(2, _ => random_query(edit rng, corpus, depth - 1)))
+    else => :filtered(
+      random_query(edit rng, corpus, depth - 1),
+      random_conditions(edit rng, corpus, depth),
+    )
+  }
+}
+
+fn random_item(edit rng: Rng, corpus: [Document], depth: Int, least: Int) -> Item {
+  words: List<queries.Word> = List.filled_by(rng.between(1, 4), _ => random_word(edit rng, corpus))
+  min = least + pick(edit rng, [0, 0, 0, 1])
+  Item {
+    words: if rng.chance(0.4) { none } else { words },
+    conditions: if depth > 0 and rng.chance(0.3) {
+      random_conditions(edit rng, corpus, depth)
+    } else {
+      []
+    },
+    min,
+    max: min + rng.below(3),
+  }
+}
+
+fn random_conditions(edit rng: Rng, corpus: [Document], depth: Int) -> List<Condition> {
+  List.filled_by(pick(edit rng, [1, 1, 2]), _ => Condition {
+    is_negated: rng.chance(0.3),
+    relation: pick(edit rng, Relation.all),
+    other: random_query(edit rng, corpus, depth - 1),
+  })
+}
+
+// Tries 30 queries on a random corpus, and returns how many of them had hits.
+fn compare_with_scan(seed: u64) -> Int {
+  var rng = random.new(seed), built = Index.new(samples.tables()), answered = 0
+  corpus = List.filled_by(rng.between(1, 4), at => random_document(edit rng, "{at}", at == 0))
+  for document in corpus { built.add(document) }
+  for _ in 0..30 {
+    query = random_query(edit rng, corpus, 2)
+    var expected = List<Hit>()
+    for at, document in corpus {
+      for (start, end) in scan(document, query) { expected.push(Hit { document: at, start, end }) }
+    }
+
+    expect built.search(query) == expected
+    if not expected.is_empty() { answered += 1 }
+  }
+
+  answered
+}
+
+test "an indexed search finds just what a full scan does" (seed: u64) {
+  _ = compare_with_scan(seed)
+}
+
+test "most random queries have hits, so the comparison isn't of empty lists" {
+  expect List.filled_by(40, seed => compare_with_scan(u64(seed))).sum() > 40 * 30 / 2
+}
