@@ -1,4 +1,5 @@
 // The library's entry point: add documents to an Index, search it, and show the hits in context.
+import bytes { Bytes }
 import json
 import ./documents { Document }
 import ./layers { SpanLayer, Tokenization }
@@ -19,8 +20,10 @@ pub type Index {
   span_layers: Map<Text, SpanLayer>,
 }
 
+pub Index is Bytes { is_saved = true }
+
 // `base` is where the text starts in the shared space.
-type Entry { name: Text, text: Text, normal: NormalText, base: Size }
+data Entry { name: Text, text: Text, normal: NormalText, base: Size }
 
 // `document` counts from 0, in the order of adding. The offsets are bytes of its original text.
 pub data Hit { document: Size, start: Size, end: Size }

@@ -1,5 +1,6 @@
 // The inverted lists for one tokenization, and for one layer of spans. Offsets here count through
 // all the documents, laid end to end, and words and labels have already been normalized.
+import bytes { Bytes }
 import ./ranges { Range, RangeSet }
 import ./sequences { Slot, TokenNumbers }
 
@@ -9,6 +10,8 @@ pub type Tokenization {
   // For each word, the places in `tokens` that have it.
   postings: Map<Text, List<Size>>,
 }
+
+pub Tokenization is Bytes
 
 pub fn Tokenization.new() -> Tokenization { Tokenization { tokens: [], postings: Map() } }
 
@@ -43,6 +46,8 @@ fn Tokenization.token(self, number: Size) -> Range {
 }
 
 pub type SpanLayer { by_label: Map<Text, List<Range>> }
+
+pub SpanLayer is Bytes
 
 pub fn SpanLayer.new() -> SpanLayer { SpanLayer { by_label: Map() } }
 

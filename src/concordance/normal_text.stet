@@ -1,4 +1,5 @@
 // A normalized copy of a text, which can lead from a match back to offsets in the original.
+import bytes { Bytes }
 import ./ranges { Range }
 import ./tables { Tables }
 
@@ -8,6 +9,8 @@ pub type NormalText {
   // as the original, and each code point is a whole character.
   clusters: List<Cluster>,
 }
+
+pub NormalText is Bytes
 
 // Where one character is, in each text. Marks may have moved, so no offset inside it is kept.
 data Cluster { original: Range, normal: Range }

@@ -1,5 +1,6 @@
 // Unicode normalization from the user's tables: characters are decomposed, and then their accent
 // marks are put in order. Nothing is recomposed.
+import bytes { Bytes }
 
 pub type Tables {
   // The combining class of each mark. Any other code point has class 0.
@@ -7,6 +8,8 @@ pub type Tables {
   // Full decompositions, so none of the parts has one of its own.
   expansions: Map<Char, List<Char>>,
 }
+
+pub Tables is Bytes
 
 // A character whose decomposition never ends, because it leads back to the character itself.
 pub data CircularDecomposition { character: Char }

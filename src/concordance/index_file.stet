@@ -1,0 +1,27 @@
+// An index as the bytes of a file: a signature, a CRC-32 of the rest, and then the index. That
+// includes the texts and the tables, so a search can't be given others than those that were
+// indexed.
+import bytes
+import crc
+import ./index { Index }
+
+const signature = "concordance index\n"
+
+pub table Problem | message: Str {
+  not_an_index    | "this isn't an index file"
+  damaged         | "the index is damaged, and has to be built again"
+  unreadable      | "the index was written by a version that this one can't read"
+}
+
+pub fn encode(index: Index) -> List<u8> {
+  body = bytes.encode(index)
+  concat([signature, crc.crc32(0, body).be_bytes(), body])
+}
+
+pub fn decode(file: [u8]) -> Index fails Problem {
+  rest = file.strip_prefix(signature) else fail :not_an_index
+  checksum = rest.be32(0) else fail :damaged
+  body = rest[4..]
+  if crc.crc32(0, body) != checksum { fail :damaged }
+  bytes.try_decode<Index>(body) else fail :unreadable
+}
