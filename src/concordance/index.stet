@@ -1,6 +1,6 @@
 // The library's entry point: add documents to an Index, search it, and show the hits in context.
 import bytes { Bytes }
-import json
+import json { Json }
 import ./documents { Document }
 import ./layers { SpanLayer, Tokenization }
 import ./normal_text { NormalText }
@@ -144,7 +144,14 @@ fn Index.normal_forms(self, words: [Text]) -> List<Text> {
 }
 
 // One line of a concordance. The three pieces are consecutive parts of the original text.
-pub data Line { document: Str, start: Size, end: Size, before: Str, passage: Str, after: Str }
+pub data Line is Json {
+  document: Str,
+  start: Size,
+  end: Size,
+  before: Str,
+  passage: Str,
+  after: Str,
+}
 
 // Returns a hit of this index with up to `context` characters on each side.
 pub fn Index.line(self, hit: Hit, context: Size) -> Line {
