@@ -1,0 +1,116 @@
+#!/usr/bin/env python3
+"""Runs the built program on a large corpus, with tables for all of Unicode.
+
+Python's own NFD says what's right. The optional argument is the number of words.
+"""
+import json, os, random, subprocess, sys, time, unicodedata
+
+WORD_COUNT = int(sys.argv[1]) if len(sys.argv) > 1 else 500_000
+rng = random.Random(1)
+every_char = [chr(code) for code in range(0x110000) if not 0xD800 <= code <= 0xDFFF]
+marks = [c for c in every_char if unicodedata.combining(c)]
+composed = [c for c in every_char if unicodedata.normalize("NFD", c) != c]
+
+
+def nfd(text):
+    return unicodedata.normalize("NFD", text)
+
+
+def run(*arguments):
+    started = time.monotonic()
+    output = subprocess.run([os.environ["PROGRAM"], *arguments], check=True, stdout=subprocess.PIPE)
+    print(f"{time.monotonic() - started:6.2f} s  {ascii(arguments[:3])[:100]}")
+    return output.stdout
+
+
+def write_tables():
+    with open("tables", "w") as file:
+        print("AC00;<Hangul Syllable, First>;Lo;0;L;", file=file)
+        for c in every_char:
+            if unicodedata.combining(c) or unicodedata.decomposition(c):
+                print(f"{ord(c):X};;;{unicodedata.combining(c)};;{unicodedata.decomposition(c)}", file=file)
+
+
+def document(name, words):
+    """Joins the words with spaces. Each ten make a sentence, and `pairs` takes them two at a time."""
+    tokens, at = [], 0
+    for word in words:
+        tokens.append((at, at + len(word.encode())))
+        at = tokens[-1][1] + 1
+
+    def groups(size):
+        return [(tokens[i][0], tokens[i : i + size][-1][1]) for i in range(0, len(tokens), size)]
+
+    return {
+        "name": name,
+        "text": " ".join(words),
+        "tokens": {"words": tokens, "pairs": groups(2)},
+        "spans": {"sentence": [{"start": start, "end": end} for start, end in groups(10)]},
+    }
+
+
+def index(corpus):
+    with open("corpus", "w") as file:
+        for name, words in corpus.items():
+            print(json.dumps(document(name, words)), file=file)
+    run("index", "corpus", "--tables", "tables", "--out", "saved")
+
+
+def check(corpus, query, length, is_hit):
+    """Expects the runs of `length` words for which is_hit(position, normalized words) is true."""
+    expected = []
+    for name, words in corpus.items():
+        tokens = document(name, words)["tokens"]["words"]
+        forms = [nfd(word) for word in words]
+        for at in range(len(words) - length + 1):
+            if is_hit(at, forms[at : at + length]):
+                passage = " ".join(words[at : at + length])
+                expected.append((name, tokens[at][0], tokens[at + length - 1][1], passage))
+
+    hits = map(json.loads, run("search", "saved", query, "--format", "json").splitlines())
+    found = [(hit["document"], hit["start"], hit["end"], hit["passage"]) for hit in hits]
+    assert expected and found == expected, f"wrong hits for {query}"
+
+
+def test_every_decomposition():
+    words = ["x" + c + "".join(rng.choices(marks, k=rng.randrange(4))) for c in composed + marks]
+    corpus = {"unicode": words}
+    index(corpus)
+    for at in range(0, len(words), 2000):  # One argument can't hold them all.
+        wanted = {nfd(word) for word in words[at : at + 2000]}
+        choices = "|".join(json.dumps(word, ensure_ascii=False) for word in sorted(wanted))
+        check(corpus, f"words[{choices}]", 1, lambda _, forms: forms[0] in wanted)
+
+
+def test_large_corpus():
+    letters = "etaoinshrdlu" * 3 + "\u00e9\u1ec7\u00f1"
+    vocabulary = ["THE", "CAF\u00c9", "CAFE\u0301", "CAFE"]
+    vocabulary += ["".join(rng.choices(letters, k=rng.randint(2, 9))) for _ in range(50_000)]
+    words = rng.choices(vocabulary, [1 / (rank + 1) for rank in range(len(vocabulary))], k=WORD_COUNT)
+    half = WORD_COUNT // 2  # One half is a single document, and the other is many short ones.
+    corpus = {"long": words[:half]}
+    corpus.update((f"short {at}", words[at : at + 25]) for at in range(half, WORD_COUNT, 25))
+    index(corpus)
+
+    cafe = "CAFE\u0301"
+    check(corpus, '"CAF\\u00c9"', 1, lambda _, forms: forms == [cafe])
+    check(corpus, '"CAFE"', 1, lambda _, forms: forms == ["CAFE"])
+    check(
+        corpus,
+        'words["THE" _ "CAF\\u00c9"] within <sentence>',
+        3,
+        lambda at, forms: forms[0] == "THE" and forms[2] == cafe and at % 10 < 8,
+    )
+    check(
+        corpus,
+        'words["THE" _] not within pairs[_]',
+        2,
+        lambda at, forms: forms[0] == "THE" and at % 2 == 1,
+    )
+    count = run("search", "saved", "words[_] within pairs[_] within <sentence>", "--format", "count")
+    assert int(count) == WORD_COUNT
+
+
+write_tables()
+test_every_decomposition()
+test_large_corpus()
