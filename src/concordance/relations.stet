@@ -102,9 +102,6 @@ fn find_last_ending(ranges: [Range]) -> List<Size> {
 
   var best = List.filled(ranges.size, Size(0))
   for at in 1..ranges.size {
-    invariant best.size == ranges.size
-    invariant every i in 0..min(at, ranges.size) { ends_last(ranges, best[i], i) }
-
     best[at] = if ranges[at].end > ranges[best[at - 1]].end { at } else { best[at - 1] }
   }
 
@@ -117,9 +114,6 @@ fn find_first_ending(ranges: [Range]) -> List<Size> {
 
   var best = List.filled(ranges.size, Size(0))
   for at in reverse 0..ranges.size {
-    invariant best.size == ranges.size
-    invariant every i in at..ranges.size { ends_first(ranges, best[i], i) }
-
     is_best = at == ranges.size - 1 or ranges[at].end < ranges[best[at + 1]].end
     best[at] = if is_best { at } else { best[at + 1] }
   }

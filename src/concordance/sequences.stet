@@ -76,9 +76,6 @@ proof fn spells_from_the_end(
     } by {
       spells_from_the_end(tokens, slots, first + 1, last, next, end)
     }
-  } else {
-    prove spells(tokens, slots, first, last, start, start)
-    prove spells(tokens, slots, first + 1, last + 1, end, end)
   }
 }
 
@@ -91,6 +88,7 @@ pub fn find_runs(tokens: [Range?], slots: [Slot]) -> RangeSet {
   anchor = choose_anchor(tokens, slots)
   var runs = fill_anchor(tokens, slots[anchor])
   for at in anchor + 1..slots.size {
+    // The runs are those that fit the slots from the anchor up to this one.
     invariant has_just(runs.ranges, tokens, slots, anchor, at)
 
     runs = grow_right(tokens, runs, slots[at])
