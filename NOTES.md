@@ -11,3 +11,16 @@
 4. A word is found however its accents are encoded, as far as my tables say, and a different word isn't.
 5. The context around a hit is my own text, unchanged, and never comes from another document.
 6. A document, table, query or index file that's wrong is refused with a reason, and never spoils what I've already indexed.
+
+## Other rules
+- A hit is a passage, so spans with the same offsets are one hit, whatever their labels, and neither is strictly within the other.
+- A token is normalized alone and matched whole. It may part a mark from its letter if its tokenization says so, but an offset inside a code point is refused.
+- Where one code point decomposes into several letters, as a Korean syllable does, a text search can't match some of them. It can where the original already spells them separately.
+- Korean syllables decompose if the tables have UnicodeData.txt's `<Hangul Syllable, First>` line, or list them one by one.
+- Tables may have blank lines and `#` comments. A code point that's listed twice, or a decomposition that leads back to itself, is refused.
+- Each document needs a name of its own. The names of documents and layers are compared byte for byte, and a tokenization may share its name with a span layer.
+- A query that names a layer which no document has is refused. A document that lacks a layer just has nothing in it.
+- A span with no label has the label `""`. An unknown field in a document is refused.
+- A sequence needs one token that isn't optional, a word can't be empty, and a query can nest about 200 deep.
+- Finding no hits isn't an error.
+- `index` replaces its output whole, saves nothing if any input is wrong, and won't write over an input.
