@@ -1,30 +1,33 @@
 // Compares the index with a full scan, which tries every passage of every document against the
-// definitions in README.md. The scan normalizes with the standard library, and uses no index code.
+// definitions in README.md. The scan normalizes with a Reference, and uses no index code.
 import random { Rng }
 import unicode
 import ./documents { Document, Span }
-import ./index { Hit, Index }
+import ./index { Hit, Index, Line }
 import ./queries { Condition, Item, Query }
+import ./reference { Reference }
 import ./relations { Relation }
 import ./samples { Letter }
 
 type Passage = (Int, Int)
 
-fn scan(document: Document, query: Query) -> List<Passage> {
+fn scan(rules: Reference, document: Document, query: Query) -> List<Passage> {
   text = document.text
-  cuts = samples.character_cuts(text)
+  cuts = rules.cuts(text)
   match query {
     :text(wanted) => every_passage(text).filter(((start, end)) => {
-      cuts.has(start) and cuts.has(end) and is_among(text[start..end], [wanted])
+      cuts.has(start) and cuts.has(end) and is_among(rules, text[start..end], [wanted])
     })
-    :sequence(name, items) => scan_sequence(document, document.tokens.get(name) else [], items)
+    :sequence(name, items) =>
+      scan_sequence(rules, document, document.tokens.get(name) else [], items)
     :spans(name, labels) => {
-      spans = (document.spans.get(name) else []).filter(span => is_among(span.label, labels))
+      spans = (document.spans.get(name) else []).filter(span => is_among(rules, span.label, labels))
       every_passage(text).filter(passage => spans.any(span => (span.start, span.end) == passage))
     }
-    :filtered(subject, conditions) => meeting(document, scan(document, subject), conditions)
+    :filtered(subject, conditions) =>
+      meeting(rules, document, scan(rules, document, subject), conditions)
     :either(choices) => {
-      found = choices.flat_map(choice => scan(document, choice))
+      found = choices.flat_map(choice => scan(rules, document, choice))
       every_passage(text).filter(passage => found.has(passage))
     }
   }
@@ -39,15 +42,20 @@ fn every_passage(text: Str) -> List<Passage> {
   passages
 }
 
-fn is_among(text: Str, words: [Text]?) -> Bool {
-  (words else return true).any(word => unicode.nfd(word) == unicode.nfd(text))
+fn is_among(rules: Reference, text: Str, words: [Text]?) -> Bool {
+  (words else return true).any(word => rules.normalize(word) == rules.normalize(text))
 }
 
-fn scan_sequence(document: Document, unsorted: [Passage], items: [Item]) -> List<Passage> {
+fn scan_sequence(
+  rules: Reference,
+  document: Document,
+  unsorted: [Passage],
+  items: [Item],
+) -> List<Passage> {
   tokens = unsorted.sorted()
   allowed = items.map(item => {
-    worded = tokens.filter(((start, end)) => is_among(document.text[start..end], item.words))
-    meeting(document, worded, item.conditions)
+    worded = tokens.filter(((start, end)) => is_among(rules, document.text[start..end], item.words))
+    meeting(rules, document, worded, item.conditions)
   })
 
   var found = List<Passage>()
@@ -75,12 +83,17 @@ fn can_deal(tokens: [Passage], items: [Item], allowed: [List<Passage>]) -> Bool 
   false
 }
 
-fn meeting(document: Document, passages: [Passage], conditions: [Condition]) -> List<Passage> {
+fn meeting(
+  rules: Reference,
+  document: Document,
+  passages: [Passage],
+  conditions: [Condition],
+) -> List<Passage> {
   condition = conditions.first() else return passages
-  others = scan(document, condition.other)
+  others = scan(rules, document, condition.other)
   kept =
     passages.filter(a => others.any(b => relates(a, condition.relation, b)) != condition.is_negated)
-  meeting(document, kept, conditions[1..])
+  meeting(rules, document, kept, conditions[1..])
 }
 
 // Counts the bytes that the passages share, where the index compares their ends.
@@ -140,44 +153,55 @@ fn random_spans(edit rng: Rng, cuts: [Int]) -> List<Span> {
   })
 }
 
-fn random_word(edit rng: Rng, corpus: [Document]) -> Text {
+fn random_word(edit rng: Rng, rules: Reference, corpus: [Document]) -> Text {
   chars = corpus[rng.below(corpus.size)].text.char_list()
   if chars.is_empty() { return "e" }
   word = chars[rng.below(chars.size)..].first_items(pick(edit rng, [1, 1, 1, 2, 3]))
     .map(c => "{c}")
     .join("")
-  pick(edit rng, [unicode.nfc(word), unicode.nfd(word), word])
+  pick(edit rng, [
+    if rules is :standard { unicode.nfc(word) } else { word },
+    rules.normalize(word),
+    word,
+  ])
 }
 
-fn random_query(edit rng: Rng, corpus: [Document], depth: Int) -> Query {
+fn random_query(edit rng: Rng, rules: Reference, corpus: [Document], depth: Int) -> Query {
   layer = pick(edit rng, layer_names)
   match rng.below(if depth == 0 { 4 } else { 7 }) {
-    0 => :text(random_word(edit rng, corpus))
+    0 => :text(random_word(edit rng, rules, corpus))
     1 => :spans(
       layer,
       if rng.chance(0.5) { none } else { rng.sample(sample_labels, rng.between(1, 2)) },
     )
     2 | 3 => {
-      var items = List.filled_by(rng.below(3), _ => random_item(edit rng, corpus, depth, 0))
-      required = random_item(edit rng, corpus, depth, 1)
+      var items = List.filled_by(rng.below(3), _ => random_item(edit rng, rules, corpus, depth, 0))
+      required = random_item(edit rng, rules, corpus, depth, 1)
       items.insert(rng.below(items.size + 1), required)
       :sequence(layer, items)
     }
-    4 => :either(List.filled_by(2, _ => random_query(edit rng, corpus, depth - 1)))
+    4 => :either(List.filled_by(2, _ => random_query(edit rng, rules, corpus, depth - 1)))
     else => :filtered(
-      random_query(edit rng, corpus, depth - 1),
-      random_conditions(edit rng, corpus, depth),
+      random_query(edit rng, rules, corpus, depth - 1),
+      random_conditions(edit rng, rules, corpus, depth),
     )
   }
 }
 
-fn random_item(edit rng: Rng, corpus: [Document], depth: Int, least: Int) -> Item {
-  words: List<queries.Word> = List.filled_by(rng.between(1, 4), _ => random_word(edit rng, corpus))
+fn random_item(
+  edit rng: Rng,
+  rules: Reference,
+  corpus: [Document],
+  depth: Int,
+  least: Int,
+) -> Item {
+  words: List<queries.Word> =
+    List.filled_by(rng.between(1, 4), _ => random_word(edit rng, rules, corpus))
   min = least + pick(edit rng, [0, 0, 0, 1])
   Item {
     words: if rng.chance(0.4) { none } else { words },
     conditions: if depth > 0 and rng.chance(0.3) {
-      random_conditions(edit rng, corpus, depth)
+      random_conditions(edit rng, rules, corpus, depth)
     } else {
       []
     },
@@ -186,27 +210,53 @@ fn random_item(edit rng: Rng, corpus: [Document], depth: Int, least: Int) -> Ite
   }
 }
 
-fn random_conditions(edit rng: Rng, corpus: [Document], depth: Int) -> List<Condition> {
+fn random_conditions(
+  edit rng: Rng,
+  rules: Reference,
+  corpus: [Document],
+  depth: Int,
+) -> List<Condition> {
   List.filled_by(pick(edit rng, [1, 1, 2]), _ => Condition {
     is_negated: rng.chance(0.3),
     relation: pick(edit rng, Relation.all),
-    other: random_query(edit rng, corpus, depth - 1),
+    other: random_query(edit rng, rules, corpus, depth - 1),
   })
 }
 
+// Expects the line to reach `context` cuts to each side of the hit, or else the document's ends.
+fn check_line(rules: Reference, built: Index, corpus: [Document], hit: Hit, context: Size) {
+  document = corpus[hit.document]
+  cuts = rules.cuts(document.text)
+  first = cuts.filter(cut => cut < hit.start).last_items(context).first() else hit.start
+  last = cuts.filter(cut => cut > hit.end).first_items(context).last() else hit.end
+  expect built.line(hit, context) == Line {
+    document: document.name,
+    start: hit.start,
+    end: hit.end,
+    before: document.text[first..hit.start],
+    passage: document.text[hit.start..hit.end],
+    after: document.text[hit.end..last],
+  }
+}
+
 // Tries 30 queries on a random corpus, and returns how many of them had hits.
-fn compare_with_scan(seed: u64) -> Int {
-  var rng = random.new(seed), built = Index.new(samples.tables()), answered = 0
+fn compare_with_scan(seed: u64, has_made_up_tables: Bool) -> Int {
+  var rng = random.new(seed), answered = 0
+  rules = if has_made_up_tables { reference.made_up(edit rng) } else { Reference.standard }
+  var built = Index.new(rules.tables())
   corpus = List.filled_by(rng.between(1, 4), at => random_document(edit rng, "{at}", at == 0))
   for document in corpus { built.add(document) }
   for _ in 0..30 {
-    query = random_query(edit rng, corpus, 2)
+    query = random_query(edit rng, rules, corpus, 2)
     var expected = List<Hit>()
     for at, document in corpus {
-      for (start, end) in scan(document, query) { expected.push(Hit { document: at, start, end }) }
+      for (start, end) in scan(rules, document, query) {
+        expected.push(Hit { document: at, start, end })
+      }
     }
 
     expect built.search(query) == expected
+    if rng.choice(expected) is some(hit) { check_line(rules, built, corpus, hit, rng.below(5)) }
     if not expected.is_empty() { answered += 1 }
   }
 
@@ -214,9 +264,13 @@ fn compare_with_scan(seed: u64) -> Int {
 }
 
 test "an indexed search finds just what a full scan does" (seed: u64) {
-  _ = compare_with_scan(seed)
+  _ = compare_with_scan(seed, false)
 }
 
+test "that holds with any tables" (seed: u64) { _ = compare_with_scan(seed, true) }
+
 test "most random queries have hits, so the comparison isn't of empty lists" {
-  expect List.filled_by(40, seed => compare_with_scan(u64(seed))).sum() > 40 * 30 / 2
+  has_made_up_tables = each(false, true)
+  expect List.filled_by(40, seed => compare_with_scan(u64(seed), has_made_up_tables)).sum()
+    > 40 * 30 / 2
 }

@@ -1,4 +1,5 @@
-import unicode
+import random
+import ./reference { Reference }
 import ./samples { Letter }
 
 fn offsets(text: Str, needle: Str) -> List<(Size, Size)> {
@@ -34,18 +35,26 @@ test "matches may overlap" {
 type Letters = List<Letter> where it.size <= 12
 
 test "every passage is found just where the original has its equal" (letters: Letters) {
-  text = samples.spell(letters)
-  normal = NormalText.new(text, samples.tables())
-  cuts = samples.character_cuts(text)
+  try_every_needle(samples.spell(letters), :standard)
+}
+
+test "that holds with any tables" (seed: u64, letters: Letters) {
+  var rng = random.new(seed)
+  try_every_needle(samples.spell(letters), reference.made_up(edit rng))
+}
+
+fn try_every_needle(text: Str, rules: Reference) {
+  normal = NormalText.new(text, rules.tables())
+  cuts = rules.cuts(text)
   var places = Map<Text, List<Range>>()
   for at, start in cuts {
     for end in cuts[at + 1..] {
-      places.get_or_insert(unicode.nfd(text[start..end]), []).push(Range { start, end })
+      places.get_or_insert(rules.normalize(text[start..end]), []).push(Range { start, end })
     }
   }
 
   // The needles are cut from the normalized text anywhere, so that many split a character.
-  whole = unicode.nfd(text)
+  whole = rules.normalize(text)
   for start in 0..whole.size {
     for end in start + 1..=whole.size {
       needle = whole.slice(start, end) else continue

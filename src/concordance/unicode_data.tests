@@ -1,4 +1,6 @@
+import random
 import unicode
+import ./reference
 import ./samples
 
 test "lines from UnicodeData.txt are read as they are" {
@@ -44,4 +46,11 @@ test "a wrong line is refused, with its number" {
 test "the sample tables agree with the standard library's NFD" (letters: List<samples.Letter>) {
   text = samples.spell(letters)
   expect samples.tables().normalize(text) == unicode.nfd(text)
+}
+
+test "any tables normalize as the definition says" (seed: u64, letters: List<samples.Letter>) {
+  var rng = random.new(seed)
+  made_up = reference.made_up(edit rng)
+  text = samples.spell(letters)
+  expect made_up.tables().normalize(text) == made_up.normalize(text)
 }
