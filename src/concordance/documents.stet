@@ -28,28 +28,56 @@ BadAnnotation is Shown {
   }
 }
 
-// Fails unless every token and span cuts a passage from the text, and no two tokens of one
-// tokenization overlap.
-pub fn Document.check(self) fails BadAnnotation {
-  for layer, tokens in @tokens {
-    var previous_end = 0
-    for (start, end) in tokens.sorted() {
-      check_passage(@text, layer, start, end)
-      if start < previous_end {
-        fail BadAnnotation { layer, start, end, problem: :overlaps_token }
-      }
+// Whether the offsets cut some whole code points out of the text.
+pub spec fn is_passage(text: [u8], start: Int, end: Int) -> Bool {
+  start < end and text.is_boundary(start) and text.is_boundary(end)
+}
 
-      previous_end = end
-    }
+// Every token and span cuts a passage from the text, and no two tokens of one tokenization overlap.
+pub spec fn Document.is_valid(self) -> Bool {
+  (every _, tokens in @tokens { are_tokens(@text, tokens) }) and every _, spans in @spans {
+    every span in spans { is_passage(@text, span.start, span.end) }
   }
+}
 
+pub spec fn are_tokens(text: [u8], tokens: [(Int, Int)]) -> Bool {
+  (every token in tokens { is_passage(text, token.0, token.1) }) and every j in 0..tokens.size {
+    every i in 0..j { tokens[i].1 <= tokens[j].0 or tokens[j].1 <= tokens[i].0 }
+  }
+}
+
+pub fn Document.check(self) fails BadAnnotation {
+  claim succeeds == @is_valid()
+
+  for layer, tokens in @tokens { check_tokens(@text, layer, tokens) }
   for layer, spans in @spans {
     for span in spans { check_passage(@text, layer, span.start, span.end) }
   }
 }
 
+fn check_tokens(text: Str, layer: Str, tokens: [(Int, Int)]) fails BadAnnotation {
+  claim succeeds == are_tokens(text, tokens)
+
+  in_order = tokens.sorted()
+  prove are_tokens(text, in_order) == are_tokens(text, tokens)
+  var previous_end = 0
+  for at, (start, end) in in_order {
+    invariant are_tokens(text, in_order[..at])
+    invariant previous_end == if at == 0 { 0 } else { in_order[at - 1].1 }
+    invariant every i in 0..at { in_order[i].1 <= previous_end }
+
+    check_passage(text, layer, start, end)
+    if start < previous_end {
+      fail BadAnnotation { layer, start, end, problem: :overlaps_token }
+    }
+
+    previous_end = end
+  }
+}
+
 fn check_passage(text: Str, layer: Str, start: Int, end: Int) fails BadAnnotation {
   claim succeeds == (text.slice(start, end) is some(passage) and not passage.is_empty())
+  claim succeeds == is_passage(text, start, end)
 
   problem: Problem = if end <= start {
     :empty
