@@ -1,5 +1,7 @@
 // Unicode normalization from the user's tables: characters are decomposed, and then their accent
 // marks are put in order. Nothing is recomposed.
+part proofs/tables
+
 import bytes { Bytes }
 
 pub type Tables {
@@ -61,27 +63,103 @@ fn expand(
 
 fn Tables.class_of(self, c: Char) -> u8 { @classes.get(c) else 0 }
 
+// What normalization means, for the claims here and in other modules.
+pub spec fn Tables.normal_form(self, text: [u8]) -> [u8] {
+  encoded(@ordered(@decomposed(code_points(text))))
+}
+
+pub spec fn code_points(text: [u8]) -> [Char] {
+  utf8_chars(text)
+    .map(code => if u32.of(code) is some(n) and Char.of(n) is some(c) { c } else { ' ' })
+}
+
+pub spec fn encoded(chars: [Char]) -> [u8] { chars.flat_map(c => utf8_of(Int(c))) }
+
+pub spec fn Tables.parts_of(self, c: Char) -> [Char] {
+  if @expansions.get(c) is some(parts) { parts } else { [c] }
+}
+
+pub spec fn Tables.decomposed(self, chars: [Char]) -> [Char] { chars.flat_map(c => @parts_of(c)) }
+
+// Each mark in turn moves back past the marks of a higher class.
+pub spec fn Tables.ordered(self, chars: [Char]) -> [Char] {
+  claim result.size == chars.size
+
+  last = chars.last() else return []
+  earlier = @ordered(chars[..chars.size - 1])
+  at = @place_for(earlier, last)
+  earlier[..at] + [last] + earlier[at..]
+}
+
+spec fn Tables.place_for(self, earlier: [Char], c: Char) -> Int {
+  claim 0 <= result <= earlier.size
+  claim result == 0 or not @moves_past(c, earlier[result - 1])
+  claim every i in result..earlier.size { @moves_past(c, earlier[i]) }
+
+  (earlier.find_last_where(other => not @moves_past(c, other)) else -1) + 1
+}
+
+spec fn Tables.moves_past(self, c: Char, earlier: Char) -> Bool {
+  0 < @class_of(c) < @class_of(earlier)
+}
+
 // Two texts match if this gives the same result for both.
 pub fn Tables.normalize(self, text: Str) -> Text {
+  claim result == @normal_form(text)
+
   var chars = List<Char>()
   for c in text.chars {
+    invariant chars + @decomposed(code_points(_rest)) == @decomposed(code_points(text))
+
     if @expansions.get(c) is some(parts) { chars.extend(parts) } else { chars.push(c) }
   }
 
   @order_marks(edit chars)
   var normal = ""
-  for c in chars { normal.push_char(c) }
+  for at, c in chars {
+    invariant normal == encoded(chars[..at])
+
+    normal.push_char(c)
+  }
+
   normal
 }
 
 // Sorts each run of marks by class. Marks of one class keep their order, which has a meaning.
 fn Tables.order_marks(self, edit chars: [Char]) {
+  claim chars == @ordered(old chars)
+
   var run_start = 0
-  for at in 0..=chars.size {
+  for at in 0..chars.size + 1 {
+    invariant run_start <= at
+    invariant chars
+      == @ordered((old chars)[..min(run_start, chars.size)])
+        + (old chars)[min(run_start, chars.size)..]
+    invariant run_start == 0 or run_start > chars.size or @class_of((old chars)[run_start - 1]) == 0
+    invariant every i in run_start..at { i < chars.size and @class_of((old chars)[i]) != 0 }
+
     if at < chars.size and @class_of(chars[at]) != 0 { continue }
-    if at - run_start > 1 { chars[run_start..at].sort_by(mark => @class_of(mark)) }
+    spec marks = (old chars)[run_start..at]
+    prove chars[run_start..at] == marks
+    if at - run_start > 1 { @sort_marks(edit chars[run_start..at]) }
+    prove chars[run_start..at] == @ordered(marks)
+    proof ordered_join(self, (old chars)[..run_start], marks)
+    prove (old chars)[..at] == (old chars)[..run_start] + marks
+    prove chars == @ordered((old chars)[..at]) + (old chars)[at..]
+    prove if at < chars.size {
+      @ordered((old chars)[..at + 1]) == @ordered((old chars)[..at]) + [(old chars)[at]]
+    }
+
     run_start = at + 1
   }
+}
+
+fn Tables.sort_marks(self, edit marks: [Char]) {
+  proved require every mark in marks { @class_of(mark) != 0 }
+  claim marks == @ordered(old marks)
+
+  marks.sort_by(mark => @class_of(mark))
+  proof stable_sort_is_ordered(self, marks, old marks)
 }
 
 // A character, as a reader sees one, is a code point with the marks that follow it.
