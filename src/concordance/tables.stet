@@ -7,11 +7,18 @@ import bytes { Bytes }
 pub type Tables {
   // The combining class of each mark. Any other code point has class 0.
   classes: Map<Char, u8>,
-  // Full decompositions, so none of the parts has one of its own.
   expansions: Map<Char, List<Char>>,
 }
+  claim are_full(@expansions)
 
 pub Tables is Bytes
+
+// Each expansion has some parts, and none of those has an expansion of its own.
+spec fn are_full(expansions: Map<Char, List<Char>>) -> Bool {
+  every _, parts in expansions {
+    parts.size > 0 and every part in parts { not expansions.has(part) }
+  }
+}
 
 // A character whose decomposition never ends, because it leads back to the character itself.
 pub data CircularDecomposition { character: Char }
@@ -28,9 +35,41 @@ pub type Decomposition = List<Char> where it.size > 0
 
 // The parts of a decomposition may have decompositions of their own.
 pub fn Tables.new(take classes: Map<Char, u8>, decompositions: Map<Char, Decomposition>) -> Tables {
+  // The tables say what the user's do, and nothing else.
+  claim if succeeds {
+    every c: Char { result.class_of(c) == ((old classes).get(c) else 0) }
+  }
+
+  claim if succeeds {
+    every c: Char {
+      result.parts_of(c)
+        == if decompositions.get(c) is some(parts) { result.decomposed(parts) } else { [c] }
+    }
+  }
+
   var expansions = Map<Char, List<Char>>()
-  for c, _ in decompositions { expand(c, decompositions, edit expansions) }
+  for c, _ in decompositions {
+    invariant follows(expansions, decompositions)
+    invariant every done, _ in decompositions { _rest.has(done) or expansions.has(done) }
+
+    expand(c, decompositions, edit expansions)
+  }
+
   Tables { classes, expansions }
+}
+
+// What's true of the expansions that have been worked out so far.
+spec fn follows(
+  expansions: Map<Char, List<Char>>,
+  decompositions: Map<Char, Decomposition>,
+) -> Bool {
+  every c, full in expansions {
+    decompositions.get(c) is some(parts)
+      and (every part in parts { expansions.has(part) or not decompositions.has(part) })
+      and full == expanded(expansions, parts)
+      and full.size > 0
+      and every part in full { not decompositions.has(part) }
+  }
 }
 
 // Adds the full decomposition of `root`, after those of its parts. It keeps its own stack, since
@@ -40,8 +79,16 @@ fn expand(
   decompositions: Map<Char, Decomposition>,
   edit expansions: Map<Char, List<Char>>,
 ) {
+  proved require follows(expansions, decompositions)
+  claim if succeeds { follows(expansions, decompositions) and expansions.has(root) }
+  claim every c, _ in old expansions { expansions.has(c) }
+
   var path: List<Char> = [root], entered = Set.of([root])
   while path.last() is some(c) {
+    invariant follows(expansions, decompositions)
+    invariant expansions.has(root) or path.first() == root
+    invariant every done, _ in old expansions { expansions.has(done) }
+
     parts = decompositions.get(c) else panic("only what decomposes is put on the path")
     if parts.first_where(part => decompositions.has(part) and not expansions.has(part))
         is some(next) {
@@ -52,11 +99,17 @@ fn expand(
     }
 
     var expansion = List<Char>()
-    for part in parts {
+    for at, part in parts {
+      invariant expansion == expanded(expansions, parts[..at])
+      invariant at == 0 or expansion.size > 0
+      invariant every done in expansion { not decompositions.has(done) }
+
       if expansions.get(part) is some(full) { expansion.extend(full) } else { expansion.push(part) }
     }
 
+    spec before = expansions
     expansions[c] = expansion
+    proof one_more_follows(before, expansions, decompositions, c)
     _ = path.pop()
   }
 }
@@ -75,11 +128,17 @@ pub spec fn code_points(text: [u8]) -> [Char] {
 
 pub spec fn encoded(chars: [Char]) -> [u8] { chars.flat_map(c => utf8_of(Int(c))) }
 
-pub spec fn Tables.parts_of(self, c: Char) -> [Char] {
-  if @expansions.get(c) is some(parts) { parts } else { [c] }
+pub spec fn Tables.parts_of(self, c: Char) -> [Char] { expansion_of(@expansions, c) }
+
+pub spec fn Tables.decomposed(self, chars: [Char]) -> [Char] { expanded(@expansions, chars) }
+
+spec fn expansion_of(expansions: Map<Char, List<Char>>, c: Char) -> [Char] {
+  if expansions.get(c) is some(parts) { parts } else { [c] }
 }
 
-pub spec fn Tables.decomposed(self, chars: [Char]) -> [Char] { chars.flat_map(c => @parts_of(c)) }
+spec fn expanded(expansions: Map<Char, List<Char>>, chars: [Char]) -> [Char] {
+  chars.flat_map(c => expansion_of(expansions, c))
+}
 
 // Each mark in turn moves back past the marks of a higher class.
 pub spec fn Tables.ordered(self, chars: [Char]) -> [Char] {
@@ -160,6 +219,68 @@ fn Tables.sort_marks(self, edit marks: [Char]) {
 
   marks.sort_by(mark => @class_of(mark))
   proof stable_sort_is_ordered(self, marks, old marks)
+}
+
+// Writing a code point as its parts never changes what a text matches.
+pub proof fn decomposing_keeps_the_word(tables: Tables, before: [Char], c: Char, after: [Char]) {
+  claim tables.decomposed(before + tables.parts_of(c) + after)
+    == tables.decomposed(before + [c] + after)
+
+  decomposed_join(tables, before + tables.parts_of(c), after)
+  decomposed_join(tables, before, tables.parts_of(c))
+  decomposed_join(tables, before + [c], after)
+  decomposed_join(tables, before, [c])
+  nothing_to_decompose(tables, tables.parts_of(c))
+}
+
+// Nor does swapping two neighboring marks of different classes.
+pub proof fn swapping_keeps_the_word(
+  tables: Tables,
+  before: [Char],
+  a: Char,
+  b: Char,
+  after: [Char],
+) {
+  require tables.moves_past(a, b)
+  decreases after.size
+  claim tables.ordered(before + [a, b] + after) == tables.ordered(before + [b, a] + after)
+
+  if after.size > 0 {
+    start = after[..after.size - 1]
+    swapping_keeps_the_word(tables, before, a, b, start)
+    ordered_push(tables, before + [a, b] + start, after[start.size])
+    ordered_push(tables, before + [b, a] + start, after[start.size])
+    prove before + [a, b] + after == before + [a, b] + start + [after[start.size]]
+    prove before + [b, a] + after == before + [b, a] + start + [after[start.size]]
+  } else {
+    ordered_swap(tables, before, a, b)
+  }
+}
+
+// A different word stays different. Ordering loses and adds nothing, leaves each letter where it
+// is, and keeps the order of the marks in one class.
+pub proof fn ordering_only_moves_marks(tables: Tables, chars: [Char], class: u8) {
+  decreases chars.size
+  claim tables.ordered(chars).filter(c => tables.class_of(c) == class)
+    == chars.filter(c => tables.class_of(c) == class)
+  claim every at in 0..chars.size {
+    if tables.class_of(chars[at]) == 0 { tables.ordered(chars)[at] == chars[at] }
+  }
+
+  if chars.last() is some(last) {
+    start = chars[..chars.size - 1]
+    ordering_only_moves_marks(tables, start, class)
+    earlier = tables.ordered(start)
+    at = tables.place_for(earlier, last)
+    prove earlier == earlier[..at] + earlier[at..]
+    prove chars == start + [last]
+    filter_join(earlier[..at], earlier[at..], c => tables.class_of(c) == class)
+    filter_join(earlier[..at] + [last], earlier[at..], c => tables.class_of(c) == class)
+    filter_join(earlier[..at], [last], c => tables.class_of(c) == class)
+    if tables.class_of(last) == class {
+      filter_none(earlier[at..], c => tables.class_of(c) == class)
+    }
+  }
 }
 
 // A character, as a reader sees one, is a code point with the marks that follow it.

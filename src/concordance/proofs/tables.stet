@@ -97,3 +97,65 @@ proof fn stable_sort_is_ordered(tables: Tables, sorted: [Char], marks: [Char]) {
     (a, b) => tables.class_of(a) < tables.class_of(b),
   )
 }
+
+proof fn ordered_push(tables: Tables, chars: [Char], c: Char) {
+  spec earlier = tables.ordered(chars)
+  spec at = tables.place_for(earlier, c)
+  claim tables.ordered(chars + [c]) == earlier[..at] + [c] + earlier[at..]
+
+  prove (chars + [c])[..chars.size] == chars
+}
+
+proof fn ordered_swap(tables: Tables, before: [Char], a: Char, b: Char) {
+  require tables.moves_past(a, b)
+  claim tables.ordered(before + [a, b]) == tables.ordered(before + [b, a])
+
+  ordered_push(tables, before, a)
+  ordered_push(tables, before, b)
+  ordered_push(tables, before + [a], b)
+  ordered_push(tables, before + [b], a)
+  prove before + [a, b] == before + [a] + [b] and before + [b, a] == before + [b] + [a]
+  earlier = tables.ordered(before)
+  (at_a, at_b) = (tables.place_for(earlier, a), tables.place_for(earlier, b))
+  prove at_a <= at_b
+  prove tables.place_for(tables.ordered(before + [a]), b) == at_b + 1
+  prove tables.place_for(tables.ordered(before + [b]), a) == at_a
+}
+
+proof fn decomposed_join(tables: Tables, a: [Char], b: [Char]) {
+  claim tables.decomposed(a + b) == tables.decomposed(a) + tables.decomposed(b)
+}
+
+proof fn nothing_to_decompose(tables: Tables, chars: [Char]) {
+  require every c in chars { not tables.expansions.has(c) }
+  claim tables.decomposed(chars) == chars
+}
+
+proof fn expanded_same(a: Map<Char, List<Char>>, b: Map<Char, List<Char>>, chars: [Char]) {
+  require every c in chars { expansion_of(a, c) == expansion_of(b, c) }
+  claim expanded(a, chars) == expanded(b, chars)
+}
+
+proof fn one_more_follows(
+  before: Map<Char, List<Char>>,
+  after: Map<Char, List<Char>>,
+  decompositions: Map<Char, Decomposition>,
+  c: Char,
+) {
+  require follows(before, decompositions)
+  require every other: Char { other == c or after.get(other) == before.get(other) }
+  require decompositions.get(c) is some(parts)
+    and after.get(c) is some(full)
+    and (every part in parts { before.has(part) or not decompositions.has(part) })
+    and full == expanded(before, parts)
+    and full.size > 0
+    and every part in full { not decompositions.has(part) }
+  claim follows(after, decompositions)
+
+  prove if before.has(c) { expansion_of(before, c) == expansion_of(after, c) }
+  prove every done, parts in decompositions {
+    if after.has(done) { expanded(before, parts) == expanded(after, parts) }
+  } by {
+    expanded_same(before, after, parts)
+  }
+}
