@@ -155,10 +155,19 @@ pub data Line is Json {
 
 // Returns a hit of this index with up to `context` characters on each side.
 pub fn Index.line(self, hit: Hit, context: Size) -> Line {
+  spec text = @entries[hit.document].text.bytes
+  spec earlier = text[..hit.start]
+  spec later = text[hit.end..]
+  claim result.document == @entries[hit.document].name
   claim result.start == hit.start and result.end == hit.end
-  claim result.passage == @entries[hit.document].text[hit.start..hit.end]
-  claim @entries[hit.document].text[..hit.start].ends_with(result.before)
-  claim @entries[hit.document].text[hit.end..].starts_with(result.after)
+  claim result.passage == text[hit.start..hit.end]
+  claim earlier.ends_with(result.before) and later.starts_with(result.after)
+
+  // The context is whole characters, and is only short where the document ends.
+  claim @tables.is_cut(earlier, earlier.size - result.before.size)
+  claim @tables.is_cut(later, result.after.size)
+  claim @tables.character_count(result.before) == min(context, @tables.character_count(earlier))
+  claim @tables.character_count(result.after) == min(context, @tables.character_count(later))
 
   entry = @entries[hit.document]
   Line {

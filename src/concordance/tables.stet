@@ -284,17 +284,44 @@ pub proof fn ordering_only_moves_marks(tables: Tables, chars: [Char], class: u8)
 }
 
 // A character, as a reader sees one, is a code point with the marks that follow it.
+pub spec fn Tables.character_count(self, text: [u8]) -> Int {
+  chars = code_points(text)
+  chars.count(c => @is_starter(c)) + Int(chars.first() is some(c) and not @is_starter(c))
+}
+
+// Whether the text can be cut there without parting a mark from what it follows.
+pub spec fn Tables.is_cut(self, text: [u8], at: Int) -> Bool {
+  text.is_boundary(at)
+    and (at == 0
+      or at == text.size
+      or (code_points(text[at..]).first() is some(c) and @is_starter(c)))
+}
+
+spec fn Tables.is_starter(self, c: Char) -> Bool {
+  @parts_of(c).first() is some(first) and @class_of(first) == 0
+}
+
 fn Tables.starts_character(self, c: Char) -> Bool {
+  claim result == @is_starter(c)
+
   @class_of(if @expansions.get(c) is some([first, ..]) { first } else { c }) == 0
 }
 
 // Returns the start of the text, up to `count` characters long.
 pub fn Tables.first_characters(self, text: Str, count: Size) -> Str {
   from text
-  claim text.starts_with(result)
+  claim text.starts_with(result) and @is_cut(text, result.size)
+  claim @character_count(result) == min(count, @character_count(text))
 
   var size = 0, seen = 0
   for c in text.chars {
+    invariant text.is_boundary(size) and _rest == text.bytes[size..]
+    invariant seen == @character_count(text.bytes[..size]) and seen <= count
+
+    proof next_code_point(text, size)
+    prove c == code_points(text.bytes[size..])[0]
+    proof code_points_cut(text, size)
+    proof code_points_cut(text.bytes[..size + c.utf8_size()], size)
     if size == 0 or @starts_character(c) { seen += 1 }
     if seen > count { break }
     size += c.utf8_size()
@@ -306,13 +333,27 @@ pub fn Tables.first_characters(self, text: Str, count: Size) -> Str {
 // Returns the end of the text, up to `count` characters long.
 pub fn Tables.last_characters(self, text: Str, count: Size) -> Str {
   from text
-  claim text.ends_with(result)
+  claim text.ends_with(result) and @is_cut(text, text.size - result.size)
+  claim @character_count(result) == min(count, @character_count(text))
 
   var rest = text, seen = 0
   while seen < count and rest.next_back() is some(c) {
+    invariant text.is_boundary(rest.size) and rest == text.bytes[..rest.size]
+    invariant seen == code_points(text.bytes[rest.size..]).count(later => @is_starter(later))
+      and seen <= count
+    invariant seen < count
+      or rest.size == text.size
+      or (code_points(text.bytes[rest.size..]).first() is some(first) and @is_starter(first))
+
+    proof next_code_point(text, rest.size)
+    prove c == code_points(text.bytes[rest.size..])[0]
     if @starts_character(c) { seen += 1 }
   }
 
+  proof code_points_cut(text, rest.size)
+  prove code_points(text).count(c => @is_starter(c)) >= seen
+  prove if rest.size > 0 { @character_count(text.bytes[rest.size..]) == count }
+  prove if rest.size == 0 { @character_count(text) <= count }
   text[rest.size..]
 }
 

@@ -159,3 +159,28 @@ proof fn one_more_follows(
     expanded_same(before, after, parts)
   }
 }
+
+pub proof fn code_points_cut(text: [u8], at: Int) {
+  require is_utf8(text), text.is_boundary(at)
+  claim is_utf8(text[..at]) and is_utf8(text[at..])
+  claim code_points(text) == code_points(text[..at]) + code_points(text[at..])
+  claim code_points(text[..at]).is_empty() == (at == 0)
+  claim code_points(text[at..]).is_empty() == (at == text.size)
+
+  utf8_chars_cut(text, at)
+}
+
+proof fn next_code_point(text: [u8], at: Int) {
+  require is_utf8(text), text.is_boundary(at), at < text.size
+
+  spec end = at + utf8_width(text[at])
+  claim text.is_boundary(end) and utf8_whole(text, at)
+  claim code_points(text[at..]).first() is some(c)
+    and Int(c) == utf8_point(text, at)
+    and c.utf8_size() == end - at
+    and code_points(text[at..end]) == [c]
+    and code_points(text[at..]) == [c] + code_points(text[end..])
+
+  utf8_chars_cut(text, at)
+  utf8_rest(text[at..])
+}
