@@ -1,7 +1,12 @@
 // A normalized copy of a text, which can lead from a match back to offsets in the original.
+part proofs/normal_text
+
 import bytes { Bytes }
 import ./ranges { Range }
-import ./tables { Tables }
+import ./tables {
+  Tables, code_points_cut, cut_of_part, has_characters, normal_form_cut, normal_form_is_text,
+  one_character_has_no_cut,
+}
 
 pub type NormalText {
   normal: Text,
@@ -15,20 +20,50 @@ pub NormalText is Bytes
 // Where one character is, in each text. Marks may have moved, so no offset inside it is kept.
 data Cluster { original: Range, normal: Range }
 
+// What a text search means: the offsets cut whole characters, which normalize to the needle.
+pub spec fn is_match(tables: Tables, original: [u8], start: Int, end: Int, needle: [u8]) -> Bool {
+  start < end
+    and tables.is_cut(original, start)
+    and tables.is_cut(original, end)
+    and tables.normal_form(original[start..end]) == needle
+}
+
+// Whether this is the copy of that text.
+pub spec fn NormalText.mirrors(self, original: [u8], tables: Tables) -> Bool {
+  opaque
+  is_utf8(original) and mirrors_up_to(@normal, @clusters, tables, original, original.size)
+}
+
 pub fn NormalText.new(original: Str, tables: Tables) -> NormalText {
+  claim result.mirrors(original, tables)
+
   var normal = "", clusters = List<Cluster>(), start = 0
   while start < original.size {
+    invariant mirrors_up_to(normal, clusters, tables, original, start)
+
     character = tables.first_characters(original[start..], 1)
     end = start + character.size
+    proof next_character(tables, original, start, end)
+    prove character == original.bytes[start..end]
     if tables.is_simple(character) {
+      proof add_simple(normal, clusters, tables, original, start, end)
       normal.add(character)
     } else {
       normal_start = normal.size
+      spec (normal_before, clusters_before) = (normal.bytes, clusters)
       normal.add(tables.normalize(character))
       clusters.push(Cluster {
         original: Range { start, end },
         normal: Range { start: normal_start, end: normal.size },
       })
+
+      proof add_cluster(
+        normal_before,
+        clusters_before,
+        tables,
+        original,
+        clusters[clusters.size - 1],
+      )
     }
 
     start = end
@@ -42,9 +77,28 @@ pub type Needle = Text where it.size > 0
 // Returns each passage of the original that normalizes to `needle`, including those that overlap. A
 // match that starts or ends partway through a character is left out, since no offsets could cut it.
 pub fn NormalText.find(self, needle: Needle) -> List<Range> {
+  claim every original: Text, tables: Tables, range: Range {
+    if @mirrors(original, tables) {
+      result.has(range) == is_match(tables, original, range.start, range.end, needle)
+    }
+  } by {
+    leads_to_matches(self, tables, original, needle, range)
+  }
+
   var found = List<Range>(), next = 0
   while @normal.bytes[next..].find_bytes(needle) is some(distance) {
+    invariant if are_in_order(@clusters) {
+      every range: Range {
+        found.has(range) == any earlier in 0..next { @leads_to(needle, earlier, range) }
+      }
+    }
+
     at = next + distance
+    prove every skipped in next..at { not appears_at(@normal, needle, skipped) } by {
+      appears_in_rest(@normal, needle, next, skipped)
+    }
+
+    proof appears_in_rest(@normal, needle, next, at)
     if @original_offset(at) is some(start) and @original_offset(at + needle.size) is some(end) {
       found.push(Range { start, end })
     }
@@ -52,12 +106,19 @@ pub fn NormalText.find(self, needle: Needle) -> List<Range> {
     next = at + 1
   }
 
+  prove every later in next..@normal.size { not appears_at(@normal, needle, later) } by {
+    appears_in_rest(@normal, needle, next, later)
+  }
+
   found
 }
 
 // Returns none for an offset that's inside a character.
 fn NormalText.original_offset(self, offset: Size) -> Size? {
+  claim if are_in_order(@clusters) { result == offset_in_original(@clusters, offset) }
+
   count = @clusters.partition_point(cluster => cluster.normal.start < offset)
+  proof if are_in_order(@clusters) { later_clusters_are_ignored(@clusters, count, offset) }
   last = @clusters[..count].last() else return offset
   if offset < last.normal.end { none } else { last.original.end + (offset - last.normal.end) }
 }

@@ -359,6 +359,12 @@ pub fn Tables.last_characters(self, text: Str, count: Size) -> Str {
 
 // Whether the text is a single code point that normalization leaves alone.
 pub fn Tables.is_simple(self, text: Str) -> Bool {
+  claim if result {
+    @normal_form(text) == text and every at in 1..text.size { not text.is_boundary(at) }
+  }
+
+  proof if text.size > 0 { next_code_point(text, 0) }
+  proof if code_points(text) is [c] and not @expansions.has(c) { one_code_point(self, text, c) }
   var rest = text
   rest.next_char() is some(c) and rest.is_empty() and not @expansions.has(c)
 }

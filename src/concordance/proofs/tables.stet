@@ -184,3 +184,83 @@ proof fn next_code_point(text: [u8], at: Int) {
   utf8_chars_cut(text, at)
   utf8_rest(text[at..])
 }
+
+// Each side of a cut is normalized by itself.
+pub proof fn normal_form_cut(tables: Tables, text: [u8], at: Int) {
+  require is_utf8(text), tables.is_cut(text, at)
+  claim tables.normal_form(text) == tables.normal_form(text[..at]) + tables.normal_form(text[at..])
+
+  code_points_cut(text, at)
+  (a, b) = (code_points(text[..at]), code_points(text[at..]))
+  decomposed_join(tables, a, b)
+  if b.size > 0 {
+    decomposed_join(tables, [b[0]], b[1..])
+    prove b == [b[0]] + b[1..]
+  }
+
+  ordered_join(tables, tables.decomposed(a), tables.decomposed(b))
+  encoded_join(tables.ordered(tables.decomposed(a)), tables.ordered(tables.decomposed(b)))
+}
+
+proof fn encoded_join(a: [Char], b: [Char]) { claim encoded(a + b) == encoded(a) + encoded(b) }
+
+proof fn encoded_is_text(chars: [Char]) {
+  decreases chars.size
+  claim is_utf8(encoded(chars)) and encoded(chars).size >= chars.size
+
+  if chars.last() is some(last) {
+    encoded_is_text(chars[..chars.size - 1])
+    utf8_push(encoded(chars[..chars.size - 1]), Int(last))
+  }
+}
+
+pub proof fn normal_form_is_text(tables: Tables, text: [u8]) {
+  require is_utf8(text)
+  claim is_utf8(tables.normal_form(text))
+  claim tables.normal_form(text).is_empty() == text.is_empty()
+
+  code_points_cut(text, 0)
+  chars = code_points(text)
+  encoded_is_text(tables.ordered(tables.decomposed(chars)))
+  if chars.size > 0 {
+    decomposed_join(tables, [chars[0]], chars[1..])
+    prove chars == [chars[0]] + chars[1..]
+  }
+}
+
+// A cut inside a part of the text is a cut of the whole.
+pub proof fn cut_of_part(tables: Tables, text: [u8], start: Int, end: Int, at: Int) {
+  require is_utf8(text), text.is_boundary(start), text.is_boundary(end), start < at < end
+  claim tables.is_cut(text[start..end], at - start) == tables.is_cut(text, at)
+
+  if text.is_boundary(at) {
+    code_points_cut(text, at)
+    code_points_cut(text[at..], end - at)
+    prove text[start..end][at - start..] == text[at..][..end - at]
+  }
+}
+
+pub proof fn one_character_has_no_cut(tables: Tables, text: [u8], at: Int) {
+  require is_utf8(text), tables.character_count(text) == 1, 0 < at < text.size
+  claim not tables.is_cut(text, at)
+
+  if text.is_boundary(at) { code_points_cut(text, at) }
+}
+
+pub proof fn has_characters(tables: Tables, text: [u8]) {
+  require is_utf8(text)
+  claim (tables.character_count(text) > 0) == (text.size > 0)
+
+  code_points_cut(text, 0)
+}
+
+proof fn one_code_point(tables: Tables, text: [u8], c: Char) {
+  require is_utf8(text), code_points(text) == [c], not tables.expansions.has(c)
+  claim tables.normal_form(text) == text
+
+  utf8_one(Int(c))
+  prove utf8_chars(text) == [Int(c)] by { next_code_point(text, 0) }
+  utf8_back(text, utf8_of(Int(c)))
+  prove tables.decomposed([c]) == [c]
+  prove tables.ordered([c]) == [c]
+}
