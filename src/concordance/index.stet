@@ -1,7 +1,9 @@
 // The library's entry point: add documents to an Index, search it, and show the hits in context.
 import bytes { Bytes }
 import json { Json }
+import parallel
 import ./documents { Document }
+import ./entries { Entry }
 import ./layers { SpanLayer, Tokenization }
 import ./normal_text { NormalText }
 import ./queries { Condition, Item, Query }
@@ -10,20 +12,25 @@ import ./relations { Filter }
 import ./sequences { Slot }
 import ./tables { Tables }
 
-// The documents are laid end to end in one space of offsets, so that each layer needs just one
-// inverted list for all of them. Passages of different documents then never relate.
 pub type Index {
+  pub readonly contents: Contents,
+  // These follow from the entries. They aren't saved, so no file can make them disagree.
+  names: Set<Text>,
+  normals: List<NormalText>,
+}
+
+// The part of an index that's saved.
+pub type Contents {
   tables: Tables,
   entries: List<Entry>,
-  names: Set<Text>,
   tokenizations: Map<Text, Tokenization>,
   span_layers: Map<Text, SpanLayer>,
 }
 
-pub Index is Bytes { is_saved = true }
-
-// `base` is where the text starts in the shared space.
-data Entry { name: Text, text: Text, normal: NormalText, base: Size }
+pub Contents is Bytes {
+  is_saved = true
+  removed = ["names"]
+}
 
 // `document` counts from 0, in the order of adding. The offsets are bytes of its original text.
 pub data Hit { document: Size, start: Size, end: Size }
@@ -47,7 +54,20 @@ UnknownLayer is Shown {
 }
 
 pub fn Index.new(take tables: Tables) -> Index {
-  Index { tables, entries: [], names: Set(), tokenizations: Map(), span_layers: Map() }
+  contents = Contents { tables, entries: [], tokenizations: Map(), span_layers: Map() }
+  Index { contents, names: Set(), normals: [] }
+}
+
+// Returns none if the contents disagree with each other, as only those from a file can.
+pub fn Index.restore(take contents: Contents) -> Index? {
+  var names = Set<Text>()
+  for entry in contents.entries {
+    if not names.add(entry.name) { return none }
+  }
+
+  if not entries.check(contents.entries) { return none }
+  normals = parallel.map(contents.entries, entry => NormalText.new(entry.text, contents.tables))
+  Index { contents, names, normals }
 }
 
 pub fn Index.add(edit self, document: Document) {
@@ -57,11 +77,11 @@ pub fn Index.add(edit self, document: Document) {
   if @names.has(document.name) { fail RepeatedName { name: document.name } }
   document.check()
 
-  base = if @entries.last() is some(last) { last.base + last.text.size } else { 0 }
+  base = entries.next_base(@contents.entries)
   for name, tokens in document.tokens {
-    edit tokenization = @tokenizations.get_or_insert(name, Tokenization.new())
+    edit tokenization = @contents.tokenizations.get_or_insert(name, Tokenization.new())
     for (start, end) in tokens.sorted() {
-      word = @tables.normalize(document.text[start..end])
+      word = @contents.tables.normalize(document.text[start..end])
       tokenization.add(Range { start: base + start, end: base + end }, word)
     }
 
@@ -69,17 +89,17 @@ pub fn Index.add(edit self, document: Document) {
   }
 
   for name, spans in document.spans {
-    edit layer = @span_layers.get_or_insert(name, SpanLayer.new())
+    edit layer = @contents.span_layers.get_or_insert(name, SpanLayer.new())
     for span in spans {
       layer.add(
         Range { start: base + span.start, end: base + span.end },
-        @tables.normalize(span.label),
+        @contents.tables.normalize(span.label),
       )
     }
   }
 
-  normal = NormalText.new(document.text, @tables)
-  @entries.push(Entry { name: document.name, text: document.text, normal, base })
+  @contents.entries.push(Entry { name: document.name, text: document.text, base })
+  @normals.push(NormalText.new(document.text, @contents.tables))
   @names.add(document.name)
 }
 
@@ -89,8 +109,8 @@ pub fn Index.search(self, query: Query) -> List<Hit> fails UnknownLayer {
 }
 
 fn Index.locate(self, range: Range) -> Hit {
-  document = @entries.partition_point(entry => entry.base <= range.start) - 1
-  base = @entries[document].base
+  document = @contents.entries.partition_point(entry => entry.base <= range.start) - 1
+  base = @contents.entries[document].base
   Hit { document, start: range.start - base, end: range.end - base }
 }
 
@@ -98,11 +118,11 @@ fn Index.find(self, query: Query) -> RangeSet fails UnknownLayer {
   match query {
     :text(text) => @find_text(text)
     :sequence(name, items) => {
-      tokenization = @tokenizations.get(name) else fail :tokenization(name)
+      tokenization = @contents.tokenizations.get(name) else fail :tokenization(name)
       tokenization.find(items.map(item => @slot_for(item, tokenization)))
     }
     :spans(name, wanted) => {
-      layer = @span_layers.get(name) else fail :spans(name)
+      layer = @contents.span_layers.get(name) else fail :spans(name)
       if wanted is some(labels) { layer.labeled(@normal_forms(labels)) } else { layer.all() }
     }
     :filtered(subject, conditions) => {
@@ -115,10 +135,10 @@ fn Index.find(self, query: Query) -> RangeSet fails UnknownLayer {
 }
 
 fn Index.find_text(self, text: Str) -> RangeSet {
-  needle = @tables.normalize(text)
+  needle = @contents.tables.normalize(text)
   var found = List<Range>()
-  for entry in @entries {
-    for range in entry.normal.find(needle) {
+  for at, entry in @contents.entries {
+    for range in @normals[at].find(needle) {
       found.push(Range { start: entry.base + range.start, end: entry.base + range.end })
     }
   }
@@ -140,7 +160,7 @@ fn Index.filter_for(self, condition: Condition) -> Filter fails UnknownLayer {
 }
 
 fn Index.normal_forms(self, words: [Text]) -> List<Text> {
-  words.map(word => @tables.normalize(word))
+  words.map(word => @contents.tables.normalize(word))
 }
 
 // One line of a concordance. The three pieces are consecutive parts of the original text.
@@ -155,27 +175,29 @@ pub data Line is Json {
 
 // Returns a hit of this index with up to `context` characters on each side.
 pub fn Index.line(self, hit: Hit, context: Size) -> Line {
-  spec text = @entries[hit.document].text.bytes
+  spec text = @contents.entries[hit.document].text.bytes
   spec earlier = text[..hit.start]
   spec later = text[hit.end..]
-  claim result.document == @entries[hit.document].name
+  claim result.document == @contents.entries[hit.document].name
   claim result.start == hit.start and result.end == hit.end
   claim result.passage == text[hit.start..hit.end]
   claim earlier.ends_with(result.before) and later.starts_with(result.after)
 
   // The context is whole characters, and is only short where the document ends.
-  claim @tables.is_cut(earlier, earlier.size - result.before.size)
-  claim @tables.is_cut(later, result.after.size)
-  claim @tables.character_count(result.before) == min(context, @tables.character_count(earlier))
-  claim @tables.character_count(result.after) == min(context, @tables.character_count(later))
+  claim @contents.tables.is_cut(earlier, earlier.size - result.before.size)
+  claim @contents.tables.is_cut(later, result.after.size)
+  claim @contents.tables.character_count(result.before)
+    == min(context, @contents.tables.character_count(earlier))
+  claim @contents.tables.character_count(result.after)
+    == min(context, @contents.tables.character_count(later))
 
-  entry = @entries[hit.document]
+  entry = @contents.entries[hit.document]
   Line {
     document: entry.name,
     start: hit.start,
     end: hit.end,
-    before: @tables.last_characters(entry.text[..hit.start], context),
+    before: @contents.tables.last_characters(entry.text[..hit.start], context),
     passage: entry.text[hit.start..hit.end],
-    after: @tables.first_characters(entry.text[hit.end..], context),
+    after: @contents.tables.first_characters(entry.text[hit.end..], context),
   }
 }

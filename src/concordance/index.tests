@@ -102,3 +102,15 @@ test "a refused document changes nothing" {
 test "the deepest query that parses can be searched" {
   expect passages("fine[(_ within ".repeat(199) + "<name>" + ")]".repeat(199)) == ["New", "York"]
 }
+
+test "contents with a repeated name, or a text out of place, aren't restored" {
+  var contents = corpus().contents
+  expect Index.restore(contents) == corpus()
+  match each(0..3) {
+    0 => contents.entries[2].name = "news"
+    1 => contents.entries[0].base = 1
+    else => contents.entries[2].base -= 1
+  }
+
+  expect Index.restore(contents) is none
+}

@@ -3,18 +3,19 @@
 // indexed.
 import bytes
 import crc
-import ./index { Index }
+import ./index { Contents, Index }
 
 const signature = "concordance index\n"
 
 pub table Problem | message: Str {
   not_an_index    | "this isn't an index file"
   damaged         | "the index is damaged, and has to be built again"
+  inconsistent    | "the index's parts disagree, so it has to be built again"
   unreadable      | "the index was written by a version that this one can't read"
 }
 
 pub fn encode(index: Index) -> List<u8> {
-  body = bytes.encode(index)
+  body = bytes.encode(index.contents)
   concat([signature, crc.crc32(0, body).be_bytes(), body])
 }
 
@@ -23,5 +24,6 @@ pub fn decode(file: [u8]) -> Index fails Problem {
   checksum = rest.be32(0) else fail :damaged
   body = rest[4..]
   if crc.crc32(0, body) != checksum { fail :damaged }
-  bytes.try_decode<Index>(body) else fail :unreadable
+  contents = bytes.try_decode<Contents>(body) else fail :unreadable
+  Index.restore(contents) else fail :inconsistent
 }

@@ -33,3 +33,8 @@ test "a file that's cut short, or has any byte changed, is refused" {
 test "a whole file that holds something else is refused" {
   expect decode(concat([signature, crc.crc32(0, "x").be_bytes(), "x"])) fails :unreadable
 }
+
+// That layout also held the set of names, and the normalized copy of each text.
+const first_layout: [u8] = embed "golden/first_layout.index"
+
+test "a file from the first version is still read" { expect decode(first_layout) == sample_index() }

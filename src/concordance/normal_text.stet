@@ -1,7 +1,6 @@
 // A normalized copy of a text, which can lead from a match back to offsets in the original.
 part proofs/normal_text
 
-import bytes { Bytes }
 import ./ranges { Range }
 import ./tables {
   Tables, code_points_cut, cut_of_part, has_characters, normal_form_cut, normal_form_is_text,
@@ -14,8 +13,6 @@ pub type NormalText {
   // as the original, and each code point is a whole character.
   clusters: List<Cluster>,
 }
-
-pub NormalText is Bytes
 
 // Where one character is, in each text. Marks may have moved, so no offset inside it is kept.
 data Cluster { original: Range, normal: Range }
