@@ -8,10 +8,41 @@ pub type Tables {
   // The combining class of each mark. Any other code point has class 0.
   classes: Map<Char, u8>,
   expansions: Map<Char, List<Char>>,
+  // By code point, whether either Map has it. Most aren't there, and this is quicker to ask.
+  listed: List<Bool>,
 }
   claim are_full(@expansions)
+  claim every c, _ in @classes { @listed.get(Int(c)) == true }
+  claim every c, _ in @expansions { @listed.get(Int(c)) == true }
 
-pub Tables is Bytes
+type SavedTables { classes: Map<Char, u8>, expansions: Map<Char, List<Char>> }
+  claim are_full(@expansions)
+
+pub SavedTables is Bytes
+
+pub Tables is StandIn {
+  fn stand_in(self) -> SavedTables { SavedTables { classes: @classes, expansions: @expansions } }
+
+  fn from_stand_in(take saved: SavedTables) -> Tables? {
+    Tables.of(saved.classes, saved.expansions)
+  }
+}
+
+fn Tables.of(take classes: Map<Char, u8>, take expansions: Map<Char, List<Char>>) -> Tables {
+  proved require are_full(expansions)
+  claim identical(result.classes, old classes) and identical(result.expansions, old expansions)
+
+  var listed = List<Bool>()
+  keys = classes.keys() + expansions.keys()
+  for at, c in keys {
+    invariant every done in keys[..at] { listed.get(Int(done)) == true }
+
+    listed.grow_to(Int(c) + 1, false)
+    listed[Int(c)] = true
+  }
+
+  Tables { classes, expansions, listed }
+}
 
 // Each expansion has some parts, and none of those has an expansion of its own.
 spec fn are_full(expansions: Map<Char, List<Char>>) -> Bool {
@@ -55,7 +86,7 @@ pub fn Tables.new(take classes: Map<Char, u8>, decompositions: Map<Char, Decompo
     expand(c, decompositions, edit expansions)
   }
 
-  Tables { classes, expansions }
+  Tables.of(classes, expansions)
 }
 
 // What's true of the expansions that have been worked out so far.
@@ -114,7 +145,13 @@ fn expand(
   }
 }
 
-fn Tables.class_of(self, c: Char) -> u8 { @classes.get(c) else 0 }
+fn Tables.is_listed(self, c: Char) -> Bool { @listed.get(Int(c)) == true }
+
+fn Tables.class_of(self, c: Char) -> u8 {
+  claim result == (@classes.get(c) else 0)
+
+  if @is_listed(c) { @classes.get(c) else 0 } else { 0 }
+}
 
 // What normalization means, for the claims here and in other modules.
 pub spec fn Tables.normal_form(self, text: [u8]) -> [u8] {
@@ -167,14 +204,20 @@ pub fn Tables.normalize(self, text: Str) -> Text {
   claim result == @normal_form(text)
 
   var chars = List<Char>()
+  chars.reserve(text.size)
   for c in text.chars {
     invariant chars + @decomposed(code_points(_rest)) == @decomposed(code_points(text))
 
-    if @expansions.get(c) is some(parts) { chars.extend(parts) } else { chars.push(c) }
+    if @is_listed(c) and @expansions.get(c) is some(parts) {
+      chars.extend(parts)
+    } else {
+      chars.push(c)
+    }
   }
 
   @order_marks(edit chars)
   var normal = ""
+  normal.reserve(text.size + chars.size)
   for at, c in chars {
     invariant normal == encoded(chars[..at])
 
@@ -304,7 +347,8 @@ spec fn Tables.is_starter(self, c: Char) -> Bool {
 fn Tables.starts_character(self, c: Char) -> Bool {
   claim result == @is_starter(c)
 
-  @class_of(if @expansions.get(c) is some([first, ..]) { first } else { c }) == 0
+  not @is_listed(c)
+    or @class_of(if @expansions.get(c) is some([first, ..]) { first } else { c }) == 0
 }
 
 // Returns the start of the text, up to `count` characters long.
@@ -366,5 +410,5 @@ pub fn Tables.is_simple(self, text: Str) -> Bool {
   proof if text.size > 0 { next_code_point(text, 0) }
   proof if code_points(text) is [c] and not @expansions.has(c) { one_code_point(self, text, c) }
   var rest = text
-  rest.next_char() is some(c) and rest.is_empty() and not @expansions.has(c)
+  rest.next_char() is some(c) and rest.is_empty() and not (@is_listed(c) and @expansions.has(c))
 }

@@ -46,3 +46,14 @@ test "characters are counted with their marks" {
   expect [0, 1, 2, 3, 4].map(count => "{tables.last_characters(text, count)}")
     == ["", "\u{e9}", "a\u{341}\u{323}\u{e9}", text, text]
 }
+
+test "saved tables whose decompositions are empty or unfinished aren't read" {
+  good = with_decompositions([('a', "b"), ('c', "d")])
+  saved = bytes.encode(good)
+  expect bytes.try_decode<Tables>(saved) == good
+
+  // A list of one letter is saved as the byte 65, and then the letter.
+  expect bytes.try_decode<Tables>(saved.replace([65, 'b'], [65, 'x'])) is not none
+  expect bytes.try_decode<Tables>(saved.replace([65, 'b'], [65, 'c'])) is none
+  expect bytes.try_decode<Tables>(saved.replace([65, 'b'], [64])) is none
+}
