@@ -3,7 +3,7 @@ import bytes { Bytes }
 import json { Json }
 import parallel
 import ./documents { Document }
-import ./entries { Entry }
+import ./entries { Entry, are_end_to_end, check_bases, end_of, next_base }
 import ./layers { SpanLayer, Tokenization }
 import ./normal_text { NormalText }
 import ./queries { Condition, Item, Query }
@@ -18,6 +18,11 @@ pub type Index {
   names: Set<Text>,
   normals: List<NormalText>,
 }
+  claim @contents.is_sound()
+  claim every name: Text { @names.has(name) == has_name(@contents.entries, name) }
+  claim have_own_names(@contents.entries)
+  claim @normals.size == @contents.entries.size
+    and every at, entry in @contents.entries { @normals[at].mirrors(entry.text, @contents.tables) }
 
 // The part of an index that's saved.
 pub type Contents {
@@ -30,6 +35,19 @@ pub type Contents {
 pub Contents is Bytes {
   is_saved = true
   removed = ["names"]
+}
+
+// The parts agree with each other.
+spec fn Contents.is_sound(self) -> Bool {
+  are_end_to_end(@entries) and every _, layer in @span_layers { layer.fits(@entries) }
+}
+
+spec fn has_name(entries: [Entry], name: Text) -> Bool {
+  any entry in entries { entry.name == name }
+}
+
+spec fn have_own_names(entries: [Entry]) -> Bool {
+  every at, entry in entries { not has_name(entries[..at], entry.name) }
 }
 
 // `document` counts from 0, in the order of adding. The offsets are bytes of its original text.
@@ -60,47 +78,122 @@ pub fn Index.new(take tables: Tables) -> Index {
 
 // Returns none if the contents disagree with each other, as only those from a file can.
 pub fn Index.restore(take contents: Contents) -> Index? {
+  claim (result is not none)
+    == ((old contents).is_sound() and have_own_names((old contents).entries))
+  claim if result is some(index) { identical(index.contents, old contents) }
+
   var names = Set<Text>()
-  for entry in contents.entries {
+  for at, entry in contents.entries {
+    invariant every name: Text { names.has(name) == has_name(contents.entries[..at], name) }
+    invariant have_own_names(contents.entries[..at])
+
     if not names.add(entry.name) { return none }
   }
 
-  if not entries.check(contents.entries) { return none }
+  if not contents.check() { return none }
   normals = parallel.map(contents.entries, entry => NormalText.new(entry.text, contents.tables))
   Index { contents, names, normals }
 }
 
+fn Contents.check(self) -> Bool {
+  claim result == @is_sound()
+
+  check_bases(@entries) and @span_layers.all((_, layer) => layer.check(@entries))
+}
+
 pub fn Index.add(edit self, document: Document) {
+  spec before = old @contents
+  claim succeeds == (document.is_valid() and not has_name(before.entries, document.name))
+
   // A document that's refused leaves the index as it was.
   claim if fails { identical(self, old self) }
+
+  // Otherwise the index gains just that document.
+  claim if succeeds { @contents.gains(before, document) }
 
   if @names.has(document.name) { fail RepeatedName { name: document.name } }
   document.check()
 
-  base = entries.next_base(@contents.entries)
+  normal = NormalText.new(document.text, @contents.tables)
+  @contents.add(document)
+  @normals.push(normal)
+  @names.add(document.name)
+}
+
+// Whether these are the earlier contents, with the document after them and nothing else changed.
+spec fn Contents.gains(self, before: Contents, document: Document) -> Bool {
+  base = end_of(before.entries)
+  identical(@tables, before.tables)
+    and @entries.last() is some(entry)
+    and @entries == before.entries + [entry]
+    and entry.name == document.name
+    and entry.text == document.text
+    and entry.base == base
+    and gains_spans(@span_layers, before.span_layers, document, base, @tables)
+}
+
+spec fn gains_spans(
+  layers: Map<Text, SpanLayer>,
+  before: Map<Text, SpanLayer>,
+  document: Document,
+  base: Int,
+  tables: Tables,
+) -> Bool {
+  every name: Text {
+    if document.spans.get(name) is some(spans) {
+      layers.get(name) is some(layer) and layer.gains(before.get(name), spans, base, tables)
+    } else {
+      identical(layers.get(name), before.get(name))
+    }
+  }
+}
+
+fn Contents.add(edit self, document: Document) {
+  proved require @is_sound() and document.is_valid()
+  claim @is_sound() and @gains(old self, document)
+
+  base = next_base(@entries)
+  @entries.push(Entry { name: document.name, text: document.text, base })
   for name, tokens in document.tokens {
-    edit tokenization = @contents.tokenizations.get_or_insert(name, Tokenization.new())
+    edit tokenization = @tokenizations.get_or_insert(name, Tokenization.new())
     for (start, end) in tokens.sorted() {
-      word = @contents.tables.normalize(document.text[start..end])
+      word = @tables.normalize(document.text[start..end])
       tokenization.add(Range { start: base + start, end: base + end }, word)
     }
 
     tokenization.end_document()
   }
 
-  for name, spans in document.spans {
-    edit layer = @contents.span_layers.get_or_insert(name, SpanLayer.new())
-    for span in spans {
-      layer.add(
-        Range { start: base + span.start, end: base + span.end },
-        @contents.tables.normalize(span.label),
-      )
-    }
-  }
+  add_spans(edit @span_layers, @entries, document, @tables)
+}
 
-  @contents.entries.push(Entry { name: document.name, text: document.text, base })
-  @normals.push(NormalText.new(document.text, @contents.tables))
-  @names.add(document.name)
+fn add_spans(
+  edit layers: Map<Text, SpanLayer>,
+  entries: [Entry],
+  document: Document,
+  tables: Tables,
+) {
+  proved require document.is_valid()
+    and entries.last() is some(entry)
+    and entry.text == document.text
+  proved require every _, layer in layers { layer.fits(entries) }
+  spec base = entries[entries.size - 1].base
+  claim every _, layer in layers { layer.fits(entries) }
+  claim gains_spans(layers, old layers, document, base, tables)
+
+  for name, spans in document.spans {
+    invariant every _, layer in layers { layer.fits(entries) }
+    invariant every other: Text {
+      if document.spans.get(other) is some(given) and not _rest.has(other) {
+        layers.get(other) is some(layer)
+          and layer.gains((old layers).get(other), given, base, tables)
+      } else {
+        identical(layers.get(other), (old layers).get(other))
+      }
+    }
+
+    layers.get_or_insert(name, SpanLayer.new()).add(entries, spans, tables)
+  }
 }
 
 // Returns each matching passage once, ordered by document, then start, then end.

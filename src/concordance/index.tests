@@ -33,12 +33,14 @@ fn sign() -> Document {
   }
 }
 
-fn corpus() -> Index {
+fn index_of(documents: [Document]) -> Index {
   var index = Index.new(samples.tables())
-  index.add(news())
-  index.add(Document { name: "empty", text: "" })
-  index.add(sign())
+  for document in documents { index.add(document) }
   index
+}
+
+fn corpus() -> Index {
+  index_of([news(), Document { name: "empty", text: "" }, sign()])
 }
 
 fn hits(query: Str) -> List<Hit> { corpus().search(queries.parse(query)) }
@@ -112,5 +114,13 @@ test "contents with a repeated name, or a text out of place, aren't restored" {
     else => contents.entries[2].base -= 1
   }
 
+  expect Index.restore(contents) is none
+}
+
+test "a span that doesn't cut a passage from one text isn't restored" {
+  spans = Map<Text, List<Span>>.of_pairs([("phrase", [Span { start: 1, end: 3 }])])
+  texts = each<List<Text>>([], ["ab"], ["ab", "c"], ["\u{e9}c"], ["ab\u{e9}"])
+  var contents = index_of(texts.map(text => Document { name: text, text })).contents
+  contents.span_layers = index_of([Document { name: "d", text: "abc", spans }]).contents.span_layers
   expect Index.restore(contents) is none
 }
