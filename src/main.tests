@@ -1,6 +1,8 @@
 // These tests run the real main on a simulated machine.
+import crc
 import server/scenarios {
-  CommandResult, check_all_or_nothing, check_concurrent, read_file, run_command, write_file,
+  CommandResult, check_all_or_nothing, check_concurrent, read_file, read_file_bytes, run_command,
+  write_file,
 }
 import ./concordance/samples
 
@@ -64,6 +66,16 @@ test "a wrong query or index file is refused" with scenarios {
     expect run_command("search missing '<name>'")
       == CommandResult { exit_code: 2, stderr: "concord: \"missing\": no such file or folder\n" }
     expect run_command("search saved '<name>' --context -1").exit_code == 2
+  })
+}
+
+test "an index whose parts disagree is refused, though its checksum is right" with scenarios {
+  with_index(() => {
+    saved = read_file_bytes("saved") else panic("the index was saved")
+    (start, body) = (saved[..18], saved[22..].replace("York-based caf", "York-based cab"))
+    write_file("saved", concat([start, crc.crc32(0, body).be_bytes(), body]))
+    expect run_command("search saved '<name>'")
+      == refused("saved: the index's parts disagree, so it has to be built again")
   })
 }
 

@@ -70,3 +70,42 @@ pub proof fn texts_are_apart(entries: [Entry]) {
 
   if entries.size > 0 { texts_are_apart(entries[..entries.size - 1]) }
 }
+
+// All the texts, one after another.
+pub spec fn joined(entries: [Entry]) -> [u8] { entries.flat_map(entry => entry.text.bytes) }
+
+// The text that a range of the shared space cuts out.
+pub spec fn text_at(entries: [Entry], range: Range) -> [u8] {
+  if range.end <= joined(entries).size { joined(entries)[range.start..range.end] } else { [] }
+}
+
+pub fn join(entries: [Entry]) -> Text {
+  claim result == joined(entries)
+
+  var text = ""
+  for entry in entries { text.add(entry.text) }
+  text
+}
+
+pub proof fn text_at_is_the_passage(entries: [Entry], at: Int, range: Range) {
+  require are_end_to_end(entries), 0 <= at < entries.size, entries[at].has(range)
+
+  spec entry = entries[at]
+  claim range.end <= joined(entries).size
+  claim text_at(entries, range)
+    == entry.text.bytes[range.start - entry.base..range.end - entry.base]
+
+  joined_size(entries, at)
+  flat_map_join(entries[..at], entries[at..], each => each.text.bytes)
+  flat_map_join([entry], entries[at + 1..], each => each.text.bytes)
+  prove entries == entries[..at] + entries[at..] and entries[at..] == [entry] + entries[at + 1..]
+  prove joined(entries) == joined(entries[..at]) + entry.text.bytes + joined(entries[at + 1..])
+}
+
+proof fn joined_size(entries: [Entry], count: Int) {
+  require are_end_to_end(entries), 0 <= count <= entries.size
+  decreases count
+  claim joined(entries[..count]).size == end_of(entries[..count])
+
+  if count > 0 { joined_size(entries, count - 1) }
+}

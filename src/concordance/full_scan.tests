@@ -4,6 +4,7 @@ import random { Rng }
 import unicode
 import ./documents { Document, Span }
 import ./index { Hit, Index, Line }
+import ./index_file
 import ./queries { Condition, Item, Query }
 import ./reference { Reference }
 import ./relations { Relation }
@@ -246,6 +247,7 @@ fn compare_with_scan(seed: u64, has_made_up_tables: Bool) -> Int {
   var built = Index.new(rules.tables())
   corpus = List.filled_by(rng.between(1, 4), at => random_document(edit rng, "{at}", at == 0))
   for document in corpus { built.add(document) }
+  expect index_file.decode(index_file.encode(built)) == built
   for _ in 0..30 {
     query = random_query(edit rng, rules, corpus, 2)
     var expected = List<Hit>()

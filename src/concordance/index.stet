@@ -3,8 +3,8 @@ import bytes { Bytes }
 import json { Json }
 import parallel
 import ./documents { Document }
-import ./entries { Entry, are_end_to_end, check_bases, end_of, next_base }
-import ./layers { SpanLayer, Tokenization }
+import ./entries { Entry, are_end_to_end, check_bases, end_of, join, next_base }
+import ./layers { SpanLayer, Tokenization, fits_more_texts }
 import ./normal_text { NormalText }
 import ./queries { Condition, Item, Query }
 import ./ranges { Range, RangeSet }
@@ -39,7 +39,9 @@ pub Contents is Bytes {
 
 // The parts agree with each other.
 spec fn Contents.is_sound(self) -> Bool {
-  are_end_to_end(@entries) and every _, layer in @span_layers { layer.fits(@entries) }
+  are_end_to_end(@entries)
+    and (every _, layer in @tokenizations { layer.fits(@entries, @tables) })
+    and every _, layer in @span_layers { layer.fits(@entries) }
 }
 
 spec fn has_name(entries: [Entry], name: Text) -> Bool {
@@ -90,15 +92,22 @@ pub fn Index.restore(take contents: Contents) -> Index? {
     if not names.add(entry.name) { return none }
   }
 
-  if not contents.check() { return none }
-  normals = parallel.map(contents.entries, entry => NormalText.new(entry.text, contents.tables))
+  (is_sound, normals) = parallel.both_complete(
+    () => contents.check(),
+    () => parallel.map(contents.entries, entry => NormalText.new(entry.text, contents.tables)),
+  )
+
+  if not is_sound { return none }
   Index { contents, names, normals }
 }
 
 fn Contents.check(self) -> Bool {
   claim result == @is_sound()
 
-  check_bases(@entries) and @span_layers.all((_, layer) => layer.check(@entries))
+  text = join(@entries)
+  check_bases(@entries)
+    and @tokenizations.all((_, layer) => layer.check(@entries, text, @tables))
+    and @span_layers.all((_, layer) => layer.check(@entries))
 }
 
 pub fn Index.add(edit self, document: Document) {
@@ -129,7 +138,23 @@ spec fn Contents.gains(self, before: Contents, document: Document) -> Bool {
     and entry.name == document.name
     and entry.text == document.text
     and entry.base == base
+    and gains_tokens(@tokenizations, before.tokenizations, document, base)
     and gains_spans(@span_layers, before.span_layers, document, base, @tables)
+}
+
+spec fn gains_tokens(
+  layers: Map<Text, Tokenization>,
+  before: Map<Text, Tokenization>,
+  document: Document,
+  base: Int,
+) -> Bool {
+  every name: Text {
+    if document.tokens.get(name) is some(tokens) {
+      layers.get(name) is some(layer) and layer.gains(before.get(name), tokens, base)
+    } else {
+      identical(layers.get(name), before.get(name))
+    }
+  }
 }
 
 spec fn gains_spans(
@@ -154,17 +179,42 @@ fn Contents.add(edit self, document: Document) {
 
   base = next_base(@entries)
   @entries.push(Entry { name: document.name, text: document.text, base })
-  for name, tokens in document.tokens {
-    edit tokenization = @tokenizations.get_or_insert(name, Tokenization.new())
-    for (start, end) in tokens.sorted() {
-      word = @tables.normalize(document.text[start..end])
-      tokenization.add(Range { start: base + start, end: base + end }, word)
-    }
+  prove @entries[..@entries.size - 1] == old @entries
+  add_tokens(edit @tokenizations, @entries, document, @tables)
+  add_spans(edit @span_layers, @entries, document, @tables)
+}
 
-    tokenization.end_document()
+fn add_tokens(
+  edit layers: Map<Text, Tokenization>,
+  entries: [Entry],
+  document: Document,
+  tables: Tables,
+) {
+  proved require document.is_valid()
+    and entries.last() is some(entry)
+    and entry.text == document.text
+  proved require are_end_to_end(entries)
+  proved require every _, layer in layers { layer.fits(entries[..entries.size - 1], tables) }
+  spec base = entries[entries.size - 1].base
+  claim every _, layer in layers { layer.fits(entries, tables) }
+  claim gains_tokens(layers, old layers, document, base)
+
+  prove every _, layer in layers { layer.fits(entries, tables) } by {
+    fits_more_texts(layer, entries, tables)
   }
 
-  add_spans(edit @span_layers, @entries, document, @tables)
+  for name, tokens in document.tokens {
+    invariant every _, layer in layers { layer.fits(entries, tables) }
+    invariant every other: Text {
+      if document.tokens.get(other) is some(given) and not _rest.has(other) {
+        layers.get(other) is some(layer) and layer.gains((old layers).get(other), given, base)
+      } else {
+        identical(layers.get(other), (old layers).get(other))
+      }
+    }
+
+    layers.get_or_insert(name, Tokenization.new()).add(entries, tokens, tables)
+  }
 }
 
 fn add_spans(

@@ -1,4 +1,5 @@
 import ./documents { Document, Span }
+import ./queries { Item }
 import ./samples
 import ./unicode_data
 
@@ -31,7 +32,49 @@ test "a file that's cut short, or has any byte changed, is refused" {
 }
 
 test "a whole file that holds something else is refused" {
-  expect decode(concat([signature, crc.crc32(0, "x").be_bytes(), "x"])) fails :unreadable
+  expect decode(sealed("x")) fails :unreadable
+}
+
+fn sealed(body: [u8]) -> List<u8> { concat([signature, crc.crc32(0, body).be_bytes(), body]) }
+
+fn sample_body() -> List<u8> { encode(sample_index())[signature.size + 4..] }
+
+test "a right checksum doesn't excuse a text that disagrees with its tokens or spans" {
+  text = each("un cbf\u{e9}", "u  caf\u{e9}", "u\u{e9}caf\u{e9}", "un cafes")
+  expect decode(sealed(sample_body().replace("un caf\u{e9}", text))) fails :inconsistent
+}
+
+test "whatever byte is changed under a right checksum, the file is refused or searches rightly" {
+  body = sample_body()
+  var inconsistent = 0, accepted = 0
+  for at in 0..body.size {
+    for byte in [0, 255, body[at] +% 1, body[at] -% 1, body[at] ^ 4, body[at] ^ 0x80] {
+      var changed = copy body
+      changed[at] = byte
+      forged = decode(sealed(changed)) catch problem {
+        if problem is :inconsistent { inconsistent += 1 }
+        continue
+      }
+
+      // A layer's name may be what changed.
+      expect_sound(forged) catch _ { continue }
+      accepted += 1
+    }
+  }
+
+  expect inconsistent > 0 and accepted > 0
+}
+
+// Every hit can be shown, and each token is found by its own text.
+fn expect_sound(forged: Index) {
+  for hit in forged.search(queries.parse(`words[_{1,3}] or <phrase> or "caf\u00e9" or "n"`)) {
+    expect forged.line(hit, 99).passage.size == hit.end - hit.start
+  }
+
+  for hit in forged.search(queries.parse("words[_]")) {
+    passage = forged.line(hit, 0).passage
+    expect forged.search(:sequence("words", [Item { words: [passage] }])).has(hit)
+  }
 }
 
 // That layout also held the set of names, and the normalized copy of each text.

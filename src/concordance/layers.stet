@@ -1,30 +1,140 @@
 // The inverted lists for one tokenization, and for one layer of spans. Offsets here count through
 // all the documents, laid end to end, and words and labels have already been normalized.
+part layer_checks, proofs/layers
+
 import bytes { Bytes }
-import ./documents { Span, is_passage }
-import ./entries { Entry, are_end_to_end, find_holder, is_in_one_text }
+import parallel
+import ./documents { Span, are_tokens, is_passage }
+import ./entries {
+  Entry, are_end_to_end, find_holder, is_in_one_text, joined, text_at, text_at_is_the_passage,
+  texts_are_apart,
+}
 import ./ranges { Range, RangeSet }
 import ./sequences { Slot, TokenNumbers }
 import ./tables { Tables }
 
 pub type Tokenization {
-  // In order, with a none after each document, so that no sequence runs on into the next.
-  tokens: List<Range?>,
+  // There's a none after each document, so that no sequence runs on into the next.
+  pub readonly tokens: List<Range?>,
   // For each word, the places in `tokens` that have it.
   postings: Map<Text, List<Size>>,
 }
 
 pub Tokenization is Bytes
 
-pub fn Tokenization.new() -> Tokenization { Tokenization { tokens: [], postings: Map() } }
-
-// Tokens have to be added in the order of the text.
-pub fn Tokenization.add(edit self, token: Range, word: Str) {
-  @postings.get_or_insert(word, []).push(@tokens.size)
-  @tokens.push(token)
+// Whether the tokens agree with the texts, and the inverted lists with both.
+pub spec fn Tokenization.fits(self, entries: [Entry], tables: Tables) -> Bool {
+  are_in_order(@tokens) and are_in_their_texts(@tokens, entries) and @lists_words(entries, tables)
 }
 
-pub fn Tokenization.end_document(edit self) { @tokens.push(none) }
+spec fn are_in_order(tokens: [Range?]) -> Bool {
+  every j in 0..tokens.size {
+    every i in 0..j {
+      if tokens[i] is some(a) and tokens[j] is some(b) { a.end <= b.start }
+    }
+  }
+}
+
+// Each token cuts a passage from one text, and is followed by a token of that text or by a none.
+spec fn are_in_their_texts(tokens: [Range?], entries: [Entry]) -> Bool {
+  every at in 0..tokens.size { is_in_its_text(tokens, entries, at) }
+}
+
+spec fn is_in_its_text(tokens: [Range?], entries: [Entry], at: Int) -> Bool {
+  some(some(token)) = tokens.get(at) else return true
+  next = tokens.get(at + 1) else return false
+  any entry in entries {
+    entry.has(token) and (next is not some(_) or (next is some(other) and entry.has(other)))
+  }
+}
+
+// A token is listed under the normal form of its text, and under no other word.
+spec fn Tokenization.lists_words(self, entries: [Entry], tables: Tables) -> Bool {
+  (every word, places in @postings {
+    every place in places { @has_word(entries, tables, place, word) }
+  }) and every place in 0..@tokens.size { @tokens[place] is none or @is_listed(place) }
+}
+
+pub spec fn Tokenization.has_word(
+  self,
+  entries: [Entry],
+  tables: Tables,
+  place: Int,
+  word: [u8],
+) -> Bool {
+  @tokens.get(place) is some(some(token)) and tables.normal_form(text_at(entries, token)) == word
+}
+
+spec fn Tokenization.is_listed(self, place: Int) -> Bool {
+  any _, places in @postings {
+    any listed in places { listed == place }
+  }
+}
+
+// Whether this is the earlier tokenization, if any, with the tokens of a document that starts at
+// `base`, and then a none.
+pub spec fn Tokenization.gains(
+  self,
+  before: Tokenization?,
+  given: [(Int, Int)],
+  base: Int,
+) -> Bool {
+  earlier = if before is some(tokenization) { tokenization.tokens } else { [] }
+  @tokens.size == earlier.size + given.size + 1
+    and @tokens[..earlier.size] == earlier
+    and @tokens[@tokens.size - 1] is none
+    and (every place in earlier.size..@tokens.size - 1 {
+      any pair in given { is_at(@tokens[place], base, pair) }
+    })
+    and every pair in given {
+      any place in earlier.size..@tokens.size - 1 { is_at(@tokens[place], base, pair) }
+    }
+}
+
+spec fn is_at(token: Range?, base: Int, pair: (Int, Int)) -> Bool {
+  token is some(range) and range.start == base + pair.0 and range.end == base + pair.1
+}
+
+pub fn Tokenization.new() -> Tokenization { Tokenization { tokens: [], postings: Map() } }
+
+// Adds the tokens of the last entry, whose offsets count from the start of its text.
+pub fn Tokenization.add(edit self, entries: [Entry], given: [(Int, Int)], tables: Tables) {
+  proved require are_end_to_end(entries)
+    and entries.last() is some(last)
+    and are_tokens(last.text, given)
+  proved require @fits(entries[..entries.size - 1], tables)
+  claim @fits(entries, tables) and @gains(old self, given, entries[entries.size - 1].base)
+
+  entry = entries[entries.size - 1]
+  in_order = given.sorted()
+  prove are_tokens(entry.text, in_order)
+  spec first = @tokens.size
+  proof fits_more_texts(self, entries, tables)
+  for at, (start, end) in in_order {
+    invariant @tokens.size == first + at and @tokens[..first] == old @tokens
+    invariant every i in 0..at { is_at(@tokens[first + i], entry.base, in_order[i]) }
+    invariant @lists_words(entries, tables)
+
+    token = Range { start: entry.base + start, end: entry.base + end }
+    proof text_at_is_the_passage(entries, entries.size - 1, token)
+    spec before = self
+    word = tables.normalize(entry.text[start..end])
+    @postings.get_or_insert(word, []).push(@tokens.size)
+    @tokens.push(token)
+    prove @has_word(entries, tables, first + at, word) and @is_listed(first + at)
+    prove every place in 0..first + at {
+      if before.is_listed(place) { @is_listed(place) }
+    }
+  }
+
+  @tokens.push(none)
+  proof one_more_document(@tokens, first, entries, in_order)
+  prove every place in first..@tokens.size - 1 {
+    is_at(@tokens[place], entry.base, in_order[place - first])
+  }
+
+  prove every i in 0..in_order.size { is_at(@tokens[first + i], entry.base, in_order[i]) }
+}
 
 pub fn Tokenization.numbers_of(self, words: [Text]) -> TokenNumbers {
   var numbers = List<Size>()
@@ -99,13 +209,6 @@ pub spec fn SpanLayer.gains(
           and label == tables.normal_form(span.label)
       })
   }
-}
-
-pub fn SpanLayer.check(self, entries: [Entry]) -> Bool {
-  proved require are_end_to_end(entries)
-  claim result == @fits(entries)
-
-  @by_label.all((_, spans) => spans.all(span => find_holder(entries, span) is not none))
 }
 
 pub fn SpanLayer.all(self) -> RangeSet {

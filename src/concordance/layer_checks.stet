@@ -1,0 +1,135 @@
+// Tests whether a layer that was read from a file agrees with the texts.
+part of layers
+
+// The text is all the entries' texts, joined.
+pub fn Tokenization.check(self, entries: [Entry], text: Str, tables: Tables) -> Bool {
+  proved require are_end_to_end(entries) and text == joined(entries)
+  claim result == @fits(entries, tables)
+
+  check_positions(@tokens, entries) and @check_words(entries, text, tables) and @check_listed()
+}
+
+fn check_positions(tokens: [Range?], entries: [Entry]) -> Bool {
+  proved require are_end_to_end(entries)
+  claim result == (are_in_order(tokens) and are_in_their_texts(tokens, entries))
+
+  var holder: Size? = none, previous_end = 0
+  for at, item in tokens {
+    invariant are_in_order(tokens[..at])
+    invariant every i in 0..at {
+      if tokens[i] is some(earlier) { earlier.end <= previous_end }
+    }
+
+    invariant previous_end == 0
+      or any i in 0..at { tokens[i] is some(earlier) and earlier.end == previous_end }
+    invariant every i in 0..at - 1 { is_in_its_text(tokens, entries, i) }
+    invariant match holder {
+      some(h) =>
+        h < entries.size and at > 0 and tokens[at - 1] is some(earlier) and entries[h].has(earlier)
+      none => at == 0 or tokens[at - 1] is none
+    }
+
+    token = item else {
+      holder = none
+      continue
+    }
+
+    proof texts_are_apart(entries)
+    prove if are_in_their_texts(tokens, entries) {
+      is_in_its_text(tokens, entries, at) and is_in_its_text(tokens, entries, at - 1)
+    }
+
+    position = holder else find_holder(entries, token) else return false
+    if token.start < previous_end or not entries[position].holds(token) { return false }
+    (holder, previous_end) = (position, token.end)
+  }
+
+  prove is_in_its_text(tokens, entries, tokens.size - 1) == (holder is none)
+  holder is none
+}
+
+fn Tokenization.check_words(self, entries: [Entry], text: Str, tables: Tables) -> Bool {
+  proved require are_end_to_end(entries)
+    and text == joined(entries)
+    and are_in_their_texts(@tokens, entries)
+  claim result == every word, places in @postings {
+    every place in places { @has_word(entries, tables, place, word) }
+  }
+
+  parallel
+    .filled_by(
+      @postings.size,
+      at => @check_word(entries, text, tables, @postings.key_at(at), @postings.value_at(at)),
+    )
+    .all(is_right => is_right)
+}
+
+fn Tokenization.check_word(
+  self,
+  entries: [Entry],
+  text: Str,
+  tables: Tables,
+  word: Str,
+  places: [Size],
+) -> Bool {
+  proved require are_end_to_end(entries)
+    and text == joined(entries)
+    and are_in_their_texts(@tokens, entries)
+  claim result == every place in places { @has_word(entries, tables, place, word) }
+
+  // A word is nearly always spelled as it was the last time, which needn't be normalized again.
+  var known: Str = ""
+  for at, place in places {
+    invariant known.is_empty() or tables.normal_form(known) == word
+    invariant every done in places[..at] { @has_word(entries, tables, done, word) }
+
+    some(some(token)) = @tokens.get(place) else return false
+    prove is_in_its_text(@tokens, entries, place)
+    prove every i in 0..entries.size {
+      if entries[i].has(token) { token.end <= text.size }
+    } by {
+      text_at_is_the_passage(entries, i, token)
+    }
+
+    spelling = text[token.start..token.end]
+    prove spelling == text_at(entries, token)
+    if spelling != known and tables.normalize(spelling) != word { return false }
+    known = spelling
+  }
+
+  true
+}
+
+fn Tokenization.check_listed(self) -> Bool {
+  proved require every _, places in @postings {
+    every place in places { place < @tokens.size }
+  }
+
+  claim result == every place in 0..@tokens.size { @tokens[place] is none or @is_listed(place) }
+
+  var is_covered = @tokens.map(token => token is none)
+  for _, places in @postings {
+    invariant is_covered.size == @tokens.size and every i in 0..@tokens.size {
+      is_covered[i]
+        == (@tokens[i] is none
+          or any done, listed in @postings { not _rest.has(done) and listed.has(i) })
+    }
+
+    spec before = is_covered
+    for at, place in places {
+      invariant is_covered.size == before.size
+        and every i in 0..before.size { is_covered[i] == (before[i] or places[..at].has(i)) }
+
+      is_covered[place] = true
+    }
+  }
+
+  not is_covered.has(false)
+}
+
+pub fn SpanLayer.check(self, entries: [Entry]) -> Bool {
+  proved require are_end_to_end(entries)
+  claim result == @fits(entries)
+
+  @by_label.all((_, spans) => spans.all(span => find_holder(entries, span) is not none))
+}

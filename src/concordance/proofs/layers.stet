@@ -1,0 +1,65 @@
+// Lemmas about the positions of tokens.
+part of layers
+
+// Another text changes nothing about the tokens of the earlier ones.
+pub proof fn fits_more_texts(tokenization: Tokenization, entries: [Entry], tables: Tables) {
+  require entries.size > 0,
+    are_end_to_end(entries),
+    tokenization.fits(entries[..entries.size - 1], tables)
+
+  spec tokens = tokenization.tokens
+  spec earlier = entries[..entries.size - 1]
+  claim tokenization.fits(entries, tables)
+  claim every item in tokens {
+    if item is some(token) { token.end <= entries[entries.size - 1].base }
+  }
+
+  texts_are_apart(entries)
+  prove every at in 0..tokens.size {
+    if tokens[at] is some(token) {
+      token.end <= entries[entries.size - 1].base
+        and text_at(entries, token) == text_at(earlier, token)
+    }
+  } by {
+    prove is_in_its_text(tokens, earlier, at)
+    if tokens[at] is some(token) and earlier.find_where(entry => entry.has(token)) is some(i) {
+      text_at_is_the_passage(earlier, i, token)
+      text_at_is_the_passage(entries, i, token)
+    }
+  }
+
+  prove every at in 0..tokens.size { is_in_its_text(tokens, entries, at) } by {
+    prove is_in_its_text(tokens, earlier, at)
+  }
+}
+
+proof fn one_more_document(tokens: [Range?], first: Int, entries: [Entry], given: [(Int, Int)]) {
+  require entries.size > 0,
+    first >= 0,
+    tokens.size == first + given.size + 1,
+    tokens[tokens.size - 1] is none
+  require are_in_order(tokens[..first]), are_in_their_texts(tokens[..first], entries)
+  require every item in tokens[..first] {
+    if item is some(token) { token.end <= entries[entries.size - 1].base }
+  }
+
+  require are_tokens(entries[entries.size - 1].text, given)
+  require every j in 0..given.size {
+    every i in 0..j { given[i].0 <= given[j].0 }
+  }
+
+  require every i in 0..given.size {
+    is_at(tokens[first + i], entries[entries.size - 1].base, given[i])
+  }
+
+  claim are_in_order(tokens) and are_in_their_texts(tokens, entries)
+
+  entry = entries[entries.size - 1]
+  prove every at in first..tokens.size - 1 { is_at(tokens[at], entry.base, given[at - first]) }
+  prove every at in first..tokens.size - 1 { tokens[at] is some(token) and entry.has(token) }
+  prove every at in 0..first { is_in_its_text(tokens, entries, at) } by {
+    prove is_in_its_text(tokens[..first], entries, at)
+  }
+
+  prove every at in first..tokens.size { is_in_its_text(tokens, entries, at) }
+}
