@@ -1,15 +1,22 @@
 // The library's entry point: add documents to an Index, search it, and show the hits in context.
+part meaning, proofs/index
+
 import bytes { Bytes }
 import json { Json }
 import parallel
-import ./documents { Document }
-import ./entries { Entry, are_end_to_end, check_bases, end_of, join, next_base }
-import ./layers { SpanLayer, Tokenization, fits_more_texts }
-import ./normal_text { NormalText }
-import ./queries { Condition, Item, Query }
+import ./documents { Document, is_passage }
+import ./entries {
+  Entry, are_end_to_end, check_bases, end_of, find_holder, is_in_one_text, join, next_base, text_at,
+  texts_are_apart,
+}
+import ./layers {
+  SpanLayer, Tokenization, fits_more_texts, is_passage_of, lists_just_its_word, run_is_in_one_text,
+}
+import ./normal_text { NormalText, is_match }
+import ./queries { Condition, Item, Items, Query, Word }
 import ./ranges { Range, RangeSet }
-import ./relations { Filter }
-import ./sequences { Slot }
+import ./relations { Filter, holds }
+import ./sequences { Slot, TokenNumbers, fits, is_listed, spells }
 import ./tables { Tables }
 
 pub type Index {
@@ -248,61 +255,244 @@ fn add_spans(
 
 // Returns each matching passage once, ordered by document, then start, then end.
 pub fn Index.search(self, query: Query) -> List<Hit> fails UnknownLayer {
-  @find(query).ranges.map(range => @locate(range))
+  claim succeeds == @contents.knows(query)
+
+  // Each hit is a passage that matches, and each passage that matches is a hit.
+  claim if succeeds {
+    every hit in result {
+      any passage: Range { @contents.matches(query, passage) and @is_at(hit, passage) }
+    }
+  }
+
+  claim if succeeds {
+    every passage: Range {
+      if @contents.matches(query, passage) {
+        any hit in result { @is_at(hit, passage) }
+      }
+    }
+  }
+
+  claim if succeeds {
+    every j in 0..result.size {
+      every i in 0..j { comes_before(result[i], result[j]) }
+    }
+  }
+
+  found = @find(query)
+  prove every passage: Range {
+    if @contents.matches(query, passage) { is_in_one_text(@contents.entries, passage) }
+  } by {
+    matches_are_in_one_text(@contents, query, passage)
+  }
+
+  proof texts_are_apart(@contents.entries)
+  hits = found.ranges.map(range => @locate(range))
+  prove every i in 0..hits.size {
+    @is_at(hits[i], found.ranges[i]) and @contents.matches(query, found.ranges[i])
+  }
+
+  hits
+}
+
+// Whether the hit cuts whole code points from its own document, at that place in the shared space.
+spec fn Index.is_at(self, hit: Hit, passage: Range) -> Bool {
+  @contents.entries.get(hit.document) is some(entry)
+    and is_passage(entry.text, hit.start, hit.end)
+    and passage.start == entry.base + hit.start
+    and passage.end == entry.base + hit.end
+}
+
+spec fn comes_before(a: Hit, b: Hit) -> Bool {
+  (a.document, a.start, a.end) < (b.document, b.start, b.end)
 }
 
 fn Index.locate(self, range: Range) -> Hit {
-  document = @contents.entries.partition_point(entry => entry.base <= range.start) - 1
+  claim @is_at(result, range)
+
+  document = find_holder(@contents.entries, range) else panic("a match is in one document")
   base = @contents.entries[document].base
   Hit { document, start: range.start - base, end: range.end - base }
 }
 
 fn Index.find(self, query: Query) -> RangeSet fails UnknownLayer {
+  claim succeeds == @contents.knows(query)
+  claim if succeeds { @contents.has_just(result, query) }
+
   match query {
     :text(text) => @find_text(text)
-    :sequence(name, items) => {
-      tokenization = @contents.tokenizations.get(name) else fail :tokenization(name)
-      tokenization.find(items.map(item => @slot_for(item, tokenization)))
-    }
-    :spans(name, wanted) => {
-      layer = @contents.span_layers.get(name) else fail :spans(name)
-      if wanted is some(labels) { layer.labeled(@normal_forms(labels)) } else { layer.all() }
-    }
-    :filtered(subject, conditions) => {
-      var found = @find(subject)
-      for condition in conditions { found = @filter_for(condition).select(found) }
-      found
-    }
-    :either(choices) => RangeSet.of(choices.flat_map(choice => @find(choice).ranges))
+    :sequence(name, items) => @find_sequence(name, items)
+    :spans(name, labels) => @find_spans(name, labels)
+    :filtered(subject, conditions) => @select(@find(subject), conditions)
+    :either(choices) => @find_either(choices)
   }
 }
 
-fn Index.find_text(self, text: Str) -> RangeSet {
+fn Index.find_sequence(self, name: Text, items: Items) -> RangeSet fails UnknownLayer {
+  claim succeeds == @contents.knows(:sequence(name, items))
+  claim if succeeds { @contents.has_just(result, :sequence(name, items)) }
+
+  tokenization = @contents.tokenizations.get(name) else fail :tokenization(name)
+  slots = items.map(item => @slot_for(item, tokenization))
+  prove every run: Range {
+    spells(tokenization.tokens, slots, 0, slots.size, run.start, run.end)
+      == @contents.can_deal(tokenization.tokens, items, 0, run.start, run.end)
+  } by {
+    slots_spell_items(@contents, tokenization.tokens, slots, items, 0, run.start, run.end)
+  }
+
+  tokenization.find(slots)
+}
+
+fn Index.find_spans(self, name: Text, wanted: List<Text>?) -> RangeSet fails UnknownLayer {
+  claim succeeds == @contents.knows(:spans(name, wanted))
+  claim if succeeds { @contents.has_just(result, :spans(name, wanted)) }
+
+  layer = @contents.span_layers.get(name) else fail :spans(name)
+  if wanted is some(labels) { layer.labeled(@normal_forms(labels)) } else { layer.all() }
+}
+
+fn Index.select(self, take candidates: RangeSet, conditions: [Condition]) -> RangeSet
+    fails UnknownLayer {
+  claim succeeds == every condition in conditions { @contents.knows(condition.other) }
+  claim if succeeds {
+    every passage: Range {
+      result.ranges.has(passage)
+        == ((old candidates).ranges.has(passage)
+          and every condition in conditions { @contents.meets(condition, passage) })
+    }
+  }
+
+  for at, condition in conditions {
+    invariant every done in conditions[..at] { @contents.knows(done.other) }
+    invariant every passage: Range {
+      candidates.ranges.has(passage)
+        == ((old candidates).ranges.has(passage)
+          and every done in conditions[..at] { @contents.meets(done, passage) })
+    }
+
+    candidates = @filter_for(condition).select(candidates)
+  }
+
+  candidates
+}
+
+fn Index.find_either(self, choices: List<Query>) -> RangeSet fails UnknownLayer {
+  claim succeeds == @contents.knows(:either(choices))
+  claim if succeeds { @contents.has_just(result, :either(choices)) }
+
+  var found = List<Range>()
+  for at, choice in choices {
+    invariant every done in choices[..at] { @contents.knows(done) }
+    invariant every passage: Range {
+      found.has(passage) == any done in choices[..at] { @contents.matches(done, passage) }
+    }
+
+    found.extend(@find(choice).ranges)
+  }
+
+  RangeSet.of(found)
+}
+
+fn Index.find_text(self, text: Word) -> RangeSet {
+  claim @contents.has_just(result, :text(text))
+
   needle = @contents.tables.normalize(text)
   var found = List<Range>()
   for at, entry in @contents.entries {
-    for range in @normals[at].find(needle) {
-      found.push(Range { start: entry.base + range.start, end: entry.base + range.end })
+    invariant every passage: Range {
+      found.has(passage) == any done in @contents.entries[..at] {
+        is_match(
+          @contents.tables,
+          done.text,
+          passage.start - done.base,
+          passage.end - done.base,
+          needle,
+        )
+      }
     }
+
+    ranges = @normals[at].find(needle)
+    shifted =
+      ranges.map(range => Range { start: entry.base + range.start, end: entry.base + range.end })
+    prove every passage: Range {
+      shifted.has(passage) == is_match(
+        @contents.tables,
+        entry.text,
+        passage.start - entry.base,
+        passage.end - entry.base,
+        needle,
+      )
+    } by {
+      if passage.start >= entry.base {
+        range = Range { start: passage.start - entry.base, end: passage.end - entry.base }
+        prove ranges.has(range)
+          == is_match(@contents.tables, entry.text, range.start, range.end, needle)
+      }
+    }
+
+    found.append(shifted)
   }
 
   RangeSet.of(found)
 }
 
 fn Index.slot_for(self, item: Item, tokenization: Tokenization) -> Slot fails UnknownLayer {
-  Slot {
-    numbers: item.words.map(words => tokenization.numbers_of(@normal_forms(words))),
-    filters: item.conditions.map(condition => @filter_for(condition)),
-    min: item.min,
-    max: item.max,
+  proved require tokenization.fits(@contents.entries, @contents.tables)
+  claim succeeds == every condition in item.conditions { @contents.knows(condition.other) }
+  claim if succeeds { @contents.stands_for(tokenization.tokens, result, item) }
+
+  numbers = @numbers_for(item, tokenization)
+  filters = item.conditions.map(condition => @filter_for(condition))
+  prove every token: Range {
+    (every filter in filters { filter.admits(token) })
+      == every condition in item.conditions { @contents.meets(condition, token) }
   }
+
+  Slot { numbers, filters, min: item.min, max: item.max }
+}
+
+fn Index.numbers_for(self, item: Item, tokenization: Tokenization) -> TokenNumbers? {
+  proved require tokenization.fits(@contents.entries, @contents.tables)
+  claim (result is none) == (item.words is none)
+  claim if result is some(numbers) and item.words is some(words) {
+    every place: Int {
+      is_listed(numbers, place) == any word in words {
+        tokenization.has_word(
+          @contents.entries,
+          @contents.tables,
+          place,
+          @contents.tables.normal_form(word),
+        )
+      }
+    }
+  }
+
+  forms = @normal_forms(try item.words)
+  prove every word: Text, place: Int {
+    tokenization.lists(word, place)
+      == tokenization.has_word(@contents.entries, @contents.tables, place, word)
+  } by {
+    lists_just_its_word(tokenization, @contents.entries, @contents.tables, word, place)
+  }
+
+  tokenization.numbers_of(forms)
 }
 
 fn Index.filter_for(self, condition: Condition) -> Filter fails UnknownLayer {
+  claim succeeds == @contents.knows(condition.other)
+  claim if succeeds {
+    every passage: Range {
+      result.admits(passage) == @contents.meets(condition, passage)
+    }
+  }
+
   Filter.new(condition.relation, condition.is_negated, @find(condition.other))
 }
 
 fn Index.normal_forms(self, words: [Text]) -> List<Text> {
+  claim result.size == words.size
+    and every i in 0..words.size { result[i] == @contents.tables.normal_form(words[i]) }
+
   words.map(word => @contents.tables.normalize(word))
 }
 

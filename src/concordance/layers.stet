@@ -10,7 +10,7 @@ import ./entries {
   texts_are_apart,
 }
 import ./ranges { Range, RangeSet }
-import ./sequences { Slot, TokenNumbers }
+import ./sequences { Slot, TokenNumbers, is_listed, spells }
 import ./tables { Tables }
 
 pub type Tokenization {
@@ -136,9 +136,21 @@ pub fn Tokenization.add(edit self, entries: [Entry], given: [(Int, Int)], tables
   prove every i in 0..in_order.size { is_at(@tokens[first + i], entry.base, in_order[i]) }
 }
 
+pub spec fn Tokenization.lists(self, word: Text, place: Int) -> Bool {
+  @postings.get(word) is some(places) and is_listed(places, place)
+}
+
 pub fn Tokenization.numbers_of(self, words: [Text]) -> TokenNumbers {
+  claim every place: Int {
+    is_listed(result, place) == any word in words { @lists(word, place) }
+  }
+
   var numbers = List<Size>()
-  for word in words {
+  for at, word in words {
+    invariant every place: Int {
+      is_listed(numbers, place) == any done in words[..at] { @lists(done, place) }
+    }
+
     if @postings.get(word) is some(places) { numbers.extend(places) }
   }
 
@@ -147,8 +159,21 @@ pub fn Tokenization.numbers_of(self, words: [Text]) -> TokenNumbers {
 }
 
 // A passage runs from the start of its first token to the end of its last.
+pub spec fn is_passage_of(tokens: [Range?], run: Range, passage: Range) -> Bool {
+  tokens.get(run.start) is some(some(first))
+    and tokens.get(run.end - 1) is some(some(last))
+    and passage.start == first.start
+    and passage.end == last.end
+}
+
 pub fn Tokenization.find(self, slots: [Slot]) -> RangeSet {
   require slots.any(slot => slot.min > 0)
+  claim every passage: Range {
+    result.ranges.has(passage) == any run: Range {
+      spells(@tokens, slots, 0, slots.size, run.start, run.end)
+        and is_passage_of(@tokens, run, passage)
+    }
+  }
 
   RangeSet.of(sequences.find_runs(@tokens, slots).ranges
     .map(run => Range { start: @token(run.start).start, end: @token(run.end - 1).end }))

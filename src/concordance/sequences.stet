@@ -17,11 +17,11 @@ pub data Slot {
   max: Size = 1,
 }
 
-spec fn is_listed(numbers: [Size], number: Int) -> Bool {
+pub spec fn is_listed(numbers: [Size], number: Int) -> Bool {
   any n in numbers { n == number }
 }
 
-spec fn fits(tokens: [Range?], slot: Slot, number: Int) -> Bool {
+pub spec fn fits(tokens: [Range?], slot: Slot, number: Int) -> Bool {
   0 <= number < tokens.size
     and tokens[number] is some(token)
     and (slot.numbers is none or (slot.numbers is some(numbers) and is_listed(numbers, number)))
@@ -34,7 +34,7 @@ spec fn fills(tokens: [Range?], slot: Slot, start: Int, end: Int) -> Bool {
 
 // Whether the tokens from `start` to `end` can be dealt out, in order, to the slots from `first` up
 // to `stop`. A full scan would ask this of every start and end.
-spec fn spells(
+pub spec fn spells(
   tokens: [Range?],
   slots: [Slot],
   first: Int,

@@ -63,3 +63,52 @@ proof fn one_more_document(tokens: [Range?], first: Int, entries: [Entry], given
 
   prove every at in first..tokens.size { is_in_its_text(tokens, entries, at) }
 }
+
+pub proof fn lists_just_its_word(
+  tokenization: Tokenization,
+  entries: [Entry],
+  tables: Tables,
+  word: Text,
+  place: Int,
+) {
+  require tokenization.fits(entries, tables)
+  claim tokenization.lists(word, place) == tokenization.has_word(entries, tables, place, word)
+}
+
+// Tokens with no none among them are all in one text.
+pub proof fn run_is_in_one_text(
+  tokenization: Tokenization,
+  entries: [Entry],
+  tables: Tables,
+  run: Range,
+  passage: Range,
+) {
+  require are_end_to_end(entries),
+    tokenization.fits(entries, tables),
+    is_passage_of(tokenization.tokens, run, passage)
+  require every place in run.start..run.end { tokenization.tokens.get(place) is some(some(_)) }
+  claim is_in_one_text(entries, passage)
+
+  tokens = tokenization.tokens
+  prove is_in_its_text(tokens, entries, run.start)
+  if tokens[run.start] is some(first)
+      and entries.find_where(entry => entry.has(first)) is some(at) {
+    stays_in_its_text(tokens, entries, at, run.start, run.end - 1)
+    prove entries[at].has(passage)
+  }
+}
+
+proof fn stays_in_its_text(tokens: [Range?], entries: [Entry], at: Int, first: Int, last: Int) {
+  require are_end_to_end(entries), are_in_their_texts(tokens, entries), 0 <= at < entries.size
+  require 0 <= first <= last < tokens.size,
+    every place in first..=last { tokens[place] is not none }
+  require tokens[first] is some(token) and entries[at].has(token)
+  decreases last - first
+  claim tokens[last] is some(token) and entries[at].has(token)
+
+  if first < last {
+    texts_are_apart(entries)
+    prove is_in_its_text(tokens, entries, first)
+    stays_in_its_text(tokens, entries, at, first + 1, last)
+  }
+}
