@@ -81,3 +81,59 @@ pub spec fn Contents.knows(self, query: Query) -> Bool {
     :either(choices) => every choice in choices { @knows(choice) }
   }
 }
+
+// These don't go by the definition above. They say what must never happen to a reader of the hits.
+
+// Cutting a hit for some text out of the original never gives other text.
+pub proof fn text_hits_cut_that_text(index: Index, text: Word) {
+  claim if index.search(:text(text)) returns hits {
+    every hit in hits { index.cuts_out(hit, text) }
+  }
+
+  prove every hit: Hit, passage: Range {
+    if index.is_at(hit, passage) and index.contents.matches(:text(text), passage) {
+      index.cuts_out(hit, text)
+    }
+  } by {
+    texts_are_apart(index.contents.entries)
+  }
+}
+
+// Nor does cutting out a hit for one word.
+pub proof fn word_hits_cut_that_word(index: Index, name: Text, items: Items, word: Word) {
+  require items is [item] and item.words == [word] and item.min == 1 and item.max == 1
+  claim if index.search(:sequence(name, items)) returns hits {
+    every hit in hits { index.cuts_out(hit, word) }
+  }
+
+  prove every hit: Hit, passage: Range {
+    if index.is_at(hit, passage) and index.contents.matches(:sequence(name, items), passage) {
+      index.cuts_out(hit, word)
+    }
+  } by {
+    entries.text_at_is_the_passage(index.contents.entries, hit.document, passage)
+    one_item_takes_the_passage(index.contents, name, items, passage)
+  }
+}
+
+spec fn Index.cuts_out(self, hit: Hit, wanted: [u8]) -> Bool {
+  tables = @contents.tables
+  @contents.entries.get(hit.document) is some(entry)
+    and is_passage(entry.text, hit.start, hit.end)
+    and tables.normal_form(entry.text.bytes[hit.start..hit.end]) == tables.normal_form(wanted)
+}
+
+// Nothing contains, overlaps or equals something in another document.
+pub proof fn relations_stay_in_one_document(
+  index: Index,
+  hit: Hit,
+  a: Range,
+  relation: relations.Relation,
+  other: Hit,
+  b: Range,
+) {
+  require index.is_at(hit, a), index.is_at(other, b), holds(a, relation, b)
+  claim hit.document == other.document
+
+  texts_are_apart(index.contents.entries)
+}

@@ -84,3 +84,21 @@ proof fn matches_are_in_one_text(contents: Contents, query: Query, passage: Rang
     else => {}
   }
 }
+
+proof fn one_item_takes_the_passage(contents: Contents, name: Text, items: Items, passage: Range) {
+  require items.size == 1, items[0].min == 1, items[0].max == 1
+  require contents.matches(:sequence(name, items), passage)
+  claim contents.can_take(items[0], passage)
+
+  if contents.tokenizations.get(name) is some(layer) {
+    prove every run: Range {
+      if contents.can_deal(layer.tokens, items, 0, run.start, run.end)
+          and is_passage_of(layer.tokens, run, passage) {
+        contents.can_take(items[0], passage)
+      }
+    } by {
+      prove run.end == run.start + 1
+      prove layer.tokens[run.start] == passage
+    }
+  }
+}
