@@ -38,31 +38,27 @@ pub fn NormalText.new(original: Str, tables: Tables) -> NormalText {
   while start < original.size {
     invariant mirrors_up_to(normal, clusters, tables, original, start)
 
+    simple_end = tables.skip_simple(original, start)
+    proof add_simple(normal, clusters, tables, original, start, simple_end)
+    normal.add(original[start..simple_end])
+    start = simple_end
+    prove mirrors_up_to(normal, clusters, tables, original, start)
+    if start == original.size { break }
+
     character = tables.first_characters(original[start..], 1)
     end = start + character.size
     proof next_character(tables, original, start, end)
     prove character == original.bytes[start..end]
-    if tables.is_simple(character) {
-      proof add_simple(normal, clusters, tables, original, start, end)
-      normal.add(character)
-    } else {
-      normal_start = normal.size
-      spec (normal_before, clusters_before) = (normal.bytes, clusters)
-      normal.add(tables.normalize(character))
-      clusters.push(Cluster {
-        original: Range { start, end },
-        normal: Range { start: normal_start, end: normal.size },
-      })
-
-      proof add_cluster(
-        normal_before,
-        clusters_before,
-        tables,
-        original,
-        clusters[clusters.size - 1],
-      )
+    normal_start = normal.size
+    spec normal_before = normal.bytes
+    normal.add(tables.normalize(character))
+    cluster = Cluster {
+      original: Range { start, end },
+      normal: Range { start: normal_start, end: normal.size },
     }
 
+    proof add_cluster(normal_before, clusters, tables, original, cluster)
+    clusters.push(cluster)
     start = end
   }
 

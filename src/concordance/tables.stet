@@ -203,6 +203,7 @@ spec fn Tables.moves_past(self, c: Char, earlier: Char) -> Bool {
 pub fn Tables.normalize(self, text: Str) -> Text {
   claim result == @normal_form(text)
 
+  if @skip_simple(text, 0) == text.size { return text }
   var chars = List<Char>()
   chars.reserve(text.size)
   for c in text.chars {
@@ -401,14 +402,35 @@ pub fn Tables.last_characters(self, text: Str, count: Size) -> Str {
   text[rest.size..]
 }
 
-// Whether the text is a single code point that normalization leaves alone.
-pub fn Tables.is_simple(self, text: Str) -> Bool {
-  claim if result {
-    @normal_form(text) == text and every at in 1..text.size { not text.is_boundary(at) }
+// From `start` to `end`, each code point is a whole character that normalization leaves alone.
+pub spec fn Tables.is_simple(self, text: [u8], start: Int, end: Int) -> Bool {
+  0 <= start <= end and text.is_boundary(end) and every at in start..=end {
+    if text.is_boundary(at) {
+      @is_cut(text, at) and @normal_form(text[start..at]) == text[start..at]
+    }
+  }
+}
+
+// Returns where the first character from `start` on begins that has a code point in the tables.
+pub fn Tables.skip_simple(self, text: Str, start: Size) -> Size {
+  proved require @is_cut(text, start)
+  claim @is_simple(text, start, result)
+
+  var previous = start, at = start
+  for c in text[start..].chars {
+    invariant text.is_boundary(at) and _rest == text.bytes[at..]
+    invariant @is_simple(text, start, previous)
+    invariant if @is_cut(text, at) { @is_simple(text, start, at) }
+
+    proof next_code_point(text, at)
+    prove c == code_points(text.bytes[at..])[0]
+    if @is_listed(c) {
+      return if @starts_character(c) { at } else { previous }
+    }
+
+    proof one_more_simple(self, text, start, at, c)
+    (previous, at) = (at, at + c.utf8_size())
   }
 
-  proof if text.size > 0 { next_code_point(text, 0) }
-  proof if code_points(text) is [c] and not @expansions.has(c) { one_code_point(self, text, c) }
-  var rest = text
-  rest.next_char() is some(c) and rest.is_empty() and not (@is_listed(c) and @expansions.has(c))
+  at
 }

@@ -109,19 +109,28 @@ proof fn add_simple(
   end: Int,
 ) {
   require mirrors_up_to(normal, clusters, tables, original, start)
-  require is_one_character(tables, original, start, end)
-  require tables.normal_form(original[start..end]) == original[start..end]
-  require every at in 1..end - start { not original[start..end].is_boundary(at) }
+  require is_utf8(original), tables.is_simple(original, start, end)
   claim mirrors_up_to(normal + original[start..end], clusters, tables, original, end)
 
   between_cuts(tables, original, start, end)
   prove offset_in_original(clusters, normal.size) == start
-  prove offset_in_original(clusters, normal.size + end - start) == end
-  prove offset_in_copy(tables, original, end) == normal.size + end - start
-  prove every at in normal.size + 1..normal.size + end - start {
-    not (normal + original[start..end]).is_boundary(at)
+  prove every at in normal.size..=normal.size + end - start {
+    offset_in_original(clusters, at) == start + at - normal.size
+  }
+
+  prove every cut in start..=end {
+    if original.is_boundary(cut) {
+      tables.is_cut(original, cut)
+        and offset_in_copy(tables, original, cut) == normal.size + cut - start
+    }
   } by {
-    prove not original[start..end].is_boundary(at - normal.size)
+    between_cuts(tables, original, start, cut)
+  }
+
+  prove every at in normal.size..=normal.size + end - start {
+    if (normal + original[start..end]).is_boundary(at) {
+      original.is_boundary(start + at - normal.size)
+    }
   }
 }
 

@@ -264,3 +264,25 @@ proof fn one_code_point(tables: Tables, text: [u8], c: Char) {
   prove tables.decomposed([c]) == [c]
   prove tables.ordered([c]) == [c]
 }
+
+proof fn one_more_simple(tables: Tables, text: [u8], start: Int, at: Int, c: Char) {
+  require is_utf8(text),
+    tables.is_simple(text, start, at),
+    tables.is_cut(text, start),
+    at < text.size
+  require code_points(text[at..]).first() == c, not tables.expansions.has(c)
+
+  spec end = at + c.utf8_size()
+  claim if tables.is_cut(text, end) { tables.is_simple(text, start, end) }
+
+  next_code_point(text, at)
+  utf8_part(text, start, end)
+  utf8_part(text, at, end)
+  one_code_point(tables, text[at..end], c)
+  if start < at { cut_of_part(tables, text, start, end, at) }
+  normal_form_cut(tables, text[start..end], at - start)
+  prove text[start..end][..at - start] == text[start..at]
+    and text[start..end][at - start..] == text[at..end]
+  prove tables.normal_form(text[start..end]) == text[start..end]
+  prove every inside in at + 1..end { not text.is_boundary(inside) }
+}
