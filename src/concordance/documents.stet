@@ -59,12 +59,10 @@ fn check_tokens(text: Str, layer: Str, tokens: [(Int, Int)]) fails BadAnnotation
   claim succeeds == are_tokens(text, tokens)
 
   in_order = tokens.sorted()
-  prove are_tokens(text, in_order) == are_tokens(text, tokens)
   var previous_end = 0
   for at, (start, end) in in_order {
     invariant are_tokens(text, in_order[..at])
     invariant previous_end == if at == 0 { 0 } else { in_order[at - 1].1 }
-    invariant every i in 0..at { in_order[i].1 <= previous_end }
 
     check_passage(text, layer, start, end)
     if start < previous_end {

@@ -96,10 +96,6 @@ pub proof fn text_at_is_the_passage(entries: [Entry], at: Int, range: Range) {
     == entry.text.bytes[range.start - entry.base..range.end - entry.base]
 
   joined_size(entries, at)
-  flat_map_join(entries[..at], entries[at..], each => each.text.bytes)
-  flat_map_join([entry], entries[at + 1..], each => each.text.bytes)
-  prove entries == entries[..at] + entries[at..] and entries[at..] == [entry] + entries[at + 1..]
-  prove joined(entries) == joined(entries[..at]) + entry.text.bytes + joined(entries[at + 1..])
 }
 
 proof fn joined_size(entries: [Entry], count: Int) {

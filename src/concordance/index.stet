@@ -9,9 +9,7 @@ import ./entries {
   Entry, are_end_to_end, check_bases, end_of, find_holder, is_in_one_text, join, next_base, text_at,
   texts_are_apart,
 }
-import ./layers {
-  SpanLayer, Tokenization, fits_more_texts, is_passage_of, lists_just_its_word, run_is_in_one_text,
-}
+import ./layers { SpanLayer, Tokenization, fits_more_texts, is_passage_of, run_is_in_one_text }
 import ./normal_text { NormalText, is_match }
 import ./queries { Condition, Item, Items, Query, Word }
 import ./ranges { Range, RangeSet }
@@ -94,7 +92,6 @@ pub fn Index.restore(take contents: Contents) -> Index? {
   var names = Set<Text>()
   for at, entry in contents.entries {
     invariant every name: Text { names.has(name) == has_name(contents.entries[..at], name) }
-    invariant have_own_names(contents.entries[..at])
 
     if not names.add(entry.name) { return none }
   }
@@ -186,7 +183,6 @@ fn Contents.add(edit self, document: Document) {
 
   base = next_base(@entries)
   @entries.push(Entry { name: document.name, text: document.text, base })
-  prove @entries[..@entries.size - 1] == old @entries
   add_tokens(edit @tokenizations, @entries, document, @tables)
   add_spans(edit @span_layers, @entries, document, @tables)
 }
@@ -279,6 +275,8 @@ pub fn Index.search(self, query: Query) -> List<Hit> fails UnknownLayer {
   }
 
   found = @find(query)
+
+  // Without this, `locate` could panic.
   prove every passage: Range {
     if @contents.matches(query, passage) { is_in_one_text(@contents.entries, passage) }
   } by {
@@ -286,12 +284,7 @@ pub fn Index.search(self, query: Query) -> List<Hit> fails UnknownLayer {
   }
 
   proof texts_are_apart(@contents.entries)
-  hits = found.ranges.map(range => @locate(range))
-  prove every i in 0..hits.size {
-    @is_at(hits[i], found.ranges[i]) and @contents.matches(query, found.ranges[i])
-  }
-
-  hits
+  found.ranges.map(range => @locate(range))
 }
 
 // Whether the hit cuts whole code points from its own document, at that place in the shared space.
@@ -307,6 +300,7 @@ spec fn comes_before(a: Hit, b: Hit) -> Bool {
 }
 
 fn Index.locate(self, range: Range) -> Hit {
+  proved require is_in_one_text(@contents.entries, range)
   claim @is_at(result, range)
 
   document = find_holder(@contents.entries, range) else panic("a match is in one document")
@@ -362,17 +356,7 @@ fn Index.select(self, take candidates: RangeSet, conditions: [Condition]) -> Ran
     }
   }
 
-  for at, condition in conditions {
-    invariant every done in conditions[..at] { @contents.knows(done.other) }
-    invariant every passage: Range {
-      candidates.ranges.has(passage)
-        == ((old candidates).ranges.has(passage)
-          and every done in conditions[..at] { @contents.meets(done, passage) })
-    }
-
-    candidates = @filter_for(condition).select(candidates)
-  }
-
+  for condition in conditions { candidates = @filter_for(condition).select(candidates) }
   candidates
 }
 
@@ -382,7 +366,6 @@ fn Index.find_either(self, choices: List<Query>) -> RangeSet fails UnknownLayer 
 
   var found = List<Range>()
   for at, choice in choices {
-    invariant every done in choices[..at] { @contents.knows(done) }
     invariant every passage: Range {
       found.has(passage) == any done in choices[..at] { @contents.matches(done, passage) }
     }
@@ -443,11 +426,6 @@ fn Index.slot_for(self, item: Item, tokenization: Tokenization) -> Slot fails Un
 
   numbers = @numbers_for(item, tokenization)
   filters = item.conditions.map(condition => @filter_for(condition))
-  prove every token: Range {
-    (every filter in filters { filter.admits(token) })
-      == every condition in item.conditions { @contents.meets(condition, token) }
-  }
-
   Slot { numbers, filters, min: item.min, max: item.max }
 }
 
@@ -467,15 +445,7 @@ fn Index.numbers_for(self, item: Item, tokenization: Tokenization) -> TokenNumbe
     }
   }
 
-  forms = @normal_forms(try item.words)
-  prove every word: Text, place: Int {
-    tokenization.lists(word, place)
-      == tokenization.has_word(@contents.entries, @contents.tables, place, word)
-  } by {
-    lists_just_its_word(tokenization, @contents.entries, @contents.tables, word, place)
-  }
-
-  tokenization.numbers_of(forms)
+  tokenization.numbers_of(@normal_forms(try item.words))
 }
 
 fn Index.filter_for(self, condition: Condition) -> Filter fails UnknownLayer {

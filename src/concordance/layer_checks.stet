@@ -35,16 +35,12 @@ fn check_positions(tokens: [Range?], entries: [Entry]) -> Bool {
     }
 
     proof texts_are_apart(entries)
-    prove if are_in_their_texts(tokens, entries) {
-      is_in_its_text(tokens, entries, at) and is_in_its_text(tokens, entries, at - 1)
-    }
 
     position = holder else find_holder(entries, token) else return false
     if token.start < previous_end or not entries[position].holds(token) { return false }
     (holder, previous_end) = (position, token.end)
   }
 
-  prove is_in_its_text(tokens, entries, tokens.size - 1) == (holder is none)
   holder is none
 }
 
@@ -79,20 +75,12 @@ fn Tokenization.check_word(
 
   // A word is nearly always spelled as it was the last time, which needn't be normalized again.
   var known: Str = ""
-  for at, place in places {
+  for place in places {
     invariant known.is_empty() or tables.normal_form(known) == word
-    invariant every done in places[..at] { @has_word(entries, tables, done, word) }
 
     some(some(token)) = @tokens.get(place) else return false
-    prove is_in_its_text(@tokens, entries, place)
-    prove every i in 0..entries.size {
-      if entries[i].has(token) { token.end <= text.size }
-    } by {
-      text_at_is_the_passage(entries, i, token)
-    }
 
     spelling = text[token.start..token.end]
-    prove spelling == text_at(entries, token)
     if spelling != known and tables.normalize(spelling) != word { return false }
     known = spelling
   }

@@ -107,7 +107,6 @@ pub fn Tokenization.add(edit self, entries: [Entry], given: [(Int, Int)], tables
 
   entry = entries[entries.size - 1]
   in_order = given.sorted()
-  prove are_tokens(entry.text, in_order)
   spec first = @tokens.size
   proof fits_more_texts(self, entries, tables)
   for at, (start, end) in in_order {
@@ -129,11 +128,6 @@ pub fn Tokenization.add(edit self, entries: [Entry], given: [(Int, Int)], tables
 
   @tokens.push(none)
   proof one_more_document(@tokens, first, entries, in_order)
-  prove every place in first..@tokens.size - 1 {
-    is_at(@tokens[place], entry.base, in_order[place - first])
-  }
-
-  prove every i in 0..in_order.size { is_at(@tokens[first + i], entry.base, in_order[i]) }
 }
 
 pub spec fn Tokenization.lists(self, word: Text, place: Int) -> Bool {

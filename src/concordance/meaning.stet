@@ -90,6 +90,7 @@ pub proof fn text_hits_cut_that_text(index: Index, text: Word) {
     every hit in hits { index.cuts_out(hit, text) }
   }
 
+  // The text that matched is the hit's own, since no two texts share an offset.
   prove every hit: Hit, passage: Range {
     if index.is_at(hit, passage) and index.contents.matches(:text(text), passage) {
       index.cuts_out(hit, text)
@@ -112,7 +113,6 @@ pub proof fn word_hits_cut_that_word(index: Index, name: Text, items: Items, wor
     }
   } by {
     entries.text_at_is_the_passage(index.contents.entries, hit.document, passage)
-    one_item_takes_the_passage(index.contents, name, items, passage)
   }
 }
 

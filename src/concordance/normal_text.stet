@@ -36,19 +36,18 @@ pub fn NormalText.new(original: Str, tables: Tables) -> NormalText {
 
   var normal = "", clusters = List<Cluster>(), start = 0
   while start < original.size {
+    // The copy is right for the characters so far.
     invariant mirrors_up_to(normal, clusters, tables, original, start)
 
     simple_end = tables.skip_simple(original, start)
     proof add_simple(normal, clusters, tables, original, start, simple_end)
     normal.add(original[start..simple_end])
     start = simple_end
-    prove mirrors_up_to(normal, clusters, tables, original, start)
     if start == original.size { break }
 
     character = tables.first_characters(original[start..], 1)
     end = start + character.size
     proof next_character(tables, original, start, end)
-    prove character == original.bytes[start..end]
     normal_start = normal.size
     spec normal_before = normal.bytes
     normal.add(tables.normalize(character))
@@ -87,20 +86,11 @@ pub fn NormalText.find(self, needle: Needle) -> List<Range> {
     }
 
     at = next + distance
-    prove every skipped in next..at { not appears_at(@normal, needle, skipped) } by {
-      appears_in_rest(@normal, needle, next, skipped)
-    }
-
-    proof appears_in_rest(@normal, needle, next, at)
     if @original_offset(at) is some(start) and @original_offset(at + needle.size) is some(end) {
       found.push(Range { start, end })
     }
 
     next = at + 1
-  }
-
-  prove every later in next..@normal.size { not appears_at(@normal, needle, later) } by {
-    appears_in_rest(@normal, needle, next, later)
   }
 
   found
@@ -111,7 +101,6 @@ fn NormalText.original_offset(self, offset: Size) -> Size? {
   claim if are_in_order(@clusters) { result == offset_in_original(@clusters, offset) }
 
   count = @clusters.partition_point(cluster => cluster.normal.start < offset)
-  proof if are_in_order(@clusters) { later_clusters_are_ignored(@clusters, count, offset) }
   last = @clusters[..count].last() else return offset
   if offset < last.normal.end { none } else { last.original.end + (offset - last.normal.end) }
 }

@@ -80,7 +80,6 @@ pub fn Tables.new(take classes: Map<Char, u8>, decompositions: Map<Char, Decompo
 
   var expansions = Map<Char, List<Char>>()
   for c, _ in decompositions {
-    invariant follows(expansions, decompositions)
     invariant every done, _ in decompositions { _rest.has(done) or expansions.has(done) }
 
     expand(c, decompositions, edit expansions)
@@ -270,10 +269,6 @@ pub proof fn decomposing_keeps_the_word(tables: Tables, before: [Char], c: Char,
   claim tables.decomposed(before + tables.parts_of(c) + after)
     == tables.decomposed(before + [c] + after)
 
-  decomposed_join(tables, before + tables.parts_of(c), after)
-  decomposed_join(tables, before, tables.parts_of(c))
-  decomposed_join(tables, before + [c], after)
-  decomposed_join(tables, before, [c])
   nothing_to_decompose(tables, tables.parts_of(c))
 }
 
@@ -292,10 +287,6 @@ pub proof fn swapping_keeps_the_word(
   if after.size > 0 {
     start = after[..after.size - 1]
     swapping_keeps_the_word(tables, before, a, b, start)
-    ordered_push(tables, before + [a, b] + start, after[start.size])
-    ordered_push(tables, before + [b, a] + start, after[start.size])
-    prove before + [a, b] + after == before + [a, b] + start + [after[start.size]]
-    prove before + [b, a] + after == before + [b, a] + start + [after[start.size]]
   } else {
     ordered_swap(tables, before, a, b)
   }
@@ -390,15 +381,11 @@ pub fn Tables.last_characters(self, text: Str, count: Size) -> Str {
       or rest.size == text.size
       or (code_points(text.bytes[rest.size..]).first() is some(first) and @is_starter(first))
 
-    proof next_code_point(text, rest.size)
     prove c == code_points(text.bytes[rest.size..])[0]
     if @starts_character(c) { seen += 1 }
   }
 
   proof code_points_cut(text, rest.size)
-  prove code_points(text).count(c => @is_starter(c)) >= seen
-  prove if rest.size > 0 { @character_count(text.bytes[rest.size..]) == count }
-  prove if rest.size == 0 { @character_count(text) <= count }
   text[rest.size..]
 }
 
@@ -411,7 +398,7 @@ pub spec fn Tables.is_simple(self, text: [u8], start: Int, end: Int) -> Bool {
   }
 }
 
-// Returns where the first character from `start` on begins that has a code point in the tables.
+// Moves on from `start`, and stops before the first character that has a code point in the tables.
 pub fn Tables.skip_simple(self, text: Str, start: Size) -> Size {
   proved require @is_cut(text, start)
   claim @is_simple(text, start, result)

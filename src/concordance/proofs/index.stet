@@ -23,7 +23,6 @@ proof fn slots_spell_items(
     == contents.can_deal(tokens, items, first, start, end)
 
   if first < items.size {
-    prove contents.stands_for(tokens, slots[first], items[first])
     prove every middle: Int {
       spells(tokens, slots, first + 1, slots.size, middle, end)
         == contents.can_deal(tokens, items, first + 1, middle, end)
@@ -82,23 +81,5 @@ proof fn matches_are_in_one_text(contents: Contents, query: Query, passage: Rang
       }
     }
     else => {}
-  }
-}
-
-proof fn one_item_takes_the_passage(contents: Contents, name: Text, items: Items, passage: Range) {
-  require items.size == 1, items[0].min == 1, items[0].max == 1
-  require contents.matches(:sequence(name, items), passage)
-  claim contents.can_take(items[0], passage)
-
-  if contents.tokenizations.get(name) is some(layer) {
-    prove every run: Range {
-      if contents.can_deal(layer.tokens, items, 0, run.start, run.end)
-          and is_passage_of(layer.tokens, run, passage) {
-        contents.can_take(items[0], passage)
-      }
-    } by {
-      prove run.end == run.start + 1
-      prove layer.tokens[run.start] == passage
-    }
   }
 }

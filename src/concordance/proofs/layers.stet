@@ -14,22 +14,15 @@ pub proof fn fits_more_texts(tokenization: Tokenization, entries: [Entry], table
     if item is some(token) { token.end <= entries[entries.size - 1].base }
   }
 
-  texts_are_apart(entries)
   prove every at in 0..tokens.size {
     if tokens[at] is some(token) {
       token.end <= entries[entries.size - 1].base
         and text_at(entries, token) == text_at(earlier, token)
     }
   } by {
-    prove is_in_its_text(tokens, earlier, at)
     if tokens[at] is some(token) and earlier.find_where(entry => entry.has(token)) is some(i) {
       text_at_is_the_passage(earlier, i, token)
-      text_at_is_the_passage(entries, i, token)
     }
-  }
-
-  prove every at in 0..tokens.size { is_in_its_text(tokens, entries, at) } by {
-    prove is_in_its_text(tokens, earlier, at)
   }
 }
 
@@ -53,26 +46,6 @@ proof fn one_more_document(tokens: [Range?], first: Int, entries: [Entry], given
   }
 
   claim are_in_order(tokens) and are_in_their_texts(tokens, entries)
-
-  entry = entries[entries.size - 1]
-  prove every at in first..tokens.size - 1 { is_at(tokens[at], entry.base, given[at - first]) }
-  prove every at in first..tokens.size - 1 { tokens[at] is some(token) and entry.has(token) }
-  prove every at in 0..first { is_in_its_text(tokens, entries, at) } by {
-    prove is_in_its_text(tokens[..first], entries, at)
-  }
-
-  prove every at in first..tokens.size { is_in_its_text(tokens, entries, at) }
-}
-
-pub proof fn lists_just_its_word(
-  tokenization: Tokenization,
-  entries: [Entry],
-  tables: Tables,
-  word: Text,
-  place: Int,
-) {
-  require tokenization.fits(entries, tables)
-  claim tokenization.lists(word, place) == tokenization.has_word(entries, tables, place, word)
 }
 
 // Tokens with no none among them are all in one text.
@@ -90,11 +63,9 @@ pub proof fn run_is_in_one_text(
   claim is_in_one_text(entries, passage)
 
   tokens = tokenization.tokens
-  prove is_in_its_text(tokens, entries, run.start)
   if tokens[run.start] is some(first)
       and entries.find_where(entry => entry.has(first)) is some(at) {
     stays_in_its_text(tokens, entries, at, run.start, run.end - 1)
-    prove entries[at].has(passage)
   }
 }
 
@@ -108,7 +79,6 @@ proof fn stays_in_its_text(tokens: [Range?], entries: [Entry], at: Int, first: I
 
   if first < last {
     texts_are_apart(entries)
-    prove is_in_its_text(tokens, entries, first)
     stays_in_its_text(tokens, entries, at, first + 1, last)
   }
 }

@@ -69,13 +69,9 @@ proof fn next_character(tables: Tables, original: [u8], start: Int, end: Int) {
     == min(1, tables.character_count(original[start..]))
   claim is_one_character(tables, original, start, end)
 
-  utf8_part(original, start, original.size)
-  utf8_part(original, start, end)
   has_characters(tables, original[start..])
-  has_characters(tables, original[start..end])
   if end < original.size { cut_of_part(tables, original, start, original.size, end) }
   prove every at in start + 1..end { not tables.is_cut(original, at) } by {
-    cut_of_part(tables, original, start, end, at)
     one_character_has_no_cut(tables, original[start..end], at - start)
   }
 }
@@ -91,13 +87,8 @@ proof fn between_cuts(tables: Tables, original: [u8], start: Int, end: Int) {
   claim tables.normal_form(original[..end]) == tables.normal_form(original[..start]) + between
   claim is_utf8(between) and between.is_empty() == (start == end)
 
-  utf8_part(original, 0, end)
-  utf8_part(original, start, end)
-  if 0 < start < end { cut_of_part(tables, original, 0, end, start) }
   normal_form_cut(tables, original[..end], start)
   normal_form_is_text(tables, original[start..end])
-  prove original[..end][..start] == original[..start]
-    and original[..end][start..] == original[start..end]
 }
 
 proof fn add_simple(
@@ -114,9 +105,6 @@ proof fn add_simple(
 
   between_cuts(tables, original, start, end)
   prove offset_in_original(clusters, normal.size) == start
-  prove every at in normal.size..=normal.size + end - start {
-    offset_in_original(clusters, at) == start + at - normal.size
-  }
 
   prove every cut in start..=end {
     if original.is_boundary(cut) {
@@ -125,12 +113,6 @@ proof fn add_simple(
     }
   } by {
     between_cuts(tables, original, start, cut)
-  }
-
-  prove every at in normal.size..=normal.size + end - start {
-    if (normal + original[start..end]).is_boundary(at) {
-      original.is_boundary(start + at - normal.size)
-    }
   }
 }
 
@@ -158,28 +140,6 @@ proof fn add_cluster(
   )
 
   between_cuts(tables, original, start, end)
-  prove (clusters + [cluster])[..clusters.size] == clusters
-  prove every at in 0..=normal.size {
-    offset_in_original(clusters + [cluster], at) == offset_in_original(clusters, at)
-  }
-
-  prove offset_in_copy(tables, original, end) == cluster.normal.end
-}
-
-proof fn later_clusters_are_ignored(clusters: [Cluster], count: Int, at: Int) {
-  require 0 <= count <= clusters.size
-  require every i in count..clusters.size { at <= clusters[i].normal.start }
-  decreases clusters.size
-  claim offset_in_original(clusters, at) == offset_in_original(clusters[..count], at)
-
-  if count < clusters.size {
-    later_clusters_are_ignored(clusters[..clusters.size - 1], count, at)
-  }
-}
-
-proof fn appears_in_rest(text: [u8], part: [u8], start: Int, at: Int) {
-  require 0 <= start <= at, start <= text.size
-  claim appears_at(text[start..], part, at - start) == appears_at(text, part, at)
 }
 
 // The passage between two cuts normalizes to the part of the copy between their offsets.
@@ -195,7 +155,6 @@ proof fn passage_in_copy(tables: Tables, original: [u8], start: Int, end: Int) {
   claim tables.normal_form(original)[first..last] == tables.normal_form(original[start..end])
 
   between_cuts(tables, original, start, end)
-  between_cuts(tables, original, end, original.size)
 }
 
 proof fn leads_to_matches(

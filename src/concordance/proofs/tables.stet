@@ -45,14 +45,6 @@ proof fn ordered_is_gathered(tables: Tables, chars: [Char]) {
   if chars.last() is some(last) {
     start = chars[..chars.size - 1]
     ordered_is_gathered(tables, start)
-    earlier = sources(tables, start)
-    at = tables.place_for(tables.ordered(start), last)
-    prove earlier == earlier[..at] + earlier[at..]
-    prove earlier.count_of(start.size) == 0
-    prove every source in 0..chars.size {
-      sources(tables, chars).count_of(source)
-        == earlier.count_of(source) + Int(source == start.size)
-    }
   }
 }
 
@@ -102,8 +94,6 @@ proof fn ordered_push(tables: Tables, chars: [Char], c: Char) {
   spec earlier = tables.ordered(chars)
   spec at = tables.place_for(earlier, c)
   claim tables.ordered(chars + [c]) == earlier[..at] + [c] + earlier[at..]
-
-  prove (chars + [c])[..chars.size] == chars
 }
 
 proof fn ordered_swap(tables: Tables, before: [Char], a: Char, b: Char) {
@@ -152,7 +142,6 @@ proof fn one_more_follows(
     and every part in full { not decompositions.has(part) }
   claim follows(after, decompositions)
 
-  prove if before.has(c) { expansion_of(before, c) == expansion_of(after, c) }
   prove every done, parts in decompositions {
     if after.has(done) { expanded(before, parts) == expanded(after, parts) }
   } by {
@@ -181,7 +170,6 @@ proof fn next_code_point(text: [u8], at: Int) {
     and code_points(text[at..end]) == [c]
     and code_points(text[at..]) == [c] + code_points(text[end..])
 
-  utf8_chars_cut(text, at)
   utf8_rest(text[at..])
 }
 
@@ -193,16 +181,9 @@ pub proof fn normal_form_cut(tables: Tables, text: [u8], at: Int) {
   code_points_cut(text, at)
   (a, b) = (code_points(text[..at]), code_points(text[at..]))
   decomposed_join(tables, a, b)
-  if b.size > 0 {
-    decomposed_join(tables, [b[0]], b[1..])
-    prove b == [b[0]] + b[1..]
-  }
 
   ordered_join(tables, tables.decomposed(a), tables.decomposed(b))
-  encoded_join(tables.ordered(tables.decomposed(a)), tables.ordered(tables.decomposed(b)))
 }
-
-proof fn encoded_join(a: [Char], b: [Char]) { claim encoded(a + b) == encoded(a) + encoded(b) }
 
 proof fn encoded_is_text(chars: [Char]) {
   decreases chars.size
@@ -219,25 +200,14 @@ pub proof fn normal_form_is_text(tables: Tables, text: [u8]) {
   claim is_utf8(tables.normal_form(text))
   claim tables.normal_form(text).is_empty() == text.is_empty()
 
-  code_points_cut(text, 0)
   chars = code_points(text)
   encoded_is_text(tables.ordered(tables.decomposed(chars)))
-  if chars.size > 0 {
-    decomposed_join(tables, [chars[0]], chars[1..])
-    prove chars == [chars[0]] + chars[1..]
-  }
 }
 
 // A cut inside a part of the text is a cut of the whole.
 pub proof fn cut_of_part(tables: Tables, text: [u8], start: Int, end: Int, at: Int) {
   require is_utf8(text), text.is_boundary(start), text.is_boundary(end), start < at < end
   claim tables.is_cut(text[start..end], at - start) == tables.is_cut(text, at)
-
-  if text.is_boundary(at) {
-    code_points_cut(text, at)
-    code_points_cut(text[at..], end - at)
-    prove text[start..end][at - start..] == text[at..][..end - at]
-  }
 }
 
 pub proof fn one_character_has_no_cut(tables: Tables, text: [u8], at: Int) {
@@ -250,8 +220,6 @@ pub proof fn one_character_has_no_cut(tables: Tables, text: [u8], at: Int) {
 pub proof fn has_characters(tables: Tables, text: [u8]) {
   require is_utf8(text)
   claim (tables.character_count(text) > 0) == (text.size > 0)
-
-  code_points_cut(text, 0)
 }
 
 proof fn one_code_point(tables: Tables, text: [u8], c: Char) {
@@ -259,10 +227,7 @@ proof fn one_code_point(tables: Tables, text: [u8], c: Char) {
   claim tables.normal_form(text) == text
 
   utf8_one(Int(c))
-  prove utf8_chars(text) == [Int(c)] by { next_code_point(text, 0) }
   utf8_back(text, utf8_of(Int(c)))
-  prove tables.decomposed([c]) == [c]
-  prove tables.ordered([c]) == [c]
 }
 
 proof fn one_more_simple(tables: Tables, text: [u8], start: Int, at: Int, c: Char) {
@@ -276,13 +241,6 @@ proof fn one_more_simple(tables: Tables, text: [u8], start: Int, at: Int, c: Cha
   claim if tables.is_cut(text, end) { tables.is_simple(text, start, end) }
 
   next_code_point(text, at)
-  utf8_part(text, start, end)
-  utf8_part(text, at, end)
   one_code_point(tables, text[at..end], c)
-  if start < at { cut_of_part(tables, text, start, end, at) }
   normal_form_cut(tables, text[start..end], at - start)
-  prove text[start..end][..at - start] == text[start..at]
-    and text[start..end][at - start..] == text[at..end]
-  prove tables.normal_form(text[start..end]) == text[start..end]
-  prove every inside in at + 1..end { not text.is_boundary(inside) }
 }
