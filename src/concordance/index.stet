@@ -59,6 +59,9 @@ UnknownLayer is Shown {
 }
 
 pub fn Index.new(take tables: Tables) -> Index {
+  claim identical(result.contents.tables, old tables) and result.contents.entries.is_empty()
+  claim result.contents.tokenizations.is_empty() and result.contents.span_layers.is_empty()
+
   contents = Contents { tables, entries: [], tokenizations: Map(), span_layers: Map() }
   Index { contents, names: Set(), normals: [] }
 }

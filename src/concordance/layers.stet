@@ -169,11 +169,22 @@ pub fn Tokenization.find(self, slots: [Slot]) -> RangeSet {
     }
   }
 
+  // Without this, `token` could panic.
+  prove every run: Range {
+    if spells(@tokens, slots, 0, slots.size, run.start, run.end) {
+      every place in run.start..run.end { @tokens.get(place) is some(some(_)) }
+    }
+  } by {
+    only_tokens_spell(@tokens, slots, 0, run.start, run.end)
+  }
+
   RangeSet.of(sequences.find_runs(@tokens, slots).ranges
     .map(run => Range { start: @token(run.start).start, end: @token(run.end - 1).end }))
 }
 
 fn Tokenization.token(self, number: Size) -> Range {
+  proved require @tokens.get(number) is some(some(_))
+
   @tokens[number] else panic("a run never includes the end of a document")
 }
 
