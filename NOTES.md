@@ -3,6 +3,7 @@
 ## Open questions about the spec
 - **May a token or a span be empty, as a treebank's traces are?** For now it's refused. It has no passage to show, and at a boundary it would lie within both neighbors.
 - **May the tokens of one tokenization overlap, as when French "du" is read as "de" and "le"?** For now that's refused, since "the next token" would have no meaning. Such readings fit in a span layer.
+- **Should the length of a full decomposition be limited?** For now it isn't, since the spec gives no limit. Tables in which each of forty lines doubles the one before would use up the memory, where Unicode's longest has four code points.
 
 ## Rules that must always hold
 1. A hit's offsets cut exactly the matching passage out of my original text, even where normalization changed its length.
@@ -22,5 +23,7 @@
 - A query that names a layer which no document has is refused. A document that lacks a layer just has nothing in it.
 - A span with no label has the label `""`. An unknown field in a document is refused.
 - A sequence needs one token that isn't optional, a word can't be empty, and a query can nest about 200 deep.
+- An index file whose parts disagree is refused, even if its checksum is right and the query wouldn't read those parts.
+- An index file from an earlier version is still read, though that version can't read today's.
 - Finding no hits isn't an error.
 - `index` replaces its output whole, saves nothing if any input is wrong, and won't write over an input.

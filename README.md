@@ -68,20 +68,28 @@ test "the example in README.md" {
 }
 ```
 
-`index_file` turns an index into bytes and back, and `Tables.new` takes tables as Maps.
+`index_file` turns an index into bytes and back, and `Tables.new` takes tables as Maps. Reading a file checks every token, span and inverted list against the texts, on all cores.
 
-The index has an inverted list for each word and label. A sequence grows outward from its rarest word, relations use binary search, and free text is scanned in a stored normalized copy. Everything is held in memory, including the hits of each part of a query, so wide gaps between common words are costly. Five million words in two tokenizations took 5 s and 1.1 GB to index, and a typical search took 1 s, mostly to load the 280 MB file.
+The index has an inverted list for each word and label. A sequence grows outward from its rarest word, relations use binary search, and free text is scanned in a normalized copy, which is made again when a file is read. Everything is held in memory, including the hits of each part of a query, so wide gaps between common words are costly. Five million words in two tokenizations took 5 s and 0.9 GB to index. A typical search took 1.3 s on four cores (2.2 s of processor time), mostly to load and check the 200 MB file.
 
 ## What's proved
-- Given the passages on its two sides, a relation keeps exactly those that comparing every pair by position would keep.
-- Given the tokens that have each word, a sequence finds exactly the runs of tokens that trying every start and end would find.
-- The set of passages that a query evaluates to is in order, and has no repeats.
-- A line's passage is the stored text between the hit's offsets, and its context is the text right beside that.
-- A document that's refused leaves the index unchanged.
+These hold for any tables, and for an index that was read from a file as well as one that was just built.
+
+- **A search finds just what a full scan would.** [meaning.stet](src/concordance/meaning.stet) says when a passage matches a query, from the texts and the positions of the tokens and spans. The hits are exactly those passages, in order and each once. A search is refused just when it names a layer that no document has.
+- **Offsets are right.** Every hit cuts whole code points from one document. Cutting a hit for some text, or for one word, out of the original gives something that normalizes as that does.
+- **Relations go by position,** and never hold between two documents.
+- **Normalization** replaces each code point with its full decomposition, as `Tables.new` was given it, and then moves each mark back past those of a higher class. Decomposing a code point, or swapping neighboring marks of different classes, doesn't change the outcome. Ordering loses nothing, moves no letter, and keeps the order of the marks in one class.
+- **A line** has its own document's name, and the text between the hit's offsets. Its context is the text right beside that, in whole characters, and is as long as was asked unless the document ends first.
+- **A document is accepted** just when its name is new, its tokens and spans each cut a passage from its text, and no two tokens of one tokenization overlap. The index then gains its text untouched, its tokens and its spans, and all the earlier ones stay. A document that's refused changes nothing.
+- **What's read from a file is accepted** just when its parts agree: the names differ, the texts lie end to end, each token and span is in one text, and the tokens are in order and listed under just their own words. A file that was altered in a way that keeps all that true, such as in a name or a label, and whose checksum was made to fit, is read as the index that it now describes.
+
+The proofs start from a parsed query, document or table, and end at a `Line`. They're about the calls that return, and don't limit time or memory.
 
 ## What's only tested
-- That a whole search equals a full scan, on random corpora and queries. This covers what feeds and joins the proved parts: the inverted lists, free text, and the way back to offsets in each document.
-- Normalization, against Python's NFD for every character that decomposes and every mark.
-- The amount of context, the parsers, the refusal of wrong documents and damaged index files, and that a crash while saving leaves the old index or the new one.
+- That the proofs' definitions are the right ones. Searches and lines are compared with a separate full scan, on random corpora and queries, with Unicode's data and with made-up tables. Normalization is compared with Python's NFD for every character that decomposes and every mark.
+- The parsers of queries, tables and JSON, that tables are refused just when a decomposition is circular, and which reason a refusal gives.
+- That an index reads back as it was saved, that files in the first layout are still read, and that the checksum catches damage.
+- The command: what it prints, its exit codes, and that a crash while saving leaves the old index or the new one.
 
-That a hit's offsets lie inside its text, between code points, is checked at run time as its line is cut.
+## What's checked at run time
+Some indexes, slices and sums of offsets keep a guard, so a bug there would stop the program and not give a wrong hit. `Index.line` stops in the same way if it's given offsets that don't cut a passage from one of its documents, which those from its own `search` always do.

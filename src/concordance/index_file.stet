@@ -1,6 +1,6 @@
 // An index as the bytes of a file: a signature, a CRC-32 of the rest, and then the index. That
 // includes the texts and the tables, so a search can't be given others than those that were
-// indexed.
+// indexed. The checksum catches damage, and `Index.restore` then checks that the parts agree.
 import bytes
 import crc
 import ./index { Contents, Index }
