@@ -381,7 +381,6 @@ pub fn Tables.last_characters(self, text: Str, count: Size) -> Str {
       or rest.size == text.size
       or (code_points(text.bytes[rest.size..]).first() is some(first) and @is_starter(first))
 
-    prove c == code_points(text.bytes[rest.size..])[0]
     if @starts_character(c) { seen += 1 }
   }
 

@@ -172,7 +172,6 @@ proof fn leads_to_matches(
   }
 
   if text.mirrors(original, tables) {
-    prove text.normal == tables.normal_form(original)
     if is_match(tables, original, range.start, range.end, needle) {
       passage_in_copy(tables, original, range.start, range.end)
       prove text.leads_to(needle, offset_in_copy(tables, original, range.start), range)

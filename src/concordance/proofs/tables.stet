@@ -112,10 +112,6 @@ proof fn ordered_swap(tables: Tables, before: [Char], a: Char, b: Char) {
   prove tables.place_for(tables.ordered(before + [b]), a) == at_a
 }
 
-proof fn decomposed_join(tables: Tables, a: [Char], b: [Char]) {
-  claim tables.decomposed(a + b) == tables.decomposed(a) + tables.decomposed(b)
-}
-
 proof fn nothing_to_decompose(tables: Tables, chars: [Char]) {
   require every c in chars { not tables.expansions.has(c) }
   claim tables.decomposed(chars) == chars
@@ -180,7 +176,6 @@ pub proof fn normal_form_cut(tables: Tables, text: [u8], at: Int) {
 
   code_points_cut(text, at)
   (a, b) = (code_points(text[..at]), code_points(text[at..]))
-  decomposed_join(tables, a, b)
 
   ordered_join(tables, tables.decomposed(a), tables.decomposed(b))
 }
