@@ -1,5 +1,6 @@
 // A gap may be as wide as a whole document. A search must then need memory for its hits, and not
 // for every way to cross the gap.
+import random { Rng }
 import tasks
 import ./documents { Document, Span }
 import ./index { Hit, Index }
@@ -47,3 +48,55 @@ test "a common word is found between two rare ones that are far apart" {
   expect search_in_little_memory(built, `w["x" _{0,99999} "a" _{0,99999} "y"]`)
     == [Hit { document: 0, start: 0, end: word_count + 2 }]
 }
+
+fn random_letters(edit rng: Rng, letters: Str, count: Size) -> Text {
+  List.filled_by(count, _ => "{Char(letters[rng.below(letters.size)])}").join("")
+}
+
+// The letters are the words, an underscore is any token, and between each two there's a gap.
+fn sequence_of(letters: Str, gap: Size) -> Text {
+  items = letters.char_list().map(c => if c == '_' { "_" } else { "\"{c}\"" })
+  "w[{items.join(" _\{0,{gap}} ")}]"
+}
+
+// In each of these, only a match of GAPPED that lies in one sentence can matter.
+const sentence_queries: List<Text> = [
+  "GAPPED within <s>",
+  "GAPPED strictly within <s>",
+  "GAPPED equaling <s>",
+  `GAPPED containing "ab" not overlapping "bbb" within <s>`,
+  `(GAPPED or "aa") within <s>`,
+  `(GAPPED not containing "ab") within <s>`,
+  "<s> equaling GAPPED",
+  "<s> containing GAPPED",
+  "<s> not strictly containing GAPPED",
+]
+
+test "a gap that's wider than a sentence changes nothing inside one" (seed: u64) {
+  var rng = random.new(seed)
+  built = index_of(random_letters(edit rng, "ab...", word_count))
+  letters = random_letters(edit rng, "ab_", rng.between(2, 4))
+  query = sentence_queries[rng.below(sentence_queries.size)]
+  expect search_in_little_memory(built, query.replace("GAPPED", sequence_of(letters, word_count)))
+    == built.search(queries.parse(query.replace("GAPPED", sequence_of(letters, sentence_size))))
+}
+
+test "a rare word at either end can be followed across any number of wide gaps" (seed: u64) {
+  var rng = random.new(seed)
+  text = "x" + random_letters(edit rng, "ab...", word_count)
+  letters = "x" + random_letters(edit rng, "ab", rng.between(1, 4))
+
+  // A hit ends at each copy of the last letter, once the others have all been seen in order.
+  var ends = List<Size>(), seen = 0
+  for at, letter in text.bytes {
+    if letter != letters[seen] { continue }
+    if seen < letters.size - 1 { seen += 1 } else { ends.push(at + 1) }
+  }
+
+  expect search_in_little_memory(index_of(text), sequence_of(letters, word_count))
+    == ends.map(end => Hit { document: 0, start: 0, end })
+  expect search_in_little_memory(index_of(mirror(text)), sequence_of(mirror(letters), word_count))
+    == ends.reversed().map(end => Hit { document: 0, start: text.size - end, end: text.size })
+}
+
+fn mirror(text: Str) -> Text { text.bytes.reversed().utf8_lossy() }
