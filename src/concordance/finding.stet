@@ -1,22 +1,27 @@
 // Works out the passages that match each kind of query, as ranges of the shared space.
 part of index
 
-fn Index.find(self, query: Query) -> RangeSet fails UnknownLayer {
+// Only the passages that the sieve accepts are wanted. Knowing that early saves a sequence from
+// growing past the span that has to hold it.
+fn Index.find(self, query: Query, sieve: Sieve) -> RangeSet fails UnknownLayer {
   claim succeeds == @contents.knows(query)
-  claim if succeeds { @contents.has_just(result, query) }
+  claim if succeeds { @contents.has_just_sifted(result, query, sieve) }
 
   match query {
-    :text(text) => @find_text(text)
-    :sequence(name, items) => @find_sequence(name, items)
-    :spans(name, labels) => @find_spans(name, labels)
-    :filtered(subject, conditions) => @select(@find(subject), conditions)
-    :either(choices) => @find_either(choices)
+    :text(text) => sieve.select(@find_text(text))
+    :sequence(name, items) => @find_sequence(name, items, sieve)
+    :spans(name, labels) => sieve.select(@find_spans(name, labels))
+    :filtered(subject, conditions) => @find_filtered(subject, conditions, sieve)
+    :either(choices) => @find_either(choices, sieve)
   }
 }
 
-fn Index.find_sequence(self, name: Text, items: Items) -> RangeSet fails UnknownLayer {
+fn Index.find_sequence(self, name: Text, items: Items, sieve: Sieve) -> RangeSet
+    fails UnknownLayer {
   claim succeeds == @contents.knows(:sequence(name, items))
-  claim if succeeds { @contents.has_just(result, :sequence(name, items)) }
+  claim if succeeds {
+    @contents.has_just_sifted(result, :sequence(name, items), sieve)
+  }
 
   tokenization = @contents.tokenizations.get(name) else fail :tokenization(name)
   slots = items.map(item => @slot_for(item, tokenization))
@@ -27,7 +32,7 @@ fn Index.find_sequence(self, name: Text, items: Items) -> RangeSet fails Unknown
     slots_spell_items(@contents, tokenization.tokens, slots, items, 0, run.start, run.end)
   }
 
-  tokenization.find(slots)
+  sequences.find_passages(tokenization.tokens, slots, sieve)
 }
 
 fn Index.find_spans(self, name: Text, wanted: List<Text>?) -> RangeSet fails UnknownLayer {
@@ -38,32 +43,72 @@ fn Index.find_spans(self, name: Text, wanted: List<Text>?) -> RangeSet fails Unk
   if wanted is some(labels) { layer.labeled(@normal_forms(labels)) } else { layer.all() }
 }
 
-fn Index.select(self, take candidates: RangeSet, conditions: [Condition]) -> RangeSet
+// Of the two sides of a condition, the outer is found first, and limits the search for the inner.
+fn Index.find_filtered(self, subject: Query, conditions: [Condition], take sieve: Sieve) -> RangeSet
     fails UnknownLayer {
-  claim succeeds == every condition in conditions { @contents.knows(condition.other) }
+  claim succeeds
+    == (@contents.knows(subject)
+      and every condition in conditions { @contents.knows(condition.other) })
   claim if succeeds {
     every passage: Range {
       result.ranges.has(passage)
-        == ((old candidates).ranges.has(passage)
+        == (@contents.matches(subject, passage)
+          and (old sieve).admits(passage)
           and every condition in conditions { @contents.meets(condition, passage) })
     }
   }
 
-  for condition in conditions { candidates = @filter_for(condition).select(candidates) }
-  candidates
+  for condition in conditions {
+    if not looks_inside(subject, condition) { sieve.add(@filter_for(condition)) }
+  }
+
+  var found = @find(subject, sieve)
+  for condition in conditions {
+    if looks_inside(subject, condition) { found = @select_by_insides(found, condition) }
+  }
+
+  found
 }
 
-fn Index.find_either(self, choices: List<Query>) -> RangeSet fails UnknownLayer {
+// Either side of `equaling` could be the outer one. Spans are the cheapest to find.
+fn looks_inside(subject: Query, condition: Condition) -> Bool {
+  match condition.relation {
+    :containing | :strictly_containing => true
+    :equaling => subject is :spans(_, _)
+    :within | :strictly_within | :overlapping => false
+  }
+}
+
+fn Index.select_by_insides(self, candidates: RangeSet, condition: Condition) -> RangeSet
+    fails UnknownLayer {
+  proved require condition.relation is :containing | :strictly_containing | :equaling
+  claim succeeds == @contents.knows(condition.other)
+  claim if succeeds {
+    every passage: Range {
+      result.ranges.has(passage)
+        == (candidates.ranges.has(passage) and @contents.meets(condition, passage))
+    }
+  }
+
+  var inside = Sieve.new()
+  inside.add(Filter.new(:within, false, copy candidates))
+  others = @find(condition.other, inside)
+  Filter.new(condition.relation, condition.is_negated, others).select(candidates)
+}
+
+fn Index.find_either(self, choices: List<Query>, sieve: Sieve) -> RangeSet fails UnknownLayer {
   claim succeeds == @contents.knows(:either(choices))
-  claim if succeeds { @contents.has_just(result, :either(choices)) }
+  claim if succeeds { @contents.has_just_sifted(result, :either(choices), sieve) }
 
   var found = List<Range>()
   for at, choice in choices {
     invariant every passage: Range {
-      found.has(passage) == any done in choices[..at] { @contents.matches(done, passage) }
+      found.has(passage)
+        == (sieve.admits(passage)
+          and any done in choices[..at] { @contents.matches(done, passage) })
     }
 
-    found.extend(@find(choice).ranges)
+    found.extend(@find(choice, sieve).ranges)
   }
 
   RangeSet.of(found)
@@ -149,7 +194,7 @@ fn Index.filter_for(self, condition: Condition) -> Filter fails UnknownLayer {
     }
   }
 
-  Filter.new(condition.relation, condition.is_negated, @find(condition.other))
+  Filter.new(condition.relation, condition.is_negated, @find(condition.other, Sieve.new()))
 }
 
 fn Index.normal_forms(self, words: [Text]) -> List<Text> {

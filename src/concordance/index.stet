@@ -9,12 +9,12 @@ import ./entries {
   Entry, are_end_to_end, check_bases, end_of, find_holder, is_in_one_text, join, next_base, text_at,
   texts_are_apart,
 }
-import ./layers { SpanLayer, Tokenization, fits_more_texts, is_passage_of, run_is_in_one_text }
+import ./layers { SpanLayer, Tokenization, fits_more_texts, run_is_in_one_text }
 import ./normal_text { NormalText, is_match }
 import ./queries { Condition, Item, Items, Query, Word }
 import ./ranges { Range, RangeSet }
-import ./relations { Filter, holds }
-import ./sequences { Slot, TokenNumbers, fits, is_listed, spells }
+import ./relations { Filter, Sieve, holds }
+import ./sequences { Slot, TokenNumbers, fits, is_listed, is_passage_of, spells }
 import ./tables { Tables }
 
 pub type Index {
@@ -132,7 +132,7 @@ pub fn Index.search(self, query: Query) -> List<Hit> fails UnknownLayer {
     }
   }
 
-  found = @find(query)
+  found = @find(query, Sieve.new())
 
   // Without this, `locate` could panic.
   prove every passage: Range {

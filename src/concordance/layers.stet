@@ -10,7 +10,7 @@ import ./entries {
   texts_are_apart,
 }
 import ./ranges { Range, RangeSet }
-import ./sequences { Slot, TokenNumbers, is_listed, spells }
+import ./sequences { TokenNumbers, are_in_order, is_listed, is_passage_of }
 import ./tables { Tables }
 
 pub type Tokenization {
@@ -25,14 +25,6 @@ pub Tokenization is Bytes
 // Whether the tokens agree with the texts, and the inverted lists with both.
 pub spec fn Tokenization.fits(self, entries: [Entry], tables: Tables) -> Bool {
   are_in_order(@tokens) and are_in_their_texts(@tokens, entries) and @lists_words(entries, tables)
-}
-
-spec fn are_in_order(tokens: [Range?]) -> Bool {
-  every j in 0..tokens.size {
-    every i in 0..j {
-      if tokens[i] is some(a) and tokens[j] is some(b) { a.end <= b.start }
-    }
-  }
 }
 
 // Each token cuts a passage from one text, and is followed by a token of that text or by a none.
@@ -150,42 +142,6 @@ pub fn Tokenization.numbers_of(self, words: [Text]) -> TokenNumbers {
 
   numbers.sort()
   numbers
-}
-
-// A passage runs from the start of its first token to the end of its last.
-pub spec fn is_passage_of(tokens: [Range?], run: Range, passage: Range) -> Bool {
-  tokens.get(run.start) is some(some(first))
-    and tokens.get(run.end - 1) is some(some(last))
-    and passage.start == first.start
-    and passage.end == last.end
-}
-
-pub fn Tokenization.find(self, slots: [Slot]) -> RangeSet {
-  require slots.any(slot => slot.min > 0)
-  claim every passage: Range {
-    result.ranges.has(passage) == any run: Range {
-      spells(@tokens, slots, 0, slots.size, run.start, run.end)
-        and is_passage_of(@tokens, run, passage)
-    }
-  }
-
-  // Without this, `token` could panic.
-  prove every run: Range {
-    if spells(@tokens, slots, 0, slots.size, run.start, run.end) {
-      every place in run.start..run.end { @tokens.get(place) is some(some(_)) }
-    }
-  } by {
-    only_tokens_spell(@tokens, slots, 0, run.start, run.end)
-  }
-
-  RangeSet.of(sequences.find_runs(@tokens, slots).ranges
-    .map(run => Range { start: @token(run.start).start, end: @token(run.end - 1).end }))
-}
-
-fn Tokenization.token(self, number: Size) -> Range {
-  proved require @tokens.get(number) is some(some(_))
-
-  @tokens[number] else panic("a run never includes the end of a document")
 }
 
 pub type SpanLayer { by_label: Map<Text, List<Range>> }

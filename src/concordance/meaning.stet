@@ -33,6 +33,12 @@ spec fn Contents.has_just(self, found: RangeSet, query: Query) -> Bool {
   every passage: Range { found.ranges.has(passage) == @matches(query, passage) }
 }
 
+spec fn Contents.has_just_sifted(self, found: RangeSet, query: Query, sieve: Sieve) -> Bool {
+  every passage: Range {
+    found.ranges.has(passage) == (@matches(query, passage) and sieve.admits(passage))
+  }
+}
+
 spec fn Contents.meets(self, condition: Condition, passage: Range) -> Bool {
   condition.is_negated != any other: Range {
     @matches(condition.other, other) and holds(passage, condition.relation, other)

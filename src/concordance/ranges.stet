@@ -5,6 +5,8 @@ pub data Range { start: Size, end: Size } where start < end
 
 pub Range is Ordered
 
+pub const everywhere = Range { start: 0, end: Size.largest() }
+
 pub type RangeSet { pub readonly ranges: List<Range> }
   // The ranges are in order, and none is there twice.
   claim every j in 0..@ranges.size {

@@ -1,5 +1,5 @@
 // How passages relate across layers. Only positions count, so layers needn't agree on boundaries.
-import ./ranges { Range, RangeSet }
+import ./ranges { Range, RangeSet, everywhere }
 
 pub type Relation =
   | within
@@ -63,6 +63,68 @@ pub fn Filter.select(self, candidates: RangeSet) -> RangeSet {
   }
 
   RangeSet.of(candidates.ranges.filter(range => @accepts(range)))
+}
+
+// Returns a range that holds everything that has the token in it, and that the filter accepts.
+fn Filter.reach(self, token: Range) -> Range {
+  claim holds(token, :within, result)
+  claim every a: Range {
+    if @admits(a) and holds(token, :within, a) { holds(a, :within, result) }
+  }
+
+  is_bound = not @is_negated and @relation is :within | :strictly_within | :equaling
+  if is_bound { @others.hull(token) } else { everywhere }
+}
+
+// Accepts a range that passes each of its filters. The parts of a query share them.
+pub type Sieve { filters: List<Frozen<Filter>> }
+
+pub spec fn Sieve.admits(self, a: Range) -> Bool {
+  every filter in @filters { filter.admits(a) }
+}
+
+pub fn Sieve.new() -> Sieve {
+  claim every a: Range { result.admits(a) }
+
+  Sieve { filters: [] }
+}
+
+pub fn Sieve.add(edit self, take filter: Filter) {
+  claim every a: Range {
+    @admits(a) == ((old self).admits(a) and (old filter).admits(a))
+  }
+
+  @filters.push(Frozen.of(filter))
+}
+
+pub fn Sieve.accepts(self, range: Range) -> Bool {
+  claim result == @admits(range)
+
+  @filters.all(filter => filter.accepts(range))
+}
+
+pub fn Sieve.select(self, take candidates: RangeSet) -> RangeSet {
+  claim every a: Range {
+    result.ranges.has(a) == ((old candidates).ranges.has(a) and @admits(a))
+  }
+
+  for filter in @filters { candidates = filter.select(candidates) }
+  candidates
+}
+
+// Returns how far a passage can stretch from this token, and still be accepted.
+pub fn Sieve.reach(self, token: Range) -> Range {
+  claim every a: Range {
+    if @admits(a) and holds(token, :within, a) { holds(a, :within, result) }
+  }
+
+  var common = everywhere
+  for filter in @filters {
+    reach = filter.reach(token)
+    common = Range { start: max(common.start, reach.start), end: min(common.end, reach.end) }
+  }
+
+  common
 }
 
 // Answers each question about a set by binary search, however its ranges nest or cross.
@@ -139,6 +201,19 @@ fn Lookup.has_around(self, start: Int, end: Int) -> Bool {
 
   count = @set.ranges.partition_point(b => b.start <= start)
   count > 0 and end <= @set.ranges[@last_ending[count - 1]].end
+}
+
+// Returns a range that holds `a`, and each range of the set that `a` lies in.
+fn Lookup.hull(self, a: Range) -> Range {
+  claim holds(a, :within, result)
+  claim every b in @set.ranges {
+    if holds(a, :within, b) { holds(b, :within, result) }
+  }
+
+  first = @last_ending.partition_point(best => @set.ranges[best].end < a.end)
+  count = @set.ranges.partition_point(b => b.start <= a.start)
+  if first >= count { return a }
+  Range { start: @set.ranges[first].start, end: @set.ranges[@last_ending[count - 1]].end }
 }
 
 fn Lookup.has_between(self, start: Int, end: Int) -> Bool {

@@ -1,10 +1,13 @@
-// Finds runs of tokens that fit a pattern. The search starts at the pattern's rarest word and grows
-// outward, so it only visits the tokens near that word.
+// Finds runs of tokens that fit a pattern. The search goes outward from the pattern's rarest word,
+// to see where a run could start or end, and then follows the whole pattern from each such place.
+// It keeps no run that's unfinished, so a wide gap costs time but little memory.
 //
 // Tokens are numbered by their place in a list of their positions, where a none ends each document.
 // A run is a Range of those numbers.
-import ./ranges { Range, RangeSet }
-import ./relations { Filter }
+part walks
+
+import ./ranges { Range, RangeSet, everywhere }
+import ./relations { Filter, Sieve, holds }
 
 pub type TokenNumbers = List<Size> where it.is_sorted()
 
@@ -79,42 +82,89 @@ proof fn spells_from_the_end(
   }
 }
 
-pub fn find_runs(tokens: [Range?], slots: [Slot]) -> RangeSet {
-  require slots.any(slot => slot.min > 0)
-  claim every run: Range {
-    result.ranges.has(run) == spells(tokens, slots, 0, slots.size, run.start, run.end)
-  }
+proof fn only_tokens_spell(tokens: [Range?], slots: [Slot], first: Int, start: Int, end: Int) {
+  require spells(tokens, slots, first, slots.size, start, end)
+  decreases slots.size - first
+  claim every place in start..end { tokens.get(place) is some(some(_)) }
 
-  anchor = choose_anchor(tokens, slots)
-  var runs = fill_anchor(tokens, slots[anchor])
-  for at in anchor + 1..slots.size {
-    // The runs are those that fit the slots from the anchor up to this one.
-    invariant has_just(runs.ranges, tokens, slots, anchor, at)
-
-    runs = grow_right(tokens, runs, slots[at])
-    prove every start: Int, end: Int {
-      has_run(runs.ranges, start, end) == spells(tokens, slots, anchor, at + 1, start, end)
+  if 0 <= first < slots.size {
+    prove every middle: Int {
+      if spells(tokens, slots, first + 1, slots.size, middle, end) {
+        every place in middle..end { tokens.get(place) is some(some(_)) }
+      }
     } by {
-      spells_from_the_end(tokens, slots, anchor, at, start, end)
+      only_tokens_spell(tokens, slots, first + 1, middle, end)
     }
   }
+}
 
-  for at in reverse 0..anchor {
-    invariant has_just(runs.ranges, tokens, slots, at, slots.size)
+pub spec fn are_in_order(tokens: [Range?]) -> Bool {
+  every j in 0..tokens.size {
+    every i in 0..j {
+      if tokens[i] is some(a) and tokens[j] is some(b) { a.end <= b.start }
+    }
+  }
+}
 
-    runs = grow_left(tokens, runs, slots[at])
+// A passage runs from the start of its first token to the end of its last.
+pub spec fn is_passage_of(tokens: [Range?], run: Range, passage: Range) -> Bool {
+  tokens.get(run.start) is some(some(first))
+    and tokens.get(run.end - 1) is some(some(last))
+    and passage.start == first.start
+    and passage.end == last.end
+}
+
+pub fn find_passages(tokens: [Range?], slots: [Slot], sieve: Sieve) -> RangeSet {
+  require slots.any(slot => slot.min > 0)
+  proved require are_in_order(tokens)
+  claim every passage: Range {
+    result.ranges.has(passage)
+      == (sieve.admits(passage) and any run: Range {
+        spells(tokens, slots, 0, slots.size, run.start, run.end)
+          and is_passage_of(tokens, run, passage)
+      })
   }
 
-  runs
+  (direction, origins) = choose_origins(tokens, slots)
+  var found = List<Range>()
+  for origin in origins {
+    add_passages(tokens, slots, sieve, direction, origin, edit found)
+  }
+
+  RangeSet.of(found)
 }
 
-spec fn has_run(runs: [Range], start: Int, end: Int) -> Bool {
-  any run in runs { run.start == start and run.end == end }
+// Returns the marks at which a run might start, or those at which it might end if they're fewer.
+fn choose_origins(tokens: [Range?], slots: [Slot]) -> (Direction, List<Mark>) {
+  require slots.any(slot => slot.min > 0)
+
+  anchor = choose_anchor(tokens, slots)
+  marks: List<Mark> = if slots[anchor].numbers is some(numbers) {
+    numbers.map(number => Int(number))
+  } else {
+    List.filled_by(tokens.size, number => number)
+  }
+
+  starts = Walk { tokens, direction: :backward }.follow(slots, 0, anchor, turned(marks))
+  ends = Walk { tokens, direction: :forward }.follow(slots, anchor, slots.size, marks)
+  if starts.size <= ends.size { (:forward, turned(starts)) } else { (:backward, turned(ends)) }
 }
 
-spec fn has_just(runs: [Range], tokens: [Range?], slots: [Slot], first: Int, stop: Int) -> Bool {
-  every start: Int, end: Int {
-    has_run(runs, start, end) == spells(tokens, slots, first, stop, start, end)
+// Adds the passage of each run that leads from the origin, if the sieve accepts it.
+fn add_passages(
+  tokens: [Range?],
+  slots: [Slot],
+  sieve: Sieve,
+  direction: Direction,
+  origin: Mark,
+  edit found: List<Range>,
+) {
+  some(some(near)) = tokens.get(direction.number_after(origin)) else return
+  walk = Walk { tokens, direction, reach: sieve.reach(near) }
+  for mark in walk.follow(slots, 0, slots.size, [origin]) {
+    far = tokens[direction.number_after(mark - 1)] else panic("a run only has tokens")
+    passage = Range { start: min(near.start, far.start), end: max(near.end, far.end) }
+    if sieve.accepts(passage) { found.push(passage) }
   }
 }
 
@@ -136,112 +186,4 @@ fn Slot.accepts(self, tokens: [Range?], number: Int) -> Bool {
   }
 
   @filters.all(filter => filter.accepts(token))
-}
-
-fn fill_anchor(tokens: [Range?], slot: Slot) -> RangeSet {
-  require slot.min > 0
-  claim every start: Int, end: Int {
-    has_run(result.ranges, start, end) == fills(tokens, slot, start, end)
-  }
-
-  var runs = List<Range>()
-  if slot.numbers is some(numbers) {
-    for at, number in numbers {
-      invariant every start: Int, end: Int {
-        has_run(runs, start, end)
-          == (is_listed(numbers[..at], start) and fills(tokens, slot, start, end))
-      }
-
-      add_right(tokens, slot, number, number, edit runs)
-    }
-  } else {
-    for number in 0..tokens.size {
-      invariant every start: Int, end: Int {
-        has_run(runs, start, end) == (start < number and fills(tokens, slot, start, end))
-      }
-
-      add_right(tokens, slot, number, number, edit runs)
-    }
-  }
-
-  RangeSet.of(runs)
-}
-
-fn grow_right(tokens: [Range?], runs: RangeSet, slot: Slot) -> RangeSet {
-  claim every start: Int, end: Int {
-    has_run(result.ranges, start, end)
-      == any run in runs.ranges { run.start == start and fills(tokens, slot, run.end, end) }
-  }
-
-  var grown = List<Range>()
-  for at, run in runs.ranges {
-    invariant every start: Int, end: Int {
-      has_run(grown, start, end) == any done in runs.ranges[..at] {
-        done.start == start and fills(tokens, slot, done.end, end)
-      }
-    }
-
-    add_right(tokens, slot, run.start, run.end, edit grown)
-  }
-
-  RangeSet.of(grown)
-}
-
-fn grow_left(tokens: [Range?], runs: RangeSet, slot: Slot) -> RangeSet {
-  claim every start: Int, end: Int {
-    has_run(result.ranges, start, end)
-      == any run in runs.ranges { run.end == end and fills(tokens, slot, start, run.start) }
-  }
-
-  var grown = List<Range>()
-  for at, run in runs.ranges {
-    invariant every start: Int, end: Int {
-      has_run(grown, start, end) == any done in runs.ranges[..at] {
-        done.end == end and fills(tokens, slot, start, done.start)
-      }
-    }
-
-    add_left(tokens, slot, run, edit grown)
-  }
-
-  RangeSet.of(grown)
-}
-
-// Adds each run that's made by filling the slot after the tokens from `start` to `end`.
-fn add_right(tokens: [Range?], slot: Slot, start: Size, end: Size, edit runs: List<Range>) {
-  claim every a: Int, b: Int {
-    has_run(runs, a, b) == (has_run(old runs, a, b) or (a == start and fills(tokens, slot, end, b)))
-  }
-
-  for count in 0..slot.max + 1 {
-    invariant every number in end..end + count - 1 { fits(tokens, slot, number) }
-    invariant every a: Int, b: Int {
-      has_run(runs, a, b)
-        == (has_run(old runs, a, b)
-          or (a == start and b < end + count and fills(tokens, slot, end, b)))
-    }
-
-    if count > 0 and not slot.accepts(tokens, end + count - 1) { return }
-    if count >= slot.min { runs.push(Range { start, end: end + count }) }
-  }
-}
-
-// Adds each run that's made by filling the slot before `run`.
-fn add_left(tokens: [Range?], slot: Slot, run: Range, edit runs: List<Range>) {
-  claim every a: Int, b: Int {
-    has_run(runs, a, b)
-      == (has_run(old runs, a, b) or (b == run.end and fills(tokens, slot, a, run.start)))
-  }
-
-  for count in 0..slot.max + 1 {
-    invariant every number in run.start - count + 1..run.start { fits(tokens, slot, number) }
-    invariant every a: Int, b: Int {
-      has_run(runs, a, b)
-        == (has_run(old runs, a, b)
-          or (b == run.end and a > run.start - count and fills(tokens, slot, a, run.start)))
-    }
-
-    if count > 0 and not slot.accepts(tokens, run.start - count) { return }
-    if count >= slot.min { runs.push(Range { start: run.start - count, end: run.end }) }
-  }
 }

@@ -17,7 +17,7 @@ fn found(text: Str, slots: [Slot]) -> List<(Size, Size)> {
     Range { start: at, end: at + 1 }
   })
 
-  find_runs(tokens, slots).ranges.map(run => (run.start, run.end))
+  find_passages(tokens, slots, Sieve.new()).ranges.map(run => (run.start, run.end))
 }
 
 test "a run grows both ways from its rarest word" {

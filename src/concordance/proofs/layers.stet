@@ -82,19 +82,3 @@ proof fn stays_in_its_text(tokens: [Range?], entries: [Entry], at: Int, first: I
     stays_in_its_text(tokens, entries, at, first + 1, last)
   }
 }
-
-proof fn only_tokens_spell(tokens: [Range?], slots: [Slot], first: Int, start: Int, end: Int) {
-  require spells(tokens, slots, first, slots.size, start, end)
-  decreases slots.size - first
-  claim every place in start..end { tokens.get(place) is some(some(_)) }
-
-  if 0 <= first < slots.size {
-    prove every middle: Int {
-      if spells(tokens, slots, first + 1, slots.size, middle, end) {
-        every place in middle..end { tokens.get(place) is some(some(_)) }
-      }
-    } by {
-      only_tokens_spell(tokens, slots, first + 1, middle, end)
-    }
-  }
-}
