@@ -58,12 +58,31 @@ fn Index.find_filtered(self, subject: Query, conditions: [Condition], take sieve
     }
   }
 
-  for condition in conditions {
+  for at, condition in conditions {
+    invariant every done in conditions[..at] {
+      looks_inside(subject, done) or @contents.knows(done.other)
+    }
+
+    invariant every passage: Range {
+      sieve.admits(passage)
+        == ((old sieve).admits(passage) and every done in conditions[..at] {
+          looks_inside(subject, done) or @contents.meets(done, passage)
+        })
+    }
+
     if not looks_inside(subject, condition) { sieve.add(@filter_for(condition)) }
   }
 
   var found = @find(subject, sieve)
-  for condition in conditions {
+  for at, condition in conditions {
+    invariant every done in conditions[..at] { @contents.knows(done.other) }
+    invariant every passage: Range {
+      found.ranges.has(passage)
+        == (@contents.matches(subject, passage)
+          and sieve.admits(passage)
+          and every done in conditions[..at] { @contents.meets(done, passage) })
+    }
+
     if looks_inside(subject, condition) { found = @select_by_insides(found, condition) }
   }
 

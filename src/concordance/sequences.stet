@@ -4,7 +4,7 @@
 //
 // Tokens are numbered by their place in a list of their positions, where a none ends each document.
 // A run is a Range of those numbers.
-part walks
+part walks, proofs/sequences
 
 import ./ranges { Range, RangeSet, everywhere }
 import ./relations { Filter, Sieve, holds }
@@ -55,49 +55,6 @@ pub spec fn spells(
   }
 }
 
-// The last slot can be split off as well as the first.
-proof fn spells_from_the_end(
-  tokens: [Range?],
-  slots: [Slot],
-  first: Int,
-  last: Int,
-  start: Int,
-  end: Int,
-) {
-  require 0 <= first <= last < slots.size
-  decreases last - first
-  claim spells(tokens, slots, first, last + 1, start, end) == any middle: Int {
-    spells(tokens, slots, first, last, start, middle) and fills(tokens, slots[last], middle, end)
-  }
-
-  if first < last {
-    prove every next: Int {
-      spells(tokens, slots, first + 1, last + 1, next, end) == any middle: Int {
-        spells(tokens, slots, first + 1, last, next, middle)
-          and fills(tokens, slots[last], middle, end)
-      }
-    } by {
-      spells_from_the_end(tokens, slots, first + 1, last, next, end)
-    }
-  }
-}
-
-proof fn only_tokens_spell(tokens: [Range?], slots: [Slot], first: Int, start: Int, end: Int) {
-  require spells(tokens, slots, first, slots.size, start, end)
-  decreases slots.size - first
-  claim every place in start..end { tokens.get(place) is some(some(_)) }
-
-  if 0 <= first < slots.size {
-    prove every middle: Int {
-      if spells(tokens, slots, first + 1, slots.size, middle, end) {
-        every place in middle..end { tokens.get(place) is some(some(_)) }
-      }
-    } by {
-      only_tokens_spell(tokens, slots, first + 1, middle, end)
-    }
-  }
-}
-
 pub spec fn are_in_order(tokens: [Range?]) -> Bool {
   every j in 0..tokens.size {
     every i in 0..j {
@@ -127,7 +84,16 @@ pub fn find_passages(tokens: [Range?], slots: [Slot], sieve: Sieve) -> RangeSet 
 
   (direction, origins) = choose_origins(tokens, slots)
   var found = List<Range>()
-  for origin in origins {
+  for at, origin in origins {
+    invariant every passage: Range {
+      found.has(passage)
+        == (sieve.admits(passage) and any run: Range {
+          spells(tokens, slots, 0, slots.size, run.start, run.end)
+            and is_passage_of(tokens, run, passage)
+            and has_mark(origins[..at], direction.origin_of(run.start, run.end))
+        })
+    }
+
     add_passages(tokens, slots, sieve, direction, origin, edit found)
   }
 
@@ -137,6 +103,11 @@ pub fn find_passages(tokens: [Range?], slots: [Slot], sieve: Sieve) -> RangeSet 
 // Returns the marks at which a run might start, or those at which it might end if they're fewer.
 fn choose_origins(tokens: [Range?], slots: [Slot]) -> (Direction, List<Mark>) {
   require slots.any(slot => slot.min > 0)
+  claim every start: Int, end: Int {
+    if spells(tokens, slots, 0, slots.size, start, end) {
+      has_mark(result.1, result.0.origin_of(start, end))
+    }
+  }
 
   anchor = choose_anchor(tokens, slots)
   marks: List<Mark> = if slots[anchor].numbers is some(numbers) {
@@ -145,8 +116,31 @@ fn choose_origins(tokens: [Range?], slots: [Slot]) -> (Direction, List<Mark>) {
     List.filled_by(tokens.size, number => number)
   }
 
-  starts = Walk { tokens, direction: :backward }.follow(slots, 0, anchor, turned(marks))
-  ends = Walk { tokens, direction: :forward }.follow(slots, anchor, slots.size, marks)
+  prove every number: Int {
+    if fits(tokens, slots[anchor], number) { has_mark(marks, number) }
+  }
+
+  backward = Walk { tokens, direction: :backward }
+  forward = Walk { tokens, direction: :forward }
+  starts = backward.follow(slots, 0, anchor, turned(marks))
+  ends = forward.follow(slots, anchor, slots.size, marks)
+  prove every start: Int, end: Int {
+    if spells(tokens, slots, 0, slots.size, start, end) {
+      has_mark(starts, -start) and has_mark(ends, end)
+    }
+  } by {
+    spells_in_two(tokens, slots, 0, anchor, start, end)
+    only_tokens_spell(tokens, slots, 0, start, end)
+    prove every middle: Int {
+      if spells(tokens, slots, 0, anchor, start, middle)
+          and spells(tokens, slots, anchor, slots.size, middle, end) {
+        fits(tokens, slots[anchor], middle)
+          and backward.follows(slots, 0, anchor, -middle, -start)
+          and forward.follows(slots, anchor, slots.size, middle, end)
+      }
+    }
+  }
+
   if starts.size <= ends.size { (:forward, turned(starts)) } else { (:backward, turned(ends)) }
 }
 
@@ -159,11 +153,66 @@ fn add_passages(
   origin: Mark,
   edit found: List<Range>,
 ) {
+  proved require are_in_order(tokens) and slots.any(slot => slot.min > 0)
+  claim every passage: Range {
+    found.has(passage)
+      == ((old found).has(passage)
+        or (sieve.admits(passage) and any run: Range {
+          spells(tokens, slots, 0, slots.size, run.start, run.end)
+            and is_passage_of(tokens, run, passage)
+            and direction.origin_of(run.start, run.end) == origin
+        }))
+  }
+
+  prove every run: Range {
+    if spells(tokens, slots, 0, slots.size, run.start, run.end) {
+      every place in run.start..run.end { tokens.get(place) is some(some(_)) }
+    }
+  } by {
+    only_tokens_spell(tokens, slots, 0, run.start, run.end)
+  }
+
   some(some(near)) = tokens.get(direction.number_after(origin)) else return
   walk = Walk { tokens, direction, reach: sieve.reach(near) }
-  for mark in walk.follow(slots, 0, slots.size, [origin]) {
+  marks = walk.follow(slots, 0, slots.size, [origin])
+  prove every mark in marks {
+    walk.follows(slots, 0, slots.size, origin, mark) and origin < mark
+  } by {
+    prove has_mark(marks, mark)
+    only_tokens_spell(tokens, slots, 0, direction.start(origin, mark), direction.end(origin, mark))
+  }
+
+  prove every run: Range, passage: Range {
+    if spells(tokens, slots, 0, slots.size, run.start, run.end)
+        and is_passage_of(tokens, run, passage)
+        and direction.origin_of(run.start, run.end) == origin
+        and sieve.admits(passage) {
+      has_mark(marks, origin + run.end - run.start)
+    }
+  } by {
+    prove holds(near, :within, passage)
+    prove holds(passage, :within, walk.reach)
+    prove walk.can_reach(run.start, run.end)
+    prove walk.follows(slots, 0, slots.size, origin, origin + run.end - run.start)
+  }
+
+  for at, mark in marks {
+    invariant every passage: Range {
+      found.has(passage)
+        == ((old found).has(passage)
+          or (sieve.admits(passage) and any run: Range {
+            spells(tokens, slots, 0, slots.size, run.start, run.end)
+              and is_passage_of(tokens, run, passage)
+              and direction.origin_of(run.start, run.end) == origin
+              and has_mark(marks[..at], origin + run.end - run.start)
+          }))
+    }
+
     far = tokens[direction.number_after(mark - 1)] else panic("a run only has tokens")
     passage = Range { start: min(near.start, far.start), end: max(near.end, far.end) }
+    spec this_run = Range { start: direction.start(origin, mark), end: direction.end(origin, mark) }
+    prove is_passage_of(tokens, this_run, passage)
+      and spells(tokens, slots, 0, slots.size, this_run.start, this_run.end)
     if sieve.accepts(passage) { found.push(passage) }
   }
 }

@@ -5,50 +5,163 @@ type Direction = forward | backward
 
 // A place between two tokens. Going forward it's the number of the second, and going backward it's
 // minus that, so that every walk counts upward.
-type Mark = Int
+type Mark = Int where it > Int.min_value()
 
 fn Direction.number_after(self, mark: Mark) -> Int {
   if self is :forward { mark } else { -mark - 1 }
 }
 
+// The run between two marks.
+spec fn Direction.start(self, a: Int, b: Int) -> Int {
+  if self is :forward { a } else { -b }
+}
+
+spec fn Direction.end(self, a: Int, b: Int) -> Int {
+  if self is :forward { b } else { -a }
+}
+
+// The mark that a walk sets out from, to cover a run.
+spec fn Direction.origin_of(self, start: Int, end: Int) -> Int {
+  if self is :forward { start } else { -end }
+}
+
+spec fn ascend(marks: [Mark]) -> Bool {
+  every j in 0..marks.size {
+    every i in 0..j { marks[i] <= marks[j] }
+  }
+}
+
+spec fn has_mark(marks: [Mark], wanted: Int) -> Bool {
+  any mark in marks { mark == wanted }
+}
+
 // Returns the same places, for a walk in the other direction.
 fn turned(marks: [Mark]) -> List<Mark> {
+  claim every mark in marks { has_mark(result, -mark) }
+  claim if ascend(marks) { ascend(result) }
+
   List.filled_by(marks.size, at => -marks[marks.size - 1 - at])
 }
 
 // It stops at a token that lies outside `reach`.
 type Walk { tokens: [Range?], direction: Direction, reach: Range = everywhere }
 
+spec fn Walk.can_reach(self, start: Int, end: Int) -> Bool {
+  every number in start..end {
+    @tokens.get(number) is some(some(token)) and holds(token, :within, @reach)
+  }
+}
+
+spec fn Walk.follows(self, slots: [Slot], first: Int, stop: Int, a: Int, b: Int) -> Bool {
+  (start, end) = (@direction.start(a, b), @direction.end(a, b))
+  spells(@tokens, slots, first, stop, start, end) and @can_reach(start, end)
+}
+
+spec fn Walk.passes(self, slot: Slot, a: Int, b: Int) -> Bool {
+  every number in @direction.start(a, b)..@direction.end(a, b) {
+    fits(@tokens, slot, number) and @tokens[number] is some(token) and holds(token, :within, @reach)
+  }
+}
+
+spec fn Walk.crosses(self, slot: Slot, a: Int, b: Int) -> Bool {
+  slot.min <= b - a <= slot.max and @passes(slot, a, b)
+}
+
 // Returns the marks that the slots from `first` up to `stop` lead to, from any of these.
 fn Walk.follow(self, slots: [Slot], first: Size, stop: Size, take marks: List<Mark>) -> List<Mark> {
+  proved require first <= stop <= slots.size and ascend(marks)
+  claim every b: Int {
+    has_mark(result, b) == any a in old marks { @follows(slots, first, stop, a, b) }
+  }
+
+  is_forward = @direction is :forward
   for done in 0..stop - first {
-    marks =
-      @cross(slots[if @direction is :forward { first + done } else { stop - 1 - done }], marks)
+    invariant ascend(marks)
+    invariant every b: Int {
+      has_mark(marks, b) == any a in old marks { @follows_some(slots, first, stop, done, a, b) }
+    }
+
+    slot = slots[if is_forward { first + done } else { stop - 1 - done }]
+    prove every a: Mark, b: Int {
+      @follows_some(slots, first, stop, done + 1, a, b) == any middle: Int {
+        @follows_some(slots, first, stop, done, a, middle) and @crosses(slot, middle, b)
+      }
+    } by {
+      one_more_slot(self, slots, first, stop, done, a, b)
+    }
+
+    marks = @cross(slot, marks)
   }
 
   marks
 }
 
+// The same as `follows`, but only for the `count` slots that the walk comes to first.
+spec fn Walk.follows_some(
+  self,
+  slots: [Slot],
+  first: Int,
+  stop: Int,
+  count: Int,
+  a: Int,
+  b: Int,
+) -> Bool {
+  if @direction is :forward {
+    @follows(slots, first, first + count, a, b)
+  } else {
+    @follows(slots, stop - count, stop, a, b)
+  }
+}
+
 // Returns the marks that filling the slot leads to. Each mark carries on from where the one before
 // it stopped, so their runs may overlap at no cost.
 fn Walk.cross(self, slot: Slot, marks: [Mark]) -> List<Mark> {
+  proved require ascend(marks)
+  claim ascend(result)
+  claim every b: Int {
+    has_mark(result, b) == any a in marks { @crosses(slot, a, b) }
+  }
+
   var reached = List<Mark>(), front = 0
   for at, mark in marks {
+    invariant ascend(reached) and every b in reached { b <= front }
+    invariant every b: Int {
+      has_mark(reached, b) == any a in marks[..at] { @crosses(slot, a, b) }
+    }
+
+    invariant at == 0
+      or (0 <= front - marks[at - 1] <= slot.max and @passes(slot, marks[at - 1], front))
+
+    spec earlier = reached
+    prove every b: Int {
+      if at > 0 and b <= front and @crosses(slot, mark, b) { @crosses(slot, marks[at - 1], b) }
+    }
+
     if at == 0 or mark > front {
       front = mark
       if slot.min == 0 { reached.push(mark) }
     }
 
     while front - mark < slot.max and @can_pass(slot, front) {
+      invariant ascend(reached) and every b in reached { b <= front }
+      invariant 0 <= front - mark <= slot.max and @passes(slot, mark, front)
+      invariant every b: Int {
+        has_mark(reached, b) == (has_mark(earlier, b) or mark + slot.min <= b <= front)
+      }
+
       front += 1
       if front - mark >= slot.min { reached.push(front) }
     }
+
+    prove every b: Int { @crosses(slot, mark, b) == (mark + slot.min <= b <= front) }
   }
 
   reached
 }
 
 fn Walk.can_pass(self, slot: Slot, mark: Mark) -> Bool {
+  claim result == @passes(slot, mark, mark + 1)
+
   number = @direction.number_after(mark)
   some(some(token)) = @tokens.get(number) else return false
   @reach.start <= token.start and token.end <= @reach.end and slot.accepts(@tokens, number)

@@ -1,0 +1,136 @@
+// Lemmas about dealing tokens out to slots.
+part of sequences
+
+// The last slot can be split off as well as the first.
+proof fn spells_from_the_end(
+  tokens: [Range?],
+  slots: [Slot],
+  first: Int,
+  last: Int,
+  start: Int,
+  end: Int,
+) {
+  require 0 <= first <= last < slots.size
+  decreases last - first
+  claim spells(tokens, slots, first, last + 1, start, end) == any middle: Int {
+    spells(tokens, slots, first, last, start, middle) and fills(tokens, slots[last], middle, end)
+  }
+
+  if first < last {
+    prove every next: Int {
+      spells(tokens, slots, first + 1, last + 1, next, end) == any middle: Int {
+        spells(tokens, slots, first + 1, last, next, middle)
+          and fills(tokens, slots[last], middle, end)
+      }
+    } by {
+      spells_from_the_end(tokens, slots, first + 1, last, next, end)
+    }
+  }
+}
+
+// So can any number of them.
+proof fn spells_in_two(
+  tokens: [Range?],
+  slots: [Slot],
+  first: Int,
+  cut: Int,
+  start: Int,
+  end: Int,
+) {
+  require 0 <= first <= cut <= slots.size, spells(tokens, slots, first, slots.size, start, end)
+  decreases cut - first
+  claim any middle: Int {
+    spells(tokens, slots, first, cut, start, middle)
+      and spells(tokens, slots, cut, slots.size, middle, end)
+  }
+
+  if first < cut {
+    prove every next: Int {
+      if spells(tokens, slots, first + 1, slots.size, next, end) {
+        any middle: Int {
+          spells(tokens, slots, first + 1, cut, next, middle)
+            and spells(tokens, slots, cut, slots.size, middle, end)
+        }
+      }
+    } by {
+      spells_in_two(tokens, slots, first + 1, cut, next, end)
+    }
+  } else {
+    prove spells(tokens, slots, first, cut, start, start)
+  }
+}
+
+proof fn only_tokens_spell(tokens: [Range?], slots: [Slot], first: Int, start: Int, end: Int) {
+  require spells(tokens, slots, first, slots.size, start, end)
+  decreases slots.size - first
+  claim every place in start..end { tokens.get(place) is some(some(_)) }
+  claim if first >= 0 and any at in first..slots.size { slots[at].min > 0 } { start < end }
+
+  if 0 <= first < slots.size {
+    prove every middle: Int {
+      if spells(tokens, slots, first + 1, slots.size, middle, end) {
+        (every place in middle..end { tokens.get(place) is some(some(_)) })
+          and (middle < end or every at in first + 1..slots.size { slots[at].min == 0 })
+      }
+    } by {
+      only_tokens_spell(tokens, slots, first + 1, middle, end)
+    }
+  }
+}
+
+proof fn one_more_slot(
+  walk: Walk,
+  slots: [Slot],
+  first: Int,
+  stop: Int,
+  done: Int,
+  a: Mark,
+  b: Int,
+) {
+  require 0 <= first, 0 <= done < stop - first, stop <= slots.size
+
+  spec slot = slots[if walk.direction is :forward { first + done } else { stop - 1 - done }]
+  claim walk.follows_some(slots, first, stop, done + 1, a, b) == any middle: Int {
+    walk.follows_some(slots, first, stop, done, a, middle) and walk.crosses(slot, middle, b)
+  }
+
+  if walk.direction is :forward {
+    spells_from_the_end(walk.tokens, slots, first, first + done, a, b)
+  } else {
+    one_slot_earlier(walk, slots, stop - done - 1, stop - done, stop, a, b)
+  }
+}
+
+proof fn one_slot_earlier(
+  walk: Walk,
+  slots: [Slot],
+  first: Int,
+  second: Int,
+  stop: Int,
+  a: Mark,
+  b: Int,
+) {
+  require walk.direction is :backward, 0 <= first < stop <= slots.size, second == first + 1
+  claim walk.follows(slots, first, stop, a, b) == any middle: Int {
+    walk.follows(slots, second, stop, a, middle) and walk.crosses(slots[first], middle, b)
+  }
+
+  prove spells(walk.tokens, slots, first, stop, -b, -a) == any middle: Int {
+    fills(walk.tokens, slots[first], -b, middle)
+      and spells(walk.tokens, slots, second, stop, middle, -a)
+  }
+
+  prove every middle: Int {
+    if fills(walk.tokens, slots[first], -b, middle)
+        and spells(walk.tokens, slots, second, stop, middle, -a)
+        and walk.can_reach(-b, -a) {
+      walk.follows(slots, second, stop, a, -middle) and walk.crosses(slots[first], -middle, b)
+    }
+  }
+
+  prove every middle: Int {
+    if walk.follows(slots, second, stop, a, middle) and walk.crosses(slots[first], middle, b) {
+      fills(walk.tokens, slots[first], -b, -middle) and walk.follows(slots, first, stop, a, b)
+    }
+  }
+}
