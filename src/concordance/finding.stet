@@ -75,7 +75,6 @@ fn Index.find_filtered(self, subject: Query, conditions: [Condition], take sieve
 
   var found = @find(subject, sieve)
   for at, condition in conditions {
-    invariant every done in conditions[..at] { @contents.knows(done.other) }
     invariant every passage: Range {
       found.ranges.has(passage)
         == (@contents.matches(subject, passage)

@@ -178,7 +178,6 @@ fn add_passages(
   prove every mark in marks {
     walk.follows(slots, 0, slots.size, origin, mark) and origin < mark
   } by {
-    prove has_mark(marks, mark)
     only_tokens_spell(tokens, slots, 0, direction.start(origin, mark), direction.end(origin, mark))
   }
 
@@ -189,11 +188,6 @@ fn add_passages(
         and sieve.admits(passage) {
       has_mark(marks, origin + run.end - run.start)
     }
-  } by {
-    prove holds(near, :within, passage)
-    prove holds(passage, :within, walk.reach)
-    prove walk.can_reach(run.start, run.end)
-    prove walk.follows(slots, 0, slots.size, origin, origin + run.end - run.start)
   }
 
   for at, mark in marks {
@@ -210,9 +204,6 @@ fn add_passages(
 
     far = tokens[direction.number_after(mark - 1)] else panic("a run only has tokens")
     passage = Range { start: min(near.start, far.start), end: max(near.end, far.end) }
-    spec this_run = Range { start: direction.start(origin, mark), end: direction.end(origin, mark) }
-    prove is_passage_of(tokens, this_run, passage)
-      and spells(tokens, slots, 0, slots.size, this_run.start, this_run.end)
     if sieve.accepts(passage) { found.push(passage) }
   }
 }

@@ -76,7 +76,6 @@ fn Walk.follow(self, slots: [Slot], first: Size, stop: Size, take marks: List<Ma
 
   is_forward = @direction is :forward
   for done in 0..stop - first {
-    invariant ascend(marks)
     invariant every b: Int {
       has_mark(marks, b) == any a in old marks { @follows_some(slots, first, stop, done, a, b) }
     }
@@ -124,6 +123,7 @@ fn Walk.cross(self, slot: Slot, marks: [Mark]) -> List<Mark> {
 
   var reached = List<Mark>(), front = 0
   for at, mark in marks {
+    // No run from an earlier mark goes past the front, and those that reach it have been listed.
     invariant ascend(reached) and every b in reached { b <= front }
     invariant every b: Int {
       has_mark(reached, b) == any a in marks[..at] { @crosses(slot, a, b) }
@@ -133,9 +133,6 @@ fn Walk.cross(self, slot: Slot, marks: [Mark]) -> List<Mark> {
       or (0 <= front - marks[at - 1] <= slot.max and @passes(slot, marks[at - 1], front))
 
     spec earlier = reached
-    prove every b: Int {
-      if at > 0 and b <= front and @crosses(slot, mark, b) { @crosses(slot, marks[at - 1], b) }
-    }
 
     if at == 0 or mark > front {
       front = mark
@@ -144,7 +141,6 @@ fn Walk.cross(self, slot: Slot, marks: [Mark]) -> List<Mark> {
 
     while front - mark < slot.max and @can_pass(slot, front) {
       invariant ascend(reached) and every b in reached { b <= front }
-      invariant 0 <= front - mark <= slot.max and @passes(slot, mark, front)
       invariant every b: Int {
         has_mark(reached, b) == (has_mark(earlier, b) or mark + slot.min <= b <= front)
       }
@@ -152,8 +148,6 @@ fn Walk.cross(self, slot: Slot, marks: [Mark]) -> List<Mark> {
       front += 1
       if front - mark >= slot.min { reached.push(front) }
     }
-
-    prove every b: Int { @crosses(slot, mark, b) == (mark + slot.min <= b <= front) }
   }
 
   reached

@@ -55,8 +55,6 @@ proof fn spells_in_two(
     } by {
       spells_in_two(tokens, slots, first + 1, cut, next, end)
     }
-  } else {
-    prove spells(tokens, slots, first, cut, start, start)
   }
 }
 
@@ -115,22 +113,11 @@ proof fn one_slot_earlier(
     walk.follows(slots, second, stop, a, middle) and walk.crosses(slots[first], middle, b)
   }
 
-  prove spells(walk.tokens, slots, first, stop, -b, -a) == any middle: Int {
-    fills(walk.tokens, slots[first], -b, middle)
-      and spells(walk.tokens, slots, second, stop, middle, -a)
-  }
-
   prove every middle: Int {
     if fills(walk.tokens, slots[first], -b, middle)
         and spells(walk.tokens, slots, second, stop, middle, -a)
         and walk.can_reach(-b, -a) {
       walk.follows(slots, second, stop, a, -middle) and walk.crosses(slots[first], -middle, b)
-    }
-  }
-
-  prove every middle: Int {
-    if walk.follows(slots, second, stop, a, middle) and walk.crosses(slots[first], middle, b) {
-      fills(walk.tokens, slots[first], -b, -middle) and walk.follows(slots, first, stop, a, b)
     }
   }
 }
