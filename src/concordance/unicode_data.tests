@@ -21,6 +21,19 @@ test "a table written by hand may have comments, spaces and empty fields" {
   expect tables.normalize("\u{fb01}n") == "fin"
 }
 
+test "lines that end with a carriage return alone are all read" {
+  tables = parse("# Accents\r0301;;;230;;\r00E9;;;0;;0065 0301\r")
+  expect tables.normalize("\u{e9}") == "e\u{301}"
+}
+
+test "two entries on one line are refused" {
+  expect parse("0301;;;230;;00E9;;;0;;0065 0301") fails BadLine { line_number: 1, .. }
+}
+
+test "code points in angle brackets aren't taken for a tag" {
+  expect parse("00E9;;;0;;<0065, 0301>") fails BadLine { line_number: 1, problem: :bad_code_point }
+}
+
 test "Korean syllables are decomposed if the table has their range" {
   tables = parse("AC00;<Hangul Syllable, First>;Lo;0;L;\nD7A3;<Hangul Syllable, Last>;Lo;0;L;")
   var syllables = ""
