@@ -67,3 +67,36 @@ test "any tables normalize as the definition says" (seed: u64, letters: List<sam
   text = samples.spell(letters)
   expect made_up.tables().normalize(text) == made_up.normalize(text)
 }
+
+type Slip = lost_line_ending | bracketed_parts
+
+// Each line has six fields or all fifteen, and any of the three line endings.
+fn write_table(edit rng: random.Rng, rows: [reference.Row], slip: Slip?) -> Text {
+  var source = ""
+  for row in rows {
+    parts = row.parts.map(part => Int(part).hex(4)).join(" ")
+    is_bracketed = slip == :bracketed_parts and not parts.is_empty() and rng.chance(0.5)
+    source.add("{Int(row.code_point).hex(4)};NAME;Ll;{row.class};L;")
+    source.add(if is_bracketed { "<{parts}>" } else { parts })
+    if rng.chance(0.5) { source.add(";;;;N;;;;;") }
+    if slip == :lost_line_ending and rng.chance(0.2) { continue }
+    source.add(["\n", "\r\n", "\r", " # a comment\r", "\n\n"][rng.below(5)])
+  }
+
+  source
+}
+
+test "every entry counts however a table is laid out, or else a slip is refused" (
+  seed: u64,
+  slip: Slip?,
+) {
+  var rng = random.new(seed)
+  made_up = reference.made_up(edit rng)
+  :made_up(rows) = made_up else panic("it's made up")
+  tables = parse(write_table(edit rng, rows, slip)) catch _ {
+    expect slip is not none
+    return
+  }
+
+  expect tables == made_up.tables()
+}
