@@ -18,7 +18,8 @@
 - A token is normalized alone and matched whole. It may part a mark from its letter if its tokenization says so, but an offset inside a code point is refused.
 - Where one code point decomposes into several letters, as a Korean syllable does, a text search can't match some of them. It can where the original already spells them separately.
 - Korean syllables decompose if the tables have UnicodeData.txt's `<Hangul Syllable, First>` line, or list them one by one.
-- Tables may have blank lines and `#` comments. A code point that's listed twice, or a decomposition that leads back to itself, is refused.
+- Tables may have blank lines and `#` comments, and a line may end with LF, CR LF or CR. A code point that's listed twice, or a decomposition that leads back to itself, is refused.
+- A table's line is refused if it has room for two entries: eleven fields or more, unless it has UnicodeData.txt's fifteen or those after the sixth are empty. So are code points in angle brackets, which aren't a tag.
 - Each document needs a name of its own. The names of documents and layers are compared byte for byte, and a tokenization may share its name with a span layer.
 - A query that names a layer which no document has is refused. A document that lacks a layer just has nothing in it.
 - A span with no label has the label `""`. An unknown field in a document is refused.

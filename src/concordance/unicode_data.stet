@@ -5,6 +5,7 @@ import ./tables { Decomposition, Tables }
 
 pub table Problem | message: Str {
   too_few_fields  | "expected at least six fields, separated by semicolons"
+  run_together    | "expected six fields or fifteen (have two lines run together?)"
   bad_code_point  | "expected a code point, in hexadecimal"
   bad_class       | "expected a combining class from 0 to 255"
   repeated        | "this code point is already in the table"
@@ -20,7 +21,7 @@ type Entries { classes: Map<Char, u8> = Map(), decompositions: Map<Char, Decompo
 
 pub fn parse(source: Str) -> Tables {
   var entries = Entries {}
-  for at, line in source.trim_prefix("\u{feff}").lines() {
+  for at, line in source.trim_prefix("\u{feff}").replace("\r\n", "\n").replace("\r", "\n").lines() {
     content = line.cut('#').0
     if content.is_blank() { continue }
     entries.add_line(content) catch problem { fail BadLine { line_number: at + 1, problem } }
@@ -31,8 +32,13 @@ pub fn parse(source: Str) -> Tables {
 }
 
 fn Entries.add_line(edit self, line: Str) fails Problem {
-  [code, name, _, class, _, mapping, ..] =
-    line.split(';').map(field => field.trim()) else fail :too_few_fields
+  fields = line.split(';').map(field => field.trim())
+  [code, name, _, class, _, mapping, ..] = fields else fail :too_few_fields
+
+  // Two entries on one line make eleven fields or more, and the second entry would be lost.
+  if fields.size >= 11 and fields.size != 15 and fields[6..].any(field => not field.is_empty()) {
+    fail :run_together
+  }
 
   // Unicode lists the surrogates, which no UTF-8 text can hold.
   if code.parse_digits(16) is some(0xd800..=0xdfff) { return }
@@ -40,8 +46,8 @@ fn Entries.add_line(edit self, line: Str) fails Problem {
   if name == "<Hangul Syllable, Last>" { return }
 
   // A tag such as <compat> marks a character that only resembles its parts.
-  is_canonical = not mapping.starts_with("<")
-  parts = if is_canonical { mapping.words().map(word => parse_code_point(word)) } else { [] }
+  has_tag = mapping.starts_with("<") and not mapping.cut('>').0.bytes.any(byte => byte.is_digit())
+  parts = if has_tag { [] } else { mapping.words().map(word => parse_code_point(word)) }
   number = class.parse_digits(10) else fail :bad_class
   @add(parse_code_point(code), u8.of(number) else fail :bad_class, parts)
 }

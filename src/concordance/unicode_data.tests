@@ -26,8 +26,13 @@ test "lines that end with a carriage return alone are all read" {
   expect tables.normalize("\u{e9}") == "e\u{301}"
 }
 
-test "two entries on one line are refused" {
-  expect parse("0301;;;230;;00E9;;;0;;0065 0301") fails BadLine { line_number: 1, .. }
+test "two entries on one line are refused, but a note or empty fields aren't" {
+  expect parse("0301;;;230;;00E9;;;0;;0065 0301") fails BadLine {
+    line_number: 1,
+    problem: :run_together,
+  }
+
+  expect parse("00E9;;;0;;0065 0301;a note\n0301;;;230;;;;;;;;;").normalize("\u{e9}") == "e\u{301}"
 }
 
 test "code points in angle brackets aren't taken for a tag" {
