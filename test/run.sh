@@ -15,3 +15,24 @@ code=0
 "$PROGRAM" search saved 'words[' 2> err || code=$?
 test "$code" = 1
 grep -q 'expected a word in quotes' err
+
+# Text that isn't UTF-8 is wrong input, in a query as in a file.
+refuses() {
+  message=$1
+  shift
+  code=0
+  "$PROGRAM" "$@" > out 2> err || code=$?
+  test "$code" = 1
+  test ! -s out
+  echo "concord: $message" | diff - err
+}
+
+refuses "query: this isn't UTF-8 text" search saved "$(printf 'words["caf\351"]')"
+printf '# caf\351\n' > latin1
+refuses "latin1: this isn't UTF-8 text" index corpus --tables latin1 --out saved
+
+# Stet spells the bad bytes of an argument with code points like U+10FEC3, which a text may have too.
+private=$(printf '\364\217\273\203')
+printf '{"name":"private","text":"%s"}\n' "$private" > corpus
+"$PROGRAM" index corpus --tables tables --out saved
+test "$("$PROGRAM" search saved "\"$private\"" --format count)" = 1

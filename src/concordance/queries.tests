@@ -35,6 +35,7 @@ test "a wrong query is refused, with the place and the reason" {
     (`""`, 1, "a word can't be empty"),
     (`"cat\"`, 1, "this string has no closing quote"),
     (`"\q"`, 1, "this string has a bad escape or a control character"),
+    (`"caf\ud800"`, 1, "this string has a bad escape or a control character"),
     ("<a> <b>", 5, "expected a relation, `or` or the end"),
     ("<a> not <b>", 9, "expected a relation, such as `within`"),
     ("<a> strictly overlapping <b>", 14, "expected `within` or `containing`"),
