@@ -24,6 +24,7 @@
 - A query that names a layer which no document has is refused. A document that lacks a layer just has nothing in it.
 - A span with no label has the label `""`. An unknown field in a document is refused.
 - A sequence needs one token that isn't optional, a word can't be empty, and a query can nest about 200 deep.
+- Queries, tables and documents have to be UTF-8, and a string with half a surrogate pair is refused.
 - An index file whose parts disagree is refused, even if its checksum is right and the query wouldn't read those parts.
 - An index file from an earlier version is still read, though that version can't read today's.
 - Finding no hits isn't an error.

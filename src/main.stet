@@ -43,7 +43,7 @@ fn build_index(files: Files, options: IndexOptions) {
     }
   }
 
-  source = io.read_text(options.tables.path())
+  source = as_text(io.read(options.tables.path()), options.tables.text())
   tables = unicode_data.parse(source) catch e {
     fail Refusal { message: "{options.tables.text()}: {e}" }
   }
@@ -68,7 +68,13 @@ fn add_documents(edit corpus: Index, file: cli.File) {
   })
 }
 
-fn search(file: cli.File, source: Str, options: SearchOptions) {
+fn as_text(take bytes: List<u8>, place: Str) -> Text {
+  bytes.into_text() else fail Refusal { message: "{place}: this isn't UTF-8 text" }
+}
+
+fn search(file: cli.File, argument: Str, options: SearchOptions) {
+  // An argument arrives with its bad bytes escaped, as code points that would simply match nothing.
+  source = as_text(system.raw_name_bytes(argument), "query")
   query = queries.parse(source) catch e { fail Refusal { message: "query: {e}" } }
   saved = io.read(file.path())
   corpus = index_file.decode(saved) catch e {

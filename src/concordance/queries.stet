@@ -176,6 +176,7 @@ fn parse_string(edit input: Scanner) -> Text {
     }
   }
 
-  json.unquote(input.text_since(start))
-    else fail input.error_at(start, "this string has a bad escape or a control character")
+  json.decode_strict<Text>(input.text_since(start)) catch _ {
+    fail input.error_at(start, "this string has a bad escape or a control character")
+  }
 }
