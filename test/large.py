@@ -107,6 +107,10 @@ def test_large_corpus():
         2,
         lambda at, forms: forms[0] == "THE" and at % 2 == 1,
     )
+    # The gap could span the long document, but only has to be followed to the end of a sentence.
+    narrow, wide = (f'words["THE" _{{0,{gap}}} "CAFE"] within <sentence>' for gap in (8, WORD_COUNT))
+    assert run("search", "saved", wide) == run("search", "saved", narrow) != b""
+
     count = run("search", "saved", "words[_] within pairs[_] within <sentence>", "--format", "count")
     assert int(count) == WORD_COUNT
 
