@@ -4,6 +4,10 @@
 - **May a token or a span be empty, as a treebank's traces are?** For now it's refused. It has no passage to show, and at a boundary it would lie within both neighbors.
 - **May the tokens of one tokenization overlap, as when French "du" is read as "de" and "le"?** For now that's refused, since "the next token" would have no meaning. Such readings fit in a span layer.
 - **Should the length of a full decomposition be limited?** For now it isn't, since the spec gives no limit. Tables in which each of forty lines doubles the one before would use up the memory, where Unicode's longest has four code points.
+- **Should a vowel sign of class 0 count as part of its letter?** For now it doesn't, since the tables' classes are all that say what a mark is. So a text search for "क" finds it in "कि", and one for Tamil "கெ" finds it in "கொ" only where that's spelled decomposed. Using the tables' category field would mend both, but short tables leave it empty. Searches by token aren't affected.
+- **Should the tables' other fields be checked?** For now they're ignored. So a decomposition that's typed one field too early or late is lost without a word, and a `First` and `Last` pair other than Hangul's only covers its two ends.
+- **Should a search be refused when it has too many hits?** For now it isn't. `words["rare"] within words["the" _{0,100000} "of"]` lists every pair of the two common words first, which in one novel took 40 s and 1.8 GB.
+- **Does an index file have to stand up to forgery?** For now only its texts, tokens and offsets are checked against each other. With the checksum made to fit, a label that isn't normalized is accepted, and no query for that label finds it.
 
 ## Rules that must always hold
 1. A hit's offsets cut exactly the matching passage out of my original text, even where normalization changed its length.

@@ -46,7 +46,7 @@ Conditions bind tighter than `or`, and all apply to the first operand, so write 
 ## Normalization
 Words, labels and text match if they're the same once characters are decomposed and marks are ordered. Case matters, and nothing is recomposed. The tables are yours: give Unicode's UnicodeData.txt for NFD, or a few lines in its layout, such as `00E9;;;0;;0065 0301` and `0301;;;230;;`. Only the code point, the combining class and the decomposition count, and a decomposition with a tag, such as `<compat>`, is ignored.
 
-A *character* is a code point of the original with the marks that follow it. **A text match that starts or ends partway through a character isn't a hit,** so `"cafe"` finds neither spelling of "café".
+A *mark* is a code point whose combining class in your tables isn't 0, which leaves out most Indic vowel signs. A *character* is a code point of the original with the marks that follow it. **A text match that starts or ends partway through a character isn't a hit,** so `"cafe"` finds neither spelling of "café".
 
 ## The library
 Copy src/concordance into your project. It uses no files or other ports.
@@ -70,7 +70,11 @@ test "the example in README.md" {
 
 `index_file` turns an index into bytes and back, and `Tables.new` takes tables as Maps. Reading a file checks every token, span and inverted list against the texts, on all cores.
 
-The index has an inverted list for each word and label. A sequence grows outward from its rarest word, relations use binary search, and free text is scanned in a normalized copy, which is made again when a file is read. Everything is held in memory, including the hits of each part of a query, so wide gaps between common words are costly. Five million words in two tokenizations took 5 s and 0.9 GB to index. A typical search took 1.3 s on four cores (2.2 s of processor time), mostly to load and check the 200 MB file.
+The index has an inverted list for each word and label. A sequence is looked for near its rarest word, relations use binary search, and free text is scanned in a normalized copy, which is made again when a file is read. Everything is held in memory, including the hits of each part of a query.
+
+A gap may be as wide as you like if a span has to hold it, as in `fine["a" _{0,99999} "b"] within <sentence>` or `<sentence> containing fine["a" _{0,99999} "b"]`. Otherwise a wide gap between common words can have millions of hits, which are all listed even if the rest of the query needs few of them.
+
+Five million words in two tokenizations took 5 s and 0.9 GB to index. A typical search took 1.3 s on four cores (2.2 s of processor time), mostly to load and check the 200 MB file.
 
 ## What's proved
 These hold for any tables, and for an index that was read from a file as well as one that was just built.
@@ -81,13 +85,14 @@ These hold for any tables, and for an index that was read from a file as well as
 - **Normalization** replaces each code point with its full decomposition, as `Tables.new` was given it, and then moves each mark back past those of a higher class. Decomposing a code point, or swapping neighboring marks of different classes, doesn't change the outcome. Ordering loses nothing, moves no letter, and keeps the order of the marks in one class.
 - **A line** has its own document's name, and the text between the hit's offsets. Its context is the text right beside that, in whole characters, and is as long as was asked unless the document ends first.
 - **A document is accepted** just when its name is new, its tokens and spans each cut a passage from its text, and no two tokens of one tokenization overlap. The index then gains its text untouched, its tokens and its spans, and all the earlier ones stay. A document that's refused changes nothing.
-- **What's read from a file is accepted** just when its parts agree: the names differ, the texts lie end to end, each token and span is in one text, and the tokens are in order and listed under just their own words. A file that was altered in a way that keeps all that true, such as in a name or a label, and whose checksum was made to fit, is read as the index that it now describes.
+- **What's read from a file is accepted** just when its parts agree: the names differ, the texts lie end to end, each token and span is in one text, and the tokens are in order and listed under just their own words. A file that was altered in a way that keeps all that true, and whose checksum was made to fit, is read as the index that it now describes. Its labels, and where its runs of tokens break off, are taken on trust, so a search of such a file can miss hits.
 
 The proofs start from a parsed query, document or table, and end at a `Line`. They're about the calls that return, and don't limit time or memory.
 
 ## What's only tested
 - That the proofs' definitions are the right ones. Searches and lines are compared with a separate full scan, on random corpora and queries, with Unicode's data and with made-up tables. Normalization is compared with Python's NFD for every character that decomposes and every mark.
 - The parsers of queries, tables and JSON, that tables are refused just when a decomposition is circular, and which reason a refusal gives.
+- That a wide gap takes little memory, inside a span or beside a rare word at one end of the sequence.
 - That an index reads back as it was saved, that files in the first layout are still read, and that the checksum catches damage.
 - The command: what it prints, its exit codes, and that a crash while saving leaves the old index or the new one.
 
