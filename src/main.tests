@@ -120,3 +120,66 @@ test "a search or a rebuild can run during a rebuild" with scenarios {
   other_command = each(`search saved '"caf"'`, index_sample)
   with_index(() => check_concurrent(index_other, other_command))
 }
+
+// Tamil "kotu ketu", then "kotu" decomposed, Hindi "kitab kal", Korean "hanguk hana", and then
+// "hanguk" decomposed.
+const syllable_corpus: List<Text> = [
+  `{"name":"ta1","text":"\u0b95\u0bca\u0b9f\u0bc1 \u0b95\u0bc6\u0b9f\u0bc1"}`,
+  `{"name":"ta2","text":"\u0b95\u0bc6\u0bbe\u0b9f\u0bc1"}`,
+  `{"name":"hi","text":"\u0915\u093f\u0924\u093e\u092c \u0915\u0932",`
+    + `"tokens":{"signs":[[0,3],[3,6],[6,9],[9,12],[12,15]]}}`,
+  `{"name":"ko1","text":"\ud55c\uad6d \ud558\ub098"}`,
+  `{"name":"ko2","text":"\u1112\u1161\u11ab\u1100\u116e\u11a8"}`,
+]
+
+const syllable_tables = """
+  093E;;Mc;0;;
+  093F;;Mc;0;;
+  0BBE;;Mc;0;;
+  0BC1;;Mc;0;;
+  0BC6;;Mc;0;;
+  0BCA;;Mc;0;;0BC6 0BBE
+  3400;<CJK Ideograph Extension A, First>;Lo;0;L;;;;;N;;;;;
+  4DBF;<CJK Ideograph Extension A, Last>;Lo;0;L;;;;;N;;;;;
+  AC00;<Hangul Syllable, First>;Lo;0;L;;;;;N;;;;;
+  D7A3;<Hangul Syllable, Last>;Lo;0;L;;;;;N;;;;;
+  0037;DIGIT SEVEN;Nd;0;EN;;7;7;7;N;;;;;
+  """
+
+// Each line has a document, a start and an end, and the text before, in and after the hit.
+fn expect_syllables(query: Str, context: Size, lines: [(Str, Size, Size, Str, Str, Str)]) {
+  stdout = lines
+    .map(((document, start, end, before, passage, after)) => {
+      "{json.encode(Line { document, start, end, before, passage, after })}\n"
+    })
+    .join("")
+  with_index(() => {
+    write_file("other", syllable_corpus.join("\n"))
+    write_file("tables", syllable_tables)
+    expect run_command(index_other) == CommandResult {}
+    expect run_command("search saved '{query}' --context {context} --format json")
+      == CommandResult { stdout }
+  })
+}
+
+test "a text search doesn't find half a syllable" with scenarios {
+  expect_syllables(`"\u0b95\u0bc6" or "\u0915" or "\ud558"`, 1, [
+    ("ta1", 13, 19, " ", "\u{b95}\u{bc6}", "\u{b9f}\u{bc1}"),
+    ("hi", 16, 19, " ", "\u{915}", "\u{932}"),
+    ("ko1", 7, 10, " ", "\u{d558}", "\u{b098}"),
+  ])
+}
+
+test "a whole syllable is found in each spelling, with whole syllables around it" with scenarios {
+  expect_syllables(`"\u0b95\u0bca" or "\u0924\u093e" or "\ud55c"`, 1, [
+    ("ta1", 0, 6, "", "\u{b95}\u{bca}", "\u{b9f}\u{bc1}"),
+    ("ta2", 0, 9, "", "\u{b95}\u{bc6}\u{bbe}", "\u{b9f}\u{bc1}"),
+    ("hi", 6, 12, "\u{915}\u{93f}", "\u{924}\u{93e}", "\u{92c}"),
+    ("ko1", 0, 3, "", "\u{d55c}", "\u{ad6d}"),
+    ("ko2", 0, 9, "", "\u{1112}\u{1161}\u{11ab}", "\u{1100}\u{116e}\u{11a8}"),
+  ])
+}
+
+test "a token may still part a vowel sign from its letter" with scenarios {
+  expect_syllables(`signs["\u0915"]`, 0, [("hi", 0, 3, "", "\u{915}", "")])
+}

@@ -81,3 +81,15 @@ fn expect_sound(forged: Index) {
 const first_layout: [u8] = embed "golden/first_layout.index"
 
 test "a file from the first version is still read" { expect decode(first_layout) == sample_index() }
+
+// That layout had no categories. The text is Hindi "ki", a space and U+E000. The tables had the
+// line `093F;;Mc;0;;`, and six more that double U+E000 until it's 64 of U+E006.
+const second_layout: [u8] = embed "golden/second_layout.index"
+
+test "a file from the second version answers as it did then" {
+  built = decode(second_layout)
+  [hit] = built.search(:text("\u{915}")) else panic("the letter was found without its vowel sign")
+  expect (hit.start, hit.end, built.line(hit, 1).after) == (0, 3, "\u{93f}")
+  expect built.search(:text("\u{e006}".repeat(64))).map(found => (found.start, found.end))
+    == [(7, 10)]
+}
