@@ -27,8 +27,9 @@ def write_tables():
     with open("tables", "w") as file:
         print("AC00;<Hangul Syllable, First>;Lo;0;L;", file=file)
         for c in every_char:
-            if unicodedata.combining(c) or unicodedata.decomposition(c):
-                print(f"{ord(c):X};;;{unicodedata.combining(c)};;{unicodedata.decomposition(c)}", file=file)
+            category, mapping = unicodedata.category(c), unicodedata.decomposition(c)
+            if unicodedata.combining(c) or mapping or category.startswith("M"):
+                print(f"{ord(c):X};;{category};{unicodedata.combining(c)};;{mapping}", file=file)
 
 
 def document(name, words):
@@ -82,6 +83,23 @@ def test_every_decomposition():
         check(corpus, f"words[{choices}]", 1, lambda _, forms: forms[0] in wanted)
 
 
+def test_every_spelling():
+    """Every code point that decomposes, and every mark or sign, is one character however it's spelled."""
+    signs = [c for c in every_char if unicodedata.category(c).startswith("M")]
+    characters = ["x" + c if unicodedata.category(c).startswith("M") else c for c in composed + signs]
+    spellings = {"composed": characters, "decomposed": [nfd(c) for c in characters]}
+    index({name: ["|".join(["", *spelled, ""])] for name, spelled in spellings.items()})
+
+    hits = map(json.loads, run("search", "saved", '"|"', "--context", "1", "--format", "json").splitlines())
+    found = [(hit["document"], hit["before"], hit["after"]) for hit in hits]
+    expected = [
+        (name, before, after)
+        for name, spelled in spellings.items()
+        for before, after in zip(["", *spelled], [*spelled, ""])
+    ]
+    assert found == expected, "a character was cut in two"
+
+
 def test_large_corpus():
     letters = "etaoinshrdlu" * 3 + "\u00e9\u1ec7\u00f1"
     vocabulary = ["THE", "CAF\u00c9", "CAFE\u0301", "CAFE"]
@@ -117,4 +135,5 @@ def test_large_corpus():
 
 write_tables()
 test_every_decomposition()
+test_every_spelling()
 test_large_corpus()

@@ -6,13 +6,13 @@ import ./samples { Letter }
 import ./tables { Tables }
 import ./unicode_data
 
-pub data Row { code_point: Char, class: u8, parts: List<Char> }
+pub data Row { code_point: Char, category: Text, class: u8, parts: List<Char> }
 
 pub type Reference = standard | made_up(List<Row>)
 
-// Tables for the sample letters that are nothing like Unicode's. Any letter may be a mark, ASCII
-// may decompose, and a decomposition may have marks and letters in any order. A letter's parts come
-// later in a shuffled alphabet, so that none leads back to itself.
+// Tables for the sample letters that are nothing like Unicode's. Any letter may be a mark or a
+// vowel sign, ASCII may decompose, and a decomposition may have marks and letters in any order. A
+// letter's parts come later in a shuffled alphabet, so that none leads back to itself.
 pub fn made_up(edit rng: Rng) -> Reference {
   var alphabet = samples.spell(Letter.all).char_list(), rows = List<Row>()
   rng.shuffle(edit alphabet)
@@ -22,7 +22,8 @@ pub fn made_up(edit rng: Rng) -> Reference {
     count = if later.is_empty() or rng.chance(0.6) { 0 } else { rng.between(1, 3) }
     class: u8 = if rng.chance(0.55) { 0 } else { u8([1, 7, 255][rng.below(3)]) }
     parts = List.filled_by(count, _ => later[rng.below(later.size)])
-    rows.push(Row { code_point, class, parts })
+    category = if rng.chance(0.3) { ["Mn", "Mc", "Me"] } else { ["", "Lm", "Sm"] }
+    rows.push(Row { code_point, category: category[rng.below(3)], class, parts })
   }
 
   rng.shuffle(edit rows)
@@ -33,7 +34,8 @@ pub fn made_up(edit rng: Rng) -> Reference {
 pub fn Reference.tables(self) -> Tables {
   :made_up(rows) = self else return samples.tables()
   lines = rows.map(row => {
-    "{Int(row.code_point).hex(4)};;;{row.class};;{row.parts.map(part => Int(part).hex(4)).join(" ")}"
+    parts = row.parts.map(part => Int(part).hex(4)).join(" ")
+    "{Int(row.code_point).hex(4)};;{row.category};{row.class};;{parts}"
   })
 
   unicode_data.parse(lines.join("\n")) catch e { panic("{e}") }
@@ -54,12 +56,14 @@ pub fn Reference.normalize(self, text: Str) -> Text {
   chars.map(c => "{c}").join("")
 }
 
-// The offsets at which a text can be cut without parting a mark from its letter.
+// The offsets at which a text can be cut without parting a mark or a sign from its letter.
 pub fn Reference.cuts(self, text: Str) -> List<Size> {
   :made_up(rows) = self else return samples.character_cuts(text)
   var cuts = List<Size>()
   for (at, c) in unicode.char_indices(text) {
-    if at == 0 or class_of(rows, decompose(rows, c)[0]) == 0 { cuts.push(at) }
+    first = decompose(rows, c)[0]
+    is_sign = rows.any(row => row.code_point == first and row.category is "Mn" | "Mc" | "Me")
+    if at == 0 or (class_of(rows, first) == 0 and not is_sign) { cuts.push(at) }
   }
 
   cuts + [text.size]

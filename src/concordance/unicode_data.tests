@@ -81,7 +81,7 @@ fn write_table(edit rng: random.Rng, rows: [reference.Row], slip: Slip?) -> Text
   for row in rows {
     parts = row.parts.map(part => Int(part).hex(4)).join(" ")
     is_bracketed = slip == :bracketed_parts and not parts.is_empty() and rng.chance(0.5)
-    source.add("{Int(row.code_point).hex(4)};NAME;Ll;{row.class};L;")
+    source.add("{Int(row.code_point).hex(4)};NAME;{row.category};{row.class};L;")
     source.add(if is_bracketed { "<{parts}>" } else { parts })
     if rng.chance(0.5) { source.add(";;;;N;;;;;") }
     if slip == :lost_line_ending and rng.chance(0.2) { continue }
