@@ -4,7 +4,6 @@
 - **May a token or a span be empty, as a treebank's traces are?** For now it's refused. It has no passage to show, and at a boundary it would lie within both neighbors.
 - **May the tokens of one tokenization overlap, as when French "du" is read as "de" and "le"?** For now that's refused, since "the next token" would have no meaning. Such readings fit in a span layer.
 - **Should the length of a full decomposition be limited?** For now it isn't, since the spec gives no limit. Tables in which each of forty lines doubles the one before would use up the memory, where Unicode's longest has four code points.
-- **Should a vowel sign of class 0 count as part of its letter?** For now it doesn't, since the tables' classes are all that say what a mark is. So a text search for "क" finds it in "कि", and one for Tamil "கெ" finds it in "கொ" only where that's spelled decomposed. Using the tables' category field would mend both, but short tables leave it empty. Searches by token aren't affected.
 - **Should the tables' other fields be checked?** For now they're ignored. So a decomposition that's typed one field too early or late is lost without a word, and a `First` and `Last` pair other than Hangul's only covers its two ends.
 - **Should a search be refused when it has too many hits?** For now it isn't. `words["rare"] within words["the" _{0,100000} "of"]` lists every pair of the two common words first, which in one novel took 40 s and 1.8 GB.
 - **Does an index file have to stand up to forgery?** For now only its texts, tokens and offsets are checked against each other. With the checksum made to fit, a label that isn't normalized is accepted, and no query for that label finds it.
@@ -16,12 +15,14 @@
 4. A word is found however its accents are encoded, as far as my tables say, and a different word isn't.
 5. The context around a hit is my own text, unchanged, and never comes from another document.
 6. A document, table, query or index file that's wrong is refused with a reason, and never spoils what I've already indexed.
+7. A text search never starts or ends inside a character, so composed and decomposed spellings of Tamil or Korean give the same hits.
+8. Context is cut at its outer ends only between whole characters.
 
 ## Other rules
 - A hit is a passage, so spans with the same offsets are one hit, whatever their labels, and neither is strictly within the other.
-- A token is normalized alone and matched whole. It may part a mark from its letter if its tokenization says so, but an offset inside a code point is refused.
-- Where one code point decomposes into several letters, as a Korean syllable does, a text search can't match some of them. It can where the original already spells them separately.
-- Korean syllables decompose if the tables have UnicodeData.txt's `<Hangul Syllable, First>` line, or list them one by one.
+- A token is normalized alone and matched whole. It may part a mark or a vowel sign from its letter if its tokenization says so, and the rest of that character then counts as one character of its context. An offset inside a code point is refused.
+- Where one code point decomposes into several letters, as the ligature "ﬁ" does if the tables say so, a text search can't match some of them. It can where the original already spells them separately, if each is a character.
+- Korean syllables decompose if the tables have UnicodeData.txt's `<Hangul Syllable, First>` line, or list them one by one. Only that line makes a spelled-out syllable one character.
 - Tables may have blank lines and `#` comments, and a line may end with LF, CR LF or CR. A code point that's listed twice, or a decomposition that leads back to itself, is refused.
 - A table's line is refused if it has room for two entries: eleven fields or more, unless it has UnicodeData.txt's fifteen or those after the sixth are empty. So are code points in angle brackets, which aren't a tag.
 - Each document needs a name of its own. The names of documents and layers are compared byte for byte, and a tokenization may share its name with a span layer.
@@ -30,6 +31,6 @@
 - A sequence needs one token that isn't optional, a word can't be empty, and a query can nest about 200 deep.
 - Queries, tables and documents have to be UTF-8, and a string with half a surrogate pair is refused.
 - An index file whose parts disagree is refused, even if its checksum is right and the query wouldn't read those parts.
-- An index file from an earlier version is still read, though that version can't read today's.
+- An index file from an earlier version is still read, though that version can't read today's. It answers as it did until it's built again, so one that was saved without categories still parts a vowel sign from its letter.
 - Finding no hits isn't an error.
 - `index` replaces its output whole, saves nothing if any input is wrong, and won't write over an input.

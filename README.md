@@ -44,9 +44,14 @@ Tokens and spans may come in any order. The tokens of one tokenization can't ove
 Conditions bind tighter than `or`, and all apply to the first operand, so write `A within (B containing C)` to put one on B. Strings have JSON's escapes, and a name or a label may be quoted too. Hits are ordered by document, start and end.
 
 ## Normalization
-Words, labels and text match if they're the same once characters are decomposed and marks are ordered. Case matters, and nothing is recomposed. The tables are yours: give Unicode's UnicodeData.txt for NFD, or a few lines in its layout, such as `00E9;;;0;;0065 0301` and `0301;;;230;;`. Only the code point, the combining class and the decomposition count, and a decomposition with a tag, such as `<compat>`, is ignored.
+Words, labels and text match if they're the same once characters are decomposed and marks are ordered. Case matters, and nothing is recomposed. The tables are yours: give Unicode's UnicodeData.txt for NFD, or a few lines in its layout, such as `00E9;;;0;;0065 0301` and `0301;;;230;;`. Only the code point, the category, the combining class and the decomposition count, and a decomposition with a tag, such as `<compat>`, is ignored.
 
-A *mark* is a code point whose combining class in your tables isn't 0, which leaves out most Indic vowel signs. A *character* is a code point of the original with the marks that follow it. **A text match that starts or ends partway through a character isn't a hit,** so `"cafe"` finds neither spelling of "café".
+A *mark* is a code point whose combining class in your tables isn't 0, and only marks are reordered. A *character* is a code point of the original with those that continue it. A code point continues a character just when the first part of its full decomposition (itself, if it has none):
+- is a mark, or
+- has the category `Mn`, `Mc` or `Me`, as the vowel sign in `093F;;Mc;0;;` does, or
+- is a Korean vowel (U+1161 to U+1175) or final consonant (U+11A8 to U+11C2), and the tables have the `<Hangul Syllable, First>` line.
+
+Context is counted in characters. **A text match that starts or ends partway through a character isn't a hit,** so `"cafe"` finds neither spelling of "café", `"क"` isn't found in "किताब", and `"하"` is found in neither spelling of "한국".
 
 ## The library
 Copy src/concordance into your project. It uses no files or other ports.
@@ -68,7 +73,7 @@ test "the example in README.md" {
 }
 ```
 
-`index_file` turns an index into bytes and back, and `Tables.new` takes tables as Maps. Reading a file checks every token, span and inverted list against the texts, on all cores.
+`index_file` turns an index into bytes and back, and `Tables.new` takes tables as Maps, with a Set of the code points that continue a character whatever their class. Reading a file checks every token, span and inverted list against the texts, on all cores.
 
 The index has an inverted list for each word and label. A sequence is looked for near its rarest word, relations use binary search, and free text is scanned in a normalized copy, which is made again when a file is read. Everything is held in memory, including the hits of each part of a query.
 
@@ -83,6 +88,7 @@ These hold for any tables, and for an index that was read from a file as well as
 - **Offsets are right.** Every hit cuts whole code points from one document. Cutting a hit for some text, or for one word, out of the original gives something that normalizes as that does.
 - **Relations go by position,** and never hold between two documents.
 - **Normalization** replaces each code point with its full decomposition, as `Tables.new` was given it, and then moves each mark back past those of a higher class. Decomposing a code point, or swapping neighboring marks of different classes, doesn't change the outcome. Ordering loses nothing, moves no letter, and keeps the order of the marks in one class.
+- **A text hit never starts or ends inside a character.** A code point continues a character just when its first part is a mark, or is in the Set that `Tables.new` was given. Filling that Set from the categories and the Hangul line is only tested.
 - **A line** has its own document's name, and the text between the hit's offsets. Its context is the text right beside that, in whole characters, and is as long as was asked unless the document ends first.
 - **A document is accepted** just when its name is new, its tokens and spans each cut a passage from its text, and no two tokens of one tokenization overlap. The index then gains its text untouched, its tokens and its spans, and all the earlier ones stay. A document that's refused changes nothing.
 - **What's read from a file is accepted** just when its parts agree: the names differ, the texts lie end to end, each token and span is in one text, and the tokens are in order and listed under just their own words. A file that was altered in a way that keeps all that true, and whose checksum was made to fit, is read as the index that it now describes. Its labels, and where its runs of tokens break off, are taken on trust, so a search of such a file can miss hits.
@@ -91,9 +97,10 @@ The proofs start from a parsed query, document or table, and end at a `Line`. Th
 
 ## What's only tested
 - That the proofs' definitions are the right ones. Searches and lines are compared with a separate full scan, on random corpora and queries, with Unicode's data and with made-up tables. Normalization is compared with Python's NFD for every character that decomposes and every mark.
+- That composed and decomposed Hindi, Tamil and Korean have the same hits and context.
 - The parsers of queries, tables and JSON, that tables are refused just when a decomposition is circular, and which reason a refusal gives.
 - That a wide gap takes little memory, inside a span or beside a rare word at one end of the sequence.
-- That an index reads back as it was saved, that files in the first layout are still read, and that the checksum catches damage.
+- That an index reads back as it was saved, that files in the earlier layouts are still read and answer as they did, and that the checksum catches damage.
 - The command: what it prints, its exit codes, and that a crash while saving leaves the old index or the new one.
 
 ## What's checked at run time

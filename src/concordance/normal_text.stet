@@ -9,8 +9,8 @@ import ./tables {
 
 pub type NormalText {
   normal: Text,
-  // The characters that were decomposed or have marks, in order. Between them, the copy is the same
-  // as the original, and each code point is a whole character.
+  // The characters that were decomposed or have marks or signs, in order. Between them, the copy is
+  // the same as the original, and each code point is a whole character.
   clusters: List<Cluster>,
 }
 

@@ -8,32 +8,47 @@ pub type Tables {
   // The combining class of each mark. Any other code point has class 0.
   classes: Map<Char, u8>,
   expansions: Map<Char, List<Char>>,
-  // By code point, whether either Map has it. Most aren't there, and this is quicker to ask.
+  // These continue the character before them even if their class is 0, as vowel signs do.
+  attached: Set<Char>,
+  // By code point, whether any of the above has it. Most aren't there, and this is quicker to ask.
   listed: List<Bool>,
 }
   claim are_full(@expansions)
   claim every c, _ in @classes { @listed.get(Int(c)) == true }
   claim every c, _ in @expansions { @listed.get(Int(c)) == true }
+  claim every c in @attached { @listed.get(Int(c)) == true }
 
-type SavedTables { classes: Map<Char, u8>, expansions: Map<Char, List<Char>> }
+type SavedTables {
+  classes: Map<Char, u8>,
+  expansions: Map<Char, List<Char>>,
+  // An index that was saved without these goes by class alone, as it did when it was built.
+  attached: Set<Char> = Set(),
+}
   claim are_full(@expansions)
 
 pub SavedTables is Bytes
 
 pub Tables is StandIn {
-  fn stand_in(self) -> SavedTables { SavedTables { classes: @classes, expansions: @expansions } }
+  fn stand_in(self) -> SavedTables {
+    SavedTables { classes: @classes, expansions: @expansions, attached: @attached }
+  }
 
   fn from_stand_in(take saved: SavedTables) -> Tables? {
-    Tables.of(saved.classes, saved.expansions)
+    Tables.of(saved.classes, saved.expansions, saved.attached)
   }
 }
 
-fn Tables.of(take classes: Map<Char, u8>, take expansions: Map<Char, List<Char>>) -> Tables {
+fn Tables.of(
+  take classes: Map<Char, u8>,
+  take expansions: Map<Char, List<Char>>,
+  take attached: Set<Char>,
+) -> Tables {
   proved require are_full(expansions)
   claim identical(result.classes, old classes) and identical(result.expansions, old expansions)
+  claim identical(result.attached, old attached)
 
   var listed = List<Bool>()
-  keys = classes.keys() + expansions.keys()
+  keys = classes.keys() + expansions.keys() + attached.keys()
   for at, c in keys {
     invariant every done in keys[..at] { listed.get(Int(done)) == true }
 
@@ -41,7 +56,7 @@ fn Tables.of(take classes: Map<Char, u8>, take expansions: Map<Char, List<Char>>
     listed[Int(c)] = true
   }
 
-  Tables { classes, expansions, listed }
+  Tables { classes, expansions, attached, listed }
 }
 
 // Each expansion has some parts, and none of those has an expansion of its own.
@@ -64,8 +79,13 @@ fn code_name(c: Char) -> Text { "U+{Int(c).hex(4).upper_ascii()}" }
 
 pub type Decomposition = List<Char> where it.size > 0
 
-// The parts of a decomposition may have decompositions of their own.
-pub fn Tables.new(take classes: Map<Char, u8>, decompositions: Map<Char, Decomposition>) -> Tables {
+// The parts of a decomposition may have decompositions of their own. `attached` has the code points
+// that continue a character whatever their class, such as vowel signs.
+pub fn Tables.new(
+  take classes: Map<Char, u8>,
+  decompositions: Map<Char, Decomposition>,
+  take attached: Set<Char> = Set(),
+) -> Tables {
   // The tables say what the user's do, and nothing else.
   claim if succeeds {
     every c: Char { result.class_of(c) == ((old classes).get(c) else 0) }
@@ -78,6 +98,15 @@ pub fn Tables.new(take classes: Map<Char, u8>, decompositions: Map<Char, Decompo
     }
   }
 
+  claim if succeeds {
+    every c: Char {
+      result.is_starter(c)
+        == (result.parts_of(c).first() is some(first)
+          and ((old classes).get(first) else 0) == 0
+          and not (old attached).has(first))
+    }
+  }
+
   var expansions = Map<Char, List<Char>>()
   for c, _ in decompositions {
     invariant every done, _ in decompositions { _rest.has(done) or expansions.has(done) }
@@ -85,7 +114,7 @@ pub fn Tables.new(take classes: Map<Char, u8>, decompositions: Map<Char, Decompo
     expand(c, decompositions, edit expansions)
   }
 
-  Tables.of(classes, expansions)
+  Tables.of(classes, expansions, attached)
 }
 
 // What's true of the expansions that have been worked out so far.
@@ -318,13 +347,13 @@ pub proof fn ordering_only_moves_marks(tables: Tables, chars: [Char], class: u8)
   }
 }
 
-// A character, as a reader sees one, is a code point with the marks that follow it.
+// A character, as a reader sees one, is a code point with the marks and signs that follow it.
 pub spec fn Tables.character_count(self, text: [u8]) -> Int {
   chars = code_points(text)
   chars.count(c => @is_starter(c)) + Int(chars.first() is some(c) and not @is_starter(c))
 }
 
-// Whether the text can be cut there without parting a mark from what it follows.
+// Whether the text can be cut there without parting a mark or a sign from what it follows.
 pub spec fn Tables.is_cut(self, text: [u8], at: Int) -> Bool {
   text.is_boundary(at)
     and (at == 0
@@ -333,14 +362,15 @@ pub spec fn Tables.is_cut(self, text: [u8], at: Int) -> Bool {
 }
 
 spec fn Tables.is_starter(self, c: Char) -> Bool {
-  @parts_of(c).first() is some(first) and @class_of(first) == 0
+  @parts_of(c).first() is some(first) and @class_of(first) == 0 and not @attached.has(first)
 }
 
 fn Tables.starts_character(self, c: Char) -> Bool {
   claim result == @is_starter(c)
 
-  not @is_listed(c)
-    or @class_of(if @expansions.get(c) is some([first, ..]) { first } else { c }) == 0
+  if not @is_listed(c) { return true }
+  first = if @expansions.get(c) is some([part, ..]) { part } else { c }
+  @class_of(first) == 0 and not @attached.has(first)
 }
 
 // Returns the start of the text, up to `count` characters long.

@@ -1,6 +1,6 @@
 // Reads normalization tables that are laid out as Unicode's UnicodeData.txt is. Of the fields on a
-// line, the first is the code point, the fourth its combining class, and the sixth its
-// decomposition.
+// line, the first is the code point, the third its category, the fourth its combining class, and
+// the sixth its decomposition.
 import ./tables { Decomposition, Tables }
 
 pub table Problem | message: Str {
@@ -17,7 +17,11 @@ BadLine is Shown {
   fn text(self) -> Text { "line {@line_number}: {@problem.message}" }
 }
 
-type Entries { classes: Map<Char, u8> = Map(), decompositions: Map<Char, Decomposition> = Map() }
+type Entries {
+  classes: Map<Char, u8> = Map(),
+  decompositions: Map<Char, Decomposition> = Map(),
+  attached: Set<Char> = Set(),
+}
 
 pub fn parse(source: Str) -> Tables {
   var entries = Entries {}
@@ -28,12 +32,12 @@ pub fn parse(source: Str) -> Tables {
   }
 
   entries.classes.retain((_, class) => class != 0)
-  Tables.new(entries.classes, entries.decompositions)
+  Tables.new(entries.classes, entries.decompositions, entries.attached)
 }
 
 fn Entries.add_line(edit self, line: Str) fails Problem {
   fields = line.split(';').map(field => field.trim())
-  [code, name, _, class, _, mapping, ..] = fields else fail :too_few_fields
+  [code, name, category, class, _, mapping, ..] = fields else fail :too_few_fields
 
   // Two entries on one line make eleven fields or more, and the second entry would be lost.
   if fields.size >= 11 and fields.size != 15 and fields[6..].any(field => not field.is_empty()) {
@@ -49,8 +53,13 @@ fn Entries.add_line(edit self, line: Str) fails Problem {
   has_tag = mapping.starts_with("<") and not mapping.cut('>').0.bytes.any(byte => byte.is_digit())
   parts = if has_tag { [] } else { mapping.words().map(word => parse_code_point(word)) }
   number = class.parse_digits(10) else fail :bad_class
-  @add(parse_code_point(code), u8.of(number) else fail :bad_class, parts)
+  c = parse_code_point(code)
+  @add(c, u8.of(number) else fail :bad_class, parts)
+  if is_attached(category) { @attached.add(c) }
 }
+
+// Unicode's categories for marks, which include the vowel signs of class 0.
+fn is_attached(category: Str) -> Bool { category is "Mn" | "Mc" | "Me" }
 
 fn Entries.add(edit self, c: Char, class: u8, take parts: List<Char>) fails Problem {
   if @classes.has(c) { fail :repeated }
@@ -71,6 +80,10 @@ fn Entries.add_hangul(edit self) fails Problem {
     if syllable % 28 > 0 { codes.push(0x11a7 + syllable % 28) }
     @add(hangul(0xac00 + syllable), 0, codes.map(hangul))
   }
+
+  // The vowels and last consonants belong to the syllable when it's spelled out too.
+  for code in 0x1161..=0x1175 { @attached.add(hangul(code)) }
+  for code in 0x11a8..=0x11c2 { @attached.add(hangul(code)) }
 }
 
 fn hangul(code: Int) -> Char { Char.of(u32(code)) else panic("Hangul has no surrogates") }

@@ -47,6 +47,21 @@ test "Korean syllables are decomposed if the table has their range" {
   expect parse("").normalize("\u{d55c}") == "\u{d55c}"
 }
 
+test "just the modern Korean vowels and last consonants continue a character, given that range" {
+  has_range = each(true, false)
+  tables = parse(if has_range { "AC00;<Hangul Syllable, First>;Lo;0;L;" } else { "" })
+  for code in 0x1100..0x1200 {
+    continues = tables.first_characters("x{hangul(code)}", 1) != "x"
+    expect continues == (has_range and code is 0x1161..=0x1175 | 0x11a8..=0x11c2)
+  }
+}
+
+test "a code point goes by the category of its first part, and a sign is never reordered" {
+  tables = parse("61;;Mc;0;;\n62;;Lo;0;;61 78\n63;;Mc;0;;78 61\n301;;Mn;230;;\n323;;Mn;220;;")
+  expect tables.first_characters("xabc", 1) == "xab"
+  expect tables.normalize("x\u{301}a\u{323}") == "x\u{301}a\u{323}"
+}
+
 test "a wrong line is refused, with its number" {
   (line, problem) = each(
     ("00E9;;;0", Problem.too_few_fields),
