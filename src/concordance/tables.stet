@@ -10,13 +10,15 @@ pub type Tables {
   expansions: Map<Char, List<Char>>,
   // These continue the character before them even if their class is 0, as vowel signs do.
   attached: Set<Char>,
-  // By code point, whether any of the above has it. Most aren't there, and this is quicker to ask.
+  // By code point, whether either Map has it. Most aren't there, and this is quicker to ask.
   listed: List<Bool>,
+  // The same for the Set.
+  attached_flags: List<Bool>,
 }
   claim are_full(@expansions)
   claim every c, _ in @classes { @listed.get(Int(c)) == true }
   claim every c, _ in @expansions { @listed.get(Int(c)) == true }
-  claim every c in @attached { @listed.get(Int(c)) == true }
+  claim every c: Char { (@attached_flags.get(Int(c)) == true) == @attached.has(c) }
 
 type SavedTables {
   classes: Map<Char, u8>,
@@ -47,16 +49,23 @@ fn Tables.of(
   claim identical(result.classes, old classes) and identical(result.expansions, old expansions)
   claim identical(result.attached, old attached)
 
-  var listed = List<Bool>()
-  keys = classes.keys() + expansions.keys() + attached.keys()
-  for at, c in keys {
-    invariant every done in keys[..at] { listed.get(Int(done)) == true }
+  listed = flags_for(classes.keys() + expansions.keys())
+  attached_flags = flags_for(attached.keys())
+  Tables { classes, expansions, attached, listed, attached_flags }
+}
 
-    listed.grow_to(Int(c) + 1, false)
-    listed[Int(c)] = true
+fn flags_for(chars: [Char]) -> List<Bool> {
+  claim every c: Char { (result.get(Int(c)) == true) == chars.has(c) }
+
+  var flags = List<Bool>()
+  for at, c in chars {
+    invariant every done: Char { (flags.get(Int(done)) == true) == chars[..at].has(done) }
+
+    flags.grow_to(Int(c) + 1, false)
+    flags[Int(c)] = true
   }
 
-  Tables { classes, expansions, attached, listed }
+  flags
 }
 
 // Each expansion has some parts, and none of those has an expansion of its own.
@@ -175,6 +184,12 @@ fn expand(
 
 fn Tables.is_listed(self, c: Char) -> Bool { @listed.get(Int(c)) == true }
 
+fn Tables.is_attached(self, c: Char) -> Bool {
+  claim result == @attached.has(c)
+
+  @attached_flags.get(Int(c)) == true
+}
+
 fn Tables.class_of(self, c: Char) -> u8 {
   claim result == (@classes.get(c) else 0)
 
@@ -231,7 +246,11 @@ spec fn Tables.moves_past(self, c: Char, earlier: Char) -> Bool {
 pub fn Tables.normalize(self, text: Str) -> Text {
   claim result == @normal_form(text)
 
-  if @skip_simple(text, 0) == text.size { return text }
+  if @lists_none_of(text) {
+    proof nothing_to_normalize(self, text)
+    return text
+  }
+
   var chars = List<Char>()
   chars.reserve(text.size)
   for c in text.chars {
@@ -254,6 +273,20 @@ pub fn Tables.normalize(self, text: Str) -> Text {
   }
 
   normal
+}
+
+fn Tables.lists_none_of(self, text: Str) -> Bool {
+  claim if result {
+    every c in code_points(text) { not @is_listed(c) }
+  }
+
+  for c in text.chars {
+    invariant every d in code_points(text) { not @is_listed(d) or code_points(_rest).has(d) }
+
+    if @is_listed(c) { return false }
+  }
+
+  true
 }
 
 // Sorts each run of marks by class. Marks of one class keep their order, which has a meaning.
@@ -368,9 +401,9 @@ spec fn Tables.is_starter(self, c: Char) -> Bool {
 fn Tables.starts_character(self, c: Char) -> Bool {
   claim result == @is_starter(c)
 
-  if not @is_listed(c) { return true }
+  if not @is_listed(c) { return not @is_attached(c) }
   first = if @expansions.get(c) is some([part, ..]) { part } else { c }
-  @class_of(first) == 0 and not @attached.has(first)
+  @class_of(first) == 0 and not @is_attached(first)
 }
 
 // Returns the start of the text, up to `count` characters long.
@@ -440,7 +473,7 @@ pub fn Tables.skip_simple(self, text: Str, start: Size) -> Size {
 
     proof next_code_point(text, at)
     prove c == code_points(text.bytes[at..])[0]
-    if @is_listed(c) {
+    if @is_listed(c) or @is_attached(c) {
       return if @starts_character(c) { at } else { previous }
     }
 

@@ -117,6 +117,40 @@ proof fn nothing_to_decompose(tables: Tables, chars: [Char]) {
   claim tables.decomposed(chars) == chars
 }
 
+proof fn nothing_to_order(tables: Tables, chars: [Char]) {
+  require every c in chars { tables.class_of(c) == 0 }
+  decreases chars.size
+  claim tables.ordered(chars) == chars
+
+  if chars.size > 0 { nothing_to_order(tables, chars[..chars.size - 1]) }
+}
+
+proof fn nothing_to_normalize(tables: Tables, text: [u8]) {
+  require is_utf8(text), every c in code_points(text) { not tables.is_listed(c) }
+  claim tables.normal_form(text) == text
+
+  nothing_to_decompose(tables, code_points(text))
+  nothing_to_order(tables, code_points(text))
+  encodes_back(text)
+}
+
+proof fn encodes_back(text: [u8]) {
+  require is_utf8(text)
+  decreases text.size
+  claim encoded(code_points(text)) == text
+
+  if code_points(text).first() is some(c) {
+    next_code_point(text, 0)
+    end = c.utf8_size()
+    code_points_cut(text, end)
+    encodes_back(text[end..])
+    utf8_one(Int(c))
+    utf8_back(text[..end], utf8_of(Int(c)))
+    prove encoded([c] + code_points(text[end..]))
+      == utf8_of(Int(c)) + encoded(code_points(text[end..]))
+  }
+}
+
 proof fn expanded_same(a: Map<Char, List<Char>>, b: Map<Char, List<Char>>, chars: [Char]) {
   require every c in chars { expansion_of(a, c) == expansion_of(b, c) }
   claim expanded(a, chars) == expanded(b, chars)
