@@ -102,6 +102,31 @@ test "wrong documents or tables are refused, and the saved index stays" with sce
   })
 }
 
+fn expect_tables_refused(source: Str, message: Str) {
+  with_index(() => {
+    write_file("tables", source)
+    expect run_command("index corpus --tables tables --out new") == refused("tables: {message}")
+    expect read_file_bytes("new") is none
+  })
+}
+
+test "a value in the wrong field of the tables is refused" with scenarios {
+  (line, message) = each(
+    ("00E9;;0065 0301;0;;", "expected the third field to be empty, or a category such as Mn"),
+    ("00E9;;;0;0065 0301;", "expected the fifth field to be empty, or one to three letters"),
+    ("00E9;;;0;;;0065 0301", "expected the seventh field to be empty, or one digit"),
+  )
+
+  expect_tables_refused("0301;;;230;;\n{line}\n", "line 2: {message}")
+}
+
+test "a range of marks is refused" with scenarios {
+  expect_tables_refused(
+    "00E9;;;0;;0065 0301\n\n0300;<Marks, First>;Mn;230;;\n0305;<Marks, Last>;Mn;230;;\n",
+    "line 3: a range can't give a class other than 0, a decomposition, or the category Mn, Mc or Me",
+  )
+}
+
 test "the index never overwrites an input" with scenarios {
   input = each("corpus", "tables")
   with_index(() => {
