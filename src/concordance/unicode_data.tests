@@ -88,16 +88,39 @@ test "any tables normalize as the definition says" (seed: u64, letters: List<sam
   expect made_up.tables().normalize(text) == made_up.normalize(text)
 }
 
-type Slip = lost_line_ending | bracketed_parts
+type Slip = lost_line_ending | bracketed_parts | misplaced_value
 
 // Each line has six fields or all fifteen, and any of the three line endings.
 fn write_table(edit rng: random.Rng, rows: [reference.Row], slip: Slip?) -> Text {
   var source = ""
+
+  // With more than one misplaced value, a refusal of one would hide that another was ignored.
+  misplaced = if slip == :misplaced_value {
+    rng.choice(rows.filter(row => row.parts.size > 0))
+  } else {
+    none
+  }
+
   for row in rows {
     parts = row.parts.map(part => Int(part).hex(4)).join(" ")
     is_bracketed = slip == :bracketed_parts and not parts.is_empty() and rng.chance(0.5)
-    source.add("{Int(row.code_point).hex(4)};NAME;{row.category};{row.class};L;")
-    source.add(if is_bracketed { "<{parts}>" } else { parts })
+    var fields: List<Text> = [
+      Int(row.code_point).hex(4),
+      "NAME",
+      row.category,
+      "{row.class}",
+      ["", "L", "NSM"][rng.below(3)],
+      if is_bracketed { "<{parts}>" } else { parts },
+    ]
+
+    // The class or the decomposition trades places with a field beside it.
+    if misplaced == row {
+      at = [2, 3, 4, 5][rng.below(4)]
+      if at == 5 { fields.push("") }
+      fields.swap(at, at + 1)
+    }
+
+    source.add(fields.join(";"))
     if rng.chance(0.5) { source.add(";;;;N;;;;;") }
     if slip == :lost_line_ending and rng.chance(0.2) { continue }
     source.add(["\n", "\r\n", "\r", " # a comment\r", "\n\n"][rng.below(5)])
@@ -119,4 +142,18 @@ test "every entry counts however a table is laid out, or else a slip is refused"
   }
 
   expect tables == made_up.tables()
+}
+
+test "a range is refused, or else its middle is read as if it had a line of its own" {
+  category = each("", "Lo", "Mn", "Mc", "Me")
+  class = each(0, 230)
+  mapping = each("", "0065")
+  values = "{category};{class};;{mapping}"
+  listed = parse("0300;;{values}\n0301;;{values}\n0302;;{values}")
+  tables = parse("0300;<Some, First>;{values}\n0302;<Some, Last>;{values}") catch _ {
+    expect listed != parse("")
+    return
+  }
+
+  expect tables == listed
 }
