@@ -4,7 +4,7 @@
 - **May a token or a span be empty, as a treebank's traces are?** For now it's refused. It has no passage to show, and at a boundary it would lie within both neighbors.
 - **May the tokens of one tokenization overlap, as when French "du" is read as "de" and "le"?** For now that's refused, since "the next token" would have no meaning. Such readings fit in a span layer.
 - **Should the length of a full decomposition be limited?** For now it isn't, since the spec gives no limit. Tables in which each of forty lines doubles the one before would use up the memory, where Unicode's longest has four code points.
-- **Should the tables' other fields be checked?** For now they're ignored. So a decomposition that's typed one field too early or late is lost without a word, and a `First` and `Last` pair other than Hangul's only covers its two ends.
+- **Should Hangul's `First` and `Last` lines be refused if they give other values?** For now they aren't, since they're exempt from the rule for ranges. They stand for U+AC00 to U+D7A3 as Unicode defines them, so another code point, class, category or decomposition on them is ignored, which falls short of rule 9.
 - **Should a search be refused when it has too many hits?** For now it isn't. `words["rare"] within words["the" _{0,100000} "of"]` lists every pair of the two common words first, which in one novel took 40 s and 1.8 GB.
 - **Does an index file have to stand up to forgery?** For now only its texts, tokens and offsets are checked against each other. With the checksum made to fit, a label that isn't normalized is accepted, and no query for that label finds it.
 
@@ -17,6 +17,7 @@
 6. A document, table, query or index file that's wrong is refused with a reason, and never spoils what I've already indexed.
 7. A text search never starts or ends inside a character, so composed and decomposed spellings of Tamil or Korean give the same hits.
 8. Context is cut at its outer ends only between whole characters.
+9. Tables are either followed as written or refused with a reason.
 
 ## Other rules
 - A hit is a passage, so spans with the same offsets are one hit, whatever their labels, and neither is strictly within the other.
@@ -25,6 +26,7 @@
 - Korean syllables decompose if the tables have UnicodeData.txt's `<Hangul Syllable, First>` line, or list them one by one. Only that line makes a spelled-out syllable one character.
 - Tables may have blank lines and `#` comments, and a line may end with LF, CR LF or CR. A code point that's listed twice, or a decomposition that leads back to itself, is refused.
 - A table's line is refused if it has room for two entries: eleven fields or more, unless it has UnicodeData.txt's fifteen or those after the sixth are empty. So are code points in angle brackets, which aren't a tag.
+- A range other than Hangul's is refused for a decomposition even if that has a tag.
 - Each document needs a name of its own. The names of documents and layers are compared byte for byte, and a tokenization may share its name with a span layer.
 - A query that names a layer which no document has is refused. A document that lacks a layer just has nothing in it.
 - A span with no label has the label `""`. An unknown field in a document is refused.

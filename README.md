@@ -46,6 +46,14 @@ Conditions bind tighter than `or`, and all apply to the first operand, so write 
 ## Normalization
 Words, labels and text match if they're the same once characters are decomposed and marks are ordered. Case matters, and nothing is recomposed. The tables are yours: give Unicode's UnicodeData.txt for NFD, or a few lines in its layout, such as `00E9;;;0;;0065 0301` and `0301;;;230;;`. Only the code point, the category, the combining class and the decomposition count, and a decomposition with a tag, such as `<compat>`, is ignored.
 
+So that a slip isn't ignored, a line is refused, with its number, if:
+- its third field is neither empty nor one capital and one small letter, or
+- its fifth is neither empty nor one to three letters, or
+- it has a seventh that's neither empty nor one digit, or
+- its name ends with `, First>` or `, Last>`, isn't Hangul's, and it gives a class other than 0, a decomposition, or the category `Mn`, `Mc` or `Me`. Give each such code point its own line.
+
+Letters and digits there are ASCII.
+
 A *mark* is a code point whose combining class in your tables isn't 0, and only marks are reordered. A *character* is a code point of the original with those that continue it. A code point continues a character just when the first part of its full decomposition (itself, if it has none):
 - is a mark, or
 - has the category `Mn`, `Mc` or `Me`, as the vowel sign in `093F;;Mc;0;;` does, or

@@ -27,9 +27,11 @@ def write_tables():
     with open("tables", "w") as file:
         print("AC00;<Hangul Syllable, First>;Lo;0;L;", file=file)
         for c in every_char:
-            category, mapping = unicodedata.category(c), unicodedata.decomposition(c)
-            if unicodedata.combining(c) or mapping or category.startswith("M"):
-                print(f"{ord(c):X};;{category};{unicodedata.combining(c)};;{mapping}", file=file)
+            name, category = unicodedata.name(c, ""), unicodedata.category(c)
+            if category not in ("Cn", "Co") and not name.startswith("HANGUL SYLLABLE"):
+                values = [unicodedata.combining(c), unicodedata.bidirectional(c), unicodedata.decomposition(c)]
+                values += [unicodedata.decimal(c, ""), unicodedata.digit(c, "")]
+                print(f"{ord(c):04X}", name, category, *values, ";N;;;;;", sep=";", file=file)
 
 
 def document(name, words):

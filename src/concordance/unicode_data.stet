@@ -7,7 +7,11 @@ pub table Problem | message: Str {
   too_few_fields  | "expected at least six fields, separated by semicolons"
   run_together    | "expected six fields or fifteen (have two lines run together?)"
   bad_code_point  | "expected a code point, in hexadecimal"
+  bad_category    | "expected the third field to be empty, or a category such as Mn"
   bad_class       | "expected a combining class from 0 to 255"
+  bad_direction   | "expected the fifth field to be empty, or one to three letters"
+  bad_digit       | "expected the seventh field to be empty, or one digit"
+  bad_range       | "a range can't give a class other than 0, a decomposition, or the category Mn, Mc or Me"
   repeated        | "this code point is already in the table"
 }
 
@@ -16,6 +20,9 @@ pub data BadLine { line_number: Int, problem: Problem }
 BadLine is Shown {
   fn text(self) -> Text { "line {@line_number}: {@problem.message}" }
 }
+
+const hangul_first = "<Hangul Syllable, First>"
+const hangul_last = "<Hangul Syllable, Last>"
 
 type Entries {
   classes: Map<Char, u8> = Map(),
@@ -37,17 +44,28 @@ pub fn parse(source: Str) -> Tables {
 
 fn Entries.add_line(edit self, line: Str) fails Problem {
   fields = line.split(';').map(field => field.trim())
-  [code, name, category, class, _, mapping, ..] = fields else fail :too_few_fields
+  [code, name, category, class, direction, mapping, ..] = fields else fail :too_few_fields
 
   // Two entries on one line make eleven fields or more, and the second entry would be lost.
   if fields.size >= 11 and fields.size != 15 and fields[6..].any(field => not field.is_empty()) {
     fail :run_together
   }
 
+  // A value that's one field early or late lands in one of these, where it would be lost.
+  if category.bytes is not [] | ['A'..='Z', 'a'..='z'] { fail :bad_category }
+  if direction.size > 3 or not direction.bytes.all(byte => byte.is_letter()) { fail :bad_direction }
+  if fields.get(6) is some(digit) and digit.bytes is not [] | ['0'..='9'] { fail :bad_digit }
+
+  // Only the two ends of a range are read, so it mustn't say anything of what lies between them.
+  if is_range_end(name) and name != hangul_first and name != hangul_last {
+    has_class = class.parse_digits(10) is some(given) and given != 0
+    if has_class or not mapping.is_empty() or is_attached(category) { fail :bad_range }
+  }
+
   // Unicode lists the surrogates, which no UTF-8 text can hold.
   if code.parse_digits(16) is some(0xd800..=0xdfff) { return }
-  if name == "<Hangul Syllable, First>" { return @add_hangul() }
-  if name == "<Hangul Syllable, Last>" { return }
+  if name == hangul_first { return @add_hangul() }
+  if name == hangul_last { return }
 
   // A tag such as <compat> marks a character that only resembles its parts.
   has_tag = mapping.starts_with("<") and not mapping.cut('>').0.bytes.any(byte => byte.is_digit())
@@ -57,6 +75,8 @@ fn Entries.add_line(edit self, line: Str) fails Problem {
   @add(c, u8.of(number) else fail :bad_class, parts)
   if is_attached(category) { @attached.add(c) }
 }
+
+fn is_range_end(name: Str) -> Bool { name.ends_with(", First>") or name.ends_with(", Last>") }
 
 // Unicode's categories for marks, which include the vowel signs of class 0.
 fn is_attached(category: Str) -> Bool { category is "Mn" | "Mc" | "Me" }

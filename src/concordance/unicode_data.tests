@@ -5,10 +5,13 @@ import ./samples
 
 test "lines from UnicodeData.txt are read as they are" {
   tables = parse("""
+    0037;DIGIT SEVEN;Nd;0;EN;;7;7;7;N;;;;;
     0065;LATIN SMALL LETTER E;Ll;0;L;;;;;N;;;0045;;0045
     00E9;LATIN SMALL LETTER E WITH ACUTE;Ll;0;L;0065 0301;;;;N;LATIN SMALL LETTER E ACUTE;;00C9;;00C9
     0301;COMBINING ACUTE ACCENT;Mn;230;NSM;;;;;N;NON-SPACING ACUTE;;;;
     0323;COMBINING DOT BELOW;Mn;220;NSM;;;;;N;NON-SPACING DOT BELOW;;;;
+    3400;<CJK Ideograph Extension A, First>;Lo;0;L;;;;;N;;;;;
+    4DBF;<CJK Ideograph Extension A, Last>;Lo;0;L;;;;;N;;;;;
     D800;<Non Private Use High Surrogate, First>;Cs;0;L;;;;;N;;;;;
     FB01;LATIN SMALL LIGATURE FI;Ll;0;L;<compat> 0066 0069;;;;N;;;;;
     """)
@@ -32,7 +35,7 @@ test "two entries on one line are refused, but a note or empty fields aren't" {
     problem: :run_together,
   }
 
-  expect parse("00E9;;;0;;0065 0301;a note\n0301;;;230;;;;;;;;;").normalize("\u{e9}") == "e\u{301}"
+  expect parse("00E9;;;0;;0065 0301;;a note\n0301;;;230;;;;;;;;;").normalize("\u{e9}") == "e\u{301}"
 }
 
 test "code points in angle brackets aren't taken for a tag" {
@@ -71,6 +74,23 @@ test "a wrong line is refused, with its number" {
     ("00E9;;;256;;", Problem.bad_class),
     ("00E9;;;;;", Problem.bad_class),
     ("0041;;;0;;0061", Problem.repeated),
+    ("0301;;M;0;;", Problem.bad_category),
+    ("0301;;MN;0;;", Problem.bad_category),
+    ("0301;;mn;0;;", Problem.bad_category),
+    ("0301;;Mnn;0;;", Problem.bad_category),
+    ("0301;;\u{c9};0;;", Problem.bad_category),
+    ("00E9;;;0;FACE;", Problem.bad_direction),
+    ("00E9;;;0;65;", Problem.bad_direction),
+    ("00E9;;;0;\u{e9};", Problem.bad_direction),
+    ("00E9;;;0;;;65", Problem.bad_digit),
+    ("00E9;;;0;;;A", Problem.bad_digit),
+    ("00E9;;;0;;;\u{667}", Problem.bad_digit),
+    ("00E9;;;0;;0065 0301;a note", Problem.bad_digit),
+    ("D800;;;0;0065;", Problem.bad_direction),
+    ("AC00;<Hangul Syllable, First>;LO;0;L;", Problem.bad_category),
+    ("0305;<Marks, Last>;;230;;", Problem.bad_range),
+    ("0300;<Marks, First>;;0;;<compat> 0020", Problem.bad_range),
+    ("D800;<Surrogates, First>;Me;0;;", Problem.bad_range),
   )
 
   expect parse("0041;;;0;;\n\n{line}") fails BadLine { line_number: 3, problem }
