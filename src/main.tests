@@ -127,6 +127,20 @@ test "a range of marks is refused" with scenarios {
   )
 }
 
+test "a full decomposition may have 32 code points" with scenarios {
+  with_index(() => {
+    write_file("tables", samples.doubling_tables(5))
+    expect run_command(index_other) == CommandResult {}
+  })
+}
+
+test "a longer decomposition is refused, though no text uses it" with scenarios {
+  expect_tables_refused(
+    samples.doubling_tables(6),
+    "the full decomposition of U+E000 is over the limit of 32 code points",
+  )
+}
+
 test "the index never overwrites an input" with scenarios {
   input = each("corpus", "tables")
   with_index(() => {

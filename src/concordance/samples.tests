@@ -37,3 +37,13 @@ pub fn character_cuts(text: Str) -> List<Size> {
 
   cuts + [text.size]
 }
+
+// Each line decomposes a code point to the next one twice, from U+E000 on.
+pub fn doubling_tables(line_count: Size) -> Text {
+  List
+    .filled_by(line_count, at => {
+      next = (0xe001 + at).hex(4)
+      "{(0xe000 + at).hex(4)};;;0;;{next} {next}\n"
+    })
+    .join("")
+}

@@ -1,4 +1,5 @@
 import random
+import tasks
 import unicode
 import ./reference
 import ./samples
@@ -176,4 +177,19 @@ test "a range is refused, or else its middle is read as if it had a line of its 
   }
 
   expect tables == listed
+}
+
+// Returns the reason if the tables are refused.
+fn check_in_little_memory(source: Str) -> Text? {
+  tasks.isolated(limits: tasks.Limits { memory: 1 << 20 }, () => {
+    _ = parse(source) catch e { return some("{e}") }
+    none
+  }) catch e {
+    panic("checking the tables was stopped: {e}")
+  }
+}
+
+test "forty lines that each double the last are refused at once" {
+  expect check_in_little_memory(samples.doubling_tables(40))
+    == "the full decomposition of U+E022 is over the limit of 32 code points"
 }
