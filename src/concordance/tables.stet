@@ -116,6 +116,11 @@ pub fn Tables.new(
     }
   }
 
+  // However the decompositions nest, none grows past the limit.
+  claim if succeeds {
+    every c: Char { result.parts_of(c).size <= 32 }
+  }
+
   var expansions = Map<Char, List<Char>>()
   for c, _ in decompositions {
     invariant every done, _ in decompositions { _rest.has(done) or expansions.has(done) }

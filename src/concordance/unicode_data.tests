@@ -193,3 +193,28 @@ test "forty lines that each double the last are refused at once" {
   expect check_in_little_memory(samples.doubling_tables(40))
     == "the full decomposition of U+E022 is over the limit of 32 code points"
 }
+
+test "tables are refused just when a full decomposition is over 32, in little memory" (seed: u64) {
+  var rng = random.new(seed), lines = List<Text>(), reasons = List<Text>()
+
+  // The last line is drawn first, so the size of each part is known before it's used.
+  var sizes = Map<Int, F64>.of_pairs([(0x61, 1.0)])
+  for code in reverse 0xe000..0xe000 + rng.between(1, [4, 12, 60][rng.below(3)]) {
+    known = sizes.keys()
+    count = if rng.chance(0.1) { rng.between(30, 34) } else { rng.between(1, 3) }
+    parts = List.filled_by(count, _ => known[rng.below(known.size)])
+    size = parts.sum(part => sizes.get(part) else panic("it's known"))
+    sizes[code] = size
+    lines.push("{code.hex(4)};;;0;;{parts.map(part => part.hex(4)).join(" ")}")
+    if size > 32.0 {
+      name = "U+{code.hex(4).upper_ascii()}"
+      reasons.push("the full decomposition of {name} is over the limit of 32 code points")
+    }
+  }
+
+  rng.shuffle(edit lines)
+  match check_in_little_memory(lines.join("\n")) {
+    some(reason) => expect reasons.has(reason)
+    none => expect reasons == []
+  }
+}
