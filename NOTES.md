@@ -3,7 +3,6 @@
 ## Open questions about the spec
 - **May a token or a span be empty, as a treebank's traces are?** For now it's refused. It has no passage to show, and at a boundary it would lie within both neighbors.
 - **May the tokens of one tokenization overlap, as when French "du" is read as "de" and "le"?** For now that's refused, since "the next token" would have no meaning. Such readings fit in a span layer.
-- **Should the length of a full decomposition be limited?** For now it isn't, since the spec gives no limit. Tables in which each of forty lines doubles the one before would use up the memory, where Unicode's longest has four code points.
 - **Should Hangul's `First` and `Last` lines be refused if they give other values?** For now they aren't, since they're exempt from the rule for ranges. They stand for U+AC00 to U+D7A3 as Unicode defines them, so another code point, class, category or decomposition on them is ignored, which falls short of rule 9.
 - **Should a search be refused when it has too many hits?** For now it isn't. `words["rare"] within words["the" _{0,100000} "of"]` lists every pair of the two common words first, which in one novel took 40 s and 1.8 GB.
 - **Does an index file have to stand up to forgery?** For now only its texts, tokens and offsets are checked against each other. With the checksum made to fit, a label that isn't normalized is accepted, and no query for that label finds it.
@@ -17,7 +16,7 @@
 6. A document, table, query or index file that's wrong is refused with a reason, and never spoils what I've already indexed.
 7. A text search never starts or ends inside a character, so composed and decomposed spellings of Tamil or Korean give the same hits.
 8. Context is cut at its outer ends only between whole characters.
-9. Tables are either followed as written or refused with a reason.
+9. Tables are either followed as written or refused with a reason, and checking them never uses up the memory.
 
 ## Other rules
 - A hit is a passage, so spans with the same offsets are one hit, whatever their labels, and neither is strictly within the other.
@@ -33,6 +32,6 @@
 - A sequence needs one token that isn't optional, a word can't be empty, and a query can nest about 200 deep.
 - Queries, tables and documents have to be UTF-8, and a string with half a surrogate pair is refused.
 - An index file whose parts disagree is refused, even if its checksum is right and the query wouldn't read those parts.
-- An index file from an earlier version is still read, though that version can't read today's. It answers as it did until it's built again, so one that was saved without categories still parts a vowel sign from its letter.
+- An index file from an earlier version is still read, though that version can't read today's. It answers as it did until it's built again, so one that was saved without categories still parts a vowel sign from its letter, and its decompositions may be over the limit.
 - Finding no hits isn't an error.
 - `index` replaces its output whole, saves nothing if any input is wrong, and won't write over an input.

@@ -52,7 +52,7 @@ So that a slip isn't ignored, a line is refused, with its number, if:
 - it has a seventh that's neither empty nor one digit, or
 - its name ends with `, First>` or `, Last>`, isn't Hangul's, and it gives a class other than 0, a decomposition, or the category `Mn`, `Mc` or `Me`. Give each such code point its own line.
 
-Letters and digits there are ASCII.
+Letters and digits there are ASCII. **A full decomposition may have 32 code points at most.** Tables with a longer one are refused, by `Tables.new` as well, even if no text uses it.
 
 A *mark* is a code point whose combining class in your tables isn't 0, and only marks are reordered. A *character* is a code point of the original with those that continue it. A code point continues a character just when the first part of its full decomposition (itself, if it has none):
 - is a mark, or
@@ -96,6 +96,7 @@ These hold for any tables, and for an index that was read from a file as well as
 - **Offsets are right.** Every hit cuts whole code points from one document. Cutting a hit for some text, or for one word, out of the original gives something that normalizes as that does.
 - **Relations go by position,** and never hold between two documents.
 - **Normalization** replaces each code point with its full decomposition, as `Tables.new` was given it, and then moves each mark back past those of a higher class. Decomposing a code point, or swapping neighboring marks of different classes, doesn't change the outcome. Ordering loses nothing, moves no letter, and keeps the order of the marks in one class.
+- **No full decomposition is over 32 code points** in tables that `Tables.new` accepts. An index that was saved before that limit may have longer ones.
 - **A text hit never starts or ends inside a character.** A code point continues a character just when its first part is a mark, or is in the Set that `Tables.new` was given. Filling that Set from the categories and the Hangul line is only tested.
 - **A line** has its own document's name, and the text between the hit's offsets. Its context is the text right beside that, in whole characters, and is as long as was asked unless the document ends first.
 - **A document is accepted** just when its name is new, its tokens and spans each cut a passage from its text, and no two tokens of one tokenization overlap. The index then gains its text untouched, its tokens and its spans, and all the earlier ones stay. A document that's refused changes nothing.
@@ -106,7 +107,8 @@ The proofs start from a parsed query, document or table, and end at a `Line`. Th
 ## What's only tested
 - That the proofs' definitions are the right ones. Searches and lines are compared with a separate full scan, on random corpora and queries, with Unicode's data and with made-up tables. Normalization is compared with Python's NFD for every character that decomposes and every mark.
 - That composed and decomposed Hindi, Tamil and Korean have the same hits and context.
-- The parsers of queries, tables and JSON, that tables are refused just when a decomposition is circular, and which reason a refusal gives.
+- The parsers of queries, tables and JSON, including the lines of a table that are refused, and which reason a refusal gives.
+- That `Tables.new` refuses circular decompositions, that it accepts those within the limit, and that refusing one over the limit takes little memory.
 - That a wide gap takes little memory, inside a span or beside a rare word at one end of the sequence.
 - That an index reads back as it was saved, that files in the earlier layouts are still read and answer as they did, and that the checksum catches damage.
 - The command: what it prints, its exit codes, and that a crash while saving leaves the old index or the new one.

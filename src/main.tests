@@ -135,9 +135,10 @@ test "a full decomposition may have 32 code points" with scenarios {
 }
 
 test "a longer decomposition is refused, though no text uses it" with scenarios {
+  (line_count, name) = each((6, "U+E000"), (40, "U+E022"))
   expect_tables_refused(
-    samples.doubling_tables(6),
-    "the full decomposition of U+E000 is over the limit of 32 code points",
+    samples.doubling_tables(line_count),
+    "the full decomposition of {name} is over the limit of 32 code points",
   )
 }
 

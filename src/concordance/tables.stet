@@ -84,6 +84,19 @@ CircularDecomposition is Shown {
   }
 }
 
+// This limits new tables only, since an index that was saved with longer ones still has to open.
+const max_expansion_size = 32
+
+// A character whose full decomposition has more code points than that.
+pub data LongDecomposition { character: Char }
+
+LongDecomposition is Shown {
+  fn text(self) -> Text {
+    "the full decomposition of {code_name(@character)} is over the limit of "
+      + "{max_expansion_size} code points"
+  }
+}
+
 fn code_name(c: Char) -> Text { "U+{Int(c).hex(4).upper_ascii()}" }
 
 pub type Decomposition = List<Char> where it.size > 0
@@ -140,7 +153,7 @@ spec fn follows(
     decompositions.get(c) is some(parts)
       and (every part in parts { expansions.has(part) or not decompositions.has(part) })
       and full == expanded(expansions, parts)
-      and full.size > 0
+      and 0 < full.size <= max_expansion_size
       and every part in full { not decompositions.has(part) }
   }
 }
@@ -163,6 +176,9 @@ fn expand(
     invariant every done, _ in old expansions { expansions.has(done) }
 
     parts = decompositions.get(c) else panic("only what decomposes is put on the path")
+
+    // Each part adds a code point or more, so a long line is refused before it's followed.
+    if parts.size > max_expansion_size { fail LongDecomposition { character: c } }
     if parts.first_where(part => decompositions.has(part) and not expansions.has(part))
         is some(next) {
       if entered.has(next) { fail CircularDecomposition { character: next } }
@@ -180,6 +196,7 @@ fn expand(
       if expansions.get(part) is some(full) { expansion.extend(full) } else { expansion.push(part) }
     }
 
+    if expansion.size > max_expansion_size { fail LongDecomposition { character: c } }
     spec before = expansions
     expansions[c] = expansion
     proof one_more_follows(before, expansions, decompositions, c)

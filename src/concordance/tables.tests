@@ -32,6 +32,16 @@ test "a circular decomposition is refused, and a shared part isn't" {
   expect with_decompositions([('a', "bcb"), ('b', "c"), ('c', "x")]).normalize("a") == "xxx"
 }
 
+test "a full decomposition may have 32 code points, and no more" {
+  half = "x".repeat(16)
+  expect with_decompositions([('a', half + half)]).normalize("a") == half + half
+  expect with_decompositions([('a', "bb"), ('b', half)]).normalize("a") == half + half
+  expect with_decompositions([
+    ('a', each(half + half + "x", "bbx")),
+    ('b', half),
+  ]) fails LongDecomposition { character: 'a' }
+}
+
 test "a long chain of decompositions is followed to its end" {
   var decompositions = Map<Char, Decomposition>()
   for code in u32(0x10000)..0x20000 { decompositions[try Char.of(code)] = [try Char.of(code + 1)] }

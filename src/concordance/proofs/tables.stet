@@ -168,7 +168,7 @@ proof fn one_more_follows(
     and after.get(c) is some(full)
     and (every part in parts { before.has(part) or not decompositions.has(part) })
     and full == expanded(before, parts)
-    and full.size > 0
+    and 0 < full.size <= max_expansion_size
     and every part in full { not decompositions.has(part) }
   claim follows(after, decompositions)
 
