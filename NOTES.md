@@ -1,11 +1,8 @@
 # Notes
 
 ## Open questions about the spec
-- **May a token or a span be empty, as a treebank's traces are?** For now it's refused. It has no passage to show, and at a boundary it would lie within both neighbors.
-- **May the tokens of one tokenization overlap, as when French "du" is read as "de" and "le"?** For now that's refused, since "the next token" would have no meaning. Such readings fit in a span layer.
 - **Should Hangul's `First` and `Last` lines be refused if they give other values?** For now they aren't, since they're exempt from the rule for ranges. They stand for U+AC00 to U+D7A3 as Unicode defines them, so another code point, class, category or decomposition on them is ignored, which falls short of rule 9.
-- **Should a search be refused when it has too many hits?** For now it isn't. `words["rare"] within words["the" _{0,100000} "of"]` lists every pair of the two common words first, which in one novel took 40 s and 1.8 GB.
-- **Does an index file have to stand up to forgery?** For now only its texts, tokens and offsets are checked against each other. With the checksum made to fit, a label that isn't normalized is accepted, and no query for that label finds it.
+- **Should rule 7 hold for tables that list Korean syllables one by one, or leave out a vowel sign's category?** For now it doesn't, since README.md's definition of a character needs the Hangul line or the category. With such tables, half a syllable is still found where it's spelled decomposed.
 
 ## Rules that must always hold
 1. A hit's offsets cut exactly the matching passage out of my original text, even where normalization changed its length.
@@ -19,6 +16,8 @@
 9. Tables are either followed as written or refused with a reason, and checking them never uses up the memory.
 
 ## Other rules
+- An empty token or span is refused. It has no passage to show, and at a boundary it would lie within both neighbors.
+- Tokens that overlap in one tokenization are refused, since "the next token" would have no meaning. A reading such as French "du" as "de" and "le" fits in a span layer.
 - A hit is a passage, so spans with the same offsets are one hit, whatever their labels, and neither is strictly within the other.
 - A token is normalized alone and matched whole. It may part a mark or a vowel sign from its letter if its tokenization says so, and the rest of that character then counts as one character of its context. An offset inside a code point is refused.
 - Where one code point decomposes into several letters, as the ligature "ﬁ" does if the tables say so, a text search can't match some of them. It can where the original already spells them separately, if each is a character.
@@ -31,7 +30,7 @@
 - A span with no label has the label `""`. An unknown field in a document is refused.
 - A sequence needs one token that isn't optional, a word can't be empty, and a query can nest about 200 deep.
 - Queries, tables and documents have to be UTF-8, and a string with half a surrogate pair is refused.
-- An index file whose parts disagree is refused, even if its checksum is right and the query wouldn't read those parts.
+- An index file whose parts disagree is refused, even if its checksum is right and the query wouldn't read those parts. Those checks are worth their cost, and a file needn't stand up to forgery any further than README.md says.
 - An index file from an earlier version is still read, though that version can't read today's. It answers as it did until it's built again, so one that was saved without categories still parts a vowel sign from its letter, and its decompositions may be over the limit.
-- Finding no hits isn't an error.
+- Finding no hits isn't an error, and a search isn't refused for having many.
 - `index` replaces its output whole, saves nothing if any input is wrong, and won't write over an input.
