@@ -142,7 +142,6 @@ proof fn encodes_back(text: [u8]) {
   if code_points(text).first() is some(c) {
     next_code_point(text, 0)
     end = c.utf8_size()
-    code_points_cut(text, end)
     encodes_back(text[end..])
     utf8_one(Int(c))
     utf8_back(text[..end], utf8_of(Int(c)))
@@ -199,8 +198,6 @@ proof fn next_code_point(text: [u8], at: Int) {
     and c.utf8_size() == end - at
     and code_points(text[at..end]) == [c]
     and code_points(text[at..]) == [c] + code_points(text[end..])
-
-  utf8_rest(text[at..])
 }
 
 // Each side of a cut is normalized by itself.
