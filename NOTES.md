@@ -1,19 +1,19 @@
 # Notes
 
 ## Open questions about the spec
-- **Should Hangul's `First` and `Last` lines be refused if they give other values?** For now they aren't, since they're exempt from the rule for ranges. They stand for U+AC00 to U+D7A3 as Unicode defines them, so another code point, class, category or decomposition on them is ignored, which falls short of rule 9.
-- **Should rule 7 hold for tables that list Korean syllables one by one, or leave out a vowel sign's category?** For now it doesn't, since README.md's definition of a character needs the Hangul line or the category. With such tables, half a syllable is still found where it's spelled decomposed.
+None.
 
 ## Rules that must always hold
 1. A hit's offsets cut exactly the matching passage out of my original text, even where normalization changed its length.
 2. Whether one thing contains or overlaps another depends only on where they are in the original, whichever layers they come from.
-3. A search finds just what a full scan would find, and shows each passage once.
+3. A search finds just what a full scan would find, and shows each passage once, however many ways it matches.
 4. A word is found however its accents are encoded, as far as my tables say, and a different word isn't.
 5. The context around a hit is my own text, unchanged, and never comes from another document.
 6. A document, table, query or index file that's wrong is refused with a reason, and never spoils what I've already indexed.
-7. A text search never starts or ends inside a character, so composed and decomposed spellings of Tamil or Korean give the same hits.
+7. As far as my tables say, a text search never starts or ends inside a character, so composed and decomposed spellings of Tamil or Korean give the same hits.
 8. Context is cut at its outer ends only between whole characters.
 9. Tables are either followed as written or refused with a reason, and checking them never uses up the memory.
+10. Whether one passage comes next after another depends only on where they and the tokens are in the original. It never skips a token or part of one, and never joins two documents.
 
 ## Other rules
 - An empty token or span is refused. It has no passage to show, and at a boundary it would lie within both neighbors.
@@ -24,11 +24,12 @@
 - Korean syllables decompose if the tables have UnicodeData.txt's `<Hangul Syllable, First>` line, or list them one by one. Only that line makes a spelled-out syllable one character.
 - Tables may have blank lines and `#` comments, and a line may end with LF, CR LF or CR. A code point that's listed twice, or a decomposition that leads back to itself, is refused.
 - A table's line is refused if it has room for two entries: eleven fields or more, unless it has UnicodeData.txt's fifteen or those after the sixth are empty. So are code points in angle brackets, which aren't a tag.
-- A range other than Hangul's is refused for a decomposition even if that has a tag.
+- A range is refused for a decomposition even if that has a tag. Hangul's two lines may leave their class empty, but are refused if it isn't a number.
 - Each document needs a name of its own. The names of documents and layers are compared byte for byte, and a tokenization may share its name with a span layer.
-- A query that names a layer which no document has is refused. A document that lacks a layer just has nothing in it.
+- A query that names a layer which no document has is refused, even in an optional step. A document that lacks a layer just has nothing in it.
 - A span with no label has the label `""`. An unknown field in a document is refused.
-- A sequence needs one token that isn't optional, a word can't be empty, and a query can nest about 200 deep.
+- A sequence needs one step that isn't optional, a word can't be empty, and a query can nest about 200 deep.
+- A name that's followed by `[` is always a tokenization's, in a step too, even if it's quoted or starts with `_`. But a step that starts with `_?` or `_{` is any token.
 - Queries, tables and documents have to be UTF-8, and a string with half a surrogate pair is refused.
 - An index file whose parts disagree is refused, even if its checksum is right and the query wouldn't read those parts. Those checks are worth their cost, and a file needn't stand up to forgery any further than README.md says.
 - An index file from an earlier version is still read, though that version can't read today's. It answers as it did until it's built again, so one that was saved without categories still parts a vowel sign from its letter, and its decompositions may be over the limit.
