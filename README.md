@@ -50,7 +50,8 @@ So that a slip isn't ignored, a line is refused, with its number, if:
 - its third field is neither empty nor one capital and one small letter, or
 - its fifth is neither empty nor one to three letters, or
 - it has a seventh that's neither empty nor one digit, or
-- its name ends with `, First>` or `, Last>`, isn't Hangul's, and it gives a class other than 0, a decomposition, or the category `Mn`, `Mc` or `Me`. Give each such code point its own line.
+- its name ends with `, First>` or `, Last>`, and it gives a class other than 0, a decomposition, or the category `Mn`, `Mc` or `Me` (give each such code point its own line), or
+- it's Hangul's `First` or `Last` line, and its code point isn't AC00 or D7A3 respectively.
 
 Letters and digits there are ASCII. **A full decomposition may have 32 code points at most.** Tables with a longer one are refused, by `Tables.new` as well, even if no text uses it.
 

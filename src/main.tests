@@ -127,6 +127,14 @@ test "a range of marks is refused" with scenarios {
   )
 }
 
+test "a Hangul line that gives a class is refused" with scenarios {
+  expect_tables_refused(
+    "AC00;<Hangul Syllable, First>;Lo;0;L;;;;;N;;;;;\n"
+      + "D7A3;<Hangul Syllable, Last>;Lo;230;L;;;;;N;;;;;\n",
+    "line 2: a range can't give a class other than 0, a decomposition, or the category Mn, Mc or Me",
+  )
+}
+
 test "a full decomposition may have 32 code points" with scenarios {
   with_index(() => {
     write_file("tables", samples.doubling_tables(5))

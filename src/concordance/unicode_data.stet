@@ -12,6 +12,7 @@ pub table Problem | message: Str {
   bad_direction   | "expected the fifth field to be empty, or one to three letters"
   bad_digit       | "expected the seventh field to be empty, or one digit"
   bad_range       | "a range can't give a class other than 0, a decomposition, or the category Mn, Mc or Me"
+  bad_hangul      | "the Hangul syllables have to start at AC00 and end at D7A3"
   repeated        | "this code point is already in the table"
 }
 
@@ -57,15 +58,21 @@ fn Entries.add_line(edit self, line: Str) fails Problem {
   if fields.get(6) is some(digit) and digit.bytes is not [] | ['0'..='9'] { fail :bad_digit }
 
   // Only the two ends of a range are read, so it mustn't say anything of what lies between them.
-  if is_range_end(name) and name != hangul_first and name != hangul_last {
+  if is_range_end(name) {
     has_class = class.parse_digits(10) is some(given) and given != 0
     if has_class or not mapping.is_empty() or is_attached(category) { fail :bad_range }
   }
 
+  if name == hangul_first or name == hangul_last {
+    is_first = name == hangul_first
+    if code.parse_digits(16) != (if is_first { 0xac00 } else { 0xd7a3 }) { fail :bad_hangul }
+    if not class.is_empty() and class.parse_digits(10) is none { fail :bad_class }
+    if is_first { @add_hangul() }
+    return
+  }
+
   // Unicode lists the surrogates, which no UTF-8 text can hold.
   if code.parse_digits(16) is some(0xd800..=0xdfff) { return }
-  if name == hangul_first { return @add_hangul() }
-  if name == hangul_last { return }
 
   // A tag such as <compat> marks a character that only resembles its parts.
   has_tag = mapping.starts_with("<") and not mapping.cut('>').0.bytes.any(byte => byte.is_digit())

@@ -92,6 +92,11 @@ test "a wrong line is refused, with its number" {
     ("0305;<Marks, Last>;;230;;", Problem.bad_range),
     ("0300;<Marks, First>;;0;;<compat> 0020", Problem.bad_range),
     ("D800;<Surrogates, First>;Me;0;;", Problem.bad_range),
+    ("AC01;<Hangul Syllable, First>;Lo;0;L;", Problem.bad_hangul),
+    ("D7A3;<Hangul Syllable, First>;Lo;0;L;", Problem.bad_hangul),
+    ("AC00;<Hangul Syllable, Last>;Lo;0;L;", Problem.bad_hangul),
+    ("D800;<Hangul Syllable, Last>;Lo;0;L;", Problem.bad_hangul),
+    (";<Hangul Syllable, First>;Lo;0;L;", Problem.bad_hangul),
   )
 
   expect parse("0041;;;0;;\n\n{line}") fails BadLine { line_number: 3, problem }
@@ -177,6 +182,28 @@ test "a range is refused, or else its middle is read as if it had a line of its 
   }
 
   expect tables == listed
+}
+
+test "Hangul's lines are refused for the same values as another range's" {
+  line = each("AC00;<Hangul Syllable, First>", "d7a3;<Hangul Syllable, Last>")
+  values = [
+    each("", "Lo", "Mn", "Mc", "Me"),
+    each("0", "230", "x"),
+    "L",
+    each("", "0065", "<compat> 0020"),
+  ].join(";")
+
+  expect check_line("{line};{values}") == check_line("3400;<Some, First>;{values}")
+}
+
+test "Hangul's lines needn't give any values" {
+  expect check_line(each("AC00;<Hangul Syllable, First>;;;;", "D7A3;<Hangul Syllable, Last>;;;;"))
+    is none
+}
+
+fn check_line(line: Str) -> Text? {
+  _ = parse(line) catch e { return "{e}" }
+  none
 }
 
 // Returns the reason if the tables are refused.
