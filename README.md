@@ -38,10 +38,13 @@ Tokens and spans may come in any order. The tokens of one tokenization can't ove
 | `"afé do"` | any passage with this text, whatever the tokens are |
 | `A within B`, `A containing B` | the hits of A that lie in, or hold, one hit of B. Equal passages count, unless you write `strictly within` or `strictly containing` |
 | `A overlapping B`, `A equaling B` | the hits of A that share a byte with a hit of B, or have the same offsets |
+| `A followed by fine[…]`, `A preceded by fine[…]` | the hits of A that a hit of the sequence comes next after, or that come next after one. Only a sequence may follow `by`, without parentheses |
 | `A not within B` | the hits of A with no such B. `not` goes with any relation |
 | `A or B` | the hits of either |
 
 Conditions bind tighter than `or`, and all apply to the first operand, so write `A within (B containing C)` to put one on B. Strings have JSON's escapes, and a name or a label may be quoted too. Hits are ordered by document, start and end.
+
+In a tokenization, B **comes next after** A just when they're in one document, B starts at or after A's end, and no byte between them is in a token. Neither has to start or end where a token does.
 
 ## Normalization
 Words, labels and text match if they're the same once characters are decomposed and marks are ordered. Case matters, and nothing is recomposed. The tables are yours: give Unicode's UnicodeData.txt for NFD, or a few lines in its layout, such as `00E9;;;0;;0065 0301` and `0301;;;230;;`. Only the code point, the category, the combining class and the decomposition count, and a decomposition with a tag, such as `<compat>`, is ignored.

@@ -62,6 +62,9 @@ test "a wrong query or index file is refused" with scenarios {
       == refused("query: expected a word in quotes, on line 1, column 6")
     expect run_command("search saved '<x>'")
       == refused(`query: no document has a span layer named "x"`)
+    expect run_command("search saved '<phrase NP> followed by <phrase VP>'") == refused(
+      "query: a tokenization is needed after `by`, as in tokenization[...], on line 1, column 25"
+    )
     expect run_command("search corpus '<name>'") == refused("corpus: this isn't an index file")
     expect run_command("search missing '<name>'")
       == CommandResult { exit_code: 2, stderr: "concord: \"missing\": no such file or folder\n" }

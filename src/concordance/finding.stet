@@ -23,7 +23,7 @@ fn Index.find_sequence(self, name: Text, items: Items, sieve: Sieve) -> RangeSet
     @contents.has_just_sifted(result, :sequence(name, items), sieve)
   }
 
-  tokenization = @contents.tokenizations.get(name) else fail :tokenization(name)
+  tokenization = @tokenization(name)
   slots = items.map(item => @slot_for(item, tokenization))
   prove every run: Range {
     spells(tokenization.tokens, slots, 0, slots.size, run.start, run.end)
@@ -33,6 +33,14 @@ fn Index.find_sequence(self, name: Text, items: Items, sieve: Sieve) -> RangeSet
   }
 
   sequences.find_passages(tokenization.tokens, slots, sieve)
+}
+
+fn Index.tokenization(self, name: Text) -> read Tokenization fails UnknownLayer {
+  @contents.tokenizations.get(name) else fail :tokenization(name)
+}
+
+fn Index.spacing(self, name: Text) -> Spacing fails UnknownLayer {
+  Spacing.new(@contents.entries, @tokenization(name).tokens)
 }
 
 fn Index.find_spans(self, name: Text, wanted: List<Text>?) -> RangeSet fails UnknownLayer {
@@ -48,7 +56,7 @@ fn Index.find_filtered(self, subject: Query, conditions: [Condition], take sieve
     fails UnknownLayer {
   claim succeeds
     == (@contents.knows(subject)
-      and every condition in conditions { @contents.knows(condition.other) })
+      and every condition in conditions { @contents.can_test(condition) })
   claim if succeeds {
     every passage: Range {
       result.ranges.has(passage)
@@ -60,7 +68,7 @@ fn Index.find_filtered(self, subject: Query, conditions: [Condition], take sieve
 
   for at, condition in conditions {
     invariant every done in conditions[..at] {
-      looks_inside(subject, done) or @contents.knows(done.other)
+      looks_inside(subject, done) or @contents.can_test(done)
     }
 
     invariant every passage: Range {
@@ -90,17 +98,18 @@ fn Index.find_filtered(self, subject: Query, conditions: [Condition], take sieve
 
 // Either side of `equaling` could be the outer one. Spans are the cheapest to find.
 fn looks_inside(subject: Query, condition: Condition) -> Bool {
-  match condition.relation {
+  :lies(relation) = condition.link else return false
+  match relation {
     :containing | :strictly_containing => true
     :equaling => subject is :spans(_, _)
-    :within | :strictly_within | :overlapping => false
+    :within | :strictly_within | :overlapping | :starting_in | :ending_in => false
   }
 }
 
 fn Index.select_by_insides(self, candidates: RangeSet, condition: Condition) -> RangeSet
     fails UnknownLayer {
-  proved require condition.relation is :containing | :strictly_containing | :equaling
-  claim succeeds == @contents.knows(condition.other)
+  proved require condition.link is :lies(:containing | :strictly_containing | :equaling)
+  claim succeeds == @contents.can_test(condition)
   claim if succeeds {
     every passage: Range {
       result.ranges.has(passage)
@@ -110,8 +119,7 @@ fn Index.select_by_insides(self, candidates: RangeSet, condition: Condition) -> 
 
   var inside = Sieve.new()
   inside.add(Filter.new(:within, false, copy candidates))
-  others = @find(condition.other, inside)
-  Filter.new(condition.relation, condition.is_negated, others).select(candidates)
+  @filter_from(condition, @find(condition.other, inside)).select(candidates)
 }
 
 fn Index.find_either(self, choices: List<Query>, sieve: Sieve) -> RangeSet fails UnknownLayer {
@@ -177,7 +185,7 @@ fn Index.find_text(self, text: Word) -> RangeSet {
 
 fn Index.slot_for(self, item: Item, tokenization: Tokenization) -> Slot fails UnknownLayer {
   proved require tokenization.fits(@contents.entries, @contents.tables)
-  claim succeeds == every condition in item.conditions { @contents.knows(condition.other) }
+  claim succeeds == every condition in item.conditions { @contents.can_test(condition) }
   claim if succeeds { @contents.stands_for(tokenization.tokens, result, item) }
 
   numbers = @numbers_for(item, tokenization)
@@ -205,14 +213,32 @@ fn Index.numbers_for(self, item: Item, tokenization: Tokenization) -> TokenNumbe
 }
 
 fn Index.filter_for(self, condition: Condition) -> Filter fails UnknownLayer {
-  claim succeeds == @contents.knows(condition.other)
+  claim succeeds == @contents.can_test(condition)
   claim if succeeds {
     every passage: Range {
       result.admits(passage) == @contents.meets(condition, passage)
     }
   }
 
-  Filter.new(condition.relation, condition.is_negated, @find(condition.other, Sieve.new()))
+  @filter_from(condition, @find(condition.other, Sieve.new()))
+}
+
+fn Index.filter_from(self, condition: Condition, take others: RangeSet) -> Filter
+    fails UnknownLayer {
+  claim succeeds == @contents.knows_link(condition.link)
+  claim if succeeds {
+    every a: Range {
+      result.admits(a)
+        == (condition.is_negated
+          != any b in (old others).ranges { @contents.are_linked(a, condition.link, b) })
+    }
+  }
+
+  match condition.link {
+    :lies(relation) => Filter.new(relation, condition.is_negated, others)
+    :followed_by(name) => @spacing(name).followed_by(condition.is_negated, others)
+    :preceded_by(name) => @spacing(name).preceded_by(condition.is_negated, others)
+  }
 }
 
 fn Index.normal_forms(self, words: [Text]) -> List<Text> {

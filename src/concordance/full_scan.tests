@@ -5,7 +5,7 @@ import unicode
 import ./documents { Document, Span }
 import ./index { Hit, Index, Line }
 import ./index_file
-import ./queries { Condition, Item, Query }
+import ./queries { Condition, Item, Link, Query }
 import ./reference { Reference }
 import ./relations { Relation }
 import ./samples { Letter }
@@ -92,9 +92,28 @@ fn meeting(
 ) -> List<Passage> {
   condition = conditions.first() else return passages
   others = scan(rules, document, condition.other)
-  kept =
-    passages.filter(a => others.any(b => relates(a, condition.relation, b)) != condition.is_negated)
+  kept = passages.filter(a => {
+    others.any(b => are_linked(document, a, condition.link, b)) != condition.is_negated
+  })
+
   meeting(rules, document, kept, conditions[1..])
+}
+
+fn are_linked(document: Document, a: Passage, link: Link, b: Passage) -> Bool {
+  match link {
+    :lies(relation) => relates(a, relation, b)
+    :followed_by(name) => comes_next(document.tokens.get(name) else [], a, b)
+    :preceded_by(name) => comes_next(document.tokens.get(name) else [], b, a)
+  }
+}
+
+// Looks at each byte between the passages.
+fn comes_next(tokens: [Passage], a: Passage, b: Passage) -> Bool {
+  for at in a.1..b.0 {
+    if tokens.any(((start, end)) => start <= at < end) { return false }
+  }
+
+  a.1 <= b.0
 }
 
 // Counts the bytes that the passages share, where the index compares their ends.
@@ -112,6 +131,8 @@ fn relates(a: Passage, relation: Relation, b: Passage) -> Bool {
     :strictly_containing => is_all_of_b and not is_all_of_a
     :overlapping => common > 0
     :equaling => is_all_of_a and is_all_of_b
+    :starting_in => relates((a.0, a.0 + 1), :within, b)
+    :ending_in => relates((a.1 - 1, a.1), :within, b)
   }
 }
 
@@ -175,18 +196,20 @@ fn random_query(edit rng: Rng, rules: Reference, corpus: [Document], depth: Int)
       layer,
       if rng.chance(0.5) { none } else { rng.sample(sample_labels, rng.between(1, 2)) },
     )
-    2 | 3 => {
-      var items = List.filled_by(rng.below(3), _ => random_item(edit rng, rules, corpus, depth, 0))
-      required = random_item(edit rng, rules, corpus, depth, 1)
-      items.insert(rng.below(items.size + 1), required)
-      :sequence(layer, items)
-    }
+    2 | 3 => :sequence(layer, random_items(edit rng, rules, corpus, depth))
     4 => :either(List.filled_by(2, _ => random_query(edit rng, rules, corpus, depth - 1)))
     else => :filtered(
       random_query(edit rng, rules, corpus, depth - 1),
       random_conditions(edit rng, rules, corpus, depth),
     )
   }
+}
+
+fn random_items(edit rng: Rng, rules: Reference, corpus: [Document], depth: Int) -> List<Item> {
+  var items = List.filled_by(rng.below(3), _ => random_item(edit rng, rules, corpus, depth, 0))
+  required = random_item(edit rng, rules, corpus, depth, 1)
+  items.insert(rng.below(items.size + 1), required)
+  items
 }
 
 fn random_item(
@@ -217,10 +240,19 @@ fn random_conditions(
   corpus: [Document],
   depth: Int,
 ) -> List<Condition> {
-  List.filled_by(pick(edit rng, [1, 1, 2]), _ => Condition {
-    is_negated: rng.chance(0.3),
-    relation: pick(edit rng, Relation.all),
-    other: random_query(edit rng, rules, corpus, depth - 1),
+  List.filled_by(pick(edit rng, [1, 1, 2]), _ => {
+    is_negated = rng.chance(0.3)
+    if rng.chance(0.7) {
+      link = Link.lies(pick(edit rng, Relation.all))
+      return Condition { is_negated, link, other: random_query(edit rng, rules, corpus, depth - 1) }
+    }
+
+    layer = pick(edit rng, layer_names)
+    Condition {
+      is_negated,
+      link: if rng.chance(0.5) { :followed_by(layer) } else { :preceded_by(layer) },
+      other: :sequence(layer, random_items(edit rng, rules, corpus, depth - 1)),
+    }
   })
 }
 

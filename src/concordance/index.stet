@@ -11,10 +11,11 @@ import ./entries {
 }
 import ./layers { SpanLayer, Tokenization, fits_more_texts, run_is_in_one_text }
 import ./normal_text { NormalText, is_match }
-import ./queries { Condition, Item, Items, Query, Word }
+import ./queries { Condition, Item, Items, Link, Query, Word }
 import ./ranges { Range, RangeSet }
 import ./relations { Filter, Sieve, holds }
 import ./sequences { Slot, TokenNumbers, fits, is_listed, is_passage_of, spells }
+import ./spacing { Spacing, comes_next }
 import ./tables { Tables }
 
 pub type Index {

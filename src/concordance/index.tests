@@ -70,6 +70,20 @@ test "layers that disagree about word boundaries compare by position" {
   expect passages(`fine[(_ within <name PLACE>){2} "-" _]`) == ["New York-based"]
 }
 
+test "what comes next skips no token or part of one, and needn't meet a token's ends" {
+  expect passages(`<name> followed by fine["-"]`) == ["New York"]
+  expect passages(`<name> followed by fine["based"] or <name> followed by spaces[_]`) == []
+  expect passages(`"based" followed by spaces[_] not preceded by spaces[_]`) == ["based"]
+  expect passages(`"w " preceded by spaces[_] or "w " followed by spaces[_]`) == ["w "]
+  expect passages(`fine[(_ preceded by fine["do"]) _]`) == ["n't close"]
+}
+
+test "nothing comes next after the end of a document" {
+  expect hits(`"close" followed by spaces[_]`) == []
+  expect hits(`spaces["caf\u00e9s"] not preceded by spaces[_]`)
+    == [Hit { document: 2, start: 0, end: 7 }]
+}
+
 test "a passage is found once, however many spans or choices lead to it" {
   expect passages(`<phrase NP|NML> or <name> or "New York"`)
     == ["New York", "New York-based caf\u{e9}s"]
@@ -83,6 +97,7 @@ test "labels are normalized too" {
 
 test "an unknown layer is refused, even where nothing would match" {
   expect hits(`"zebra" not within <nmae>`) fails UnknownLayer.spans("nmae")
+  expect hits(`"zebra" not followed by fien[_]`) fails UnknownLayer.tokenization("fien")
   expect hits("name[_]") fails UnknownLayer.tokenization("name")
 }
 

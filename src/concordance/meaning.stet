@@ -41,7 +41,17 @@ spec fn Contents.has_just_sifted(self, found: RangeSet, query: Query, sieve: Sie
 
 spec fn Contents.meets(self, condition: Condition, passage: Range) -> Bool {
   condition.is_negated != any other: Range {
-    @matches(condition.other, other) and holds(passage, condition.relation, other)
+    @matches(condition.other, other) and @are_linked(passage, condition.link, other)
+  }
+}
+
+spec fn Contents.are_linked(self, a: Range, link: Link, b: Range) -> Bool {
+  match link {
+    :lies(relation) => holds(a, relation, b)
+    :followed_by(name) =>
+      @tokenizations.get(name) is some(layer) and comes_next(@entries, layer.tokens, a, b)
+    :preceded_by(name) =>
+      @tokenizations.get(name) is some(layer) and comes_next(@entries, layer.tokens, b, a)
   }
 }
 
@@ -79,12 +89,23 @@ pub spec fn Contents.knows(self, query: Query) -> Bool {
   match query {
     :text(_) => true
     :sequence(name, items) => @tokenizations.has(name) and every item in items {
-      every condition in item.conditions { @knows(condition.other) }
+      every condition in item.conditions { @can_test(condition) }
     }
     :spans(name, _) => @span_layers.has(name)
     :filtered(subject, conditions) => @knows(subject)
-      and every condition in conditions { @knows(condition.other) }
+      and every condition in conditions { @can_test(condition) }
     :either(choices) => every choice in choices { @knows(choice) }
+  }
+}
+
+spec fn Contents.can_test(self, condition: Condition) -> Bool {
+  @knows(condition.other) and @knows_link(condition.link)
+}
+
+spec fn Contents.knows_link(self, link: Link) -> Bool {
+  match link {
+    :lies(_) => true
+    :followed_by(name) | :preceded_by(name) => @tokenizations.has(name)
   }
 }
 
@@ -129,16 +150,16 @@ spec fn Index.cuts_out(self, hit: Hit, wanted: [u8]) -> Bool {
     and tables.normal_form(entry.text.bytes[hit.start..hit.end]) == tables.normal_form(wanted)
 }
 
-// Nothing contains, overlaps or equals something in another document.
+// Nothing contains, overlaps, equals, follows or precedes something in another document.
 pub proof fn relations_stay_in_one_document(
   index: Index,
   hit: Hit,
   a: Range,
-  relation: relations.Relation,
+  link: Link,
   other: Hit,
   b: Range,
 ) {
-  require index.is_at(hit, a), index.is_at(other, b), holds(a, relation, b)
+  require index.is_at(hit, a), index.is_at(other, b), index.contents.are_linked(a, link, b)
   claim hit.document == other.document
 
   texts_are_apart(index.contents.entries)

@@ -2,9 +2,9 @@
 //
 //   query     = chain { "or" chain }
 //   chain     = operand { condition }
-//   condition = [ "not" ] relation operand
-//   operand   = STRING | name "[" item { item } "]" | "<" name [ name { "|" name } ] ">"
-//             | "(" query ")"
+//   condition = [ "not" ] ( relation operand | ( "followed" | "preceded" ) "by" sequence )
+//   operand   = STRING | sequence | "<" name [ name { "|" name } ] ">" | "(" query ")"
+//   sequence  = name "[" item { item } "]"
 //   item      = ( words | "(" words { condition } ")" ) [ "?" | "{" N [ "," N ] "}" ]
 //   words     = "_" | STRING { "|" STRING }
 //   name      = BARE_WORD | STRING
@@ -19,7 +19,10 @@ pub type Query =
   | filtered(Query, List<Condition>)
   | either(List<Query>)
 
-pub data Condition { is_negated: Bool = false, relation: Relation, other: Query }
+pub data Condition { is_negated: Bool = false, link: Link, other: Query }
+
+// How a passage has to stand to a hit of the other query.
+pub type Link = lies(Relation) | followed_by(tokenization: Text) | preceded_by(tokenization: Text)
 
 // From `min` to `max` tokens, each of which is one of the words and meets every condition.
 pub data Item {
@@ -64,13 +67,33 @@ fn parse_conditions(edit input: Scanner) -> List<Condition> {
   var conditions = List<Condition>()
   loop {
     is_negated = input.eat_keyword("not", keyword_letters)
-    relation = parse_relation(edit input) else {
+    link = parse_link(edit input) else {
       if is_negated { fail input.error("expected a relation, such as `within`") }
       return conditions
     }
 
-    conditions.push(Condition { is_negated, relation, other: parse_operand(edit input) })
+    conditions.push(Condition { is_negated, link, other: parse_operand(edit input) })
   }
+}
+
+fn parse_link(edit input: Scanner) -> Link? {
+  if input.eat_keyword("followed", keyword_letters) { return :followed_by(parse_by(edit input)) }
+  if input.eat_keyword("preceded", keyword_letters) { return :preceded_by(parse_by(edit input)) }
+  :lies(try parse_relation(edit input))
+}
+
+// Returns the tokenization of the sequence after `by`, and leaves that sequence to be read.
+fn parse_by(edit input: Scanner) -> Text {
+  if not input.eat_keyword("by", keyword_letters) { fail input.error("expected `by`") }
+  _ = input.skip_to_token()
+  tokenization_ahead(input)
+    else fail input.error("a tokenization is needed after `by`, as in tokenization[...]")
+}
+
+// Returns the tokenization's name if a sequence starts here.
+fn tokenization_ahead(take input: Scanner) -> Text? {
+  name = parse_name(edit input, "a name") catch _ { return none }
+  if input.eat_token("[") { name } else { none }
 }
 
 fn parse_relation(edit input: Scanner) -> Relation? {

@@ -15,17 +15,33 @@ test "text, spans and sequences" {
 test "conditions all apply to the first operand, and bind tighter than `or`" {
   expect parse("<a> within <b> not strictly containing <c> or <d>") == :either([
     :filtered(layer("a"), [
-      Condition { relation: :within, other: layer("b") },
-      Condition { is_negated: true, relation: :strictly_containing, other: layer("c") },
+      Condition { link: :lies(:within), other: layer("b") },
+      Condition { is_negated: true, link: :lies(:strictly_containing), other: layer("c") },
     ]),
     layer("d"),
   ])
 }
 
 test "parentheses group a query, or put conditions on one token" {
-  condition = Condition { relation: :equaling, other: :either([layer("b"), layer("c")]) }
+  condition = Condition { link: :lies(:equaling), other: :either([layer("b"), layer("c")]) }
   expect parse("w[(_ equaling (<b> or <c>))?  _]")
     == :sequence("w", [Item { words: none, conditions: [condition], min: 0 }, Item { words: none }])
+}
+
+test "what comes next is asked in the tokenization of the sequence after `by`" {
+  any_token: Items = [Item { words: none }]
+  expect parse(`<a> followed by v[_] not preceded by "w"[_]`) == :filtered(layer("a"), [
+    Condition { link: :followed_by("v"), other: :sequence("v", any_token) },
+    Condition { is_negated: true, link: :preceded_by("w"), other: :sequence("w", any_token) },
+  ])
+}
+
+test "only a sequence may follow `by`" {
+  other = each("<b>", `"b"`, "(w[_])", "w", "_", "", `""`, `"b`, "[_]")
+  expect parse("<a> {each("followed", "not preceded")} by {other}") fails scan.ParseError {
+    message: "a tokenization is needed after `by`, as in tokenization[...]",
+    ..,
+  }
 }
 
 test "a wrong query is refused, with the place and the reason" {
@@ -39,6 +55,7 @@ test "a wrong query is refused, with the place and the reason" {
     ("<a> <b>", 5, "expected a relation, `or` or the end"),
     ("<a> not <b>", 9, "expected a relation, such as `within`"),
     ("<a> strictly overlapping <b>", 14, "expected `within` or `containing`"),
+    ("<a> followed w[_]", 14, "expected `by`"),
     ("w[cat]", 3, "expected a word in quotes"),
     ("w[_", 4, "expected a word in quotes"),
     ("w[]", 3, "a sequence needs a token that isn't optional"),

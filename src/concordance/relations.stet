@@ -8,6 +8,9 @@ pub type Relation =
   | strictly_containing
   | overlapping
   | equaling
+  // Queries have no words for these two. They're how a filter tests what comes next.
+  | starting_in
+  | ending_in
 
 // What "a RELATION b" means.
 pub spec fn holds(a: Range, relation: Relation, b: Range) -> Bool {
@@ -18,6 +21,8 @@ pub spec fn holds(a: Range, relation: Relation, b: Range) -> Bool {
     :strictly_containing => a.start <= b.start and b.end <= a.end and a != b
     :overlapping => a.start < b.end and b.start < a.end
     :equaling => a == b
+    :starting_in => b.start <= a.start < b.end
+    :ending_in => b.start < a.end <= b.end
   }
 }
 
@@ -193,6 +198,8 @@ fn Lookup.relates(self, a: Range, relation: Relation) -> Bool {
     :strictly_containing => @has_between(a.start + 1, a.end) or @has_between(a.start, a.end - 1)
     :overlapping => @has_around(a.end - 1, a.start + 1)
     :equaling => @set.has(a)
+    :starting_in => @has_around(a.start, a.start + 1)
+    :ending_in => @has_around(a.end - 1, a.end)
   }
 }
 

@@ -19,6 +19,8 @@ test "each relation, and its negation" {
     (:strictly_containing, [(3, 8)]),
     (:overlapping, [(3, 5), (3, 8), (4, 6), (4, 8), (7, 9)]),
     (:equaling, [(4, 8)]),
+    (:starting_in, [(4, 6), (4, 8), (7, 9)]),
+    (:ending_in, [(3, 5), (3, 8), (4, 6), (4, 8)]),
   )
 
   candidates = set_of([(0, 4), (3, 5), (3, 8), (4, 6), (4, 8), (7, 9), (8, 9)])

@@ -1,0 +1,94 @@
+// Which passages come next after which, in one tokenization.
+import ./entries { Entry, are_end_to_end, texts_are_apart }
+import ./ranges { Range, RangeSet }
+import ./relations { Filter }
+import ./sequences { are_in_order }
+
+// Whether `b` comes next after `a`: they're in one text, in that order, and no byte between them is
+// in a token.
+pub spec fn comes_next(entries: [Entry], tokens: [Range?], a: Range, b: Range) -> Bool {
+  a.end <= b.start
+    and (any entry in entries {
+      entry.base < a.end and b.start < entry.base + entry.text.size
+    })
+    and (a.end == b.start or every item in tokens {
+      if item is some(token) { token.end <= a.end or b.start <= token.start }
+    })
+}
+
+// Where the tokens and the texts are, laid out for binary search.
+pub type Spacing { pub readonly tokens: List<Range>, texts: List<Range> }
+  claim are_apart(@tokens) and are_apart(@texts)
+
+spec fn are_apart(ranges: [Range]) -> Bool {
+  every j in 0..ranges.size {
+    every i in 0..j { ranges[i].end <= ranges[j].start }
+  }
+}
+
+// Whether what starts at `start` comes next after what ends at `end`.
+pub spec fn Spacing.leads(self, end: Int, start: Int) -> Bool {
+  end <= start
+    and (any text in @texts { text.start < end and start < text.end })
+    and (end == start or every token in @tokens { token.end <= end or start <= token.start })
+}
+
+pub fn Spacing.new(entries: [Entry], tokens: [Range?]) -> Spacing {
+  proved require are_end_to_end(entries) and are_in_order(tokens)
+  claim every a: Range, b: Range {
+    result.leads(a.end, b.start) == comes_next(entries, tokens, a, b)
+  }
+
+  proof texts_are_apart(entries)
+  texts = entries.filter_map(entry => if entry.text.is_empty() {
+    none
+  } else {
+    some(Range { start: entry.base, end: entry.base + entry.text.size })
+  })
+
+  Spacing { tokens: tokens.filter_map(token => token), texts }
+}
+
+// Returns the bytes that a passage can begin with, to come next after one that ends at `end`.
+pub fn Spacing.after(self, end: Size) -> Range? {
+  claim every start: Int {
+    @leads(end, start) == (result is some(bytes) and bytes.start <= start < bytes.end)
+  }
+
+  text = try @texts.get(@texts.partition_point(each_text => each_text.end <= end))
+  if text.start >= end { return none }
+  token = @tokens.get(@tokens.partition_point(each_token => each_token.end <= end))
+    else return Range { start: end, end: text.end }
+
+  Range { start: end, end: min(max(token.start, end) + 1, text.end) }
+}
+
+// Returns the bytes that a passage can finish with, for one that starts at `start` to come next.
+fn Spacing.before(self, start: Size) -> Range? {
+  claim every end: Int {
+    @leads(end, start) == (result is some(bytes) and bytes.start < end <= bytes.end)
+  }
+
+  text = try @texts.get(@texts.partition_point(each_text => each_text.start < start) - 1)
+  if text.end <= start { return none }
+  token = @tokens.get(@tokens.partition_point(each_token => each_token.start < start) - 1)
+    else return Range { start: text.start, end: start }
+
+  Range { start: max(min(token.end, start) - 1, text.start), end: start }
+}
+
+pub fn Spacing.followed_by(self, is_negated: Bool, others: RangeSet) -> Filter {
+  claim every a: Range {
+    result.admits(a) == (is_negated != any b in others.ranges { @leads(a.end, b.start) })
+  }
+
+  Filter.new(:ending_in, is_negated, RangeSet.of(others.ranges.filter_map(b => @before(b.start))))
+}
+
+pub fn Spacing.preceded_by(self, is_negated: Bool, others: RangeSet) -> Filter {
+  claim every a: Range {
+    result.admits(a) == (is_negated != any b in others.ranges { @leads(b.end, a.start) })
+  }
+
+  Filter.new(:starting_in, is_negated, RangeSet.of(others.ranges.filter_map(b => @after(b.end))))
+}
