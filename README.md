@@ -33,7 +33,9 @@ Tokens and spans may come in any order. The tokens of one tokenization can't ove
 | `fine["do" "n't"]` | consecutive tokens of the tokenization `fine`, with whatever lies between them |
 | `fine["a"\|"the" _]` | one of several words, and then any token |
 | `fine["a"? _{0,3} "b"{2}]` | a token that's optional, or repeated. Every length that fits is a hit |
-| `fine["in" (_ within <name PLACE>)]` | conditions on one token of a sequence |
+| `fine[<phrase NP> "of" <phrase NP>]` | a span as a step |
+| `spaces[fine["based"] "café"]` | a sequence as a step, in the same tokenization or another |
+| `fine["in" (_ within <name PLACE>)]` | conditions on one step of a sequence |
 | `<phrase>`, `<phrase NP\|VP>` | the spans of a layer, or those with one of these labels |
 | `"afé do"` | any passage with this text, whatever the tokens are |
 | `A within B`, `A containing B` | the hits of A that lie in, or hold, one hit of B. Equal passages count, unless you write `strictly within` or `strictly containing` |

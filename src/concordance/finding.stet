@@ -24,15 +24,16 @@ fn Index.find_sequence(self, name: Text, items: Items, sieve: Sieve) -> RangeSet
   }
 
   tokenization = @tokenization(name)
-  slots = items.map(item => @slot_for(item, tokenization))
-  prove every run: Range {
-    spells(tokenization.tokens, slots, 0, slots.size, run.start, run.end)
-      == @contents.can_deal(tokenization.tokens, items, 0, run.start, run.end)
-  } by {
-    slots_spell_items(@contents, tokenization.tokens, slots, items, 0, run.start, run.end)
+  if items.all(item => item.target is :token(_)) {
+    slots = items.map(item => @slot_for(item, tokenization))
+    return sequences.find_passages(tokenization.tokens, slots, sieve)
   }
 
-  sequences.find_passages(tokenization.tokens, slots, sieve)
+  steps = items.map(item => @step_for(item, tokenization))
+  spacing = Spacing.new(@contents.entries, tokenization.tokens)
+  var wanted = copy sieve
+  wanted.add(spacing.among_tokens())
+  Chain { spacing, steps }.find_passages(wanted)
 }
 
 fn Index.tokenization(self, name: Text) -> read Tokenization fails UnknownLayer {
@@ -183,33 +184,45 @@ fn Index.find_text(self, text: Word) -> RangeSet {
   RangeSet.of(found)
 }
 
+fn Index.step_for(self, item: Item, tokenization: Tokenization) -> Step fails UnknownLayer {
+  hits: RangeSet? = match item.target {
+    :token(none) if item.conditions.is_empty() => none
+    :token(_) => @slot_for(item, tokenization).select(tokenization.tokens)
+    :hit(query) => @find_filtered(query, item.conditions, Sieve.new())
+  }
+
+  Step { hits, min: item.min, max: item.max }
+}
+
 fn Index.slot_for(self, item: Item, tokenization: Tokenization) -> Slot fails UnknownLayer {
-  proved require tokenization.fits(@contents.entries, @contents.tables)
+  proved require tokenization.fits(@contents.entries, @contents.tables) and item.target is :token(_)
   claim succeeds == every condition in item.conditions { @contents.can_test(condition) }
   claim if succeeds { @contents.stands_for(tokenization.tokens, result, item) }
 
-  numbers = @numbers_for(item, tokenization)
+  numbers: TokenNumbers? = if item.target is :token(some(words)) {
+    @numbers_for(words, tokenization)
+  } else {
+    none
+  }
+
   filters = item.conditions.map(condition => @filter_for(condition))
   Slot { numbers, filters, min: item.min, max: item.max }
 }
 
-fn Index.numbers_for(self, item: Item, tokenization: Tokenization) -> TokenNumbers? {
+fn Index.numbers_for(self, words: [Word], tokenization: Tokenization) -> TokenNumbers {
   proved require tokenization.fits(@contents.entries, @contents.tables)
-  claim (result is none) == (item.words is none)
-  claim if result is some(numbers) and item.words is some(words) {
-    every place: Int {
-      is_listed(numbers, place) == any word in words {
-        tokenization.has_word(
-          @contents.entries,
-          @contents.tables,
-          place,
-          @contents.tables.normal_form(word),
-        )
-      }
+  claim every place: Int {
+    is_listed(result, place) == any word in words {
+      tokenization.has_word(
+        @contents.entries,
+        @contents.tables,
+        place,
+        @contents.tables.normal_form(word),
+      )
     }
   }
 
-  tokenization.numbers_of(@normal_forms(try item.words))
+  tokenization.numbers_of(@normal_forms(words))
 }
 
 fn Index.filter_for(self, condition: Condition) -> Filter fails UnknownLayer {

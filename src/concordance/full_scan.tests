@@ -47,41 +47,44 @@ fn is_among(rules: Reference, text: Str, words: [Text]?) -> Bool {
   (words else return true).any(word => rules.normalize(word) == rules.normalize(text))
 }
 
+// Keeps the passages that the items can take between them, where none is having taken nothing.
 fn scan_sequence(
   rules: Reference,
   document: Document,
-  unsorted: [Passage],
+  tokens: [Passage],
   items: [Item],
 ) -> List<Passage> {
-  tokens = unsorted.sorted()
-  allowed = items.map(item => {
-    worded = tokens.filter(((start, end)) => is_among(rules, document.text[start..end], item.words))
-    meeting(rules, document, worded, item.conditions)
-  })
+  if tokens.is_empty() { return [] }
+  var taken: List<Passage?> = [none]
+  for item in items {
+    targets = match item.target {
+      :token(words) =>
+        tokens.filter(((start, end)) => is_among(rules, document.text[start..end], words))
+      :hit(query) => scan(rules, document, query)
+    }
 
-  var found = List<Passage>()
-  for first in 0..tokens.size {
-    for last in first..tokens.size {
-      if can_deal(tokens[first..=last], items, allowed) {
-        found.push((tokens[first].0, tokens[last].1))
-      }
+    hits = meeting(rules, document, targets, item.conditions)
+    var repeated = taken
+    taken = []
+    for count in 0..=item.max {
+      if count >= item.min { taken.extend(repeated) }
+      repeated = with_one_more(tokens, repeated, hits)
     }
   }
 
-  found
+  every_passage(document.text).filter(passage => taken.has(passage))
 }
 
-// Whether the tokens can be dealt out to the items, each of which only takes its allowed tokens.
-fn can_deal(tokens: [Passage], items: [Item], allowed: [List<Passage>]) -> Bool {
-  item = items.first() else return tokens.is_empty()
-  for count in item.min..=min(item.max, tokens.size) {
-    if tokens[..count].all(token => allowed[0].has(token))
-        and can_deal(tokens[count..], items[1..], allowed[1..]) {
-      return true
+fn with_one_more(tokens: [Passage], taken: [Passage?], hits: [Passage]) -> List<Passage?> {
+  var longer = List<Passage?>()
+  for earlier in taken {
+    for hit in hits {
+      if earlier is some(a) and not comes_next(tokens, a, hit) { continue }
+      longer.push_unique(((earlier else hit).0, hit.1))
     }
   }
 
-  false
+  longer
 }
 
 fn meeting(
@@ -223,7 +226,11 @@ fn random_item(
     List.filled_by(rng.between(1, 4), _ => random_word(edit rng, rules, corpus))
   min = least + pick(edit rng, [0, 0, 0, 1])
   Item {
-    words: if rng.chance(0.4) { none } else { words },
+    target: match rng.below(10) {
+      0 | 1 => :hit(:spans(pick(edit rng, layer_names), none))
+      2 | 3 if depth > 0 => :hit(random_query(edit rng, rules, corpus, depth - 1))
+      else => :token(if rng.chance(0.4) { none } else { words })
+    },
     conditions: if depth > 0 and rng.chance(0.3) {
       random_conditions(edit rng, rules, corpus, depth)
     } else {

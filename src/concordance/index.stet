@@ -4,6 +4,7 @@ part contents, finding, meaning, proofs/index
 import bytes { Bytes }
 import json { Json }
 import parallel
+import ./chains { Chain, Step }
 import ./documents { Document, is_passage }
 import ./entries {
   Entry, are_end_to_end, check_bases, end_of, find_holder, is_in_one_text, join, next_base, text_at,
@@ -12,10 +13,10 @@ import ./entries {
 import ./layers { SpanLayer, Tokenization, fits_more_texts, run_is_in_one_text }
 import ./normal_text { NormalText, is_match }
 import ./queries { Condition, Item, Items, Link, Query, Word }
-import ./ranges { Range, RangeSet }
+import ./ranges { Range, RangeSet, is_joined }
 import ./relations { Filter, Sieve, holds }
 import ./sequences { Slot, TokenNumbers, fits, is_listed, is_passage_of, spells }
-import ./spacing { Spacing, comes_next }
+import ./spacing { Spacing, comes_next, is_among_tokens }
 import ./tables { Tables }
 
 pub type Index {

@@ -98,6 +98,8 @@ test "labels are normalized too" {
 test "an unknown layer is refused, even where nothing would match" {
   expect hits(`"zebra" not within <nmae>`) fails UnknownLayer.spans("nmae")
   expect hits(`"zebra" not followed by fien[_]`) fails UnknownLayer.tokenization("fien")
+  expect hits(`fine["zebra" <nmae>{0}]`) fails UnknownLayer.spans("nmae")
+  expect hits(`fine["zebra" fien[_]?]`) fails UnknownLayer.tokenization("fien")
   expect hits("name[_]") fails UnknownLayer.tokenization("name")
 }
 
@@ -118,6 +120,7 @@ test "a refused document changes nothing" {
 
 test "the deepest query that parses can be searched" {
   expect passages("fine[(_ within ".repeat(199) + "<name>" + ")]".repeat(199)) == ["New", "York"]
+  expect passages("fine[".repeat(201) + "<name>" + "]".repeat(201)) == ["New York"]
 }
 
 test "contents with a repeated name, or a text out of place, aren't restored" {

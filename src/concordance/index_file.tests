@@ -73,7 +73,7 @@ fn expect_sound(forged: Index) {
 
   for hit in forged.search(queries.parse("words[_]")) {
     passage = forged.line(hit, 0).passage
-    expect forged.search(:sequence("words", [Item { words: [passage] }])).has(hit)
+    expect forged.search(:sequence("words", [Item { target: :token([passage]) }])).has(hit)
   }
 }
 

@@ -13,10 +13,9 @@ pub spec fn Contents.matches(self, query: Query, passage: Range) -> Bool {
         @tables.normal_form(text),
       )
     }
-    :sequence(name, items) => @tokenizations.get(name) is some(layer) and any run: Range {
-      @can_deal(layer.tokens, items, 0, run.start, run.end)
-        and is_passage_of(layer.tokens, run, passage)
-    }
+    :sequence(name, items) => @tokenizations.get(name) is some(layer)
+      and is_among_tokens(@entries, layer.tokens, passage)
+      and @can_deal(layer.tokens, items, items.size, 0, passage)
     :spans(name, labels) => @span_layers.get(name) is some(layer) and any label: Text {
       layer.has(label, passage) and match labels {
         some(wanted) => any each in wanted { @tables.normal_form(each) == label }
@@ -55,32 +54,39 @@ spec fn Contents.are_linked(self, a: Range, link: Link, b: Range) -> Bool {
   }
 }
 
-// Whether the tokens from `start` to `end` can be dealt out, in order, to the items from `first`
-// on.
+// Whether the passage can be dealt out to the first `done` items, and then to `count` repeats of
+// the next. It's none if they take nothing.
 spec fn Contents.can_deal(
   self,
   tokens: [Range?],
   items: [Item],
-  first: Int,
-  start: Int,
-  end: Int,
+  done: Int,
+  count: Int,
+  passage: Range?,
 ) -> Bool {
-  if not (0 <= first < items.size) { return start == end }
-  any middle: Int {
-    items[first].min <= middle - start <= items[first].max
-      and (every place in start..middle {
-        tokens.get(place) is some(some(token)) and @can_take(items[first], token)
-      })
-      and @can_deal(tokens, items, first + 1, middle, end)
+  if count > 0 {
+    0 <= done < items.size and any earlier: Range?, last: Range {
+      @can_deal(tokens, items, done, count - 1, earlier)
+        and @can_take(tokens, items[done], last)
+        and is_joined(earlier, last, passage)
+        and (earlier is none or (earlier is some(a) and comes_next(@entries, tokens, a, last)))
+    }
+  } else if 0 < done <= items.size {
+    any repeats in items[done - 1].min..=items[done - 1].max {
+      @can_deal(tokens, items, done - 1, repeats, passage)
+    }
+  } else {
+    passage is none
   }
 }
 
-spec fn Contents.can_take(self, item: Item, token: Range) -> Bool {
-  (every condition in item.conditions { @meets(condition, token) }) and match item.words {
-    some(words) => any word in words {
-      @tables.normal_form(word) == @tables.normal_form(text_at(@entries, token))
+spec fn Contents.can_take(self, tokens: [Range?], item: Item, passage: Range) -> Bool {
+  (every condition in item.conditions { @meets(condition, passage) }) and match item.target {
+    :token(none) => tokens.has(passage)
+    :token(some(words)) => tokens.has(passage) and any word in words {
+      @tables.normal_form(word) == @tables.normal_form(text_at(@entries, passage))
     }
-    none => true
+    :hit(query) => @matches(query, passage)
   }
 }
 
@@ -89,7 +95,8 @@ pub spec fn Contents.knows(self, query: Query) -> Bool {
   match query {
     :text(_) => true
     :sequence(name, items) => @tokenizations.has(name) and every item in items {
-      every condition in item.conditions { @can_test(condition) }
+      (item.target is :token(_) or (item.target is :hit(inner) and @knows(inner)))
+        and every condition in item.conditions { @can_test(condition) }
     }
     :spans(name, _) => @span_layers.has(name)
     :filtered(subject, conditions) => @knows(subject)
@@ -129,7 +136,7 @@ pub proof fn text_hits_cut_that_text(index: Index, text: Word) {
 
 // Nor does cutting out a hit for one word.
 pub proof fn word_hits_cut_that_word(index: Index, name: Text, items: Items, word: Word) {
-  require items is [item] and item.words == [word] and item.min == 1 and item.max == 1
+  require items is [item] and item.target == :token([word]) and item.min == 1 and item.max == 1
   claim if index.search(:sequence(name, items)) returns hits {
     every hit in hits { index.cuts_out(hit, word) }
   }

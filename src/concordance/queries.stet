@@ -3,10 +3,11 @@
 //   query     = chain { "or" chain }
 //   chain     = operand { condition }
 //   condition = [ "not" ] ( relation operand | ( "followed" | "preceded" ) "by" sequence )
-//   operand   = STRING | sequence | "<" name [ name { "|" name } ] ">" | "(" query ")"
+//   operand   = STRING | sequence | spans | "(" query ")"
+//   spans     = "<" name [ name { "|" name } ] ">"
 //   sequence  = name "[" item { item } "]"
-//   item      = ( words | "(" words { condition } ")" ) [ "?" | "{" N [ "," N ] "}" ]
-//   words     = "_" | STRING { "|" STRING }
+//   item      = ( step | "(" step { condition } ")" ) [ "?" | "{" N [ "," N ] "}" ]
+//   step      = "_" | STRING { "|" STRING } | spans | sequence
 //   name      = BARE_WORD | STRING
 import json
 import scan { Scanner }
@@ -24,13 +25,13 @@ pub data Condition { is_negated: Bool = false, link: Link, other: Query }
 // How a passage has to stand to a hit of the other query.
 pub type Link = lies(Relation) | followed_by(tokenization: Text) | preceded_by(tokenization: Text)
 
-// From `min` to `max` tokens, each of which is one of the words and meets every condition.
-pub data Item {
-  words: List<Word>?,  // With none, any token will do.
-  conditions: List<Condition> = [],
-  min: Size = 1,
-  max: Size = 1,
-} where min <= max
+// From `min` to `max` passages, each of which is a target and meets every condition.
+pub data Item { target: Target, conditions: List<Condition> = [], min: Size = 1, max: Size = 1 }
+  where min <= max
+
+pub type Target =
+  | token(words: List<Word>?)  // With no words, any token will do.
+  | hit(Query)
 
 // These two rule out a hit that's empty.
 pub type Word = Text where it.size > 0
@@ -148,17 +149,34 @@ fn parse_items(edit input: Scanner) -> Items {
 
 fn parse_item(edit input: Scanner) -> Item {
   is_grouped = input.eat_token("(")
-  words = parse_words(edit input)
+  target = parse_target(edit input)
   conditions = if is_grouped { parse_conditions(edit input) } else { [] }
   if is_grouped { input.expect_token(")") }
 
-  if input.eat_token("?") { return Item { words, conditions, min: 0 } }
-  if not input.eat_token("\{") { return Item { words, conditions } }
+  if input.eat_token("?") { return Item { target, conditions, min: 0 } }
+  if not input.eat_token("\{") { return Item { target, conditions } }
   min = parse_count(edit input)
   max = if input.eat_token(",") { parse_count(edit input) } else { min }
   if max < min { fail input.error("the smaller count has to come first") }
   input.expect_token("}")
-  Item { words, conditions, min, max }
+  Item { target, conditions, min, max }
+}
+
+fn parse_target(edit input: Scanner) -> Target {
+  if input.eat_token("<") { return :hit(parse_spans(edit input)) }
+  if is_at_sequence(input) { return :hit(parse_inner_sequence(edit input)) }
+  :token(parse_words(edit input))
+}
+
+// A name can hold the marks of a count, but `_?w[_]` is two steps.
+fn is_at_sequence(take input: Scanner) -> Bool {
+  not input.eat_token("_?") and not input.eat_token("_\{") and tokenization_ahead(input) is not none
+}
+
+fn parse_inner_sequence(edit input: Scanner) -> Query {
+  max_depth 200
+
+  parse_operand(edit input)
 }
 
 fn parse_count(edit input: Scanner) -> Size {

@@ -5,10 +5,10 @@ test "text, spans and sequences" {
   expect parse(`<phrase NP-SBJ | "" | PRP$>`) == :spans("phrase", ["NP-SBJ", "", "PRP$"])
   expect parse(`<"my layer">`) == layer("my layer")
   expect parse(`"my words" ["a"|"b" _? "c"{2} _{0, 3}]`) == :sequence("my words", [
-    Item { words: ["a", "b"] },
-    Item { words: none, min: 0 },
-    Item { words: ["c"], min: 2, max: 2 },
-    Item { words: none, min: 0, max: 3 },
+    Item { target: :token(["a", "b"]) },
+    Item { target: :token(none), min: 0 },
+    Item { target: :token(["c"]), min: 2, max: 2 },
+    Item { target: :token(none), min: 0, max: 3 },
   ])
 }
 
@@ -24,12 +24,33 @@ test "conditions all apply to the first operand, and bind tighter than `or`" {
 
 test "parentheses group a query, or put conditions on one token" {
   condition = Condition { link: :lies(:equaling), other: :either([layer("b"), layer("c")]) }
-  expect parse("w[(_ equaling (<b> or <c>))?  _]")
-    == :sequence("w", [Item { words: none, conditions: [condition], min: 0 }, Item { words: none }])
+  expect parse("w[(_ equaling (<b> or <c>))?  _]") == :sequence("w", [
+    Item { target: :token(none), conditions: [condition], min: 0 },
+    Item { target: :token(none) },
+  ])
+}
+
+test "a step may be a span or a sequence" {
+  inner = Target.hit(:sequence("v", [Item { target: :token(["a"]) }]))
+  expect parse(`w[<p>? v["a"]{2} "v" ["a"]]`) == :sequence("w", [
+    Item { target: :hit(layer("p")), min: 0 },
+    Item { target: inner, min: 2, max: 2 },
+    Item { target: inner },
+  ])
+}
+
+test "an underscore is any token, unless it starts the name of a tokenization" {
+  (tight, loose) = each(
+    (`w[__"a"_<p>]`, `w[_ _ "a" _ <p>]`),
+    ("w[_?v[_]_\{2}v[_]]", "w[_? v[_] _\{2} v[_]]"),
+    ("w[_v[_]]", `w["_v"[_]]`),
+  )
+
+  expect parse(tight) == parse(loose)
 }
 
 test "what comes next is asked in the tokenization of the sequence after `by`" {
-  any_token: Items = [Item { words: none }]
+  any_token: Items = [Item { target: :token(none) }]
   expect parse(`<a> followed by v[_] not preceded by "w"[_]`) == :filtered(layer("a"), [
     Condition { link: :followed_by("v"), other: :sequence("v", any_token) },
     Condition { is_negated: true, link: :preceded_by("w"), other: :sequence("w", any_token) },
@@ -74,7 +95,7 @@ test "a wrong query is refused, with the place and the reason" {
 }
 
 test "a query that nests too deeply is refused" {
-  expect parse(each("(", "w[(_ within ").repeat(100_000)) fails scan.ParseError {
+  expect parse(each("(", "w[(_ within ", "w[").repeat(100_000)) fails scan.ParseError {
     message: "nested too deeply",
     ..,
   }

@@ -7,6 +7,11 @@ pub Range is Ordered
 
 pub const everywhere = Range { start: 0, end: Size.largest() }
 
+// Whether the whole runs from the start of the earlier range, if any, to the end of the last.
+pub spec fn is_joined(earlier: Range?, last: Range, whole: Range?) -> Bool {
+  whole is some(range) and range.start == (earlier else last).start and range.end == last.end
+}
+
 pub type RangeSet { pub readonly ranges: List<Range> }
   // The ranges are in order, and none is there twice.
   claim every j in 0..@ranges.size {

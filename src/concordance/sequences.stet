@@ -217,6 +217,17 @@ fn choose_anchor(tokens: [Range?], slots: [Slot]) -> Size {
     else panic("a pattern has a slot")
 }
 
+// Returns each token that the slot can take.
+pub fn Slot.select(self, tokens: [Range?]) -> RangeSet {
+  candidates = if @numbers is some(numbers) {
+    numbers.filter_map(number => try tokens.get(number))
+  } else {
+    tokens.filter_map(token => token)
+  }
+
+  RangeSet.of(candidates.filter(token => @filters.all(filter => filter.accepts(token))))
+}
+
 fn Slot.accepts(self, tokens: [Range?], number: Int) -> Bool {
   claim result == fits(tokens, self, number)
 

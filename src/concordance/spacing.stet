@@ -16,6 +16,17 @@ pub spec fn comes_next(entries: [Entry], tokens: [Range?], a: Range, b: Range) -
     })
 }
 
+// Whether the passage is in a text that has a token.
+pub spec fn is_among_tokens(entries: [Entry], tokens: [Range?], passage: Range) -> Bool {
+  any entry in entries {
+    lies_in(passage, entry) and any item in tokens { item is some(token) and lies_in(token, entry) }
+  }
+}
+
+spec fn lies_in(range: Range, entry: Entry) -> Bool {
+  entry.base <= range.start and range.end <= entry.base + entry.text.size
+}
+
 // Where the tokens and the texts are, laid out for binary search.
 pub type Spacing { pub readonly tokens: List<Range>, texts: List<Range> }
   claim are_apart(@tokens) and are_apart(@texts)
@@ -75,6 +86,16 @@ fn Spacing.before(self, start: Size) -> Range? {
     else return Range { start: text.start, end: start }
 
   Range { start: max(min(token.end, start) - 1, text.start), end: start }
+}
+
+// Accepts what's in a text that has a token.
+pub fn Spacing.among_tokens(self) -> Filter {
+  Filter.new(:within, false, RangeSet.of(@texts.filter(text => @has_token_in(text))))
+}
+
+fn Spacing.has_token_in(self, text: Range) -> Bool {
+  @tokens.get(@tokens.partition_point(each_token => each_token.start < text.start)) is some(token)
+    and token.end <= text.end
 }
 
 pub fn Spacing.followed_by(self, is_negated: Bool, others: RangeSet) -> Filter {
