@@ -36,6 +36,7 @@ Tokens and spans may come in any order. The tokens of one tokenization can't ove
 | `fine[<phrase NP> "of" <phrase NP>]` | a span as a step |
 | `spaces[fine["based"] "café"]` | a sequence as a step, in the same tokenization or another |
 | `fine["in" (_ within <name PLACE>)]` | conditions on one step of a sequence |
+| `fine[("it" or <phrase NP> not containing <name>) "rose"]` | a step that's one of several, each with any conditions. A count goes outside the parentheses |
 | `<phrase>`, `<phrase NP\|VP>` | the spans of a layer, or those with one of these labels |
 | `"afé do"` | any passage with this text, whatever the tokens are |
 | `A within B`, `A containing B` | the hits of A that lie in, or hold, one hit of B. Equal passages count, unless you write `strictly within` or `strictly containing` |
@@ -47,6 +48,8 @@ Tokens and spans may come in any order. The tokens of one tokenization can't ove
 Conditions bind tighter than `or`, and all apply to the first operand, so write `A within (B containing C)` to put one on B. Strings have JSON's escapes, and a name or a label may be quoted too. Hits are ordered by document, start and end.
 
 In a tokenization, B **comes next after** A just when they're in one document, B starts at or after A's end, and no byte between them is in a token. Neither has to start or end where a token does.
+
+Each step of a sequence takes one of its own hits, and so does each repeat, and that hit has to come next after the one before. The sequence's hit runs from the start of the first to the end of the last, and is never widened to whole tokens. Where spans nest or cross, every choice counts. A quoted word that stands as a step is one whole token of the nearest sequence around it, and after a relation it's free text. A document with no token in a sequence's tokenization has no hit for it.
 
 ## Normalization
 Words, labels and text match if they're the same once characters are decomposed and marks are ordered. Case matters, and nothing is recomposed. The tables are yours: give Unicode's UnicodeData.txt for NFD, or a few lines in its layout, such as `00E9;;;0;;0065 0301` and `0301;;;230;;`. Only the code point, the category, the combining class and the decomposition count, and a decomposition with a tag, such as `<compat>`, is ignored.

@@ -121,6 +121,7 @@ test "a refused document changes nothing" {
 test "the deepest query that parses can be searched" {
   expect passages("fine[(_ within ".repeat(199) + "<name>" + ")]".repeat(199)) == ["New", "York"]
   expect passages("fine[".repeat(201) + "<name>" + "]".repeat(201)) == ["New York"]
+  expect passages(`fine[("x" or `.repeat(199) + "<name>" + ")]".repeat(199)) == ["New York"]
 }
 
 test "contents with a repeated name, or a text out of place, aren't restored" {

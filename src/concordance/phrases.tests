@@ -95,6 +95,16 @@ test "a step may end inside a token, but the rest of that token isn't skipped" {
     == ["news 2..11 New York-", "news 11..22 based caf\u{e9}", "news 30..38 in Hu\u{1ebf}"]
 }
 
+test "a choice may have conditions, and a word in one is a whole token" {
+  expect found(`fine[("it" or <phrase NP> not containing <name>) ("rose" or <phrase VP>)]`)
+    == ["rest 9..16 it rose", "rest 9..34 it rose and its unit rose", "news 40..48 Tea sold"]
+}
+
+test "each repeat may take another choice" {
+  expect found(`fine[("in" or "." or <name> preceded by fine["in"]){3}]`)
+    == ["news 30..39 in Hu\u{1ebf}."]
+}
+
 test "a phrase is kept for what comes before and after it, in its own document" {
   expect found(`<phrase NP> preceded by fine["of"|"in"] not followed by fine["of"]`) == [
     "menu 13..27 a cup of the\u{301}",

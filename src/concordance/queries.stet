@@ -6,8 +6,9 @@
 //   operand   = STRING | sequence | spans | "(" query ")"
 //   spans     = "<" name [ name { "|" name } ] ">"
 //   sequence  = name "[" item { item } "]"
-//   item      = ( step | "(" step { condition } ")" ) [ "?" | "{" N [ "," N ] "}" ]
-//   step      = "_" | STRING { "|" STRING } | spans | sequence
+//   item      = step [ "?" | "{" N [ "," N ] "}" ]
+//   step      = "_" | STRING { "|" STRING } | spans | sequence | "(" choice { "or" choice } ")"
+//   choice    = step { condition }
 //   name      = BARE_WORD | STRING
 import json
 import scan { Scanner }
@@ -123,7 +124,7 @@ fn parse_operand(edit input: Scanner) -> Query {
   is_quoted = input.skip_to_token() == '"'
   start = input.offset()
   name = parse_name(edit input, "a query")
-  if input.eat_token("[") { return :sequence(name, parse_items(edit input)) }
+  if input.eat_token("[") { return :sequence(name, parse_items(edit input, name)) }
   if not is_quoted {
     fail input.error_at(start, "expected \"text\", <layer> or tokenization[...]")
   }
@@ -140,32 +141,57 @@ fn parse_spans(edit input: Scanner) -> Query {
   :spans(layer, labels)
 }
 
-fn parse_items(edit input: Scanner) -> Items {
+fn parse_items(edit input: Scanner, tokenization: Str) -> Items {
   start = input.offset()
   var items = List<Item>()
-  while not input.eat_token("]") { items.push(parse_item(edit input)) }
+  while not input.eat_token("]") { items.push(parse_item(edit input, tokenization)) }
   Items.of(items) else fail input.error_at(start, "a sequence needs a token that isn't optional")
 }
 
-fn parse_item(edit input: Scanner) -> Item {
-  is_grouped = input.eat_token("(")
-  target = parse_target(edit input)
-  conditions = if is_grouped { parse_conditions(edit input) } else { [] }
-  if is_grouped { input.expect_token(")") }
-
-  if input.eat_token("?") { return Item { target, conditions, min: 0 } }
-  if not input.eat_token("\{") { return Item { target, conditions } }
+fn parse_item(edit input: Scanner, tokenization: Str) -> Item {
+  step = parse_step(edit input, tokenization)
+  if input.eat_token("?") { return Item { ..step, min: 0 } }
+  if not input.eat_token("\{") { return step }
   min = parse_count(edit input)
   max = if input.eat_token(",") { parse_count(edit input) } else { min }
   if max < min { fail input.error("the smaller count has to come first") }
   input.expect_token("}")
-  Item { target, conditions, min, max }
+  Item { ..step, min, max }
 }
 
-fn parse_target(edit input: Scanner) -> Target {
-  if input.eat_token("<") { return :hit(parse_spans(edit input)) }
-  if is_at_sequence(input) { return :hit(parse_inner_sequence(edit input)) }
-  :token(parse_words(edit input))
+fn parse_step(edit input: Scanner, tokenization: Str) -> Item {
+  if input.eat_token("(") { return parse_choices(edit input, tokenization) }
+  if input.eat_token("<") { return Item { target: :hit(parse_spans(edit input)) } }
+  if is_at_sequence(input) {
+    return Item { target: :hit(parse_inner_sequence(edit input)) }
+  }
+
+  Item { target: :token(parse_words(edit input)) }
+}
+
+fn parse_choices(edit input: Scanner, tokenization: Str) -> Item {
+  max_depth 200
+
+  var choices = List<Item>()
+  while choices.is_empty() or input.eat_keyword("or", keyword_letters) {
+    var choice = parse_step(edit input, tokenization)
+    choice.conditions.append(parse_conditions(edit input))
+    choices.push(choice)
+  }
+
+  input.expect_token(")")
+  if choices.size == 1 { return choices.remove(0) }
+
+  var queries = List<Query>()
+  for choice in take choices {
+    // A word is still one token here, and not free text.
+    queries.push(match choice.target {
+      :token(_) => :sequence(tokenization, [choice])
+      :hit(query) => :filtered(query, choice.conditions)
+    })
+  }
+
+  Item { target: :hit(:either(queries)) }
 }
 
 // A name can hold the marks of a count, but `_?w[_]` is two steps.

@@ -39,6 +39,22 @@ test "a step may be a span or a sequence" {
   ])
 }
 
+test "a word among choices is a token of the nearest sequence, but text after a relation" {
+  in_text = Condition { link: :lies(:within), other: :text("b") }
+  choices = Query.either([
+    :sequence("v", [Item { target: :token(["a"]) }]),
+    :filtered(layer("p"), [in_text]),
+  ])
+
+  expect parse(`w[v[("a" or <p> within "b")]]`)
+    == :sequence("w", [Item { target: :hit(:sequence("v", [Item { target: :hit(choices) }])) }])
+}
+
+test "parentheses may nest in a step, and their conditions add up" {
+  expect parse(`w[((("a") within <p>) followed by w[_]){2}]`)
+    == parse(`w[("a" within <p> followed by w[_]){2}]`)
+}
+
 test "an underscore is any token, unless it starts the name of a tokenization" {
   (tight, loose) = each(
     (`w[__"a"_<p>]`, `w[_ _ "a" _ <p>]`),
@@ -79,6 +95,11 @@ test "a wrong query is refused, with the place and the reason" {
     ("<a> followed w[_]", 14, "expected `by`"),
     ("w[cat]", 3, "expected a word in quotes"),
     ("w[_", 4, "expected a word in quotes"),
+    ("w[(_? or _)]", 5, "expected `)`"),
+    ("w[(_ or <p>\{2})]", 12, "expected `)`"),
+    ("w[(_ _)]", 6, "expected `)`"),
+    ("w[(_ or)]", 8, "expected a word in quotes"),
+    ("w[_ or _]", 5, "expected a word in quotes"),
     ("w[]", 3, "a sequence needs a token that isn't optional"),
     ("w[_?]", 3, "a sequence needs a token that isn't optional"),
     ("w[_\{2,1}]", 8, "the smaller count has to come first"),
@@ -95,7 +116,9 @@ test "a wrong query is refused, with the place and the reason" {
 }
 
 test "a query that nests too deeply is refused" {
-  expect parse(each("(", "w[(_ within ", "w[").repeat(100_000)) fails scan.ParseError {
+  (start, opening) =
+    each(("", "("), ("", "w[(_ within "), ("", "w["), ("w[", "("), ("", "w[(_ or "))
+  expect parse(start + opening.repeat(100_000)) fails scan.ParseError {
     message: "nested too deeply",
     ..,
   }
@@ -103,6 +126,7 @@ test "a query that nests too deeply is refused" {
 
 test "a damaged query is parsed or refused, and never panics" (position: u8, insertion: Text) {
   source = `w["a"|"b"? (_ not within <p N|V>){1,2}] strictly containing ("\u00e9" or <s>)`
+    + ` preceded by w[<p> ("a" or v[_] not followed by "w"[_])]`
   at = Int(position) % source.size
   _ = parse(source[..at] + insertion + each(source[at + 1..], "")) catch _ { return }
 }
