@@ -29,7 +29,8 @@ fn Index.find_sequence(self, name: Text, items: Items, sieve: Sieve) -> RangeSet
     return sequences.find_passages(tokenization.tokens, slots, sieve)
   }
 
-  steps = items.map(item => @step_for(item, tokenization))
+  parts = sieve.for_parts()
+  steps = items.map(item => @step_for(item, tokenization, parts))
   spacing = Spacing.new(@contents.entries, tokenization.tokens)
   var wanted = copy sieve
   wanted.add(spacing.among_tokens())
@@ -184,11 +185,13 @@ fn Index.find_text(self, text: Word) -> RangeSet {
   RangeSet.of(found)
 }
 
-fn Index.step_for(self, item: Item, tokenization: Tokenization) -> Step fails UnknownLayer {
+// The step may leave out the hits that the sieve doesn't accept.
+fn Index.step_for(self, item: Item, tokenization: Tokenization, sieve: Sieve) -> Step
+    fails UnknownLayer {
   hits: RangeSet? = match item.target {
     :token(none) if item.conditions.is_empty() => none
     :token(_) => @slot_for(item, tokenization).select(tokenization.tokens)
-    :hit(query) => @find_filtered(query, item.conditions, Sieve.new())
+    :hit(query) => @find_filtered(query, item.conditions, sieve)
   }
 
   Step { hits, min: item.min, max: item.max }

@@ -77,8 +77,12 @@ fn Filter.reach(self, token: Range) -> Range {
     if @admits(a) and holds(token, :within, a) { holds(a, :within, result) }
   }
 
-  is_bound = not @is_negated and @relation is :within | :strictly_within | :equaling
-  if is_bound { @others.hull(token) } else { everywhere }
+  if @is_bound() { @others.hull(token) } else { everywhere }
+}
+
+// Whether all that it accepts lies within a range of its set.
+fn Filter.is_bound(self) -> Bool {
+  not @is_negated and @relation is :within | :strictly_within | :equaling
 }
 
 // Accepts a range that passes each of its filters. The parts of a query share them.
@@ -130,6 +134,22 @@ pub fn Sieve.reach(self, token: Range) -> Range {
   }
 
   common
+}
+
+// Returns a sieve for the parts of a passage, which have to lie in whatever has to hold the whole.
+pub fn Sieve.for_parts(self) -> Sieve {
+  claim every whole: Range, part: Range {
+    if @admits(whole) and holds(part, :within, whole) { result.admits(part) }
+  }
+
+  bounds = @filters.filter(filter => filter.is_bound())
+  Sieve {
+    filters: bounds.map(bound => if bound.relation is :within {
+      bound
+    } else {
+      Frozen.of(Filter { relation: :within, is_negated: false, others: bound.others })
+    }),
+  }
 }
 
 // Answers each question about a set by binary search, however its ranges nest or cross.

@@ -43,6 +43,19 @@ test "two words in one sentence are found, however wide the gap between them may
   expect search_in_little_memory(built, query).size == word_count / sentence_size
 }
 
+test "so are two phrases, and a gap inside a step" {
+  built = index_of("a..b......".repeat(word_count / sentence_size))
+  sequence = each(
+    `w[w["a"] _{0,99999} w["b"]]`,
+    `w["a" ("." or "c"){0,99999} "b"]`,
+    `w[w[w["a" _{0,99999} "b"]] "."]`,
+    `w[("c" or w["a" _{0,99999} "b"] containing "b") "."]`,
+  )
+
+  query = each("{sequence} within <s>", "<s> containing {sequence}")
+  expect search_in_little_memory(built, query).size == word_count / sentence_size
+}
+
 test "a common word is found between two rare ones that are far apart" {
   built = index_of("x" + "a.".repeat(word_count / 2) + "y")
   expect search_in_little_memory(built, `w["x" _{0,99999} "a" _{0,99999} "y"]`)
@@ -77,6 +90,16 @@ test "a gap that's wider than a sentence changes nothing inside one" (seed: u64)
   built = index_of(random_letters(edit rng, "ab...", word_count))
   letters = random_letters(edit rng, "ab_", rng.between(2, 4))
   query = sentence_queries[rng.below(sentence_queries.size)]
+  expect search_in_little_memory(built, query.replace("GAPPED", sequence_of(letters, word_count)))
+    == built.search(queries.parse(query.replace("GAPPED", sequence_of(letters, sentence_size))))
+}
+
+test "nor does it in a step" (seed: u64) {
+  var rng = random.new(seed)
+  built = index_of(random_letters(edit rng, "ab...", word_count))
+  letters = random_letters(edit rng, "ab_", rng.between(2, 4))
+  sequence = ["w[GAPPED]", `w[_? (GAPPED or "b") _]`, "w[GAPPED\{1,2}]"][rng.below(3)]
+  query = sentence_queries[rng.below(sentence_queries.size)].replace("GAPPED", sequence)
   expect search_in_little_memory(built, query.replace("GAPPED", sequence_of(letters, word_count)))
     == built.search(queries.parse(query.replace("GAPPED", sequence_of(letters, sentence_size))))
 }
