@@ -2,8 +2,9 @@
 // each has to come next after the one before. `sequences` is faster if they only take tokens.
 //
 // A walk keeps just the offsets that it has got to, which are its marks, and not how it got there.
-// So it costs no more when a passage can be divided in many ways.
-import ./ranges { Range, RangeSet }
+// So it costs no more when a passage can be divided in many ways. Walks only go forward, and a
+// search goes backward by walking the pattern's mirror image.
+import ./ranges { Range, RangeSet, everywhere }
 import ./relations { Sieve }
 import ./spacing { Spacing }
 
@@ -20,18 +21,48 @@ pub data Chain { spacing: Spacing, steps: List<Step> }
 // mark is the start of `origins`.
 type Course { origins: Range, limit: Size }
 
+type Side = front | mirror
+
+// Turns a range of the texts into one of this side, or back again.
+fn Side.view(self, range: Range) -> Range {
+  if self is :front { range } else { range.mirrored() }
+}
+
+// Walks from each place where a passage might start, or where it might end if those are fewer.
 pub fn Chain.find_passages(self, sieve: Sieve) -> RangeSet {
   require @steps.any(step => step.min > 0)
 
-  var starts = @steps.flat_map(step => @hits_of(step).map(hit => hit.start))
-  starts.sort()
-  starts.dedup()
+  mirror = @mirrored()
+  (firsts, lasts) = (mirror.mirrored_last_bytes(), @mirrored_last_bytes())
+  if firsts.size <= lasts.size {
+    @find_from(firsts, :front, sieve)
+  } else {
+    mirror.find_from(lasts, :mirror, sieve)
+  }
+}
 
+fn Chain.mirrored(self) -> Chain {
+  steps = List.filled_by(@steps.size, at => @steps[@steps.size - 1 - at].mirrored())
+  Chain { spacing: @spacing.mirrored(), steps }
+}
+
+fn Step.mirrored(self) -> Step {
+  Step { hits: if @hits is some(hits) { hits.mirrored() } else { none }, min: @min, max: @max }
+}
+
+// Returns each byte that a passage might end with, which is one that its mirror image starts with.
+fn Chain.mirrored_last_bytes(self) -> List<Range> {
+  ends = @follow(Course { origins: everywhere, limit: everywhere.end }, is_rough: true)
+  ends.map(end => Range { start: end - 1, end }.mirrored())
+}
+
+// Returns the passages that start with one of these bytes, as they are in the texts.
+fn Chain.find_from(self, bytes: [Range], side: Side, sieve: Sieve) -> RangeSet {
   var found = List<Range>()
-  for start in starts {
-    origins = Range { start, end: start + 1 }
-    for end in @follow(Course { origins, limit: sieve.reach(origins).end }) {
-      passage = Range { start, end }
+  for byte in bytes {
+    reach = side.view(sieve.reach(side.view(byte)))
+    for end in @follow(Course { origins: byte, limit: reach.end }, is_rough: false) {
+      passage = side.view(Range { start: byte.start, end })
       if sieve.accepts(passage) { found.push(passage) }
     }
   }
@@ -43,12 +74,14 @@ fn Chain.hits_of(self, step: Step) -> [Range] {
   if step.hits is some(hits) { hits.ranges } else { @spacing.tokens }
 }
 
-// Returns the marks that the whole pattern leads to.
-fn Chain.follow(self, course: Course) -> List<Size> {
+// Returns the marks that the whole pattern leads to. A rough walk may return others too, since it
+// lets each step stop after one hit, which saves it from taking a high count from every mark.
+fn Chain.follow(self, course: Course, is_rough: Bool) -> List<Size> {
   var marks: List<Size> = [course.origins.start]
   for step in @steps {
     leg = Leg { spacing: @spacing, course, hits: @hits_of(step) }
-    marks = leg.take_up_to(step.max - step.min, leg.take_exactly(step.min, marks))
+    least = if is_rough { min(step.min, 1) } else { step.min }
+    marks = leg.take_up_to(step.max - least, leg.take_exactly(least, marks))
   }
 
   marks

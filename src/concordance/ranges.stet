@@ -7,6 +7,11 @@ pub Range is Ordered
 
 pub const everywhere = Range { start: 0, end: Size.largest() }
 
+// Returns where the range would be if all the texts were written backward.
+pub fn Range.mirrored(self) -> Range {
+  Range { start: Size.largest() - @end, end: Size.largest() - @start }
+}
+
 // Whether the whole runs from the start of the earlier range, if any, to the end of the last.
 pub spec fn is_joined(earlier: Range?, last: Range, whole: Range?) -> Bool {
   whole is some(range) and range.start == (earlier else last).start and range.end == last.end
@@ -30,6 +35,20 @@ pub fn RangeSet.has(self, range: Range) -> Bool {
   claim result == @ranges.has(range)
 
   @ranges.get(@ranges.partition_point(each_range => each_range < range)) == range
+}
+
+pub fn RangeSet.mirrored(self) -> RangeSet {
+  claim every range: Range { result.ranges.has(range.mirrored()) == @ranges.has(range) }
+
+  RangeSet.of(mirror_all(@ranges))
+}
+
+pub fn mirror_all(ranges: [Range]) -> List<Range> {
+  claim result.size == ranges.size
+    and every at in 0..ranges.size { result[at] == ranges[ranges.size - 1 - at].mirrored() }
+  claim every range: Range { result.has(range.mirrored()) == ranges.has(range) }
+
+  List.filled_by(ranges.size, at => ranges[ranges.size - 1 - at].mirrored())
 }
 
 test "a set is in order, and has no repeats" {

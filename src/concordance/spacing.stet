@@ -1,6 +1,6 @@
 // Which passages come next after which, in one tokenization.
 import ./entries { Entry, are_end_to_end, texts_are_apart }
-import ./ranges { Range, RangeSet }
+import ./ranges { Range, RangeSet, mirror_all }
 import ./relations { Filter }
 import ./sequences { are_in_order }
 
@@ -58,6 +58,16 @@ pub fn Spacing.new(entries: [Entry], tokens: [Range?]) -> Spacing {
   })
 
   Spacing { tokens: tokens.filter_map(token => token), texts }
+}
+
+pub fn Spacing.mirrored(self) -> Spacing {
+  claim every a: Range, b: Range {
+    result.leads(b.mirrored().end, a.mirrored().start) == @leads(a.end, b.start)
+  }
+
+  claim every token: Range { result.tokens.has(token.mirrored()) == @tokens.has(token) }
+
+  Spacing { tokens: mirror_all(@tokens), texts: mirror_all(@texts) }
 }
 
 // Returns the bytes that a passage can begin with, to come next after one that ends at `end`.

@@ -67,8 +67,9 @@ fn random_letters(edit rng: Rng, letters: Str, count: Size) -> Text {
 }
 
 // The letters are the words, an underscore is any token, and between each two there's a gap.
-fn sequence_of(letters: Str, gap: Size) -> Text {
-  items = letters.char_list().map(c => if c == '_' { "_" } else { "\"{c}\"" })
+fn sequence_of(letters: Str, gap: Size, is_nested: Bool = false) -> Text {
+  words = letters.char_list().map(c => if c == '_' { "_" } else { "\"{c}\"" })
+  items = words.map(word => if is_nested { "w[{word}]" } else { word })
   "w[{items.join(" _\{0,{gap}} ")}]"
 }
 
@@ -104,7 +105,10 @@ test "nor does it in a step" (seed: u64) {
     == built.search(queries.parse(query.replace("GAPPED", sequence_of(letters, sentence_size))))
 }
 
-test "a rare word at either end can be followed across any number of wide gaps" (seed: u64) {
+test "a rare word at either end can be followed across any number of wide gaps" (
+  seed: u64,
+  is_nested: Bool,
+) {
   var rng = random.new(seed)
   text = "x" + random_letters(edit rng, "ab...", word_count)
   letters = "x" + random_letters(edit rng, "ab", rng.between(1, 4))
@@ -116,10 +120,12 @@ test "a rare word at either end can be followed across any number of wide gaps" 
     if seen < letters.size - 1 { seen += 1 } else { ends.push(at + 1) }
   }
 
-  expect search_in_little_memory(index_of(text), sequence_of(letters, word_count))
+  expect search_in_little_memory(index_of(text), sequence_of(letters, word_count, is_nested))
     == ends.map(end => Hit { document: 0, start: 0, end })
-  expect search_in_little_memory(index_of(mirror(text)), sequence_of(mirror(letters), word_count))
-    == ends.reversed().map(end => Hit { document: 0, start: text.size - end, end: text.size })
+  expect search_in_little_memory(
+    index_of(mirror(text)),
+    sequence_of(mirror(letters), word_count, is_nested),
+  ) == ends.reversed().map(end => Hit { document: 0, start: text.size - end, end: text.size })
 }
 
 fn mirror(text: Str) -> Text { text.bytes.reversed().utf8_lossy() }
