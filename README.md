@@ -109,7 +109,7 @@ These hold for any tables, and for an index that was read from a file as well as
 - **A text hit never starts or ends inside a character.** A code point continues a character just when its first part is a mark, or is in the Set that `Tables.new` was given. Filling that Set from the categories and the Hangul line is only tested.
 - **A line** has its own document's name, and the text between the hit's offsets. Its context is the text right beside that, in whole characters, and is as long as was asked unless the document ends first.
 - **A document is accepted** just when its name is new, its tokens and spans each cut a passage from its text, and no two tokens of one tokenization overlap. The index then gains its text untouched, its tokens and its spans, and all the earlier ones stay. A document that's refused changes nothing.
-- **What's read from a file is accepted** just when its parts agree: the names differ, the texts lie end to end, each token and span is in one text, and the tokens are in order and listed under just their own words. A file that was altered in a way that keeps all that true, and whose checksum was made to fit, is read as the index that it now describes. Its labels, and where its runs of tokens break off, are taken on trust, so a search of such a file can miss hits.
+- **What's read from a file is accepted** just when its parts agree: the names differ, the texts lie end to end, each token and span is in one text, and the tokens are in order, in one run for each text, and listed under just their own words. A file that was altered in a way that keeps all that true, and whose checksum was made to fit, is read as the index that it now describes. Its labels are taken on trust, so a search of such a file can miss hits.
 
 The proofs start from a parsed query, document or table, and end at a `Line`. They're about the calls that return, and don't limit time or memory.
 

@@ -11,7 +11,10 @@ pub fn Tokenization.check(self, entries: [Entry], text: Str, tables: Tables) -> 
 
 fn check_positions(tokens: [Range?], entries: [Entry]) -> Bool {
   proved require are_end_to_end(entries)
-  claim result == (are_in_order(tokens) and are_in_their_texts(tokens, entries))
+  claim result
+    == (are_in_order(tokens)
+      and are_in_their_texts(tokens, entries)
+      and are_unbroken(tokens, entries))
 
   var holder: Size? = none, previous_end = 0
   for at, item in tokens {
@@ -23,6 +26,10 @@ fn check_positions(tokens: [Range?], entries: [Entry]) -> Bool {
     invariant previous_end == 0
       or any i in 0..at { tokens[i] is some(earlier) and earlier.end == previous_end }
     invariant every i in 0..at - 1 { is_in_its_text(tokens, entries, i) }
+    invariant every i in 1..at {
+      tokens[i - 1] is not none or opens_its_text(tokens, entries, i)
+    }
+
     invariant match holder {
       some(h) =>
         h < entries.size and at > 0 and tokens[at - 1] is some(earlier) and entries[h].has(earlier)
@@ -38,6 +45,7 @@ fn check_positions(tokens: [Range?], entries: [Entry]) -> Bool {
 
     position = holder else find_holder(entries, token) else return false
     if token.start < previous_end or not entries[position].holds(token) { return false }
+    if holder is none and entries[position].base < previous_end { return false }
     (holder, previous_end) = (position, token.end)
   }
 

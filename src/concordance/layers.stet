@@ -24,7 +24,10 @@ pub Tokenization is Bytes
 
 // Whether the tokens agree with the texts, and the inverted lists with both.
 pub spec fn Tokenization.fits(self, entries: [Entry], tables: Tables) -> Bool {
-  are_in_order(@tokens) and are_in_their_texts(@tokens, entries) and @lists_words(entries, tables)
+  are_in_order(@tokens)
+    and are_in_their_texts(@tokens, entries)
+    and are_unbroken(@tokens, entries)
+    and @lists_words(entries, tables)
 }
 
 // Each token cuts a passage from one text, and is followed by a token of that text or by a none.
@@ -37,6 +40,24 @@ spec fn is_in_its_text(tokens: [Range?], entries: [Entry], at: Int) -> Bool {
   next = tokens.get(at + 1) else return false
   any entry in entries {
     entry.has(token) and (next is not some(_) or (next is some(other) and entry.has(other)))
+  }
+}
+
+// A token that follows a none is the first of its text.
+spec fn are_unbroken(tokens: [Range?], entries: [Entry]) -> Bool {
+  every at in 1..tokens.size {
+    tokens[at - 1] is not none or opens_its_text(tokens, entries, at)
+  }
+}
+
+spec fn opens_its_text(tokens: [Range?], entries: [Entry], at: Int) -> Bool {
+  some(some(token)) = tokens.get(at) else return true
+  every entry in entries {
+    if entry.has(token) {
+      every i in 0..at {
+        if tokens[i] is some(earlier) { earlier.end <= entry.base }
+      }
+    }
   }
 }
 

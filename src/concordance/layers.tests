@@ -29,6 +29,7 @@ type Damage =
   | inside_a_code_point
   | past_the_end
   | documents_joined
+  | document_divided
   | unfinished
   | wrong_word
   | unnormalized_word
@@ -53,6 +54,10 @@ test "a tokenization that disagrees with the texts is refused" {
     :documents_joined => damaged = Tokenization {
       tokens: [range(0, 1), range(5, 6), none],
       postings: Map.of_pairs([("a", [0, 1])]),
+    }
+    :document_divided => damaged = Tokenization {
+      tokens: [range(0, 1), none, range(2, 3), none],
+      postings: Map.of_pairs([("a", [0]), ("b", [2])]),
     }
     :unfinished => _ = damaged.tokens.pop()
     :wrong_word => damaged.postings["a"].push(1)

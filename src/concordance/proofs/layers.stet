@@ -32,6 +32,7 @@ proof fn one_more_document(tokens: [Range?], first: Int, entries: [Entry], given
     tokens.size == first + given.size + 1,
     tokens[tokens.size - 1] is none
   require are_in_order(tokens[..first]), are_in_their_texts(tokens[..first], entries)
+  require are_unbroken(tokens[..first], entries), are_end_to_end(entries)
   require every item in tokens[..first] {
     if item is some(token) { token.end <= entries[entries.size - 1].base }
   }
@@ -46,6 +47,9 @@ proof fn one_more_document(tokens: [Range?], first: Int, entries: [Entry], given
   }
 
   claim are_in_order(tokens) and are_in_their_texts(tokens, entries)
+  claim are_unbroken(tokens, entries)
+
+  texts_are_apart(entries)
 }
 
 // Tokens with no none among them are all in one text.
