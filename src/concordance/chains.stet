@@ -4,8 +4,10 @@
 // A walk keeps just the offsets that it has got to, which are its marks, and not how it got there.
 // So it costs no more when a passage can be divided in many ways. Walks only go forward, and a
 // search goes backward by walking the pattern's mirror image.
-import ./ranges { Range, RangeSet, everywhere }
-import ./relations { Sieve }
+part proofs/chains
+
+import ./ranges { Range, RangeSet, everywhere, is_joined }
+import ./relations { Sieve, holds }
 import ./spacing { Spacing }
 
 // One part of a pattern, which takes from `min` to `max` of its hits.
@@ -16,6 +18,37 @@ pub data Step {
 } where min <= max
 
 pub data Chain { spacing: Spacing, steps: List<Step> }
+
+pub spec fn Chain.matches(self, passage: Range) -> Bool { @spells(@steps.size, 0, passage) }
+
+// Whether the passage can be dealt out to the first `done` steps, and then to `count` repeats of
+// the next. It's none if they take nothing.
+pub spec fn Chain.spells(self, done: Int, count: Int, passage: Range?) -> Bool {
+  decreases (done, count)
+
+  if count > 0 {
+    0 <= done < @steps.size and any earlier: Range?, last: Range {
+      @spells(done, count - 1, earlier)
+        and @is_hit(@steps[done], last)
+        and @extends(earlier, last, passage)
+    }
+  } else if 0 < done <= @steps.size {
+    any repeats in @steps[done - 1].min..=@steps[done - 1].max {
+      @spells(done - 1, repeats, passage)
+    }
+  } else {
+    passage is none
+  }
+}
+
+pub spec fn Chain.is_hit(self, step: Step, hit: Range) -> Bool {
+  if step.hits is some(hits) { hits.ranges.has(hit) } else { @spacing.tokens.has(hit) }
+}
+
+pub spec fn Chain.extends(self, earlier: Range?, last: Range, whole: Range?) -> Bool {
+  is_joined(earlier, last, whole)
+    and (earlier is none or (earlier is some(a) and @spacing.leads(a.end, last.start)))
+}
 
 // A walk's first passage starts in `origins`, and none ends after `limit`. Until it takes one, its
 // mark is the start of `origins`.
@@ -31,8 +64,17 @@ fn Side.view(self, range: Range) -> Range {
 // Walks from each place where a passage might start, or where it might end if those are fewer.
 pub fn Chain.find_passages(self, sieve: Sieve) -> RangeSet {
   require @steps.any(step => step.min > 0)
+  claim every passage: Range {
+    result.ranges.has(passage) == (@matches(passage) and sieve.admits(passage))
+  }
 
   mirror = @mirrored()
+  proof mirror_matches(self, mirror)
+  proof mirror_matches(mirror, self)
+  prove every passage: Range { @matches(passage) == mirror.matches(passage.mirrored()) } by {
+    prove passage.mirrored().mirrored() == passage
+  }
+
   (firsts, lasts) = (mirror.mirrored_last_bytes(), @mirrored_last_bytes())
   if firsts.size <= lasts.size {
     @find_from(firsts, :front, sieve)
@@ -42,6 +84,8 @@ pub fn Chain.find_passages(self, sieve: Sieve) -> RangeSet {
 }
 
 fn Chain.mirrored(self) -> Chain {
+  claim result.reflects(self) and @reflects(result)
+
   steps = List.filled_by(@steps.size, at => @steps[@steps.size - 1 - at].mirrored())
   Chain { spacing: @spacing.mirrored(), steps }
 }
@@ -52,36 +96,98 @@ fn Step.mirrored(self) -> Step {
 
 // Returns each byte that a passage might end with, which is one that its mirror image starts with.
 fn Chain.mirrored_last_bytes(self) -> List<Range> {
+  claim every byte in result { byte.end == byte.start + 1 }
+  claim every passage: Range {
+    if @matches(passage) {
+      any byte in result { byte.start == passage.mirrored().start }
+    }
+  }
+
   ends = @follow(Course { origins: everywhere, limit: everywhere.end }, is_rough: true)
   ends.map(end => Range { start: end - 1, end }.mirrored())
 }
 
 // Returns the passages that start with one of these bytes, as they are in the texts.
 fn Chain.find_from(self, bytes: [Range], side: Side, sieve: Sieve) -> RangeSet {
+  proved require every byte in bytes { byte.end == byte.start + 1 }
+  claim every passage: Range {
+    result.ranges.has(passage)
+      == (@matches(side.view(passage))
+        and sieve.admits(passage)
+        and any byte in bytes { byte.start == side.view(passage).start })
+  }
+
   var found = List<Range>()
-  for byte in bytes {
-    reach = side.view(sieve.reach(side.view(byte)))
-    for end in @follow(Course { origins: byte, limit: reach.end }, is_rough: false) {
-      passage = side.view(Range { start: byte.start, end })
-      if sieve.accepts(passage) { found.push(passage) }
+  for at, byte in bytes {
+    invariant every passage: Range {
+      found.has(passage)
+        == (@matches(side.view(passage))
+          and sieve.admits(passage)
+          and any done in bytes[..at] { done.start == side.view(passage).start })
     }
+
+    found.append(@passages_from(byte, side, sieve))
   }
 
   RangeSet.of(found)
 }
 
+fn Chain.passages_from(self, byte: Range, side: Side, sieve: Sieve) -> List<Range> {
+  proved require byte.end == byte.start + 1
+  claim every passage: Range {
+    result.has(passage)
+      == (@matches(side.view(passage))
+        and sieve.admits(passage)
+        and side.view(passage).start == byte.start)
+  }
+
+  reach = side.view(sieve.reach(side.view(byte)))
+  course = Course { origins: byte, limit: reach.end }
+  ends = @follow(course, is_rough: false)
+  passages = ends.map(end => side.view(Range { start: byte.start, end }))
+  prove every passage in passages {
+    @matches(side.view(passage)) and side.view(passage).start == byte.start
+  }
+
+  prove every passage: Range {
+    if @matches(side.view(passage))
+        and sieve.admits(passage)
+        and side.view(passage).start == byte.start {
+      passages.has(passage)
+    }
+  } by {
+    prove holds(side.view(byte), :within, passage)
+    prove course.arrives(side.view(passage), side.view(passage).end)
+    prove ends.has(side.view(passage).end)
+  }
+
+  passages.filter(passage => sieve.accepts(passage))
+}
+
 fn Chain.hits_of(self, step: Step) -> [Range] {
+  claim every hit: Range { result.has(hit) == @is_hit(step, hit) }
+  claim start_in_order(result)
+
   if step.hits is some(hits) { hits.ranges } else { @spacing.tokens }
 }
 
 // Returns the marks that the whole pattern leads to. A rough walk may return others too, since it
 // lets each step stop after one hit, which saves it from taking a high count from every mark.
 fn Chain.follow(self, course: Course, is_rough: Bool) -> List<Size> {
+  claim @lists(course, @steps.size, 0, result, is_rough)
+
   var marks: List<Size> = [course.origins.start]
-  for step in @steps {
+  prove @spells(0, 0, none) and course.arrives(none, course.origins.start)
+  for done, step in @steps {
+    invariant marks.is_sorted() and @lists(course, done, 0, marks, is_rough)
+
     leg = Leg { spacing: @spacing, course, hits: @hits_of(step) }
     least = if is_rough { min(step.min, 1) } else { step.min }
-    marks = leg.take_up_to(step.max - least, leg.take_exactly(least, marks))
+    spec before = marks
+    marks = leg.take_exactly(least, marks)
+    spec middle = marks
+    marks = leg.take_up_to(step.max - least, marks)
+    proof crossing_a_step(self, leg, done, least, before, middle, marks, is_rough)
   }
 
   marks
@@ -91,8 +197,17 @@ fn Chain.follow(self, course: Course, is_rough: Bool) -> List<Size> {
 type Leg { spacing: read Spacing, course: Course, hits: [Range] }
 
 fn Leg.take_exactly(self, count: Size, take marks: List<Size>) -> List<Size> {
-  for _ in 0..count {
-    if marks.is_empty() { break }
+  proved require marks.is_sorted() and start_in_order(@hits)
+  claim result.is_sorted() and every b: Size { result.has(b) == @leads(old marks, count, b) }
+
+  for taken in 0..count {
+    invariant marks.is_sorted() and every b: Size { marks.has(b) == @leads(old marks, taken, b) }
+
+    if marks.is_empty() {
+      proof dead_end(self, old marks, taken, count)
+      break
+    }
+
     marks = @take_one(marks)
   }
 
@@ -101,11 +216,32 @@ fn Leg.take_exactly(self, count: Size, take marks: List<Size>) -> List<Size> {
 
 // A mark is only carried on from when it's first reached, which leaves it the most hits to take.
 fn Leg.take_up_to(self, count: Size, take marks: List<Size>) -> List<Size> {
+  proved require marks.is_sorted() and start_in_order(@hits)
+  claim result.is_sorted() and every b: Size { result.has(b) == @leads_within(old marks, count, b) }
+
   if count == 0 { return marks }
   var reached = Set.of(marks)
-  for _ in 0..count {
+  for taken in 0..count {
+    invariant marks.is_sorted() and every mark in marks { reached.has(mark) }
+    invariant every b: Size { reached.has(b) == @leads_within(old marks, taken, b) }
+    invariant every a: Size, b: Size {
+      if reached.has(a) and not marks.has(a) and @hops(a, b) { reached.has(b) }
+    }
+
+    proof within_one_more(self, old marks, taken)
     marks = @take_one(marks).filter(mark => not reached.has(mark))
-    if marks.is_empty() { break }
+    if marks.is_empty() {
+      prove every later in 0..=count {
+        every b: Size {
+          if @leads(old marks, later, b) { reached.has(b) }
+        }
+      } by {
+        nothing_new(self, old marks, reached, later)
+      }
+
+      break
+    }
+
     reached.extend(marks)
   }
 
@@ -114,11 +250,33 @@ fn Leg.take_up_to(self, count: Size, take marks: List<Size>) -> List<Size> {
 
 // Each mark carries on from the hit where the one before it stopped, so no hit is looked at twice.
 fn Leg.take_one(self, marks: [Size]) -> List<Size> {
+  proved require marks.is_sorted() and start_in_order(@hits)
+  claim result.is_sorted() and every b: Size {
+    result.has(b) == any a in marks { @hops(a, b) }
+  }
+
   var ends = List<Size>(), at = 0
-  for mark in marks {
+  for done, mark in marks {
+    invariant 0 <= at <= @hits.size and (done > 0 or at == 0)
+    invariant every b: Size {
+      ends.has(b) == any a in marks[..done] { @hops(a, b) }
+    }
+
+    invariant every hit in @hits[..at] {
+      hit.start < marks[done - 1] or hit.end > @course.limit or ends.has(hit.end)
+    }
+
+    spec earlier = ends
     stop = @stop_after(mark)
     at = max(at, @hits.partition_point(hit => hit.start < mark))
     while at < @hits.size and @hits[at].start < stop {
+      invariant 0 <= at <= @hits.size and every hit in @hits[at..] { hit.start >= mark }
+      invariant every b in earlier { ends.has(b) }
+      invariant every b in ends { earlier.has(b) or @hops(mark, b) }
+      invariant every hit in @hits[..at] {
+        hit.start < mark or hit.end > @course.limit or ends.has(hit.end)
+      }
+
       if @hits[at].end <= @course.limit { ends.push(@hits[at].end) }
       at += 1
     }
@@ -131,6 +289,10 @@ fn Leg.take_one(self, marks: [Size]) -> List<Size> {
 
 // The next hit has to start at or after the mark, and before the offset that this returns.
 fn Leg.stop_after(self, mark: Size) -> Size {
+  claim every start: Int {
+    (mark <= start < result) == (@can_start(mark, start) and start < @course.limit)
+  }
+
   starts = if mark == @course.origins.start { some(@course.origins) } else { @spacing.after(mark) }
   min(starts?.end else mark, @course.limit)
 }

@@ -25,16 +25,56 @@ fn Index.find_sequence(self, name: Text, items: Items, sieve: Sieve) -> RangeSet
 
   tokenization = @tokenization(name)
   if items.all(item => item.target is :token(_)) {
-    slots = items.map(item => @slot_for(item, tokenization))
-    return sequences.find_passages(tokenization.tokens, slots, sieve)
+    @find_runs(tokenization, items, sieve)
+  } else {
+    @find_chains(tokenization, items, sieve)
+  }
+}
+
+fn Index.find_runs(self, tokenization: Tokenization, items: Items, sieve: Sieve) -> RangeSet
+    fails UnknownLayer {
+  proved require tokenization.fits(@contents.entries, @contents.tables)
+  proved require every item in items { item.target is :token(_) }
+  claim succeeds == every item in items { @contents.knows_item(item) }
+  claim if succeeds {
+    every passage: Range {
+      result.ranges.has(passage)
+        == (@contents.is_sequence(tokenization.tokens, items, passage) and sieve.admits(passage))
+    }
+  }
+
+  slots = items.map(item => @slot_for(item, tokenization))
+  proof slots_spell_items(@contents, tokenization, slots, items)
+  sequences.find_passages(tokenization.tokens, slots, sieve)
+}
+
+fn Index.find_chains(self, tokenization: Tokenization, items: Items, take sieve: Sieve) -> RangeSet
+    fails UnknownLayer {
+  proved require tokenization.fits(@contents.entries, @contents.tables)
+  claim succeeds == every item in items { @contents.knows_item(item) }
+  claim if succeeds {
+    every passage: Range {
+      result.ranges.has(passage)
+        == (@contents.is_sequence(tokenization.tokens, items, passage)
+          and (old sieve).admits(passage))
+    }
   }
 
   parts = sieve.for_parts()
   steps = items.map(item => @step_for(item, tokenization, parts))
-  spacing = Spacing.new(@contents.entries, tokenization.tokens)
-  var wanted = copy sieve
-  wanted.add(spacing.among_tokens())
-  Chain { spacing, steps }.find_passages(wanted)
+  chain = Chain { spacing: Spacing.new(@contents.entries, tokenization.tokens), steps }
+  prove @contents.is_chain_for(tokenization.tokens, chain, items, parts)
+  prove every passage: Range {
+    if sieve.admits(passage) {
+      chain.matches(passage)
+        == @contents.can_deal(tokenization.tokens, items, items.size, 0, passage)
+    }
+  } by {
+    steps_spell_items(@contents, tokenization.tokens, chain, items, parts, items.size, 0, passage)
+  }
+
+  sieve.add(chain.spacing.among_tokens())
+  chain.find_passages(sieve)
 }
 
 fn Index.tokenization(self, name: Text) -> read Tokenization fails UnknownLayer {
@@ -188,6 +228,12 @@ fn Index.find_text(self, text: Word) -> RangeSet {
 // The step may leave out the hits that the sieve doesn't accept.
 fn Index.step_for(self, item: Item, tokenization: Tokenization, sieve: Sieve) -> Step
     fails UnknownLayer {
+  proved require tokenization.fits(@contents.entries, @contents.tables)
+  claim succeeds == @contents.knows_item(item)
+  claim if succeeds {
+    @contents.is_step_for(tokenization.tokens, result, item, sieve)
+  }
+
   hits: RangeSet? = match item.target {
     :token(none) if item.conditions.is_empty() => none
     :token(_) => @slot_for(item, tokenization).select(tokenization.tokens)
@@ -199,7 +245,7 @@ fn Index.step_for(self, item: Item, tokenization: Tokenization, sieve: Sieve) ->
 
 fn Index.slot_for(self, item: Item, tokenization: Tokenization) -> Slot fails UnknownLayer {
   proved require tokenization.fits(@contents.entries, @contents.tables) and item.target is :token(_)
-  claim succeeds == every condition in item.conditions { @contents.can_test(condition) }
+  claim succeeds == @contents.knows_item(item)
   claim if succeeds { @contents.stands_for(tokenization.tokens, result, item) }
 
   numbers: TokenNumbers? = if item.target is :token(some(words)) {

@@ -10,12 +10,17 @@ import ./entries {
   Entry, are_end_to_end, check_bases, end_of, find_holder, is_in_one_text, join, next_base, text_at,
   texts_are_apart,
 }
-import ./layers { SpanLayer, Tokenization, fits_more_texts, run_is_in_one_text }
+import ./layers {
+  SpanLayer, Tokenization, fits_more_texts, next_token_comes_next, run_is_in_one_text,
+}
 import ./normal_text { NormalText, is_match }
 import ./queries { Condition, Item, Items, Link, Query, Word }
 import ./ranges { Range, RangeSet, is_joined }
 import ./relations { Filter, Sieve, holds }
-import ./sequences { Slot, TokenNumbers, fits, is_listed, is_passage_of, spells }
+import ./sequences {
+  Slot, TokenNumbers, fits, is_listed, is_passage_of, only_tokens_spell, spells, spells_one_more,
+  spells_some,
+}
 import ./spacing { Spacing, comes_next, is_among_tokens }
 import ./tables { Tables }
 

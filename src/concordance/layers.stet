@@ -11,6 +11,7 @@ import ./entries {
 }
 import ./ranges { Range, RangeSet }
 import ./sequences { TokenNumbers, are_in_order, is_listed, is_passage_of }
+import ./spacing { comes_next }
 import ./tables { Tables }
 
 pub type Tokenization {

@@ -3,6 +3,8 @@
 part of index
 
 pub spec fn Contents.matches(self, query: Query, passage: Range) -> Bool {
+  decreases (query_size(query), 0, 0)
+
   match query {
     :text(text) => any entry in @entries {
       is_match(
@@ -13,9 +15,8 @@ pub spec fn Contents.matches(self, query: Query, passage: Range) -> Bool {
         @tables.normal_form(text),
       )
     }
-    :sequence(name, items) => @tokenizations.get(name) is some(layer)
-      and is_among_tokens(@entries, layer.tokens, passage)
-      and @can_deal(layer.tokens, items, items.size, 0, passage)
+    :sequence(name, items) =>
+      @tokenizations.get(name) is some(layer) and @is_sequence(layer.tokens, items, passage)
     :spans(name, labels) => @span_layers.get(name) is some(layer) and any label: Text {
       layer.has(label, passage) and match labels {
         some(wanted) => any each in wanted { @tables.normal_form(each) == label }
@@ -39,6 +40,8 @@ spec fn Contents.has_just_sifted(self, found: RangeSet, query: Query, sieve: Sie
 }
 
 spec fn Contents.meets(self, condition: Condition, passage: Range) -> Bool {
+  decreases (condition_size(condition), 0, 0)
+
   condition.is_negated != any other: Range {
     @matches(condition.other, other) and @are_linked(passage, condition.link, other)
   }
@@ -54,6 +57,12 @@ spec fn Contents.are_linked(self, a: Range, link: Link, b: Range) -> Bool {
   }
 }
 
+spec fn Contents.is_sequence(self, tokens: [Range?], items: [Item], passage: Range) -> Bool {
+  decreases (items_size(items), items.size + 1, 0)
+
+  is_among_tokens(@entries, tokens, passage) and @can_deal(tokens, items, items.size, 0, passage)
+}
+
 // Whether the passage can be dealt out to the first `done` items, and then to `count` repeats of
 // the next. It's none if they take nothing.
 spec fn Contents.can_deal(
@@ -64,6 +73,8 @@ spec fn Contents.can_deal(
   count: Int,
   passage: Range?,
 ) -> Bool {
+  decreases (items_size(items), done, count)
+
   if count > 0 {
     0 <= done < items.size and any earlier: Range?, last: Range {
       @can_deal(tokens, items, done, count - 1, earlier)
@@ -81,6 +92,8 @@ spec fn Contents.can_deal(
 }
 
 spec fn Contents.can_take(self, tokens: [Range?], item: Item, passage: Range) -> Bool {
+  decreases (item_size(item), 0, 0)
+
   (every condition in item.conditions { @meets(condition, passage) }) and match item.target {
     :token(none) => tokens.has(passage)
     :token(some(words)) => tokens.has(passage) and any word in words {
@@ -94,14 +107,18 @@ spec fn Contents.can_take(self, tokens: [Range?], item: Item, passage: Range) ->
 pub spec fn Contents.knows(self, query: Query) -> Bool {
   match query {
     :text(_) => true
-    :sequence(name, items) => @tokenizations.has(name) and every item in items {
-      (item.target is :token(_) or (item.target is :hit(inner) and @knows(inner)))
-        and every condition in item.conditions { @can_test(condition) }
-    }
+    :sequence(name, items) => @tokenizations.has(name) and every item in items { @knows_item(item) }
     :spans(name, _) => @span_layers.has(name)
     :filtered(subject, conditions) => @knows(subject)
       and every condition in conditions { @can_test(condition) }
     :either(choices) => every choice in choices { @knows(choice) }
+  }
+}
+
+spec fn Contents.knows_item(self, item: Item) -> Bool {
+  (every condition in item.conditions { @can_test(condition) }) and match item.target {
+    :token(_) => true
+    :hit(query) => @knows(query)
   }
 }
 

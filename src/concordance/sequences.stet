@@ -219,10 +219,26 @@ fn choose_anchor(tokens: [Range?], slots: [Slot]) -> Size {
 
 // Returns each token that the slot can take.
 pub fn Slot.select(self, tokens: [Range?]) -> RangeSet {
+  claim every token: Range {
+    result.ranges.has(token)
+      == any number in 0..tokens.size { tokens[number] == token and fits(tokens, self, number) }
+  }
+
   candidates = if @numbers is some(numbers) {
     numbers.filter_map(number => try tokens.get(number))
   } else {
     tokens.filter_map(token => token)
+  }
+
+  prove every number in 0..tokens.size {
+    if tokens[number] is some(token) and fits(tokens, self, number) { candidates.has(token) }
+  }
+
+  prove every token in candidates {
+    any number in 0..tokens.size {
+      tokens[number] == token
+        and (@numbers is none or (@numbers is some(numbers) and is_listed(numbers, number)))
+    }
   }
 
   RangeSet.of(candidates.filter(token => @filters.all(filter => filter.accepts(token))))

@@ -1,7 +1,7 @@
 // Which passages come next after which, in one tokenization.
 import ./entries { Entry, are_end_to_end, texts_are_apart }
 import ./ranges { Range, RangeSet, mirror_all }
-import ./relations { Filter }
+import ./relations { Filter, holds }
 import ./sequences { are_in_order }
 
 // Whether `b` comes next after `a`: they're in one text, in that order, and no byte between them is
@@ -44,10 +44,21 @@ pub spec fn Spacing.leads(self, end: Int, start: Int) -> Bool {
     and (end == start or every token in @tokens { token.end <= end or start <= token.start })
 }
 
+pub spec fn Spacing.has_tokens_around(self, a: Range) -> Bool {
+  any text in @texts {
+    holds(a, :within, text) and any token in @tokens { holds(token, :within, text) }
+  }
+}
+
 pub fn Spacing.new(entries: [Entry], tokens: [Range?]) -> Spacing {
   proved require are_end_to_end(entries) and are_in_order(tokens)
   claim every a: Range, b: Range {
     result.leads(a.end, b.start) == comes_next(entries, tokens, a, b)
+  }
+
+  claim every token: Range { result.tokens.has(token) == tokens.has(token) }
+  claim every a: Range {
+    result.has_tokens_around(a) == is_among_tokens(entries, tokens, a)
   }
 
   proof texts_are_apart(entries)
@@ -100,10 +111,14 @@ fn Spacing.before(self, start: Size) -> Range? {
 
 // Accepts what's in a text that has a token.
 pub fn Spacing.among_tokens(self) -> Filter {
+  claim every a: Range { result.admits(a) == @has_tokens_around(a) }
+
   Filter.new(:within, false, RangeSet.of(@texts.filter(text => @has_token_in(text))))
 }
 
 fn Spacing.has_token_in(self, text: Range) -> Bool {
+  claim result == any token in @tokens { holds(token, :within, text) }
+
   @tokens.get(@tokens.partition_point(each_token => each_token.start < text.start)) is some(token)
     and token.end <= text.end
 }
@@ -113,7 +128,13 @@ pub fn Spacing.followed_by(self, is_negated: Bool, others: RangeSet) -> Filter {
     result.admits(a) == (is_negated != any b in others.ranges { @leads(a.end, b.start) })
   }
 
-  Filter.new(:ending_in, is_negated, RangeSet.of(others.ranges.filter_map(b => @before(b.start))))
+  lasts = others.ranges.filter_map(b => @before(b.start))
+  prove every a: Range {
+    (any bytes in lasts { holds(a, :ending_in, bytes) })
+      == any b in others.ranges { @leads(a.end, b.start) }
+  }
+
+  Filter.new(:ending_in, is_negated, RangeSet.of(lasts))
 }
 
 pub fn Spacing.preceded_by(self, is_negated: Bool, others: RangeSet) -> Filter {
@@ -121,5 +142,11 @@ pub fn Spacing.preceded_by(self, is_negated: Bool, others: RangeSet) -> Filter {
     result.admits(a) == (is_negated != any b in others.ranges { @leads(b.end, a.start) })
   }
 
-  Filter.new(:starting_in, is_negated, RangeSet.of(others.ranges.filter_map(b => @after(b.end))))
+  firsts = others.ranges.filter_map(b => @after(b.end))
+  prove every a: Range {
+    (any bytes in firsts { holds(a, :starting_in, bytes) })
+      == any b in others.ranges { @leads(b.end, a.start) }
+  }
+
+  Filter.new(:starting_in, is_negated, RangeSet.of(firsts))
 }

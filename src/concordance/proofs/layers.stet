@@ -86,3 +86,23 @@ proof fn stays_in_its_text(tokens: [Range?], entries: [Entry], at: Int, first: I
     stays_in_its_text(tokens, entries, at, first + 1, last)
   }
 }
+
+// Of the tokens, just the next in the list comes next after one.
+pub proof fn next_token_comes_next(
+  tokenization: Tokenization,
+  entries: [Entry],
+  tables: Tables,
+  i: Int,
+  a: Range,
+  j: Int,
+  b: Range,
+) {
+  require are_end_to_end(entries), tokenization.fits(entries, tables)
+  require tokenization.tokens.get(i) == some(some(a)), tokenization.tokens.get(j) == some(some(b))
+  claim comes_next(entries, tokenization.tokens, a, b) == (j == i + 1)
+
+  tokens = tokenization.tokens
+  texts_are_apart(entries)
+  prove is_in_its_text(tokens, entries, i) and is_in_its_text(tokens, entries, j)
+  if j > i + 1 and tokens[j - 1] is none { prove opens_its_text(tokens, entries, j) }
+}

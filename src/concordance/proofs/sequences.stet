@@ -28,6 +28,36 @@ proof fn spells_from_the_end(
   }
 }
 
+// Whether the tokens can be dealt out to the first `done` slots, and then `count` to the next.
+pub spec fn spells_some(
+  tokens: [Range?],
+  slots: [Slot],
+  done: Int,
+  count: Int,
+  start: Int,
+  end: Int,
+) -> Bool {
+  spells(tokens, slots, 0, done, start, end - count) and every number in end - count..end {
+    0 <= done < slots.size and fits(tokens, slots[done], number)
+  }
+}
+
+pub proof fn spells_one_more(tokens: [Range?], slots: [Slot], done: Int, start: Size, end: Size) {
+  require 0 < done <= slots.size
+  claim spells_some(tokens, slots, done, 0, start, end)
+    == any count in slots[done - 1].min..=slots[done - 1].max {
+      spells_some(tokens, slots, done - 1, count, start, end)
+    }
+
+  spells_from_the_end(tokens, slots, 0, done - 1, start, end)
+  prove every middle: Int {
+    if spells(tokens, slots, 0, done - 1, start, middle)
+        and fills(tokens, slots[done - 1], middle, end) {
+      spells_some(tokens, slots, done - 1, end - middle, start, end)
+    }
+  }
+}
+
 // So can any number of them.
 proof fn spells_in_two(
   tokens: [Range?],
@@ -58,7 +88,7 @@ proof fn spells_in_two(
   }
 }
 
-proof fn only_tokens_spell(tokens: [Range?], slots: [Slot], first: Int, start: Int, end: Int) {
+pub proof fn only_tokens_spell(tokens: [Range?], slots: [Slot], first: Int, start: Int, end: Int) {
   require spells(tokens, slots, first, slots.size, start, end)
   decreases slots.size - first
   claim every place in start..end { tokens.get(place) is some(some(_)) }

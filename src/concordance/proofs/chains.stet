@@ -1,0 +1,315 @@
+// Lemmas about walks, and about a pattern's mirror image.
+part of chains
+
+spec fn start_in_order(hits: [Range]) -> Bool {
+  every j in 0..hits.size {
+    every i in 0..j { hits[i].start <= hits[j].start }
+  }
+}
+
+spec fn Leg.can_start(self, mark: Int, start: Int) -> Bool {
+  origins = @course.origins
+  if mark == origins.start {
+    origins.start <= start < origins.end
+  } else {
+    @spacing.leads(mark, start)
+  }
+}
+
+// Whether taking one hit leads from one mark to the other.
+spec fn Leg.hops(self, a: Int, b: Int) -> Bool {
+  b <= @course.limit and any hit in @hits { @can_start(a, hit.start) and hit.end == b }
+}
+
+// Whether taking `count` hits leads from any of the marks to `b`.
+spec fn Leg.leads(self, marks: [Size], count: Int, b: Size) -> Bool {
+  decreases count
+
+  if count <= 0 {
+    marks.has(b)
+  } else {
+    any a: Size { @leads(marks, count - 1, a) and @hops(a, b) }
+  }
+}
+
+spec fn Leg.leads_within(self, marks: [Size], count: Int, b: Size) -> Bool {
+  any taken in 0..=count { @leads(marks, taken, b) }
+}
+
+// Whether a walk that has taken this passage is at the mark.
+spec fn Course.arrives(self, passage: Range?, mark: Int) -> Bool {
+  match passage {
+    some(taken) => holds(taken, :starting_in, @origins) and taken.end == mark and mark <= @limit
+    none => mark == @origins.start
+  }
+}
+
+spec fn Chain.reaches(self, course: Course, done: Int, count: Int, mark: Int) -> Bool {
+  any passage: Range? {
+    @spells(done, count, passage) and course.arrives(passage, mark)
+  }
+}
+
+// The marks have all that a walk reaches, and no others unless it's rough.
+spec fn Chain.lists(
+  self,
+  course: Course,
+  done: Int,
+  count: Int,
+  marks: [Size],
+  is_rough: Bool,
+) -> Bool {
+  (every mark: Size {
+    if @reaches(course, done, count, mark) { marks.has(mark) }
+  }) and (is_rough or every mark in marks { @reaches(course, done, count, mark) })
+}
+
+spec fn Leg.is_for(self, chain: Chain, done: Int) -> Bool {
+  0 <= done < chain.steps.size
+    and identical(@spacing, chain.spacing)
+    and every hit: Range { @hits.has(hit) == chain.is_hit(chain.steps[done], hit) }
+}
+
+proof fn one_more_hit(chain: Chain, leg: Leg, done: Int, count: Int, b: Size) {
+  require leg.is_for(chain, done), count > 0
+  claim chain.reaches(leg.course, done, count, b) == any a: Size {
+    chain.reaches(leg.course, done, count - 1, a) and leg.hops(a, b)
+  }
+
+  prove every earlier: Range?, last: Range, whole: Range? {
+    if chain.spells(done, count - 1, earlier)
+        and leg.hits.has(last)
+        and chain.extends(earlier, last, whole)
+        and leg.course.arrives(whole, b) {
+      any a: Size {
+        chain.reaches(leg.course, done, count - 1, a) and leg.hops(a, b)
+      }
+    }
+  } by {
+    mark: Size = if earlier is some(taken) { taken.end } else { leg.course.origins.start }
+    prove leg.course.arrives(earlier, mark)
+    prove chain.reaches(leg.course, done, count - 1, mark) and leg.hops(mark, b)
+  }
+
+  prove every earlier: Range?, a: Size, last: Range {
+    if chain.spells(done, count - 1, earlier)
+        and leg.course.arrives(earlier, a)
+        and leg.hits.has(last)
+        and leg.can_start(a, last.start)
+        and last.end == b
+        and b <= leg.course.limit {
+      chain.reaches(leg.course, done, count, b)
+    }
+  } by {
+    whole = Range { start: (earlier else last).start, end: last.end }
+    prove chain.extends(earlier, last, whole)
+    prove chain.spells(done, count, whole) and leg.course.arrives(whole, b)
+  }
+}
+
+proof fn more_hits(
+  chain: Chain,
+  leg: Leg,
+  done: Int,
+  count: Int,
+  marks: [Size],
+  is_rough: Bool,
+  more: Int,
+  b: Size,
+) {
+  require leg.is_for(chain, done), count >= 0, more >= 0
+  require chain.lists(leg.course, done, count, marks, is_rough)
+  decreases more
+  claim if chain.reaches(leg.course, done, count + more, b) { leg.leads(marks, more, b) }
+  claim if leg.leads(marks, more, b) and not is_rough {
+    chain.reaches(leg.course, done, count + more, b)
+  }
+
+  if more > 0 {
+    one_more_hit(chain, leg, done, count + more, b)
+    prove every a: Size {
+      (if chain.reaches(leg.course, done, count + more - 1, a) { leg.leads(marks, more - 1, a) })
+        and if leg.leads(marks, more - 1, a) and not is_rough {
+          chain.reaches(leg.course, done, count + more - 1, a)
+        }
+    } by {
+      more_hits(chain, leg, done, count, marks, is_rough, more - 1, a)
+    }
+  }
+}
+
+proof fn one_more_step(chain: Chain, course: Course, done: Int, b: Size) {
+  require 0 <= done < chain.steps.size
+  claim chain.reaches(course, done + 1, 0, b)
+    == any count in chain.steps[done].min..=chain.steps[done].max {
+      chain.reaches(course, done, count, b)
+    }
+}
+
+proof fn crossing_a_step(
+  chain: Chain,
+  leg: Leg,
+  done: Int,
+  least: Int,
+  before: [Size],
+  middle: [Size],
+  after: [Size],
+  is_rough: Bool,
+) {
+  require leg.is_for(chain, done), chain.lists(leg.course, done, 0, before, is_rough)
+  require 0 <= least <= chain.steps[done].min, is_rough or least == chain.steps[done].min
+  require every b: Size { middle.has(b) == leg.leads(before, least, b) }
+  require every b: Size {
+    after.has(b) == leg.leads_within(middle, chain.steps[done].max - least, b)
+  }
+
+  claim chain.lists(leg.course, done + 1, 0, after, is_rough)
+
+  prove every b: Size {
+    (if chain.reaches(leg.course, done, least, b) { middle.has(b) })
+      and if middle.has(b) and not is_rough { chain.reaches(leg.course, done, least, b) }
+  } by {
+    more_hits(chain, leg, done, 0, before, is_rough, least, b)
+  }
+
+  prove chain.lists(leg.course, done, least, middle, is_rough)
+  prove every b: Size {
+    if chain.reaches(leg.course, done + 1, 0, b) { after.has(b) }
+  } by {
+    one_more_step(chain, leg.course, done, b)
+    prove every count in least..=chain.steps[done].max {
+      if chain.reaches(leg.course, done, count, b) { after.has(b) }
+    } by {
+      more_hits(chain, leg, done, least, middle, is_rough, count - least, b)
+    }
+  }
+
+  prove every b: Size, more: Size {
+    if not is_rough and more <= chain.steps[done].max - least and leg.leads(middle, more, b) {
+      chain.reaches(leg.course, done + 1, 0, b)
+    }
+  } by {
+    one_more_step(chain, leg.course, done, b)
+    more_hits(chain, leg, done, least, middle, is_rough, more, b)
+  }
+}
+
+proof fn within_one_more(leg: Leg, marks: [Size], count: Int) {
+  require count >= 0
+  claim every b: Size {
+    leg.leads_within(marks, count + 1, b)
+      == (leg.leads_within(marks, count, b)
+        or any a: Size { leg.leads_within(marks, count, a) and leg.hops(a, b) })
+  }
+
+  prove every a: Size, b: Size, taken: Int {
+    if 0 <= taken <= count and leg.leads(marks, taken, a) and leg.hops(a, b) {
+      leg.leads(marks, taken + 1, b)
+    }
+  }
+}
+
+proof fn dead_end(leg: Leg, marks: [Size], count: Int, later: Int) {
+  require 0 <= count <= later, every b: Size { not leg.leads(marks, count, b) }
+  decreases later
+  claim every b: Size { not leg.leads(marks, later, b) }
+
+  if later > count { dead_end(leg, marks, count, later - 1) }
+}
+
+proof fn nothing_new(leg: Leg, marks: [Size], reached: Set<Size>, count: Int) {
+  require count >= 0, every mark in marks { reached.has(mark) }
+  require every a: Size, b: Size {
+    if reached.has(a) and leg.hops(a, b) { reached.has(b) }
+  }
+
+  decreases count
+  claim every b: Size {
+    if leg.leads(marks, count, b) { reached.has(b) }
+  }
+
+  if count > 0 { nothing_new(leg, marks, reached, count - 1) }
+}
+
+spec fn Chain.reflects(self, other: Chain) -> Bool {
+  @steps.size == other.steps.size
+    and (every a: Range, b: Range {
+      if other.spacing.leads(a.end, b.start) {
+        @spacing.leads(b.mirrored().end, a.mirrored().start)
+      }
+    })
+    and every at, step in other.steps {
+      @steps[@steps.size - 1 - at].min == step.min
+        and @steps[@steps.size - 1 - at].max == step.max
+        and every hit: Range {
+          if other.is_hit(step, hit) { @is_hit(@steps[@steps.size - 1 - at], hit.mirrored()) }
+        }
+    }
+}
+
+// Whether the whole is made of the head, and then of the tail's mirror image.
+spec fn Chain.splits(self, whole: Range, head: Range?, tail: Range?) -> Bool {
+  if tail is some(rest) { @extends(head, rest.mirrored(), whole) } else { head == whole }
+}
+
+// The head's hits are handed to the mirror one at a time, from the last.
+proof fn hand_over(
+  chain: Chain,
+  mirror: Chain,
+  whole: Range,
+  done: Int,
+  count: Int,
+  head: Range?,
+  handed: Int,
+  tail: Range?,
+) {
+  require mirror.reflects(chain), 0 <= done < chain.steps.size, count >= 0, handed >= 0
+  require chain.steps[done].min <= count + handed <= chain.steps[done].max
+  require chain.spells(done, count, head), mirror.spells(chain.steps.size - 1 - done, handed, tail)
+  require chain.splits(whole, head, tail)
+  decreases (done, count)
+  claim mirror.matches(whole.mirrored())
+
+  size = chain.steps.size
+  if count > 0 {
+    prove every earlier: Range?, last: Range {
+      if chain.spells(done, count - 1, earlier)
+          and chain.is_hit(chain.steps[done], last)
+          and chain.extends(earlier, last, head) {
+        mirror.matches(whole.mirrored())
+      }
+    } by {
+      longer = Range { start: last.start, end: whole.end }.mirrored()
+      prove mirror.is_hit(mirror.steps[size - 1 - done], last.mirrored())
+      prove mirror.extends(tail, last.mirrored(), longer)
+      prove mirror.spells(size - 1 - done, handed + 1, longer)
+      hand_over(chain, mirror, whole, done, count - 1, earlier, handed + 1, longer)
+    }
+  } else {
+    prove mirror.spells(size - done, 0, tail)
+    if done > 0 {
+      prove every repeats in chain.steps[done - 1].min..=chain.steps[done - 1].max {
+        if chain.spells(done - 1, repeats, head) { mirror.matches(whole.mirrored()) }
+      } by {
+        hand_over(chain, mirror, whole, done - 1, repeats, head, 0, tail)
+      }
+    }
+  }
+}
+
+proof fn mirror_matches(chain: Chain, mirror: Chain) {
+  require mirror.reflects(chain), chain.steps.size > 0
+  claim every passage: Range {
+    if chain.matches(passage) { mirror.matches(passage.mirrored()) }
+  }
+
+  last = chain.steps.size - 1
+  prove every passage: Range, count: Size {
+    if chain.steps[last].min <= count <= chain.steps[last].max
+        and chain.spells(last, count, passage) {
+      mirror.matches(passage.mirrored())
+    }
+  } by {
+    hand_over(chain, mirror, passage, last, count, passage, 0, none)
+  }
+}
