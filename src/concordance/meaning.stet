@@ -174,6 +174,34 @@ spec fn Index.cuts_out(self, hit: Hit, wanted: [u8]) -> Bool {
     and tables.normal_form(entry.text.bytes[hit.start..hit.end]) == tables.normal_form(wanted)
 }
 
+// A sequence skips no part of a token: each such byte of a hit is in a hit of one of its steps.
+pub proof fn sequences_skip_no_token(
+  contents: Contents,
+  name: Text,
+  items: Items,
+  passage: Range,
+  token: Range,
+  at: Int,
+) {
+  require contents.matches(:sequence(name, items), passage), has_offset(passage, at)
+  require contents.tokenizations.get(name) is some(layer) and layer.tokens.has(token)
+  require has_offset(token, at)
+  claim contents.tokenizations.get(name) is some(layer)
+    and contents.is_taken(layer.tokens, items, passage, at)
+
+  if contents.tokenizations.get(name) is some(layer) {
+    dealing_skips_no_token(contents, layer.tokens, items, items.size, 0, passage, token, at)
+  }
+}
+
+spec fn Contents.is_taken(self, tokens: [Range?], items: [Item], passage: Range, at: Int) -> Bool {
+  any item in items {
+    any part: Range {
+      @can_take(tokens, item, part) and holds(part, :within, passage) and has_offset(part, at)
+    }
+  }
+}
+
 // Nothing contains, overlaps, equals, follows or precedes something in another document.
 pub proof fn relations_stay_in_one_document(
   index: Index,

@@ -26,7 +26,7 @@ pub spec fn holds(a: Range, relation: Relation, b: Range) -> Bool {
   }
 }
 
-spec fn has_offset(range: Range, offset: Int) -> Bool { range.start <= offset < range.end }
+pub spec fn has_offset(range: Range, offset: Int) -> Bool { range.start <= offset < range.end }
 
 // The relations mean what a reader would expect, in terms of the bytes that two passages share.
 pub proof fn relations_follow_bytes(a: Range, b: Range) {

@@ -1,7 +1,7 @@
 // Which passages come next after which, in one tokenization.
 import ./entries { Entry, are_end_to_end, texts_are_apart }
 import ./ranges { Range, RangeSet, mirror_all }
-import ./relations { Filter, holds }
+import ./relations { Filter, has_offset, holds }
 import ./sequences { are_in_order }
 
 // Whether `b` comes next after `a`: they're in one text, in that order, and no byte between them is
@@ -14,6 +14,19 @@ pub spec fn comes_next(entries: [Entry], tokens: [Range?], a: Range, b: Range) -
     and (a.end == b.start or every item in tokens {
       if item is some(token) { token.end <= a.end or b.start <= token.start }
     })
+}
+
+// That means what README.md says, in terms of the bytes between two passages of one text.
+pub proof fn coming_next_follows_bytes(entries: [Entry], tokens: [Range?], a: Range, b: Range) {
+  require any entry in entries { entry.has(a) and entry.has(b) }
+  claim comes_next(entries, tokens, a, b)
+    == (a.end <= b.start and every at in a.end..b.start {
+      not any item in tokens { item is some(token) and has_offset(token, at) }
+    })
+
+  prove every item in tokens {
+    if item is some(token) and a.end < token.end { has_offset(token, max(a.end, token.start)) }
+  }
 }
 
 // Whether the passage is in a text that has a token.

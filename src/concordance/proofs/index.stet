@@ -309,6 +309,40 @@ proof fn steps_spell_items(
   }
 }
 
+proof fn dealing_skips_no_token(
+  contents: Contents,
+  tokens: [Range?],
+  items: [Item],
+  done: Int,
+  count: Int,
+  passage: Range,
+  token: Range,
+  at: Int,
+) {
+  require contents.can_deal(tokens, items, done, count, passage), has_offset(passage, at)
+  require tokens.has(token), has_offset(token, at)
+  decreases (done, count)
+  claim contents.is_taken(tokens, items, passage, at)
+
+  if count > 0 {
+    prove every earlier: Range {
+      if contents.can_deal(tokens, items, done, count - 1, earlier) and has_offset(earlier, at) {
+        contents.is_taken(tokens, items, earlier, at)
+      }
+    } by {
+      dealing_skips_no_token(contents, tokens, items, done, count - 1, earlier, token, at)
+    }
+  } else if 0 < done <= items.size {
+    prove every repeats in items[done - 1].min..=items[done - 1].max {
+      if contents.can_deal(tokens, items, done - 1, repeats, passage) {
+        contents.is_taken(tokens, items, passage, at)
+      }
+    } by {
+      dealing_skips_no_token(contents, tokens, items, done - 1, repeats, passage, token, at)
+    }
+  }
+}
+
 proof fn dealt_is_in_one_text(
   contents: Contents,
   tokens: [Range?],
