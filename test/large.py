@@ -131,6 +131,21 @@ def test_large_corpus():
     narrow, wide = (f'words["THE" _{{0,{gap}}} "CAFE"] within <sentence>' for gap in (8, WORD_COUNT))
     assert run("search", "saved", wide) == run("search", "saved", narrow) != b""
 
+    # The same goes for a gap between phrases, or inside a step, and for one that has to be crossed.
+    expected = run("search", "saved", narrow)
+    gap = f"_{{0,{WORD_COUNT}}}"
+    for steps in (f'words["THE"] {gap} words["CAFE"]', f'("none" or words["THE" {gap} "CAFE"])'):
+        assert run("search", "saved", f"words[{steps}] within <sentence>") == expected
+    assert run("search", "saved", f'words[pairs[_] _{{{half // 2}}} "THE"] within <sentence>') == b""
+
+    check(corpus, 'words[<sentence> "THE"]', 11, lambda at, forms: at % 10 == 0 and forms[10] == "THE")
+    check(
+        corpus,
+        'words["THE"] preceded by pairs[_] not preceded by words[<sentence>]',
+        1,
+        lambda at, forms: forms == ["THE"] and at % 2 == 0 and at % 10 > 0,
+    )
+
     count = run("search", "saved", "words[_] within pairs[_] within <sentence>", "--format", "count")
     assert int(count) == WORD_COUNT
 
