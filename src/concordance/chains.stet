@@ -8,7 +8,7 @@ part proofs/chains
 
 import ./ranges { Range, RangeSet, everywhere, is_joined }
 import ./relations { Sieve, holds }
-import ./spacing { Spacing }
+import ./spacing { Spacing, next_token, tokens_between }
 
 // One part of a pattern, which takes from `min` to `max` of its hits.
 pub data Step {
@@ -166,7 +166,7 @@ fn Chain.passages_from(self, byte: Range, side: Side, sieve: Sieve) -> List<Rang
 
 fn Chain.hits_of(self, step: Step) -> [Range] {
   claim every hit: Range { result.has(hit) == @is_hit(step, hit) }
-  claim start_in_order(result)
+  claim start_in_order(result) and (step.hits is not none or result == @spacing.tokens)
 
   if step.hits is some(hits) { hits.ranges } else { @spacing.tokens }
 }
@@ -180,14 +180,18 @@ fn Chain.follow(self, course: Course, is_rough: Bool) -> List<Size> {
   prove @spells(0, 0, none) and course.arrives(none, course.origins.start)
   for done, step in @steps {
     invariant marks.is_sorted() and @lists(course, done, 0, marks, is_rough)
+    invariant every mark in marks { mark >= course.origins.start }
 
     leg = Leg { spacing: @spacing, course, hits: @hits_of(step) }
     least = if is_rough { min(step.min, 1) } else { step.min }
     spec before = marks
-    marks = leg.take_exactly(least, marks)
-    spec middle = marks
-    marks = leg.take_up_to(step.max - least, marks)
-    proof crossing_a_step(self, leg, done, least, before, middle, marks, is_rough)
+    marks = if step.hits is none and step.max > 1 {
+      leg.take_tokens(least, step.max, marks)
+    } else {
+      leg.take_hits(least, step.max, marks)
+    }
+
+    proof crossing_a_step(self, leg, done, least, before, marks, is_rough)
   }
 
   marks
@@ -195,6 +199,96 @@ fn Chain.follow(self, course: Course, is_rough: Bool) -> List<Size> {
 
 // The part of a walk that crosses one step. Each list of marks is in order.
 type Leg { spacing: read Spacing, course: Course, hits: [Range] }
+
+fn Leg.take_hits(self, least: Size, most: Size, take marks: List<Size>) -> List<Size> {
+  proved require least <= most and marks.is_sorted() and start_in_order(@hits)
+  claim result.is_sorted()
+    and every b: Size { result.has(b) == @leads_between(old marks, least, most, b) }
+
+  enough = @take_exactly(least, marks)
+  proof leads_in_two(self, old marks, least, enough, 0, most - least)
+  @take_up_to(most - least, enough)
+}
+
+// The same for a gap, whose hits are the tokens. After the first, they only have to be counted.
+fn Leg.take_tokens(self, least: Size, most: Size, marks: [Size]) -> List<Size> {
+  proved require least <= most and most > 0 and marks.is_sorted() and @hits == @spacing.tokens
+  proved require start_in_order(@hits) and every mark in marks { mark >= @course.origins.start }
+  claim result.is_sorted()
+    and every b: Size { result.has(b) == @leads_between(marks, least, most, b) }
+
+  firsts = @take_one(marks)
+  var ends = @run_on(max(least - 1, 0), most - 1, firsts)
+  proof leads_in_two(self, marks, 1, firsts, max(least - 1, 0), most - 1)
+  prove every b: Size { ends.has(b) == @leads_between(marks, max(least, 1), most, b) }
+  if least > 0 { return ends }
+  prove every b: Size {
+    @leads_between(marks, 0, most, b) == (@leads(marks, 0, b) or @leads_between(marks, 1, most, b))
+  }
+
+  ends.extend(marks)
+  ends.sort()
+  ends.dedup()
+  ends
+}
+
+fn Leg.run_on(self, least: Size, most: Size, marks: [Size]) -> List<Size> {
+  proved require marks.is_sorted() and @are_token_ends(marks)
+  claim result.is_sorted()
+    and every b: Size { result.has(b) == @leads_between(marks, least, most, b) }
+
+  var ends = List<Size>(), at = 0
+  spec var previous = 0
+  for done, mark in marks {
+    // The tokens before `at` that the last mark leads to have been listed, as the earlier ones'
+    // have.
+    invariant at >= 0 and ends.is_sorted() and (done > 0 or at == 0)
+    invariant done == 0 or (0 <= previous < @hits.size and @hits[previous].end == marks[done - 1])
+    invariant every b in ends {
+      any last in 0..min(at, @hits.size) { @hits[last].end == b }
+    }
+
+    invariant every b in ends { @leads_between(marks, least, most, b) }
+    invariant every last in previous + least..at { last < @hits.size and ends.has(@hits[last].end) }
+    invariant every origin in 0..@hits.size {
+      every last in origin + least..=origin + most {
+        if marks[..done].has(@hits[origin].end) and @runs(origin, last) {
+          ends.has(@hits[last].end)
+        }
+      }
+    }
+
+    first = @hits.partition_point(token => token.end < mark)
+    stop = min(@spacing.end_of_text(first), @course.limit)
+    at = max(at, first + least)
+    spec earlier = ends
+    prove @hits[first].end == mark and previous <= first
+    while at <= first + most and at < @hits.size and @hits[at].end <= stop {
+      invariant at >= first + least and ends.is_sorted() and every b in earlier { ends.has(b) }
+      invariant every b in ends {
+        any last in 0..min(at, @hits.size) { @hits[last].end == b }
+      }
+
+      invariant every b in ends { @leads_between(marks, least, most, b) }
+      invariant every last in first + least..at { last < @hits.size and ends.has(@hits[last].end) }
+
+      proof tokens_lead(self, marks, at - first, @hits[at].end)
+      prove @runs(first, at)
+      ends.push(@hits[at].end)
+      at += 1
+    }
+
+    spec previous = first
+  }
+
+  prove every b: Size, count: Size {
+    if least <= count <= most and @leads(marks, count, b) { ends.has(b) }
+  } by {
+    tokens_lead(self, marks, count, b)
+  }
+
+  ends
+}
 
 fn Leg.take_exactly(self, count: Size, take marks: List<Size>) -> List<Size> {
   proved require marks.is_sorted() and start_in_order(@hits)
@@ -217,13 +311,14 @@ fn Leg.take_exactly(self, count: Size, take marks: List<Size>) -> List<Size> {
 // A mark is only carried on from when it's first reached, which leaves it the most hits to take.
 fn Leg.take_up_to(self, count: Size, take marks: List<Size>) -> List<Size> {
   proved require marks.is_sorted() and start_in_order(@hits)
-  claim result.is_sorted() and every b: Size { result.has(b) == @leads_within(old marks, count, b) }
+  claim result.is_sorted()
+    and every b: Size { result.has(b) == @leads_between(old marks, 0, count, b) }
 
   if count == 0 { return marks }
   var reached = Set.of(marks)
   for taken in 0..count {
     invariant marks.is_sorted() and every mark in marks { reached.has(mark) }
-    invariant every b: Size { reached.has(b) == @leads_within(old marks, taken, b) }
+    invariant every b: Size { reached.has(b) == @leads_between(old marks, 0, taken, b) }
     invariant every a: Size, b: Size {
       if reached.has(a) and not marks.has(a) and @hops(a, b) { reached.has(b) }
     }
@@ -258,17 +353,33 @@ fn Leg.take_one(self, marks: [Size]) -> List<Size> {
   var ends = List<Size>(), at = 0
   for done, mark in marks {
     invariant 0 <= at <= @hits.size and (done > 0 or at == 0)
-    invariant every b: Size {
-      ends.has(b) == any a in marks[..done] { @hops(a, b) }
+    invariant every b in ends {
+      any a in marks { @hops(a, b) }
     }
 
     invariant every hit in @hits[..at] {
       hit.start < marks[done - 1] or hit.end > @course.limit or ends.has(hit.end)
     }
 
+    invariant every hit in @hits {
+      if hit.end <= @course.limit and any a in marks[..done] { @can_start(a, hit.start) } {
+        ends.has(hit.end) or (done < marks.size and @can_start(marks[done], hit.start))
+      }
+    }
+
+    if at < @hits.size and @hits[at].start < mark {
+      at = @hits.partition_point(hit => hit.start < mark)
+    }
+
+    // After a gap there are many marks before each hit, and the nearest can take all that they can.
+    if marks.get(done + 1) is some(later)
+        and @course.origins.start < mark
+        and (at == @hits.size or later <= @hits[at].start) {
+      continue
+    }
+
     spec earlier = ends
     stop = @stop_after(mark)
-    at = max(at, @hits.partition_point(hit => hit.start < mark))
     while at < @hits.size and @hits[at].start < stop {
       invariant 0 <= at <= @hits.size and every hit in @hits[at..] { hit.start >= mark }
       invariant every b in earlier { ends.has(b) }

@@ -1,5 +1,5 @@
 // Which passages come next after which, in one tokenization.
-import ./entries { Entry, are_end_to_end, texts_are_apart }
+import ./entries { Entry, are_end_to_end, is_in_one_text, texts_are_apart }
 import ./ranges { Range, RangeSet, mirror_all }
 import ./relations { Filter, has_offset, holds }
 import ./sequences { are_in_order }
@@ -43,6 +43,9 @@ spec fn lies_in(range: Range, entry: Entry) -> Bool {
 // Where the tokens and the texts are, laid out for binary search.
 pub type Spacing { pub readonly tokens: List<Range>, texts: List<Range> }
   claim are_apart(@tokens) and are_apart(@texts)
+  claim every token in @tokens {
+    any text in @texts { holds(token, :within, text) }
+  }
 
 spec fn are_apart(ranges: [Range]) -> Bool {
   every j in 0..ranges.size {
@@ -63,8 +66,19 @@ pub spec fn Spacing.has_tokens_around(self, a: Range) -> Bool {
   }
 }
 
+// Whether the tokens at these two places are in one text.
+pub spec fn Spacing.share_a_text(self, first: Int, last: Int) -> Bool {
+  0 <= first <= last < @tokens.size and any text in @texts {
+    holds(@tokens[first], :within, text) and holds(@tokens[last], :within, text)
+  }
+}
+
 pub fn Spacing.new(entries: [Entry], tokens: [Range?]) -> Spacing {
   proved require are_end_to_end(entries) and are_in_order(tokens)
+  proved require every item in tokens {
+    if item is some(token) { is_in_one_text(entries, token) }
+  }
+
   claim every a: Range, b: Range {
     result.leads(a.end, b.start) == comes_next(entries, tokens, a, b)
   }
@@ -92,6 +106,16 @@ pub fn Spacing.mirrored(self) -> Spacing {
   claim every token: Range { result.tokens.has(token.mirrored()) == @tokens.has(token) }
 
   Spacing { tokens: mirror_all(@tokens), texts: mirror_all(@texts) }
+}
+
+// Returns where the text ends that has the token at this place.
+pub fn Spacing.end_of_text(self, first: Size) -> Size {
+  require first < @tokens.size
+  claim every last in first..@tokens.size {
+    @share_a_text(first, last) == (@tokens[last].end <= result)
+  }
+
+  @texts[@texts.partition_point(text => text.end < @tokens[first].end)].end
 }
 
 // Returns the bytes that a passage can begin with, to come next after one that ends at `end`.
@@ -162,4 +186,22 @@ pub fn Spacing.preceded_by(self, is_negated: Bool, others: RangeSet) -> Filter {
   }
 
   Filter.new(:starting_in, is_negated, RangeSet.of(firsts))
+}
+
+// Going from token to token leads through one text, in order.
+pub proof fn next_token(spacing: Spacing, first: Int, last: Int, next: Int) {
+  require spacing.share_a_text(first, last), 0 <= next < spacing.tokens.size
+  claim spacing.leads(spacing.tokens[last].end, spacing.tokens[next].start)
+    == (next == last + 1 and spacing.share_a_text(first, next))
+
+  if next > last + 1 {
+    prove spacing.tokens[last + 1].end <= spacing.tokens[next].start
+  }
+}
+
+pub proof fn tokens_between(spacing: Spacing, first: Int, middle: Int, last: Int) {
+  require 0 <= first <= middle <= last < spacing.tokens.size
+  claim spacing.share_a_text(first, first)
+  claim spacing.share_a_text(first, last)
+    == (spacing.share_a_text(first, middle) and spacing.share_a_text(middle, last))
 }

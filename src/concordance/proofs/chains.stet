@@ -24,6 +24,9 @@ spec fn Leg.hops(self, a: Int, b: Int) -> Bool {
 // Whether taking `count` hits leads from any of the marks to `b`.
 spec fn Leg.leads(self, marks: [Size], count: Int, b: Size) -> Bool {
   decreases count
+  claim if result {
+    any mark in marks { mark <= b }
+  }
 
   if count <= 0 {
     marks.has(b)
@@ -32,8 +35,8 @@ spec fn Leg.leads(self, marks: [Size], count: Int, b: Size) -> Bool {
   }
 }
 
-spec fn Leg.leads_within(self, marks: [Size], count: Int, b: Size) -> Bool {
-  any taken in 0..=count { @leads(marks, taken, b) }
+spec fn Leg.leads_between(self, marks: [Size], least: Int, most: Int, b: Size) -> Bool {
+  any count in least..=most { @leads(marks, count, b) }
 }
 
 // Whether a walk that has taken this passage is at the mark.
@@ -111,29 +114,25 @@ proof fn more_hits(
   chain: Chain,
   leg: Leg,
   done: Int,
-  count: Int,
   marks: [Size],
   is_rough: Bool,
-  more: Int,
+  count: Int,
   b: Size,
 ) {
-  require leg.is_for(chain, done), count >= 0, more >= 0
-  require chain.lists(leg.course, done, count, marks, is_rough)
-  decreases more
-  claim if chain.reaches(leg.course, done, count + more, b) { leg.leads(marks, more, b) }
-  claim if leg.leads(marks, more, b) and not is_rough {
-    chain.reaches(leg.course, done, count + more, b)
-  }
+  require leg.is_for(chain, done), count >= 0, chain.lists(leg.course, done, 0, marks, is_rough)
+  decreases count
+  claim if chain.reaches(leg.course, done, count, b) { leg.leads(marks, count, b) }
+  claim if leg.leads(marks, count, b) and not is_rough { chain.reaches(leg.course, done, count, b) }
 
-  if more > 0 {
-    one_more_hit(chain, leg, done, count + more, b)
+  if count > 0 {
+    one_more_hit(chain, leg, done, count, b)
     prove every a: Size {
-      (if chain.reaches(leg.course, done, count + more - 1, a) { leg.leads(marks, more - 1, a) })
-        and if leg.leads(marks, more - 1, a) and not is_rough {
-          chain.reaches(leg.course, done, count + more - 1, a)
+      (if chain.reaches(leg.course, done, count - 1, a) { leg.leads(marks, count - 1, a) })
+        and if leg.leads(marks, count - 1, a) and not is_rough {
+          chain.reaches(leg.course, done, count - 1, a)
         }
     } by {
-      more_hits(chain, leg, done, count, marks, is_rough, more - 1, a)
+      more_hits(chain, leg, done, marks, is_rough, count - 1, a)
     }
   }
 }
@@ -152,27 +151,17 @@ proof fn crossing_a_step(
   done: Int,
   least: Int,
   before: [Size],
-  middle: [Size],
   after: [Size],
   is_rough: Bool,
 ) {
   require leg.is_for(chain, done), chain.lists(leg.course, done, 0, before, is_rough)
   require 0 <= least <= chain.steps[done].min, is_rough or least == chain.steps[done].min
-  require every b: Size { middle.has(b) == leg.leads(before, least, b) }
   require every b: Size {
-    after.has(b) == leg.leads_within(middle, chain.steps[done].max - least, b)
+    after.has(b) == leg.leads_between(before, least, chain.steps[done].max, b)
   }
 
   claim chain.lists(leg.course, done + 1, 0, after, is_rough)
 
-  prove every b: Size {
-    (if chain.reaches(leg.course, done, least, b) { middle.has(b) })
-      and if middle.has(b) and not is_rough { chain.reaches(leg.course, done, least, b) }
-  } by {
-    more_hits(chain, leg, done, 0, before, is_rough, least, b)
-  }
-
-  prove chain.lists(leg.course, done, least, middle, is_rough)
   prove every b: Size {
     if chain.reaches(leg.course, done + 1, 0, b) { after.has(b) }
   } by {
@@ -180,26 +169,125 @@ proof fn crossing_a_step(
     prove every count in least..=chain.steps[done].max {
       if chain.reaches(leg.course, done, count, b) { after.has(b) }
     } by {
-      more_hits(chain, leg, done, least, middle, is_rough, count - least, b)
+      more_hits(chain, leg, done, before, is_rough, count, b)
     }
   }
 
-  prove every b: Size, more: Size {
-    if not is_rough and more <= chain.steps[done].max - least and leg.leads(middle, more, b) {
+  prove every b: Size, count: Size {
+    if not is_rough and least <= count <= chain.steps[done].max and leg.leads(before, count, b) {
       chain.reaches(leg.course, done + 1, 0, b)
     }
   } by {
     one_more_step(chain, leg.course, done, b)
-    more_hits(chain, leg, done, least, middle, is_rough, more, b)
+    more_hits(chain, leg, done, before, is_rough, count, b)
+  }
+}
+
+proof fn leads_on(leg: Leg, marks: [Size], count: Int, middle: [Size], more: Int) {
+  require count >= 0, more >= 0, every b: Size { middle.has(b) == leg.leads(marks, count, b) }
+  decreases more
+  claim every b: Size {
+    leg.leads(middle, more, b) == leg.leads(marks, count + more, b)
+  }
+
+  if more > 0 { leads_on(leg, marks, count, middle, more - 1) }
+}
+
+proof fn leads_in_two(leg: Leg, marks: [Size], count: Int, middle: [Size], least: Int, most: Int) {
+  require count >= 0, least >= 0, every b: Size { middle.has(b) == leg.leads(marks, count, b) }
+  claim every b: Size {
+    leg.leads_between(middle, least, most, b)
+      == leg.leads_between(marks, count + least, count + most, b)
+  }
+
+  prove every more in least..=most {
+    every b: Size {
+      if leg.leads(middle, more, b) { leg.leads(marks, count + more, b) }
+    }
+  } by {
+    leads_on(leg, marks, count, middle, more)
+  }
+
+  prove every total in count + least..=count + most {
+    every b: Size {
+      if leg.leads(marks, total, b) { leg.leads(middle, total - count, b) }
+    }
+  } by {
+    leads_on(leg, marks, count, middle, total - count)
+  }
+}
+
+spec fn Leg.are_token_ends(self, marks: [Size]) -> Bool {
+  @hits == @spacing.tokens and every mark in marks {
+    @course.origins.start < mark <= @course.limit and any token in @hits { token.end == mark }
+  }
+}
+
+// Whether a walk can go from one token to a later one.
+spec fn Leg.runs(self, first: Int, last: Int) -> Bool {
+  @spacing.share_a_text(first, last) and @spacing.tokens[last].end <= @course.limit
+}
+
+spec fn Leg.runs_to(self, marks: [Size], count: Int, b: Size) -> Bool {
+  any last in count..@hits.size {
+    count >= 0
+      and marks.has(@hits[last - count].end)
+      and @runs(last - count, last)
+      and @hits[last].end == b
+  }
+}
+
+proof fn tokens_lead(leg: Leg, marks: [Size], count: Int, b: Size) {
+  require leg.are_token_ends(marks), count >= 0
+  decreases count
+  claim leg.leads(marks, count, b) == leg.runs_to(marks, count, b)
+
+  if count == 0 {
+    prove every at in 0..leg.hits.size { leg.spacing.share_a_text(at, at) } by {
+      tokens_between(leg.spacing, at, at, at)
+    }
+
+    return
+  }
+
+  prove every a: Size {
+    leg.leads(marks, count - 1, a) == leg.runs_to(marks, count - 1, a)
+  } by {
+    tokens_lead(leg, marks, count - 1, a)
+  }
+
+  prove every last in count - 1..leg.hits.size {
+    every next in 0..leg.hits.size {
+      if marks.has(leg.hits[last - (count - 1)].end)
+          and leg.runs(last - (count - 1), last)
+          and leg.can_start(leg.hits[last].end, leg.hits[next].start) {
+        next == last + 1 and leg.spacing.share_a_text(next - count, next)
+      }
+    }
+  } by {
+    next_token(leg.spacing, last - (count - 1), last, next)
+  }
+
+  prove every last in count..leg.hits.size {
+    if marks.has(leg.hits[last - count].end)
+        and leg.runs(last - count, last)
+        and leg.hits[last].end == b {
+      leg.leads(marks, count, b)
+    }
+  } by {
+    tokens_between(leg.spacing, last - count, last - 1, last)
+    next_token(leg.spacing, last - count, last - 1, last)
+    prove leg.runs_to(marks, count - 1, leg.hits[last - 1].end)
+    prove leg.hops(leg.hits[last - 1].end, b)
   }
 }
 
 proof fn within_one_more(leg: Leg, marks: [Size], count: Int) {
   require count >= 0
   claim every b: Size {
-    leg.leads_within(marks, count + 1, b)
-      == (leg.leads_within(marks, count, b)
-        or any a: Size { leg.leads_within(marks, count, a) and leg.hops(a, b) })
+    leg.leads_between(marks, 0, count + 1, b)
+      == (leg.leads_between(marks, 0, count, b)
+        or any a: Size { leg.leads_between(marks, 0, count, a) and leg.hops(a, b) })
   }
 
   prove every a: Size, b: Size, taken: Int {
