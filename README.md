@@ -32,7 +32,7 @@ Tokens and spans may come in any order. The tokens of one tokenization can't ove
 |-|-|
 | `fine["do" "n't"]` | consecutive tokens of the tokenization `fine`, with whatever lies between them |
 | `fine["a"\|"the" _]` | one of several words, and then any token |
-| `fine["a"? _{0,3} "b"{2}]` | a token that's optional, or repeated. Every length that fits is a hit |
+| `fine["a"? _{0,3} "b"{2}]` | a step that's optional, or repeated. Every length that fits is a hit |
 | `fine[<phrase NP> "of" <phrase NP>]` | a span as a step |
 | `spaces[fine["based"] "café"]` | a sequence as a step, in the same tokenization or another |
 | `fine["in" (_ within <name PLACE>)]` | conditions on one step of a sequence |
@@ -50,6 +50,14 @@ Conditions bind tighter than `or`, and all apply to the first operand, so write 
 In a tokenization, B **comes next after** A just when they're in one document, B starts at or after A's end, and no byte between them is in a token. Neither has to start or end where a token does.
 
 Each step of a sequence takes one of its own hits, and so does each repeat, and that hit has to come next after the one before. The sequence's hit runs from the start of the first to the end of the last, and is never widened to whole tokens. Where spans nest or cross, every choice counts. A quoted word that stands as a step is one whole token of the nearest sequence around it, and after a relation it's free text. A document with no token in a sequence's tokenization has no hit for it.
+
+```console
+$ tmp/main search tmp/sample.index 'fine[("It" or <phrase NP>) <phrase VP>]' --context 0
+news   0..38    [The New York-based café doesn't close]
+news  40..52    [Zoë runs it]
+$ tmp/main search tmp/sample.index '<name> preceded by fine["The"|"in"] not followed by fine["."]' --context 4
+news  4..12  The   [New York]-bas
+```
 
 ## Normalization
 Words, labels and text match if they're the same once characters are decomposed and marks are ordered. Case matters, and nothing is recomposed. The tables are yours: give Unicode's UnicodeData.txt for NFD, or a few lines in its layout, such as `00E9;;;0;;0065 0301` and `0301;;;230;;`. Only the code point, the category, the combining class and the decomposition count, and a decomposition with a tag, such as `<compat>`, is ignored.
@@ -92,18 +100,19 @@ test "the example in README.md" {
 
 `index_file` turns an index into bytes and back, and `Tables.new` takes tables as Maps, with a Set of the code points that continue a character whatever their class. Reading a file checks every token, span and inverted list against the texts, on all cores.
 
-The index has an inverted list for each word and label. A sequence is looked for near its rarest word, relations use binary search, and free text is scanned in a normalized copy, which is made again when a file is read. Everything is held in memory, including the hits of each part of a query.
+The index has an inverted list for each word and label. A sequence of tokens is looked for near its rarest word, and any other is followed from its rarer end, at no extra cost if a passage can be divided in many ways. Relations use binary search, and free text is scanned in a normalized copy, which is made again when a file is read. Everything is held in memory, including the hits of each part of a query.
 
-A gap may be as wide as you like if a span has to hold it, as in `fine["a" _{0,99999} "b"] within <sentence>` or `<sentence> containing fine["a" _{0,99999} "b"]`. Otherwise a wide gap between common words can have millions of hits, which are all listed even if the rest of the query needs few of them.
+A gap may be as wide as you like if a span has to hold it, as in `fine[<name> _{0,99999} <name>] within <sentence>` or `<sentence> containing fine["a" _{0,99999} "b"]`, and that goes for a gap inside one of its steps. Otherwise a wide gap between common words can have millions of hits, which are all listed even if the rest of the query needs few of them. The sequence after `by` isn't held by a span that holds the passage beside it.
 
-Five million words in two tokenizations took 5 s and 0.9 GB to index. A typical search took 1.3 s on four cores (2.2 s of processor time), mostly to load and check the 200 MB file.
+Five million words in two tokenizations took 5 s and 0.9 GB to index. A typical search took 1.3 s on four cores (2.2 s of processor time), mostly to load and check the 200 MB file. Finding two names in one sentence took 1.5 s more than that.
 
 ## What's proved
 These hold for any tables, and for an index that was read from a file as well as one that was just built.
 
 - **A search finds just what a full scan would.** [meaning.stet](src/concordance/meaning.stet) says when a passage matches a query, from the texts and the positions of the tokens and spans. The hits are exactly those passages, in order and each once. A search is refused just when it names a layer that no document has.
 - **Offsets are right.** Every hit cuts whole code points from one document. Cutting a hit for some text, or for one word, out of the original gives something that normalizes as that does.
-- **Relations go by position,** and never hold between two documents.
+- **Relations go by position,** and never hold between two documents. That includes what comes next.
+- **What comes next skips no token or part of one.** If a byte of a sequence's hit is in one of its tokenization's tokens, it's in a hit of one of its steps.
 - **Normalization** replaces each code point with its full decomposition, as `Tables.new` was given it, and then moves each mark back past those of a higher class. Decomposing a code point, or swapping neighboring marks of different classes, doesn't change the outcome. Ordering loses nothing, moves no letter, and keeps the order of the marks in one class.
 - **No full decomposition is over 32 code points** in tables that `Tables.new` accepts. An index that was saved before that limit may have longer ones.
 - **A text hit never starts or ends inside a character.** A code point continues a character just when its first part is a mark, or is in the Set that `Tables.new` was given. Filling that Set from the categories and the Hangul line is only tested.
@@ -116,9 +125,9 @@ The proofs start from a parsed query, document or table, and end at a `Line`. Th
 ## What's only tested
 - That the proofs' definitions are the right ones. Searches and lines are compared with a separate full scan, on random corpora and queries, with Unicode's data and with made-up tables. Normalization is compared with Python's NFD for every character that decomposes and every mark.
 - That composed and decomposed Hindi, Tamil and Korean have the same hits and context.
-- The parsers of queries, tables and JSON, including the lines of a table that are refused, and which reason a refusal gives.
+- The parsers of queries, tables and JSON, including that a word among choices is one token, what may follow `by`, the lines of a table that are refused, and which reason a refusal gives.
 - That `Tables.new` refuses circular decompositions, that it accepts those within the limit, and that refusing one over the limit takes little memory.
-- That a wide gap takes little memory, inside a span or beside a rare word at one end of the sequence.
+- That a wide gap takes little memory, inside a span or beside a rare word at one end of the sequence, and that a passage with billions of divisions is found at once.
 - That an index reads back as it was saved, that files in the earlier layouts are still read and answer as they did, and that the checksum catches damage.
 - The command: what it prints, its exit codes, and that a crash while saving leaves the old index or the new one.
 

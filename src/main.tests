@@ -34,6 +34,18 @@ test "hits are lined up in a table" with scenarios {
   })
 }
 
+test "the examples of phrases in README.md" with scenarios {
+  with_index(() => {
+    expect run_command(`search saved 'fine[("It" or <phrase NP>) <phrase VP>]' --context 0`).stdout
+      == "news   0..38    [The New York-based caf\u{e9} doesn't close]\n"
+        + "news  40..52    [Zo\u{eb} runs it]\n"
+
+    query = `<name> preceded by fine["The"|"in"] not followed by fine["."]`
+    expect run_command("search saved '{query}' --context 4").stdout
+      == "news  4..12  The   [New York]-bas\n"
+  })
+}
+
 test "JSON keeps the original text exactly" with scenarios {
   with_index(() => {
     expect run_command(`search saved '"Hu\u1ebf"' --format json --context 2`).stdout
