@@ -71,9 +71,6 @@ pub fn Chain.find_passages(self, sieve: Sieve) -> RangeSet {
   mirror = @mirrored()
   proof mirror_matches(self, mirror)
   proof mirror_matches(mirror, self)
-  prove every passage: Range { @matches(passage) == mirror.matches(passage.mirrored()) } by {
-    prove passage.mirrored().mirrored() == passage
-  }
 
   (firsts, lasts) = (mirror.mirrored_last_bytes(), @mirrored_last_bytes())
   if firsts.size <= lasts.size {
@@ -118,16 +115,7 @@ fn Chain.find_from(self, bytes: [Range], side: Side, sieve: Sieve) -> RangeSet {
   }
 
   var found = List<Range>()
-  for at, byte in bytes {
-    invariant every passage: Range {
-      found.has(passage)
-        == (@matches(side.view(passage))
-          and sieve.admits(passage)
-          and any done in bytes[..at] { done.start == side.view(passage).start })
-    }
-
-    found.append(@passages_from(byte, side, sieve))
-  }
+  for byte in bytes { found.append(@passages_from(byte, side, sieve)) }
 
   RangeSet.of(found)
 }
@@ -145,9 +133,6 @@ fn Chain.passages_from(self, byte: Range, side: Side, sieve: Sieve) -> List<Rang
   course = Course { origins: byte, limit: reach.end }
   ends = @follow(course, is_rough: false)
   passages = ends.map(end => side.view(Range { start: byte.start, end }))
-  prove every passage in passages {
-    @matches(side.view(passage)) and side.view(passage).start == byte.start
-  }
 
   prove every passage: Range {
     if @matches(side.view(passage))
@@ -156,9 +141,7 @@ fn Chain.passages_from(self, byte: Range, side: Side, sieve: Sieve) -> List<Rang
       passages.has(passage)
     }
   } by {
-    prove holds(side.view(byte), :within, passage)
     prove course.arrives(side.view(passage), side.view(passage).end)
-    prove ends.has(side.view(passage).end)
   }
 
   passages.filter(passage => sieve.accepts(passage))
@@ -179,8 +162,8 @@ fn Chain.follow(self, course: Course, is_rough: Bool) -> List<Size> {
   var marks: List<Size> = [course.origins.start]
   prove @spells(0, 0, none) and course.arrives(none, course.origins.start)
   for done, step in @steps {
+    // The marks are where the steps so far can end.
     invariant marks.is_sorted() and @lists(course, done, 0, marks, is_rough)
-    invariant every mark in marks { mark >= course.origins.start }
 
     leg = Leg { spacing: @spacing, course, hits: @hits_of(step) }
     least = if is_rough { min(step.min, 1) } else { step.min }
@@ -220,7 +203,6 @@ fn Leg.take_tokens(self, least: Size, most: Size, marks: [Size]) -> List<Size> {
   firsts = @take_one(marks)
   var ends = @run_on(max(least - 1, 0), most - 1, firsts)
   proof leads_in_two(self, marks, 1, firsts, max(least - 1, 0), most - 1)
-  prove every b: Size { ends.has(b) == @leads_between(marks, max(least, 1), most, b) }
   if least > 0 { return ends }
   prove every b: Size {
     @leads_between(marks, 0, most, b) == (@leads(marks, 0, b) or @leads_between(marks, 1, most, b))
@@ -232,6 +214,7 @@ fn Leg.take_tokens(self, least: Size, most: Size, marks: [Size]) -> List<Size> {
   ends
 }
 
+// Goes on from marks that are the ends of tokens, and passes no token twice.
 fn Leg.run_on(self, least: Size, most: Size, marks: [Size]) -> List<Size> {
   proved require marks.is_sorted() and @are_token_ends(marks)
   claim result.is_sorted()
@@ -240,8 +223,7 @@ fn Leg.run_on(self, least: Size, most: Size, marks: [Size]) -> List<Size> {
   var ends = List<Size>(), at = 0
   spec var previous = 0
   for done, mark in marks {
-    // The tokens before `at` that the last mark leads to have been listed, as the earlier ones'
-    // have.
+    // All that the earlier marks lead to has been listed, and it stops short of `at`.
     invariant at >= 0 and ends.is_sorted() and (done > 0 or at == 0)
     invariant done == 0 or (0 <= previous < @hits.size and @hits[previous].end == marks[done - 1])
     invariant every b in ends {
@@ -324,7 +306,7 @@ fn Leg.take_up_to(self, count: Size, take marks: List<Size>) -> List<Size> {
     }
 
     proof within_one_more(self, old marks, taken)
-    marks = @take_one(marks).filter(mark => not reached.has(mark))
+    marks = without(@take_one(marks), reached)
     if marks.is_empty() {
       prove every later in 0..=count {
         every b: Size {
@@ -341,6 +323,13 @@ fn Leg.take_up_to(self, count: Size, take marks: List<Size>) -> List<Size> {
   }
 
   reached.keys().sorted()
+}
+
+fn without(marks: [Size], unwanted: Set<Size>) -> List<Size> {
+  claim if marks.is_sorted() { result.is_sorted() }
+  claim every b: Size { result.has(b) == (marks.has(b) and not unwanted.has(b)) }
+
+  marks.filter(mark => not unwanted.has(mark))
 }
 
 // Each mark carries on from the hit where the one before it stopped, so no hit is looked at twice.
@@ -381,12 +370,7 @@ fn Leg.take_one(self, marks: [Size]) -> List<Size> {
     spec earlier = ends
     stop = @stop_after(mark)
     while at < @hits.size and @hits[at].start < stop {
-      invariant 0 <= at <= @hits.size and every hit in @hits[at..] { hit.start >= mark }
       invariant every b in earlier { ends.has(b) }
-      invariant every b in ends { earlier.has(b) or @hops(mark, b) }
-      invariant every hit in @hits[..at] {
-        hit.start < mark or hit.end > @course.limit or ends.has(hit.end)
-      }
 
       if @hits[at].end <= @course.limit { ends.push(@hits[at].end) }
       at += 1

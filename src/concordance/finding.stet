@@ -63,7 +63,6 @@ fn Index.find_chains(self, tokenization: Tokenization, items: Items, take sieve:
   parts = sieve.for_parts()
   steps = items.map(item => @step_for(item, tokenization, parts))
   chain = Chain { spacing: Spacing.new(@contents.entries, tokenization.tokens), steps }
-  prove @contents.is_chain_for(tokenization.tokens, chain, items, parts)
   prove every passage: Range {
     if sieve.admits(passage) {
       chain.matches(passage)

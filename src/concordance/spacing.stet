@@ -193,10 +193,6 @@ pub proof fn next_token(spacing: Spacing, first: Int, last: Int, next: Int) {
   require spacing.share_a_text(first, last), 0 <= next < spacing.tokens.size
   claim spacing.leads(spacing.tokens[last].end, spacing.tokens[next].start)
     == (next == last + 1 and spacing.share_a_text(first, next))
-
-  if next > last + 1 {
-    prove spacing.tokens[last + 1].end <= spacing.tokens[next].start
-  }
 }
 
 pub proof fn tokens_between(spacing: Spacing, first: Int, middle: Int, last: Int) {

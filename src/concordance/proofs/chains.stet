@@ -79,21 +79,6 @@ proof fn one_more_hit(chain: Chain, leg: Leg, done: Int, count: Int, b: Size) {
     chain.reaches(leg.course, done, count - 1, a) and leg.hops(a, b)
   }
 
-  prove every earlier: Range?, last: Range, whole: Range? {
-    if chain.spells(done, count - 1, earlier)
-        and leg.hits.has(last)
-        and chain.extends(earlier, last, whole)
-        and leg.course.arrives(whole, b) {
-      any a: Size {
-        chain.reaches(leg.course, done, count - 1, a) and leg.hops(a, b)
-      }
-    }
-  } by {
-    mark: Size = if earlier is some(taken) { taken.end } else { leg.course.origins.start }
-    prove leg.course.arrives(earlier, mark)
-    prove chain.reaches(leg.course, done, count - 1, mark) and leg.hops(mark, b)
-  }
-
   prove every earlier: Range?, a: Size, last: Range {
     if chain.spells(done, count - 1, earlier)
         and leg.course.arrives(earlier, a)
@@ -106,7 +91,6 @@ proof fn one_more_hit(chain: Chain, leg: Leg, done: Int, count: Int, b: Size) {
   } by {
     whole = Range { start: (earlier else last).start, end: last.end }
     prove chain.extends(earlier, last, whole)
-    prove chain.spells(done, count, whole) and leg.course.arrives(whole, b)
   }
 }
 
@@ -137,14 +121,6 @@ proof fn more_hits(
   }
 }
 
-proof fn one_more_step(chain: Chain, course: Course, done: Int, b: Size) {
-  require 0 <= done < chain.steps.size
-  claim chain.reaches(course, done + 1, 0, b)
-    == any count in chain.steps[done].min..=chain.steps[done].max {
-      chain.reaches(course, done, count, b)
-    }
-}
-
 proof fn crossing_a_step(
   chain: Chain,
   leg: Leg,
@@ -165,7 +141,6 @@ proof fn crossing_a_step(
   prove every b: Size {
     if chain.reaches(leg.course, done + 1, 0, b) { after.has(b) }
   } by {
-    one_more_step(chain, leg.course, done, b)
     prove every count in least..=chain.steps[done].max {
       if chain.reaches(leg.course, done, count, b) { after.has(b) }
     } by {
@@ -178,7 +153,6 @@ proof fn crossing_a_step(
       chain.reaches(leg.course, done + 1, 0, b)
     }
   } by {
-    one_more_step(chain, leg.course, done, b)
     more_hits(chain, leg, done, before, is_rough, count, b)
   }
 }
@@ -243,9 +217,7 @@ proof fn tokens_lead(leg: Leg, marks: [Size], count: Int, b: Size) {
   claim leg.leads(marks, count, b) == leg.runs_to(marks, count, b)
 
   if count == 0 {
-    prove every at in 0..leg.hits.size { leg.spacing.share_a_text(at, at) } by {
-      tokens_between(leg.spacing, at, at, at)
-    }
+    prove every at in 0..leg.hits.size { leg.spacing.share_a_text(at, at) }
 
     return
   }
@@ -266,19 +238,6 @@ proof fn tokens_lead(leg: Leg, marks: [Size], count: Int, b: Size) {
     }
   } by {
     next_token(leg.spacing, last - (count - 1), last, next)
-  }
-
-  prove every last in count..leg.hits.size {
-    if marks.has(leg.hits[last - count].end)
-        and leg.runs(last - count, last)
-        and leg.hits[last].end == b {
-      leg.leads(marks, count, b)
-    }
-  } by {
-    tokens_between(leg.spacing, last - count, last - 1, last)
-    next_token(leg.spacing, last - count, last - 1, last)
-    prove leg.runs_to(marks, count - 1, leg.hits[last - 1].end)
-    prove leg.hops(leg.hits[last - 1].end, b)
   }
 }
 
@@ -358,7 +317,6 @@ proof fn hand_over(
   decreases (done, count)
   claim mirror.matches(whole.mirrored())
 
-  size = chain.steps.size
   if count > 0 {
     prove every earlier: Range?, last: Range {
       if chain.spells(done, count - 1, earlier)
@@ -368,13 +326,9 @@ proof fn hand_over(
       }
     } by {
       longer = Range { start: last.start, end: whole.end }.mirrored()
-      prove mirror.is_hit(mirror.steps[size - 1 - done], last.mirrored())
-      prove mirror.extends(tail, last.mirrored(), longer)
-      prove mirror.spells(size - 1 - done, handed + 1, longer)
       hand_over(chain, mirror, whole, done, count - 1, earlier, handed + 1, longer)
     }
   } else {
-    prove mirror.spells(size - done, 0, tail)
     if done > 0 {
       prove every repeats in chain.steps[done - 1].min..=chain.steps[done - 1].max {
         if chain.spells(done - 1, repeats, head) { mirror.matches(whole.mirrored()) }

@@ -78,7 +78,6 @@ proof fn slots_spell_items(contents: Contents, layer: Tokenization, slots: [Slot
   } by {
     only_tokens_spell(layer.tokens, slots, 0, run.start, run.end)
     run_is_in_one_text(layer, contents.entries, contents.tables, run, passage)
-    prove is_among_tokens(contents.entries, layer.tokens, passage)
     run_is_dealt(contents, layer, slots, items, items.size, 0, run.start, run.end, passage)
   }
 }
@@ -107,26 +106,11 @@ proof fn run_is_dealt(
 
   tokens = layer.tokens
   if count > 0 {
-    prove start < end and done < slots.size and fits(tokens, slots[done], end - 1)
-    some(some(last)) = tokens.get(end - 1) else return
-    prove contents.can_take(tokens, items[done], last)
     if start == end - 1 {
       run_is_dealt(contents, layer, slots, items, done, count - 1, start, end - 1, none)
-      prove is_joined(none, last, passage)
     } else if tokens[start] is some(first) and tokens[end - 2] is some(previous) {
       earlier = Range { start: first.start, end: previous.end }
       run_is_dealt(contents, layer, slots, items, done, count - 1, start, end - 1, earlier)
-      next_token_comes_next(
-        layer,
-        contents.entries,
-        contents.tables,
-        end - 2,
-        previous,
-        end - 1,
-        last,
-      )
-      prove is_joined(earlier, last, passage)
-        and comes_next(contents.entries, tokens, earlier, last)
     }
   } else if done > 0 {
     spells_one_more(tokens, slots, done, start, end)
@@ -154,7 +138,6 @@ proof fn nothing_is_an_empty_run(
   claim spells_some(layer.tokens, slots, done, 0, place, place)
 
   if done > 0 {
-    prove items[done - 1].min == 0 and contents.can_deal(layer.tokens, items, done - 1, 0, none)
     nothing_is_an_empty_run(contents, layer, slots, items, done - 1, place)
     spells_one_more(layer.tokens, slots, done, place, place)
   }
@@ -193,7 +176,6 @@ proof fn dealt_is_a_run(
         is_run(tokens, slots, done, count, passage)
       }
     } by {
-      prove fits(tokens, slots[done], place)
       if earlier is some(before) {
         dealt_is_a_run(contents, layer, slots, items, done, count - 1, before)
         prove every run: Range {
@@ -212,14 +194,12 @@ proof fn dealt_is_a_run(
               place,
               last,
             )
-            prove place == run.end
             longer = Range { start: run.start, end: place + 1 }
             prove spells_some(tokens, slots, done, count, longer.start, longer.end)
               and is_passage_of(tokens, longer, passage)
           }
         }
       } else {
-        prove count == 1
         nothing_is_an_empty_run(contents, layer, slots, items, done, place)
         single = Range { start: place, end: place + 1 }
         prove spells_some(tokens, slots, done, count, single.start, single.end)
@@ -296,7 +276,6 @@ proof fn steps_spell_items(
           and chain.is_hit(chain.steps[done], last) == contents.can_take(tokens, items[done], last)
       }
     } by {
-      prove sieve.admits(last)
       steps_spell_items(contents, tokens, chain, items, sieve, done, count - 1, earlier)
     }
   } else if count == 0 and done > 0 {

@@ -101,8 +101,5 @@ pub proof fn next_token_comes_next(
   require tokenization.tokens.get(i) == some(some(a)), tokenization.tokens.get(j) == some(some(b))
   claim comes_next(entries, tokenization.tokens, a, b) == (j == i + 1)
 
-  tokens = tokenization.tokens
   texts_are_apart(entries)
-  prove is_in_its_text(tokens, entries, i) and is_in_its_text(tokens, entries, j)
-  if j > i + 1 and tokens[j - 1] is none { prove opens_its_text(tokens, entries, j) }
 }

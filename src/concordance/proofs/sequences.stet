@@ -50,12 +50,6 @@ pub proof fn spells_one_more(tokens: [Range?], slots: [Slot], done: Int, start: 
     }
 
   spells_from_the_end(tokens, slots, 0, done - 1, start, end)
-  prove every middle: Int {
-    if spells(tokens, slots, 0, done - 1, start, middle)
-        and fills(tokens, slots[done - 1], middle, end) {
-      spells_some(tokens, slots, done - 1, end - middle, start, end)
-    }
-  }
 }
 
 // So can any number of them.
