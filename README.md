@@ -100,7 +100,7 @@ test "the example in README.md" {
 
 `index_file` turns an index into bytes and back, and `Tables.new` takes tables as Maps, with a Set of the code points that continue a character whatever their class. Reading a file checks every token, span and inverted list against the texts, on all cores.
 
-The index has an inverted list for each word and label. A sequence of tokens is looked for near its rarest word, and any other is followed from its rarer end, at no extra cost if a passage can be divided in many ways. Relations use binary search, and free text is scanned in a normalized copy, which is made again when a file is read. Everything is held in memory, including the hits of each part of a query.
+The index has an inverted list for each word and label. A sequence of tokens is looked for near its rarest word, and any other is followed from its rarer end, without trying each way to divide a passage. Relations use binary search, and free text is scanned in a normalized copy, which is made again when a file is read. Everything is held in memory, including the hits of each part of a query.
 
 A gap may be as wide as you like if a span has to hold it, as in `fine[<name> _{0,99999} <name>] within <sentence>` or `<sentence> containing fine["a" _{0,99999} "b"]`, and that goes for a gap inside one of its steps. Otherwise a wide gap between common words can have millions of hits, which are all listed even if the rest of the query needs few of them. The sequence after `by` isn't held by a span that holds the passage beside it.
 
