@@ -1,7 +1,7 @@
 # Notes
 
 ## Open questions about the spec
-None.
+- Should context in tokens ever stop inside a character? It's meant to run "just far enough" to take in its tokens, but a token may part a mark or a vowel sign from its letter, and stopping there would break rule 8. For now rule 8 wins: just there, the context runs on to take in the rest of that character.
 
 ## Rules that must always hold
 1. A hit's offsets cut exactly the matching passage out of my original text, even where normalization changed its length.
@@ -14,6 +14,8 @@ None.
 8. Context is cut at its outer ends only between whole characters.
 9. Tables are either followed as written or refused with a reason, and checking them never uses up the memory.
 10. Whether one passage comes next after another depends only on where they and the tokens are in the original. It never skips a token or part of one, and never joins two documents.
+11. The hits, their offsets and their order are the same however the context is counted.
+12. With context in tokens, a line shows the whole of each of the nearest N tokens on each side, or of all that there are.
 
 ## Other rules
 - An empty token or span is refused. It has no passage to show, and at a boundary it would lie within both neighbors.
@@ -27,10 +29,11 @@ None.
 - A range is refused for a decomposition even if that has a tag. Hangul's two lines may leave their class empty, but are refused if it isn't a number.
 - Each document needs a name of its own. The names of documents and layers are compared byte for byte, and a tokenization may share its name with a span layer.
 - A query that names a layer which no document has is refused, even in an optional step. A document that lacks a layer just has nothing in it.
+- `--context-in` accepts a tokenization that some document names, even with no tokens in it.
 - A span with no label has the label `""`. An unknown field in a document is refused.
 - A sequence needs one step that isn't optional, a word can't be empty, and a query can nest about 200 deep.
 - A name that's followed by `[` is always a tokenization's, in a step too, even if it's quoted or starts with `_`. But a step that starts with `_?` or `_{` is any token.
-- Queries, tables and documents have to be UTF-8, and a string with half a surrogate pair is refused.
+- Queries, tables, documents and the name after `--context-in` have to be UTF-8, and a string with half a surrogate pair is refused.
 - An index file whose parts disagree is refused, even if its checksum is right and the query wouldn't read those parts. Those checks are worth their cost, and a file needn't stand up to forgery any further than README.md says.
 - An index file from an earlier version is still read, though that version can't read today's. It answers as it did until it's built again, so one that was saved without categories still parts a vowel sign from its letter, and its decompositions may be over the limit.
 - Finding no hits isn't an error, and a search isn't refused for having many.
