@@ -269,7 +269,35 @@ fn check_line(rules: Reference, built: Index, corpus: [Document], hit: Hit, cont
   cuts = rules.cuts(document.text)
   first = cuts.filter(cut => cut < hit.start).last_items(context).first() else hit.start
   last = cuts.filter(cut => cut > hit.end).first_items(context).last() else hit.end
-  expect built.line(hit, context) == Line {
+  expect built.line(hit, context) == line_between(document, hit, first, last)
+}
+
+// Expects the line to reach just past the nearest `count` tokens on each side, to the next cut.
+fn check_line_in_tokens(
+  rules: Reference,
+  built: Index,
+  document: Document,
+  hit: Hit,
+  name: Text,
+  count: Size,
+) {
+  cuts = rules.cuts(document.text)
+  tokens = (document.tokens.get(name) else []).sorted()
+  var first = hit.start, last = hit.end
+  for (start, _) in tokens.filter(token => token.0 < hit.start).last_items(count) {
+    while first > start or not cuts.has(first) { first -= 1 }
+  }
+
+  for (_, end) in tokens.filter(token => token.1 > hit.end).first_items(count) {
+    while last < end or not cuts.has(last) { last += 1 }
+  }
+
+  context = built.context_in(name)
+  expect context.line(hit, count) == line_between(document, hit, first, last)
+}
+
+fn line_between(document: Document, hit: Hit, first: Int, last: Int) -> Line {
+  Line {
     document: document.name,
     start: hit.start,
     end: hit.end,
@@ -297,7 +325,14 @@ fn compare_with_scan(seed: u64, has_made_up_tables: Bool) -> Int {
     }
 
     expect built.search(query) == expected
-    if rng.choice(expected) is some(hit) { check_line(rules, built, corpus, hit, rng.below(5)) }
+    if rng.choice(expected) is some(hit) {
+      count = rng.below(5)
+      check_line(rules, built, corpus, hit, count)
+      for name in layer_names {
+        check_line_in_tokens(rules, built, corpus[hit.document], hit, name, count)
+      }
+    }
+
     if not expected.is_empty() { answered += 1 }
   }
 

@@ -111,6 +111,45 @@ test "context counts whole characters, and stops at the document's ends" {
   expect index.line(Hit { document: 2, start: 8, end: 10 }, 99).before == "cafe\u{301}s "
 }
 
+fn token_context(index: Index, query: Str, name: Text, count: Size) -> List<(Text, Text)> {
+  context = index.context_in(name)
+  index.search(queries.parse(query)).map(hit => {
+    line = context.line(hit, count)
+    ("{line.before}", "{line.after}")
+  })
+}
+
+test "context in tokens counts the rest of a token as one" {
+  expect token_context(corpus(), `"ork"`, "spaces", 0) == [("", "")]
+  expect token_context(corpus(), `"ork"`, "spaces", 1) == [("Y", "-based")]
+  expect token_context(corpus(), `"ork"`, "fine", 2) == [("New Y", "-based")]
+}
+
+test "context in tokens takes what its own document has" {
+  count = each(9, Size.largest())
+  expect token_context(corpus(), `"caf\u00e9s"`, "spaces", count)
+    == [("New York-based ", " don't close"), ("", " close")]
+  expect token_context(corpus(), `"close"`, "fine", count)
+    == [("New York-based caf\u{e9}s don't ", ""), ("", "")]
+}
+
+test "context in tokens runs on to the edge of a character that its outermost token splits" {
+  // The tokens are the first letter's last mark, the "x", and the last letter without its marks.
+  tokens = Map<Text, List<(Int, Int)>>.of_pairs([("parts", [(5, 7), (8, 9), (10, 11)])])
+  letter = "e\u{302}\u{301}"
+  index = index_of([Document { name: "d", text: "a {letter} x {letter} b", tokens }])
+  expect token_context(index, `"x"`, "parts", 1) == [("{letter} ", " {letter}")]
+
+  // A side with no token stays empty, even where the hit itself splits a character.
+  expect token_context(index, `parts["\u0301"|"e"]`, "parts", 1) == [("", " x"), ("x ", "")]
+}
+
+test "context needs a tokenization that some document has, even if it's empty" {
+  expect token_context(corpus(), `"zebra"`, "name", 5) fails UnknownLayer.tokenization("name")
+  bare = Document { name: "bare", text: "a b c", tokens: Map.of_pairs([("words", [])]) }
+  expect token_context(index_of([bare]), `"b"`, "words", 5) == [("", "")]
+}
+
 test "a refused document changes nothing" {
   var index = corpus()
   expect index.add(sign()) fails RepeatedName { name: "sign" }

@@ -82,6 +82,13 @@ const first_layout: [u8] = embed "golden/first_layout.index"
 
 test "a file from the first version is still read" { expect decode(first_layout) == sample_index() }
 
+test "a file from the first version has context in tokens" {
+  built = decode(first_layout)
+  words = built.context_in("words")
+  line = words.line(built.search(:text("a"))[0], 2)
+  expect (line.before, line.after) == ("un c", "f\u{e9}")
+}
+
 // That layout had no categories. The text is Hindi "ki", a space and U+E000. The tables had the
 // line `093F;;Mc;0;;`, and six more that double U+E000 until it's 64 of U+E006.
 const second_layout: [u8] = embed "golden/second_layout.index"

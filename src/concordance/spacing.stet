@@ -146,6 +146,20 @@ fn Spacing.before(self, start: Size) -> Range? {
   Range { start: max(min(token.end, start) - 1, text.start), end: start }
 }
 
+// Of the text's tokens that start before `start`, returns the farthest of the nearest `count`.
+pub fn Spacing.farthest_before(self, start: Size, text: Range, count: Size) -> Range? {
+  first = @tokens.partition_point(token => token.start < text.start)
+  past = @tokens.partition_point(token => token.start < start)
+  @tokens[first..past].last_items(count).first()
+}
+
+// Of the text's tokens that end after `end`, returns the farthest of the nearest `count`.
+pub fn Spacing.farthest_after(self, end: Size, text: Range, count: Size) -> Range? {
+  first = @tokens.partition_point(token => token.end <= end)
+  past = @tokens.partition_point(token => token.end <= text.end)
+  @tokens[first..past].first_items(count).last()
+}
+
 // Accepts what's in a text that has a token.
 pub fn Spacing.among_tokens(self) -> Filter {
   claim every a: Range { result.admits(a) == @has_tokens_around(a) }

@@ -473,6 +473,21 @@ pub fn Tables.last_characters(self, text: Str, count: Size) -> Str {
   text[rest.size..]
 }
 
+// Moves an offset that's inside a character back to that character's start.
+pub fn Tables.cut_at_or_before(self, text: Str, at: Size) -> Size {
+  if @can_cut(text, at) { at } else { at - @last_characters(text[..at], 1).size }
+}
+
+// Moves an offset that's inside a character on to that character's end.
+pub fn Tables.cut_at_or_after(self, text: Str, at: Size) -> Size {
+  if @can_cut(text, at) { at } else { at + @first_characters(text[at..], 1).size }
+}
+
+fn Tables.can_cut(self, text: Str, at: Size) -> Bool {
+  next = text[at..].chars.first() else return true
+  at == 0 or @starts_character(next)
+}
+
 // From `start` to `end`, each code point is a whole character that normalization leaves alone.
 pub spec fn Tables.is_simple(self, text: [u8], start: Int, end: Int) -> Bool {
   0 <= start <= end and text.is_boundary(end) and every at in start..=end {
