@@ -59,6 +59,21 @@ $ tmp/main search tmp/sample.index '<name> preceded by fine["The"|"in"] not foll
 news  4..12  The   [New York]-bas
 ```
 
+## Context
+`--context N` shows N characters on each side of a hit, and N is 30 unless you give it. With `--context-in NAME` it counts the tokens of that tokenization instead, and N is 5 unless you give it. The query needn't use that tokenization, and the hits are the same either way.
+
+```console
+$ tmp/main search tmp/sample.index 'fine["café"]' --context-in spaces --context 2
+news    19..24  New York-based   [café] doesn't close.
+letter  12..18            at a   [café] in Huế.
+$ tmp/main search tmp/sample.index '"ork"' --context-in spaces --context 1
+news  9..12  Y  [ork]-based
+```
+
+A token of the hit's document is *before* the hit if it starts before the hit starts, and *after* it if it ends after the hit ends. So where a hit stops partway through a token, the rest of that token counts as one. Each side runs just far enough to take in its nearest N tokens, or all that it has, with whatever lies between them. It's empty if it has none, or if N is 0. If the outermost token stops partway through a character, as by parting a mark from its letter, the context takes in the rest of that character too.
+
+A name that no document has as a tokenization is refused, even with no hits or with `--format count`.
+
 ## Normalization
 Words, labels and text match if they're the same once characters are decomposed and marks are ordered. Case matters, and nothing is recomposed. The tables are yours: give Unicode's UnicodeData.txt for NFD, or a few lines in its layout, such as `00E9;;;0;;0065 0301` and `0301;;;230;;`. Only the code point, the category, the combining class and the decomposition count, and a decomposition with a tag, such as `<compat>`, is ignored.
 
@@ -76,7 +91,7 @@ A *mark* is a code point whose combining class in your tables isn't 0, and only 
 - has the category `Mn`, `Mc` or `Me`, as the vowel sign in `093F;;Mc;0;;` does, or
 - is a Korean vowel (U+1161 to U+1175) or final consonant (U+11A8 to U+11C2), and the tables have the `<Hangul Syllable, First>` line.
 
-Context is counted in characters. **A text match that starts or ends partway through a character isn't a hit,** so `"cafe"` finds neither spelling of "café", `"क"` isn't found in "किताब", and `"하"` is found in neither spelling of "한국".
+These are the characters that `--context` counts. **A text match that starts or ends partway through a character isn't a hit,** so `"cafe"` finds neither spelling of "café", `"क"` isn't found in "किताब", and `"하"` is found in neither spelling of "한국".
 
 ## The library
 Copy src/concordance into your project. It uses no files or other ports.
@@ -95,8 +110,13 @@ test "the example in README.md" {
   hits = corpus.search(queries.parse(`words["cafe\u0301"]`))
   line = corpus.line(hits[0], 20)
   expect (line.start, line.end, line.before, line.passage) == (3, 8, "un ", "caf\u{e9}")
+
+  words = corpus.context_in("words")
+  expect words.line(hits[0], 5).before == "un "
 }
 ```
+
+`context_in` goes through a tokenization once, so keep its result for all your hits. Its `line` then finds one hit's tokens by binary search.
 
 `index_file` turns an index into bytes and back, and `Tables.new` takes tables as Maps, with a Set of the code points that continue a character whatever their class. Reading a file checks every token, span and inverted list against the texts, on all cores.
 

@@ -5,7 +5,7 @@ import json
 import system
 import unicode
 import ./concordance/documents { Document }
-import ./concordance/index { Index, Line }
+import ./concordance/index { Hit, Index, Line }
 import ./concordance/index_file
 import ./concordance/queries
 import ./concordance/unicode_data
@@ -25,11 +25,15 @@ data IndexOptions {
 }
 
 data SearchOptions {
-  context: Size = 30,       // how many characters to show on each side
+  context: Size?,           // how much to show on each side: 30 characters or 5 tokens by default
+  context_in: Text?,        // count the context in this tokenization's tokens, not in characters
   format: Format = :table,  // what to print
 }
 
-SearchOptions is cli.Cli { format as "--format" }
+SearchOptions is cli.Cli { context_in as "--context-in NAME", format as "--format" }
+
+const default_characters = 30
+const default_tokens = 5
 
 type Format = table | json | count
 
@@ -82,9 +86,23 @@ fn search(file: cli.File, argument: Str, options: SearchOptions) {
   }
 
   hits = corpus.search(query) catch e { fail Refusal { message: "query: {e}" } }
-  io.with_stdout(print => match options.format {
-    :table => print(format_table(hits.map(hit => corpus.line(hit, options.context))))
-    :json => for hit in hits { print("{json.encode(corpus.line(hit, options.context))}\n") }
+  if options.context_in is some(given) {
+    name = as_text(system.raw_name_bytes(given), "--context-in")
+    tokens = corpus.context_in(name) catch e { fail Refusal { message: "--context-in: {e}" } }
+    print_hits(hits, options.format, hit => tokens.line(hit, options.context else default_tokens))
+  } else {
+    print_hits(
+      hits,
+      options.format,
+      hit => corpus.line(hit, options.context else default_characters),
+    )
+  }
+}
+
+fn print_hits(hits: [Hit], format: Format, line_for: fn(Hit) -> Line) {
+  io.with_stdout(print => match format {
+    :table => print(format_table(hits.map(hit => line_for(hit))))
+    :json => for hit in hits { print("{json.encode(line_for(hit))}\n") }
     :count => print("{hits.size}\n")
   })
 }

@@ -21,6 +21,16 @@ fn with_index(scene: fn()) {
   })
 }
 
+// Starts with these documents indexed in `saved` instead.
+fn with_corpus(documents: [Text], tables: Str, scene: fn()) {
+  with_index(() => {
+    write_file("other", documents.join("\n"))
+    write_file("tables", tables)
+    expect run_command(index_other) == CommandResult {}
+    scene()
+  })
+}
+
 fn refused(message: Str) -> CommandResult {
   CommandResult { exit_code: 1, stderr: "concord: {message}\n" }
 }
@@ -43,6 +53,16 @@ test "the examples of phrases in README.md" with scenarios {
     query = `<name> preceded by fine["The"|"in"] not followed by fine["."]`
     expect run_command("search saved '{query}' --context 4").stdout
       == "news  4..12  The   [New York]-bas\n"
+  })
+}
+
+test "the examples of context in README.md" with scenarios {
+  with_index(() => {
+    expect run_command(`search saved 'fine["caf\u00e9"]' --context-in spaces --context 2`).stdout
+      == "news    19..24  New York-based   [caf\u{e9}] doesn't close.\n"
+        + "letter  12..18            at a   [cafe\u{301}] in Hue\u{302}\u{301}.\n"
+    expect run_command(`search saved '"ork"' --context-in spaces --context 1`).stdout
+      == "news  9..12  Y  [ork]-based\n"
   })
 }
 
@@ -210,18 +230,18 @@ const syllable_tables = """
   """
 
 // Each line has a document, a start and an end, and the text before, in and after the hit.
-fn expect_syllables(query: Str, context: Size, lines: [(Str, Size, Size, Str, Str, Str)]) {
+fn expect_lines(arguments: Str, lines: [(Str, Size, Size, Str, Str, Str)]) {
   stdout = lines
     .map(((document, start, end, before, passage, after)) => {
       "{json.encode(Line { document, start, end, before, passage, after })}\n"
     })
     .join("")
-  with_index(() => {
-    write_file("other", syllable_corpus.join("\n"))
-    write_file("tables", syllable_tables)
-    expect run_command(index_other) == CommandResult {}
-    expect run_command("search saved '{query}' --context {context} --format json")
-      == CommandResult { stdout }
+  expect run_command("search saved {arguments} --format json") == CommandResult { stdout }
+}
+
+fn expect_syllables(query: Str, context: Size, lines: [(Str, Size, Size, Str, Str, Str)]) {
+  with_corpus(syllable_corpus, syllable_tables, () => {
+    expect_lines("'{query}' --context {context}", lines)
   })
 }
 
@@ -245,4 +265,106 @@ test "a whole syllable is found in each spelling, with whole syllables around it
 
 test "a token may still part a vowel sign from its letter" with scenarios {
   expect_syllables(`signs["\u0915"]`, 0, [("hi", 0, 3, "", "\u{915}", "")])
+}
+
+test "context in tokens doesn't part a vowel sign from its letter" with scenarios {
+  with_corpus(syllable_corpus, syllable_tables, () => {
+    expect_lines(`'"\u0915\u093f" or "\u092c"' --context-in signs --context 1`, [
+      ("hi", 0, 6, "", "\u{915}\u{93f}", "\u{924}\u{93e}"),
+      ("hi", 12, 15, "\u{924}\u{93e}", "\u{92c}", ""),
+    ])
+  })
+}
+
+const token_corpus: List<Text> = [
+  `{"name":"news",`
+    + `"text":"So far, the old New York-based caf\u00e9 sells tea, cake and good bread daily.",`
+    + `"tokens":{"spaces":[[0,2],[3,7],[8,11],[12,15],[16,19],[20,30],[31,36],[37,42],[43,47],`
+    + `[48,52],[53,56],[57,61],[62,67],[68,74]],`
+    + `"words":[[0,2],[3,6],[8,11],[12,15],[16,19],[20,24],[25,30],[31,36],[37,42],[43,46],`
+    + `[48,52],[53,56],[57,61],[62,67],[68,73]]},"spans":{"name":[{"start":16,"end":24}]}}`,
+  `{"name":"letter","text":"(A cafe\u0301 near Zo\u00eb!)",`
+    + `"tokens":{"spaces":[[0,2],[3,9],[10,14],[15,21]],"words":[[1,2],[3,9],[10,14],[15,19]]},`
+    + `"spans":{"name":[{"start":15,"end":19}]}}`,
+  `{"name":"bare","text":"We left Rome early","spans":{"name":[{"start":8,"end":12}]}}`,
+]
+
+const token_tables = "00E9;;;0;;0065 0301\n00EB;;;0;;0065 0308\n0301;;;230;;\n0308;;;230;;\n"
+
+test "context in tokens has five on each side by default" with scenarios {
+  with_corpus(token_corpus, token_tables, () => {
+    expect_lines(`'words["caf\u00e9"]' --context-in words`, [
+      ("news", 31, 36, "the old New York-based ", "caf\u{e9}", " sells tea, cake and good"),
+      ("letter", 3, 9, "A ", "cafe\u{301}", " near Zo\u{eb}"),
+    ])
+  })
+}
+
+test "context may count a tokenization that the query doesn't use" with scenarios {
+  with_corpus(token_corpus, token_tables, () => {
+    expect_lines(`'words["caf\u00e9"]' --context-in spaces --context 2`, [
+      ("news", 31, 36, "New York-based ", "caf\u{e9}", " sells tea,"),
+      ("letter", 3, 9, "(A ", "cafe\u{301}", " near Zo\u{eb}!)"),
+    ])
+  })
+}
+
+test "the rest of a token counts as one, and a document with no tokens has no context"
+    with scenarios {
+  with_corpus(token_corpus, token_tables, () => {
+    expect_lines(`'<name>' --context-in spaces --context 1`, [
+      ("news", 16, 24, "old ", "New York", "-based"),
+      ("letter", 15, 19, "near ", "Zo\u{eb}", "!)"),
+      ("bare", 8, 12, "", "Rome", ""),
+    ])
+    expect_lines(`'"ork"' --context-in spaces --context 2`, [
+      ("news", 21, 24, "New Y", "ork", "-based caf\u{e9}"),
+    ])
+  })
+}
+
+test "a context of no tokens is empty, even inside a token" with scenarios {
+  with_corpus(token_corpus, token_tables, () => {
+    expect_lines(`'"ork"' --context-in spaces --context 0`, [("news", 21, 24, "", "ork", "")])
+  })
+}
+
+test "context in tokens is lined up in the same table" with scenarios {
+  with_corpus(token_corpus, token_tables, () => {
+    expect run_command(`search saved 'words["caf\u00e9"]' --context 1 --context-in spaces`)
+      == CommandResult {
+        stdout: "news    31..36  York-based   [caf\u{e9}] sells\n"
+          + "letter    3..9          (A   [cafe\u{301}] near\n",
+      }
+  })
+}
+
+test "an unknown tokenization for context is refused, even with nothing to show" with scenarios {
+  with_corpus(token_corpus, token_tables, () => {
+    format = each("count", "table", "json")
+    expect run_command("search saved '\"absent\"' --context-in fine --format {format}")
+      == refused(`--context-in: no document has a tokenization named "fine"`)
+  })
+}
+
+test "context in tokens doesn't change the count" with scenarios {
+  with_corpus(token_corpus, token_tables, () => {
+    expect run_command("search saved '<name>' --context-in words --format count")
+      == CommandResult { stdout: "3\n" }
+  })
+}
+
+test "context in characters has thirty on each side by default" with scenarios {
+  with_corpus(token_corpus, token_tables, () => {
+    expect_lines(`'"caf\u00e9 sells"'`, [
+      (
+        "news",
+        31,
+        42,
+        "o far, the old New York-based ",
+        "caf\u{e9} sells",
+        " tea, cake and good bread dail",
+      ),
+    ])
+  })
 }

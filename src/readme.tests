@@ -11,4 +11,7 @@ test "the example in README.md" {
   hits = corpus.search(queries.parse(`words["cafe\u0301"]`))
   line = corpus.line(hits[0], 20)
   expect (line.start, line.end, line.before, line.passage) == (3, 8, "un ", "caf\u{e9}")
+
+  words = corpus.context_in("words")
+  expect words.line(hits[0], 5).before == "un "
 }

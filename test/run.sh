@@ -28,11 +28,13 @@ refuses() {
 }
 
 refuses "query: this isn't UTF-8 text" search saved "$(printf 'words["caf\351"]')"
+refuses "--context-in: this isn't UTF-8 text" search saved 'words[_]' --context-in "$(printf 'caf\351')"
 printf '# caf\351\n' > latin1
 refuses "latin1: this isn't UTF-8 text" index corpus --tables latin1 --out saved
 
 # Stet spells the bad bytes of an argument with code points like U+10FEC3, which a text may have too.
 private=$(printf '\364\217\273\203')
-printf '{"name":"private","text":"%s"}\n' "$private" > corpus
+printf '{"name":"private","text":"%s","tokens":{"%s":[]}}\n' "$private" "$private" > corpus
 "$PROGRAM" index corpus --tables tables --out saved
 test "$("$PROGRAM" search saved "\"$private\"" --format count)" = 1
+test "$("$PROGRAM" search saved "\"$private\"" --context-in "$private" --format count)" = 1
