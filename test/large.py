@@ -75,6 +75,19 @@ def check(corpus, query, length, is_hit):
     assert expected and found == expected, f"wrong hits for {query}"
 
 
+def check_word_context(corpus, word):
+    """Expects each hit for the word to have the five words on each side, or all that there are."""
+    expected = [
+        (name, " ".join([*words[max(at - 5, 0) : at], ""]), " ".join(["", *words[at + 1 : at + 6]]))
+        for name, words in corpus.items()
+        for at in range(len(words))
+        if words[at] == word
+    ]
+    output = run("search", "saved", f'words["{word}"]', "--context-in", "words", "--format", "json")
+    found = [(hit["document"], hit["before"], hit["after"]) for hit in map(json.loads, output.splitlines())]
+    assert expected and found == expected, f"wrong context for {word}"
+
+
 def test_every_decomposition():
     words = ["x" + c + "".join(rng.choices(marks, k=rng.randrange(4))) for c in composed + marks]
     corpus = {"unicode": words}
@@ -145,6 +158,8 @@ def test_large_corpus():
         1,
         lambda at, forms: forms == ["THE"] and at % 2 == 0 and at % 10 > 0,
     )
+
+    check_word_context(corpus, "THE")
 
     count = run("search", "saved", "words[_] within pairs[_] within <sentence>", "--format", "count")
     assert int(count) == WORD_COUNT
