@@ -136,7 +136,8 @@ These hold for any tables, and for an index that was read from a file as well as
 - **Normalization** replaces each code point with its full decomposition, as `Tables.new` was given it, and then moves each mark back past those of a higher class. Decomposing a code point, or swapping neighboring marks of different classes, doesn't change the outcome. Ordering loses nothing, moves no letter, and keeps the order of the marks in one class.
 - **No full decomposition is over 32 code points** in tables that `Tables.new` accepts. An index that was saved before that limit may have longer ones.
 - **A text hit never starts or ends inside a character.** A code point continues a character just when its first part is a mark, or is in the Set that `Tables.new` was given. Filling that Set from the categories and the Hangul line is only tested.
-- **A line** has its own document's name, and the text between the hit's offsets. Its context is the text right beside that, in whole characters, and is as long as was asked unless the document ends first.
+- **A line** has its own document's name, and the text between the hit's offsets. Its context is the text right beside that, and its outer ends are between whole characters. Counted in characters, it's as long as was asked unless the document ends first.
+- **With context in tokens,** a line has the whole of each of the nearest N tokens on each side, or of all that its document has there. A side goes no further than those tokens and whole characters need, so it's empty if it has none. A tokenization's name is refused just when no document has it.
 - **A document is accepted** just when its name is new, its tokens and spans each cut a passage from its text, and no two tokens of one tokenization overlap. The index then gains its text untouched, its tokens and its spans, and all the earlier ones stay. A document that's refused changes nothing.
 - **What's read from a file is accepted** just when its parts agree: the names differ, the texts lie end to end, each token and span is in one text, and the tokens are in order, in one run for each text, and listed under just their own words. A file that was altered in a way that keeps all that true, and whose checksum was made to fit, is read as the index that it now describes. Its labels are taken on trust, so a search of such a file can miss hits.
 
@@ -149,7 +150,7 @@ The proofs start from a parsed query, document or table, and end at a `Line`. Th
 - That `Tables.new` refuses circular decompositions, that it accepts those within the limit, and that refusing one over the limit takes little memory.
 - That a wide gap takes little memory, inside a span or beside a rare word at one end of the sequence, and that a passage with billions of divisions is found at once.
 - That an index reads back as it was saved, that files in the earlier layouts are still read and answer as they did, and that the checksum catches damage.
-- The command: what it prints, its exit codes, and that a crash while saving leaves the old index or the new one.
+- The command: what it prints, including the same hits however the context is counted, its exit codes, and that a crash while saving leaves the old index or the new one.
 
 ## What's checked at run time
-Some indexes, slices and sums of offsets keep a guard, so a bug there would stop the program and not give a wrong hit. `Index.line` stops in the same way if it's given offsets that don't cut a passage from one of its documents, which those from its own `search` always do.
+Some indexes, slices and sums of offsets keep a guard, so a bug there would stop the program and not give a wrong hit. `Index.line` and `TokenContext.line` stop in the same way if they're given offsets that are reversed, outside the document or inside a code point, which those from the index's own `search` never are.

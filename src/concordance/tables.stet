@@ -475,15 +475,23 @@ pub fn Tables.last_characters(self, text: Str, count: Size) -> Str {
 
 // Moves an offset that's inside a character back to that character's start.
 pub fn Tables.cut_at_or_before(self, text: Str, at: Size) -> Size {
+  claim result <= at and @is_cut(text, result)
+  claim every other in result + 1..=at { not @is_cut(text, other) }
+
   if @can_cut(text, at) { at } else { at - @last_characters(text[..at], 1).size }
 }
 
 // Moves an offset that's inside a character on to that character's end.
 pub fn Tables.cut_at_or_after(self, text: Str, at: Size) -> Size {
+  claim result >= at and @is_cut(text, result)
+  claim every other in at..result { not @is_cut(text, other) }
+
   if @can_cut(text, at) { at } else { at + @first_characters(text[at..], 1).size }
 }
 
 fn Tables.can_cut(self, text: Str, at: Size) -> Bool {
+  claim result == @is_cut(text, at)
+
   next = text[at..].chars.first() else return true
   at == 0 or @starts_character(next)
 }
