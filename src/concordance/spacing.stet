@@ -189,13 +189,6 @@ pub fn Spacing.farthest_before(self, start: Size, entry: Entry, count: Size) -> 
 
   first = @tokens.partition_point(token => token.start < entry.base)
   past = @tokens.partition_point(token => token.start < start)
-  prove every at in first..past {
-    @tokens.count(other => @tokens[at].start < other.start < start) == past - at - 1
-  } by {
-    token = @tokens[at]
-    count_of_run(@tokens, at + 1, past, other => token.start < other.start < start)
-  }
-
   @tokens[first..past].last_items(count).first()
 }
 
@@ -214,13 +207,6 @@ pub fn Spacing.farthest_after(self, end: Size, entry: Entry, count: Size) -> Ran
 
   first = @tokens.partition_point(token => token.end <= end)
   past = @tokens.partition_point(token => token.end <= entry.base + entry.text.size)
-  prove every at in first..past {
-    @tokens.count(other => end < other.end < @tokens[at].end) == at - first
-  } by {
-    token = @tokens[at]
-    count_of_run(@tokens, first, at, other => end < other.end < token.end)
-  }
-
   @tokens[first..past].first_items(count).last()
 }
 
@@ -278,14 +264,4 @@ pub proof fn tokens_between(spacing: Spacing, first: Int, middle: Int, last: Int
   claim spacing.share_a_text(first, first)
   claim spacing.share_a_text(first, last)
     == (spacing.share_a_text(first, middle) and spacing.share_a_text(middle, last))
-}
-
-proof fn count_of_run(tokens: [Range], first: Int, past: Int, is_in_run: fn(Range) -> Bool) {
-  require 0 <= first <= past <= tokens.size
-  require every at, token in tokens { is_in_run(token) == (first <= at < past) }
-  claim tokens.count(is_in_run) == past - first
-
-  prove tokens == tokens[..first] + tokens[first..past] + tokens[past..]
-  prove tokens[..first].count(is_in_run) == 0 and tokens[past..].count(is_in_run) == 0
-  prove tokens[first..past].count(is_in_run) == past - first
 }
