@@ -130,18 +130,19 @@ Five million words in two tokenizations took 5 s and 0.9 GB to index. A typical 
 These hold for any tables, and for an index that was read from a file as well as one that was just built.
 
 - **A search finds just what a full scan would.** [meaning.stet](src/concordance/meaning.stet) says when a passage matches a query, from the texts and the positions of the tokens and spans. The hits are exactly those passages, in order and each once. A search is refused just when it names a layer that no document has.
-- **Offsets are right.** Every hit cuts whole code points from one document. Cutting a hit for some text, or for one word, out of the original gives something that normalizes as that does.
+- **Offsets are right.** Every hit cuts whole code points from one document. If you searched for some text, or for one word, the passage at those offsets is what you asked for, once both are normalized.
 - **Relations go by position,** and never hold between two documents. That includes what comes next.
-- **What comes next skips no token or part of one.** If a byte of a sequence's hit is in one of its tokenization's tokens, it's in a hit of one of its steps.
+- **What comes next skips no token or part of one.** Whatever lies between the steps of a sequence's hit is outside every token of that tokenization.
 - **Normalization** replaces each code point with its full decomposition, as `Tables.new` was given it, and then moves each mark back past those of a higher class. Decomposing a code point, or swapping neighboring marks of different classes, doesn't change the outcome. Ordering loses nothing, moves no letter, and keeps the order of the marks in one class.
 - **No full decomposition is over 32 code points** in tables that `Tables.new` accepts. An index that was saved before that limit may have longer ones.
-- **A text hit never starts or ends inside a character.** A code point continues a character just when its first part is a mark, or is in the Set that `Tables.new` was given. Filling that Set from the categories and the Hangul line is only tested.
-- **A line** has its own document's name, and the text between the hit's offsets. Its context is the text right beside that, and its outer ends are between whole characters. Counted in characters, it's as long as was asked unless the document ends first.
+- **A text hit never starts or ends inside a character,** though a hit for a token or a span may. A code point continues a character just when its first part is a mark, or is in the Set that `Tables.new` was given. Filling that Set from the categories and the Hangul line is only tested.
+- **A line** has its own document's name, and the text between the hit's offsets. Its context is the text right beside that. Counted in characters, it's as long as was asked unless the document ends first.
+- **Context never stops inside a character.** But a side with no context stops where the hit does, so if a token or a span leaves out its last letter's accent, the line may too.
 - **With context in tokens,** a line has the whole of each of the nearest N tokens on each side, or of all that its document has there. A side goes no further than those tokens and whole characters need, so it's empty if it has none. A tokenization's name is refused just when no document has it.
 - **A document is accepted** just when its name is new, its tokens and spans each cut a passage from its text, and no two tokens of one tokenization overlap. The index then gains its text untouched, its tokens and its spans, and all the earlier ones stay. A document that's refused changes nothing.
-- **What's read from a file is accepted** just when its parts agree: the names differ, the texts lie end to end, each token and span is in one text, and the tokens are in order, in one run for each text, and listed under just their own words. A file that was altered in a way that keeps all that true, and whose checksum was made to fit, is read as the index that it now describes. Its labels are taken on trust, so a search of such a file can miss hits.
+- **An index from a file is accepted,** once it's decoded, just when its parts agree. The documents' names differ, and their texts lie end to end. Each token and span is in one text. The tokens are in order, in one run for each text, and listed under just their own words. That doesn't catch a forgery: a file that was altered to keep all this true, with a checksum to fit, is read as the index that it now describes. Its labels are taken on trust, so a search of it can miss hits.
 
-The proofs start from a parsed query, document or table, and end at a `Line`. They're about the calls that return, and don't limit time or memory.
+The proofs start from a query, document, table or index file that's already been parsed, and end at a `Line`, before it's printed. They're about the calls that return, and don't limit time or memory.
 
 ## What's only tested
 - That the proofs' definitions are the right ones. Searches and lines are compared with a separate full scan, on random corpora and queries, with Unicode's data and with made-up tables. Normalization is compared with Python's NFD for every character that decomposes and every mark.
