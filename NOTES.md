@@ -1,8 +1,5 @@
 # Notes
 
-## Open questions about the spec
-- Should context in tokens ever stop inside a character? It's meant to run "just far enough" to take in its tokens, but a token may part a mark or a vowel sign from its letter, and stopping there would break rule 8. For now rule 8 wins: just there, the context runs on to take in the rest of that character.
-
 ## Rules that must always hold
 1. A hit's offsets cut exactly the matching passage out of my original text, even where normalization changed its length.
 2. Whether one thing contains or overlaps another depends only on where they are in the original, whichever layers they come from.
