@@ -195,6 +195,14 @@ test "the index never overwrites an input" with scenarios {
   })
 }
 
+test "a corpus isn't replaced if the index's name is left out" with scenarios {
+  with_index(() => {
+    expect run_command("index --tables tables --out corpus other")
+      == refused("corpus: this isn't an index file, so it won't be replaced")
+    expect read_file("corpus") == sample_corpus
+  })
+}
+
 test "whatever fails, the saved index is the old one or the new one" with scenarios {
   with_index(() => check_all_or_nothing(index_other, reads: [`search saved '"caf"'`]))
 }
