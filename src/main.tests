@@ -1,5 +1,6 @@
 // These tests run the real main on a simulated machine.
 import crc
+import random { Rng }
 import server/scenarios {
   CommandResult, check_all_or_nothing, check_concurrent, read_file, read_file_bytes, run_command,
   write_file,
@@ -200,6 +201,33 @@ test "a corpus isn't replaced if the index's name is left out" with scenarios {
     expect run_command("index --tables tables --out corpus other")
       == refused("corpus: this isn't an index file, so it won't be replaced")
     expect read_file("corpus") == sample_corpus
+  })
+}
+
+// An index that may be cut short, have a byte changed, and have something else after it.
+fn random_file(edit rng: Rng) -> List<u8> {
+  var file = read_file_bytes("saved") else panic("the index was saved")
+  if rng.chance(0.3) { file[rng.below(40)] ^= 0x80 }
+  file.truncate([0, rng.below(40), file.size][rng.below(3)])
+  file.extend(["", "", "\n", sample_corpus][rng.below(4)])
+  file
+}
+
+test "a file is replaced just when it's empty or a search takes it for an index" (seed: u64)
+    with scenarios {
+  with_index(() => {
+    var rng = random.new(seed)
+    mine = random_file(edit rng)
+    write_file("mine", mine)
+    is_index = run_command("search mine '<name>'") != refused("mine: this isn't an index file")
+    outcome = run_command("index corpus --tables tables --out mine")
+    if is_index or mine.is_empty() {
+      expect outcome == CommandResult {}
+      expect read_file_bytes("mine") == read_file_bytes("saved")
+    } else {
+      expect outcome == refused("mine: this isn't an index file, so it won't be replaced")
+      expect read_file_bytes("mine") == mine
+    }
   })
 }
 

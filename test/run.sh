@@ -32,6 +32,15 @@ refuses "--context-in: this isn't UTF-8 text" search saved 'words[_]' --context-
 printf '# caf\351\n' > latin1
 refuses "latin1: this isn't UTF-8 text" index corpus --tables latin1 --out saved
 
+# What counts is the file that --out leads to.
+ln -s original to_original
+ln -s saved to_saved
+cp original kept
+refuses "to_original: this isn't an index file, so it won't be replaced" \
+  index corpus --tables tables --out to_original
+cmp original kept
+"$PROGRAM" index corpus --tables tables --out to_saved
+
 # Stet spells the bad bytes of an argument with code points like U+10FEC3, which a text may have too.
 private=$(printf '\364\217\273\203')
 printf '{"name":"private","text":"%s","tokens":{"%s":[]}}\n' "$private" "$private" > corpus
