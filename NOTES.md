@@ -13,6 +13,7 @@
 10. Whether one passage comes next after another depends only on where they and the tokens are in the original. It never skips a token or part of one, and never joins two documents.
 11. The hits, their offsets and their order are the same however the context is counted.
 12. With context in tokens, a line shows the whole of each of the nearest N tokens on each side, or of all that there are.
+13. Indexing never replaces a file of mine that holds something other than an index, and a refused run changes no file.
 
 ## Other rules
 - An empty token or span is refused. It has no passage to show, and at a boundary it would lie within both neighbors.
@@ -35,3 +36,4 @@
 - An index file from an earlier version is still read, though that version can't read today's. It answers as it did until it's built again, so one that was saved without categories still parts a vowel sign from its letter, and its decompositions may be over the limit.
 - Finding no hits isn't an error, and a search isn't refused for having many.
 - `index` replaces its output whole, saves nothing if any input is wrong, and won't write over an input.
+- `index` won't replace a file that has something in it but can't be read, and exits with 2. An index that's damaged in its first 18 bytes no longer counts as one, and has to be removed by hand.

@@ -47,6 +47,7 @@ fn build_index(files: Files, options: IndexOptions) {
     }
   }
 
+  check_replaceable(options.out)
   source = as_text(io.read(options.tables.path()), options.tables.text())
   tables = unicode_data.parse(source) catch e {
     fail Refusal { message: "{options.tables.text()}: {e}" }
@@ -54,7 +55,19 @@ fn build_index(files: Files, options: IndexOptions) {
 
   var corpus = Index.new(tables)
   for file in files { add_documents(edit corpus, file) }
-  io.save(options.out.path(), index_file.encode(corpus))
+  encoded = index_file.encode(corpus)
+
+  // Indexing can take long enough for another file to have been put there.
+  check_replaceable(options.out)
+  io.save(options.out.path(), encoded)
+}
+
+fn check_replaceable(out: cli.File) {
+  stat = io.stat(out.path()) else return
+  if stat.kind is not :file or stat.size == 0 { return }
+  head = io.open(out.path()).read_exact(0, index_file.signature_size)
+  if head is some(bytes) and index_file.is_index(bytes) { return }
+  fail Refusal { message: "{out.text()}: this isn't an index file, so it won't be replaced" }
 }
 
 fn add_documents(edit corpus: Index, file: cli.File) {

@@ -6,6 +6,7 @@ import crc
 import ./index { Contents, Index }
 
 const signature = "concordance index\n"
+pub const signature_size = signature.size
 
 pub table Problem | message: Str {
   not_an_index    | "this isn't an index file"
@@ -18,6 +19,10 @@ pub fn encode(index: Index) -> List<u8> {
   body = bytes.encode(index.contents)
   concat([signature, crc.crc32(0, body).be_bytes(), body])
 }
+
+// Whether a file is an index, even a damaged one or another version's. Its first `signature_size`
+// bytes are enough to tell.
+pub fn is_index(file: [u8]) -> Bool { file.starts_with(signature) }
 
 pub fn decode(file: [u8]) -> Index fails Problem {
   rest = file.strip_prefix(signature) else fail :not_an_index
