@@ -138,6 +138,18 @@ test "wrong documents or tables are refused, and the saved index stays" with sce
   })
 }
 
+const no_documents = "this file has no documents"
+const no_tables = "the tables are empty (for no normalization, give just a # comment)"
+
+test "an empty corpus or empty tables don't replace a good index" with scenarios {
+  (file, reason) = each(("corpus", no_documents), ("tables", no_tables))
+  with_index(() => {
+    write_file(file, "")
+    expect run_command(index_sample) == refused("{file}: {reason}")
+    expect run_command(`search saved '"caf\u00e9"' --format count`).stdout == "2\n"
+  })
+}
+
 fn expect_tables_refused(source: Str, message: Str) {
   with_index(() => {
     write_file("tables", source)
