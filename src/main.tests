@@ -150,6 +150,35 @@ test "an empty corpus or empty tables don't replace a good index" with scenarios
   })
 }
 
+test "any input that's only blank is refused, and nothing is saved" (seed: u64) with scenarios {
+  with_index(() => {
+    var rng = random.new(seed), blank = if rng.chance(0.3) { "\u{feff}" } else { "" }
+    for _ in 0..rng.below(5) { blank.add(["\n", "\r\n", "\r", " ", "\t"][rng.below(5)]) }
+    file = ["corpus", "other", "tables"][rng.below(3)]
+    out = ["saved", "new"][rng.below(2)]
+    before = read_file_bytes(out)
+    write_file(file, blank)
+    expect run_command("index corpus other --tables tables --out {out}")
+      == refused("{file}: {if file == "tables" { no_tables } else { no_documents }}")
+    expect read_file_bytes(out) == before
+  })
+}
+
+test "a comment is enough for tables, and a document needs no text" with scenarios {
+  with_corpus([sample_corpus], "# No normalization.\n", () => {
+    expect run_command(`search saved '"caf\u00e9"' --format count`).stdout == "1\n"
+    write_file("other", `{"name":"blank","text":""}`)
+    expect run_command(index_other) == CommandResult {}
+  })
+}
+
+test "a saved index with no tables and no documents still opens" with scenarios {
+  with_index(() => {
+    write_file("saved", index_file.encode(Index.new(unicode_data.parse(""))))
+    expect run_command(`search saved '"a"' --format count`) == CommandResult { stdout: "0\n" }
+  })
+}
+
 fn expect_tables_refused(source: Str, message: Str) {
   with_index(() => {
     write_file("tables", source)
