@@ -37,3 +37,4 @@
 - Finding no hits isn't an error, and a search isn't refused for having many.
 - `index` replaces its output whole, saves nothing if any input is wrong, and won't write over an input.
 - `index` won't replace a file that has something in it but can't be read, and exits with 2. An index that's damaged in its first 18 bytes no longer counts as one, and has to be removed by hand.
+- Only the command refuses empty input. The library accepts empty tables and an index with no documents, and a saved one opens.

@@ -18,7 +18,7 @@ $ tmp/main search tmp/sample.index '"café in"' --context 2 --format json
 
 The two cafés are encoded differently, so one hit is five bytes long and the other six. `--format json` keeps the text exactly, where the table replaces control characters, and `--format count` only counts. The exit code is 1 for input that's wrong, and 2 for a wrong option or a file that can't be read or written.
 
-`--out` replaces an empty file or an index, even a damaged one or another version's. If it leads to any other ordinary file, the run is refused.
+`--out` replaces an empty file or an index, even a damaged one or another version's. If it leads to any other ordinary file, the run is refused. So is a run with a corpus file that has no document, or with tables that are empty or only blank lines. For no normalization, give tables with just a `#` comment.
 
 ## Documents
 A file has one JSON document on each line. **Offsets count UTF-8 bytes** of the decoded `text`, from 0, and exclude the end.
@@ -153,7 +153,7 @@ The proofs start from a query, document, table or index file that's already been
 - That `Tables.new` refuses circular decompositions, that it accepts those within the limit, and that refusing one over the limit takes little memory.
 - That a wide gap takes little memory, inside a span or beside a rare word at one end of the sequence, and that a passage with billions of divisions is found at once.
 - That an index reads back as it was saved, that files in the earlier layouts are still read and answer as they did, and that the checksum catches damage.
-- The command: what it prints, including the same hits however the context is counted, its exit codes, which files it will replace, and that a crash while saving leaves the old index or the new one.
+- The command: what it prints, including the same hits however the context is counted, its exit codes, which files it will replace, that it refuses empty input, and that a crash while saving leaves the old index or the new one.
 
 ## What's checked at run time
 Some indexes, slices and sums of offsets keep a guard, so a bug there would stop the program and not give a wrong hit. `Index.line` and `TokenContext.line` stop in the same way if they're given offsets that are reversed, outside the document or inside a code point, which those from the index's own `search` never are.

@@ -8,6 +8,7 @@ import ./concordance/documents { Document }
 import ./concordance/index { Hit, Index, Line }
 import ./concordance/index_file
 import ./concordance/queries
+import ./concordance/tables { Tables }
 import ./concordance/unicode_data
 
 // Searches words and nested annotations, and shows each hit in context.
@@ -48,12 +49,7 @@ fn build_index(files: Files, options: IndexOptions) {
   }
 
   check_replaceable(options.out)
-  source = as_text(io.read(options.tables.path()), options.tables.text())
-  tables = unicode_data.parse(source) catch e {
-    fail Refusal { message: "{options.tables.text()}: {e}" }
-  }
-
-  var corpus = Index.new(tables)
+  var corpus = Index.new(read_tables(options.tables))
   for file in files { add_documents(edit corpus, file) }
   encoded = index_file.encode(corpus)
 
@@ -70,8 +66,19 @@ fn check_replaceable(out: cli.File) {
   fail Refusal { message: "{out.text()}: this isn't an index file, so it won't be replaced" }
 }
 
+fn read_tables(file: cli.File) -> Tables {
+  source = as_text(io.read(file.path()), file.text())
+  if source.is_blank() {
+    fail Refusal {
+      message: "{file.text()}: the tables are empty (for no normalization, give just a # comment)",
+    }
+  }
+
+  unicode_data.parse(source) catch e { fail Refusal { message: "{file.text()}: {e}" } }
+}
+
 fn add_documents(edit corpus: Index, file: cli.File) {
-  var line_number = 0
+  var line_number = 0, has_documents = false
   io.reader(file.path()).each_line(line => {
     line_number += 1
     if line.trim().is_empty() { return }
@@ -82,7 +89,12 @@ fn add_documents(edit corpus: Index, file: cli.File) {
     }
 
     corpus.add(document) catch e { fail Refusal { message: "{place}: {e}" } }
+    has_documents = true
   })
+
+  if not has_documents {
+    fail Refusal { message: "{file.text()}: this file has no documents" }
+  }
 }
 
 fn as_text(take bytes: List<u8>, place: Str) -> Text {
