@@ -96,7 +96,7 @@ A *mark* is a code point whose combining class in your tables isn't 0, and only 
 These are the characters that `--context` counts. **A text match that starts or ends partway through a character isn't a hit,** so `"cafe"` finds neither spelling of "café", `"क"` isn't found in "किताब", and `"하"` is found in neither spelling of "한국".
 
 ## The library
-Copy src/concordance into your project. It uses no files or other ports.
+Copy src/concordance into your project. It uses no files or other ports, and its tests and proofs need nothing outside that folder.
 
 ```stet
 import ./concordance/documents { Document }
@@ -153,6 +153,7 @@ The proofs start from a query, document, table or index file that's already been
 - That `Tables.new` refuses circular decompositions, that it accepts those within the limit, and that refusing one over the limit takes little memory.
 - That a wide gap takes little memory, inside a span or beside a rare word at one end of the sequence, and that a passage with billions of divisions is found at once.
 - That an index reads back as it was saved, that files in the earlier layouts are still read and answer as they did, and that the checksum catches damage.
+- That a new project passes its check with a copy of the library. slow/copied_library.sh, which has to be run by hand, tries its tests and proofs too.
 - The command: what it prints, including the same hits however the context is counted, its exit codes, which files it will replace, that it refuses empty input, and that a crash while saving leaves the old index or the new one.
 
 ## What's checked at run time

@@ -8,6 +8,7 @@ import server/scenarios {
 import ./concordance/samples
 
 const sample_corpus: Str = embed "../examples/corpus.jsonl"
+const sample_tables: Str = embed "../examples/latin.txt"
 const index_sample = "index corpus --tables tables --out saved"
 const index_other = "index other --tables tables --out saved"
 
@@ -16,7 +17,7 @@ fn with_index(scene: fn()) {
   scenarios.run(main, autostart: false, () => {
     write_file("corpus", sample_corpus)
     write_file("other", `{"name":"other","text":"caf\u00e9\u001b"}`)
-    write_file("tables", samples.table_source)
+    write_file("tables", sample_tables)
     expect run_command(index_sample) == CommandResult {}
     scene()
   })

@@ -3,7 +3,8 @@ import unicode
 import ./tables { Tables }
 import ./unicode_data
 
-pub const table_source: Str = embed "../../examples/latin.txt"
+// People copy this folder alone, so its tests have their own tables.
+const table_source: Str = embed "golden/latin.txt"
 
 pub fn tables() -> Tables {
   unicode_data.parse(table_source) catch e { panic("{e}") }
