@@ -10,7 +10,8 @@ import ./unicode_data
 const word_count = 10_000
 const sentence_size = 10
 
-// One document, in which each letter is a token of `w`, and each ten make a span of `s`.
+// One document, in which each letter is a token of `w`, and each ten make a span of `s` and a token
+// of `sent`.
 fn index_of(text: Str) -> Index {
   tokens: List<(Int, Int)> = List.filled_by(text.size, at => (at, at + 1))
   sentences = List.filled_by(text.size / sentence_size, at => Span {
@@ -22,7 +23,7 @@ fn index_of(text: Str) -> Index {
   built.add(Document {
     name: "novel",
     text,
-    tokens: Map.of_pairs([("w", tokens)]),
+    tokens: Map.of_pairs([("w", tokens), ("sent", sentences.map(span => (span.start, span.end)))]),
     spans: Map.of_pairs([("s", sentences)]),
   }) catch e {
     panic("{e}")
@@ -103,6 +104,46 @@ test "nor does it in a step" (seed: u64) {
   query = sentence_queries[rng.below(sentence_queries.size)].replace("GAPPED", sequence)
   expect search_in_little_memory(built, query.replace("GAPPED", sequence_of(letters, word_count)))
     == built.search(queries.parse(query.replace("GAPPED", sequence_of(letters, sentence_size))))
+}
+
+// Each of these finds the sentences that meet CONDITION.
+const sentence_spellings: List<Text> = [
+  "<s> CONDITION",
+  "sent[_] CONDITION",
+  "sent[(_ CONDITION)]",
+  `sent[("none" or _ CONDITION)]`,
+  "w[(<s> CONDITION)]",
+  "w[_\{10}] within <s> CONDITION",
+]
+
+// So does each of these, if SENTENCES finds them all.
+const sentence_wrappers: List<Text> = [
+  "(SENTENCES) CONDITION",
+  "(SENTENCES or <s>) CONDITION",
+  `(SENTENCES not containing "none") CONDITION`,
+  "sent[(_ within (SENTENCES) CONDITION)]",
+]
+
+fn random_condition(edit rng: Rng) -> Text {
+  relation = ["containing", "strictly containing", "equaling"][rng.below(3)]
+  if rng.chance(0.3) { "not {relation} GAPPED" } else { "{relation} GAPPED" }
+}
+
+test "it doesn't matter how the sentences that hold a gap are asked for" (seed: u64) {
+  var rng = random.new(seed)
+  built = index_of(random_letters(edit rng, "ab...", word_count))
+  letters = random_letters(edit rng, "ab_", rng.between(2, 4))
+  var query = sentence_spellings[rng.below(sentence_spellings.size)]
+  for _ in 0..rng.below(3) {
+    wrapper = sentence_wrappers[rng.below(sentence_wrappers.size)]
+    query = wrapper.replace("SENTENCES", query.replace("CONDITION", ""))
+  }
+
+  condition = random_condition(edit rng)
+  wide = condition.replace("GAPPED", sequence_of(letters, word_count, is_nested: rng.chance(0.5)))
+  narrow = condition.replace("GAPPED", sequence_of(letters, sentence_size))
+  expect search_in_little_memory(built, query.replace("CONDITION", wide))
+    == built.search(queries.parse("<s> {narrow}"))
 }
 
 test "a rare word at either end can be followed across any number of wide gaps" (
