@@ -107,19 +107,16 @@ fn Index.find_filtered(self, subject: Query, conditions: [Condition], take sieve
     }
   }
 
+  is_inner = conditions.map(condition => @looks_inside(subject, condition))
   for at, condition in conditions {
-    invariant every done in conditions[..at] {
-      looks_inside(subject, done) or @contents.can_test(done)
-    }
-
+    invariant every done in 0..at { is_inner[done] or @contents.can_test(conditions[done]) }
     invariant every passage: Range {
       sieve.admits(passage)
-        == ((old sieve).admits(passage) and every done in conditions[..at] {
-          looks_inside(subject, done) or @contents.meets(done, passage)
-        })
+        == ((old sieve).admits(passage)
+          and every done in 0..at { is_inner[done] or @contents.meets(conditions[done], passage) })
     }
 
-    if not looks_inside(subject, condition) { sieve.add(@filter_for(condition)) }
+    if not is_inner[at] { sieve.add(@filter_for(condition)) }
   }
 
   var found = @find(subject, sieve)
@@ -131,36 +128,39 @@ fn Index.find_filtered(self, subject: Query, conditions: [Condition], take sieve
           and every done in conditions[..at] { @contents.meets(done, passage) })
     }
 
-    if looks_inside(subject, condition) { found = @select_by_insides(found, condition) }
+    if is_inner[at] { found = @filter_inside(found, condition).select(found) }
   }
 
   found
 }
 
 // Either side of `equaling` could be the outer one. Spans are the cheapest to find.
-fn looks_inside(subject: Query, condition: Condition) -> Bool {
-  :lies(relation) = condition.link else return false
-  match relation {
-    :containing | :strictly_containing => true
-    :equaling => subject is :spans(_, _)
-    :within | :strictly_within | :overlapping | :starting_in | :ending_in => false
-  }
+fn Index.looks_inside(self, subject: Query, condition: Condition) -> Bool {
+  claim if result { is_inward(condition.link) }
+
+  if condition.link is not :lies(:equaling) { return is_inward(condition.link) }
+  subject is :spans(_, _) or @is_worth_limiting(condition.other, @estimate(subject).cost)
 }
 
-fn Index.select_by_insides(self, candidates: RangeSet, condition: Condition) -> RangeSet
+// Whether a passage can only be linked to what lies within it.
+fn is_inward(link: Link) -> Bool {
+  link is :lies(:containing | :strictly_containing | :equaling)
+}
+
+// Only looks inside the candidates, so the filter may be wrong about any other passage.
+fn Index.filter_inside(self, candidates: RangeSet, condition: Condition) -> Filter
     fails UnknownLayer {
-  proved require condition.link is :lies(:containing | :strictly_containing | :equaling)
+  proved require is_inward(condition.link)
   claim succeeds == @contents.can_test(condition)
   claim if succeeds {
-    every passage: Range {
-      result.ranges.has(passage)
-        == (candidates.ranges.has(passage) and @contents.meets(condition, passage))
+    every passage in candidates.ranges {
+      result.admits(passage) == @contents.meets(condition, passage)
     }
   }
 
   var inside = Sieve.new()
   inside.add(Filter.new(:within, false, copy candidates))
-  @filter_from(condition, @find(condition.other, inside)).select(candidates)
+  @filter_from(condition, @find(condition.other, inside))
 }
 
 fn Index.find_either(self, choices: List<Query>, sieve: Sieve) -> RangeSet fails UnknownLayer {
@@ -253,8 +253,29 @@ fn Index.slot_for(self, item: Item, tokenization: Tokenization) -> Slot fails Un
     none
   }
 
-  filters = item.conditions.map(condition => @filter_for(condition))
-  Slot { numbers, filters, min: item.min, max: item.max }
+  slot = Slot { numbers, min: item.min, max: item.max }
+  filters = item.conditions.map(condition => @token_filter(tokenization.tokens, slot, condition))
+  Slot { ..slot, filters }
+}
+
+// Returns a filter that's right about the tokens which the slot can take.
+fn Index.token_filter(self, tokens: [Range?], slot: Slot, condition: Condition) -> Filter
+    fails UnknownLayer {
+  claim succeeds == @contents.can_test(condition)
+  claim if succeeds {
+    every number: Int {
+      if fits(tokens, slot, number) and tokens[number] is some(token) {
+        result.admits(token) == @contents.meets(condition, token)
+      }
+    }
+  }
+
+  count = slot.numbers?.size else tokens.size
+  if is_inward(condition.link) and @is_worth_limiting(condition.other, F64(count)) {
+    @filter_inside(slot.select(tokens), condition)
+  } else {
+    @filter_for(condition)
+  }
 }
 
 fn Index.numbers_for(self, words: [Word], tokenization: Tokenization) -> TokenNumbers {

@@ -237,7 +237,7 @@ fn random_item(
       []
     },
     min,
-    max: min + rng.below(3),
+    max: min + if rng.chance(0.15) { 20 } else { rng.below(3) },  // A wide gap changes the plan.
   }
 }
 

@@ -1,5 +1,5 @@
 // The library's entry point: add documents to an Index, search it, and show the hits in context.
-part contents, finding, meaning, token_context, proofs/index
+part contents, estimates, finding, meaning, token_context, proofs/index
 
 import bytes { Bytes }
 import json { Json }

@@ -166,6 +166,10 @@ pub fn Tokenization.numbers_of(self, words: [Text]) -> TokenNumbers {
   numbers
 }
 
+pub fn Tokenization.count(self, words: [Text]) -> Int {
+  words.sum(word => @postings.get(word)?.size else 0)
+}
+
 pub type SpanLayer { by_label: Map<Text, List<Range>> }
 
 pub SpanLayer is Bytes
@@ -218,6 +222,8 @@ pub spec fn SpanLayer.gains(
       })
   }
 }
+
+pub fn SpanLayer.count(self) -> Int { @by_label.map((_, spans) => spans.size).sum() }
 
 pub fn SpanLayer.all(self) -> RangeSet {
   claim every span: Range {

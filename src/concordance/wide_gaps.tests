@@ -146,6 +146,12 @@ test "it doesn't matter how the sentences that hold a gap are asked for" (seed: 
     == built.search(queries.parse("<s> {narrow}"))
 }
 
+test "a wide gap isn't listed to limit one that only looks costlier" {
+  built = index_of("a........b".repeat(word_count / sentence_size))
+  query = `w["a" _{0,9999} "b"] equaling (w[_{1,99999}] within <s>)`
+  expect search_in_little_memory(built, query).size == word_count / sentence_size
+}
+
 test "a rare word at either end can be followed across any number of wide gaps" (
   seed: u64,
   is_nested: Bool,
