@@ -42,5 +42,32 @@ def test_gaps_in_sentences():
         check(f"sent[(_ not {relation} {GAP})]", 0)
 
 
+def test_gaps_that_equal_long_spans():
+    for spans, count in (("<chapter>", 20), ("<book>", 2), ("(<book> or <s>)", 10_002)):
+        check(spans + ' equaling w["the" _{0,99999}]', count)
+        check(spans + ' equaling w[_{0,99999} "house"]', count)
+        check(spans + ' not equaling w[<s> _{0,99999} "of"]', count)
+        check('w["the" _{0,99999}] equaling ' + spans, count)
+
+
+def test_gaps_in_long_spans():
+    for steps, count in (
+        ('"the" _{0,99999} "of"', 2),
+        ('<s> _{0,99999} "of"', 2),
+        ('"the" _{0,99999} "of" "of" _{0,99999}', 0),
+        ('"the" _{99999,199999} "of"', 0),
+        ('<s> _{99999,199999} "of"', 0),
+    ):
+        check(f"<book> containing w[{steps}]", count)
+        check(f"<book> not strictly containing w[{steps}]", 2 - count)
+    check(f"(<book> or <s>) containing {GAP}", 10_002)
+
+    # These 150,000 passages overlap, so there isn't time to go through each one.
+    passages = "w[_{0,99999} (_ not followed by w[_])] or w[(_ not preceded by w[_]) _{0,49999}]"
+    check(f"({passages}) not containing {GAP}", 4 + 19)
+
+
 index()
 test_gaps_in_sentences()
+test_gaps_that_equal_long_spans()
+test_gaps_in_long_spans()
