@@ -10,13 +10,13 @@ import ./unicode_data
 const word_count = 10_000
 const sentence_size = 10
 
-// One document, in which each letter is a token of `w`, and each ten make a span of `s` and a token
-// of `sent`.
-fn index_of(text: Str) -> Index {
+// One document, in which each letter is a token of `w`, and each `span_size` make a span of `s`
+// and a token of `sent`.
+fn index_of(text: Str, span_size: Size = sentence_size) -> Index {
   tokens: List<(Int, Int)> = List.filled_by(text.size, at => (at, at + 1))
-  sentences = List.filled_by(text.size / sentence_size, at => Span {
-    start: at * sentence_size,
-    end: (at + 1) * sentence_size,
+  sentences = List.filled_by(text.size / span_size, at => Span {
+    start: at * span_size,
+    end: (at + 1) * span_size,
   })
 
   var built = Index.new(unicode_data.parse("") catch e { panic("{e}") })
@@ -124,8 +124,10 @@ const sentence_wrappers: List<Text> = [
   "sent[(_ within (SENTENCES) CONDITION)]",
 ]
 
+const inward_relations: List<Text> = ["containing", "strictly containing", "equaling"]
+
 fn random_condition(edit rng: Rng) -> Text {
-  relation = ["containing", "strictly containing", "equaling"][rng.below(3)]
+  relation = inward_relations[rng.below(inward_relations.size)]
   if rng.chance(0.3) { "not {relation} GAPPED" } else { "{relation} GAPPED" }
 }
 
@@ -144,6 +146,57 @@ test "it doesn't matter how the sentences that hold a gap are asked for" (seed: 
   narrow = condition.replace("GAPPED", sequence_of(letters, sentence_size))
   expect search_in_little_memory(built, query.replace("CONDITION", wide))
     == built.search(queries.parse("<s> {narrow}"))
+}
+
+// Whether the text has these letters in order, where an underscore is any letter.
+fn has_in_order(text: Str, letters: Str) -> Bool {
+  var seen = 0
+  for letter in text.bytes {
+    if letters.get(seen) is some(wanted) and (wanted == letter or wanted == '_') { seen += 1 }
+  }
+
+  seen == letters.size
+}
+
+fn relates_to_letters(text: Str, relation: Str, letters: Str) -> Bool {
+  (last, last_letter) = (text.size - 1, letters.size - 1)
+  match relation {
+    "containing" => has_in_order(text, letters)
+    "strictly containing" => has_in_order(text[1..], letters) or has_in_order(text[..last], letters)
+    else => has_in_order(text[..1], letters[..1])
+      and has_in_order(text[1..last], letters[1..last_letter])
+      and has_in_order(text[last..], letters[last_letter..])
+  }
+}
+
+test "a span of any length is tested for a gap in little memory" (
+  seed: u64,
+  is_negated: Bool,
+  is_nested: Bool,
+) {
+  // An x is only at the edge of a span, where it decides what's strictly inside.
+  var rng = random.new(seed)
+  size = [100, 1_000, word_count / 2][rng.below(3)]
+  spans = List.filled_by(word_count / size, _ => {
+    random_letters(edit rng, "ax", 1)
+      + random_letters(edit rng, ["ab...", "a."][rng.below(2)], size - 2)
+      + random_letters(edit rng, "bx", 1)
+  })
+
+  letters = random_letters(edit rng, "abx_", rng.between(2, 4))
+  relation = inward_relations[rng.below(inward_relations.size)]
+  var expected = List<Hit>()
+  for at, span in spans {
+    if relates_to_letters(span, relation, letters) != is_negated {
+      expected.push(Hit { document: 0, start: at * size, end: (at + 1) * size })
+    }
+  }
+
+  gapped = sequence_of(letters, word_count, is_nested)
+  other = if rng.chance(0.3) { "({gapped} or \"none\")" } else { gapped }
+  condition = "{if is_negated { "not" } else { "" }} {relation} {other}"
+  query = ["<s> {condition}", "w[<s>] {condition}", "sent[(_ {condition})]"][rng.below(3)]
+  expect search_in_little_memory(index_of(spans.join(""), size), query) == expected
 }
 
 test "a wide gap isn't listed to limit one that only looks costlier" {
