@@ -6,7 +6,7 @@
 // search goes backward by walking the pattern's mirror image.
 part proofs/chains
 
-import ./ranges { Range, RangeSet, everywhere, is_joined }
+import ./ranges { Range, RangeSet, Side, everywhere, is_joined }
 import ./relations { Sieve, holds }
 import ./spacing { Spacing, next_token, tokens_between }
 
@@ -53,13 +53,6 @@ pub spec fn Chain.extends(self, earlier: Range?, last: Range, whole: Range?) -> 
 // A walk's first passage starts in `origins`, and none ends after `limit`. Until it takes one, its
 // mark is the start of `origins`.
 type Course { origins: Range, limit: Size }
-
-type Side = front | mirror
-
-// Turns a range of the texts into one of this side, or back again.
-fn Side.view(self, range: Range) -> Range {
-  if self is :front { range } else { range.mirrored() }
-}
 
 // Walks from each place where a passage might start, or where it might end if those are fewer.
 pub fn Chain.find_passages(self, sieve: Sieve) -> RangeSet {
@@ -129,7 +122,7 @@ fn Chain.passages_from(self, byte: Range, side: Side, sieve: Sieve) -> List<Rang
         and side.view(passage).start == byte.start)
   }
 
-  reach = side.view(sieve.reach(side.view(byte)))
+  reach = side.view(sieve.reach(side.view(byte), side))
   course = Course { origins: byte, limit: reach.end }
   ends = @follow(course, is_rough: false)
   passages = ends.map(end => side.view(Range { start: byte.start, end }))

@@ -158,8 +158,9 @@ fn Index.filter_inside(self, candidates: RangeSet, condition: Condition) -> Filt
     }
   }
 
+  bound: Relation = if condition.link is :lies(:equaling) { :equaling } else { :within }
   var inside = Sieve.new()
-  inside.add(Filter.new(:within, false, copy candidates))
+  inside.add(Filter.new(bound, false, copy candidates))
   @filter_from(condition, @find(condition.other, inside))
 }
 

@@ -16,7 +16,7 @@ import ./layers {
 import ./normal_text { NormalText, is_match }
 import ./queries { Condition, Item, Items, Link, Query, Word }
 import ./ranges { Range, RangeSet, is_joined }
-import ./relations { Filter, Sieve, has_offset, holds }
+import ./relations { Filter, Relation, Sieve, has_offset, holds }
 import ./sequences {
   Slot, TokenNumbers, fits, is_listed, is_passage_of, only_tokens_spell, spells, spells_one_more,
   spells_some,

@@ -12,6 +12,19 @@ pub fn Range.mirrored(self) -> Range {
   Range { start: Size.largest() - @end, end: Size.largest() - @start }
 }
 
+// A search that goes backward through the texts goes forward through their mirror image.
+pub type Side = front | mirror
+
+// Turns a range of the texts into one of this side, or back again.
+pub fn Side.view(self, range: Range) -> Range {
+  if self is :front { range } else { range.mirrored() }
+}
+
+// Whether the passage begins with the part, as this side sees them.
+pub spec fn Side.opens(self, passage: Range, part: Range) -> Bool {
+  @view(part).start == @view(passage).start and @view(part).end <= @view(passage).end
+}
+
 // Whether the whole runs from the start of the earlier range, if any, to the end of the last.
 pub spec fn is_joined(earlier: Range?, last: Range, whole: Range?) -> Bool {
   whole is some(range) and range.start == (earlier else last).start and range.end == last.end
@@ -35,6 +48,15 @@ pub fn RangeSet.has(self, range: Range) -> Bool {
   claim result == @ranges.has(range)
 
   @ranges.get(@ranges.partition_point(each_range => each_range < range)) == range
+}
+
+// Stretches the part to the end of the longest range that starts where it does.
+pub fn RangeSet.stretch(self, part: Range) -> Range {
+  claim result.start == part.start and part.end <= result.end
+  claim every range in @ranges { range.start != part.start or range.end <= result.end }
+
+  last = @ranges.get(@ranges.partition_point(range => range.start <= part.start) - 1) else part
+  if last > part { last } else { part }
 }
 
 pub fn RangeSet.mirrored(self) -> RangeSet {

@@ -1,5 +1,5 @@
 // How passages relate across layers. Only positions count, so layers needn't agree on boundaries.
-import ./ranges { Range, RangeSet, everywhere }
+import ./ranges { Range, RangeSet, Side, everywhere }
 
 pub type Relation =
   | within
@@ -41,14 +41,26 @@ pub proof fn relations_follow_bytes(a: Range, b: Range) {
 }
 
 // Accepts a range that has the relation to any range of a set, or if it's negated, to none.
-pub type Filter { relation: Relation, is_negated: Bool, others: Lookup }
+pub type Filter {
+  relation: Relation,
+  is_negated: Bool,
+  others: Lookup,
+  // If it accepts just the ranges of its set, their mirror images, to look them up by their ends.
+  mirror: RangeSet? = none,
+}
+  claim if @mirror is some(mirror) {
+    @relation is :equaling
+      and not @is_negated
+      and every range in @others.set.ranges { mirror.ranges.has(range.mirrored()) }
+  }
 
 pub fn Filter.new(relation: Relation, is_negated: Bool, take others: RangeSet) -> Filter {
   claim every a: Range {
     result.admits(a) == (is_negated != any b in (old others).ranges { holds(a, relation, b) })
   }
 
-  Filter { relation, is_negated, others: Lookup.new(others) }
+  mirror = if relation is :equaling and not is_negated { some(others.mirrored()) } else { none }
+  Filter { relation, is_negated, others: Lookup.new(others), mirror }
 }
 
 // What a scan of the whole set would answer.
@@ -70,11 +82,18 @@ pub fn Filter.select(self, candidates: RangeSet) -> RangeSet {
   RangeSet.of(candidates.ranges.filter(range => @accepts(range)))
 }
 
-// Returns a range that holds everything that has the token in it, and that the filter accepts.
-fn Filter.reach(self, token: Range) -> Range {
+// Returns a range that holds everything that begins with the token, and that the filter accepts.
+fn Filter.reach(self, token: Range, side: Side) -> Range {
   claim holds(token, :within, result)
   claim every a: Range {
-    if @admits(a) and holds(token, :within, a) { holds(a, :within, result) }
+    if @admits(a) and side.opens(a, token) { holds(a, :within, result) }
+  }
+
+  if @mirror is some(mirror) {
+    return match side {
+      :front => @others.set.stretch(token)
+      :mirror => mirror.stretch(token.mirrored()).mirrored()
+    }
   }
 
   if @is_bound() { @others.hull(token) } else { everywhere }
@@ -122,14 +141,14 @@ pub fn Sieve.select(self, take candidates: RangeSet) -> RangeSet {
 }
 
 // Returns how far a passage can stretch from this token, and still be accepted.
-pub fn Sieve.reach(self, token: Range) -> Range {
+pub fn Sieve.reach(self, token: Range, side: Side) -> Range {
   claim every a: Range {
-    if @admits(a) and holds(token, :within, a) { holds(a, :within, result) }
+    if @admits(a) and side.opens(a, token) { holds(a, :within, result) }
   }
 
   var common = everywhere
   for filter in @filters {
-    reach = filter.reach(token)
+    reach = filter.reach(token, side)
     common = Range { start: max(common.start, reach.start), end: min(common.end, reach.end) }
   }
 

@@ -6,7 +6,7 @@
 // A run is a Range of those numbers.
 part walks, proofs/sequences
 
-import ./ranges { Range, RangeSet, everywhere }
+import ./ranges { Range, RangeSet, Side, everywhere }
 import ./relations { Filter, Sieve, holds }
 
 pub type TokenNumbers = List<Size> where it.is_sorted()
@@ -173,7 +173,7 @@ fn add_passages(
   }
 
   some(some(near)) = tokens.get(direction.number_after(origin)) else return
-  walk = Walk { tokens, direction, reach: sieve.reach(near) }
+  walk = Walk { tokens, direction, reach: sieve.reach(near, direction.side()) }
   marks = walk.follow(slots, 0, slots.size, [origin])
   prove every mark in marks {
     walk.follows(slots, 0, slots.size, origin, mark) and origin < mark

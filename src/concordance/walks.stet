@@ -3,6 +3,10 @@ part of sequences
 
 type Direction = forward | backward
 
+fn Direction.side(self) -> Side {
+  if self is :forward { :front } else { :mirror }
+}
+
 // A place between two tokens. Going forward it's the number of the second, and going backward it's
 // minus that, so that every walk counts upward.
 type Mark = Int where it > Int.min_value()
