@@ -63,7 +63,7 @@ def test_gaps_in_long_spans():
     check(f"(<book> or <s>) containing {GAP}", 10_002)
 
     # These 150,000 passages overlap, so there isn't time to go through each one.
-    passages = "w[_{0,99999} (_ not followed by w[_])] or w[(_ not preceded by w[_]) _{0,49999}]"
+    passages = "w[_{0,99999} (_ not followed by w[_])] or w[(w[_] not preceded by w[_]) _{0,49999}]"
     check(f"({passages}) not containing {GAP}", 4 + 19)
 
 

@@ -6,7 +6,8 @@
 // search goes backward by walking the pattern's mirror image.
 part proofs/chains
 
-import ./ranges { Range, RangeSet, Side, everywhere, is_joined }
+import ./holders { Holders, Pattern, stand_in_for }
+import ./ranges { Course, Range, RangeSet, Side, everywhere, is_joined }
 import ./relations { Sieve, holds }
 import ./spacing { Spacing, next_token, tokens_between }
 
@@ -17,7 +18,7 @@ pub data Step {
   max: Size = 1,
 } where min <= max
 
-pub data Chain { spacing: Spacing, steps: List<Step> }
+pub data Chain { spacing: Spacing, steps: List<Step> } where steps.any(step => step.min > 0)
 
 pub spec fn Chain.matches(self, passage: Range) -> Bool { @spells(@steps.size, 0, passage) }
 
@@ -50,13 +51,8 @@ pub spec fn Chain.extends(self, earlier: Range?, last: Range, whole: Range?) -> 
     and (earlier is none or (earlier is some(a) and @spacing.leads(a.end, last.start)))
 }
 
-// A walk's first passage starts in `origins`, and none ends after `limit`. Until it takes one, its
-// mark is the start of `origins`.
-type Course { origins: Range, limit: Size }
-
 // Walks from each place where a passage might start, or where it might end if those are fewer.
 pub fn Chain.find_passages(self, sieve: Sieve) -> RangeSet {
-  require @steps.any(step => step.min > 0)
   claim every passage: Range {
     result.ranges.has(passage) == (@matches(passage) and sieve.admits(passage))
   }
@@ -71,6 +67,33 @@ pub fn Chain.find_passages(self, sieve: Sieve) -> RangeSet {
   } else {
     mirror.find_from(lasts, :mirror, sieve)
   }
+}
+
+pub fn Chain.find_covers(self, holders: Holders) -> RangeSet {
+  claim every cover in result.ranges {
+    any hit: Range { @matches(hit) and holds(hit, :within, cover) }
+  }
+
+  claim every hit: Range {
+    if @matches(hit) { stand_in_for(result.ranges, hit, holders.passages.ranges) }
+  }
+
+  mirror = @mirrored()
+  proof mirror_matches(self, mirror)
+  proof mirror_matches(mirror, self)
+
+  (firsts, lasts) = (mirror.mirrored_last_bytes(), @mirrored_last_bytes())
+  if firsts.size <= lasts.size {
+    holders.find_covers(self, :front, firsts.map(byte => byte.start))
+  } else {
+    holders.find_covers(mirror, :mirror, lasts.map(byte => byte.start))
+  }
+}
+
+Chain is Pattern {
+  spec fn has_hit(self, hit: Range) -> Bool { @matches(hit) }
+
+  fn earliest_end(self, course: Course) -> Size? { @follow(course, is_rough: false).min() }
 }
 
 fn Chain.mirrored(self) -> Chain {
@@ -173,7 +196,8 @@ fn Chain.follow(self, course: Course, is_rough: Bool) -> List<Size> {
   marks
 }
 
-// The part of a walk that crosses one step. Each list of marks is in order.
+// The part of a walk that crosses one step. Each list of marks is in order. Until a walk takes a
+// passage, its mark is the start of its origins.
 type Leg { spacing: read Spacing, course: Course, hits: [Range] }
 
 fn Leg.take_hits(self, least: Size, most: Size, take marks: List<Size>) -> List<Size> {

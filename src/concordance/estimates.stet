@@ -15,13 +15,13 @@ const work_per_step = 1.0 / 16.0
 const widest_narrow_gap = 16.0
 const most_work_per_byte = 4.0
 
+fn Estimate.is_wide(self) -> Bool { @breadth > widest_narrow_gap }
+
 // Whether to do this much work first, to limit the search for the other query. That may be far
 // cheaper than it looks, so no more is staked on it than a few passes over the texts.
 fn Index.is_worth_limiting(self, other: Query, work: F64) -> Bool {
   estimate = @estimate(other)
-  estimate.breadth > widest_narrow_gap
-    and work < estimate.cost
-    and work <= most_work_per_byte * @text_size()
+  estimate.is_wide() and work < estimate.cost and work <= most_work_per_byte * @text_size()
 }
 
 fn Index.text_size(self) -> F64 { F64(next_base(@contents.entries)) }

@@ -60,6 +60,32 @@ fn Index.find_chains(self, tokenization: Tokenization, items: Items, take sieve:
     }
   }
 
+  chain = @chain_for(tokenization, items, sieve)
+  sieve.add(chain.spacing.among_tokens())
+  chain.find_passages(sieve)
+}
+
+// The chain may be wrong about the passages that the sieve doesn't accept.
+fn Index.chain_for(self, tokenization: Tokenization, items: Items, sieve: Sieve) -> Chain
+    fails UnknownLayer {
+  proved require tokenization.fits(@contents.entries, @contents.tables)
+  claim succeeds == every item in items { @contents.knows_item(item) }
+  claim if succeeds {
+    every passage: Range {
+      if sieve.admits(passage) {
+        result.matches(passage)
+          == @contents.can_deal(tokenization.tokens, items, items.size, 0, passage)
+      }
+    }
+  }
+
+  claim if succeeds {
+    every a: Range {
+      result.spacing.has_tokens_around(a)
+        == is_among_tokens(@contents.entries, tokenization.tokens, a)
+    }
+  }
+
   parts = sieve.for_parts()
   steps = items.map(item => @step_for(item, tokenization, parts))
   chain = Chain { spacing: Spacing.new(@contents.entries, tokenization.tokens), steps }
@@ -72,8 +98,7 @@ fn Index.find_chains(self, tokenization: Tokenization, items: Items, take sieve:
     steps_spell_items(@contents, tokenization.tokens, chain, items, parts, items.size, 0, passage)
   }
 
-  sieve.add(chain.spacing.among_tokens())
-  chain.find_passages(sieve)
+  chain
 }
 
 fn Index.tokenization(self, name: Text) -> read Tokenization fails UnknownLayer {
@@ -158,9 +183,13 @@ fn Index.filter_inside(self, candidates: RangeSet, condition: Condition) -> Filt
     }
   }
 
-  bound: Relation = if condition.link is :lies(:equaling) { :equaling } else { :within }
+  is_equaling = condition.link is :lies(:equaling)
+  if not is_equaling and @estimate(condition.other).is_wide() {
+    return @filter_from(condition, @find_covers(condition.other, Holders.new(candidates)))
+  }
+
   var inside = Sieve.new()
-  inside.add(Filter.new(bound, false, copy candidates))
+  inside.add(Filter.new(if is_equaling { :equaling } else { :within }, false, copy candidates))
   @filter_from(condition, @find(condition.other, inside))
 }
 

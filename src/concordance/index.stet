@@ -1,5 +1,5 @@
 // The library's entry point: add documents to an Index, search it, and show the hits in context.
-part contents, estimates, finding, meaning, token_context, proofs/index
+part contents, covering, estimates, finding, meaning, token_context, proofs/index
 
 import bytes { Bytes }
 import json { Json }
@@ -10,13 +10,14 @@ import ./entries {
   Entry, are_end_to_end, check_bases, end_of, find_holder, is_in_one_text, join, next_base, text_at,
   texts_are_apart,
 }
+import ./holders { Holders, stand_in_for }
 import ./layers {
   SpanLayer, Tokenization, fits_more_texts, next_token_comes_next, run_is_in_one_text,
 }
 import ./normal_text { NormalText, is_match }
 import ./queries { Condition, Item, Items, Link, Query, Word }
 import ./ranges { Range, RangeSet, is_joined }
-import ./relations { Filter, Relation, Sieve, has_offset, holds }
+import ./relations { Filter, Sieve, has_offset, holds }
 import ./sequences {
   Slot, TokenNumbers, fits, is_listed, is_passage_of, only_tokens_spell, spells, spells_one_more,
   spells_some,

@@ -25,6 +25,18 @@ pub spec fn Side.opens(self, passage: Range, part: Range) -> Bool {
   @view(part).start == @view(passage).start and @view(part).end <= @view(passage).end
 }
 
+// A walk's first passage starts in `origins`, and none ends after `limit`.
+pub data Course { origins: Range, limit: Size }
+
+// Whether a walk that has taken this passage is at the mark.
+pub spec fn Course.arrives(self, passage: Range?, mark: Int) -> Bool {
+  match passage {
+    some(taken) =>
+      @origins.start <= taken.start < @origins.end and taken.end == mark and mark <= @limit
+    none => mark == @origins.start
+  }
+}
+
 // Whether the whole runs from the start of the earlier range, if any, to the end of the last.
 pub spec fn is_joined(earlier: Range?, last: Range, whole: Range?) -> Bool {
   whole is some(range) and range.start == (earlier else last).start and range.end == last.end

@@ -4,9 +4,10 @@
 //
 // Tokens are numbered by their place in a list of their positions, where a none ends each document.
 // A run is a Range of those numbers.
-part walks, proofs/sequences
+part run_covers, walks, proofs/sequences
 
-import ./ranges { Range, RangeSet, Side, everywhere }
+import ./holders { Holders, Pattern, stand_in_for }
+import ./ranges { Course, Range, RangeSet, Side, everywhere }
 import ./relations { Filter, Sieve, holds }
 
 pub type TokenNumbers = List<Size> where it.is_sorted()
@@ -103,6 +104,7 @@ pub fn find_passages(tokens: [Range?], slots: [Slot], sieve: Sieve) -> RangeSet 
 // Returns the marks at which a run might start, or those at which it might end if they're fewer.
 fn choose_origins(tokens: [Range?], slots: [Slot]) -> (Direction, List<Mark>) {
   require slots.any(slot => slot.min > 0)
+  claim ascend(result.1)
   claim every start: Int, end: Int {
     if spells(tokens, slots, 0, slots.size, start, end) {
       has_mark(result.1, result.0.origin_of(start, end))

@@ -15,6 +15,12 @@ fn Direction.number_after(self, mark: Mark) -> Int {
   if self is :forward { mark } else { -mark - 1 }
 }
 
+// Returns the token as a walk in this direction sees it.
+fn Direction.token_after(self, tokens: [Range?], mark: Mark) -> Range? {
+  some(some(token)) = tokens.get(@number_after(mark)) else return none
+  @side().view(token)
+}
+
 // The run between two marks.
 spec fn Direction.start(self, a: Int, b: Int) -> Int {
   if self is :forward { a } else { -b }
@@ -74,6 +80,7 @@ spec fn Walk.crosses(self, slot: Slot, a: Int, b: Int) -> Bool {
 // Returns the marks that the slots from `first` up to `stop` lead to, from any of these.
 fn Walk.follow(self, slots: [Slot], first: Size, stop: Size, take marks: List<Mark>) -> List<Mark> {
   proved require first <= stop <= slots.size and ascend(marks)
+  claim ascend(result)
   claim every b: Int {
     has_mark(result, b) == any a in old marks { @follows(slots, first, stop, a, b) }
   }

@@ -39,14 +39,6 @@ spec fn Leg.leads_between(self, marks: [Size], least: Int, most: Int, b: Size) -
   any count in least..=most { @leads(marks, count, b) }
 }
 
-// Whether a walk that has taken this passage is at the mark.
-spec fn Course.arrives(self, passage: Range?, mark: Int) -> Bool {
-  match passage {
-    some(taken) => holds(taken, :starting_in, @origins) and taken.end == mark and mark <= @limit
-    none => mark == @origins.start
-  }
-}
-
 spec fn Chain.reaches(self, course: Course, done: Int, count: Int, mark: Int) -> Bool {
   any passage: Range? {
     @spells(done, count, passage) and course.arrives(passage, mark)

@@ -1,0 +1,52 @@
+// Works out which passages contain a hit of a query with a wide gap. See holders.stet.
+part of index
+
+// No holder can tell these from the query's hits, by whether it contains one.
+spec fn Contents.are_covers(self, covers: [Range], query: Query, holders: Holders) -> Bool {
+  (every cover in covers {
+    if holders.inside.admits(cover) {
+      any hit: Range { @matches(query, hit) and holds(hit, :within, cover) }
+    }
+  })
+    and every hit: Range {
+      if @matches(query, hit) { stand_in_for(covers, hit, holders.passages.ranges) }
+    }
+}
+
+fn Index.find_covers(self, query: Query, holders: Holders) -> RangeSet fails UnknownLayer {
+  claim succeeds == @contents.knows(query)
+  claim if succeeds { @contents.are_covers(result.ranges, query, holders) }
+
+  match query {
+    :sequence(name, items) => @cover_sequence(name, items, holders)
+    :either(choices) => @cover_either(choices, holders)
+    :text(_) | :spans(_, _) | :filtered(_, _) => @find(query, holders.inside)
+  }
+}
+
+fn Index.cover_sequence(self, name: Text, items: Items, holders: Holders) -> RangeSet
+    fails UnknownLayer {
+  claim succeeds == @contents.knows(:sequence(name, items))
+  claim if succeeds {
+    @contents.are_covers(result.ranges, :sequence(name, items), holders)
+  }
+
+  tokenization = @tokenization(name)
+  if items.all(item => item.target is :token(_)) {
+    slots = items.map(item => @slot_for(item, tokenization))
+    proof slots_spell_items(@contents, tokenization, slots, items)
+    sequences.find_covers(tokenization.tokens, slots, holders)
+  } else {
+    chain = @chain_for(tokenization, items, holders.inside)
+    chain.spacing.among_tokens().select(chain.find_covers(holders))
+  }
+}
+
+fn Index.cover_either(self, choices: List<Query>, holders: Holders) -> RangeSet fails UnknownLayer {
+  claim succeeds == @contents.knows(:either(choices))
+  claim if succeeds {
+    @contents.are_covers(result.ranges, :either(choices), holders)
+  }
+
+  RangeSet.of(choices.flat_map(choice => @find_covers(choice, holders).ranges))
+}

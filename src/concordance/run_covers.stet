@@ -1,0 +1,85 @@
+// Finds covers for the runs that fit a pattern. See holders.stet.
+part of sequences
+
+pub spec fn is_spelled(tokens: [Range?], slots: [Slot], passage: Range) -> Bool {
+  any run: Range {
+    spells(tokens, slots, 0, slots.size, run.start, run.end) and is_passage_of(tokens, run, passage)
+  }
+}
+
+pub fn find_covers(tokens: [Range?], slots: [Slot], holders: Holders) -> RangeSet {
+  require slots.any(slot => slot.min > 0)
+  proved require are_in_order(tokens)
+  claim every cover in result.ranges {
+    any hit: Range {
+      is_spelled(tokens, slots, hit) and holds(hit, :within, cover)
+    }
+  }
+
+  claim every hit: Range {
+    if is_spelled(tokens, slots, hit) { stand_in_for(result.ranges, hit, holders.passages.ranges) }
+  }
+
+  runs = Runs.new(tokens, slots)
+  holders.find_covers(runs, runs.direction.side(), runs.origins.map(origin => origin.start))
+}
+
+// A mark that a run might set out from, and where the walk sees the next token start.
+type Origin { mark: Mark, start: Size }
+
+type Runs { tokens: [Range?], slots: [Slot], direction: Direction, origins: List<Origin> }
+  claim are_in_order(@tokens) and any slot in @slots { slot.min > 0 }
+  claim every origin in @origins {
+    @direction.token_after(@tokens, origin.mark)?.start == origin.start
+  }
+
+  claim every j in 0..@origins.size {
+    every i in 0..j {
+      @origins[i].mark <= @origins[j].mark and @origins[i].start <= @origins[j].start
+    }
+  }
+
+  claim every start: Int, end: Int {
+    if spells(@tokens, @slots, 0, @slots.size, start, end) {
+      any origin in @origins { origin.mark == @direction.origin_of(start, end) }
+    }
+  }
+
+fn Runs.new(tokens: [Range?], slots: [Slot]) -> Runs {
+  proved require are_in_order(tokens) and slots.any(slot => slot.min > 0)
+  claim identical(result.tokens, tokens) and identical(result.slots, slots)
+
+  (direction, marks) = choose_origins(tokens, slots)
+  origins = marks.filter_map(mark => {
+    token = try direction.token_after(tokens, mark)
+    some(Origin { mark, start: token.start })
+  })
+
+  Runs { tokens, slots, direction, origins }
+}
+
+Runs is Pattern {
+  spec fn has_hit(self, hit: Range) -> Bool {
+    is_spelled(@tokens, @slots, @direction.side().view(hit))
+  }
+
+  fn earliest_end(self, course: Course) -> Size? {
+    if course.limit <= course.origins.start { return none }
+    reach = @direction.side().view(Range { start: course.origins.start, end: course.limit })
+    walk = Walk { tokens: @tokens, direction: @direction, reach }
+    mark = try walk.follow(@slots, 0, @slots.size, @marks_in(course.origins)).first()
+    last = @direction.token_after(@tokens, mark - 1) else panic("a run only has tokens")
+    last.end
+  }
+}
+
+fn Runs.marks_in(self, range: Range) -> List<Mark> {
+  claim ascend(result)
+  claim every origin in @origins {
+    if range.start <= origin.start < range.end { has_mark(result, origin.mark) }
+  }
+
+  first = @origins.partition_point(origin => origin.start < range.start)
+  past = @origins.partition_point(origin => origin.start < range.end)
+  @origins[first..past].map(origin => origin.mark)
+}
