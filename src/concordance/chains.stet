@@ -93,7 +93,10 @@ pub fn Chain.find_covers(self, holders: Holders) -> RangeSet {
 Chain is Pattern {
   spec fn has_hit(self, hit: Range) -> Bool { @matches(hit) }
 
-  fn earliest_end(self, course: Course) -> Size? { @follow(course, is_rough: false).min() }
+  fn earliest_end(self, course: Course) -> Size? {
+    proof takes_something(self, @steps.size)
+    @follow(course, is_rough: false).min()
+  }
 }
 
 fn Chain.mirrored(self) -> Chain {

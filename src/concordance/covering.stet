@@ -14,6 +14,7 @@ spec fn Contents.are_covers(self, covers: [Range], query: Query, holders: Holder
 }
 
 fn Index.find_covers(self, query: Query, holders: Holders) -> RangeSet fails UnknownLayer {
+  proved require @contents.are_in_texts(holders.passages.ranges)
   claim succeeds == @contents.knows(query)
   claim if succeeds { @contents.are_covers(result.ranges, query, holders) }
 
@@ -26,6 +27,7 @@ fn Index.find_covers(self, query: Query, holders: Holders) -> RangeSet fails Unk
 
 fn Index.cover_sequence(self, name: Text, items: Items, holders: Holders) -> RangeSet
     fails UnknownLayer {
+  proved require @contents.are_in_texts(holders.passages.ranges)
   claim succeeds == @contents.knows(:sequence(name, items))
   claim if succeeds {
     @contents.are_covers(result.ranges, :sequence(name, items), holders)
@@ -35,18 +37,48 @@ fn Index.cover_sequence(self, name: Text, items: Items, holders: Holders) -> Ran
   if items.all(item => item.target is :token(_)) {
     slots = items.map(item => @slot_for(item, tokenization))
     proof slots_spell_items(@contents, tokenization, slots, items)
-    sequences.find_covers(tokenization.tokens, slots, holders)
-  } else {
-    chain = @chain_for(tokenization, items, holders.inside)
-    chain.spacing.among_tokens().select(chain.find_covers(holders))
+    return sequences.find_covers(tokenization.tokens, slots, holders)
   }
+
+  chain = @chain_for(tokenization, items, holders.inside)
+  covers = chain.find_covers(holders)
+  kept = chain.spacing.among_tokens().select(covers)
+  proof covers_among_tokens(@contents, name, items, chain, holders, covers.ranges, kept.ranges)
+  kept
 }
 
 fn Index.cover_either(self, choices: List<Query>, holders: Holders) -> RangeSet fails UnknownLayer {
+  proved require @contents.are_in_texts(holders.passages.ranges)
   claim succeeds == @contents.knows(:either(choices))
   claim if succeeds {
     @contents.are_covers(result.ranges, :either(choices), holders)
   }
 
-  RangeSet.of(choices.flat_map(choice => @find_covers(choice, holders).ranges))
+  var covers = List<Range>()
+  for at, choice in choices {
+    invariant every cover in covers {
+      if holders.inside.admits(cover) {
+        any hit: Range {
+          @contents.matches(:either(choices), hit) and holds(hit, :within, cover)
+        }
+      }
+    }
+
+    invariant every done in choices[..at] {
+      every hit: Range {
+        if @contents.matches(done, hit) { stand_in_for(covers, hit, holders.passages.ranges) }
+      }
+    }
+
+    covers.extend(@find_covers(choice, holders).ranges)
+  }
+
+  found = RangeSet.of(covers)
+  prove every choice in choices {
+    every hit: Range {
+      if @contents.matches(choice, hit) { stand_in_for(found.ranges, hit, holders.passages.ranges) }
+    }
+  }
+
+  found
 }

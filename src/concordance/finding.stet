@@ -89,6 +89,7 @@ fn Index.chain_for(self, tokenization: Tokenization, items: Items, sieve: Sieve)
   parts = sieve.for_parts()
   steps = items.map(item => @step_for(item, tokenization, parts))
   chain = Chain { spacing: Spacing.new(@contents.entries, tokenization.tokens), steps }
+  prove @contents.is_chain_for(tokenization.tokens, chain, items, parts)
   prove every passage: Range {
     if sieve.admits(passage) {
       chain.matches(passage)
@@ -144,6 +145,12 @@ fn Index.find_filtered(self, subject: Query, conditions: [Condition], take sieve
     if not is_inner[at] { sieve.add(@filter_for(condition)) }
   }
 
+  prove every passage: Range {
+    if @contents.matches(subject, passage) { is_in_one_text(@contents.entries, passage) }
+  } by {
+    matches_are_in_one_text(@contents, subject, passage)
+  }
+
   var found = @find(subject, sieve)
   for at, condition in conditions {
     invariant every passage: Range {
@@ -175,7 +182,7 @@ fn is_inward(link: Link) -> Bool {
 // Only looks inside the candidates, so the filter may be wrong about any other passage.
 fn Index.filter_inside(self, candidates: RangeSet, condition: Condition) -> Filter
     fails UnknownLayer {
-  proved require is_inward(condition.link)
+  proved require is_inward(condition.link) and @contents.are_in_texts(candidates.ranges)
   claim succeeds == @contents.can_test(condition)
   claim if succeeds {
     every passage in candidates.ranges {
@@ -291,6 +298,10 @@ fn Index.slot_for(self, item: Item, tokenization: Tokenization) -> Slot fails Un
 // Returns a filter that's right about the tokens which the slot can take.
 fn Index.token_filter(self, tokens: [Range?], slot: Slot, condition: Condition) -> Filter
     fails UnknownLayer {
+  proved require every item in tokens {
+    if item is some(token) { is_in_one_text(@contents.entries, token) }
+  }
+
   claim succeeds == @contents.can_test(condition)
   claim if succeeds {
     every number: Int {

@@ -115,6 +115,28 @@ fn Holders.course_from(self, start: Size, side: Side) -> Course {
   ranges = if side is :front { @passages.ranges } else { @mirror.ranges }
   nearest = ranges.get(ranges.partition_point(holder => holder.start <= start) - 1)
   first = if nearest is some(holder) { min(holder.start + 1, start) } else { 0 }
-  reach = side.view(@inside.reach(side.view(Range { start: first, end: first + 1 }), side))
-  Course { origins: Range { start: first, end: start + 1 }, limit: reach.end }
+  Course { origins: Range { start: first, end: start + 1 }, limit: @limit_from(first, side) }
+}
+
+// No holder that has started by this offset ends after the one that this returns.
+fn Holders.limit_from(self, start: Size, side: Side) -> Size {
+  proved require start < everywhere.end
+  claim every holder in @passages.ranges {
+    if side.view(holder).start <= start { side.view(holder).end <= result }
+  }
+
+  byte = side.view(Range { start, end: start + 1 })
+  reach = @inside.reach(byte, side)
+  prove every holder in @passages.ranges {
+    if side.view(holder).start <= start < side.view(holder).end {
+      side.view(holder).end <= side.view(reach).end
+    }
+  } by {
+    rest = side.view(Range { start, end: side.view(holder).end })
+    prove holds(rest, :within, holder)
+    prove @inside.admits(rest) and side.opens(rest, byte)
+    prove holds(rest, :within, reach)
+  }
+
+  side.view(reach).end
 }

@@ -22,7 +22,7 @@ import ./sequences {
   Slot, TokenNumbers, fits, is_listed, is_passage_of, only_tokens_spell, spells, spells_one_more,
   spells_some,
 }
-import ./spacing { Spacing, comes_next, is_among_tokens }
+import ./spacing { Spacing, comes_next, is_among_tokens, parts_are_among_tokens }
 import ./tables { Tables }
 
 pub type Index {

@@ -142,6 +142,7 @@ pub fn Sieve.select(self, take candidates: RangeSet) -> RangeSet {
 
 // Returns how far a passage can stretch from this token, and still be accepted.
 pub fn Sieve.reach(self, token: Range, side: Side) -> Range {
+  claim holds(token, :within, result)
   claim every a: Range {
     if @admits(a) and side.opens(a, token) { holds(a, :within, result) }
   }

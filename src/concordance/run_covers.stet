@@ -67,7 +67,29 @@ Runs is Pattern {
     if course.limit <= course.origins.start { return none }
     reach = @direction.side().view(Range { start: course.origins.start, end: course.limit })
     walk = Walk { tokens: @tokens, direction: @direction, reach }
-    mark = try walk.follow(@slots, 0, @slots.size, @marks_in(course.origins)).first()
+    marks = walk.follow(@slots, 0, @slots.size, @marks_in(course.origins))
+    prove every origin: Int, mark: Int {
+      if walk.follows(@slots, 0, @slots.size, origin, mark) {
+        any hit: Range { @ends_at(hit, mark) and course.origins.start <= hit.start }
+      }
+    } by {
+      walk_is_a_hit(self, walk, origin, mark)
+    }
+
+    prove every hit: Range, run: Range {
+      if spells(@tokens, @slots, 0, @slots.size, run.start, run.end)
+          and is_passage_of(@tokens, run, @direction.side().view(hit))
+          and course.arrives(hit, hit.end) {
+        marks.size > 0
+          and @direction.token_after(@tokens, marks[0] - 1) is some(token)
+          and token.end <= hit.end
+      }
+    } by {
+      hit_is_a_walk(self, walk, hit, run)
+      prove has_mark(marks, @direction.origin_of(run.start, run.end) + run.end - run.start)
+    }
+
+    mark = try marks.first()
     last = @direction.token_after(@tokens, mark - 1) else panic("a run only has tokens")
     last.end
   }

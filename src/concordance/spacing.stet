@@ -36,6 +36,13 @@ pub spec fn is_among_tokens(entries: [Entry], tokens: [Range?], passage: Range) 
   }
 }
 
+pub proof fn parts_are_among_tokens(entries: [Entry], tokens: [Range?], whole: Range, part: Range) {
+  require are_end_to_end(entries), is_in_one_text(entries, whole), holds(part, :within, whole)
+  claim is_among_tokens(entries, tokens, part) == is_among_tokens(entries, tokens, whole)
+
+  texts_are_apart(entries)
+}
+
 spec fn lies_in(range: Range, entry: Entry) -> Bool {
   entry.base <= range.start and range.end <= entry.base + entry.text.size
 }

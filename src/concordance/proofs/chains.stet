@@ -65,6 +65,16 @@ spec fn Leg.is_for(self, chain: Chain, done: Int) -> Bool {
     and every hit: Range { @hits.has(hit) == chain.is_hit(chain.steps[done], hit) }
 }
 
+proof fn takes_something(chain: Chain, done: Int) {
+  require 0 <= done <= chain.steps.size
+  decreases done
+  claim if chain.spells(done, 0, none) {
+    every at in 0..done { chain.steps[at].min == 0 }
+  }
+
+  if done > 0 { takes_something(chain, done - 1) }
+}
+
 proof fn one_more_hit(chain: Chain, leg: Leg, done: Int, count: Int, b: Size) {
   require leg.is_for(chain, done), count > 0
   claim chain.reaches(leg.course, done, count, b) == any a: Size {

@@ -363,6 +363,64 @@ proof fn dealt_is_in_one_text(
   }
 }
 
+spec fn Contents.are_in_texts(self, passages: [Range]) -> Bool {
+  every passage in passages { is_in_one_text(@entries, passage) }
+}
+
+// A holder is in one text, so a cover in it is among tokens just when its hits are.
+proof fn covers_among_tokens(
+  contents: Contents,
+  name: Text,
+  items: Items,
+  chain: Chain,
+  holders: Holders,
+  covers: [Range],
+  kept: [Range],
+) {
+  require are_end_to_end(contents.entries), contents.are_in_texts(holders.passages.ranges)
+  require contents.tokenizations.get(name) is some(layer) and every cover: Range {
+    kept.has(cover)
+      == (covers.has(cover) and is_among_tokens(contents.entries, layer.tokens, cover))
+  }
+
+  require contents.tokenizations.get(name) is some(layer) and every hit: Range {
+    if holders.inside.admits(hit) {
+      chain.matches(hit) == contents.can_deal(layer.tokens, items, items.size, 0, hit)
+    }
+  }
+
+  require every cover in covers {
+    any hit: Range { chain.matches(hit) and holds(hit, :within, cover) }
+  }
+
+  require every hit: Range {
+    if chain.matches(hit) { stand_in_for(covers, hit, holders.passages.ranges) }
+  }
+
+  claim contents.are_covers(kept, :sequence(name, items), holders)
+
+  layer = contents.tokenizations.get(name) else return
+  prove every holder in holders.passages.ranges {
+    every hit: Range, cover: Range {
+      if holds(hit, :within, holder) and holds(cover, :within, holder) and covers.has(cover) {
+        contents.matches(:sequence(name, items), hit) == (chain.matches(hit) and kept.has(cover))
+      }
+    }
+  } by {
+    parts_are_among_tokens(contents.entries, layer.tokens, holder, hit)
+    parts_are_among_tokens(contents.entries, layer.tokens, holder, cover)
+    prove holders.inside.admits(hit)
+  }
+
+  prove every holder in holders.passages.ranges {
+    every hit: Range {
+      if holds(hit, :within, holder) and contents.matches(:sequence(name, items), hit) {
+        chain.matches(hit)
+      }
+    }
+  }
+}
+
 // No query matches anything but a passage of one document.
 proof fn matches_are_in_one_text(contents: Contents, query: Query, passage: Range) {
   require contents.is_sound(), contents.matches(query, passage)

@@ -145,3 +145,42 @@ proof fn one_slot_earlier(
     }
   }
 }
+
+// Whether this is a hit, as the walk sees it, that ends with the token before the mark.
+spec fn Runs.ends_at(self, hit: Range, mark: Int) -> Bool {
+  number = if @direction is :forward { mark - 1 } else { -mark }
+  is_spelled(@tokens, @slots, @direction.side().view(hit))
+    and @tokens.get(number) is some(some(last))
+    and @direction.side().view(last).end == hit.end
+}
+
+proof fn walk_is_a_hit(runs: Runs, walk: Walk, a: Int, b: Int) {
+  require identical(walk.tokens, runs.tokens), walk.direction == runs.direction
+  require walk.follows(runs.slots, 0, runs.slots.size, a, b)
+  claim any hit: Range {
+    runs.ends_at(hit, b) and walk.direction.side().view(walk.reach).start <= hit.start
+  }
+
+  (start, end) = (walk.direction.start(a, b), walk.direction.end(a, b))
+  only_tokens_spell(runs.tokens, runs.slots, 0, start, end)
+  if runs.tokens[start] is some(first) and runs.tokens[end - 1] is some(last) {
+    passage = Range { start: first.start, end: last.end }
+    prove is_passage_of(runs.tokens, Range { start, end }, passage)
+    prove runs.ends_at(walk.direction.side().view(passage), b)
+  }
+}
+
+proof fn hit_is_a_walk(runs: Runs, walk: Walk, hit: Range, run: Range) {
+  spec passage = runs.direction.side().view(hit)
+  spec a = runs.direction.origin_of(run.start, run.end)
+
+  require identical(walk.tokens, runs.tokens), walk.direction == runs.direction
+  require spells(runs.tokens, runs.slots, 0, runs.slots.size, run.start, run.end)
+  require is_passage_of(runs.tokens, run, passage), holds(passage, :within, walk.reach)
+
+  claim any origin in runs.origins { origin.mark == a and origin.start == hit.start }
+  claim walk.follows(runs.slots, 0, runs.slots.size, a, a + run.end - run.start)
+  claim runs.ends_at(hit, a + run.end - run.start)
+
+  only_tokens_spell(runs.tokens, runs.slots, 0, run.start, run.end)
+}
