@@ -13,27 +13,33 @@ type Estimate {
 
 const work_per_step = 1.0 / 16.0
 const widest_narrow_gap = 16.0
-const most_work_per_byte = 4.0
+const most_work_per_token = 3.0
 
 fn Estimate.is_wide(self) -> Bool { @breadth > widest_narrow_gap }
 
 // Whether to do this much work first, to limit the search for the other query. That may be far
-// cheaper than it looks, so no more is staked on it than a few passes over the texts.
+// cheaper than it looks, so no more is staked on it than a few passes over the tokens.
 fn Index.is_worth_limiting(self, other: Query, work: F64) -> Bool {
   estimate = @estimate(other)
-  estimate.is_wide() and work < estimate.cost and work <= most_work_per_byte * @text_size()
+  estimate.is_wide()
+    and work < estimate.cost
+    and @contents.tokenizations.any(
+      (_, layer) => work <= most_work_per_token * F64(layer.tokens.size)
+    )
 }
-
-fn Index.text_size(self) -> F64 { F64(next_base(@contents.entries)) }
 
 fn Index.estimate(self, query: Query) -> Estimate {
   match query {
-    :text(_) => Estimate { hits: @text_size() }
+    :text(_) => Estimate { hits: F64(next_base(@contents.entries)) }
     :sequence(name, items) => match @contents.tokenizations.get(name) {
       some(tokenization) => @estimate_sequence(tokenization, items)
       none => Estimate { hits: 0.0 }
     }
     :spans(name, _) => Estimate { hits: F64(@contents.span_layers.get(name)?.count() else 0) }
+    :filtered(subject, conditions) if conditions.any(condition => is_bound(condition)) => Estimate {
+      ..@estimate(subject),
+      breadth: 0.0,
+    }
     :filtered(subject, _) => @estimate(subject)
     :either(choices) => {
       var total = Estimate { hits: 0.0 }
@@ -47,6 +53,11 @@ fn Index.estimate(self, query: Query) -> Estimate {
       total
     }
   }
+}
+
+// A gap with such a condition is already limited, so it doesn't count as wide.
+fn is_bound(condition: Condition) -> Bool {
+  not condition.is_negated and condition.link is :lies(:within | :strictly_within | :equaling)
 }
 
 // A sequence is followed from whichever end can be in fewer places.

@@ -199,10 +199,17 @@ test "a span of any length is tested for a gap in little memory" (
   expect search_in_little_memory(index_of(spans.join(""), size), query) == expected
 }
 
-test "a wide gap isn't listed to limit one that only looks costlier" {
+test "a gap isn't listed to limit one that only looks costlier" {
   built = index_of("a........b".repeat(word_count / sentence_size))
-  query = `w["a" _{0,9999} "b"] equaling (w[_{1,99999}] within <s>)`
-  expect search_in_little_memory(built, query).size == word_count / sentence_size
+  subject = each(`w["a" _{0,9999} "b"]`, `w[_{1,30}]`)
+  (other, count) = each(
+    (`(w[_{1,99999}] within <s>)`, word_count / sentence_size),
+    (`w["a" "."{0,99999} "b"]`, word_count / sentence_size),
+    (`w["a" _{0,99999} "b" "b"]`, 0),
+  )
+
+  query = "({subject} equaling {other}) containing <s>"
+  expect search_in_little_memory(built, query).size == count
 }
 
 test "a rare word at either end can be followed across any number of wide gaps" (
