@@ -446,3 +446,39 @@ test "context in characters has thirty on each side by default" with scenarios {
     ])
   })
 }
+
+// Its spans nest and cross, and some stop partway through a token.
+const gap_corpus: List<Text> = [
+  `{"name":"d","text":"the cat of the dog ran of house",`
+    + `"tokens":{"w":[[0,3],[4,7],[8,10],[11,14],[15,18],[19,22],[23,25],[26,31]],`
+    + `"sent":[[0,10],[11,24],[24,31]]},`
+    + `"spans":{"s":[{"start":0,"end":10},{"start":0,"end":18},{"start":0,"end":25},`
+    + `{"start":4,"end":18},{"start":11,"end":24},{"start":11,"end":26},{"start":12,"end":25}]}}`,
+]
+
+test "a wide gap is related to spans by its exact offsets" with scenarios {
+  gap = `w["the" _{0,99999} "of"]`
+  with_corpus(gap_corpus, token_tables, () => {
+    query = "(<s> containing \"dog\") equaling {gap} or sent[(_ containing {gap})]"
+    expect_lines("'{query}' --context 0", [
+      ("d", 0, 10, "", "the cat of", ""),
+      ("d", 0, 25, "", "the cat of the dog ran of", ""),
+    ])
+    expect_lines("'<s> not strictly containing {gap}' --context 0", [
+      ("d", 0, 10, "", "the cat of", ""),
+      ("d", 4, 18, "", "cat of the dog", ""),
+      ("d", 11, 24, "", "the dog ran o", ""),
+      ("d", 12, 25, "", "he dog ran of", ""),
+    ])
+  })
+}
+
+test "context in tokens takes in an accent that its last token leaves out" with scenarios {
+  menu = `{"name":"menu","text":"un cafe\u0301 noir","tokens":{"w":[[0,2],[3,7],[10,14]]}}`
+  with_corpus([menu, gap_corpus[0]], token_tables, () => {
+    expect_lines(`'w["un"] or "caf\u00e9"' --context-in w --context 1`, [
+      ("menu", 0, 2, "", "un", " cafe\u{301}"),
+      ("menu", 3, 9, "un ", "cafe\u{301}", " noir"),
+    ])
+  })
+}
