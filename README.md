@@ -124,8 +124,25 @@ test "the example in README.md" {
 
 The index has an inverted list for each word and label. A sequence of tokens is looked for near its rarest word, and any other is followed from its rarer end, without trying each way to divide a passage. Relations use binary search, and free text is scanned in a normalized copy, which is made again when a file is read. Everything is held in memory, including the hits of each part of a query.
 
-A gap may be as wide as you like if a span has to hold it, as in `fine[<name> _{0,99999} <name>] within <sentence>` or `<sentence> containing fine["a" _{0,99999} "b"]`, and that goes for a gap inside one of its steps. Otherwise a wide gap between common words can have millions of hits, which are all listed even if the rest of the query needs few of them. The sequence after `by` isn't held by a span that holds the passage beside it.
+### Wide gaps
+Say that GAP is a sequence with a wide gap, such as `fine["a" _{0,99999} "b"]` or `fine[<name> _{0,99999} <name>]`. Between common words it can have billions of hits. These forms don't list them all:
 
+| Query | What it costs |
+|-|-|
+| `A containing GAP`, also with `not` or `strictly` | finding A, and about one walk through each of its hits, however long |
+| `A equaling GAP`, `A not equaling GAP`, `GAP equaling A` | the same, if A is cheap to list |
+| `sent[(_ containing GAP)]`, `sent[(_ equaling GAP)]`, also with `not` or `strictly` | about one walk through each token of the step |
+| `GAP within A` | finding A, and listing GAP's hits inside it. That's quick for sentences, and slow for books |
+
+Text and spans are cheap to list, and so are short sequences without counts, such as `sent[_]` or `fine[<s>]`, with any conditions or `or`. The search guesses this from how common the words and spans are. If A seems to have more than about three hits for each token of the corpus, the right side of `equaling` is listed first, so put the side with fewer hits there. On 200,000 words, the first three forms took about 0.1 s and 25 MB, for sentences or for books.
+
+These can still take minutes and gigabytes:
+- a wide gap anywhere else, such as after `by` or `overlapping`, before `not equaling`, or on both sides of `equaling`
+- in long spans, a wide gap inside a step, as in `<book> containing fine[GAP]`, or with a condition, as in `<book> containing (GAP containing "c")`
+- in long spans, a step that has to be repeated thousands of times and isn't a word or `_`
+- thousands of long hits of A that overlap, or a long one with thousands of others inside it, if the hits of GAP that they need are long too.
+
+### Size
 Five million words in two tokenizations took 5 s and 0.9 GB to index. A typical search took 1.3 s on four cores (2.2 s of processor time), mostly to load and check the 200 MB file. Finding two names in one sentence took 1.5 s more than that.
 
 ## What's proved
@@ -151,7 +168,7 @@ The proofs start from a query, document, table or index file that's already been
 - That composed and decomposed Hindi, Tamil and Korean have the same hits and context.
 - The parsers of queries, tables and JSON, including that a word among choices is one token, what may follow `by`, the lines of a table that are refused, and which reason a refusal gives.
 - That `Tables.new` refuses circular decompositions, that it accepts those within the limit, and that refusing one over the limit takes little memory.
-- That a wide gap takes little memory, inside a span or beside a rare word at one end of the sequence, and that a passage with billions of divisions is found at once.
+- That a wide gap takes little time and memory in the forms that are called quick above, that it takes little memory beside a rare word at one end of the sequence, and that a passage with billions of divisions is found at once.
 - That an index reads back as it was saved, that files in the earlier layouts are still read and answer as they did, and that the checksum catches damage.
 - That a new project passes its check with a copy of the library. slow/copied_library.sh, which has to be run by hand, tries its tests and proofs too.
 - The command: what it prints, including the same hits however the context is counted, its exit codes, which files it will replace, that it refuses empty input, and that a crash while saving leaves the old index or the new one.
