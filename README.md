@@ -138,7 +138,7 @@ Text and spans are cheap to list, and so are short sequences without counts, suc
 
 These can still take minutes and gigabytes:
 - a wide gap anywhere else, such as after `by` or `overlapping`, before `not equaling`, or on both sides of `equaling`
-- in long spans, a wide gap inside a step, as in `<book> containing fine[GAP]`, or with a condition, as in `<book> containing (GAP containing "c")`
+- in long spans, a wide gap inside a step, as in `<book> containing fine[GAP]`, or with a condition, as in `<book> containing (GAP containing "c")` or `sent[_] equaling (GAP within <book>)`
 - in long spans, a step that has to be repeated thousands of times and isn't a word or `_`
 - thousands of long hits of A that overlap, or a long one with thousands of others inside it, if the hits of GAP that they need are long too.
 

@@ -89,6 +89,8 @@ fn Index.chain_for(self, tokenization: Tokenization, items: Items, sieve: Sieve)
   parts = sieve.for_parts()
   steps = items.map(item => @step_for(item, tokenization, parts))
   chain = Chain { spacing: Spacing.new(@contents.entries, tokenization.tokens), steps }
+
+  // Each step is right about the parts of any passage that the sieve accepts.
   prove @contents.is_chain_for(tokenization.tokens, chain, items, parts)
   prove every passage: Range {
     if sieve.admits(passage) {

@@ -516,8 +516,6 @@ pub fn Tables.skip_simple(self, text: Str, start: Size) -> Size {
     invariant @is_simple(text, start, previous)
     invariant if @is_cut(text, at) { @is_simple(text, start, at) }
 
-    proof next_code_point(text, at)
-    prove c == code_points(text.bytes[at..])[0]
     if @is_listed(c) or @is_attached(c) {
       return if @starts_character(c) { at } else { previous }
     }

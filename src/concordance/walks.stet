@@ -151,7 +151,6 @@ fn Walk.cross(self, slot: Slot, marks: [Mark]) -> List<Mark> {
     }
 
     while front - mark < slot.max and @can_pass(slot, front) {
-      invariant ascend(reached) and every b in reached { b <= front }
       invariant every b: Int {
         has_mark(reached, b) == (has_mark(earlier, b) or mark + slot.min <= b <= front)
       }

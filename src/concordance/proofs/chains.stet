@@ -218,11 +218,7 @@ proof fn tokens_lead(leg: Leg, marks: [Size], count: Int, b: Size) {
   decreases count
   claim leg.leads(marks, count, b) == leg.runs_to(marks, count, b)
 
-  if count == 0 {
-    prove every at in 0..leg.hits.size { leg.spacing.share_a_text(at, at) }
-
-    return
-  }
+  if count == 0 { return }
 
   prove every a: Size {
     leg.leads(marks, count - 1, a) == leg.runs_to(marks, count - 1, a)

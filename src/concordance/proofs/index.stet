@@ -408,8 +408,9 @@ proof fn covers_among_tokens(
     }
   } by {
     parts_are_among_tokens(contents.entries, layer.tokens, holder, hit)
+
+    // The cover is a part of the holder too.
     parts_are_among_tokens(contents.entries, layer.tokens, holder, cover)
-    prove holders.inside.admits(hit)
   }
 
   prove every holder in holders.passages.ranges {

@@ -165,7 +165,6 @@ proof fn walk_is_a_hit(runs: Runs, walk: Walk, a: Int, b: Int) {
   only_tokens_spell(runs.tokens, runs.slots, 0, start, end)
   if runs.tokens[start] is some(first) and runs.tokens[end - 1] is some(last) {
     passage = Range { start: first.start, end: last.end }
-    prove is_passage_of(runs.tokens, Range { start, end }, passage)
     prove runs.ends_at(walk.direction.side().view(passage), b)
   }
 }

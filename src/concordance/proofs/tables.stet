@@ -145,8 +145,6 @@ proof fn encodes_back(text: [u8]) {
     encodes_back(text[end..])
     utf8_one(Int(c))
     utf8_back(text[..end], utf8_of(Int(c)))
-    prove encoded([c] + code_points(text[end..]))
-      == utf8_of(Int(c)) + encoded(code_points(text[end..]))
   }
 }
 
