@@ -16,7 +16,7 @@ $ tmp/main search tmp/sample.index '"café in"' --context 2 --format json
 {"document":"letter","start":12,"end":21,"before":"a ","passage":"café in","after":" H"}
 ```
 
-The two cafés are encoded differently, so one hit is five bytes long and the other six. `--format json` keeps the text exactly, where the table replaces control characters, and `--format count` only counts. The exit code is 1 for input that's wrong, and 2 for a wrong option or a file that can't be read or written.
+The two cafés are encoded differently, so one hit is five bytes long and the other six. `--format json` keeps the text exactly, where the table replaces control characters, and `--format count` only counts. The exit code is 1 for input that's wrong, and 2 for a wrong option or a file that can't be read or written. Finding no hits isn't an error.
 
 `--out` replaces an empty file or an index, even a damaged one or another version's. If it leads to any other ordinary file, the run is refused. So is a run with a corpus file that has no document, or with tables that are empty or only blank lines. For no normalization, give tables with just a `#` comment.
 
@@ -27,7 +27,7 @@ A file has one JSON document on each line. **Offsets count UTF-8 bytes** of the 
 {"name": "d", "text": "don't go", "tokens": {"spaces": [[0,5],[6,8]], "fine": [[0,2],[2,5],[6,8]]}, "spans": {"phrase": [{"start": 0, "end": 8, "label": "VP"}]}}
 ```
 
-Tokens and spans may come in any order. The tokens of one tokenization can't overlap. Spans may nest, cross or coincide, and needn't follow any tokenization.
+Tokens and spans may come in any order. The tokens of one tokenization can't overlap, so a reading such as French "du" as "de" and "le" belongs in a span layer. Spans may nest, cross or coincide, and needn't follow any tokenization.
 
 ## Queries
 | Query | Finds |
@@ -120,7 +120,7 @@ test "the example in README.md" {
 
 `context_in` goes through a tokenization once, so keep its result for all your hits. Its `line` then finds one hit's tokens by binary search.
 
-`index_file` turns an index into bytes and back, and `Tables.new` takes tables as Maps, with a Set of the code points that continue a character whatever their class. Reading a file checks every token, span and inverted list against the texts, on all cores.
+`index_file` turns an index into bytes and back, and `Tables.new` takes tables as Maps, with a Set of the code points that continue a character whatever their class. Unlike the command, the library accepts empty tables and an index with no documents. Reading a file checks every token, span and inverted list against the texts, on all cores.
 
 The index has an inverted list for each word and label. A sequence of tokens is looked for near its rarest word, and any other is followed from its rarer end, without trying each way to divide a passage. Relations use binary search, and free text is scanned in a normalized copy, which is made again when a file is read. Everything is held in memory, including the hits of each part of a query.
 
@@ -136,7 +136,7 @@ Say that GAP is a sequence with a wide gap, such as `fine["a" _{0,99999} "b"]` o
 
 Text and spans are cheap to list, and so are short sequences without counts, such as `sent[_]` or `fine[<s>]`, with any conditions or `or`. The search guesses this from how common the words and spans are. If A seems to have more than about three hits for each token of the corpus, the right side of `equaling` is listed first, so put the side with fewer hits there. On 200,000 words, the first three forms took about 0.1 s and 25 MB, for sentences or for books.
 
-These can still take minutes and gigabytes:
+A search isn't refused for having many hits, so these can still take minutes and gigabytes:
 - a wide gap anywhere else, such as after `by` or `overlapping`, before `not equaling`, or on both sides of `equaling`
 - in long spans, a wide gap inside a step, as in `<book> containing fine[GAP]`, or with a condition, as in `<book> containing (GAP containing "c")` or `sent[_] equaling (GAP within <book>)`
 - in long spans, a step that has to be repeated thousands of times and isn't a word or `_`
