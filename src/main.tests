@@ -482,3 +482,92 @@ test "context in tokens takes in an accent that its last token leaves out" with 
     ])
   })
 }
+
+// The tokens and spans are out of order, and two spans coincide. The lines end with CR LF.
+const trip_corpus = "\r\n"
+  + `{"name":"trip","text":"Vi\u00ea\u0323t Nam's coast.\nVi\u1ec7t Nam",`
+  + `"tokens":{"spaces":[[8,13],[0,7],[28,31],[14,20],[21,27]],`
+  + `"fine":[[0,7],[8,11],[11,13],[14,19],[19,20],[21,27],[28,31]]},`
+  + `"spans":{"name":[{"start":21,"end":31},{"start":0,"end":11,"label":"\u00e9tat"},`
+  + `{"start":0,"end":11,"label":"PLACE"},{"start":8,"end":11,"label":"\u00e9tat"}]}}`
+  + "\r\n"
+
+const atlas_corpus = `{"name":"atlas","text":"Vi\u00eat Nam","tokens":{"fine":[[0,5],[6,9]]},`
+  + `"spans":{"name":[{"start":1,"end":9,"label":"PLACE"}]}}`
+
+const vietnamese_tables = "1EC7;;;0;;1EB9 0302\r1EB9;;;0;;0065 0323\r00EA;;;0;;0065 0302\r"
+  + "00E9;;;0;;0065 0301\r0301;;;230;;\r0302;;;230;;\r0323;;;220;; # dot below\r"
+
+// Starts with the files `trip` and `atlas` indexed in `saved`.
+fn with_travel_index(scene: fn()) {
+  with_index(() => {
+    write_file("trip", trip_corpus)
+    write_file("atlas", atlas_corpus)
+    write_file("tables", vietnamese_tables)
+    expect run_command("index trip atlas --tables tables --out saved") == CommandResult {}
+    scene()
+  })
+}
+
+test "a wrong document in a later file leaves the saved index as it was" with scenarios {
+  with_travel_index(() => {
+    before = read_file_bytes("saved")
+    write_file(
+      "bad",
+      `{"name":"bad","text":"du pain","tokens":{"fine":[[0,2],[3,7],[1,2]]}}` + "\n",
+    )
+    expect run_command("index atlas bad --tables tables --out saved")
+      == refused(`bad: line 1: in "fine", 1..2 overlaps another token`)
+    expect read_file_bytes("saved") == before
+  })
+}
+
+test "a word with two marks is found in each spelling, and not with one of them" with scenarios {
+  with_travel_index(() => {
+    expect_lines(`'fine["Vie\u0302\u0323t"]' --context 2`, [
+      ("trip", 0, 7, "", "Vi\u{ea}\u{323}t", " N"),
+      ("trip", 21, 27, ".\n", "Vi\u{1ec7}t", " N"),
+    ])
+  })
+}
+
+test "a token that crosses the edge of a span overlaps it, and isn't within it" with scenarios {
+  with_travel_index(() => {
+    expect_lines("'spaces[_] overlapping <name> not within <name>' --context 3", [
+      ("trip", 8, 13, "\u{ea}\u{323}t ", "Nam's", " co"),
+    ])
+  })
+}
+
+test "spans that coincide are one hit, and neither is strictly within the other" with scenarios {
+  with_travel_index(() => {
+    expect_lines(`'<name "e\u0301tat"|""> not strictly within <name>' --context 0`, [
+      ("trip", 0, 11, "", "Vi\u{ea}\u{323}t Nam", ""),
+      ("trip", 21, 31, "", "Vi\u{1ec7}t Nam", ""),
+    ])
+  })
+}
+
+test "a wide gap doesn't equal a span that starts inside a token" with scenarios {
+  with_travel_index(() => {
+    expect_lines(`'fine[_{0,99999} "Nam"] equaling <name>' --context 0`, [
+      ("trip", 0, 11, "", "Vi\u{ea}\u{323}t Nam", ""),
+      ("trip", 8, 11, "", "Nam", ""),
+      ("trip", 21, 31, "", "Vi\u{1ec7}t Nam", ""),
+    ])
+  })
+}
+
+test "a table shows a line break in a hit as a space" with scenarios {
+  with_travel_index(() => {
+    expect run_command(`search saved 'fine["." _]' --context 5`)
+      == CommandResult { stdout: "trip  19..27  coast  [. Vi\u{1ec7}t] Nam\n" }
+  })
+}
+
+test "an unknown layer is refused, even in an optional step" with scenarios {
+  with_travel_index(() => {
+    expect run_command(`search saved 'fine["Nam" <nmae>?]' --format count`)
+      == refused(`query: no document has a span layer named "nmae"`)
+  })
+}
