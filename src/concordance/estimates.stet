@@ -1,5 +1,5 @@
-// Guesses what a query will cost, to choose which side of a condition to find first. The hits are
-// the same either way, so a bad guess only takes longer.
+// Guesses what a query will cost, from how common its words and spans are. plans.stet decides what
+// to do about it.
 part of index
 
 // Work is counted in hits listed. Floats keep the largest counts from overflowing.
@@ -11,22 +11,9 @@ type Estimate {
   cost: F64 = 0.0,
 }
 
+// Passing a token is much less work than listing a hit, but it isn't free. The figure is rough. It
+// makes a fixed count such as `_{5000}` wide, though that has only one hit from each place.
 const work_per_step = 1.0 / 16.0
-const widest_narrow_gap = 16.0
-const most_work_per_token = 3.0
-
-fn Estimate.is_wide(self) -> Bool { @breadth > widest_narrow_gap }
-
-// Whether to do this much work first, to limit the search for the other query. That may be far
-// cheaper than it looks, so no more is staked on it than a few passes over the tokens.
-fn Index.is_worth_limiting(self, other: Query, work: F64) -> Bool {
-  estimate = @estimate(other)
-  estimate.is_wide()
-    and work < estimate.cost
-    and @contents.tokenizations.any(
-      (_, layer) => work <= most_work_per_token * F64(layer.tokens.size)
-    )
-}
 
 fn Index.estimate(self, query: Query) -> Estimate {
   match query {
@@ -36,7 +23,8 @@ fn Index.estimate(self, query: Query) -> Estimate {
       none => Estimate { hits: 0.0 }
     }
     :spans(name, _) => Estimate { hits: F64(@contents.span_layers.get(name)?.count() else 0) }
-    :filtered(subject, conditions) if conditions.any(condition => is_bound(condition)) => Estimate {
+    // A gap that has to lie in something is already limited, so it doesn't count as wide.
+    :filtered(subject, conditions) if has_bound(conditions) => Estimate {
       ..@estimate(subject),
       breadth: 0.0,
     }
@@ -55,9 +43,8 @@ fn Index.estimate(self, query: Query) -> Estimate {
   }
 }
 
-// A gap with such a condition is already limited, so it doesn't count as wide.
-fn is_bound(condition: Condition) -> Bool {
-  not condition.is_negated and condition.link is :lies(:within | :strictly_within | :equaling)
+fn has_bound(conditions: [Condition]) -> Bool {
+  conditions.any(each => each.link is :lies(relation) and is_bound(relation, each.is_negated))
 }
 
 // A sequence is followed from whichever end can be in fewer places.

@@ -120,7 +120,9 @@ fn Index.find_spans(self, name: Text, wanted: List<Text>?) -> RangeSet fails Unk
   if wanted is some(labels) { layer.labeled(@normal_forms(labels)) } else { layer.all() }
 }
 
-// Of the two sides of a condition, the outer is found first, and limits the search for the inner.
+// A condition that has to wait for its candidates.
+type Postponed { condition: read Condition, scope: Scope }
+
 fn Index.find_filtered(self, subject: Query, conditions: [Condition], take sieve: Sieve) -> RangeSet
     fails UnknownLayer {
   claim succeeds
@@ -135,16 +137,23 @@ fn Index.find_filtered(self, subject: Query, conditions: [Condition], take sieve
     }
   }
 
-  is_inner = conditions.map(condition => @looks_inside(subject, condition))
+  var postponed = List<Postponed>()
   for at, condition in conditions {
-    invariant every done in 0..at { is_inner[done] or @contents.can_test(conditions[done]) }
+    // Each condition so far is either in the sieve or postponed.
+    invariant every later in postponed { later.scope.suits(later.condition.link) }
+    invariant (every done in conditions[..at] { @contents.can_test(done) })
+      == every later in postponed { @contents.can_test(later.condition) }
     invariant every passage: Range {
-      sieve.admits(passage)
-        == ((old sieve).admits(passage)
-          and every done in 0..at { is_inner[done] or @contents.meets(conditions[done], passage) })
+      ((old sieve).admits(passage)
+          and every done in conditions[..at] { @contents.meets(done, passage) })
+        == (sieve.admits(passage)
+          and every later in postponed { @contents.meets(later.condition, passage) })
     }
 
-    if not is_inner[at] { sieve.add(@filter_for(condition)) }
+    match @plan_for_hits(subject, condition) {
+      :other_first => sieve.add(@filter_for(condition))
+      :candidates_first(scope) => postponed.push(Postponed { condition, scope })
+    }
   }
 
   prove every passage: Range {
@@ -154,37 +163,25 @@ fn Index.find_filtered(self, subject: Query, conditions: [Condition], take sieve
   }
 
   var found = @find(subject, sieve)
-  for at, condition in conditions {
+  for at, later in postponed {
+    invariant every done in postponed[..at] { @contents.can_test(done.condition) }
     invariant every passage: Range {
       found.ranges.has(passage)
         == (@contents.matches(subject, passage)
           and sieve.admits(passage)
-          and every done in conditions[..at] { @contents.meets(done, passage) })
+          and every done in postponed[..at] { @contents.meets(done.condition, passage) })
     }
 
-    if is_inner[at] { found = @filter_inside(found, condition).select(found) }
+    found = @filter_inside(found, later.condition, later.scope).select(found)
   }
 
   found
 }
 
-// Either side of `equaling` could be the outer one. Spans are the cheapest to find.
-fn Index.looks_inside(self, subject: Query, condition: Condition) -> Bool {
-  claim if result { is_inward(condition.link) }
-
-  if condition.link is not :lies(:equaling) { return is_inward(condition.link) }
-  subject is :spans(_, _) or @is_worth_limiting(condition.other, @estimate(subject).cost)
-}
-
-// Whether a passage can only be linked to what lies within it.
-fn is_inward(link: Link) -> Bool {
-  link is :lies(:containing | :strictly_containing | :equaling)
-}
-
 // Only looks inside the candidates, so the filter may be wrong about any other passage.
-fn Index.filter_inside(self, candidates: RangeSet, condition: Condition) -> Filter
+fn Index.filter_inside(self, candidates: RangeSet, condition: Condition, scope: Scope) -> Filter
     fails UnknownLayer {
-  proved require is_inward(condition.link) and @contents.are_in_texts(candidates.ranges)
+  proved require scope.suits(condition.link) and @contents.are_in_texts(candidates.ranges)
   claim succeeds == @contents.can_test(condition)
   claim if succeeds {
     every passage in candidates.ranges {
@@ -192,14 +189,13 @@ fn Index.filter_inside(self, candidates: RangeSet, condition: Condition) -> Filt
     }
   }
 
-  is_equaling = condition.link is :lies(:equaling)
-  if not is_equaling and @estimate(condition.other).is_wide() {
-    return @filter_from(condition, @find_covers(condition.other, Holders.new(candidates)))
+  others = match scope {
+    :equal_hits => @find(condition.other, Sieve.of(Filter.new(:equaling, false, copy candidates)))
+    :inner_hits => @find(condition.other, Sieve.of(Filter.new(:within, false, copy candidates)))
+    :covers => @find_covers(condition.other, Holders.new(candidates))
   }
 
-  var inside = Sieve.new()
-  inside.add(Filter.new(if is_equaling { :equaling } else { :within }, false, copy candidates))
-  @filter_from(condition, @find(condition.other, inside))
+  @filter_from(condition, others)
 }
 
 fn Index.find_either(self, choices: List<Query>, sieve: Sieve) -> RangeSet fails UnknownLayer {
@@ -313,11 +309,9 @@ fn Index.token_filter(self, tokens: [Range?], slot: Slot, condition: Condition) 
     }
   }
 
-  count = slot.numbers?.size else tokens.size
-  if is_inward(condition.link) and @is_worth_limiting(condition.other, F64(count)) {
-    @filter_inside(slot.select(tokens), condition)
-  } else {
-    @filter_for(condition)
+  match @plan_for_tokens(slot.numbers?.size else tokens.size, condition) {
+    :other_first => @filter_for(condition)
+    :candidates_first(scope) => @filter_inside(slot.select(tokens), condition, scope)
   }
 }
 

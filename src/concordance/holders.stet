@@ -37,8 +37,7 @@ pub type Holders {
 pub fn Holders.new(passages: RangeSet) -> Holders {
   claim identical(result.passages, passages)
 
-  var inside = Sieve.new()
-  inside.add(Filter.new(:within, false, copy passages))
+  inside = Sieve.of(Filter.new(:within, false, copy passages))
   Holders { passages, mirror: passages.mirrored(), inside }
 }
 

@@ -1,5 +1,5 @@
 // The library's entry point: add documents to an Index, search it, and show the hits in context.
-part contents, covering, estimates, finding, meaning, token_context, proofs/index
+part contents, covering, estimates, finding, meaning, plans, token_context, proofs/index
 
 import bytes { Bytes }
 import json { Json }
@@ -17,7 +17,7 @@ import ./layers {
 import ./normal_text { NormalText, is_match }
 import ./queries { Condition, Item, Items, Link, Query, Word }
 import ./ranges { Range, RangeSet, is_joined }
-import ./relations { Filter, Sieve, has_offset, holds }
+import ./relations { Filter, Sieve, has_offset, holds, is_bound }
 import ./sequences {
   Slot, TokenNumbers, fits, is_listed, is_passage_of, only_tokens_spell, spells, spells_one_more,
   spells_some,

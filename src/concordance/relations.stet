@@ -40,6 +40,11 @@ pub proof fn relations_follow_bytes(a: Range, b: Range) {
   prove has_offset(a, a.start) and has_offset(a, a.end - 1) and has_offset(b, b.start)
 }
 
+// Whether all that passes this test against a set has to lie within a range of that set.
+pub fn is_bound(relation: Relation, is_negated: Bool) -> Bool {
+  not is_negated and relation is :within | :strictly_within | :equaling
+}
+
 // Accepts a range that has the relation to any range of a set, or if it's negated, to none.
 pub type Filter {
   relation: Relation,
@@ -96,12 +101,7 @@ fn Filter.reach(self, token: Range, side: Side) -> Range {
     }
   }
 
-  if @is_bound() { @others.hull(token) } else { everywhere }
-}
-
-// Whether all that it accepts lies within a range of its set.
-fn Filter.is_bound(self) -> Bool {
-  not @is_negated and @relation is :within | :strictly_within | :equaling
+  if is_bound(@relation, @is_negated) { @others.hull(token) } else { everywhere }
 }
 
 // Accepts a range that passes each of its filters. The parts of a query share them.
@@ -115,6 +115,12 @@ pub fn Sieve.new() -> Sieve {
   claim every a: Range { result.admits(a) }
 
   Sieve { filters: [] }
+}
+
+pub fn Sieve.of(take filter: Filter) -> Sieve {
+  claim every a: Range { result.admits(a) == (old filter).admits(a) }
+
+  Sieve { filters: [Frozen.of(filter)] }
 }
 
 pub fn Sieve.add(edit self, take filter: Filter) {
@@ -162,7 +168,7 @@ pub fn Sieve.for_parts(self) -> Sieve {
     if @admits(whole) and holds(part, :within, whole) { result.admits(part) }
   }
 
-  bounds = @filters.filter(filter => filter.is_bound())
+  bounds = @filters.filter(filter => is_bound(filter.relation, filter.is_negated))
   Sieve {
     filters: bounds.map(bound => if bound.relation is :within {
       bound
