@@ -51,22 +51,14 @@ pub spec fn Chain.extends(self, earlier: Range?, last: Range, whole: Range?) -> 
     and (earlier is none or (earlier is some(a) and @spacing.leads(a.end, last.start)))
 }
 
-// Walks from each place where a passage might start, or where it might end if those are fewer.
 pub fn Chain.find_passages(self, sieve: Sieve) -> RangeSet {
   claim every passage: Range {
     result.ranges.has(passage) == (@matches(passage) and sieve.admits(passage))
   }
 
   mirror = @mirrored()
-  proof mirror_matches(self, mirror)
-  proof mirror_matches(mirror, self)
-
-  (firsts, lasts) = (mirror.mirrored_last_bytes(), @mirrored_last_bytes())
-  if firsts.size <= lasts.size {
-    @find_from(firsts, :front, sieve)
-  } else {
-    mirror.find_from(lasts, :mirror, sieve)
-  }
+  route = @choose_route(mirror)
+  route.chain.find_from(route.first_bytes, route.side, sieve)
 }
 
 pub fn Chain.find_covers(self, holders: Holders) -> RangeSet {
@@ -79,14 +71,35 @@ pub fn Chain.find_covers(self, holders: Holders) -> RangeSet {
   }
 
   mirror = @mirrored()
+  route = @choose_route(mirror)
+  holders.find_covers(route.chain, route.side, route.first_bytes.map(byte => byte.start))
+}
+
+// A chain as it's seen from one side, with each byte that its passages might start with there.
+type Route { side: Side, chain: read Chain, first_bytes: List<Range> }
+
+// Sets out from where a passage might start, or from where it might end if those places are fewer.
+fn Chain.choose_route(self, mirror: Chain) -> Route {
+  proved require mirror.reflects(self) and @reflects(mirror)
+  claim every passage: Range {
+    result.chain.matches(result.side.view(passage)) == @matches(passage)
+  }
+
+  claim every byte in result.first_bytes { byte.end == byte.start + 1 }
+  claim every passage: Range {
+    if result.chain.matches(passage) {
+      any byte in result.first_bytes { byte.start == passage.start }
+    }
+  }
+
   proof mirror_matches(self, mirror)
   proof mirror_matches(mirror, self)
 
   (firsts, lasts) = (mirror.mirrored_last_bytes(), @mirrored_last_bytes())
   if firsts.size <= lasts.size {
-    holders.find_covers(self, :front, firsts.map(byte => byte.start))
+    Route { side: :front, chain: self, first_bytes: firsts }
   } else {
-    holders.find_covers(mirror, :mirror, lasts.map(byte => byte.start))
+    Route { side: :mirror, chain: mirror, first_bytes: lasts }
   }
 }
 

@@ -34,17 +34,15 @@ fn Index.cover_sequence(self, name: Text, items: Items, holders: Holders) -> Ran
   }
 
   tokenization = @tokenization(name)
-  if items.all(item => item.target is :token(_)) {
-    slots = items.map(item => @slot_for(item, tokenization))
-    proof slots_spell_items(@contents, tokenization, slots, items)
-    return sequences.find_covers(tokenization.tokens, slots, holders)
+  match @matcher_for(tokenization, items, holders.inside) {
+    :runs(slots) => sequences.find_covers(tokenization.tokens, slots, holders)
+    :chain(chain) => {
+      covers = chain.find_covers(holders)
+      kept = chain.spacing.among_tokens().select(covers)
+      proof covers_among_tokens(@contents, name, items, chain, holders, covers.ranges, kept.ranges)
+      kept
+    }
   }
-
-  chain = @chain_for(tokenization, items, holders.inside)
-  covers = chain.find_covers(holders)
-  kept = chain.spacing.among_tokens().select(covers)
-  proof covers_among_tokens(@contents, name, items, chain, holders, covers.ranges, kept.ranges)
-  kept
 }
 
 fn Index.cover_either(self, choices: List<Query>, holders: Holders) -> RangeSet fails UnknownLayer {

@@ -24,66 +24,50 @@ fn Index.find_sequence(self, name: Text, items: Items, sieve: Sieve) -> RangeSet
   }
 
   tokenization = @tokenization(name)
-  if items.all(item => item.target is :token(_)) {
-    @find_runs(tokenization, items, sieve)
-  } else {
-    @find_chains(tokenization, items, sieve)
+  match @matcher_for(tokenization, items, sieve) {
+    :runs(slots) => sequences.find_passages(tokenization.tokens, slots, sieve)
+    :chain(chain) => {
+      var in_tokens = sieve
+      in_tokens.add(chain.spacing.among_tokens())
+      chain.find_passages(in_tokens)
+    }
   }
 }
 
-fn Index.find_runs(self, tokenization: Tokenization, items: Items, sieve: Sieve) -> RangeSet
+// A sequence, made ready to follow. Runs are faster, but their steps can only take tokens.
+type Matcher = runs(slots: List<Slot>) | chain(Chain)
+
+// The matcher may be wrong about the passages that the sieve doesn't accept.
+fn Index.matcher_for(self, tokenization: Tokenization, items: Items, sieve: Sieve) -> Matcher
     fails UnknownLayer {
   proved require tokenization.fits(@contents.entries, @contents.tables)
-  proved require every item in items { item.target is :token(_) }
   claim succeeds == every item in items { @contents.knows_item(item) }
-  claim if succeeds {
-    every passage: Range {
-      result.ranges.has(passage)
-        == (@contents.is_sequence(tokenization.tokens, items, passage) and sieve.admits(passage))
+  claim if succeeds and result is :runs(slots) {
+    slots.any(slot => slot.min > 0) and every passage: Range {
+      is_spelled(tokenization.tokens, slots, passage)
+        == @contents.is_sequence(tokenization.tokens, items, passage)
     }
+  }
+
+  claim if succeeds and result is :chain(chain) {
+    @contents.is_right_about(tokenization.tokens, chain, items, sieve)
+  }
+
+  if not items.all(item => item.target is :token(_)) {
+    return :chain(@chain_for(tokenization, items, sieve))
   }
 
   slots = items.map(item => @slot_for(item, tokenization))
   proof slots_spell_items(@contents, tokenization, slots, items)
-  sequences.find_passages(tokenization.tokens, slots, sieve)
+  :runs(slots)
 }
 
-fn Index.find_chains(self, tokenization: Tokenization, items: Items, take sieve: Sieve) -> RangeSet
-    fails UnknownLayer {
-  proved require tokenization.fits(@contents.entries, @contents.tables)
-  claim succeeds == every item in items { @contents.knows_item(item) }
-  claim if succeeds {
-    every passage: Range {
-      result.ranges.has(passage)
-        == (@contents.is_sequence(tokenization.tokens, items, passage)
-          and (old sieve).admits(passage))
-    }
-  }
-
-  chain = @chain_for(tokenization, items, sieve)
-  sieve.add(chain.spacing.among_tokens())
-  chain.find_passages(sieve)
-}
-
-// The chain may be wrong about the passages that the sieve doesn't accept.
 fn Index.chain_for(self, tokenization: Tokenization, items: Items, sieve: Sieve) -> Chain
     fails UnknownLayer {
   proved require tokenization.fits(@contents.entries, @contents.tables)
   claim succeeds == every item in items { @contents.knows_item(item) }
   claim if succeeds {
-    every passage: Range {
-      if sieve.admits(passage) {
-        result.matches(passage)
-          == @contents.can_deal(tokenization.tokens, items, items.size, 0, passage)
-      }
-    }
-  }
-
-  claim if succeeds {
-    every a: Range {
-      result.spacing.has_tokens_around(a)
-        == is_among_tokens(@contents.entries, tokenization.tokens, a)
-    }
+    @contents.is_right_about(tokenization.tokens, result, items, sieve)
   }
 
   parts = sieve.for_parts()

@@ -19,8 +19,8 @@ import ./queries { Condition, Item, Items, Link, Query, Word }
 import ./ranges { Range, RangeSet, is_joined }
 import ./relations { Filter, Sieve, has_offset, holds, is_bound }
 import ./sequences {
-  Slot, TokenNumbers, fits, is_listed, is_passage_of, only_tokens_spell, spells, spells_one_more,
-  spells_some,
+  Slot, TokenNumbers, fits, is_listed, is_passage_of, is_spelled, only_tokens_spell, spells,
+  spells_one_more, spells_some,
 }
 import ./spacing { Spacing, comes_next, is_among_tokens, parts_are_among_tokens }
 import ./tables { Tables }

@@ -1,12 +1,6 @@
 // Finds covers for the runs that fit a pattern. See holders.stet.
 part of sequences
 
-pub spec fn is_spelled(tokens: [Range?], slots: [Slot], passage: Range) -> Bool {
-  any run: Range {
-    spells(tokens, slots, 0, slots.size, run.start, run.end) and is_passage_of(tokens, run, passage)
-  }
-}
-
 pub fn find_covers(tokens: [Range?], slots: [Slot], holders: Holders) -> RangeSet {
   require slots.any(slot => slot.min > 0)
   proved require are_in_order(tokens)

@@ -72,15 +72,17 @@ pub spec fn is_passage_of(tokens: [Range?], run: Range, passage: Range) -> Bool 
     and passage.end == last.end
 }
 
+pub spec fn is_spelled(tokens: [Range?], slots: [Slot], passage: Range) -> Bool {
+  any run: Range {
+    spells(tokens, slots, 0, slots.size, run.start, run.end) and is_passage_of(tokens, run, passage)
+  }
+}
+
 pub fn find_passages(tokens: [Range?], slots: [Slot], sieve: Sieve) -> RangeSet {
   require slots.any(slot => slot.min > 0)
   proved require are_in_order(tokens)
   claim every passage: Range {
-    result.ranges.has(passage)
-      == (sieve.admits(passage) and any run: Range {
-        spells(tokens, slots, 0, slots.size, run.start, run.end)
-          and is_passage_of(tokens, run, passage)
-      })
+    result.ranges.has(passage) == (sieve.admits(passage) and is_spelled(tokens, slots, passage))
   }
 
   (direction, origins) = choose_origins(tokens, slots)

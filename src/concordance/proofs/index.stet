@@ -250,6 +250,25 @@ spec fn Contents.is_chain_for(
     }
 }
 
+// The chain matches what the items can take, among the passages that the sieve accepts. It also
+// knows which texts have tokens.
+spec fn Contents.is_right_about(
+  self,
+  tokens: [Range?],
+  chain: Chain,
+  items: [Item],
+  sieve: Sieve,
+) -> Bool {
+  (every passage: Range {
+    if sieve.admits(passage) {
+      chain.matches(passage) == @can_deal(tokens, items, items.size, 0, passage)
+    }
+  })
+    and every a: Range {
+      chain.spacing.has_tokens_around(a) == is_among_tokens(@entries, tokens, a)
+    }
+}
+
 proof fn steps_spell_items(
   contents: Contents,
   tokens: [Range?],
