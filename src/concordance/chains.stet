@@ -4,9 +4,9 @@
 // A walk keeps just the offsets that it has got to, which are its marks, and not how it got there.
 // So it costs no more when a passage can be divided in many ways. Walks only go forward, and a
 // search goes backward by walking the pattern's mirror image.
-part proofs/chains
+part covers/of_chains, proofs/chains
 
-import ./holders { Holders, Pattern, stand_in_for }
+import ./covers { Holders, Pattern, stand_in_for }
 import ./ranges { Course, Range, RangeSet, Side, everywhere, is_joined }
 import ./relations { Sieve, holds }
 import ./spacing { Spacing, next_token, tokens_between }
@@ -61,20 +61,6 @@ pub fn Chain.find_passages(self, sieve: Sieve) -> RangeSet {
   route.chain.find_from(route.first_bytes, route.side, sieve)
 }
 
-pub fn Chain.find_covers(self, holders: Holders) -> RangeSet {
-  claim every cover in result.ranges {
-    any hit: Range { @matches(hit) and holds(hit, :within, cover) }
-  }
-
-  claim every hit: Range {
-    if @matches(hit) { stand_in_for(result.ranges, hit, holders.passages.ranges) }
-  }
-
-  mirror = @mirrored()
-  route = @choose_route(mirror)
-  holders.find_covers(route.chain, route.side, route.first_bytes.map(byte => byte.start))
-}
-
 // A chain as it's seen from one side, with each byte that its passages might start with there.
 type Route { side: Side, chain: read Chain, first_bytes: List<Range> }
 
@@ -100,15 +86,6 @@ fn Chain.choose_route(self, mirror: Chain) -> Route {
     Route { side: :front, chain: self, first_bytes: firsts }
   } else {
     Route { side: :mirror, chain: mirror, first_bytes: lasts }
-  }
-}
-
-Chain is Pattern {
-  spec fn has_hit(self, hit: Range) -> Bool { @matches(hit) }
-
-  fn earliest_end(self, course: Course) -> Size? {
-    proof takes_something(self, @steps.size)
-    @follow(course, is_rough: false).min()
   }
 }
 

@@ -1,16 +1,16 @@
 // The library's entry point: add documents to an Index, search it, and show the hits in context.
-part contents, covering, estimates, finding, meaning, plans, token_context, proofs/index
+part contents, estimates, finding, meaning, plans, token_context, covers/of_queries, proofs/index
 
 import bytes { Bytes }
 import json { Json }
 import parallel
 import ./chains { Chain, Step }
+import ./covers { Holders, stand_in_for }
 import ./documents { Document, is_passage }
 import ./entries {
   Entry, are_end_to_end, check_bases, end_of, find_holder, is_in_one_text, join, next_base, text_at,
   texts_are_apart,
 }
-import ./holders { Holders, stand_in_for }
 import ./layers {
   SpanLayer, Tokenization, fits_more_texts, next_token_comes_next, run_is_in_one_text,
 }

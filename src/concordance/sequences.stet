@@ -4,9 +4,9 @@
 //
 // Tokens are numbered by their place in a list of their positions, where a none ends each document.
 // A run is a Range of those numbers.
-part run_covers, walks, proofs/sequences
+part walks, covers/of_runs, proofs/sequences
 
-import ./holders { Holders, Pattern, stand_in_for }
+import ./covers { Holders, Pattern, stand_in_for }
 import ./ranges { Course, Range, RangeSet, Side, everywhere }
 import ./relations { Filter, Sieve, holds }
 

@@ -1,4 +1,4 @@
-// Works out which passages contain a hit of a query with a wide gap. See holders.stet.
+// Finds covers for a whole query, as covers.stet describes them.
 part of index
 
 // No holder can tell these from the query's hits, by whether it contains one.

@@ -1,4 +1,4 @@
-// Finds covers for the runs that fit a pattern. See holders.stet.
+// Finds covers for runs of tokens, as covers.stet describes them.
 part of sequences
 
 pub fn find_covers(tokens: [Range?], slots: [Slot], holders: Holders) -> RangeSet {

@@ -1,8 +1,10 @@
 // Finds out which passages contain a hit of a pattern, without listing the hits.
 //
-// A *cover* is a range that has a hit in it. One cover can stand in for all the hits that start
-// between two holders' starts, so one walk does for them all. Walks are seen from the side on which
-// they go forward.
+// The passages that are asked about are the *holders*, and a *cover* is a range that has a hit in
+// it. One cover can stand in for all the hits that start between two holders' starts, so one walk
+// does for them all. Walks are seen from the side on which they go forward.
+//
+// This file chooses the walks, for any pattern. The files in covers/ apply that to each kind.
 import ./ranges { Course, Range, RangeSet, Side, everywhere }
 import ./relations { Filter, Sieve, holds }
 
@@ -23,7 +25,6 @@ pub trait Pattern {
     }
 }
 
-// The passages that are asked about.
 pub type Holders {
   pub readonly passages: read RangeSet,
   mirror: RangeSet,
