@@ -7,7 +7,7 @@
 part covers/of_chains, proofs/chains
 
 import ./covers { Holders, Pattern, stand_in_for }
-import ./ranges { Course, Range, RangeSet, Side, everywhere, is_joined }
+import ./ranges { Course, Direction, Range, RangeSet, everywhere, is_joined }
 import ./relations { Sieve, holds }
 import ./spacing { Spacing, next_token, tokens_between }
 
@@ -58,17 +58,17 @@ pub fn Chain.find_passages(self, sieve: Sieve) -> RangeSet {
 
   mirror = @mirrored()
   route = @choose_route(mirror)
-  route.chain.find_from(route.first_bytes, route.side, sieve)
+  route.chain.find_from(route.first_bytes, route.direction, sieve)
 }
 
-// A chain as it's seen from one side, with each byte that its passages might start with there.
-type Route { side: Side, chain: read Chain, first_bytes: List<Range> }
+// A chain as a walk in one direction sees it, with each byte that its passages might start with.
+type Route { direction: Direction, chain: read Chain, first_bytes: List<Range> }
 
 // Sets out from where a passage might start, or from where it might end if those places are fewer.
 fn Chain.choose_route(self, mirror: Chain) -> Route {
   proved require mirror.reflects(self) and @reflects(mirror)
   claim every passage: Range {
-    result.chain.matches(result.side.view(passage)) == @matches(passage)
+    result.chain.matches(result.direction.view(passage)) == @matches(passage)
   }
 
   claim every byte in result.first_bytes { byte.end == byte.start + 1 }
@@ -83,9 +83,9 @@ fn Chain.choose_route(self, mirror: Chain) -> Route {
 
   (firsts, lasts) = (mirror.mirrored_last_bytes(), @mirrored_last_bytes())
   if firsts.size <= lasts.size {
-    Route { side: :front, chain: self, first_bytes: firsts }
+    Route { direction: :forward, chain: self, first_bytes: firsts }
   } else {
-    Route { side: :mirror, chain: mirror, first_bytes: lasts }
+    Route { direction: :backward, chain: mirror, first_bytes: lasts }
   }
 }
 
@@ -114,43 +114,43 @@ fn Chain.mirrored_last_bytes(self) -> List<Range> {
 }
 
 // Returns the passages that start with one of these bytes, as they are in the texts.
-fn Chain.find_from(self, bytes: [Range], side: Side, sieve: Sieve) -> RangeSet {
+fn Chain.find_from(self, bytes: [Range], direction: Direction, sieve: Sieve) -> RangeSet {
   proved require every byte in bytes { byte.end == byte.start + 1 }
   claim every passage: Range {
     result.ranges.has(passage)
-      == (@matches(side.view(passage))
+      == (@matches(direction.view(passage))
         and sieve.admits(passage)
-        and any byte in bytes { byte.start == side.view(passage).start })
+        and any byte in bytes { byte.start == direction.view(passage).start })
   }
 
   var found = List<Range>()
-  for byte in bytes { found.append(@passages_from(byte, side, sieve)) }
+  for byte in bytes { found.append(@passages_from(byte, direction, sieve)) }
 
   RangeSet.of(found)
 }
 
-fn Chain.passages_from(self, byte: Range, side: Side, sieve: Sieve) -> List<Range> {
+fn Chain.passages_from(self, byte: Range, direction: Direction, sieve: Sieve) -> List<Range> {
   proved require byte.end == byte.start + 1
   claim every passage: Range {
     result.has(passage)
-      == (@matches(side.view(passage))
+      == (@matches(direction.view(passage))
         and sieve.admits(passage)
-        and side.view(passage).start == byte.start)
+        and direction.view(passage).start == byte.start)
   }
 
-  reach = side.view(sieve.reach(side.view(byte), side))
+  reach = direction.view(sieve.reach(direction.view(byte), direction))
   course = Course { origins: byte, limit: reach.end }
   ends = @follow(course, is_rough: false)
-  passages = ends.map(end => side.view(Range { start: byte.start, end }))
+  passages = ends.map(end => direction.view(Range { start: byte.start, end }))
 
   prove every passage: Range {
-    if @matches(side.view(passage))
+    if @matches(direction.view(passage))
         and sieve.admits(passage)
-        and side.view(passage).start == byte.start {
+        and direction.view(passage).start == byte.start {
       passages.has(passage)
     }
   } by {
-    prove course.arrives(side.view(passage), side.view(passage).end)
+    prove course.arrives(direction.view(passage), direction.view(passage).end)
   }
 
   passages.filter(passage => sieve.accepts(passage))

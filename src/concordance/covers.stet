@@ -2,10 +2,10 @@
 //
 // The passages that are asked about are the *holders*, and a *cover* is a range that has a hit in
 // it. One cover can stand in for all the hits that start between two holders' starts, so one walk
-// does for them all. Walks are seen from the side on which they go forward.
+// does for them all. A backward walk sees the mirror image of each range.
 //
 // This file chooses the walks, for any pattern. The files in covers/ apply that to each kind.
-import ./ranges { Course, Range, RangeSet, Side, everywhere }
+import ./ranges { Course, Direction, Range, RangeSet, everywhere }
 import ./relations { Filter, Sieve, holds }
 
 pub trait Pattern {
@@ -54,19 +54,24 @@ pub spec fn stand_in_for(covers: [Range], hit: Range, holders: [Range]) -> Bool 
 }
 
 // Returns the covers as they are in the texts, given each offset where a hit might start.
-pub fn Holders.find_covers<P: Pattern>(self, pattern: P, side: Side, starts: [Size]) -> RangeSet {
+pub fn Holders.find_covers<P: Pattern>(
+  self,
+  pattern: P,
+  direction: Direction,
+  starts: [Size],
+) -> RangeSet {
   proved require every hit: Range {
     if pattern.has_hit(hit) { starts.has(hit.start) }
   }
 
   claim every cover in result.ranges {
     any hit: Range {
-      pattern.has_hit(hit) and holds(side.view(hit), :within, cover)
+      pattern.has_hit(hit) and holds(direction.view(hit), :within, cover)
     }
   }
 
   claim every hit: Range {
-    if pattern.has_hit(side.view(hit)) { stand_in_for(result.ranges, hit, @passages.ranges) }
+    if pattern.has_hit(direction.view(hit)) { stand_in_for(result.ranges, hit, @passages.ranges) }
   }
 
   // Going from the last start to the first, no walk has to pass the end of the cover before.
@@ -75,25 +80,25 @@ pub fn Holders.find_covers<P: Pattern>(self, pattern: P, side: Side, starts: [Si
   for at, start in reverse in_order {
     invariant every cover in covers {
       any hit: Range {
-        pattern.has_hit(hit) and holds(side.view(hit), :within, cover)
+        pattern.has_hit(hit) and holds(direction.view(hit), :within, cover)
       }
     }
 
     invariant limit == everywhere.end or any cover in covers {
-      done <= side.view(cover).start and side.view(cover).end <= limit
+      done <= direction.view(cover).start and direction.view(cover).end <= limit
     }
 
     invariant every hit: Range {
       if pattern.has_hit(hit) and (hit.start >= done or in_order[at..].has(hit.start)) {
-        stand_in_for(covers, side.view(hit), @passages.ranges)
+        stand_in_for(covers, direction.view(hit), @passages.ranges)
       }
     }
 
     if start >= done { continue }
-    course = @course_from(start, side)
+    course = @course_from(start, direction)
     done = course.origins.start
     if pattern.earliest_end(Course { ..course, limit: min(course.limit, limit) }) is some(end) {
-      covers.push(side.view(Range { start: done, end }))
+      covers.push(direction.view(Range { start: done, end }))
       limit = end
     }
   }
@@ -102,41 +107,41 @@ pub fn Holders.find_covers<P: Pattern>(self, pattern: P, side: Side, starts: [Si
 }
 
 // The origins are this start, and all those before it that no holder can tell from it.
-fn Holders.course_from(self, start: Size, side: Side) -> Course {
+fn Holders.course_from(self, start: Size, direction: Direction) -> Course {
   proved require start < everywhere.end
   claim result.origins.end == start + 1
   claim every holder in @passages.ranges {
-    seen = side.view(holder)
+    seen = direction.view(holder)
     (if seen.start < start { seen.start < result.origins.start })
       and (if seen.start == start { result.origins.start == start })
       and if seen.start <= start { seen.end <= result.limit }
   }
 
-  ranges = if side is :front { @passages.ranges } else { @mirror.ranges }
+  ranges = if direction is :forward { @passages.ranges } else { @mirror.ranges }
   nearest = ranges.get(ranges.partition_point(holder => holder.start <= start) - 1)
   first = if nearest is some(holder) { min(holder.start + 1, start) } else { 0 }
-  Course { origins: Range { start: first, end: start + 1 }, limit: @limit_from(first, side) }
+  Course { origins: Range { start: first, end: start + 1 }, limit: @limit_from(first, direction) }
 }
 
 // No holder that has started by this offset ends after the one that this returns.
-fn Holders.limit_from(self, start: Size, side: Side) -> Size {
+fn Holders.limit_from(self, start: Size, direction: Direction) -> Size {
   proved require start < everywhere.end
   claim every holder in @passages.ranges {
-    if side.view(holder).start <= start { side.view(holder).end <= result }
+    if direction.view(holder).start <= start { direction.view(holder).end <= result }
   }
 
-  byte = side.view(Range { start, end: start + 1 })
-  reach = @inside.reach(byte, side)
+  byte = direction.view(Range { start, end: start + 1 })
+  reach = @inside.reach(byte, direction)
   prove every holder in @passages.ranges {
-    if side.view(holder).start <= start < side.view(holder).end {
-      side.view(holder).end <= side.view(reach).end
+    if direction.view(holder).start <= start < direction.view(holder).end {
+      direction.view(holder).end <= direction.view(reach).end
     }
   } by {
-    rest = side.view(Range { start, end: side.view(holder).end })
+    rest = direction.view(Range { start, end: direction.view(holder).end })
     prove holds(rest, :within, holder)
-    prove @inside.admits(rest) and side.opens(rest, byte)
+    prove @inside.admits(rest) and direction.opens(rest, byte)
     prove holds(rest, :within, reach)
   }
 
-  side.view(reach).end
+  direction.view(reach).end
 }

@@ -13,15 +13,15 @@ pub fn Range.mirrored(self) -> Range {
 }
 
 // A search that goes backward through the texts goes forward through their mirror image.
-pub type Side = front | mirror
+pub type Direction = forward | backward
 
-// Turns a range of the texts into one of this side, or back again.
-pub fn Side.view(self, range: Range) -> Range {
-  if self is :front { range } else { range.mirrored() }
+// Turns a range of the texts into the one that a search in this direction sees, or back again.
+pub fn Direction.view(self, range: Range) -> Range {
+  if self is :forward { range } else { range.mirrored() }
 }
 
-// Whether the passage begins with the part, as this side sees them.
-pub spec fn Side.opens(self, passage: Range, part: Range) -> Bool {
+// Whether the passage begins with the part, as a search in this direction sees them.
+pub spec fn Direction.opens(self, passage: Range, part: Range) -> Bool {
   @view(part).start == @view(passage).start and @view(part).end <= @view(passage).end
 }
 

@@ -1,5 +1,5 @@
 // How passages relate across layers. Only positions count, so layers needn't agree on boundaries.
-import ./ranges { Range, RangeSet, Side, everywhere }
+import ./ranges { Direction, Range, RangeSet, everywhere }
 
 pub type Relation =
   | within
@@ -88,16 +88,16 @@ pub fn Filter.select(self, candidates: RangeSet) -> RangeSet {
 }
 
 // Returns a range that holds everything that begins with the token, and that the filter accepts.
-fn Filter.reach(self, token: Range, side: Side) -> Range {
+fn Filter.reach(self, token: Range, direction: Direction) -> Range {
   claim holds(token, :within, result)
   claim every a: Range {
-    if @admits(a) and side.opens(a, token) { holds(a, :within, result) }
+    if @admits(a) and direction.opens(a, token) { holds(a, :within, result) }
   }
 
   if @mirror is some(mirror) {
-    return match side {
-      :front => @others.set.stretch(token)
-      :mirror => mirror.stretch(token.mirrored()).mirrored()
+    return match direction {
+      :forward => @others.set.stretch(token)
+      :backward => mirror.stretch(token.mirrored()).mirrored()
     }
   }
 
@@ -147,15 +147,15 @@ pub fn Sieve.select(self, take candidates: RangeSet) -> RangeSet {
 }
 
 // Returns how far a passage can stretch from this token, and still be accepted.
-pub fn Sieve.reach(self, token: Range, side: Side) -> Range {
+pub fn Sieve.reach(self, token: Range, direction: Direction) -> Range {
   claim holds(token, :within, result)
   claim every a: Range {
-    if @admits(a) and side.opens(a, token) { holds(a, :within, result) }
+    if @admits(a) and direction.opens(a, token) { holds(a, :within, result) }
   }
 
   var common = everywhere
   for filter in @filters {
-    reach = filter.reach(token, side)
+    reach = filter.reach(token, direction)
     common = Range { start: max(common.start, reach.start), end: min(common.end, reach.end) }
   }
 

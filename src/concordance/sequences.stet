@@ -7,7 +7,7 @@
 part walks, covers/of_runs, proofs/sequences
 
 import ./covers { Holders, Pattern, stand_in_for }
-import ./ranges { Course, Range, RangeSet, Side, everywhere }
+import ./ranges { Course, Direction, Range, RangeSet, everywhere }
 import ./relations { Filter, Sieve, holds }
 
 pub type TokenNumbers = List<Size> where it.is_sorted()
@@ -93,7 +93,7 @@ pub fn find_passages(tokens: [Range?], slots: [Slot], sieve: Sieve) -> RangeSet 
         == (sieve.admits(passage) and any run: Range {
           spells(tokens, slots, 0, slots.size, run.start, run.end)
             and is_passage_of(tokens, run, passage)
-            and has_mark(origins[..at], direction.origin_of(run.start, run.end))
+            and has_mark(origins[..at], origin_of(direction, run.start, run.end))
         })
     }
 
@@ -109,7 +109,7 @@ fn choose_origins(tokens: [Range?], slots: [Slot]) -> (Direction, List<Mark>) {
   claim ascend(result.1)
   claim every start: Int, end: Int {
     if spells(tokens, slots, 0, slots.size, start, end) {
-      has_mark(result.1, result.0.origin_of(start, end))
+      has_mark(result.1, origin_of(result.0, start, end))
     }
   }
 
@@ -164,7 +164,7 @@ fn add_passages(
         or (sieve.admits(passage) and any run: Range {
           spells(tokens, slots, 0, slots.size, run.start, run.end)
             and is_passage_of(tokens, run, passage)
-            and direction.origin_of(run.start, run.end) == origin
+            and origin_of(direction, run.start, run.end) == origin
         }))
   }
 
@@ -176,19 +176,25 @@ fn add_passages(
     only_tokens_spell(tokens, slots, 0, run.start, run.end)
   }
 
-  some(some(near)) = tokens.get(direction.number_after(origin)) else return
-  walk = Walk { tokens, direction, reach: sieve.reach(near, direction.side()) }
+  some(some(near)) = tokens.get(number_after(direction, origin)) else return
+  walk = Walk { tokens, direction, reach: sieve.reach(near, direction) }
   marks = walk.follow(slots, 0, slots.size, [origin])
   prove every mark in marks {
     walk.follows(slots, 0, slots.size, origin, mark) and origin < mark
   } by {
-    only_tokens_spell(tokens, slots, 0, direction.start(origin, mark), direction.end(origin, mark))
+    only_tokens_spell(
+      tokens,
+      slots,
+      0,
+      run_start(direction, origin, mark),
+      run_end(direction, origin, mark),
+    )
   }
 
   prove every run: Range, passage: Range {
     if spells(tokens, slots, 0, slots.size, run.start, run.end)
         and is_passage_of(tokens, run, passage)
-        and direction.origin_of(run.start, run.end) == origin
+        and origin_of(direction, run.start, run.end) == origin
         and sieve.admits(passage) {
       has_mark(marks, origin + run.end - run.start)
     }
@@ -201,12 +207,12 @@ fn add_passages(
           or (sieve.admits(passage) and any run: Range {
             spells(tokens, slots, 0, slots.size, run.start, run.end)
               and is_passage_of(tokens, run, passage)
-              and direction.origin_of(run.start, run.end) == origin
+              and origin_of(direction, run.start, run.end) == origin
               and has_mark(marks[..at], origin + run.end - run.start)
           }))
     }
 
-    far = tokens[direction.number_after(mark - 1)] else panic("a run only has tokens")
+    far = tokens[number_after(direction, mark - 1)] else panic("a run only has tokens")
     passage = Range { start: min(near.start, far.start), end: max(near.end, far.end) }
     if sieve.accepts(passage) { found.push(passage) }
   }

@@ -1,38 +1,32 @@
 // Follows a pattern through the tokens, in either direction, from several places at once.
 part of sequences
 
-type Direction = forward | backward
-
-fn Direction.side(self) -> Side {
-  if self is :forward { :front } else { :mirror }
-}
-
 // A place between two tokens. Going forward it's the number of the second, and going backward it's
 // minus that, so that every walk counts upward.
 type Mark = Int where it > Int.min_value()
 
-fn Direction.number_after(self, mark: Mark) -> Int {
-  if self is :forward { mark } else { -mark - 1 }
+fn number_after(direction: Direction, mark: Mark) -> Int {
+  if direction is :forward { mark } else { -mark - 1 }
 }
 
 // Returns the token as a walk in this direction sees it.
-fn Direction.token_after(self, tokens: [Range?], mark: Mark) -> Range? {
-  some(some(token)) = tokens.get(@number_after(mark)) else return none
-  @side().view(token)
+fn token_after(tokens: [Range?], direction: Direction, mark: Mark) -> Range? {
+  some(some(token)) = tokens.get(number_after(direction, mark)) else return none
+  direction.view(token)
 }
 
 // The run between two marks.
-spec fn Direction.start(self, a: Int, b: Int) -> Int {
-  if self is :forward { a } else { -b }
+spec fn run_start(direction: Direction, a: Int, b: Int) -> Int {
+  if direction is :forward { a } else { -b }
 }
 
-spec fn Direction.end(self, a: Int, b: Int) -> Int {
-  if self is :forward { b } else { -a }
+spec fn run_end(direction: Direction, a: Int, b: Int) -> Int {
+  if direction is :forward { b } else { -a }
 }
 
-// The mark that a walk sets out from, to cover a run.
-spec fn Direction.origin_of(self, start: Int, end: Int) -> Int {
-  if self is :forward { start } else { -end }
+// The mark that a walk sets out from, to take a run.
+spec fn origin_of(direction: Direction, start: Int, end: Int) -> Int {
+  if direction is :forward { start } else { -end }
 }
 
 spec fn ascend(marks: [Mark]) -> Bool {
@@ -63,12 +57,12 @@ spec fn Walk.can_reach(self, start: Int, end: Int) -> Bool {
 }
 
 spec fn Walk.follows(self, slots: [Slot], first: Int, stop: Int, a: Int, b: Int) -> Bool {
-  (start, end) = (@direction.start(a, b), @direction.end(a, b))
+  (start, end) = (run_start(@direction, a, b), run_end(@direction, a, b))
   spells(@tokens, slots, first, stop, start, end) and @can_reach(start, end)
 }
 
 spec fn Walk.passes(self, slot: Slot, a: Int, b: Int) -> Bool {
-  every number in @direction.start(a, b)..@direction.end(a, b) {
+  every number in run_start(@direction, a, b)..run_end(@direction, a, b) {
     fits(@tokens, slot, number) and @tokens[number] is some(token) and holds(token, :within, @reach)
   }
 }
@@ -166,7 +160,7 @@ fn Walk.cross(self, slot: Slot, marks: [Mark]) -> List<Mark> {
 fn Walk.can_pass(self, slot: Slot, mark: Mark) -> Bool {
   claim result == @passes(slot, mark, mark + 1)
 
-  number = @direction.number_after(mark)
+  number = number_after(@direction, mark)
   some(some(token)) = @tokens.get(number) else return false
   @reach.start <= token.start and token.end <= @reach.end and slot.accepts(@tokens, number)
 }

@@ -12,7 +12,7 @@ pub fn Chain.find_covers(self, holders: Holders) -> RangeSet {
 
   mirror = @mirrored()
   route = @choose_route(mirror)
-  holders.find_covers(route.chain, route.side, route.first_bytes.map(byte => byte.start))
+  holders.find_covers(route.chain, route.direction, route.first_bytes.map(byte => byte.start))
 }
 
 Chain is Pattern {

@@ -15,7 +15,7 @@ pub fn find_covers(tokens: [Range?], slots: [Slot], holders: Holders) -> RangeSe
   }
 
   runs = Runs.new(tokens, slots)
-  holders.find_covers(runs, runs.direction.side(), runs.origins.map(origin => origin.start))
+  holders.find_covers(runs, runs.direction, runs.origins.map(origin => origin.start))
 }
 
 // A mark that a run might set out from, and where the walk sees the next token start.
@@ -24,7 +24,7 @@ type Origin { mark: Mark, start: Size }
 type Runs { tokens: [Range?], slots: [Slot], direction: Direction, origins: List<Origin> }
   claim are_in_order(@tokens) and any slot in @slots { slot.min > 0 }
   claim every origin in @origins {
-    @direction.token_after(@tokens, origin.mark)?.start == origin.start
+    token_after(@tokens, @direction, origin.mark)?.start == origin.start
   }
 
   claim every j in 0..@origins.size {
@@ -35,7 +35,7 @@ type Runs { tokens: [Range?], slots: [Slot], direction: Direction, origins: List
 
   claim every start: Int, end: Int {
     if spells(@tokens, @slots, 0, @slots.size, start, end) {
-      any origin in @origins { origin.mark == @direction.origin_of(start, end) }
+      any origin in @origins { origin.mark == origin_of(@direction, start, end) }
     }
   }
 
@@ -45,7 +45,7 @@ fn Runs.new(tokens: [Range?], slots: [Slot]) -> Runs {
 
   (direction, marks) = choose_origins(tokens, slots)
   origins = marks.filter_map(mark => {
-    token = try direction.token_after(tokens, mark)
+    token = try token_after(tokens, direction, mark)
     some(Origin { mark, start: token.start })
   })
 
@@ -53,13 +53,11 @@ fn Runs.new(tokens: [Range?], slots: [Slot]) -> Runs {
 }
 
 Runs is Pattern {
-  spec fn has_hit(self, hit: Range) -> Bool {
-    is_spelled(@tokens, @slots, @direction.side().view(hit))
-  }
+  spec fn has_hit(self, hit: Range) -> Bool { is_spelled(@tokens, @slots, @direction.view(hit)) }
 
   fn earliest_end(self, course: Course) -> Size? {
     if course.limit <= course.origins.start { return none }
-    reach = @direction.side().view(Range { start: course.origins.start, end: course.limit })
+    reach = @direction.view(Range { start: course.origins.start, end: course.limit })
     walk = Walk { tokens: @tokens, direction: @direction, reach }
     marks = walk.follow(@slots, 0, @slots.size, @marks_in(course.origins))
     prove every origin: Int, mark: Int {
@@ -72,19 +70,19 @@ Runs is Pattern {
 
     prove every hit: Range, run: Range {
       if spells(@tokens, @slots, 0, @slots.size, run.start, run.end)
-          and is_passage_of(@tokens, run, @direction.side().view(hit))
+          and is_passage_of(@tokens, run, @direction.view(hit))
           and course.arrives(hit, hit.end) {
         marks.size > 0
-          and @direction.token_after(@tokens, marks[0] - 1) is some(token)
+          and token_after(@tokens, @direction, marks[0] - 1) is some(token)
           and token.end <= hit.end
       }
     } by {
       hit_is_a_walk(self, walk, hit, run)
-      prove has_mark(marks, @direction.origin_of(run.start, run.end) + run.end - run.start)
+      prove has_mark(marks, origin_of(@direction, run.start, run.end) + run.end - run.start)
     }
 
     mark = try marks.first()
-    last = @direction.token_after(@tokens, mark - 1) else panic("a run only has tokens")
+    last = token_after(@tokens, @direction, mark - 1) else panic("a run only has tokens")
     last.end
   }
 }

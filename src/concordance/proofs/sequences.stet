@@ -149,29 +149,29 @@ proof fn one_slot_earlier(
 // Whether this is a hit, as the walk sees it, that ends with the token before the mark.
 spec fn Runs.ends_at(self, hit: Range, mark: Int) -> Bool {
   number = if @direction is :forward { mark - 1 } else { -mark }
-  is_spelled(@tokens, @slots, @direction.side().view(hit))
+  is_spelled(@tokens, @slots, @direction.view(hit))
     and @tokens.get(number) is some(some(last))
-    and @direction.side().view(last).end == hit.end
+    and @direction.view(last).end == hit.end
 }
 
 proof fn walk_is_a_hit(runs: Runs, walk: Walk, a: Int, b: Int) {
   require identical(walk.tokens, runs.tokens), walk.direction == runs.direction
   require walk.follows(runs.slots, 0, runs.slots.size, a, b)
   claim any hit: Range {
-    runs.ends_at(hit, b) and walk.direction.side().view(walk.reach).start <= hit.start
+    runs.ends_at(hit, b) and walk.direction.view(walk.reach).start <= hit.start
   }
 
-  (start, end) = (walk.direction.start(a, b), walk.direction.end(a, b))
+  (start, end) = (run_start(walk.direction, a, b), run_end(walk.direction, a, b))
   only_tokens_spell(runs.tokens, runs.slots, 0, start, end)
   if runs.tokens[start] is some(first) and runs.tokens[end - 1] is some(last) {
     passage = Range { start: first.start, end: last.end }
-    prove runs.ends_at(walk.direction.side().view(passage), b)
+    prove runs.ends_at(walk.direction.view(passage), b)
   }
 }
 
 proof fn hit_is_a_walk(runs: Runs, walk: Walk, hit: Range, run: Range) {
-  spec passage = runs.direction.side().view(hit)
-  spec a = runs.direction.origin_of(run.start, run.end)
+  spec passage = runs.direction.view(hit)
+  spec a = origin_of(runs.direction, run.start, run.end)
 
   require identical(walk.tokens, runs.tokens), walk.direction == runs.direction
   require spells(runs.tokens, runs.slots, 0, runs.slots.size, run.start, run.end)
