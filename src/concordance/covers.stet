@@ -6,7 +6,7 @@
 //
 // This file chooses the walks, for any pattern. The files in covers/ apply that to each kind.
 import ./ranges { Course, Direction, Range, RangeSet, everywhere }
-import ./relations { Filter, Sieve, holds }
+import ./relations { Sieve, TwoWaySet, holds }
 
 pub trait Pattern {
   spec has_hit(self, hit: Range) -> Bool
@@ -25,21 +25,16 @@ pub trait Pattern {
     }
 }
 
-pub type Holders {
-  pub readonly passages: read RangeSet,
-  mirror: RangeSet,
-  pub readonly inside: Sieve,
-}
-  claim every a: Range { @mirror.ranges.has(a.mirrored()) == @passages.ranges.has(a) }
+pub type Holders { pub readonly passages: TwoWaySet, pub readonly inside: Sieve }
   claim every a: Range {
-    @inside.admits(a) == any holder in @passages.ranges { holds(a, :within, holder) }
+    @inside.admits(a) == any holder in @passages.ranges() { holds(a, :within, holder) }
   }
 
-pub fn Holders.new(passages: RangeSet) -> Holders {
-  claim identical(result.passages, passages)
+pub fn Holders.new(candidates: RangeSet) -> Holders {
+  claim result.passages.ranges() == candidates.ranges
 
-  inside = Sieve.of(Filter.new(:within, false, copy passages))
-  Holders { passages, mirror: passages.mirrored(), inside }
+  passages = TwoWaySet.new(copy candidates)
+  Holders { inside: Sieve.of(passages.inside()), passages }
 }
 
 // Each holder that contains the hit contains a cover, and strictly if it does the hit.
@@ -71,7 +66,7 @@ pub fn Holders.find_covers<P: Pattern>(
   }
 
   claim every hit: Range {
-    if pattern.has_hit(direction.view(hit)) { stand_in_for(result.ranges, hit, @passages.ranges) }
+    if pattern.has_hit(direction.view(hit)) { stand_in_for(result.ranges, hit, @passages.ranges()) }
   }
 
   // Going from the last start to the first, no walk has to pass the end of the cover before.
@@ -90,7 +85,7 @@ pub fn Holders.find_covers<P: Pattern>(
 
     invariant every hit: Range {
       if pattern.has_hit(hit) and (hit.start >= done or in_order[at..].has(hit.start)) {
-        stand_in_for(covers, direction.view(hit), @passages.ranges)
+        stand_in_for(covers, direction.view(hit), @passages.ranges())
       }
     }
 
@@ -110,14 +105,14 @@ pub fn Holders.find_covers<P: Pattern>(
 fn Holders.course_from(self, start: Size, direction: Direction) -> Course {
   proved require start < everywhere.end
   claim result.origins.end == start + 1
-  claim every holder in @passages.ranges {
+  claim every holder in @passages.ranges() {
     seen = direction.view(holder)
     (if seen.start < start { seen.start < result.origins.start })
       and (if seen.start == start { result.origins.start == start })
       and if seen.start <= start { seen.end <= result.limit }
   }
 
-  ranges = if direction is :forward { @passages.ranges } else { @mirror.ranges }
+  ranges = @passages.view(direction).ranges
   nearest = ranges.get(ranges.partition_point(holder => holder.start <= start) - 1)
   first = if nearest is some(holder) { min(holder.start + 1, start) } else { 0 }
   Course { origins: Range { start: first, end: start + 1 }, limit: @limit_from(first, direction) }
@@ -126,13 +121,13 @@ fn Holders.course_from(self, start: Size, direction: Direction) -> Course {
 // No holder that has started by this offset ends after the one that this returns.
 fn Holders.limit_from(self, start: Size, direction: Direction) -> Size {
   proved require start < everywhere.end
-  claim every holder in @passages.ranges {
+  claim every holder in @passages.ranges() {
     if direction.view(holder).start <= start { direction.view(holder).end <= result }
   }
 
   byte = direction.view(Range { start, end: start + 1 })
   reach = @inside.reach(byte, direction)
-  prove every holder in @passages.ranges {
+  prove every holder in @passages.ranges() {
     if direction.view(holder).start <= start < direction.view(holder).end {
       direction.view(holder).end <= direction.view(reach).end
     }

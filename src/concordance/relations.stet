@@ -45,38 +45,40 @@ pub fn is_bound(relation: Relation, is_negated: Bool) -> Bool {
   not is_negated and relation is :within | :strictly_within | :equaling
 }
 
-// Accepts a range that has the relation to any range of a set, or if it's negated, to none.
-pub type Filter {
-  relation: Relation,
-  is_negated: Bool,
-  others: Lookup,
-  // If it accepts just the ranges of its set, their mirror images, to look them up by their ends.
-  mirror: RangeSet? = none,
-}
-  claim if @mirror is some(mirror) {
-    @relation is :equaling
-      and not @is_negated
-      and every range in @others.set.ranges { mirror.ranges.has(range.mirrored()) }
-  }
+pub type Filter =
+  // Accepts a range that has the relation to any range of a set, or if it's negated, to none.
+  | relating(relation: Relation, is_negated: Bool, others: Frozen<Lookup>)
+  // Accepts just the ranges of a set. Either end of one then says how far off the other can be.
+  | one_of(TwoWaySet)
 
 pub fn Filter.new(relation: Relation, is_negated: Bool, take others: RangeSet) -> Filter {
   claim every a: Range {
     result.admits(a) == (is_negated != any b in (old others).ranges { holds(a, relation, b) })
   }
 
-  mirror = if relation is :equaling and not is_negated { some(others.mirrored()) } else { none }
-  Filter { relation, is_negated, others: Lookup.new(others), mirror }
+  if relation is :equaling and not is_negated {
+    :one_of(TwoWaySet.new(others))
+  } else {
+    :relating(relation, is_negated, Frozen.of(Lookup.new(others)))
+  }
 }
 
 // What a scan of the whole set would answer.
 pub spec fn Filter.admits(self, a: Range) -> Bool {
-  @is_negated != any b in @others.set.ranges { holds(a, @relation, b) }
+  match self {
+    :relating(relation, is_negated, others) => is_negated
+      != any b in others.set.ranges { holds(a, relation, b) }
+    :one_of(set) => set.ranges().has(a)
+  }
 }
 
 pub fn Filter.accepts(self, range: Range) -> Bool {
   claim result == @admits(range)
 
-  @others.relates(range, @relation) != @is_negated
+  match self {
+    :relating(relation, is_negated, others) => others.relates(range, relation) != is_negated
+    :one_of(set) => set.view(:forward).has(range)
+  }
 }
 
 pub fn Filter.select(self, candidates: RangeSet) -> RangeSet {
@@ -94,14 +96,27 @@ fn Filter.reach(self, token: Range, direction: Direction) -> Range {
     if @admits(a) and direction.opens(a, token) { holds(a, :within, result) }
   }
 
-  if @mirror is some(mirror) {
-    return match direction {
-      :forward => @others.set.stretch(token)
-      :backward => mirror.stretch(token.mirrored()).mirrored()
+  match self {
+    :relating(relation, is_negated, others) if is_bound(relation, is_negated) => others.hull(token)
+    :relating(_, _, _) => everywhere
+    :one_of(set) => direction.view(set.view(direction).stretch(direction.view(token)))
+  }
+}
+
+// Returns a filter that accepts each part of what this one does, or none if that could be anything.
+fn Filter.for_parts(self) -> Filter? {
+  claim every whole: Range, part: Range {
+    if result is some(filter) and @admits(whole) and holds(part, :within, whole) {
+      filter.admits(part)
     }
   }
 
-  if is_bound(@relation, @is_negated) { @others.hull(token) } else { everywhere }
+  match self {
+    :relating(relation, is_negated, others) if is_bound(relation, is_negated) =>
+      Filter.relating(:within, false, others)
+    :relating(_, _, _) => none
+    :one_of(set) => set.inside()
+  }
 }
 
 // Accepts a range that passes each of its filters. The parts of a query share them.
@@ -168,14 +183,38 @@ pub fn Sieve.for_parts(self) -> Sieve {
     if @admits(whole) and holds(part, :within, whole) { result.admits(part) }
   }
 
-  bounds = @filters.filter(filter => is_bound(filter.relation, filter.is_negated))
-  Sieve {
-    filters: bounds.map(bound => if bound.relation is :within {
-      bound
-    } else {
-      Frozen.of(Filter { relation: :within, is_negated: false, others: bound.others })
-    }),
+  Sieve { filters: @filters.filter_map(filter => some(Frozen.of(try filter.for_parts()))) }
+}
+
+// A set that can be searched in either direction. Going backward takes a sorted mirror image, which
+// most sets do without.
+pub type TwoWaySet { lookup: Frozen<Lookup>, mirror: RangeSet }
+  claim every a: Range {
+    @mirror.ranges.has(a.mirrored()) == @lookup.set.ranges.has(a)
   }
+
+pub spec fn TwoWaySet.ranges(self) -> [Range] { @lookup.set.ranges }
+
+pub fn TwoWaySet.new(take set: RangeSet) -> TwoWaySet {
+  claim result.ranges() == (old set).ranges
+
+  TwoWaySet { mirror: set.mirrored(), lookup: Frozen.of(Lookup.new(set)) }
+}
+
+// Returns the set as a search in this direction sees it.
+pub fn TwoWaySet.view(self, direction: Direction) -> read RangeSet {
+  claim every a: Range { result.ranges.has(direction.view(a)) == @ranges().has(a) }
+
+  if direction is :forward { @lookup.set } else { @mirror }
+}
+
+// Accepts what lies within a range of the set.
+pub fn TwoWaySet.inside(self) -> Filter {
+  claim every a: Range {
+    result.admits(a) == any b in @ranges() { holds(a, :within, b) }
+  }
+
+  :relating(:within, false, @lookup)
 }
 
 // Answers each question about a set by binary search, however its ranges nest or cross.

@@ -7,7 +7,7 @@ pub fn Chain.find_covers(self, holders: Holders) -> RangeSet {
   }
 
   claim every hit: Range {
-    if @matches(hit) { stand_in_for(result.ranges, hit, holders.passages.ranges) }
+    if @matches(hit) { stand_in_for(result.ranges, hit, holders.passages.ranges()) }
   }
 
   mirror = @mirrored()

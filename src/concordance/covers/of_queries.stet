@@ -9,12 +9,12 @@ spec fn Contents.are_covers(self, covers: [Range], query: Query, holders: Holder
     }
   })
     and every hit: Range {
-      if @matches(query, hit) { stand_in_for(covers, hit, holders.passages.ranges) }
+      if @matches(query, hit) { stand_in_for(covers, hit, holders.passages.ranges()) }
     }
 }
 
 fn Index.find_covers(self, query: Query, holders: Holders) -> RangeSet fails UnknownLayer {
-  proved require @contents.are_in_texts(holders.passages.ranges)
+  proved require @contents.are_in_texts(holders.passages.ranges())
   claim succeeds == @contents.knows(query)
   claim if succeeds { @contents.are_covers(result.ranges, query, holders) }
 
@@ -27,7 +27,7 @@ fn Index.find_covers(self, query: Query, holders: Holders) -> RangeSet fails Unk
 
 fn Index.cover_sequence(self, name: Text, items: Items, holders: Holders) -> RangeSet
     fails UnknownLayer {
-  proved require @contents.are_in_texts(holders.passages.ranges)
+  proved require @contents.are_in_texts(holders.passages.ranges())
   claim succeeds == @contents.knows(:sequence(name, items))
   claim if succeeds {
     @contents.are_covers(result.ranges, :sequence(name, items), holders)
@@ -46,7 +46,7 @@ fn Index.cover_sequence(self, name: Text, items: Items, holders: Holders) -> Ran
 }
 
 fn Index.cover_either(self, choices: List<Query>, holders: Holders) -> RangeSet fails UnknownLayer {
-  proved require @contents.are_in_texts(holders.passages.ranges)
+  proved require @contents.are_in_texts(holders.passages.ranges())
   claim succeeds == @contents.knows(:either(choices))
   claim if succeeds {
     @contents.are_covers(result.ranges, :either(choices), holders)
@@ -64,7 +64,7 @@ fn Index.cover_either(self, choices: List<Query>, holders: Holders) -> RangeSet 
 
     invariant every done in choices[..at] {
       every hit: Range {
-        if @contents.matches(done, hit) { stand_in_for(covers, hit, holders.passages.ranges) }
+        if @contents.matches(done, hit) { stand_in_for(covers, hit, holders.passages.ranges()) }
       }
     }
 
@@ -74,7 +74,9 @@ fn Index.cover_either(self, choices: List<Query>, holders: Holders) -> RangeSet 
   found = RangeSet.of(covers)
   prove every choice in choices {
     every hit: Range {
-      if @contents.matches(choice, hit) { stand_in_for(found.ranges, hit, holders.passages.ranges) }
+      if @contents.matches(choice, hit) {
+        stand_in_for(found.ranges, hit, holders.passages.ranges())
+      }
     }
   }
 

@@ -11,7 +11,9 @@ pub fn find_covers(tokens: [Range?], slots: [Slot], holders: Holders) -> RangeSe
   }
 
   claim every hit: Range {
-    if is_spelled(tokens, slots, hit) { stand_in_for(result.ranges, hit, holders.passages.ranges) }
+    if is_spelled(tokens, slots, hit) {
+      stand_in_for(result.ranges, hit, holders.passages.ranges())
+    }
   }
 
   runs = Runs.new(tokens, slots)

@@ -396,7 +396,7 @@ proof fn covers_among_tokens(
   covers: [Range],
   kept: [Range],
 ) {
-  require are_end_to_end(contents.entries), contents.are_in_texts(holders.passages.ranges)
+  require are_end_to_end(contents.entries), contents.are_in_texts(holders.passages.ranges())
   require contents.tokenizations.get(name) is some(layer) and every cover: Range {
     kept.has(cover)
       == (covers.has(cover) and is_among_tokens(contents.entries, layer.tokens, cover))
@@ -413,13 +413,13 @@ proof fn covers_among_tokens(
   }
 
   require every hit: Range {
-    if chain.matches(hit) { stand_in_for(covers, hit, holders.passages.ranges) }
+    if chain.matches(hit) { stand_in_for(covers, hit, holders.passages.ranges()) }
   }
 
   claim contents.are_covers(kept, :sequence(name, items), holders)
 
   layer = contents.tokenizations.get(name) else return
-  prove every holder in holders.passages.ranges {
+  prove every holder in holders.passages.ranges() {
     every hit: Range, cover: Range {
       if holds(hit, :within, holder) and holds(cover, :within, holder) and covers.has(cover) {
         contents.matches(:sequence(name, items), hit) == (chain.matches(hit) and kept.has(cover))
@@ -432,7 +432,7 @@ proof fn covers_among_tokens(
     parts_are_among_tokens(contents.entries, layer.tokens, holder, cover)
   }
 
-  prove every holder in holders.passages.ranges {
+  prove every holder in holders.passages.ranges() {
     every hit: Range {
       if holds(hit, :within, holder) and contents.matches(:sequence(name, items), hit) {
         chain.matches(hit)
