@@ -1,9 +1,9 @@
 // Finds the passages that a pattern can be divided into, where its steps may take any passages and
 // each has to come next after the one before. `sequences` is faster if they only take tokens.
 //
-// A walk keeps just the offsets that it has got to, which are its marks, and not how it got there.
-// So it costs no more when a passage can be divided in many ways. Walks only go forward, and a
-// search goes backward by walking the pattern's mirror image.
+// A walk keeps just the offsets that it has got to, and not how it got there. So it costs no more
+// when a passage can be divided in many ways. Walks only go forward, and a search goes backward
+// by walking the pattern's mirror image.
 part covers/of_chains, proofs/chains
 
 import ./covers { Holders, Pattern, stand_in_for }
@@ -163,108 +163,110 @@ fn Chain.hits_of(self, step: Step) -> [Range] {
   if step.hits is some(hits) { hits.ranges } else { @spacing.tokens }
 }
 
-// Returns the marks that the whole pattern leads to. A rough walk may return others too, since it
-// lets each step stop after one hit, which saves it from taking a high count from every mark.
+// Returns the offsets that the whole pattern leads to. A rough walk may return others too, since it
+// lets each step stop after one hit, which saves it from taking a high count from every offset.
 fn Chain.follow(self, course: Course, is_rough: Bool) -> List<Size> {
   claim @lists(course, @steps.size, 0, result, is_rough)
 
-  var marks: List<Size> = [course.origins.start]
+  var offsets: List<Size> = [course.origins.start]
   prove @spells(0, 0, none) and course.arrives(none, course.origins.start)
   for done, step in @steps {
-    // The marks are where the steps so far can end.
-    invariant marks.is_sorted() and @lists(course, done, 0, marks, is_rough)
+    // The offsets are where the steps so far can end.
+    invariant offsets.is_sorted() and @lists(course, done, 0, offsets, is_rough)
 
     leg = Leg { spacing: @spacing, course, hits: @hits_of(step) }
     least = if is_rough { min(step.min, 1) } else { step.min }
-    spec before = marks
-    marks = if step.hits is none and step.max > 1 {
-      leg.take_tokens(least, step.max, marks)
+    spec before = offsets
+    offsets = if step.hits is none and step.max > 1 {
+      leg.take_tokens(least, step.max, offsets)
     } else {
-      leg.take_hits(least, step.max, marks)
+      leg.take_hits(least, step.max, offsets)
     }
 
-    proof crossing_a_step(self, leg, done, least, before, marks, is_rough)
+    proof crossing_a_step(self, leg, done, least, before, offsets, is_rough)
   }
 
-  marks
+  offsets
 }
 
-// The part of a walk that crosses one step. Each list of marks is in order. Until a walk takes a
-// passage, its mark is the start of its origins.
+// The part of a walk that crosses one step. Each list of offsets is in order. Until a walk takes a
+// passage, it's at the start of its origins.
 type Leg { spacing: read Spacing, course: Course, hits: [Range] }
 
-fn Leg.take_hits(self, least: Size, most: Size, take marks: List<Size>) -> List<Size> {
-  proved require least <= most and marks.is_sorted() and start_in_order(@hits)
+fn Leg.take_hits(self, least: Size, most: Size, take offsets: List<Size>) -> List<Size> {
+  proved require least <= most and offsets.is_sorted() and start_in_order(@hits)
   claim result.is_sorted()
-    and every b: Size { result.has(b) == @leads_between(old marks, least, most, b) }
+    and every b: Size { result.has(b) == @leads_between(old offsets, least, most, b) }
 
-  enough = @take_exactly(least, marks)
-  proof leads_in_two(self, old marks, least, enough, 0, most - least)
+  enough = @take_exactly(least, offsets)
+  proof leads_in_two(self, old offsets, least, enough, 0, most - least)
   @take_up_to(most - least, enough)
 }
 
 // The same for a gap, whose hits are the tokens. After the first, they only have to be counted.
-fn Leg.take_tokens(self, least: Size, most: Size, marks: [Size]) -> List<Size> {
-  proved require least <= most and most > 0 and marks.is_sorted() and @hits == @spacing.tokens
-  proved require start_in_order(@hits) and every mark in marks { mark >= @course.origins.start }
+fn Leg.take_tokens(self, least: Size, most: Size, offsets: [Size]) -> List<Size> {
+  proved require least <= most and most > 0 and offsets.is_sorted() and @hits == @spacing.tokens
+  proved require start_in_order(@hits)
+    and every offset in offsets { offset >= @course.origins.start }
   claim result.is_sorted()
-    and every b: Size { result.has(b) == @leads_between(marks, least, most, b) }
+    and every b: Size { result.has(b) == @leads_between(offsets, least, most, b) }
 
-  firsts = @take_one(marks)
+  firsts = @take_one(offsets)
   var ends = @run_on(max(least - 1, 0), most - 1, firsts)
-  proof leads_in_two(self, marks, 1, firsts, max(least - 1, 0), most - 1)
+  proof leads_in_two(self, offsets, 1, firsts, max(least - 1, 0), most - 1)
   if least > 0 { return ends }
   prove every b: Size {
-    @leads_between(marks, 0, most, b) == (@leads(marks, 0, b) or @leads_between(marks, 1, most, b))
+    @leads_between(offsets, 0, most, b)
+      == (@leads(offsets, 0, b) or @leads_between(offsets, 1, most, b))
   }
 
-  ends.extend(marks)
+  ends.extend(offsets)
   ends.sort()
   ends.dedup()
   ends
 }
 
-// Goes on from marks that are the ends of tokens, and passes no token twice.
-fn Leg.run_on(self, least: Size, most: Size, marks: [Size]) -> List<Size> {
-  proved require marks.is_sorted() and @are_token_ends(marks)
+// Goes on from offsets that are the ends of tokens, and passes no token twice.
+fn Leg.run_on(self, least: Size, most: Size, offsets: [Size]) -> List<Size> {
+  proved require offsets.is_sorted() and @are_token_ends(offsets)
   claim result.is_sorted()
-    and every b: Size { result.has(b) == @leads_between(marks, least, most, b) }
+    and every b: Size { result.has(b) == @leads_between(offsets, least, most, b) }
 
   var ends = List<Size>(), at = 0
   spec var previous = 0
-  for done, mark in marks {
-    // All that the earlier marks lead to has been listed, and it stops short of `at`.
+  for done, offset in offsets {
+    // All that the earlier offsets lead to has been listed, and it stops short of `at`.
     invariant at >= 0 and ends.is_sorted() and (done > 0 or at == 0)
-    invariant done == 0 or (0 <= previous < @hits.size and @hits[previous].end == marks[done - 1])
+    invariant done == 0 or (0 <= previous < @hits.size and @hits[previous].end == offsets[done - 1])
     invariant every b in ends {
       any last in 0..min(at, @hits.size) { @hits[last].end == b }
     }
 
-    invariant every b in ends { @leads_between(marks, least, most, b) }
+    invariant every b in ends { @leads_between(offsets, least, most, b) }
     invariant every last in previous + least..at { last < @hits.size and ends.has(@hits[last].end) }
     invariant every origin in 0..@hits.size {
       every last in origin + least..=origin + most {
-        if marks[..done].has(@hits[origin].end) and @runs(origin, last) {
+        if offsets[..done].has(@hits[origin].end) and @runs(origin, last) {
           ends.has(@hits[last].end)
         }
       }
     }
 
-    first = @hits.partition_point(token => token.end < mark)
+    first = @hits.partition_point(token => token.end < offset)
     stop = min(@spacing.end_of_text(first), @course.limit)
     at = max(at, first + least)
     spec earlier = ends
-    prove @hits[first].end == mark and previous <= first
+    prove @hits[first].end == offset and previous <= first
     while at <= first + most and at < @hits.size and @hits[at].end <= stop {
       invariant at >= first + least and ends.is_sorted() and every b in earlier { ends.has(b) }
       invariant every b in ends {
         any last in 0..min(at, @hits.size) { @hits[last].end == b }
       }
 
-      invariant every b in ends { @leads_between(marks, least, most, b) }
+      invariant every b in ends { @leads_between(offsets, least, most, b) }
       invariant every last in first + least..at { last < @hits.size and ends.has(@hits[last].end) }
 
-      proof tokens_lead(self, marks, at - first, @hits[at].end)
+      proof tokens_lead(self, offsets, at - first, @hits[at].end)
       prove @runs(first, at)
       ends.push(@hits[at].end)
       at += 1
@@ -274,111 +276,114 @@ fn Leg.run_on(self, least: Size, most: Size, marks: [Size]) -> List<Size> {
   }
 
   prove every b: Size, count: Size {
-    if least <= count <= most and @leads(marks, count, b) { ends.has(b) }
+    if least <= count <= most and @leads(offsets, count, b) { ends.has(b) }
   } by {
-    tokens_lead(self, marks, count, b)
+    tokens_lead(self, offsets, count, b)
   }
 
   ends
 }
 
-fn Leg.take_exactly(self, count: Size, take marks: List<Size>) -> List<Size> {
-  proved require marks.is_sorted() and start_in_order(@hits)
-  claim result.is_sorted() and every b: Size { result.has(b) == @leads(old marks, count, b) }
+fn Leg.take_exactly(self, count: Size, take offsets: List<Size>) -> List<Size> {
+  proved require offsets.is_sorted() and start_in_order(@hits)
+  claim result.is_sorted() and every b: Size { result.has(b) == @leads(old offsets, count, b) }
 
   for taken in 0..count {
-    invariant marks.is_sorted() and every b: Size { marks.has(b) == @leads(old marks, taken, b) }
+    invariant offsets.is_sorted()
+      and every b: Size { offsets.has(b) == @leads(old offsets, taken, b) }
 
-    if marks.is_empty() {
-      proof dead_end(self, old marks, taken, count)
+    if offsets.is_empty() {
+      proof dead_end(self, old offsets, taken, count)
       break
     }
 
-    marks = @take_one(marks)
+    offsets = @take_one(offsets)
   }
 
-  marks
+  offsets
 }
 
-// A mark is only carried on from when it's first reached, which leaves it the most hits to take.
-fn Leg.take_up_to(self, count: Size, take marks: List<Size>) -> List<Size> {
-  proved require marks.is_sorted() and start_in_order(@hits)
+// An offset is only carried on from when it's first reached, which leaves it the most hits to take.
+fn Leg.take_up_to(self, count: Size, take offsets: List<Size>) -> List<Size> {
+  proved require offsets.is_sorted() and start_in_order(@hits)
   claim result.is_sorted()
-    and every b: Size { result.has(b) == @leads_between(old marks, 0, count, b) }
+    and every b: Size { result.has(b) == @leads_between(old offsets, 0, count, b) }
 
-  if count == 0 { return marks }
-  var reached = Set.of(marks)
+  if count == 0 { return offsets }
+  var reached = Set.of(offsets)
   for taken in 0..count {
-    invariant marks.is_sorted() and every mark in marks { reached.has(mark) }
-    invariant every b: Size { reached.has(b) == @leads_between(old marks, 0, taken, b) }
+    invariant offsets.is_sorted() and every offset in offsets { reached.has(offset) }
+    invariant every b: Size { reached.has(b) == @leads_between(old offsets, 0, taken, b) }
     invariant every a: Size, b: Size {
-      if reached.has(a) and not marks.has(a) and @hops(a, b) { reached.has(b) }
+      if reached.has(a) and not offsets.has(a) and @hops(a, b) { reached.has(b) }
     }
 
-    proof within_one_more(self, old marks, taken)
-    marks = without(@take_one(marks), reached)
-    if marks.is_empty() {
+    proof within_one_more(self, old offsets, taken)
+    offsets = without(@take_one(offsets), reached)
+    if offsets.is_empty() {
       prove every later in 0..=count {
         every b: Size {
-          if @leads(old marks, later, b) { reached.has(b) }
+          if @leads(old offsets, later, b) { reached.has(b) }
         }
       } by {
-        nothing_new(self, old marks, reached, later)
+        nothing_new(self, old offsets, reached, later)
       }
 
       break
     }
 
-    reached.extend(marks)
+    reached.extend(offsets)
   }
 
   reached.keys().sorted()
 }
 
-fn without(marks: [Size], unwanted: Set<Size>) -> List<Size> {
-  claim if marks.is_sorted() { result.is_sorted() }
-  claim every b: Size { result.has(b) == (marks.has(b) and not unwanted.has(b)) }
+fn without(offsets: [Size], unwanted: Set<Size>) -> List<Size> {
+  claim if offsets.is_sorted() { result.is_sorted() }
+  claim every b: Size { result.has(b) == (offsets.has(b) and not unwanted.has(b)) }
 
-  marks.filter(mark => not unwanted.has(mark))
+  offsets.filter(offset => not unwanted.has(offset))
 }
 
-// Each mark carries on from the hit where the one before it stopped, so no hit is looked at twice.
-fn Leg.take_one(self, marks: [Size]) -> List<Size> {
-  proved require marks.is_sorted() and start_in_order(@hits)
+// Each offset carries on from the hit where the one before it stopped, so no hit is looked at
+// twice.
+fn Leg.take_one(self, offsets: [Size]) -> List<Size> {
+  proved require offsets.is_sorted() and start_in_order(@hits)
   claim result.is_sorted() and every b: Size {
-    result.has(b) == any a in marks { @hops(a, b) }
+    result.has(b) == any a in offsets { @hops(a, b) }
   }
 
   var ends = List<Size>(), at = 0
-  for done, mark in marks {
+  for done, offset in offsets {
     invariant 0 <= at <= @hits.size and (done > 0 or at == 0)
     invariant every b in ends {
-      any a in marks { @hops(a, b) }
+      any a in offsets { @hops(a, b) }
     }
 
     invariant every hit in @hits[..at] {
-      hit.start < marks[done - 1] or hit.end > @course.limit or ends.has(hit.end)
+      hit.start < offsets[done - 1] or hit.end > @course.limit or ends.has(hit.end)
     }
 
     invariant every hit in @hits {
-      if hit.end <= @course.limit and any a in marks[..done] { @can_start(a, hit.start) } {
-        ends.has(hit.end) or (done < marks.size and @can_start(marks[done], hit.start))
+      if hit.end <= @course.limit and any a in offsets[..done] { @can_start(a, hit.start) } {
+        ends.has(hit.end) or (done < offsets.size and @can_start(offsets[done], hit.start))
       }
     }
 
-    if at < @hits.size and @hits[at].start < mark {
-      at = @hits.partition_point(hit => hit.start < mark)
+    if at < @hits.size and @hits[at].start < offset {
+      at = @hits.partition_point(hit => hit.start < offset)
     }
 
-    // After a gap there are many marks before each hit, and the nearest can take all that they can.
-    if marks.get(done + 1) is some(later)
-        and @course.origins.start < mark
+    // After a gap there are many offsets before each hit, and the nearest can take all that they
+    // can.
+    if offsets.get(done + 1) is some(later)
+        and @course.origins.start < offset
         and (at == @hits.size or later <= @hits[at].start) {
       continue
     }
 
     spec earlier = ends
-    stop = @stop_after(mark)
+    stop = @stop_after(offset)
     while at < @hits.size and @hits[at].start < stop {
       invariant every b in earlier { ends.has(b) }
 
@@ -392,12 +397,17 @@ fn Leg.take_one(self, marks: [Size]) -> List<Size> {
   ends
 }
 
-// The next hit has to start at or after the mark, and before the offset that this returns.
-fn Leg.stop_after(self, mark: Size) -> Size {
+// The next hit has to start at or after this offset, and before the one that this returns.
+fn Leg.stop_after(self, offset: Size) -> Size {
   claim every start: Int {
-    (mark <= start < result) == (@can_start(mark, start) and start < @course.limit)
+    (offset <= start < result) == (@can_start(offset, start) and start < @course.limit)
   }
 
-  starts = if mark == @course.origins.start { some(@course.origins) } else { @spacing.after(mark) }
-  min(starts?.end else mark, @course.limit)
+  starts = if offset == @course.origins.start {
+    some(@course.origins)
+  } else {
+    @spacing.after(offset)
+  }
+
+  min(starts?.end else offset, @course.limit)
 }

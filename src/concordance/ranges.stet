@@ -28,12 +28,12 @@ pub spec fn Direction.opens(self, passage: Range, part: Range) -> Bool {
 // A walk's first passage starts in `origins`, and none ends after `limit`.
 pub data Course { origins: Range, limit: Size }
 
-// Whether a walk that has taken this passage is at the mark.
-pub spec fn Course.arrives(self, passage: Range?, mark: Int) -> Bool {
+// Whether a walk that has taken this passage is at the offset.
+pub spec fn Course.arrives(self, passage: Range?, offset: Int) -> Bool {
   match passage {
     some(taken) =>
-      @origins.start <= taken.start < @origins.end and taken.end == mark and mark <= @limit
-    none => mark == @origins.start
+      @origins.start <= taken.start < @origins.end and taken.end == offset and offset <= @limit
+    none => offset == @origins.start
   }
 }
 

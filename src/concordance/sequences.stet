@@ -1,6 +1,7 @@
 // Finds runs of tokens that fit a pattern. The search goes outward from the pattern's rarest word,
 // to see where a run could start or end, and then follows the whole pattern from each such place.
-// It keeps no run that's unfinished, so a wide gap costs time but little memory.
+// It keeps no run that's unfinished, but it does keep each hit that the sieve accepts. A wide gap
+// between common words can have gigabytes of those, which plans.stet tries not to ask for.
 //
 // Tokens are numbered by their place in a list of their positions, where a none ends each document.
 // A run is a Range of those numbers.
@@ -93,7 +94,7 @@ pub fn find_passages(tokens: [Range?], slots: [Slot], sieve: Sieve) -> RangeSet 
         == (sieve.admits(passage) and any run: Range {
           spells(tokens, slots, 0, slots.size, run.start, run.end)
             and is_passage_of(tokens, run, passage)
-            and has_mark(origins[..at], origin_of(direction, run.start, run.end))
+            and has_border(origins[..at], origin_of(direction, run.start, run.end))
         })
     }
 
@@ -103,34 +104,34 @@ pub fn find_passages(tokens: [Range?], slots: [Slot], sieve: Sieve) -> RangeSet 
   RangeSet.of(found)
 }
 
-// Returns the marks at which a run might start, or those at which it might end if they're fewer.
-fn choose_origins(tokens: [Range?], slots: [Slot]) -> (Direction, List<Mark>) {
+// Returns the borders at which a run might start, or those at which it might end if they're fewer.
+fn choose_origins(tokens: [Range?], slots: [Slot]) -> (Direction, List<Border>) {
   require slots.any(slot => slot.min > 0)
   claim ascend(result.1)
   claim every start: Int, end: Int {
     if spells(tokens, slots, 0, slots.size, start, end) {
-      has_mark(result.1, origin_of(result.0, start, end))
+      has_border(result.1, origin_of(result.0, start, end))
     }
   }
 
   anchor = choose_anchor(tokens, slots)
-  marks: List<Mark> = if slots[anchor].numbers is some(numbers) {
+  borders: List<Border> = if slots[anchor].numbers is some(numbers) {
     numbers.map(number => Int(number))
   } else {
     List.filled_by(tokens.size, number => number)
   }
 
   prove every number: Int {
-    if fits(tokens, slots[anchor], number) { has_mark(marks, number) }
+    if fits(tokens, slots[anchor], number) { has_border(borders, number) }
   }
 
   backward = Walk { tokens, direction: :backward }
   forward = Walk { tokens, direction: :forward }
-  starts = backward.follow(slots, 0, anchor, turned(marks))
-  ends = forward.follow(slots, anchor, slots.size, marks)
+  starts = backward.follow(slots, 0, anchor, turned(borders))
+  ends = forward.follow(slots, anchor, slots.size, borders)
   prove every start: Int, end: Int {
     if spells(tokens, slots, 0, slots.size, start, end) {
-      has_mark(starts, -start) and has_mark(ends, end)
+      has_border(starts, -start) and has_border(ends, end)
     }
   } by {
     spells_in_two(tokens, slots, 0, anchor, start, end)
@@ -154,7 +155,7 @@ fn add_passages(
   slots: [Slot],
   sieve: Sieve,
   direction: Direction,
-  origin: Mark,
+  origin: Border,
   edit found: List<Range>,
 ) {
   proved require are_in_order(tokens) and slots.any(slot => slot.min > 0)
@@ -178,16 +179,16 @@ fn add_passages(
 
   some(some(near)) = tokens.get(number_after(direction, origin)) else return
   walk = Walk { tokens, direction, reach: sieve.reach(near, direction) }
-  marks = walk.follow(slots, 0, slots.size, [origin])
-  prove every mark in marks {
-    walk.follows(slots, 0, slots.size, origin, mark) and origin < mark
+  borders = walk.follow(slots, 0, slots.size, [origin])
+  prove every border in borders {
+    walk.follows(slots, 0, slots.size, origin, border) and origin < border
   } by {
     only_tokens_spell(
       tokens,
       slots,
       0,
-      run_start(direction, origin, mark),
-      run_end(direction, origin, mark),
+      run_start(direction, origin, border),
+      run_end(direction, origin, border),
     )
   }
 
@@ -196,11 +197,11 @@ fn add_passages(
         and is_passage_of(tokens, run, passage)
         and origin_of(direction, run.start, run.end) == origin
         and sieve.admits(passage) {
-      has_mark(marks, origin + run.end - run.start)
+      has_border(borders, origin + run.end - run.start)
     }
   }
 
-  for at, mark in marks {
+  for at, border in borders {
     invariant every passage: Range {
       found.has(passage)
         == ((old found).has(passage)
@@ -208,11 +209,11 @@ fn add_passages(
             spells(tokens, slots, 0, slots.size, run.start, run.end)
               and is_passage_of(tokens, run, passage)
               and origin_of(direction, run.start, run.end) == origin
-              and has_mark(marks[..at], origin + run.end - run.start)
+              and has_border(borders[..at], origin + run.end - run.start)
           }))
     }
 
-    far = tokens[number_after(direction, mark - 1)] else panic("a run only has tokens")
+    far = tokens[number_after(direction, border - 1)] else panic("a run only has tokens")
     passage = Range { start: min(near.start, far.start), end: max(near.end, far.end) }
     if sieve.accepts(passage) { found.push(passage) }
   }

@@ -20,24 +20,24 @@ pub fn find_covers(tokens: [Range?], slots: [Slot], holders: Holders) -> RangeSe
   holders.find_covers(runs, runs.direction, runs.origins.map(origin => origin.start))
 }
 
-// A mark that a run might set out from, and where the walk sees the next token start.
-type Origin { mark: Mark, start: Size }
+// A border that a run might set out from, and where the walk sees the next token start.
+type Origin { border: Border, start: Size }
 
 type Runs { tokens: [Range?], slots: [Slot], direction: Direction, origins: List<Origin> }
   claim are_in_order(@tokens) and any slot in @slots { slot.min > 0 }
   claim every origin in @origins {
-    token_after(@tokens, @direction, origin.mark)?.start == origin.start
+    token_after(@tokens, @direction, origin.border)?.start == origin.start
   }
 
   claim every j in 0..@origins.size {
     every i in 0..j {
-      @origins[i].mark <= @origins[j].mark and @origins[i].start <= @origins[j].start
+      @origins[i].border <= @origins[j].border and @origins[i].start <= @origins[j].start
     }
   }
 
   claim every start: Int, end: Int {
     if spells(@tokens, @slots, 0, @slots.size, start, end) {
-      any origin in @origins { origin.mark == origin_of(@direction, start, end) }
+      any origin in @origins { origin.border == origin_of(@direction, start, end) }
     }
   }
 
@@ -45,10 +45,10 @@ fn Runs.new(tokens: [Range?], slots: [Slot]) -> Runs {
   proved require are_in_order(tokens) and slots.any(slot => slot.min > 0)
   claim identical(result.tokens, tokens) and identical(result.slots, slots)
 
-  (direction, marks) = choose_origins(tokens, slots)
-  origins = marks.filter_map(mark => {
-    token = try token_after(tokens, direction, mark)
-    some(Origin { mark, start: token.start })
+  (direction, borders) = choose_origins(tokens, slots)
+  origins = borders.filter_map(border => {
+    token = try token_after(tokens, direction, border)
+    some(Origin { border, start: token.start })
   })
 
   Runs { tokens, slots, direction, origins }
@@ -61,41 +61,41 @@ Runs is Pattern {
     if course.limit <= course.origins.start { return none }
     reach = @direction.view(Range { start: course.origins.start, end: course.limit })
     walk = Walk { tokens: @tokens, direction: @direction, reach }
-    marks = walk.follow(@slots, 0, @slots.size, @marks_in(course.origins))
-    prove every origin: Int, mark: Int {
-      if walk.follows(@slots, 0, @slots.size, origin, mark) {
-        any hit: Range { @ends_at(hit, mark) and course.origins.start <= hit.start }
+    borders = walk.follow(@slots, 0, @slots.size, @borders_in(course.origins))
+    prove every origin: Int, border: Int {
+      if walk.follows(@slots, 0, @slots.size, origin, border) {
+        any hit: Range { @ends_at(hit, border) and course.origins.start <= hit.start }
       }
     } by {
-      walk_is_a_hit(self, walk, origin, mark)
+      walk_is_a_hit(self, walk, origin, border)
     }
 
     prove every hit: Range, run: Range {
       if spells(@tokens, @slots, 0, @slots.size, run.start, run.end)
           and is_passage_of(@tokens, run, @direction.view(hit))
           and course.arrives(hit, hit.end) {
-        marks.size > 0
-          and token_after(@tokens, @direction, marks[0] - 1) is some(token)
+        borders.size > 0
+          and token_after(@tokens, @direction, borders[0] - 1) is some(token)
           and token.end <= hit.end
       }
     } by {
       hit_is_a_walk(self, walk, hit, run)
-      prove has_mark(marks, origin_of(@direction, run.start, run.end) + run.end - run.start)
+      prove has_border(borders, origin_of(@direction, run.start, run.end) + run.end - run.start)
     }
 
-    mark = try marks.first()
-    last = token_after(@tokens, @direction, mark - 1) else panic("a run only has tokens")
+    border = try borders.first()
+    last = token_after(@tokens, @direction, border - 1) else panic("a run only has tokens")
     last.end
   }
 }
 
-fn Runs.marks_in(self, range: Range) -> List<Mark> {
+fn Runs.borders_in(self, range: Range) -> List<Border> {
   claim ascend(result)
   claim every origin in @origins {
-    if range.start <= origin.start < range.end { has_mark(result, origin.mark) }
+    if range.start <= origin.start < range.end { has_border(result, origin.border) }
   }
 
   first = @origins.partition_point(origin => origin.start < range.start)
   past = @origins.partition_point(origin => origin.start < range.end)
-  @origins[first..past].map(origin => origin.mark)
+  @origins[first..past].map(origin => origin.border)
 }

@@ -7,56 +7,56 @@ spec fn start_in_order(hits: [Range]) -> Bool {
   }
 }
 
-spec fn Leg.can_start(self, mark: Int, start: Int) -> Bool {
+spec fn Leg.can_start(self, offset: Int, start: Int) -> Bool {
   origins = @course.origins
-  if mark == origins.start {
+  if offset == origins.start {
     origins.start <= start < origins.end
   } else {
-    @spacing.leads(mark, start)
+    @spacing.leads(offset, start)
   }
 }
 
-// Whether taking one hit leads from one mark to the other.
+// Whether taking one hit leads from one offset to the other.
 spec fn Leg.hops(self, a: Int, b: Int) -> Bool {
   b <= @course.limit and any hit in @hits { @can_start(a, hit.start) and hit.end == b }
 }
 
-// Whether taking `count` hits leads from any of the marks to `b`.
-spec fn Leg.leads(self, marks: [Size], count: Int, b: Size) -> Bool {
+// Whether taking `count` hits leads from any of the offsets to `b`.
+spec fn Leg.leads(self, offsets: [Size], count: Int, b: Size) -> Bool {
   decreases count
   claim if result {
-    any mark in marks { mark <= b }
+    any offset in offsets { offset <= b }
   }
 
   if count <= 0 {
-    marks.has(b)
+    offsets.has(b)
   } else {
-    any a: Size { @leads(marks, count - 1, a) and @hops(a, b) }
+    any a: Size { @leads(offsets, count - 1, a) and @hops(a, b) }
   }
 }
 
-spec fn Leg.leads_between(self, marks: [Size], least: Int, most: Int, b: Size) -> Bool {
-  any count in least..=most { @leads(marks, count, b) }
+spec fn Leg.leads_between(self, offsets: [Size], least: Int, most: Int, b: Size) -> Bool {
+  any count in least..=most { @leads(offsets, count, b) }
 }
 
-spec fn Chain.reaches(self, course: Course, done: Int, count: Int, mark: Int) -> Bool {
+spec fn Chain.reaches(self, course: Course, done: Int, count: Int, offset: Int) -> Bool {
   any passage: Range? {
-    @spells(done, count, passage) and course.arrives(passage, mark)
+    @spells(done, count, passage) and course.arrives(passage, offset)
   }
 }
 
-// The marks have all that a walk reaches, and no others unless it's rough.
+// The offsets have all that a walk reaches, and no others unless it's rough.
 spec fn Chain.lists(
   self,
   course: Course,
   done: Int,
   count: Int,
-  marks: [Size],
+  offsets: [Size],
   is_rough: Bool,
 ) -> Bool {
-  (every mark: Size {
-    if @reaches(course, done, count, mark) { marks.has(mark) }
-  }) and (is_rough or every mark in marks { @reaches(course, done, count, mark) })
+  (every offset: Size {
+    if @reaches(course, done, count, offset) { offsets.has(offset) }
+  }) and (is_rough or every offset in offsets { @reaches(course, done, count, offset) })
 }
 
 spec fn Leg.is_for(self, chain: Chain, done: Int) -> Bool {
@@ -100,25 +100,27 @@ proof fn more_hits(
   chain: Chain,
   leg: Leg,
   done: Int,
-  marks: [Size],
+  offsets: [Size],
   is_rough: Bool,
   count: Int,
   b: Size,
 ) {
-  require leg.is_for(chain, done), count >= 0, chain.lists(leg.course, done, 0, marks, is_rough)
+  require leg.is_for(chain, done), count >= 0, chain.lists(leg.course, done, 0, offsets, is_rough)
   decreases count
-  claim if chain.reaches(leg.course, done, count, b) { leg.leads(marks, count, b) }
-  claim if leg.leads(marks, count, b) and not is_rough { chain.reaches(leg.course, done, count, b) }
+  claim if chain.reaches(leg.course, done, count, b) { leg.leads(offsets, count, b) }
+  claim if leg.leads(offsets, count, b) and not is_rough {
+    chain.reaches(leg.course, done, count, b)
+  }
 
   if count > 0 {
     one_more_hit(chain, leg, done, count, b)
     prove every a: Size {
-      (if chain.reaches(leg.course, done, count - 1, a) { leg.leads(marks, count - 1, a) })
-        and if leg.leads(marks, count - 1, a) and not is_rough {
+      (if chain.reaches(leg.course, done, count - 1, a) { leg.leads(offsets, count - 1, a) })
+        and if leg.leads(offsets, count - 1, a) and not is_rough {
           chain.reaches(leg.course, done, count - 1, a)
         }
     } by {
-      more_hits(chain, leg, done, marks, is_rough, count - 1, a)
+      more_hits(chain, leg, done, offsets, is_rough, count - 1, a)
     }
   }
 }
@@ -159,43 +161,50 @@ proof fn crossing_a_step(
   }
 }
 
-proof fn leads_on(leg: Leg, marks: [Size], count: Int, middle: [Size], more: Int) {
-  require count >= 0, more >= 0, every b: Size { middle.has(b) == leg.leads(marks, count, b) }
+proof fn leads_on(leg: Leg, offsets: [Size], count: Int, middle: [Size], more: Int) {
+  require count >= 0, more >= 0, every b: Size { middle.has(b) == leg.leads(offsets, count, b) }
   decreases more
   claim every b: Size {
-    leg.leads(middle, more, b) == leg.leads(marks, count + more, b)
+    leg.leads(middle, more, b) == leg.leads(offsets, count + more, b)
   }
 
-  if more > 0 { leads_on(leg, marks, count, middle, more - 1) }
+  if more > 0 { leads_on(leg, offsets, count, middle, more - 1) }
 }
 
-proof fn leads_in_two(leg: Leg, marks: [Size], count: Int, middle: [Size], least: Int, most: Int) {
-  require count >= 0, least >= 0, every b: Size { middle.has(b) == leg.leads(marks, count, b) }
+proof fn leads_in_two(
+  leg: Leg,
+  offsets: [Size],
+  count: Int,
+  middle: [Size],
+  least: Int,
+  most: Int,
+) {
+  require count >= 0, least >= 0, every b: Size { middle.has(b) == leg.leads(offsets, count, b) }
   claim every b: Size {
     leg.leads_between(middle, least, most, b)
-      == leg.leads_between(marks, count + least, count + most, b)
+      == leg.leads_between(offsets, count + least, count + most, b)
   }
 
   prove every more in least..=most {
     every b: Size {
-      if leg.leads(middle, more, b) { leg.leads(marks, count + more, b) }
+      if leg.leads(middle, more, b) { leg.leads(offsets, count + more, b) }
     }
   } by {
-    leads_on(leg, marks, count, middle, more)
+    leads_on(leg, offsets, count, middle, more)
   }
 
   prove every total in count + least..=count + most {
     every b: Size {
-      if leg.leads(marks, total, b) { leg.leads(middle, total - count, b) }
+      if leg.leads(offsets, total, b) { leg.leads(middle, total - count, b) }
     }
   } by {
-    leads_on(leg, marks, count, middle, total - count)
+    leads_on(leg, offsets, count, middle, total - count)
   }
 }
 
-spec fn Leg.are_token_ends(self, marks: [Size]) -> Bool {
-  @hits == @spacing.tokens and every mark in marks {
-    @course.origins.start < mark <= @course.limit and any token in @hits { token.end == mark }
+spec fn Leg.are_token_ends(self, offsets: [Size]) -> Bool {
+  @hits == @spacing.tokens and every offset in offsets {
+    @course.origins.start < offset <= @course.limit and any token in @hits { token.end == offset }
   }
 }
 
@@ -204,31 +213,31 @@ spec fn Leg.runs(self, first: Int, last: Int) -> Bool {
   @spacing.share_a_text(first, last) and @spacing.tokens[last].end <= @course.limit
 }
 
-spec fn Leg.runs_to(self, marks: [Size], count: Int, b: Size) -> Bool {
+spec fn Leg.runs_to(self, offsets: [Size], count: Int, b: Size) -> Bool {
   any last in count..@hits.size {
     count >= 0
-      and marks.has(@hits[last - count].end)
+      and offsets.has(@hits[last - count].end)
       and @runs(last - count, last)
       and @hits[last].end == b
   }
 }
 
-proof fn tokens_lead(leg: Leg, marks: [Size], count: Int, b: Size) {
-  require leg.are_token_ends(marks), count >= 0
+proof fn tokens_lead(leg: Leg, offsets: [Size], count: Int, b: Size) {
+  require leg.are_token_ends(offsets), count >= 0
   decreases count
-  claim leg.leads(marks, count, b) == leg.runs_to(marks, count, b)
+  claim leg.leads(offsets, count, b) == leg.runs_to(offsets, count, b)
 
   if count == 0 { return }
 
   prove every a: Size {
-    leg.leads(marks, count - 1, a) == leg.runs_to(marks, count - 1, a)
+    leg.leads(offsets, count - 1, a) == leg.runs_to(offsets, count - 1, a)
   } by {
-    tokens_lead(leg, marks, count - 1, a)
+    tokens_lead(leg, offsets, count - 1, a)
   }
 
   prove every last in count - 1..leg.hits.size {
     every next in 0..leg.hits.size {
-      if marks.has(leg.hits[last - (count - 1)].end)
+      if offsets.has(leg.hits[last - (count - 1)].end)
           and leg.runs(last - (count - 1), last)
           and leg.can_start(leg.hits[last].end, leg.hits[next].start) {
         next == last + 1 and leg.spacing.share_a_text(next - count, next)
@@ -239,41 +248,41 @@ proof fn tokens_lead(leg: Leg, marks: [Size], count: Int, b: Size) {
   }
 }
 
-proof fn within_one_more(leg: Leg, marks: [Size], count: Int) {
+proof fn within_one_more(leg: Leg, offsets: [Size], count: Int) {
   require count >= 0
   claim every b: Size {
-    leg.leads_between(marks, 0, count + 1, b)
-      == (leg.leads_between(marks, 0, count, b)
-        or any a: Size { leg.leads_between(marks, 0, count, a) and leg.hops(a, b) })
+    leg.leads_between(offsets, 0, count + 1, b)
+      == (leg.leads_between(offsets, 0, count, b)
+        or any a: Size { leg.leads_between(offsets, 0, count, a) and leg.hops(a, b) })
   }
 
   prove every a: Size, b: Size, taken: Int {
-    if 0 <= taken <= count and leg.leads(marks, taken, a) and leg.hops(a, b) {
-      leg.leads(marks, taken + 1, b)
+    if 0 <= taken <= count and leg.leads(offsets, taken, a) and leg.hops(a, b) {
+      leg.leads(offsets, taken + 1, b)
     }
   }
 }
 
-proof fn dead_end(leg: Leg, marks: [Size], count: Int, later: Int) {
-  require 0 <= count <= later, every b: Size { not leg.leads(marks, count, b) }
+proof fn dead_end(leg: Leg, offsets: [Size], count: Int, later: Int) {
+  require 0 <= count <= later, every b: Size { not leg.leads(offsets, count, b) }
   decreases later
-  claim every b: Size { not leg.leads(marks, later, b) }
+  claim every b: Size { not leg.leads(offsets, later, b) }
 
-  if later > count { dead_end(leg, marks, count, later - 1) }
+  if later > count { dead_end(leg, offsets, count, later - 1) }
 }
 
-proof fn nothing_new(leg: Leg, marks: [Size], reached: Set<Size>, count: Int) {
-  require count >= 0, every mark in marks { reached.has(mark) }
+proof fn nothing_new(leg: Leg, offsets: [Size], reached: Set<Size>, count: Int) {
+  require count >= 0, every offset in offsets { reached.has(offset) }
   require every a: Size, b: Size {
     if reached.has(a) and leg.hops(a, b) { reached.has(b) }
   }
 
   decreases count
   claim every b: Size {
-    if leg.leads(marks, count, b) { reached.has(b) }
+    if leg.leads(offsets, count, b) { reached.has(b) }
   }
 
-  if count > 0 { nothing_new(leg, marks, reached, count - 1) }
+  if count > 0 { nothing_new(leg, offsets, reached, count - 1) }
 }
 
 spec fn Chain.reflects(self, other: Chain) -> Bool {

@@ -106,7 +106,7 @@ proof fn one_more_slot(
   first: Int,
   stop: Int,
   done: Int,
-  a: Mark,
+  a: Border,
   b: Int,
 ) {
   require 0 <= first, 0 <= done < stop - first, stop <= slots.size
@@ -129,7 +129,7 @@ proof fn one_slot_earlier(
   first: Int,
   second: Int,
   stop: Int,
-  a: Mark,
+  a: Border,
   b: Int,
 ) {
   require walk.direction is :backward, 0 <= first < stop <= slots.size, second == first + 1
@@ -146,9 +146,9 @@ proof fn one_slot_earlier(
   }
 }
 
-// Whether this is a hit, as the walk sees it, that ends with the token before the mark.
-spec fn Runs.ends_at(self, hit: Range, mark: Int) -> Bool {
-  number = if @direction is :forward { mark - 1 } else { -mark }
+// Whether this is a hit, as the walk sees it, that ends with the token before the border.
+spec fn Runs.ends_at(self, hit: Range, border: Int) -> Bool {
+  number = if @direction is :forward { border - 1 } else { -border }
   is_spelled(@tokens, @slots, @direction.view(hit))
     and @tokens.get(number) is some(some(last))
     and @direction.view(last).end == hit.end
@@ -177,7 +177,7 @@ proof fn hit_is_a_walk(runs: Runs, walk: Walk, hit: Range, run: Range) {
   require spells(runs.tokens, runs.slots, 0, runs.slots.size, run.start, run.end)
   require is_passage_of(runs.tokens, run, passage), holds(passage, :within, walk.reach)
 
-  claim any origin in runs.origins { origin.mark == a and origin.start == hit.start }
+  claim any origin in runs.origins { origin.border == a and origin.start == hit.start }
   claim walk.follows(runs.slots, 0, runs.slots.size, a, a + run.end - run.start)
   claim runs.ends_at(hit, a + run.end - run.start)
 
