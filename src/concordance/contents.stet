@@ -10,6 +10,9 @@ pub type Contents {
 
 pub Contents is Bytes {
   is_saved = true
+
+  // The first layout also saved the set of names. Those files only open while the field is listed
+  // here, since a reader refuses one that it doesn't know.
   removed = ["names"]
 }
 

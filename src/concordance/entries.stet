@@ -7,6 +7,8 @@ import ./ranges { Range }
 // `base` is where the text starts in the shared space.
 pub data Entry { name: Text, text: Text, base: Size }
 
+// The first layout also saved each text's normalized copy. Those files only open while the field is
+// listed here, since a reader refuses one that it doesn't know.
 pub Entry is Bytes { removed = ["normal"] }
 
 pub spec fn are_end_to_end(entries: [Entry]) -> Bool {
@@ -42,21 +44,21 @@ pub fn check_bases(entries: [Entry]) -> Bool {
   true
 }
 
-pub fn Entry.holds(self, range: Range) -> Bool {
+pub fn Entry.has_passage(self, range: Range) -> Bool {
   claim result == @has(range)
 
   @text.is_boundary(range.start - @base) and @text.is_boundary(range.end - @base)
 }
 
 // Returns the position of the one text that the range cuts a passage from, if there is one.
-pub fn find_holder(entries: [Entry], range: Range) -> Size? {
+pub fn find_document(entries: [Entry], range: Range) -> Size? {
   proved require are_end_to_end(entries)
   claim every at in 0..entries.size { (result == at) == entries[at].has(range) }
   claim if result is some(at) { at < entries.size }
 
   proof texts_are_apart(entries)
   count = entries.partition_point(entry => entry.base <= range.start)
-  if count > 0 and entries[count - 1].holds(range) { count - 1 } else { none }
+  if count > 0 and entries[count - 1].has_passage(range) { count - 1 } else { none }
 }
 
 pub proof fn texts_are_apart(entries: [Entry]) {

@@ -8,8 +8,8 @@ import ./chains { Chain, Step }
 import ./covers { Holders, stand_in_for }
 import ./documents { Document, is_passage }
 import ./entries {
-  Entry, are_end_to_end, check_bases, end_of, find_holder, is_in_one_text, join, next_base, text_at,
-  texts_are_apart,
+  Entry, are_end_to_end, check_bases, end_of, find_document, is_in_one_text, join, next_base,
+  text_at, texts_are_apart,
 }
 import ./layers {
   SpanLayer, Tokenization, fits_more_texts, next_token_comes_next, run_is_in_one_text,
@@ -34,8 +34,9 @@ pub type Index {
   claim @contents.is_sound()
   claim every name: Text { @names.has(name) == has_name(@contents.entries, name) }
   claim have_own_names(@contents.entries)
-  claim @normals.size == @contents.entries.size
-    and every at, entry in @contents.entries { @normals[at].mirrors(entry.text, @contents.tables) }
+  claim @normals.size == @contents.entries.size and every at, entry in @contents.entries {
+    @normals[at].is_copy_of(entry.text, @contents.tables)
+  }
 
 spec fn has_name(entries: [Entry], name: Text) -> Bool {
   any entry in entries { entry.name == name }
@@ -169,7 +170,7 @@ fn Index.locate(self, range: Range) -> Hit {
   proved require is_in_one_text(@contents.entries, range)
   claim @is_at(result, range)
 
-  document = find_holder(@contents.entries, range) else panic("a match is in one document")
+  document = find_document(@contents.entries, range) else panic("a match is in one document")
   base = @contents.entries[document].base
   Hit { document, start: range.start - base, end: range.end - base }
 }

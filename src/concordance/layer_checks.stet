@@ -16,7 +16,7 @@ fn check_positions(tokens: [Range?], entries: [Entry]) -> Bool {
       and are_in_their_texts(tokens, entries)
       and are_unbroken(tokens, entries))
 
-  var holder: Size? = none, previous_end = 0
+  var document: Size? = none, previous_end = 0
   for at, item in tokens {
     invariant are_in_order(tokens[..at])
     invariant every i in 0..at {
@@ -30,26 +30,26 @@ fn check_positions(tokens: [Range?], entries: [Entry]) -> Bool {
       tokens[i - 1] is not none or opens_its_text(tokens, entries, i)
     }
 
-    invariant match holder {
-      some(h) =>
-        h < entries.size and at > 0 and tokens[at - 1] is some(earlier) and entries[h].has(earlier)
+    invariant match document {
+      some(d) =>
+        d < entries.size and at > 0 and tokens[at - 1] is some(earlier) and entries[d].has(earlier)
       none => at == 0 or tokens[at - 1] is none
     }
 
     token = item else {
-      holder = none
+      document = none
       continue
     }
 
     proof texts_are_apart(entries)
 
-    position = holder else find_holder(entries, token) else return false
-    if token.start < previous_end or not entries[position].holds(token) { return false }
-    if holder is none and entries[position].base < previous_end { return false }
-    (holder, previous_end) = (position, token.end)
+    position = document else find_document(entries, token) else return false
+    if token.start < previous_end or not entries[position].has_passage(token) { return false }
+    if document is none and entries[position].base < previous_end { return false }
+    (document, previous_end) = (position, token.end)
   }
 
-  holder is none
+  document is none
 }
 
 fn Tokenization.check_words(self, entries: [Entry], text: Str, tables: Tables) -> Bool {
@@ -127,5 +127,5 @@ pub fn SpanLayer.check(self, entries: [Entry]) -> Bool {
   proved require are_end_to_end(entries)
   claim result == @fits(entries)
 
-  @by_label.all((_, spans) => spans.all(span => find_holder(entries, span) is not none))
+  @by_label.all((_, spans) => spans.all(span => find_document(entries, span) is not none))
 }

@@ -6,7 +6,7 @@ import bytes { Bytes }
 import parallel
 import ./documents { Span, are_tokens, is_passage }
 import ./entries {
-  Entry, are_end_to_end, find_holder, is_in_one_text, joined, text_at, text_at_is_the_passage,
+  Entry, are_end_to_end, find_document, is_in_one_text, joined, text_at, text_at_is_the_passage,
   texts_are_apart,
 }
 import ./ranges { Range, RangeSet }

@@ -25,19 +25,18 @@ pub spec fn is_match(tables: Tables, original: [u8], start: Int, end: Int, needl
     and tables.normal_form(original[start..end]) == needle
 }
 
-// Whether this is the copy of that text.
-pub spec fn NormalText.mirrors(self, original: [u8], tables: Tables) -> Bool {
+pub spec fn NormalText.is_copy_of(self, original: [u8], tables: Tables) -> Bool {
   opaque
-  is_utf8(original) and mirrors_up_to(@normal, @clusters, tables, original, original.size)
+  is_utf8(original) and is_copy_up_to(@normal, @clusters, tables, original, original.size)
 }
 
 pub fn NormalText.new(original: Str, tables: Tables) -> NormalText {
-  claim result.mirrors(original, tables)
+  claim result.is_copy_of(original, tables)
 
   var normal = "", clusters = List<Cluster>(), start = 0
   while start < original.size {
     // The copy is right for the characters so far.
-    invariant mirrors_up_to(normal, clusters, tables, original, start)
+    invariant is_copy_up_to(normal, clusters, tables, original, start)
 
     simple_end = tables.skip_simple(original, start)
     proof add_simple(normal, clusters, tables, original, start, simple_end)
@@ -70,7 +69,7 @@ pub type Needle = Text where it.size > 0
 // match that starts or ends partway through a character is left out, since no offsets could cut it.
 pub fn NormalText.find(self, needle: Needle) -> List<Range> {
   claim every original: Text, tables: Tables, range: Range {
-    if @mirrors(original, tables) {
+    if @is_copy_of(original, tables) {
       result.has(range) == is_match(tables, original, range.start, range.end, needle)
     }
   } by {

@@ -25,25 +25,26 @@ BadLine is Shown {
 const hangul_first = "<Hangul Syllable, First>"
 const hangul_last = "<Hangul Syllable, Last>"
 
-type Entries {
+// What the lines so far have said.
+type Draft {
   classes: Map<Char, u8> = Map(),
   decompositions: Map<Char, Decomposition> = Map(),
   attached: Set<Char> = Set(),
 }
 
 pub fn parse(source: Str) -> Tables {
-  var entries = Entries {}
+  var draft = Draft {}
   for at, line in source.trim_prefix("\u{feff}").replace("\r\n", "\n").replace("\r", "\n").lines() {
     content = line.cut('#').0
     if content.is_blank() { continue }
-    entries.add_line(content) catch problem { fail BadLine { line_number: at + 1, problem } }
+    draft.add_line(content) catch problem { fail BadLine { line_number: at + 1, problem } }
   }
 
-  entries.classes.retain((_, class) => class != 0)
-  Tables.new(entries.classes, entries.decompositions, entries.attached)
+  draft.classes.retain((_, class) => class != 0)
+  Tables.new(draft.classes, draft.decompositions, draft.attached)
 }
 
-fn Entries.add_line(edit self, line: Str) fails Problem {
+fn Draft.add_line(edit self, line: Str) fails Problem {
   fields = line.split(';').map(field => field.trim())
   [code, name, category, class, direction, mapping, ..] = fields else fail :too_few_fields
 
@@ -88,7 +89,7 @@ fn is_range_end(name: Str) -> Bool { name.ends_with(", First>") or name.ends_wit
 // Unicode's categories for marks, which include the vowel signs of class 0.
 fn is_attached(category: Str) -> Bool { category is "Mn" | "Mc" | "Me" }
 
-fn Entries.add(edit self, c: Char, class: u8, take parts: List<Char>) fails Problem {
+fn Draft.add(edit self, c: Char, class: u8, take parts: List<Char>) fails Problem {
   if @classes.has(c) { fail :repeated }
   @classes[c] = class
   if not parts.is_empty() { @decompositions[c] = parts }
@@ -101,7 +102,7 @@ fn parse_code_point(digits: Str) -> Char fails Problem {
 
 // UnicodeData.txt gives the Korean syllables as one range, and section 3.12 of the standard says
 // how each splits into a first consonant, a vowel and perhaps a last consonant.
-fn Entries.add_hangul(edit self) fails Problem {
+fn Draft.add_hangul(edit self) fails Problem {
   for syllable in 0..19 * 21 * 28 {
     var codes: List<Int> = [0x1100 + syllable / (21 * 28), 0x1161 + syllable / 28 % 21]
     if syllable % 28 > 0 { codes.push(0x11a7 + syllable % 28) }

@@ -21,7 +21,7 @@ spec fn are_in_order(clusters: [Cluster]) -> Bool {
 
 // The copy covers the original up to `stop`. Each cut so far can be reached from the copy, and
 // nothing else can.
-spec fn mirrors_up_to(
+spec fn is_copy_up_to(
   normal: [u8],
   clusters: [Cluster],
   tables: Tables,
@@ -99,9 +99,9 @@ proof fn add_simple(
   start: Int,
   end: Int,
 ) {
-  require mirrors_up_to(normal, clusters, tables, original, start)
+  require is_copy_up_to(normal, clusters, tables, original, start)
   require is_utf8(original), tables.is_simple(original, start, end)
-  claim mirrors_up_to(normal + original[start..end], clusters, tables, original, end)
+  claim is_copy_up_to(normal + original[start..end], clusters, tables, original, end)
 
   between_cuts(tables, original, start, end)
   prove offset_in_original(clusters, normal.size) == start
@@ -125,13 +125,13 @@ proof fn add_cluster(
 ) {
   spec (start, end) = (cluster.original.start, cluster.original.end)
 
-  require mirrors_up_to(normal, clusters, tables, original, cluster.original.start)
+  require is_copy_up_to(normal, clusters, tables, original, cluster.original.start)
   require is_one_character(tables, original, cluster.original.start, cluster.original.end)
   require cluster.normal.start == normal.size
   require cluster.normal.end
     == normal.size + tables.normal_form(original[cluster.original.start..cluster.original.end]).size
 
-  claim mirrors_up_to(
+  claim is_copy_up_to(
     normal + tables.normal_form(original[start..end]),
     clusters + [cluster],
     tables,
@@ -165,13 +165,13 @@ proof fn leads_to_matches(
   range: Range,
 ) {
   require is_utf8(needle), needle.size > 0
-  claim if text.mirrors(original, tables) {
+  claim if text.is_copy_of(original, tables) {
     are_in_order(text.clusters)
       and is_match(tables, original, range.start, range.end, needle)
         == any at in 0..text.normal.size { text.leads_to(needle, at, range) }
   }
 
-  if text.mirrors(original, tables) {
+  if text.is_copy_of(original, tables) {
     if is_match(tables, original, range.start, range.end, needle) {
       passage_in_copy(tables, original, range.start, range.end)
       prove text.leads_to(needle, offset_in_copy(tables, original, range.start), range)

@@ -28,31 +28,7 @@ proof fn spells_from_the_end(
   }
 }
 
-// Whether the tokens can be dealt out to the first `done` slots, and then `count` to the next.
-pub spec fn spells_some(
-  tokens: [Range?],
-  slots: [Slot],
-  done: Int,
-  count: Int,
-  start: Int,
-  end: Int,
-) -> Bool {
-  spells(tokens, slots, 0, done, start, end - count) and every number in end - count..end {
-    0 <= done < slots.size and fits(tokens, slots[done], number)
-  }
-}
-
-pub proof fn spells_one_more(tokens: [Range?], slots: [Slot], done: Int, start: Size, end: Size) {
-  require 0 < done <= slots.size
-  claim spells_some(tokens, slots, done, 0, start, end)
-    == any count in slots[done - 1].min..=slots[done - 1].max {
-      spells_some(tokens, slots, done - 1, count, start, end)
-    }
-
-  spells_from_the_end(tokens, slots, 0, done - 1, start, end)
-}
-
-// So can any number of them.
+// The slots can be split in two anywhere, and not only after the first or before the last.
 proof fn spells_in_two(
   tokens: [Range?],
   slots: [Slot],
@@ -80,6 +56,30 @@ proof fn spells_in_two(
       spells_in_two(tokens, slots, first + 1, cut, next, end)
     }
   }
+}
+
+// Whether the tokens can be dealt out to the first `done` slots, and then `count` to the next.
+pub spec fn spells_some(
+  tokens: [Range?],
+  slots: [Slot],
+  done: Int,
+  count: Int,
+  start: Int,
+  end: Int,
+) -> Bool {
+  spells(tokens, slots, 0, done, start, end - count) and every number in end - count..end {
+    0 <= done < slots.size and fits(tokens, slots[done], number)
+  }
+}
+
+pub proof fn spells_one_more(tokens: [Range?], slots: [Slot], done: Int, start: Size, end: Size) {
+  require 0 < done <= slots.size
+  claim spells_some(tokens, slots, done, 0, start, end)
+    == any count in slots[done - 1].min..=slots[done - 1].max {
+      spells_some(tokens, slots, done - 1, count, start, end)
+    }
+
+  spells_from_the_end(tokens, slots, 0, done - 1, start, end)
 }
 
 pub proof fn only_tokens_spell(tokens: [Range?], slots: [Slot], first: Int, start: Int, end: Int) {
