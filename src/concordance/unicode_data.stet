@@ -45,6 +45,23 @@ pub fn parse(source: Str) -> Tables {
 }
 
 fn Draft.add_line(edit self, line: Str) fails Problem {
+  row = split_line(line)
+  if is_range_end(row.name) { check_range_end(row) }
+  if row.name == hangul_first {
+    check_hangul_end(row, 0xac00)
+    @add_hangul()
+  } else if row.name == hangul_last {
+    check_hangul_end(row, 0xd7a3)
+  } else if not is_surrogate(row.code) {
+    @add_row(row)
+  }
+}
+
+// The fields of a line that are read, as they were written.
+type Row { code: Str, name: Str, category: Str, class: Str, mapping: Str }
+
+// Refuses the slips that would otherwise lose a value without a word.
+fn split_line(line: Str) -> Row fails Problem {
   fields = line.split(';').map(field => field.trim())
   [code, name, category, class, direction, mapping, ..] = fields else fail :too_few_fields
 
@@ -57,34 +74,38 @@ fn Draft.add_line(edit self, line: Str) fails Problem {
   if category.bytes is not [] | ['A'..='Z', 'a'..='z'] { fail :bad_category }
   if direction.size > 3 or not direction.bytes.all(byte => byte.is_letter()) { fail :bad_direction }
   if fields.get(6) is some(digit) and digit.bytes is not [] | ['0'..='9'] { fail :bad_digit }
-
-  // Only the two ends of a range are read, so it mustn't say anything of what lies between them.
-  if is_range_end(name) {
-    has_class = class.parse_digits(10) is some(given) and given != 0
-    if has_class or not mapping.is_empty() or is_attached(category) { fail :bad_range }
-  }
-
-  if name == hangul_first or name == hangul_last {
-    is_first = name == hangul_first
-    if code.parse_digits(16) != (if is_first { 0xac00 } else { 0xd7a3 }) { fail :bad_hangul }
-    if not class.is_empty() and class.parse_digits(10) is none { fail :bad_class }
-    if is_first { @add_hangul() }
-    return
-  }
-
-  // Unicode lists the surrogates, which no UTF-8 text can hold.
-  if code.parse_digits(16) is some(0xd800..=0xdfff) { return }
-
-  // A tag such as <compat> marks a character that only resembles its parts.
-  has_tag = mapping.starts_with("<") and not mapping.cut('>').0.bytes.any(byte => byte.is_digit())
-  parts = if has_tag { [] } else { mapping.words().map(word => parse_code_point(word)) }
-  number = class.parse_digits(10) else fail :bad_class
-  c = parse_code_point(code)
-  @add(c, u8.of(number) else fail :bad_class, parts)
-  if is_attached(category) { @attached.add(c) }
+  Row { code, name, category, class, mapping }
 }
 
 fn is_range_end(name: Str) -> Bool { name.ends_with(", First>") or name.ends_with(", Last>") }
+
+// Only the two ends of a range are read, so it mustn't say anything of what lies between them.
+fn check_range_end(row: Row) fails Problem {
+  has_class = row.class.parse_digits(10) is some(given) and given != 0
+  if has_class or not row.mapping.is_empty() or is_attached(row.category) { fail :bad_range }
+}
+
+fn check_hangul_end(row: Row, code: Int) fails Problem {
+  if row.code.parse_digits(16) != code { fail :bad_hangul }
+  if not row.class.is_empty() and row.class.parse_digits(10) is none { fail :bad_class }
+}
+
+// Unicode lists the surrogates, which no UTF-8 text can hold.
+fn is_surrogate(code: Str) -> Bool { code.parse_digits(16) is some(0xd800..=0xdfff) }
+
+fn Draft.add_row(edit self, row: Row) fails Problem {
+  parts = parse_decomposition(row.mapping)
+  class = row.class.parse_digits(10) else fail :bad_class
+  c = parse_code_point(row.code)
+  @add(c, u8.of(class) else fail :bad_class, parts)
+  if is_attached(row.category) { @attached.add(c) }
+}
+
+// A tag such as <compat> is for a character that only resembles its parts, so it has none here.
+fn parse_decomposition(mapping: Str) -> List<Char> fails Problem {
+  has_tag = mapping.starts_with("<") and not mapping.cut('>').0.bytes.any(byte => byte.is_digit())
+  if has_tag { [] } else { mapping.words().map(word => parse_code_point(word)) }
+}
 
 // Unicode's categories for marks, which include the vowel signs of class 0.
 fn is_attached(category: Str) -> Bool { category is "Mn" | "Mc" | "Me" }
