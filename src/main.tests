@@ -5,7 +5,7 @@ import server/scenarios {
   CommandResult, check_all_or_nothing, check_concurrent, read_file, read_file_bytes, run_command,
   write_file,
 }
-import ./concordance/samples
+import ./concordance/samples { pick }
 
 const sample_corpus: Str = embed "../examples/corpus.jsonl"
 const sample_tables: Str = embed "../examples/latin.txt"
@@ -154,9 +154,9 @@ test "an empty corpus or empty tables don't replace a good index" with scenarios
 test "any input that's only blank is refused, and nothing is saved" (seed: u64) with scenarios {
   with_index(() => {
     var rng = random.new(seed), blank = if rng.chance(0.3) { "\u{feff}" } else { "" }
-    for _ in 0..rng.below(5) { blank.add(["\n", "\r\n", "\r", " ", "\t"][rng.below(5)]) }
-    file = ["corpus", "other", "tables"][rng.below(3)]
-    out = ["saved", "new"][rng.below(2)]
+    for _ in 0..rng.below(5) { blank.add(pick(edit rng, ["\n", "\r\n", "\r", " ", "\t"])) }
+    file = pick(edit rng, ["corpus", "other", "tables"])
+    out = pick(edit rng, ["saved", "new"])
     before = read_file_bytes(out)
     write_file(file, blank)
     expect run_command("index corpus other --tables tables --out {out}")
@@ -250,8 +250,8 @@ test "a corpus isn't replaced if the index's name is left out" with scenarios {
 fn random_file(edit rng: Rng) -> List<u8> {
   var file = read_file_bytes("saved") else panic("the index was saved")
   if rng.chance(0.3) { file[rng.below(40)] ^= 0x80 }
-  file.truncate([0, rng.below(40), file.size][rng.below(3)])
-  file.extend(["", "", "\n", sample_corpus][rng.below(4)])
+  file.truncate(pick(edit rng, [0, rng.below(40), file.size]))
+  file.extend(pick(edit rng, ["", "", "\n", sample_corpus]))
   file
 }
 

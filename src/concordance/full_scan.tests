@@ -8,7 +8,7 @@ import ./index_file
 import ./queries { Condition, Item, Link, Query }
 import ./reference { Reference }
 import ./relations { Relation }
-import ./samples { Letter }
+import ./samples { Letter, pick }
 
 type Passage = (Int, Int)
 
@@ -144,8 +144,6 @@ fn relates(a: Passage, relation: Relation, b: Passage) -> Bool {
 const layer_names: List<Text> = ["a", "b"]
 const sample_labels: List<Text> = ["", "N", "\u{e9}", "e\u{301}"]
 
-fn pick<T: Copy>(edit rng: Rng, items: [T]) -> T { items[rng.below(items.size)] }
-
 fn random_document(edit rng: Rng, name: Str, has_every_layer: Bool) -> Document {
   letters = List.filled_by(rng.below(14), _ => pick(edit rng, Letter.all))
   cuts = List.filled_by(letters.size + 1, count => samples.spell(letters[..count]).size)
@@ -179,7 +177,7 @@ fn random_spans(edit rng: Rng, cuts: [Int]) -> List<Span> {
 }
 
 fn random_word(edit rng: Rng, rules: Reference, corpus: [Document]) -> Text {
-  chars = corpus[rng.below(corpus.size)].text.char_list()
+  chars = pick(edit rng, corpus).text.char_list()
   if chars.is_empty() { return "e" }
   word = chars[rng.below(chars.size)..].first_items(pick(edit rng, [1, 1, 1, 2, 3]))
     .map(c => "{c}")

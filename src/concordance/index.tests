@@ -1,5 +1,5 @@
 import ./documents { BadAnnotation, Span }
-import ./samples
+import ./samples { index_of }
 
 // The two tokenizations disagree about "don't" and about "New York-based".
 fn news() -> Document {
@@ -31,12 +31,6 @@ fn sign() -> Document {
     text: "cafe\u{301}s close",
     tokens: Map.of_pairs([("spaces", [(8, 13), (0, 7)])]),
   }
-}
-
-fn index_of(documents: [Document]) -> Index {
-  var index = Index.new(samples.tables())
-  for document in documents { index.add(document) }
-  index
 }
 
 fn corpus() -> Index {

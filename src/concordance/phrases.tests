@@ -2,7 +2,7 @@
 import ./documents { Document, Span }
 import ./index { Index }
 import ./queries
-import ./samples
+import ./samples { index_of }
 
 type Ranges = List<(Int, Int)>
 
@@ -46,12 +46,6 @@ fn grid(word_count: Size) -> Document {
     tokens: Map.of_pairs([("w", words)]),
     spans: Map.of_pairs([("s", labeled("", words + pairs))]),
   }
-}
-
-fn index_of(documents: [Document]) -> Index {
-  var built = Index.new(samples.tables())
-  for each_document in documents { built.add(each_document) }
-  built
 }
 
 fn corpus() -> Index {

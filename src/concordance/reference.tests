@@ -2,7 +2,7 @@
 // NFD, and for made-up ones it's the definition, followed a step at a time.
 import random { Rng }
 import unicode
-import ./samples { Letter }
+import ./samples { Letter, pick }
 import ./tables { Tables }
 import ./unicode_data
 
@@ -20,10 +20,10 @@ pub fn made_up(edit rng: Rng) -> Reference {
     if rng.chance(0.2) { continue }
     later = alphabet[at + 1..]
     count = if later.is_empty() or rng.chance(0.6) { 0 } else { rng.between(1, 3) }
-    class: u8 = if rng.chance(0.55) { 0 } else { u8([1, 7, 255][rng.below(3)]) }
-    parts = List.filled_by(count, _ => later[rng.below(later.size)])
-    category = if rng.chance(0.3) { ["Mn", "Mc", "Me"] } else { ["", "Lm", "Sm"] }
-    rows.push(Row { code_point, category: category[rng.below(3)], class, parts })
+    class: u8 = if rng.chance(0.55) { 0 } else { u8(pick(edit rng, [1, 7, 255])) }
+    parts = List.filled_by(count, _ => pick(edit rng, later))
+    categories = if rng.chance(0.3) { ["Mn", "Mc", "Me"] } else { ["", "Lm", "Sm"] }
+    rows.push(Row { code_point, category: pick(edit rng, categories), class, parts })
   }
 
   rng.shuffle(edit rows)

@@ -1,5 +1,8 @@
-// Tables and letters that the tests share.
+// Tables, letters and helpers that the tests share.
+import random { Rng }
 import unicode
+import ./documents { Document }
+import ./index { Index }
 import ./tables { Tables }
 import ./unicode_data
 
@@ -9,6 +12,15 @@ const table_source: Str = embed "golden/latin.txt"
 pub fn tables() -> Tables {
   unicode_data.parse(table_source) catch e { panic("{e}") }
 }
+
+// An index of these documents, with those tables.
+pub fn index_of(documents: [Document]) -> Index {
+  var built = Index.new(tables())
+  for document in documents { built.add(document) }
+  built
+}
+
+pub fn pick<T: Copy>(edit rng: Rng, items: [T]) -> T { items[rng.below(items.size)] }
 
 // A small alphabet in which the same word can be spelled in many ways. Normalization makes some
 // letters longer, and leaves others the same size.

@@ -2,7 +2,7 @@ import random
 import tasks
 import unicode
 import ./reference
-import ./samples
+import ./samples { pick }
 
 test "lines from UnicodeData.txt are read as they are" {
   tables = parse("""
@@ -135,13 +135,13 @@ fn write_table(edit rng: random.Rng, rows: [reference.Row], slip: Slip?) -> Text
       "NAME",
       row.category,
       "{row.class}",
-      ["", "L", "NSM"][rng.below(3)],
+      pick(edit rng, ["", "L", "NSM"]),
       if is_bracketed { "<{parts}>" } else { parts },
     ]
 
     // The class or the decomposition trades places with a field beside it.
     if misplaced == row {
-      at = [2, 3, 4, 5][rng.below(4)]
+      at = pick(edit rng, [2, 3, 4, 5])
       if at == 5 { fields.push("") }
       fields.swap(at, at + 1)
     }
@@ -149,7 +149,7 @@ fn write_table(edit rng: random.Rng, rows: [reference.Row], slip: Slip?) -> Text
     source.add(fields.join(";"))
     if rng.chance(0.5) { source.add(";;;;N;;;;;") }
     if slip == :lost_line_ending and rng.chance(0.2) { continue }
-    source.add(["\n", "\r\n", "\r", " # a comment\r", "\n\n"][rng.below(5)])
+    source.add(pick(edit rng, ["\n", "\r\n", "\r", " # a comment\r", "\n\n"]))
   }
 
   source
@@ -226,10 +226,10 @@ test "tables are refused just when a full decomposition is over 32, in little me
 
   // The last line is drawn first, so the size of each part is known before it's used.
   var sizes = Map<Int, F64>.of_pairs([(0x61, 1.0)])
-  for code in reverse 0xe000..0xe000 + rng.between(1, [4, 12, 60][rng.below(3)]) {
+  for code in reverse 0xe000..0xe000 + rng.between(1, pick(edit rng, [4, 12, 60])) {
     known = sizes.keys()
     count = if rng.chance(0.1) { rng.between(30, 34) } else { rng.between(1, 3) }
-    parts = List.filled_by(count, _ => known[rng.below(known.size)])
+    parts = List.filled_by(count, _ => pick(edit rng, known))
     size = parts.sum(part => sizes.get(part) else panic("it's known"))
     sizes[code] = size
     lines.push("{code.hex(4)};;;0;;{parts.map(part => part.hex(4)).join(" ")}")

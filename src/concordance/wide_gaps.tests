@@ -5,6 +5,7 @@ import tasks
 import ./documents { Document, Span }
 import ./index { Hit, Index }
 import ./queries
+import ./samples { pick }
 import ./unicode_data
 
 const word_count = 10_000
@@ -12,7 +13,7 @@ const sentence_size = 10
 
 // One document, in which each letter is a token of `w`, and each `span_size` make a span of `s`
 // and a token of `sent`.
-fn index_of(text: Str, span_size: Size = sentence_size) -> Index {
+fn index_of_letters(text: Str, span_size: Size = sentence_size) -> Index {
   tokens: List<(Int, Int)> = List.filled_by(text.size, at => (at, at + 1))
   sentences = List.filled_by(text.size / span_size, at => Span {
     start: at * span_size,
@@ -39,13 +40,13 @@ fn search_in_little_memory(built: Index, source: Str) -> List<Hit> {
 }
 
 test "two words in one sentence are found, however wide the gap between them may be" {
-  built = index_of("a..b......".repeat(word_count / sentence_size))
+  built = index_of_letters("a..b......".repeat(word_count / sentence_size))
   query = each(`w["a" _{0,99999} "b"] within <s>`, `<s> containing w["a" _{0,99999} "b"]`)
   expect search_in_little_memory(built, query).size == word_count / sentence_size
 }
 
 test "so are two phrases, and a gap inside a step" {
-  built = index_of("a..b......".repeat(word_count / sentence_size))
+  built = index_of_letters("a..b......".repeat(word_count / sentence_size))
   sequence = each(
     `w[w["a"] _{0,99999} w["b"]]`,
     `w["a" ("." or "c"){0,99999} "b"]`,
@@ -58,13 +59,13 @@ test "so are two phrases, and a gap inside a step" {
 }
 
 test "a common word is found between two rare ones that are far apart" {
-  built = index_of("x" + "a.".repeat(word_count / 2) + "y")
+  built = index_of_letters("x" + "a.".repeat(word_count / 2) + "y")
   expect search_in_little_memory(built, `w["x" _{0,99999} "a" _{0,99999} "y"]`)
     == [Hit { document: 0, start: 0, end: word_count + 2 }]
 }
 
 fn random_letters(edit rng: Rng, letters: Str, count: Size) -> Text {
-  List.filled_by(count, _ => "{Char(letters[rng.below(letters.size)])}").join("")
+  List.filled_by(count, _ => "{Char(pick(edit rng, letters.bytes))}").join("")
 }
 
 // The letters are the words, an underscore is any token, and between each two there's a gap.
@@ -89,19 +90,19 @@ const sentence_queries: List<Text> = [
 
 test "a gap that's wider than a sentence changes nothing inside one" (seed: u64) {
   var rng = random.new(seed)
-  built = index_of(random_letters(edit rng, "ab...", word_count))
+  built = index_of_letters(random_letters(edit rng, "ab...", word_count))
   letters = random_letters(edit rng, "ab_", rng.between(2, 4))
-  query = sentence_queries[rng.below(sentence_queries.size)]
+  query = pick(edit rng, sentence_queries)
   expect search_in_little_memory(built, query.replace("GAPPED", sequence_of(letters, word_count)))
     == built.search(queries.parse(query.replace("GAPPED", sequence_of(letters, sentence_size))))
 }
 
 test "nor does it in a step" (seed: u64) {
   var rng = random.new(seed)
-  built = index_of(random_letters(edit rng, "ab...", word_count))
+  built = index_of_letters(random_letters(edit rng, "ab...", word_count))
   letters = random_letters(edit rng, "ab_", rng.between(2, 4))
-  sequence = ["w[GAPPED]", `w[_? (GAPPED or "b") _]`, "w[GAPPED\{1,2}]"][rng.below(3)]
-  query = sentence_queries[rng.below(sentence_queries.size)].replace("GAPPED", sequence)
+  sequence = pick(edit rng, ["w[GAPPED]", `w[_? (GAPPED or "b") _]`, "w[GAPPED\{1,2}]"])
+  query = pick(edit rng, sentence_queries).replace("GAPPED", sequence)
   expect search_in_little_memory(built, query.replace("GAPPED", sequence_of(letters, word_count)))
     == built.search(queries.parse(query.replace("GAPPED", sequence_of(letters, sentence_size))))
 }
@@ -127,17 +128,17 @@ const sentence_wrappers: List<Text> = [
 const inward_relations: List<Text> = ["containing", "strictly containing", "equaling"]
 
 fn random_condition(edit rng: Rng) -> Text {
-  relation = inward_relations[rng.below(inward_relations.size)]
+  relation = pick(edit rng, inward_relations)
   if rng.chance(0.3) { "not {relation} GAPPED" } else { "{relation} GAPPED" }
 }
 
 test "it doesn't matter how the sentences that hold a gap are asked for" (seed: u64) {
   var rng = random.new(seed)
-  built = index_of(random_letters(edit rng, "ab...", word_count))
+  built = index_of_letters(random_letters(edit rng, "ab...", word_count))
   letters = random_letters(edit rng, "ab_", rng.between(2, 4))
-  var query = sentence_spellings[rng.below(sentence_spellings.size)]
+  var query = pick(edit rng, sentence_spellings)
   for _ in 0..rng.below(3) {
-    wrapper = sentence_wrappers[rng.below(sentence_wrappers.size)]
+    wrapper = pick(edit rng, sentence_wrappers)
     query = wrapper.replace("SENTENCES", query.replace("CONDITION", ""))
   }
 
@@ -176,15 +177,15 @@ test "a span of any length is tested for a gap in little memory" (
 ) {
   // An x is only at the edge of a span, where it decides what's strictly inside.
   var rng = random.new(seed)
-  size = [100, 1_000, word_count / 2][rng.below(3)]
+  size = pick(edit rng, [100, 1_000, word_count / 2])
   spans = List.filled_by(word_count / size, _ => {
     random_letters(edit rng, "ax", 1)
-      + random_letters(edit rng, ["ab...", "a."][rng.below(2)], size - 2)
+      + random_letters(edit rng, pick(edit rng, ["ab...", "a."]), size - 2)
       + random_letters(edit rng, "bx", 1)
   })
 
   letters = random_letters(edit rng, "abx_", rng.between(2, 4))
-  relation = inward_relations[rng.below(inward_relations.size)]
+  relation = pick(edit rng, inward_relations)
   var expected = List<Hit>()
   for at, span in spans {
     if relates_to_letters(span, relation, letters) != is_negated {
@@ -195,12 +196,12 @@ test "a span of any length is tested for a gap in little memory" (
   gapped = sequence_of(letters, word_count, is_nested)
   other = if rng.chance(0.3) { "({gapped} or \"none\")" } else { gapped }
   condition = "{if is_negated { "not" } else { "" }} {relation} {other}"
-  query = ["<s> {condition}", "w[<s>] {condition}", "sent[(_ {condition})]"][rng.below(3)]
-  expect search_in_little_memory(index_of(spans.join(""), size), query) == expected
+  query = pick(edit rng, ["<s> {condition}", "w[<s>] {condition}", "sent[(_ {condition})]"])
+  expect search_in_little_memory(index_of_letters(spans.join(""), size), query) == expected
 }
 
 test "a gap isn't listed to limit one that only looks costlier" {
-  built = index_of("a........b".repeat(word_count / sentence_size))
+  built = index_of_letters("a........b".repeat(word_count / sentence_size))
   subject = each(`w["a" _{0,9999} "b"]`, `w[_{1,30}]`)
   (other, count) = each(
     (`(w[_{1,99999}] within <s>)`, word_count / sentence_size),
@@ -227,10 +228,12 @@ test "a rare word at either end can be followed across any number of wide gaps" 
     if seen < letters.size - 1 { seen += 1 } else { ends.push(at + 1) }
   }
 
-  expect search_in_little_memory(index_of(text), sequence_of(letters, word_count, is_nested))
-    == ends.map(end => Hit { document: 0, start: 0, end })
   expect search_in_little_memory(
-    index_of(mirror(text)),
+    index_of_letters(text),
+    sequence_of(letters, word_count, is_nested),
+  ) == ends.map(end => Hit { document: 0, start: 0, end })
+  expect search_in_little_memory(
+    index_of_letters(mirror(text)),
     sequence_of(mirror(letters), word_count, is_nested),
   ) == ends.reversed().map(end => Hit { document: 0, start: text.size - end, end: text.size })
 }
