@@ -46,7 +46,7 @@ test "hits are lined up in a table" with scenarios {
   })
 }
 
-test "the examples of phrases in README.md" with scenarios {
+test "the examples of phrases in README.md run as shown" with scenarios {
   with_index(() => {
     expect run_command(`search saved 'fine[("It" or <phrase NP>) <phrase VP>]' --context 0`).stdout
       == "news   0..38    [The New York-based caf\u{e9} doesn't close]\n"
@@ -58,7 +58,7 @@ test "the examples of phrases in README.md" with scenarios {
   })
 }
 
-test "the examples of context in README.md" with scenarios {
+test "the examples of context in README.md run as shown" with scenarios {
   with_index(() => {
     expect run_command(`search saved 'fine["caf\u00e9"]' --context-in spaces --context 2`).stdout
       == "news    19..24  New York-based   [caf\u{e9}] doesn't close.\n"
@@ -173,7 +173,7 @@ test "a comment is enough for tables, and a document needs no text" with scenari
   })
 }
 
-test "a saved index with no tables and no documents still opens" with scenarios {
+test "a saved index with no tables and no documents opens" with scenarios {
   with_index(() => {
     write_file("saved", index_file.encode(Index.new(unicode_data.parse(""))))
     expect run_command(`search saved '"a"' --format count`) == CommandResult { stdout: "0\n" }
@@ -220,7 +220,7 @@ test "a full decomposition may have 32 code points" with scenarios {
   })
 }
 
-test "a longer decomposition is refused, though no text uses it" with scenarios {
+test "a decomposition of over 32 code points is refused, though no text uses it" with scenarios {
   (line_count, name) = each((6, "U+E000"), (40, "U+E022"))
   expect_tables_refused(
     samples.doubling_tables(line_count),
@@ -341,7 +341,7 @@ test "a whole syllable is found in each spelling, with whole syllables around it
   ])
 }
 
-test "a token may still part a vowel sign from its letter" with scenarios {
+test "a token may part a vowel sign from its letter" with scenarios {
   expect_syllables(`signs["\u0915"]`, 0, [("hi", 0, 3, "", "\u{915}", "")])
 }
 
@@ -407,7 +407,7 @@ test "a context of no tokens is empty, even inside a token" with scenarios {
   })
 }
 
-test "context in tokens is lined up in the same table" with scenarios {
+test "context in tokens is lined up in a table" with scenarios {
   with_corpus(token_corpus, token_tables, () => {
     expect run_command(`search saved 'words["caf\u00e9"]' --context 1 --context-in spaces`)
       == CommandResult {

@@ -3,7 +3,7 @@ import ./concordance/index { Index }
 import ./concordance/queries
 import ./concordance/unicode_data
 
-test "the example in README.md" {
+test "the library example in README.md runs as shown" {
   var corpus = Index.new(unicode_data.parse("00E9;;;0;;0065 0301\n0301;;;230;;"))
   tokens = Map<Text, List<(Int, Int)>>.of_pairs([("words", [(0, 2), (3, 8)])])
   corpus.add(Document { name: "menu", text: "un caf\u{e9}", tokens })

@@ -341,7 +341,9 @@ test "an indexed search finds just what a full scan does" (seed: u64) {
   _ = compare_with_scan(seed, false)
 }
 
-test "that holds with any tables" (seed: u64) { _ = compare_with_scan(seed, true) }
+test "an indexed search finds just what a full scan does, with made-up tables" (seed: u64) {
+  _ = compare_with_scan(seed, true)
+}
 
 test "most random queries have hits, so the comparison isn't of empty lists" {
   has_made_up_tables = each(false, true)

@@ -85,7 +85,7 @@ test "a passage is found once, however many spans or choices lead to it" {
   expect passages("<phrase> strictly within <phrase>") == ["New York"]
 }
 
-test "labels are normalized too" {
+test "a span's label is found in another spelling" {
   expect passages(`<phrase "pre\u0301dicat">`) == ["don't close"]
 }
 

@@ -31,7 +31,7 @@ test "a file that's cut short, or has any byte changed, is refused" {
   }
 }
 
-test "a whole file that holds something else is refused" {
+test "a file with a right checksum that holds no index is refused" {
   expect decode(sealed("x")) fails :unreadable
 }
 

@@ -38,7 +38,10 @@ test "every passage is found just where the original has its equal" (letters: Le
   try_every_needle(samples.spell(letters), :standard)
 }
 
-test "that holds with any tables" (seed: u64, letters: Letters) {
+test "every passage is found just where the original has its equal, with made-up tables" (
+  seed: u64,
+  letters: Letters,
+) {
   var rng = random.new(seed)
   try_every_needle(samples.spell(letters), reference.made_up(edit rng))
 }

@@ -1,6 +1,6 @@
 fn layer(name: Str) -> Query { :spans(name, none) }
 
-test "text, spans and sequences" {
+test "text, spans and sequences are parsed" {
   expect parse(`"a \"b\" e\u0301\\"`) == :text("a \"b\" e\u{301}\\")
   expect parse(`<phrase NP-SBJ | "" | PRP$>`) == :spans("phrase", ["NP-SBJ", "", "PRP$"])
   expect parse(`<"my layer">`) == layer("my layer")

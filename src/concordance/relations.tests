@@ -11,7 +11,7 @@ fn select(
   Filter.new(relation, is_negated, others).select(candidates)
 }
 
-test "each relation, and its negation" {
+test "each relation keeps the right ranges, and its negation keeps the rest" {
   (relation, expected) = each<(Relation, List<(Size, Size)>)>(
     (:within, [(4, 6), (4, 8)]),
     (:strictly_within, [(4, 6)]),

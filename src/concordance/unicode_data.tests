@@ -51,7 +51,7 @@ test "Korean syllables are decomposed if the table has their range" {
   expect parse("").normalize("\u{d55c}") == "\u{d55c}"
 }
 
-test "just the modern Korean vowels and last consonants continue a character, given that range" {
+test "just the modern Korean vowels and last consonants continue a character, given Hangul's range" {
   has_range = each(true, false)
   tables = parse(if has_range { "AC00;<Hangul Syllable, First>;Lo;0;L;" } else { "" })
   for code in 0x1100..0x1200 {

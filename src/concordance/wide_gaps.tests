@@ -45,7 +45,7 @@ test "two words in one sentence are found, however wide the gap between them may
   expect search_in_little_memory(built, query).size == word_count / sentence_size
 }
 
-test "so are two phrases, and a gap inside a step" {
+test "a wide gap between phrases, or inside a step, is found in one sentence in little memory" {
   built = index_of_letters("a..b......".repeat(word_count / sentence_size))
   sequence = each(
     `w[w["a"] _{0,99999} w["b"]]`,
@@ -97,7 +97,7 @@ test "a gap that's wider than a sentence changes nothing inside one" (seed: u64)
     == built.search(queries.parse(query.replace("GAPPED", sequence_of(letters, sentence_size))))
 }
 
-test "nor does it in a step" (seed: u64) {
+test "inside a step, a gap that's wider than a sentence changes nothing in one" (seed: u64) {
   var rng = random.new(seed)
   built = index_of_letters(random_letters(edit rng, "ab...", word_count))
   letters = random_letters(edit rng, "ab_", rng.between(2, 4))
