@@ -1,4 +1,5 @@
-// These tests run the real main on a simulated machine.
+// These tests run the real main on a simulated machine. After the shared helpers, they go by
+// subject: what `index` refuses and saves, and then what `search` refuses, finds and shows.
 import crc
 import random { Rng }
 import server/scenarios {
@@ -9,6 +10,7 @@ import ./concordance/samples { pick }
 
 const sample_corpus: Str = embed "../examples/corpus.jsonl"
 const sample_tables: Str = embed "../examples/latin.txt"
+const no_normalization = "# No normalization.\n"
 const index_sample = "index corpus --tables tables --out saved"
 const index_other = "index other --tables tables --out saved"
 
@@ -33,88 +35,78 @@ fn with_corpus(documents: [Text], tables: Str, scene: fn()) {
   })
 }
 
+// The tokens and spans are out of order, and two spans coincide. The lines end with CR LF.
+const trip_corpus = "\r\n"
+  + `{"name":"trip","text":"Vi\u00ea\u0323t Nam's coast.\nVi\u1ec7t Nam",`
+  + `"tokens":{"spaces":[[8,13],[0,7],[28,31],[14,20],[21,27]],`
+  + `"fine":[[0,7],[8,11],[11,13],[14,19],[19,20],[21,27],[28,31]]},`
+  + `"spans":{"name":[{"start":21,"end":31},{"start":0,"end":11,"label":"\u00e9tat"},`
+  + `{"start":0,"end":11,"label":"PLACE"},{"start":8,"end":11,"label":"\u00e9tat"}]}}`
+  + "\r\n"
+
+const atlas_corpus = `{"name":"atlas","text":"Vi\u00eat Nam","tokens":{"fine":[[0,5],[6,9]]},`
+  + `"spans":{"name":[{"start":1,"end":9,"label":"PLACE"}]}}`
+
+const vietnamese_tables = "1EC7;;;0;;1EB9 0302\r1EB9;;;0;;0065 0323\r00EA;;;0;;0065 0302\r"
+  + "00E9;;;0;;0065 0301\r0301;;;230;;\r0302;;;230;;\r0323;;;220;; # dot below\r"
+
+// Starts with the files `trip` and `atlas` indexed in `saved`.
+fn with_travel_index(scene: fn()) {
+  with_index(() => {
+    write_file("trip", trip_corpus)
+    write_file("atlas", atlas_corpus)
+    write_file("tables", vietnamese_tables)
+    expect run_command("index trip atlas --tables tables --out saved") == CommandResult {}
+    scene()
+  })
+}
+
+// Tamil "kotu ketu", then "kotu" decomposed, Hindi "kitab kal", Korean "hanguk hana", and then
+// "hanguk" decomposed.
+const syllable_corpus: List<Text> = [
+  `{"name":"ta1","text":"\u0b95\u0bca\u0b9f\u0bc1 \u0b95\u0bc6\u0b9f\u0bc1"}`,
+  `{"name":"ta2","text":"\u0b95\u0bc6\u0bbe\u0b9f\u0bc1"}`,
+  `{"name":"hi","text":"\u0915\u093f\u0924\u093e\u092c \u0915\u0932",`
+    + `"tokens":{"signs":[[0,3],[3,6],[6,9],[9,12],[12,15]]}}`,
+  `{"name":"ko1","text":"\ud55c\uad6d \ud558\ub098"}`,
+  `{"name":"ko2","text":"\u1112\u1161\u11ab\u1100\u116e\u11a8"}`,
+]
+
+const syllable_tables = """
+  093E;;Mc;0;;
+  093F;;Mc;0;;
+  0BBE;;Mc;0;;
+  0BC1;;Mc;0;;
+  0BC6;;Mc;0;;
+  0BCA;;Mc;0;;0BC6 0BBE
+  3400;<CJK Ideograph Extension A, First>;Lo;0;L;;;;;N;;;;;
+  4DBF;<CJK Ideograph Extension A, Last>;Lo;0;L;;;;;N;;;;;
+  AC00;<Hangul Syllable, First>;Lo;0;L;;;;;N;;;;;
+  D7A3;<Hangul Syllable, Last>;Lo;0;L;;;;;N;;;;;
+  0037;DIGIT SEVEN;Nd;0;EN;;7;7;7;N;;;;;
+  """
+
 fn refused(message: Str) -> CommandResult {
   CommandResult { exit_code: 1, stderr: "concord: {message}\n" }
 }
 
-test "hits are lined up in a table" with scenarios {
-  with_index(() => {
-    expect run_command(`search saved 'fine["cafe\u0301"] or "The cafe"' --context 3`).stdout
-      == "news    19..24  ed   [caf\u{e9}] do\n"
-        + "letter  12..18   a   [cafe\u{301}] in\n"
-        + "letter  31..39  e\u{302}\u{301}.   [The cafe]ter\n"
+// Each line has a document, a start and an end, and the text before, in and after the hit.
+fn expect_lines(arguments: Str, lines: [(Str, Size, Size, Str, Str, Str)]) {
+  stdout = lines
+    .map(((document, start, end, before, passage, after)) => {
+      "{json.encode(Line { document, start, end, before, passage, after })}\n"
+    })
+    .join("")
+  expect run_command("search saved {arguments} --format json") == CommandResult { stdout }
+}
+
+fn expect_syllables(query: Str, context: Size, lines: [(Str, Size, Size, Str, Str, Str)]) {
+  with_corpus(syllable_corpus, syllable_tables, () => {
+    expect_lines("'{query}' --context {context}", lines)
   })
 }
 
-test "the examples of phrases in README.md run as shown" with scenarios {
-  with_index(() => {
-    expect run_command(`search saved 'fine[("It" or <phrase NP>) <phrase VP>]' --context 0`).stdout
-      == "news   0..38    [The New York-based caf\u{e9} doesn't close]\n"
-        + "news  40..52    [Zo\u{eb} runs it]\n"
-
-    query = `<name> preceded by fine["The"|"in"] not followed by fine["."]`
-    expect run_command("search saved '{query}' --context 4").stdout
-      == "news  4..12  The   [New York]-bas\n"
-  })
-}
-
-test "the examples of context in README.md run as shown" with scenarios {
-  with_index(() => {
-    expect run_command(`search saved 'fine["caf\u00e9"]' --context-in spaces --context 2`).stdout
-      == "news    19..24  New York-based   [caf\u{e9}] doesn't close.\n"
-        + "letter  12..18            at a   [cafe\u{301}] in Hue\u{302}\u{301}.\n"
-    expect run_command(`search saved '"ork"' --context-in spaces --context 1`).stdout
-      == "news  9..12  Y  [ork]-based\n"
-  })
-}
-
-test "JSON keeps the original text exactly" with scenarios {
-  with_index(() => {
-    expect run_command(`search saved '"Hu\u1ebf"' --format json --context 2`).stdout
-      == "\{\"document\":\"letter\",\"start\":22,\"end\":29,"
-        + "\"before\":\"n \",\"passage\":\"Hue\u{302}\u{301}\",\"after\":\".\\n\"}\n"
-  })
-}
-
-test "a table can't send a control character to the terminal" with scenarios {
-  with_index(() => {
-    expect run_command(index_other) == CommandResult {}
-    expect run_command(`search saved '"c"'`).stdout == "other  0..1    [c]af\u{e9}\u{fffd}\n"
-  })
-}
-
-test "hits can be counted, and finding none isn't an error" with scenarios {
-  with_index(() => {
-    expect run_command("search saved '<name>' --format count") == CommandResult { stdout: "3\n" }
-    expect run_command("search saved '<name TIME>'") == CommandResult {}
-  })
-}
-
-test "a wrong query or index file is refused" with scenarios {
-  with_index(() => {
-    expect run_command("search saved 'fine['")
-      == refused("query: expected a word in quotes, on line 1, column 6")
-    expect run_command("search saved '<x>'")
-      == refused(`query: no document has a span layer named "x"`)
-    expect run_command("search saved '<phrase NP> followed by <phrase VP>'") == refused(
-      "query: a tokenization is needed after `by`, as in tokenization[...], on line 1, column 25"
-    )
-    expect run_command("search corpus '<name>'") == refused("corpus: this isn't an index file")
-    expect run_command("search missing '<name>'")
-      == CommandResult { exit_code: 2, stderr: "concord: \"missing\": no such file or folder\n" }
-    expect run_command("search saved '<name>' --context -1").exit_code == 2
-  })
-}
-
-test "an index whose parts disagree is refused, though its checksum is right" with scenarios {
-  with_index(() => {
-    saved = read_file_bytes("saved") else panic("the index was saved")
-    (start, body) = (saved[..18], saved[22..].replace("York-based caf", "York-based cab"))
-    write_file("saved", concat([start, crc.crc32(0, body).be_bytes(), body]))
-    expect run_command("search saved '<name>'")
-      == refused("saved: the index's parts disagree, so it has to be built again")
-  })
-}
+// Indexing: wrong or blank input.
 
 test "wrong documents or tables are refused, and the saved index stays" with scenarios {
   (file, contents, message) = each(
@@ -136,6 +128,19 @@ test "wrong documents or tables are refused, and the saved index stays" with sce
     write_file(file, contents)
     expect run_command(index_other) == refused(message)
     expect run_command("search saved '<name>' --format count").stdout == "3\n"
+  })
+}
+
+test "a wrong document in a later file leaves the saved index as it was" with scenarios {
+  with_travel_index(() => {
+    before = read_file_bytes("saved")
+    write_file(
+      "bad",
+      `{"name":"bad","text":"du pain","tokens":{"fine":[[0,2],[3,7],[1,2]]}}` + "\n",
+    )
+    expect run_command("index atlas bad --tables tables --out saved")
+      == refused(`bad: line 1: in "fine", 1..2 overlaps another token`)
+    expect read_file_bytes("saved") == before
   })
 }
 
@@ -166,19 +171,14 @@ test "any input that's only blank is refused, and nothing is saved" (seed: u64) 
 }
 
 test "a comment is enough for tables, and a document needs no text" with scenarios {
-  with_corpus([sample_corpus], "# No normalization.\n", () => {
+  with_corpus([sample_corpus], no_normalization, () => {
     expect run_command(`search saved '"caf\u00e9"' --format count`).stdout == "1\n"
     write_file("other", `{"name":"blank","text":""}`)
     expect run_command(index_other) == CommandResult {}
   })
 }
 
-test "a saved index with no tables and no documents opens" with scenarios {
-  with_index(() => {
-    write_file("saved", index_file.encode(Index.new(unicode_data.parse(""))))
-    expect run_command(`search saved '"a"' --format count`) == CommandResult { stdout: "0\n" }
-  })
-}
+// Indexing: slips and limits in tables.
 
 fn expect_tables_refused(source: Str, message: Str) {
   with_index(() => {
@@ -228,6 +228,8 @@ test "a decomposition of over 32 code points is refused, though no text uses it"
   )
 }
 
+// Indexing: which files are replaced, and how safely.
+
 test "the index never overwrites an input" with scenarios {
   input = each("corpus", "tables")
   with_index(() => {
@@ -246,11 +248,14 @@ test "a corpus isn't replaced if the index's name is left out" with scenarios {
   })
 }
 
+// Damage is kept to the start of a file, so that nearly half of it falls in the signature.
+const head_size = 40
+
 // An index that may be cut short, have a byte changed, and have something else after it.
 fn random_file(edit rng: Rng) -> List<u8> {
   var file = read_file_bytes("saved") else panic("the index was saved")
-  if rng.chance(0.3) { file[rng.below(40)] ^= 0x80 }
-  file.truncate(pick(edit rng, [0, rng.below(40), file.size]))
+  if rng.chance(0.3) { file[rng.below(head_size)] ^= 0x80 }
+  file.truncate(pick(edit rng, [0, rng.below(head_size), file.size]))
   file.extend(pick(edit rng, ["", "", "\n", sample_corpus]))
   file
 }
@@ -282,44 +287,60 @@ test "a search or a rebuild can run during a rebuild" with scenarios {
   with_index(() => check_concurrent(index_other, other_command))
 }
 
-// Tamil "kotu ketu", then "kotu" decomposed, Hindi "kitab kal", Korean "hanguk hana", and then
-// "hanguk" decomposed.
-const syllable_corpus: List<Text> = [
-  `{"name":"ta1","text":"\u0b95\u0bca\u0b9f\u0bc1 \u0b95\u0bc6\u0b9f\u0bc1"}`,
-  `{"name":"ta2","text":"\u0b95\u0bc6\u0bbe\u0b9f\u0bc1"}`,
-  `{"name":"hi","text":"\u0915\u093f\u0924\u093e\u092c \u0915\u0932",`
-    + `"tokens":{"signs":[[0,3],[3,6],[6,9],[9,12],[12,15]]}}`,
-  `{"name":"ko1","text":"\ud55c\uad6d \ud558\ub098"}`,
-  `{"name":"ko2","text":"\u1112\u1161\u11ab\u1100\u116e\u11a8"}`,
-]
+// Searching: queries and index files that are refused.
 
-const syllable_tables = """
-  093E;;Mc;0;;
-  093F;;Mc;0;;
-  0BBE;;Mc;0;;
-  0BC1;;Mc;0;;
-  0BC6;;Mc;0;;
-  0BCA;;Mc;0;;0BC6 0BBE
-  3400;<CJK Ideograph Extension A, First>;Lo;0;L;;;;;N;;;;;
-  4DBF;<CJK Ideograph Extension A, Last>;Lo;0;L;;;;;N;;;;;
-  AC00;<Hangul Syllable, First>;Lo;0;L;;;;;N;;;;;
-  D7A3;<Hangul Syllable, Last>;Lo;0;L;;;;;N;;;;;
-  0037;DIGIT SEVEN;Nd;0;EN;;7;7;7;N;;;;;
-  """
-
-// Each line has a document, a start and an end, and the text before, in and after the hit.
-fn expect_lines(arguments: Str, lines: [(Str, Size, Size, Str, Str, Str)]) {
-  stdout = lines
-    .map(((document, start, end, before, passage, after)) => {
-      "{json.encode(Line { document, start, end, before, passage, after })}\n"
-    })
-    .join("")
-  expect run_command("search saved {arguments} --format json") == CommandResult { stdout }
+test "a wrong query or index file is refused" with scenarios {
+  with_index(() => {
+    expect run_command("search saved 'fine['")
+      == refused("query: expected a word in quotes, on line 1, column 6")
+    expect run_command("search saved '<x>'")
+      == refused(`query: no document has a span layer named "x"`)
+    expect run_command("search saved '<phrase NP> followed by <phrase VP>'") == refused(
+      "query: a tokenization is needed after `by`, as in tokenization[...], on line 1, column 25"
+    )
+    expect run_command("search corpus '<name>'") == refused("corpus: this isn't an index file")
+    expect run_command("search missing '<name>'")
+      == CommandResult { exit_code: 2, stderr: "concord: \"missing\": no such file or folder\n" }
+    expect run_command("search saved '<name>' --context -1").exit_code == 2
+  })
 }
 
-fn expect_syllables(query: Str, context: Size, lines: [(Str, Size, Size, Str, Str, Str)]) {
-  with_corpus(syllable_corpus, syllable_tables, () => {
-    expect_lines("'{query}' --context {context}", lines)
+test "an unknown layer is refused, even in an optional step" with scenarios {
+  with_travel_index(() => {
+    expect run_command(`search saved 'fine["Nam" <nmae>?]' --format count`)
+      == refused(`query: no document has a span layer named "nmae"`)
+  })
+}
+
+const checksum_size = 4
+const header_size = index_file.signature_size + checksum_size
+
+test "an index whose parts disagree is refused, though its checksum is right" with scenarios {
+  with_index(() => {
+    saved = read_file_bytes("saved") else panic("the index was saved")
+    signature = saved[..index_file.signature_size]
+    body = saved[header_size..].replace("York-based caf", "York-based cab")
+    write_file("saved", concat([signature, crc.crc32(0, body).be_bytes(), body]))
+    expect run_command("search saved '<name>'")
+      == refused("saved: the index's parts disagree, so it has to be built again")
+  })
+}
+
+test "a saved index with no tables and no documents opens" with scenarios {
+  with_index(() => {
+    write_file("saved", index_file.encode(Index.new(unicode_data.parse(""))))
+    expect run_command(`search saved '"a"' --format count`) == CommandResult { stdout: "0\n" }
+  })
+}
+
+// Searching: words and text in any spelling.
+
+test "a word with two marks is found in each spelling, and not with one of them" with scenarios {
+  with_travel_index(() => {
+    expect_lines(`'fine["Vie\u0302\u0323t"]' --context 2`, [
+      ("trip", 0, 7, "", "Vi\u{ea}\u{323}t", " N"),
+      ("trip", 21, 27, ".\n", "Vi\u{1ec7}t", " N"),
+    ])
   })
 }
 
@@ -345,191 +366,7 @@ test "a token may part a vowel sign from its letter" with scenarios {
   expect_syllables(`signs["\u0915"]`, 0, [("hi", 0, 3, "", "\u{915}", "")])
 }
 
-test "context in tokens doesn't part a vowel sign from its letter" with scenarios {
-  with_corpus(syllable_corpus, syllable_tables, () => {
-    expect_lines(`'"\u0915\u093f" or "\u092c"' --context-in signs --context 1`, [
-      ("hi", 0, 6, "", "\u{915}\u{93f}", "\u{924}\u{93e}"),
-      ("hi", 12, 15, "\u{924}\u{93e}", "\u{92c}", ""),
-    ])
-  })
-}
-
-const token_corpus: List<Text> = [
-  `{"name":"news",`
-    + `"text":"So far, the old New York-based caf\u00e9 sells tea, cake and good bread daily.",`
-    + `"tokens":{"spaces":[[0,2],[3,7],[8,11],[12,15],[16,19],[20,30],[31,36],[37,42],[43,47],`
-    + `[48,52],[53,56],[57,61],[62,67],[68,74]],`
-    + `"words":[[0,2],[3,6],[8,11],[12,15],[16,19],[20,24],[25,30],[31,36],[37,42],[43,46],`
-    + `[48,52],[53,56],[57,61],[62,67],[68,73]]},"spans":{"name":[{"start":16,"end":24}]}}`,
-  `{"name":"letter","text":"(A cafe\u0301 near Zo\u00eb!)",`
-    + `"tokens":{"spaces":[[0,2],[3,9],[10,14],[15,21]],"words":[[1,2],[3,9],[10,14],[15,19]]},`
-    + `"spans":{"name":[{"start":15,"end":19}]}}`,
-  `{"name":"bare","text":"We left Rome early","spans":{"name":[{"start":8,"end":12}]}}`,
-]
-
-const token_tables = "00E9;;;0;;0065 0301\n00EB;;;0;;0065 0308\n0301;;;230;;\n0308;;;230;;\n"
-
-test "context in tokens has five on each side by default" with scenarios {
-  with_corpus(token_corpus, token_tables, () => {
-    expect_lines(`'words["caf\u00e9"]' --context-in words`, [
-      ("news", 31, 36, "the old New York-based ", "caf\u{e9}", " sells tea, cake and good"),
-      ("letter", 3, 9, "A ", "cafe\u{301}", " near Zo\u{eb}"),
-    ])
-  })
-}
-
-test "context may count a tokenization that the query doesn't use" with scenarios {
-  with_corpus(token_corpus, token_tables, () => {
-    expect_lines(`'words["caf\u00e9"]' --context-in spaces --context 2`, [
-      ("news", 31, 36, "New York-based ", "caf\u{e9}", " sells tea,"),
-      ("letter", 3, 9, "(A ", "cafe\u{301}", " near Zo\u{eb}!)"),
-    ])
-  })
-}
-
-test "the rest of a token counts as one, and a document with no tokens has no context"
-    with scenarios {
-  with_corpus(token_corpus, token_tables, () => {
-    expect_lines(`'<name>' --context-in spaces --context 1`, [
-      ("news", 16, 24, "old ", "New York", "-based"),
-      ("letter", 15, 19, "near ", "Zo\u{eb}", "!)"),
-      ("bare", 8, 12, "", "Rome", ""),
-    ])
-    expect_lines(`'"ork"' --context-in spaces --context 2`, [
-      ("news", 21, 24, "New Y", "ork", "-based caf\u{e9}"),
-    ])
-  })
-}
-
-test "a context of no tokens is empty, even inside a token" with scenarios {
-  with_corpus(token_corpus, token_tables, () => {
-    expect_lines(`'"ork"' --context-in spaces --context 0`, [("news", 21, 24, "", "ork", "")])
-  })
-}
-
-test "context in tokens is lined up in a table" with scenarios {
-  with_corpus(token_corpus, token_tables, () => {
-    expect run_command(`search saved 'words["caf\u00e9"]' --context 1 --context-in spaces`)
-      == CommandResult {
-        stdout: "news    31..36  York-based   [caf\u{e9}] sells\n"
-          + "letter    3..9          (A   [cafe\u{301}] near\n",
-      }
-  })
-}
-
-test "an unknown tokenization for context is refused, even with nothing to show" with scenarios {
-  with_corpus(token_corpus, token_tables, () => {
-    format = each("count", "table", "json")
-    expect run_command("search saved '\"absent\"' --context-in fine --format {format}")
-      == refused(`--context-in: no document has a tokenization named "fine"`)
-  })
-}
-
-test "context in tokens doesn't change the count" with scenarios {
-  with_corpus(token_corpus, token_tables, () => {
-    expect run_command("search saved '<name>' --context-in words --format count")
-      == CommandResult { stdout: "3\n" }
-  })
-}
-
-test "context in characters has thirty on each side by default" with scenarios {
-  with_corpus(token_corpus, token_tables, () => {
-    expect_lines(`'"caf\u00e9 sells"'`, [
-      (
-        "news",
-        31,
-        42,
-        "o far, the old New York-based ",
-        "caf\u{e9} sells",
-        " tea, cake and good bread dail",
-      ),
-    ])
-  })
-}
-
-// Its spans nest and cross, and some stop partway through a token.
-const gap_corpus: List<Text> = [
-  `{"name":"d","text":"the cat of the dog ran of house",`
-    + `"tokens":{"w":[[0,3],[4,7],[8,10],[11,14],[15,18],[19,22],[23,25],[26,31]],`
-    + `"sent":[[0,10],[11,24],[24,31]]},`
-    + `"spans":{"s":[{"start":0,"end":10},{"start":0,"end":18},{"start":0,"end":25},`
-    + `{"start":4,"end":18},{"start":11,"end":24},{"start":11,"end":26},{"start":12,"end":25}]}}`,
-]
-
-test "a wide gap is related to spans by its exact offsets" with scenarios {
-  gap = `w["the" _{0,99999} "of"]`
-  with_corpus(gap_corpus, token_tables, () => {
-    query = "(<s> containing \"dog\") equaling {gap} or sent[(_ containing {gap})]"
-    expect_lines("'{query}' --context 0", [
-      ("d", 0, 10, "", "the cat of", ""),
-      ("d", 0, 25, "", "the cat of the dog ran of", ""),
-    ])
-    expect_lines("'<s> not strictly containing {gap}' --context 0", [
-      ("d", 0, 10, "", "the cat of", ""),
-      ("d", 4, 18, "", "cat of the dog", ""),
-      ("d", 11, 24, "", "the dog ran o", ""),
-      ("d", 12, 25, "", "he dog ran of", ""),
-    ])
-  })
-}
-
-test "context in tokens takes in an accent that its last token leaves out" with scenarios {
-  menu = `{"name":"menu","text":"un cafe\u0301 noir","tokens":{"w":[[0,2],[3,7],[10,14]]}}`
-  with_corpus([menu, gap_corpus[0]], token_tables, () => {
-    expect_lines(`'w["un"] or "caf\u00e9"' --context-in w --context 1`, [
-      ("menu", 0, 2, "", "un", " cafe\u{301}"),
-      ("menu", 3, 9, "un ", "cafe\u{301}", " noir"),
-    ])
-  })
-}
-
-// The tokens and spans are out of order, and two spans coincide. The lines end with CR LF.
-const trip_corpus = "\r\n"
-  + `{"name":"trip","text":"Vi\u00ea\u0323t Nam's coast.\nVi\u1ec7t Nam",`
-  + `"tokens":{"spaces":[[8,13],[0,7],[28,31],[14,20],[21,27]],`
-  + `"fine":[[0,7],[8,11],[11,13],[14,19],[19,20],[21,27],[28,31]]},`
-  + `"spans":{"name":[{"start":21,"end":31},{"start":0,"end":11,"label":"\u00e9tat"},`
-  + `{"start":0,"end":11,"label":"PLACE"},{"start":8,"end":11,"label":"\u00e9tat"}]}}`
-  + "\r\n"
-
-const atlas_corpus = `{"name":"atlas","text":"Vi\u00eat Nam","tokens":{"fine":[[0,5],[6,9]]},`
-  + `"spans":{"name":[{"start":1,"end":9,"label":"PLACE"}]}}`
-
-const vietnamese_tables = "1EC7;;;0;;1EB9 0302\r1EB9;;;0;;0065 0323\r00EA;;;0;;0065 0302\r"
-  + "00E9;;;0;;0065 0301\r0301;;;230;;\r0302;;;230;;\r0323;;;220;; # dot below\r"
-
-// Starts with the files `trip` and `atlas` indexed in `saved`.
-fn with_travel_index(scene: fn()) {
-  with_index(() => {
-    write_file("trip", trip_corpus)
-    write_file("atlas", atlas_corpus)
-    write_file("tables", vietnamese_tables)
-    expect run_command("index trip atlas --tables tables --out saved") == CommandResult {}
-    scene()
-  })
-}
-
-test "a wrong document in a later file leaves the saved index as it was" with scenarios {
-  with_travel_index(() => {
-    before = read_file_bytes("saved")
-    write_file(
-      "bad",
-      `{"name":"bad","text":"du pain","tokens":{"fine":[[0,2],[3,7],[1,2]]}}` + "\n",
-    )
-    expect run_command("index atlas bad --tables tables --out saved")
-      == refused(`bad: line 1: in "fine", 1..2 overlaps another token`)
-    expect read_file_bytes("saved") == before
-  })
-}
-
-test "a word with two marks is found in each spelling, and not with one of them" with scenarios {
-  with_travel_index(() => {
-    expect_lines(`'fine["Vie\u0302\u0323t"]' --context 2`, [
-      ("trip", 0, 7, "", "Vi\u{ea}\u{323}t", " N"),
-      ("trip", 21, 27, ".\n", "Vi\u{1ec7}t", " N"),
-    ])
-  })
-}
+// Searching: relations between layers.
 
 test "a token that crosses the edge of a span overlaps it, and isn't within it" with scenarios {
   with_travel_index(() => {
@@ -548,6 +385,32 @@ test "spans that coincide are one hit, and neither is strictly within the other"
   })
 }
 
+// Its spans nest and cross, and some stop partway through a token.
+const gap_corpus: List<Text> = [
+  `{"name":"d","text":"the cat of the dog ran of house",`
+    + `"tokens":{"w":[[0,3],[4,7],[8,10],[11,14],[15,18],[19,22],[23,25],[26,31]],`
+    + `"sent":[[0,10],[11,24],[24,31]]},`
+    + `"spans":{"s":[{"start":0,"end":10},{"start":0,"end":18},{"start":0,"end":25},`
+    + `{"start":4,"end":18},{"start":11,"end":24},{"start":11,"end":26},{"start":12,"end":25}]}}`,
+]
+
+test "a wide gap is related to spans by its exact offsets" with scenarios {
+  gap = `w["the" _{0,99999} "of"]`
+  with_corpus(gap_corpus, no_normalization, () => {
+    query = "(<s> containing \"dog\") equaling {gap} or sent[(_ containing {gap})]"
+    expect_lines("'{query}' --context 0", [
+      ("d", 0, 10, "", "the cat of", ""),
+      ("d", 0, 25, "", "the cat of the dog ran of", ""),
+    ])
+    expect_lines("'<s> not strictly containing {gap}' --context 0", [
+      ("d", 0, 10, "", "the cat of", ""),
+      ("d", 4, 18, "", "cat of the dog", ""),
+      ("d", 11, 24, "", "the dog ran o", ""),
+      ("d", 12, 25, "", "he dog ran of", ""),
+    ])
+  })
+}
+
 test "a wide gap doesn't equal a span that starts inside a token" with scenarios {
   with_travel_index(() => {
     expect_lines(`'fine[_{0,99999} "Nam"] equaling <name>' --context 0`, [
@@ -558,6 +421,17 @@ test "a wide gap doesn't equal a span that starts inside a token" with scenarios
   })
 }
 
+// Showing hits: the formats.
+
+test "hits are lined up in a table" with scenarios {
+  with_index(() => {
+    expect run_command(`search saved 'fine["cafe\u0301"] or "The cafe"' --context 3`).stdout
+      == "news    19..24  ed   [caf\u{e9}] do\n"
+        + "letter  12..18   a   [cafe\u{301}] in\n"
+        + "letter  31..39  e\u{302}\u{301}.   [The cafe]ter\n"
+  })
+}
+
 test "a table shows a line break in a hit as a space" with scenarios {
   with_travel_index(() => {
     expect run_command(`search saved 'fine["." _]' --context 5`)
@@ -565,9 +439,166 @@ test "a table shows a line break in a hit as a space" with scenarios {
   })
 }
 
-test "an unknown layer is refused, even in an optional step" with scenarios {
-  with_travel_index(() => {
-    expect run_command(`search saved 'fine["Nam" <nmae>?]' --format count`)
-      == refused(`query: no document has a span layer named "nmae"`)
+test "a table can't send a control character to the terminal" with scenarios {
+  with_index(() => {
+    expect run_command(index_other) == CommandResult {}
+    expect run_command(`search saved '"c"'`).stdout == "other  0..1    [c]af\u{e9}\u{fffd}\n"
+  })
+}
+
+test "JSON keeps the original text exactly" with scenarios {
+  with_index(() => {
+    expect run_command(`search saved '"Hu\u1ebf"' --format json --context 2`).stdout
+      == "\{\"document\":\"letter\",\"start\":22,\"end\":29,"
+        + "\"before\":\"n \",\"passage\":\"Hue\u{302}\u{301}\",\"after\":\".\\n\"}\n"
+  })
+}
+
+test "hits can be counted, and finding none isn't an error" with scenarios {
+  with_index(() => {
+    expect run_command("search saved '<name>' --format count") == CommandResult { stdout: "3\n" }
+    expect run_command("search saved '<name TIME>'") == CommandResult {}
+  })
+}
+
+// Showing hits: the context.
+
+// The two tokenizations disagree about punctuation and hyphens, and the last document has neither.
+const context_corpus: List<Text> = [
+  `{"name":"news",`
+    + `"text":"So far, the old New York-based caf\u00e9 sells tea, cake and good bread daily.",`
+    + `"tokens":{"spaces":[[0,2],[3,7],[8,11],[12,15],[16,19],[20,30],[31,36],[37,42],[43,47],`
+    + `[48,52],[53,56],[57,61],[62,67],[68,74]],`
+    + `"words":[[0,2],[3,6],[8,11],[12,15],[16,19],[20,24],[25,30],[31,36],[37,42],[43,46],`
+    + `[48,52],[53,56],[57,61],[62,67],[68,73]]},"spans":{"name":[{"start":16,"end":24}]}}`,
+  `{"name":"letter","text":"(A cafe\u0301 near Zo\u00eb!)",`
+    + `"tokens":{"spaces":[[0,2],[3,9],[10,14],[15,21]],"words":[[1,2],[3,9],[10,14],[15,19]]},`
+    + `"spans":{"name":[{"start":15,"end":19}]}}`,
+  `{"name":"bare","text":"We left Rome early","spans":{"name":[{"start":8,"end":12}]}}`,
+]
+
+const context_tables = "00E9;;;0;;0065 0301\n00EB;;;0;;0065 0308\n0301;;;230;;\n0308;;;230;;\n"
+
+fn with_context_index(scene: fn()) { with_corpus(context_corpus, context_tables, scene) }
+
+test "context in characters has thirty on each side by default" with scenarios {
+  with_context_index(() => {
+    expect_lines(`'"caf\u00e9 sells"'`, [
+      (
+        "news",
+        31,
+        42,
+        "o far, the old New York-based ",
+        "caf\u{e9} sells",
+        " tea, cake and good bread dail",
+      ),
+    ])
+  })
+}
+
+test "context in tokens has five on each side by default" with scenarios {
+  with_context_index(() => {
+    expect_lines(`'words["caf\u00e9"]' --context-in words`, [
+      ("news", 31, 36, "the old New York-based ", "caf\u{e9}", " sells tea, cake and good"),
+      ("letter", 3, 9, "A ", "cafe\u{301}", " near Zo\u{eb}"),
+    ])
+  })
+}
+
+test "context may count a tokenization that the query doesn't use" with scenarios {
+  with_context_index(() => {
+    expect_lines(`'words["caf\u00e9"]' --context-in spaces --context 2`, [
+      ("news", 31, 36, "New York-based ", "caf\u{e9}", " sells tea,"),
+      ("letter", 3, 9, "(A ", "cafe\u{301}", " near Zo\u{eb}!)"),
+    ])
+  })
+}
+
+test "the rest of a token counts as one, and a document with no tokens has no context"
+    with scenarios {
+  with_context_index(() => {
+    expect_lines(`'<name>' --context-in spaces --context 1`, [
+      ("news", 16, 24, "old ", "New York", "-based"),
+      ("letter", 15, 19, "near ", "Zo\u{eb}", "!)"),
+      ("bare", 8, 12, "", "Rome", ""),
+    ])
+    expect_lines(`'"ork"' --context-in spaces --context 2`, [
+      ("news", 21, 24, "New Y", "ork", "-based caf\u{e9}"),
+    ])
+  })
+}
+
+test "a context of no tokens is empty, even inside a token" with scenarios {
+  with_context_index(() => {
+    expect_lines(`'"ork"' --context-in spaces --context 0`, [("news", 21, 24, "", "ork", "")])
+  })
+}
+
+test "context in tokens doesn't part a vowel sign from its letter" with scenarios {
+  with_corpus(syllable_corpus, syllable_tables, () => {
+    expect_lines(`'"\u0915\u093f" or "\u092c"' --context-in signs --context 1`, [
+      ("hi", 0, 6, "", "\u{915}\u{93f}", "\u{924}\u{93e}"),
+      ("hi", 12, 15, "\u{924}\u{93e}", "\u{92c}", ""),
+    ])
+  })
+}
+
+test "context in tokens takes in an accent that its last token leaves out" with scenarios {
+  menu = `{"name":"menu","text":"un cafe\u0301 noir","tokens":{"w":[[0,2],[3,7],[10,14]]}}`
+  next = `{"name":"next","text":"the cat","tokens":{"w":[[0,3],[4,7]]}}`
+  with_corpus([menu, next], context_tables, () => {
+    expect_lines(`'w["un"] or "caf\u00e9"' --context-in w --context 1`, [
+      ("menu", 0, 2, "", "un", " cafe\u{301}"),
+      ("menu", 3, 9, "un ", "cafe\u{301}", " noir"),
+    ])
+  })
+}
+
+test "context in tokens is lined up in a table" with scenarios {
+  with_context_index(() => {
+    expect run_command(`search saved 'words["caf\u00e9"]' --context 1 --context-in spaces`)
+      == CommandResult {
+        stdout: "news    31..36  York-based   [caf\u{e9}] sells\n"
+          + "letter    3..9          (A   [cafe\u{301}] near\n",
+      }
+  })
+}
+
+test "context in tokens doesn't change the count" with scenarios {
+  with_context_index(() => {
+    expect run_command("search saved '<name>' --context-in words --format count")
+      == CommandResult { stdout: "3\n" }
+  })
+}
+
+test "an unknown tokenization for context is refused, even with nothing to show" with scenarios {
+  with_context_index(() => {
+    format = each("count", "table", "json")
+    expect run_command("search saved '\"absent\"' --context-in fine --format {format}")
+      == refused(`--context-in: no document has a tokenization named "fine"`)
+  })
+}
+
+// The examples in README.md.
+
+test "the examples of phrases in README.md run as shown" with scenarios {
+  with_index(() => {
+    expect run_command(`search saved 'fine[("It" or <phrase NP>) <phrase VP>]' --context 0`).stdout
+      == "news   0..38    [The New York-based caf\u{e9} doesn't close]\n"
+        + "news  40..52    [Zo\u{eb} runs it]\n"
+
+    query = `<name> preceded by fine["The"|"in"] not followed by fine["."]`
+    expect run_command("search saved '{query}' --context 4").stdout
+      == "news  4..12  The   [New York]-bas\n"
+  })
+}
+
+test "the examples of context in README.md run as shown" with scenarios {
+  with_index(() => {
+    expect run_command(`search saved 'fine["caf\u00e9"]' --context-in spaces --context 2`).stdout
+      == "news    19..24  New York-based   [caf\u{e9}] doesn't close.\n"
+        + "letter  12..18            at a   [cafe\u{301}] in Hue\u{302}\u{301}.\n"
+    expect run_command(`search saved '"ork"' --context-in spaces --context 1`).stdout
+      == "news  9..12  Y  [ork]-based\n"
   })
 }
