@@ -5,7 +5,10 @@ Python's own NFD says what's right. The optional argument is the number of words
 """
 import json, os, random, subprocess, sys, time, unicodedata
 
+from corpora import as_spans, groups, tokens_of
+
 WORD_COUNT = int(sys.argv[1]) if len(sys.argv) > 1 else 500_000
+LONG_SIZE = WORD_COUNT // 2  # Half the words are a single document, and the rest are many short ones.
 rng = random.Random(1)
 every_char = [chr(code) for code in range(0x110000) if not 0xD800 <= code <= 0xDFFF]
 marks = [c for c in every_char if unicodedata.combining(c)]
@@ -36,19 +39,12 @@ def write_tables():
 
 def document(name, words):
     """Joins the words with spaces. Each ten make a sentence, and `pairs` takes them two at a time."""
-    tokens, at = [], 0
-    for word in words:
-        tokens.append((at, at + len(word.encode())))
-        at = tokens[-1][1] + 1
-
-    def groups(size):
-        return [(tokens[i][0], tokens[i : i + size][-1][1]) for i in range(0, len(tokens), size)]
-
+    tokens = tokens_of(words)
     return {
         "name": name,
         "text": " ".join(words),
-        "tokens": {"words": tokens, "pairs": groups(2)},
-        "spans": {"sentence": [{"start": start, "end": end} for start, end in groups(10)]},
+        "tokens": {"words": tokens, "pairs": groups(tokens, 2)},
+        "spans": {"sentence": as_spans(groups(tokens, 10))},
     }
 
 
@@ -63,7 +59,7 @@ def check(corpus, query, length, is_hit):
     """Expects the runs of `length` words for which is_hit(position, normalized words) is true."""
     expected = []
     for name, words in corpus.items():
-        tokens = document(name, words)["tokens"]["words"]
+        tokens = tokens_of(words)
         forms = [nfd(word) for word in words]
         for at in range(len(words) - length + 1):
             if is_hit(at, forms[at : at + length]):
@@ -115,16 +111,17 @@ def test_every_spelling():
     assert found == expected, "a character was cut in two"
 
 
-def test_large_corpus():
+def large_corpus():
     letters = "etaoinshrdlu" * 3 + "\u00e9\u1ec7\u00f1"
     vocabulary = ["THE", "CAF\u00c9", "CAFE\u0301", "CAFE"]
     vocabulary += ["".join(rng.choices(letters, k=rng.randint(2, 9))) for _ in range(50_000)]
     words = rng.choices(vocabulary, [1 / (rank + 1) for rank in range(len(vocabulary))], k=WORD_COUNT)
-    half = WORD_COUNT // 2  # One half is a single document, and the other is many short ones.
-    corpus = {"long": words[:half]}
-    corpus.update((f"short {at}", words[at : at + 25]) for at in range(half, WORD_COUNT, 25))
-    index(corpus)
+    corpus = {"long": words[:LONG_SIZE]}
+    corpus.update((f"short {at}", words[at : at + 25]) for at in range(LONG_SIZE, WORD_COUNT, 25))
+    return corpus
 
+
+def test_words_and_relations(corpus):
     cafe = "CAFE\u0301"
     check(corpus, '"CAF\\u00c9"', 1, lambda _, forms: forms == [cafe])
     check(corpus, '"CAFE"', 1, lambda _, forms: forms == ["CAFE"])
@@ -140,6 +137,21 @@ def test_large_corpus():
         2,
         lambda at, forms: forms[0] == "THE" and at % 2 == 1,
     )
+    count = run("search", "saved", "words[_] within pairs[_] within <sentence>", "--format", "count")
+    assert int(count) == WORD_COUNT
+
+
+def test_phrases_and_neighbors(corpus):
+    check(corpus, 'words[<sentence> "THE"]', 11, lambda at, forms: at % 10 == 0 and forms[10] == "THE")
+    check(
+        corpus,
+        'words["THE"] preceded by pairs[_] not preceded by words[<sentence>]',
+        1,
+        lambda at, forms: forms == ["THE"] and at % 2 == 0 and at % 10 > 0,
+    )
+
+
+def test_wide_gaps_in_sentences():
     # The gap could span the long document, but only has to be followed to the end of a sentence.
     narrow, wide = (f'words["THE" _{{0,{gap}}} "CAFE"] within <sentence>' for gap in (8, WORD_COUNT))
     assert run("search", "saved", wide) == run("search", "saved", narrow) != b""
@@ -149,23 +161,17 @@ def test_large_corpus():
     gap = f"_{{0,{WORD_COUNT}}}"
     for steps in (f'words["THE"] {gap} words["CAFE"]', f'("none" or words["THE" {gap} "CAFE"])'):
         assert run("search", "saved", f"words[{steps}] within <sentence>") == expected
-    assert run("search", "saved", f'words[pairs[_] _{{{half // 2}}} "THE"] within <sentence>') == b""
-
-    check(corpus, 'words[<sentence> "THE"]', 11, lambda at, forms: at % 10 == 0 and forms[10] == "THE")
-    check(
-        corpus,
-        'words["THE"] preceded by pairs[_] not preceded by words[<sentence>]',
-        1,
-        lambda at, forms: forms == ["THE"] and at % 2 == 0 and at % 10 > 0,
-    )
-
-    check_word_context(corpus, "THE")
-
-    count = run("search", "saved", "words[_] within pairs[_] within <sentence>", "--format", "count")
-    assert int(count) == WORD_COUNT
+    assert run("search", "saved", f'words[pairs[_] _{{{LONG_SIZE // 2}}} "THE"] within <sentence>') == b""
 
 
 write_tables()
 test_every_decomposition()
 test_every_spelling()
-test_large_corpus()
+
+# The rest share one large index.
+large = large_corpus()
+index(large)
+test_words_and_relations(large)
+test_phrases_and_neighbors(large)
+check_word_context(large, "THE")
+test_wide_gaps_in_sentences()

@@ -2,24 +2,20 @@
 """Runs the built program on wide gaps in a document of 200,000 words."""
 import json, os, subprocess
 
+from corpora import as_spans, groups, tokens_of
+
 GAP = 'w["the" _{0,99999} "house"]'
 SECONDS = 10  # Each search takes well under one, and minutes if it lists every hit of its gap.
 
 
 def index():
     words = "the cat of the dog ran to the end of a road and sat by the side of my house".split() * 10_000
-    tokens, at = [], 0
-    for word in words:
-        tokens.append((at, at + len(word)))
-        at += len(word) + 1
-
-    def groups(size):
-        return [(tokens[i][0], tokens[i + size - 1][1]) for i in range(0, len(tokens), size)]
-
+    tokens = tokens_of(words)
     sizes = {"s": 20, "chapter": 10_000, "book": 100_000}
-    spans = {name: [{"start": start, "end": end} for start, end in groups(size)] for name, size in sizes.items()}
+    spans = {name: as_spans(groups(tokens, size)) for name, size in sizes.items()}
+    tokenizations = {"w": tokens, "sent": groups(tokens, 20)}
     with open("corpus", "w") as file:
-        json.dump({"name": "d", "text": " ".join(words), "tokens": {"w": tokens, "sent": groups(20)}, "spans": spans}, file)
+        json.dump({"name": "d", "text": " ".join(words), "tokens": tokenizations, "spans": spans}, file)
     with open("tables", "w") as file:
         print("# No normalization.", file=file)
     subprocess.run([os.environ["PROGRAM"], "index", "corpus", "--tables", "tables", "--out", "saved"], check=True)
