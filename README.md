@@ -1,27 +1,38 @@
 # concord
 
-A library, with a small command, that searches words and nested annotations across competing tokenizations of a text. Each hit comes in context, with exact offsets into the untouched original.
+concord searches texts that have been annotated, and shows each hit with the text around it. Such a list is called a concordance. It's a library, with a small command that drives it.
 
-`stet build` writes the command to tmp/main.
+Linguists often split one text into *tokens*, which are roughly words, in several competing ways. Each way is a *tokenization*. They also mark the text with layers of *spans*, such as names, phrases and sentences. One query can combine any of these, even where they disagree about where a word ends. A word is found however its accents are encoded, as far as your Unicode tables say, and every hit has exact offsets into the untouched original.
+
+## Getting started
+Run `stet build`, which writes the command to tmp/main. Then index a corpus, with the tables that say how its accents are encoded. The sample has two short documents, with the tokenizations `spaces` and `fine`, and the span layers `name`, `phrase` and `sentence`.
 
 ```console
 $ tmp/main index examples/corpus.jsonl --tables examples/latin.txt --out tmp/sample.index
+```
+
+The index holds the texts and the tables, so a search needs no other file. This one finds the token "café" inside a noun phrase, and shows 12 characters on each side.
+
+```console
 $ tmp/main search tmp/sample.index 'fine["café"] within <phrase NP>' --context 12
 news    19..24   York-based   [café] doesn't clo
 letter  12..18  We met at a   [café] in Huế. The
+```
+
+Each row has a document's name, the hit's offsets in bytes, and the hit in brackets. The two cafés are encoded differently, so one hit is five bytes long and the other six. The next search finds the tokens that run over the edge of a name.
+
+```console
 $ tmp/main search tmp/sample.index 'spaces[_] overlapping <name> not within <name>' --context 12
 news     8..18      The New   [York-based] café doesn'
 letter  22..30  t a café in   [Huế.] The cafeter
-$ tmp/main search tmp/sample.index '"café in"' --context 2 --format json
-{"document":"letter","start":12,"end":21,"before":"a ","passage":"café in","after":" H"}
 ```
 
-The two cafés are encoded differently, so one hit is five bytes long and the other six. `--format json` keeps the text exactly, where the table replaces control characters, and `--format count` only counts. The exit code is 1 for input that's wrong, and 2 for a wrong option or a file that can't be read or written. Finding no hits isn't an error.
+## Indexing
+`index` takes one or more corpus files. It refuses a run with a corpus file that has no document, or with tables that are empty or only blank lines. For no normalization, give tables with just a `#` comment.
 
-`--out` replaces an empty file or an index, even a damaged one or another version's. If it leads to any other ordinary file, the run is refused. So is a run with a corpus file that has no document, or with tables that are empty or only blank lines. For no normalization, give tables with just a `#` comment.
+`--out` replaces an empty file or an index, even a damaged one or another version's. If it leads to any other ordinary file, the run is refused.
 
-## Documents
-A file has one JSON document on each line. **Offsets count UTF-8 bytes** of the decoded `text`, from 0, and exclude the end.
+A corpus file has one JSON document on each line, and each document needs a name of its own. **Offsets count UTF-8 bytes** of the decoded `text`, from 0, and exclude the end.
 
 ```json
 {"name": "d", "text": "don't go", "tokens": {"spaces": [[0,5],[6,8]], "fine": [[0,2],[2,5],[6,8]]}, "spans": {"phrase": [{"start": 0, "end": 8, "label": "VP"}]}}
@@ -30,6 +41,8 @@ A file has one JSON document on each line. **Offsets count UTF-8 bytes** of the 
 Tokens and spans may come in any order. The tokens of one tokenization can't overlap, so a reading such as French "du" as "de" and "le" belongs in a span layer. Spans may nest, cross or coincide, and needn't follow any tokenization.
 
 ## Queries
+In this table, A and B stand for any query.
+
 | Query | Finds |
 |-|-|
 | `fine["do" "n't"]` | consecutive tokens of the tokenization `fine`, with whatever lies between them |
@@ -47,7 +60,7 @@ Tokens and spans may come in any order. The tokens of one tokenization can't ove
 | `A not within B` | the hits of A with no such B. `not` goes with any relation |
 | `A or B` | the hits of either |
 
-Conditions bind tighter than `or`, and all apply to the first operand, so write `A within (B containing C)` to put one on B. Strings have JSON's escapes, and a name or a label may be quoted too. Hits are ordered by document, start and end.
+Conditions bind tighter than `or`, and all apply to the first operand, so write `A within (B containing C)` to put one on B. Strings have JSON's escapes, and a name or a label may be quoted too. Hits are ordered by document, start and end. A query that names a layer which no document has is refused, even in an optional step.
 
 In a tokenization, B **comes next after** A just when they're in one document, B starts at or after A's end, and no byte between them is in a token. Neither has to start or end where a token does.
 
@@ -60,6 +73,18 @@ news  40..52    [Zoë runs it]
 $ tmp/main search tmp/sample.index '<name> preceded by fine["The"|"in"] not followed by fine["."]' --context 4
 news  4..12  The   [New York]-bas
 ```
+
+## Output
+A search prints a table, unless you give `--format json` for one line of JSON for each hit, or `--format count` for just their number.
+
+```console
+$ tmp/main search tmp/sample.index '"café in"' --context 2 --format json
+{"document":"letter","start":12,"end":21,"before":"a ","passage":"café in","after":" H"}
+```
+
+JSON keeps the text exactly. The table replaces control characters, and leaves out direction marks, such as U+200F.
+
+The exit code is 1 for input that's wrong, and 2 for a wrong option or a file that can't be read or written. Finding no hits isn't an error.
 
 ## Context
 `--context N` shows N characters on each side of a hit, and N is 30 unless you give it. With `--context-in NAME` it counts the tokens of that tokenization instead, and N is 5 unless you give it. The query needn't use that tokenization, and the hits are the same either way.
@@ -76,6 +101,8 @@ A token of the hit's document is *before* the hit if it starts before the hit st
 
 A name that no document has as a tokenization is refused, even with no hits or with `--format count`.
 
+The table's left column is as wide as the longest context of any hit. So with `--context-in`, one very long token pads every row, which can make gigabytes of output. JSON isn't padded.
+
 ## Normalization
 Words, labels and text match if they're the same once characters are decomposed and marks are ordered. Case matters, and nothing is recomposed. The tables are yours: give Unicode's UnicodeData.txt for NFD, or a few lines in its layout, such as `00E9;;;0;;0065 0301` and `0301;;;230;;`. Only the code point, the category, the combining class and the decomposition count, and a decomposition with a tag, such as `<compat>`, is ignored.
 
@@ -86,7 +113,13 @@ So that a slip isn't ignored, a line is refused, with its number, if:
 - its name ends with `, First>` or `, Last>`, and it gives a class other than 0, a decomposition, or the category `Mn`, `Mc` or `Me` (give each such code point its own line), or
 - it's Hangul's `First` or `Last` line, and its code point isn't AC00 or D7A3 respectively.
 
-Letters and digits there are ASCII. **A full decomposition may have 32 code points at most.** Tables with a longer one are refused, by `Tables.new` as well, even if no text uses it.
+Letters and digits there are ASCII. **A full decomposition may have 32 code points at most.** Tables with a longer one are refused, by the library's `Tables.new` as well, even if no text uses it. So are tables in which a decomposition leads back to itself.
+
+**Some slips pass without a word,** and searches then miss a spelling. Check your tables for:
+- a decomposition that's two fields late, as in `00E9;;;0;;;;0065 0301`
+- two entries on one line that make just fifteen fields, as in `0301;;;230;;00E9;;;0;;0065 0301;;;;`
+- a misspelled name on Hangul's `First` line, such as `<Hangul Syllable,First>`
+- Hangul's `Last` line without its `First`.
 
 A *mark* is a code point whose combining class in your tables isn't 0, and only marks are reordered. A *character* is a code point of the original with those that continue it. A code point continues a character just when the first part of its full decomposition (itself, if it has none):
 - is a mark, or
@@ -94,6 +127,30 @@ A *mark* is a code point whose combining class in your tables isn't 0, and only 
 - is a Korean vowel (U+1161 to U+1175) or final consonant (U+11A8 to U+11C2), and the tables have the `<Hangul Syllable, First>` line.
 
 These are the characters that `--context` counts. **A text match that starts or ends partway through a character isn't a hit,** so `"cafe"` finds neither spelling of "café", `"क"` isn't found in "किताब", and `"하"` is found in neither spelling of "한국".
+
+## Speed and memory
+Everything is held in memory, including the hits of each part of a query. Five million words in two tokenizations took 5 s and 0.9 GB to index. A typical search took 1.3 s on four cores (2.2 s of processor time), mostly to load and check the 200 MB file. Finding two names in one sentence took 1.5 s more than that.
+
+### Long lists of choices
+Hundreds of choices joined by `or` are slow if each has a span as a step, or `followed by`. One step with the words joined by `|` is quick. On five million words, 500 choices such as `fine[<name> "A"] or fine[<name> "B"]` took 36 s, and `fine[<name> "A"|"B"]` with the same 500 words took under 2 s.
+
+### Wide gaps
+Say that GAP is a sequence with a wide gap, such as `fine["a" _{0,99999} "b"]` or `fine[<name> _{0,99999} <name>]`. Between common words it can have billions of hits. These forms don't list them all:
+
+| Query | What it costs |
+|-|-|
+| `A containing GAP`, also with `not` or `strictly` | finding A, and about one walk through each of its hits, however long |
+| `A equaling GAP`, `A not equaling GAP`, `GAP equaling A` | the same, if A is cheap to list |
+| `sent[(_ containing GAP)]`, `sent[(_ equaling GAP)]`, also with `not` or `strictly` | about one walk through each token of the step |
+| `GAP within A` | finding A, and listing GAP's hits inside it. That's quick for sentences, and slow for books |
+
+Text and spans are cheap to list, and so are short sequences without counts, such as `sent[_]` or `fine[<s>]`, with any conditions or `or`. The search guesses this from how common the words and spans are. If A seems to have more than about three hits for each token of the corpus, the right side of `equaling` is listed first, so put the side with fewer hits there. On 200,000 words, the first three forms took about 0.1 s and 25 MB, for sentences or for books.
+
+A search isn't refused for having many hits, so these can still take minutes and gigabytes:
+- a wide gap anywhere else, such as after `by` or `overlapping`, before `not equaling`, or on both sides of `equaling`
+- in long spans, a wide gap inside a step, as in `<book> containing fine[GAP]`, or with a condition, as in `<book> containing (GAP containing "c")` or `sent[_] equaling (GAP within <book>)`
+- in long spans, a step that has to be repeated thousands of times and isn't a word or `_`
+- thousands of long hits of A that overlap, or a long one with thousands of others inside it, if the hits of GAP that they need are long too.
 
 ## The library
 Copy src/concordance into your project. It uses no files or other ports, and its tests and proofs need nothing outside that folder.
@@ -122,31 +179,12 @@ test "the library example in README.md runs as shown" {
 
 `index_file` turns an index into bytes and back, and `Tables.new` takes tables as Maps, with a Set of the code points that continue a character whatever their class. Unlike the command, the library accepts empty tables and an index with no documents. Reading a file checks every token, span and inverted list against the texts, on all cores.
 
-The index has an inverted list for each word and label. A sequence of tokens is looked for near its rarest word, and any other is followed from its rarer end, without trying each way to divide a passage. Relations use binary search, and free text is scanned in a normalized copy, which is made again when a file is read. Everything is held in memory, including the hits of each part of a query.
+The index has an inverted list for each word and label. A sequence of tokens is looked for near its rarest word, and any other is followed from its rarer end, without trying each way to divide a passage. Relations use binary search, and free text is scanned in a normalized copy, which is made again when a file is read.
 
-### Wide gaps
-Say that GAP is a sequence with a wide gap, such as `fine["a" _{0,99999} "b"]` or `fine[<name> _{0,99999} <name>]`. Between common words it can have billions of hits. These forms don't list them all:
-
-| Query | What it costs |
-|-|-|
-| `A containing GAP`, also with `not` or `strictly` | finding A, and about one walk through each of its hits, however long |
-| `A equaling GAP`, `A not equaling GAP`, `GAP equaling A` | the same, if A is cheap to list |
-| `sent[(_ containing GAP)]`, `sent[(_ equaling GAP)]`, also with `not` or `strictly` | about one walk through each token of the step |
-| `GAP within A` | finding A, and listing GAP's hits inside it. That's quick for sentences, and slow for books |
-
-Text and spans are cheap to list, and so are short sequences without counts, such as `sent[_]` or `fine[<s>]`, with any conditions or `or`. The search guesses this from how common the words and spans are. If A seems to have more than about three hits for each token of the corpus, the right side of `equaling` is listed first, so put the side with fewer hits there. On 200,000 words, the first three forms took about 0.1 s and 25 MB, for sentences or for books.
-
-A search isn't refused for having many hits, so these can still take minutes and gigabytes:
-- a wide gap anywhere else, such as after `by` or `overlapping`, before `not equaling`, or on both sides of `equaling`
-- in long spans, a wide gap inside a step, as in `<book> containing fine[GAP]`, or with a condition, as in `<book> containing (GAP containing "c")` or `sent[_] equaling (GAP within <book>)`
-- in long spans, a step that has to be repeated thousands of times and isn't a word or `_`
-- thousands of long hits of A that overlap, or a long one with thousands of others inside it, if the hits of GAP that they need are long too.
-
-### Size
-Five million words in two tokenizations took 5 s and 0.9 GB to index. A typical search took 1.3 s on four cores (2.2 s of processor time), mostly to load and check the 200 MB file. Finding two names in one sentence took 1.5 s more than that.
+To read the code, start with [index.stet](src/concordance/index.stet). [plans.stet](src/concordance/plans.stet) decides which side of a condition is found first, and [finding.stet](src/concordance/finding.stet) carries that out. To check a change, run `stet prove --thorough` and then `stet test --thorough --scripts`.
 
 ## What's proved
-These hold for any tables, and for an index that was read from a file as well as one that was just built.
+The compiler proves these rules for every input. They hold for any tables, and for an index that was read from a file as well as one that was just built.
 
 - **A search finds just what a full scan would.** [meaning.stet](src/concordance/meaning.stet) says when a passage matches a query, from the texts and the positions of the tokens and spans. The hits are exactly those passages, in order and each once. A search is refused just when it names a layer that no document has.
 - **Offsets are right.** Every hit cuts whole code points from one document. If you searched for some text, or for one word, the passage at those offsets is what you asked for, once both are normalized.
@@ -164,14 +202,16 @@ These hold for any tables, and for an index that was read from a file as well as
 The proofs start from a query, document, table or index file that's already been parsed, and end at a `Line`, before it's printed. They're about the calls that return, and don't limit time or memory.
 
 ## What's only tested
-- That the proofs' definitions are the right ones. Searches and lines are compared with a separate full scan, on random corpora and queries, with Unicode's data and with made-up tables. Normalization is compared with Python's NFD for every character that decomposes and every mark.
-- That composed and decomposed Hindi, Tamil and Korean have the same hits and context.
-- The parsers of queries, tables and JSON, including that a word among choices is one token, what may follow `by`, the lines of a table that are refused, and which reason a refusal gives.
-- That `Tables.new` refuses circular decompositions, that it accepts those within the limit, and that refusing one over the limit takes little memory.
-- That a wide gap takes little time and memory in the forms that are called quick above, that it takes little memory beside a rare word at one end of the sequence, and that a passage with billions of divisions is found at once.
-- That an index reads back as it was saved, that files in the earlier layouts are still read and answer as they did, and that the checksum catches damage.
-- That a new project passes its check with a copy of the library. slow/copied_library.sh, which has to be run by hand, tries its tests and proofs too.
-- The command: what it prints, including the same hits however the context is counted, its exit codes, which files it will replace, that it refuses empty input, and that a crash while saving leaves the old index or the new one.
+These are tried on examples and on random inputs, and aren't proved.
+
+- **The proofs' definitions are the right ones.** Searches and lines are compared with a separate full scan, on random corpora and queries, with Unicode's data and with made-up tables. Normalization is compared with Python's NFD for every character that decomposes and every mark.
+- **Hindi, Tamil and Korean** have the same hits and context, whether they're composed or decomposed.
+- **Queries, tables and JSON are parsed rightly.** That includes that a word among choices is one token, what may follow `by`, which lines of a table are refused, and which reason a refusal gives.
+- **`Tables.new`** refuses circular decompositions, accepts those within the limit, and needs little memory to refuse one that's over it.
+- **A wide gap takes little time and memory** in the forms that are called quick above, and little memory beside a rare word at one end of the sequence. A passage with billions of divisions is found at once.
+- **An index reads back as it was saved.** Files in the earlier layouts are still read and answer as they did, and the checksum catches damage.
+- **A new project passes its check with a copy of the library.** slow/copied_library.sh, which has to be run by hand, tries its tests and proofs too.
+- **The command does what this page says.** The tests cover what it prints, including the same hits however the context is counted, its exit codes, which files it will replace, and that it refuses empty input. A crash while saving leaves the old index or the new one.
 
 ## What's checked at run time
 Some indexes, slices and sums of offsets keep a guard, so a bug there would stop the program and not give a wrong hit. `Index.line` and `TokenContext.line` stop in the same way if they're given offsets that are reversed, outside the document or inside a code point, which those from the index's own `search` never are.

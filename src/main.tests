@@ -581,6 +581,20 @@ test "an unknown tokenization for context is refused, even with nothing to show"
 
 // The examples in README.md.
 
+test "the first examples in README.md run as shown" with scenarios {
+  with_index(() => {
+    expect run_command(`search saved 'fine["caf\u00e9"] within <phrase NP>' --context 12`).stdout
+      == "news    19..24   York-based   [caf\u{e9}] doesn't clo\n"
+        + "letter  12..18  We met at a   [cafe\u{301}] in Hue\u{302}\u{301}. The\n"
+
+    query = "spaces[_] overlapping <name> not within <name>"
+    expect run_command("search saved '{query}' --context 12").stdout
+      == "news     8..18      The New   [York-based] caf\u{e9} doesn'\n"
+        + "letter  22..30  t a cafe\u{301} in   [Hue\u{302}\u{301}.] The cafeter\n"
+    expect_lines(`'"caf\u00e9 in"' --context 2`, [("letter", 12, 21, "a ", "cafe\u{301} in", " H")])
+  })
+}
+
 test "the examples of phrases in README.md run as shown" with scenarios {
   with_index(() => {
     expect run_command(`search saved 'fine[("It" or <phrase NP>) <phrase VP>]' --context 0`).stdout
