@@ -134,8 +134,6 @@ fn Holders.limit_from(self, start: Size, direction: Direction) -> Size {
   } by {
     rest = direction.view(Range { start, end: direction.view(holder).end })
     prove holds(rest, :within, holder)
-    prove @inside.admits(rest) and direction.opens(rest, byte)
-    prove holds(rest, :within, reach)
   }
 
   direction.view(reach).end
