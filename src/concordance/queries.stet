@@ -194,7 +194,7 @@ fn parse_choices(edit input: Scanner, tokenization: Str) -> Item {
   Item { target: :hit(:either(queries)) }
 }
 
-// A name can hold the marks of a count, but `_?w[_]` is two steps.
+// A name can hold the punctuation of a count, but `_?w[_]` is two steps.
 fn is_at_sequence(take input: Scanner) -> Bool {
   not input.eat_token("_?") and not input.eat_token("_\{") and tokenization_ahead(input) is not none
 }
